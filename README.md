@@ -1,0 +1,3 @@
+# Passport Appointment Reserves
+
+Shares passport appointments between routine applicants and urgent travelers. See SPEC.md.

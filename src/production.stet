@@ -1,0 +1,72 @@
+// How long it takes to make a passport and deliver it, and so whether an appointment is in time.
+import json { Json }
+import time { Date }
+
+pub type Service = standard | express
+pub type Weekday = monday | tuesday | wednesday | thursday | friday | saturday | sunday
+
+// The times are in working days, counted from the day after the appointment.
+pub data Production {
+  standard_days: u16,
+  express_days: u16,
+  delivery_days: u16,
+  weekend: List<Weekday> = [:saturday, :sunday],
+  holidays: Set<Date> = Set(),
+}
+  where @express_days <= @standard_days, "express production can't be slower than standard",
+    not Weekday.all.all(day => @weekend.has(day)), "the week needs a working day"
+
+pub Production is Json
+
+// The spec's meaning of "in time": the appointment is before the travel date, and the days strictly
+// between the two include enough working days to make the passport and deliver it.
+pub spec fn can_finish(production: Production, service: Service, seen: Date, travel: Date) -> Bool {
+  making = if service is :express { production.express_days } else { production.standard_days }
+  seen.day_number() < travel.day_number()
+    and working_days(production, seen.day_number() + 1, travel.day_number())
+      >= making + production.delivery_days
+}
+
+// Counts the working days from one day number up to, but not including, another.
+pub spec fn working_days(production: Production, from: Int, to: Int) -> Int {
+  range_list(from, to).count(day => time.DayNumber.of(day) is some(n) and production.works_on(n))
+}
+
+pub fn Production.works_on(self, day: time.DayNumber) -> Bool {
+  date = Date.from_day_number(day)
+  not @weekend.has(Weekday.all[date.weekday() - 1]) and not @holidays.has(date)
+}
+
+// Returns the day that a passport reaches an applicant who is seen on the given day, or none if
+// that's after the year 9999.
+pub fn Production.arrival(self, service: Service, seen: Date) -> Date? {
+  claim every travel: Date {
+    can_finish(self, service, seen, travel) == (result is some(date) and date < travel)
+  }
+
+  making = match service {
+    :standard => @standard_days
+    :express => @express_days
+  }
+
+  needed = Int(making) + @delivery_days
+  var day: time.DayNumber = seen.day_number(), worked = 0
+  while worked < needed {
+    invariant seen.day_number() <= day and worked <= needed
+    invariant worked == working_days(self, seen.day_number() + 1, day + 1)
+    invariant day == seen.day_number() or working_days(self, seen.day_number() + 1, day) < needed
+
+    day = try time.DayNumber.of(day + 1)
+    if @works_on(day) { worked += 1 }
+  }
+
+  Date.from_day_number(day)
+}
+
+// Says whether a passport ordered on the day `seen` arrives before the travel date. One that
+// arrives on the travel date is too late, since the flight may leave before the mail comes.
+pub fn Production.is_in_time(self, service: Service, seen: Date, travel: Date) -> Bool {
+  claim result == can_finish(self, service, seen, travel)
+
+  @arrival(service, seen) is some(date) and date < travel
+}

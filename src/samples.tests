@@ -1,0 +1,7 @@
+// Values that the tests of several modules share.
+import time { Date }
+
+// Returns a day of 2027, counted from January 1. January 4 and 11 are Mondays.
+pub fn jan(day: Int) -> Date {
+  Date { year: 2027, month: 1, day: 1 }.plus_days(day - 1) else panic("tests stay near 2027")
+}
