@@ -1,0 +1,100 @@
+// One day's counter time: what's taken, what's held for emergencies and what's open to anyone.
+import ./reserves { Positive }
+import ./slots { ClockTime, Minute, Slot }
+
+pub type Access = open_time | reserve_too
+
+// The reserve is an amount and not particular slots. It's whatever is free, up to the amount to
+// hold, so emergencies draw it down only when nothing else is left, and a cancellation refills it
+// first.
+pub type Day {
+  pub readonly counter_minutes: Int,
+  pub readonly taken_minutes: Int,
+  minutes_to_hold: Size,
+  minutes_per_person: Positive,
+  gaps: List<Slot>,
+  room: Room,  // This saves a search of the gaps on a day that's full.
+}
+  claim @taken_minutes + @gaps.sum(gap => gap.minutes()) <= @counter_minutes
+  claim @room == measure(@gaps, @minutes_per_person)
+
+// `usable` leaves out the ends of gaps that are too short for one more person.
+data Room { usable: Int, longest: Minute }
+
+fn measure(gaps: [Slot], minutes_per_person: Positive) -> Room {
+  claim 0 <= result.usable <= gaps.sum(gap => gap.minutes())
+
+  var room = Room { usable: 0, longest: 0 }
+  for at, gap in gaps {
+    invariant 0 <= room.usable <= gaps[..at].sum(each => each.minutes())
+
+    room.usable += gap.minutes() - gap.minutes() % minutes_per_person
+    room.longest = max(room.longest, gap.minutes())
+  }
+
+  room
+}
+
+// The shifts have to be on one date, and mustn't overlap at any counter.
+pub fn Day.new(shifts: [Slot], minutes_per_person: Positive, places_to_hold: u32) -> Day {
+  claim result.counter_minutes == shifts.sum(shift => shift.minutes())
+  claim result.taken_minutes == 0
+
+  Day {
+    counter_minutes: shifts.sum(shift => Int(shift.minutes())),
+    taken_minutes: 0,
+    minutes_to_hold: Int(places_to_hold) * minutes_per_person,
+    minutes_per_person,
+    gaps: copy shifts,
+    room: measure(shifts, minutes_per_person),
+  }
+}
+
+pub fn Day.reserved_minutes(self) -> Int {
+  claim result >= 0 and @taken_minutes + result <= @counter_minutes
+
+  min(@minutes_to_hold, @room.usable)
+}
+
+pub fn Day.open_minutes(self) -> Int { @room.usable - @reserved_minutes() }
+
+// Finds a slot in the shortest gap that fits, which leaves the long gaps for families.
+pub fn Day.find(self, minutes: Int, access: Access) -> Slot? {
+  require minutes > 0
+  claim if result is some(slot) { slot.minutes() == minutes }
+
+  if minutes > @room.longest or (access is :open_time and minutes > @open_minutes()) { return none }
+  gap = try @gaps.min_by(each => (each.minutes() < minutes, each.minutes(), each.start.minute))
+  if gap.minutes() < minutes { panic("the longest gap fits") }
+  Slot { ..gap, end: ClockTime { minute: gap.start.minute + minutes } }
+}
+
+// Marks a slot as taken, and says whether all of it was free. If it wasn't, nothing changes.
+pub fn Day.occupy(edit self, slot: Slot) -> Bool {
+  claim @counter_minutes == old @counter_minutes
+  claim @taken_minutes == old @taken_minutes + if result { slot.minutes() } else { 0 }
+
+  at = @gaps.find_where(gap => gap.contains(slot)) else return false
+  gap = @gaps.remove(at)
+  if slot.end.minute < gap.end.minute { @gaps.insert(at, Slot { ..gap, start: slot.end }) }
+  if gap.start.minute < slot.start.minute { @gaps.insert(at, Slot { ..gap, end: slot.start }) }
+  @taken_minutes += slot.minutes()
+  @room = measure(@gaps, @minutes_per_person)
+  true
+}
+
+// Gives up the free time that has already gone by.
+pub fn Day.close_before(edit self, now: ClockTime) {
+  claim @counter_minutes == old @counter_minutes and @taken_minutes == old @taken_minutes
+
+  var left = List<Slot>()
+  for at, gap in @gaps {
+    invariant left.sum(each => each.minutes()) <= @gaps[..at].sum(each => each.minutes())
+
+    if gap.end.minute <= now.minute { continue }
+    left.push(Slot { ..gap, start: ClockTime { minute: max(gap.start.minute, now.minute) } })
+  }
+
+  @gaps = left
+  @room = measure(@gaps, @minutes_per_person)
+}

@@ -1,0 +1,44 @@
+import ./samples { at, slot }
+
+test "only an emergency can take the reserve" {
+  var day = Day.new([slot(4, "09:00", "10:00")], 15, 3)
+  expect day.reserved_minutes() == 45 and day.open_minutes() == 15
+  expect day.find(30, :open_time) is none
+  expect day.find(15, :open_time) == slot(4, "09:00", "09:15")
+  expect day.find(30, :reserve_too) == slot(4, "09:00", "09:30")
+
+  expect day.occupy(slot(4, "09:00", "09:30"))
+  expect day.reserved_minutes() == 30 and day.open_minutes() == 0
+}
+
+test "scraps that are too short for anyone don't count as a reserve" {
+  day = Day.new([slot(4, "09:00", "09:25"), slot(4, "10:00", "10:10")], 15, 9)
+  expect day.counter_minutes == 35 and day.reserved_minutes() == 15
+}
+
+test "a family isn't split over a break or two counters" {
+  shifts = [slot(4, "09:00", "09:30"), slot(4, "09:30", "10:00", "B"), slot(4, "13:00", "13:30")]
+  expect Day.new(shifts, 15, 0).find(45, :reserve_too) is none
+}
+
+test "one person takes the short gap, and leaves the long one for a family" {
+  day = Day.new([slot(4, "09:00", "10:00"), slot(4, "13:00", "13:15")], 15, 0)
+  expect day.find(15, :open_time) == slot(4, "13:00", "13:15")
+}
+
+test "a slot can be taken only once, and only inside a shift" {
+  var day = Day.new([slot(4, "09:00", "10:00")], 15, 0)
+  expect day.occupy(slot(4, "09:15", "09:30"))
+  expect not day.occupy(slot(4, "09:20", "09:35"))
+  expect not day.occupy(slot(4, "09:50", "10:05"))
+  expect not day.occupy(slot(4, "09:00", "09:15", "B"))
+  expect day.occupy(slot(4, "09:00", "09:15")) and day.occupy(slot(4, "09:30", "10:00"))
+  expect day.taken_minutes == 60
+}
+
+test "time that has gone by isn't given out" {
+  var day = Day.new([slot(4, "08:00", "08:30"), slot(4, "09:00", "10:00")], 15, 0)
+  day.close_before(at("09:40"))
+  expect day.find(15, :open_time) == slot(4, "09:40", "09:55")
+  expect day.find(30, :reserve_too) is none
+}
