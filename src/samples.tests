@@ -1,5 +1,8 @@
 // Values that the tests of several modules share.
 import time { Date }
+import ./offices { Office, Shift }
+import ./production { Production }
+import ./reserves { Policy }
 import ./slots { ClockTime, Slot }
 
 // Returns a day of 2027, counted from January 1. January 4 and 11 are Mondays.
@@ -11,4 +14,19 @@ pub fn at(text: Str) -> ClockTime { ClockTime.read(text) else panic("tests write
 
 pub fn slot(day: Int, start: Str, end: Str, counter: Str = "A") -> Slot {
   Slot { date: jan(day), counter, start: at(start), end: at(end) }
+}
+
+pub fn shift(days: [Int], opens: Str, closes: Str, counter: Str = "A") -> Shift {
+  Shift { counter, opens: at(opens), closes: at(closes), dates: Set.of(days.map(day => jan(day))) }
+}
+
+// Returns an office with four places on each of these days. The full reserve is released over two
+// days, and an express passport arrives two days after the appointment, even over a weekend.
+pub fn office(days: [Int], reserve: u32 = 0) -> Office {
+  Office {
+    shifts: [shift(days, "09:00", "10:00")],
+    production: Production { standard_days: 10, express_days: 1, delivery_days: 1, weekend: [] },
+    past_urgent: [reserve],
+    policy: Policy { urgent_days: 2 },
+  }
 }

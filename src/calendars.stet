@@ -1,0 +1,73 @@
+// The coming days on which the office is open, each with its reserve.
+import time { Date }
+import ./days { Day }
+import ./offices { Office, counter_time }
+import ./refusals { Refusal }
+import ./slots { ClockTime, Slot }
+
+pub type Calendar { pub readonly days: Map<Date, Day> }  // The days are in order.
+
+pub spec fn Calendar.counter_on(self, date: Date) -> Int {
+  if @days.get(date) is some(day) { day.counter_minutes } else { 0 }
+}
+
+pub spec fn Calendar.taken_on(self, date: Date) -> Int {
+  if @days.get(date) is some(day) { day.taken_minutes } else { 0 }
+}
+
+pub spec fn Calendar.reserved_on(self, date: Date) -> Int {
+  if @days.get(date) is some(day) { day.reserved_minutes() } else { 0 }
+}
+
+// Lays out the days from today on, with nothing taken yet.
+pub fn Calendar.new(office: Office, today: Date) -> Calendar {
+  claim if succeeds {
+    every date: Date {
+      result.taken_on(date) == 0 and result.counter_on(date) <= counter_time(office, date)
+    }
+  }
+
+  policy = office.policy
+  full_reserve = policy.full_reserve(office.past_urgent)
+  var days = Map<Date, Day>()
+  for date in office.open_dates(today) {
+    shifts = office.shifts_on(date)
+    refuse_overlaps(shifts)
+    held = policy.places_to_hold(full_reserve, time.days_between(today, date))
+    days[date] = Day.new(shifts, policy.minutes_per_person, held)
+  }
+
+  // With a mistyped year, every appointment would otherwise leave the book as one that has passed.
+  if days.is_empty() { fail Refusal.no_coming_shifts(today) }
+  Calendar { days }
+}
+
+fn refuse_overlaps(shifts: [Slot]) {
+  sorted = shifts.sorted_by(shift => (shift.counter[..], shift.start.minute))
+  for at in 1..sorted.size {
+    (earlier, later) = (sorted[at - 1], sorted[at])
+    if earlier.counter == later.counter and later.start < earlier.end {
+      fail Refusal.shifts_overlap(earlier, later)
+    }
+  }
+}
+
+// Marks a slot as taken, and says whether all of it was free. If it wasn't, nothing changes.
+pub fn Calendar.occupy(edit self, slot: Slot) -> Bool {
+  claim every date: Date { @counter_on(date) == (old self).counter_on(date) }
+  claim every date: Date {
+    @taken_on(date)
+      == (old self).taken_on(date) + if result and date == slot.date { slot.minutes() } else { 0 }
+  }
+
+  edit day = @days.get(slot.date) else return false
+  day.occupy(slot)
+}
+
+// Gives up the free time that has already gone by today.
+pub fn Calendar.close_before(edit self, today: Date, now: ClockTime) {
+  claim every date: Date { @counter_on(date) == (old self).counter_on(date) }
+  claim every date: Date { @taken_on(date) == (old self).taken_on(date) }
+
+  if edit @days.get(today) is some(day) { day.close_before(now) }
+}
