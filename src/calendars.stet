@@ -37,8 +37,6 @@ pub fn Calendar.new(office: Office, today: Date) -> Calendar {
     days[date] = Day.new(shifts, policy.minutes_per_person, held)
   }
 
-  // With a mistyped year, every appointment would otherwise leave the book as one that has passed.
-  if days.is_empty() { fail Refusal.no_coming_shifts(today) }
   Calendar { days }
 }
 

@@ -30,10 +30,6 @@ test "a counter can't have two shifts at once" {
   )
 }
 
-test "a date after every shift is refused" {
-  expect Calendar(office([4, 5]), jan(6)) fails Refusal.no_coming_shifts(jan(6))
-}
-
 test "nothing can be taken on a day that's closed" {
   var calendar = Calendar(office([5]), jan(4))
   expect not calendar.occupy(slot(6, "09:00", "09:15"))

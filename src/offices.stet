@@ -38,3 +38,13 @@ pub fn Office.shifts_on(self, date: Date) -> List<Slot> {
     .filter(shift => shift.dates.has(date))
     .map(shift => Slot { date, counter: shift.counter, start: shift.opens, end: shift.closes })
 }
+
+// Returns the minutes of the longest shift from `first` on, or none if there's no such shift.
+pub fn Office.longest_shift(self, first: Date) -> Int? {
+  @shifts
+    .filter(shift => shift.dates.any(date => date >= first))
+    .map(shift => shift.closes.minute - shift.opens.minute)
+    .max()
+}
+
+pub fn Office.minutes_for(self, people: Size) -> Int { people * @policy.minutes_per_person }

@@ -1,14 +1,25 @@
 // The reasons that a run can be refused. A refused run changes nothing.
 import time { Date }
-import ./slots { Slot }
+import ./slots { Slot, When }
 
-pub type Refusal = no_coming_shifts(Date) | shifts_overlap(Slot, Slot)
+pub type Refusal =
+  | before_last_run(When)
+  | no_coming_shifts(Date)
+  | shifts_overlap(Slot, Slot)
+  | no_counter_for(ids: List<Text>)
+  | id_in_use(id: Text)
+  | longer_than_any_shift(id: Text)
 
 pub Refusal is Shown {
   fn text(self) -> Text {
     match self {
+      :before_last_run(last) => "the date and time are before those of the last run, {last}"
       :no_coming_shifts(date) => "no counter opens on or after {date}"
       :shifts_overlap(first, second) => "two shifts overlap: {first} and {second}"
+      :no_counter_for(ids) =>
+        "the shifts don't cover the confirmed appointments of {ids.join(", ")}"
+      :id_in_use(id) => "{id}: another application has this id"
+      :longer_than_any_shift(id) => "{id}: no shift is long enough to see this party together"
     }
   }
 }

@@ -1,6 +1,7 @@
 // Values that the tests of several modules share.
 import time { Date }
 import ./offices { Office, Shift }
+import ./parties { Application }
 import ./production { Production }
 import ./reserves { Policy }
 import ./slots { ClockTime, Slot }
@@ -29,4 +30,8 @@ pub fn office(days: [Int], reserve: u32 = 0) -> Office {
     past_urgent: [reserve],
     policy: Policy { urgent_days: 2 },
   }
+}
+
+pub fn applicant(id: Str, size: Size = 1) -> Application {
+  Application { id, people: List.filled_by(size, n => "{id} {n + 1}") }
 }

@@ -44,3 +44,12 @@ pub fn Slot.contains(self, other: Slot) -> Bool {
     and @date == other.date
     and @counter == other.counter
 }
+
+pub data When { date: Date, time: ClockTime }
+
+pub When is Ordered
+pub When is Json
+
+pub When is Shown {
+  fn text(self) -> Text { "{@date} {@time}" }
+}

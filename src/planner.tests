@@ -1,0 +1,81 @@
+import ./samples { applicant, at, jan, office, shift, slot }
+
+// Plans one day, and leaves the result in the book.
+fn Book.run(edit self, hours: Office, day: Int, take applicants: List<Application> = []) {
+  self = plan(self, hours, Intake { date: jan(day), applicants }).book()
+}
+
+fn Book.party(self, id: Str) -> Party {
+  @parties.first_where(party => party.id() == id) else panic("the test's party is in the book")
+}
+
+fn Book.booked(self, id: Str) -> Slot? { @party(id).appointment?.slot }
+
+test "applicants are booked in order from tomorrow on, and a family is seen together" {
+  var book = Book.empty()
+  book.run(office([4, 5, 6]), 4, [applicant("ann", 2), applicant("bo", 3), applicant("cy")])
+  expect book.booked("ann") == slot(5, "09:00", "09:30")
+  expect book.booked("bo") == slot(6, "09:00", "09:45")
+  expect book.booked("cy") == slot(5, "09:30", "09:45")
+}
+
+test "nobody is booked on a day that they can't come" {
+  var book = Book.empty()
+  book.run(office([5, 6]), 4, [Application { ..applicant("ann"), cannot_come: Set.of([jan(5)]) }])
+  expect book.booked("ann") == slot(6, "09:00", "09:15")
+}
+
+test "released time goes to those already waiting, and then to newcomers" {
+  hours = office([8], reserve: 4)
+  var book = Book.empty()
+  book.run(hours, 4, [applicant("ann")])
+  expect book.booked("ann") is none
+
+  book.run(hours, 7, [applicant("bo"), applicant("cy")])
+  expect book.booked("ann") == slot(8, "09:00", "09:15")
+  expect book.booked("bo") == slot(8, "09:15", "09:30")
+  expect book.booked("cy") is none
+}
+
+test "a larger reserve doesn't move a confirmed appointment" {
+  var book = Book.empty()
+  book.run(office([9]), 4, [applicant("ann", 3)])
+  later = plan(book, office([9], reserve: 4), Intake { date: jan(5) })
+  expect later.book().booked("ann") == slot(9, "09:00", "09:45")
+  expect later.calendar.days[jan(9)].reserved_minutes() == 15
+}
+
+test "hours that leave out a confirmed appointment are refused" {
+  var book = Book.empty()
+  book.run(office([9]), 4, [applicant("ann"), applicant("bo"), applicant("cy")])
+  shorter = Office { ..office([]), shifts: [shift([9], "09:00", "09:20")] }
+  expect book.run(shorter, 5) fails Refusal.no_counter_for(["bo", "cy"])
+  expect book.run(office([10]), 5) fails Refusal.no_counter_for(["ann", "bo", "cy"])
+}
+
+test "a party leaves the book on the day after its appointment" {
+  var book = Book.empty()
+  book.run(office([5, 9]), 4, [applicant("ann")])
+  book.run(office([5, 9]), 5)
+  expect book.parties.size == 1
+  book.run(office([5, 9]), 6)
+  expect book.parties.is_empty()
+}
+
+test "a date that goes backward, or past every shift, is refused" {
+  book = plan(Book.empty(), office([9]), Intake { date: jan(5), time: at("12:00") }).book()
+  expect plan(book, office([9]), Intake {
+    date: each(jan(4), jan(5)),
+    time: at("11:59"),
+  }) fails Refusal.before_last_run(When { date: jan(5), time: at("12:00") })
+
+  expect plan(book, office([9]), Intake { date: jan(10) }) fails Refusal.no_coming_shifts(jan(10))
+}
+
+test "an id that's in use, or a family that no shift fits, is refused" {
+  var book = Book.empty()
+  book.run(office([9]), 4, [applicant("ann", 4)])
+  expect book.run(office([9]), 4, [applicant("ann")]) fails Refusal.id_in_use("ann")
+  expect book.run(office([9]), 4, [applicant("bo"), applicant("bo")]) fails Refusal.id_in_use("bo")
+  expect book.run(office([9]), 4, [applicant("bo", 5)]) fails Refusal.longer_than_any_shift("bo")
+}
