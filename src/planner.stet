@@ -35,9 +35,19 @@ pub fn plan(book: Book, office: Office, intake: Intake) -> Plan {
   newcomers = intake.applicants.map(application => Party { application })
   line = book.parties.filter_map(party => party.carried_to(now.date)) + newcomers
   refuse_repeated_ids(line)
-  for application in intake.applicants { refuse_unusable(application, office, longest_shift) }
+  for application in intake.applicants {
+    if office.minutes_for(application.people.size) > longest_shift {
+      fail Refusal.longer_than_any_shift(application.id)
+    }
 
+    if application.travel_date is some(travel) and travel < now.date {
+      fail Refusal.travel_date_passed(application.id)
+    }
+  }
+
+  // Newcomers are at the end of the line, so each pass reaches them last.
   var planned = Plan.seat(office, now, line)
+  for at in 0..planned.parties.size { planned.give_urgent_time(at) }
   for at in 0..planned.parties.size { planned.give_open_time(at) }
   planned
 }
@@ -45,17 +55,24 @@ pub fn plan(book: Book, office: Office, intake: Intake) -> Plan {
 // Returns what to pass to the next run.
 pub fn Plan.book(self) -> Book { Book { last_run: @now, parties: @parties } }
 
+// A traveler is urgent if waiting for a day beyond the policy's `urgent_days` would be too late.
+// Others can't use the reserve, or trips that are months away would drain it.
+pub fn Plan.is_urgent(self, party: Party) -> Bool {
+  if party.application.travel_date is none { return false }
+  beyond = @now.date.plus_days(Int(@office.policy.urgent_days) + 1) else return true
+  for date, _ in @calendar.days {
+    if date >= beyond and party.can_come(date) {
+      return not party.is_in_time(@office.production, date)
+    }
+  }
+
+  not party.is_in_time(@office.production, beyond)
+}
+
 fn refuse_repeated_ids(line: [Party]) {
   var ids = Set<Text>()
   for party in line {
     if not ids.add(party.id()) { fail Refusal.id_in_use(party.id()) }
-  }
-}
-
-// Refuses an application that would otherwise wait for ever with nobody knowing why.
-fn refuse_unusable(application: Application, office: Office, longest_shift: Int) {
-  if office.minutes_for(application.people.size) > longest_shift {
-    fail Refusal.longer_than_any_shift(application.id)
   }
 }
 
@@ -73,17 +90,37 @@ fn Plan.seat(office: Office, now: When, take line: List<Party>) -> Plan {
   Plan { office, now, parties: line, calendar }
 }
 
+fn Plan.give_urgent_time(edit self, at: Size) {
+  party = @parties[at]
+  if party.appointment is not none or not @is_urgent(party) { return }
+  if @last_slot_in_time(party) is some(slot) { @give(at, slot) }
+}
+
+// Taking the last day that will do leaves the nearer reserves for people who must leave sooner.
+fn Plan.last_slot_in_time(self, party: Party) -> Slot? {
+  minutes = @office.minutes_for(party.application.people.size)
+  var last: Slot? = none
+  for _, day in @calendar.days {
+    slot = day.find(minutes, :reserve_too) else continue
+    if not party.is_in_time(@office.production, slot.date) { break }
+    if party.can_come(slot.date) { last = slot }
+  }
+
+  last
+}
+
 fn Plan.give_open_time(edit self, at: Size) {
   if @parties[at].appointment is not none { return }
   if @first_open_slot(@parties[at]) is some(slot) { @give(at, slot) }
 }
 
-// Today is left out, since people need notice.
+// Today is left out, since people need notice. What's left of today is kept for emergencies.
 fn Plan.first_open_slot(self, party: Party) -> Slot? {
   minutes = @office.minutes_for(party.application.people.size)
   for date, day in @calendar.days {
+    if date == @now.date or not party.can_come(date) { continue }
     slot = day.find(minutes, :open_time) else continue
-    if date > @now.date and party.can_come(date) { return slot }
+    return if party.is_in_time(@office.production, slot.date) { slot } else { none }
   }
 
   none

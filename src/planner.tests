@@ -1,4 +1,4 @@
-import ./samples { applicant, at, jan, office, shift, slot }
+import ./samples { applicant, at, jan, office, shift, slot, traveler }
 
 // Plans one day, and leaves the result in the book.
 fn Book.run(edit self, hours: Office, day: Int, take applicants: List<Application> = []) {
@@ -78,4 +78,75 @@ test "an id that's in use, or a family that no shift fits, is refused" {
   expect book.run(office([9]), 4, [applicant("ann")]) fails Refusal.id_in_use("ann")
   expect book.run(office([9]), 4, [applicant("bo"), applicant("bo")]) fails Refusal.id_in_use("bo")
   expect book.run(office([9]), 4, [applicant("bo", 5)]) fails Refusal.longer_than_any_shift("bo")
+}
+
+test "an emergency gets the reserve that routine applicants couldn't have" {
+  hours = office([6], reserve: 2)
+  var book = Book.empty()
+  book.run(hours, 4, [applicant("ann", 2), applicant("bo")])
+  book.run(hours, 4, [traveler("cy", 9, 2)])
+  expect book.booked("bo") is none
+  expect book.booked("cy") == slot(6, "09:30", "10:00")
+}
+
+test "an emergency leaves the nearer days for those who must leave sooner" {
+  var book = Book.empty()
+  book.run(office([5, 6], reserve: 8), 4, [traveler("ann", 9, 4), traveler("bo", 8, 4)])
+  expect book.booked("ann") == slot(6, "09:00", "10:00")
+  expect book.booked("bo") == slot(5, "09:00", "10:00")
+}
+
+test "a traveler isn't given an appointment that's too late" {
+  var book = Book.empty()
+  book.run(office([6, 30]), 4, [traveler("ann", 8), applicant("bo", 4)])
+  book.run(office([6, 30]), 4, [traveler("cy", 20)])
+  expect book.booked("ann") is none and book.booked("cy") is none
+}
+
+test "a trip that's far off gets the reserve only once it has become urgent" {
+  hours = office([5, 9, 12, 20], reserve: 8)
+  var book = Book.empty()
+  book.run(hours, 4, [traveler("ann", 15)])
+  book.run(hours, 9)
+  expect book.booked("ann") is none
+  book.run(hours, 10)
+  expect book.booked("ann") == slot(12, "09:00", "09:15")
+}
+
+test "a trip is urgent early if the office is about to close, or the traveler can't come later" {
+  var book = Book.empty()
+  away = Application { ..traveler("bo", 25), cannot_come: Set.of([jan(20)]) }
+  book.run(office([5, 20, 30], reserve: 8), 4, [traveler("ann", 15), away])
+  expect book.booked("ann") == slot(5, "09:00", "09:15")
+  expect book.booked("bo") == slot(5, "09:15", "09:30")
+}
+
+test "an emergency can have what's left of today" {
+  intake = Intake {
+    date: jan(4),
+    time: at("09:40"),
+    applicants: [traveler("a", 7), traveler("b", 7)],
+  }
+
+  book = plan(Book.empty(), office([4, 5]), intake).book()
+  expect book.booked("a") == slot(4, "09:40", "09:55") and book.booked("b") is none
+}
+
+test "an emergency that was already waiting goes before a new one" {
+  var book = Book.empty()
+  book.run(office([20]), 4, [traveler("ann", 9, 4)])
+  book.run(office([5, 20]), 4, [traveler("bo", 8, 4)])
+  expect book.booked("ann") == slot(5, "09:00", "10:00") and book.booked("bo") is none
+}
+
+test "a traveler who missed the trip keeps their place in line" {
+  var book = Book.empty()
+  book.run(office([20], reserve: 4), 4, [traveler("ann", 6), applicant("bo")])
+  book.run(office([20], reserve: 3), 7)
+  expect book.booked("ann") == slot(20, "09:00", "09:15") and book.booked("bo") is none
+}
+
+test "a new application can't have a travel date in the past" {
+  var book = Book.empty()
+  expect book.run(office([9]), 4, [traveler("ann", 3)]) fails Refusal.travel_date_passed("ann")
 }

@@ -9,6 +9,7 @@ pub type Refusal =
   | no_counter_for(ids: List<Text>)
   | id_in_use(id: Text)
   | longer_than_any_shift(id: Text)
+  | travel_date_passed(id: Text)
 
 pub Refusal is Shown {
   fn text(self) -> Text {
@@ -20,6 +21,7 @@ pub Refusal is Shown {
         "the shifts don't cover the confirmed appointments of {ids.join(", ")}"
       :id_in_use(id) => "{id}: another application has this id"
       :longer_than_any_shift(id) => "{id}: no shift is long enough to see this party together"
+      :travel_date_passed(id) => "{id}: the travel date has already passed"
     }
   }
 }

@@ -35,3 +35,7 @@ pub fn office(days: [Int], reserve: u32 = 0) -> Office {
 pub fn applicant(id: Str, size: Size = 1) -> Application {
   Application { id, people: List.filled_by(size, n => "{id} {n + 1}") }
 }
+
+pub fn traveler(id: Str, travel_day: Int, size: Size = 1) -> Application {
+  Application { ..applicant(id, size), travel_date: jan(travel_day) }
+}
