@@ -2,6 +2,7 @@
 import json { Json }
 import time { Date }
 import ./production { Production }
+import ./refusals { Refusal }
 import ./slots { Slot, When }
 
 pub type Id = Text where not it.is_blank(), "can't be blank"
@@ -13,6 +14,7 @@ pub data Application {
   people: People,
   travel_date: Date? = none,
   cannot_come: Set<Date> = Set(),
+  wants_earlier: Bool = true,
 }
 
 pub Application is Json
@@ -21,8 +23,23 @@ pub data Appointment { slot: Slot, booked_on: Date }
 
 pub Appointment is Json
 
+// An earlier slot that's kept for a party until it answers. Its appointment stands meanwhile.
+pub data Offer { slot: Slot, made_on: Date, answer_by: Date }
+
+pub Offer is Json
+
+// An answer names the slot that it's about, so that a late or repeated one can't be taken as
+// agreement to a slot that the applicant never saw.
+pub type Reply =
+  | accept(When)   // Move my appointment to this offer.
+  | decline(When)  // I can't come on the day of this offer.
+  | rebook(When)   // I give up this appointment and its day, but not my place in line.
+  | cancel         // I no longer need an appointment.
+
+pub Reply is Json { tag = :member("answer") }
+
 // An application, and what has come of it so far.
-pub data Party { application: Application, appointment: Appointment? = none }
+pub data Party { application: Application, appointment: Appointment? = none, offer: Offer? = none }
 
 // The parties are in the order that they applied, which is their order in line.
 pub data Book { last_run: When?, parties: List<Party> }
@@ -46,11 +63,59 @@ pub fn Party.is_served(self, production: Production) -> Bool {
   @appointment is some(appointment) and @is_in_time(production, appointment.slot.date)
 }
 
-// Returns the party as it stands on a later day, or none if its appointment has passed. A traveler
-// whose trip has gone by still needs a passport, and keeps their place in line as a routine
-// applicant.
-pub fn Party.carried_to(take self, today: Date) -> Party? {
-  if @appointment is some(appointment) and appointment.slot.date < today { return none }
-  if @application.travel_date is some(travel) and travel < today { @application.travel_date = none }
+// Says whether the party would be better off with an appointment that it doesn't have. One whose
+// appointment has become too late for its trip always would.
+pub fn Party.is_looking(self, production: Production) -> Bool {
+  @offer is none and (@application.wants_earlier or not @is_served(production))
+}
+
+// Says whether a slot on this date would be of use to the party, leaving aside any trip.
+pub fn Party.would_take(self, date: Date) -> Bool {
+  @can_come(date) and not (@appointment is some(appointment) and appointment.slot.date <= date)
+}
+
+// Returns the party after its reply, or none if it has canceled.
+pub fn Party.after_reply(take self, reply: Reply, now: When) -> Party? {
+  match reply {
+    :accept(named) => {
+      slot = @offered_slot(named)
+      if named < now { fail Refusal.offer_has_passed(@id()) }
+      @appointment = Appointment { slot, booked_on: now.date }
+    }
+    :decline(named) => @application.cannot_come.add(@offered_slot(named).date)
+    :rebook(named) => {
+      if @appointment?.slot.begins() != named { fail Refusal.no_such_appointment(@id(), named) }
+      @application.cannot_come.add(named.date)
+      @appointment = none
+    }
+    :cancel => return none
+  }
+
+  @offer = none
+  self
+}
+
+fn Party.offered_slot(self, named: When) -> Slot {
+  if @offer is some(offer) and offer.slot.begins() == named { return offer.slot }
+  fail Refusal.no_such_offer(@id(), named)
+}
+
+// Returns the party as it stands now, or none if the day of its appointment has passed.
+pub fn Party.carried_to(take self, now: When, production: Production) -> Party? {
+  if @appointment is some(appointment) and appointment.slot.date < now.date { return none }
+
+  // A traveler whose trip has gone by still needs a passport, and stays in line as a routine
+  // applicant.
+  if @application.travel_date is some(travel) and travel < now.date {
+    @application.travel_date = none
+  }
+
+  if @offer is some(offer) {
+    // Someone who never answers would otherwise tie up one released slot after another.
+    has_lapsed = offer.answer_by < now.date or offer.slot.begins() < now
+    if has_lapsed { @application.wants_earlier = false }
+    if has_lapsed or not @is_in_time(production, offer.slot.date) { @offer = none }
+  }
+
   self
 }

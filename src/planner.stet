@@ -4,7 +4,8 @@ import json { Json }
 import time { Date }
 import ./calendars { Calendar }
 import ./offices { Office }
-import ./parties { Application, Appointment, Book, Party }
+import ./parties { Application, Appointment, Book, Id, Offer, Party, Reply }
+import ./production { Production }
 import ./refusals { Refusal }
 import ./slots { ClockTime, Slot, When }
 
@@ -12,6 +13,7 @@ import ./slots { ClockTime, Slot, When }
 pub data Intake {
   date: Date,
   time: ClockTime = ClockTime { minute: 0 },
+  replies: Map<Id, Reply> = Map(),
   applicants: List<Application> = [],
 }
 
@@ -33,7 +35,7 @@ pub fn plan(book: Book, office: Office, intake: Intake) -> Plan {
   longest_shift = office.longest_shift(now.date) else fail Refusal.no_coming_shifts(now.date)
 
   newcomers = intake.applicants.map(application => Party { application })
-  line = book.parties.filter_map(party => party.carried_to(now.date)) + newcomers
+  line = carried_over(book.parties, intake.replies, now, office.production) + newcomers
   refuse_repeated_ids(line)
   for application in intake.applicants {
     if office.minutes_for(application.people.size) > longest_shift {
@@ -69,6 +71,32 @@ pub fn Plan.is_urgent(self, party: Party) -> Bool {
   not party.is_in_time(@office.production, beyond)
 }
 
+// Returns those who are still in line. Replies come first, so an answer that reached the desk while
+// the office was closed still counts, as does a request to rebook a missed appointment.
+fn carried_over(
+  parties: [Party],
+  replies: Map<Id, Reply>,
+  now: When,
+  production: Production,
+) -> List<Party> {
+  known = Set.of(parties.map(party => party.application.id))
+  for id, _ in replies {
+    if not known.has(id) { fail Refusal.not_in_book(id) }
+  }
+
+  var line = List<Party>()
+  for party in parties {
+    var answered = party
+    if replies.get(party.application.id) is some(reply) {
+      answered = party.after_reply(reply, now) else continue
+    }
+
+    line.push(answered.carried_to(now, production) else continue)
+  }
+
+  line
+}
+
 fn refuse_repeated_ids(line: [Party]) {
   var ids = Set<Text>()
   for party in line {
@@ -86,13 +114,22 @@ fn Plan.seat(office: Office, now: When, take line: List<Party>) -> Plan {
   }
 
   if not displaced.is_empty() { fail Refusal.no_counter_for(displaced) }
+
+  // An offer isn't confirmed, so it's just withdrawn if its counter has closed.
+  for edit party in line {
+    if party.offer is some(offer) and not calendar.occupy(offer.slot) { party.offer = none }
+  }
+
   calendar.close_before(now.date, now.time)
   Plan { office, now, parties: line, calendar }
 }
 
 fn Plan.give_urgent_time(edit self, at: Size) {
   party = @parties[at]
-  if party.appointment is not none or not @is_urgent(party) { return }
+  if party.offer is not none or party.is_served(@office.production) or not @is_urgent(party) {
+    return
+  }
+
   if @last_slot_in_time(party) is some(slot) { @give(at, slot) }
 }
 
@@ -103,14 +140,14 @@ fn Plan.last_slot_in_time(self, party: Party) -> Slot? {
   for _, day in @calendar.days {
     slot = day.find(minutes, :reserve_too) else continue
     if not party.is_in_time(@office.production, slot.date) { break }
-    if party.can_come(slot.date) { last = slot }
+    if party.would_take(slot.date) { last = slot }
   }
 
   last
 }
 
 fn Plan.give_open_time(edit self, at: Size) {
-  if @parties[at].appointment is not none { return }
+  if not @parties[at].is_looking(@office.production) { return }
   if @first_open_slot(@parties[at]) is some(slot) { @give(at, slot) }
 }
 
@@ -118,7 +155,7 @@ fn Plan.give_open_time(edit self, at: Size) {
 fn Plan.first_open_slot(self, party: Party) -> Slot? {
   minutes = @office.minutes_for(party.application.people.size)
   for date, day in @calendar.days {
-    if date == @now.date or not party.can_come(date) { continue }
+    if date == @now.date or not party.would_take(date) { continue }
     slot = day.find(minutes, :open_time) else continue
     return if party.is_in_time(@office.production, slot.date) { slot } else { none }
   }
@@ -126,7 +163,16 @@ fn Plan.first_open_slot(self, party: Party) -> Slot? {
   none
 }
 
+// Books the slot for a party that has no appointment, and only offers it to one that has.
 fn Plan.give(edit self, at: Size, slot: Slot) {
   if not @calendar.occupy(slot) { panic("a slot that was just found is free") }
-  @parties[at].appointment = Appointment { slot, booked_on: @now.date }
+  today = @now.date
+  edit party = @parties[at]
+  if party.appointment is none {
+    party.appointment = Appointment { slot, booked_on: today }
+  } else {
+    days_to_answer = min(time.days_between(today, slot.date), @office.policy.offer_days)
+    answer_by = today.plus_days(days_to_answer) else panic("it's no later than the slot")
+    party.offer = Offer { slot, made_on: today, answer_by }
+  }
 }

@@ -5,11 +5,19 @@ fn Book.run(edit self, hours: Office, day: Int, take applicants: List<Applicatio
   self = plan(self, hours, Intake { date: jan(day), applicants }).book()
 }
 
+fn Book.reply(edit self, hours: Office, day: Int, id: Str, reply: Reply) {
+  self = plan(self, hours, Intake { date: jan(day), replies: Map.of_pairs([(id, reply)]) }).book()
+}
+
+fn when(day: Int, time: Str) -> When { When { date: jan(day), time: at(time) } }
+
 fn Book.party(self, id: Str) -> Party {
   @parties.first_where(party => party.id() == id) else panic("the test's party is in the book")
 }
 
 fn Book.booked(self, id: Str) -> Slot? { @party(id).appointment?.slot }
+
+fn Book.offered(self, id: Str) -> Slot? { @party(id).offer?.slot }
 
 test "applicants are booked in order from tomorrow on, and a family is seen together" {
   var book = Book.empty()
@@ -149,4 +157,110 @@ test "a traveler who missed the trip keeps their place in line" {
 test "a new application can't have a travel date in the past" {
   var book = Book.empty()
   expect book.run(office([9]), 4, [traveler("ann", 3)]) fails Refusal.travel_date_passed("ann")
+}
+
+// Ann is booked for the 20th, and then the office opens on the 10th and 11th too.
+fn book_with_offer() -> Book {
+  var book = Book.empty()
+  book.run(office([20]), 3, [applicant("ann", 4)])
+  book.run(office([10, 11, 20]), 4)
+  book
+}
+
+test "an earlier date is only offered, and is kept from newcomers meanwhile" {
+  var book = book_with_offer()
+  book.run(office([10, 11, 20]), 5, [applicant("bo")])
+  expect book.booked("ann") == slot(20, "09:00", "10:00")
+  expect book.party("ann").offer
+    == Offer { slot: slot(10, "09:00", "10:00"), made_on: jan(4), answer_by: jan(6) }
+  expect book.booked("bo") == slot(11, "09:00", "09:15")
+}
+
+test "accepting an offer frees the old slot for the next in line" {
+  var book = book_with_offer()
+  book.run(office([10, 20]), 4, [applicant("bo")])
+  book.reply(office([10, 20]), 5, "ann", :accept(when(10, "09:00")))
+  expect book.booked("ann") == slot(10, "09:00", "10:00") and book.offered("ann") is none
+  expect book.booked("bo") == slot(20, "09:00", "09:15")
+}
+
+test "a declined day isn't offered again, but another is" {
+  var book = book_with_offer()
+  book.reply(office([10, 11, 20]), 5, "ann", :decline(when(10, "09:00")))
+  expect book.booked("ann") == slot(20, "09:00", "10:00")
+  expect book.offered("ann") == slot(11, "09:00", "10:00")
+}
+
+test "an offer that isn't answered lapses, and no more are made" {
+  var book = book_with_offer()
+  book.run(office([10, 11, 20]), 6)
+  expect book.offered("ann") is not none
+  book.run(office([10, 11, 20]), 7)
+  expect book.booked("ann") == slot(20, "09:00", "10:00") and book.offered("ann") is none
+}
+
+test "a late answer counts while the offer is still in the book and hasn't passed" {
+  var book = book_with_offer()
+  expect book.reply(
+    office([11, 20]),
+    11,
+    "ann",
+    :accept(when(10, "09:00")),
+  ) fails Refusal.offer_has_passed("ann")
+  book.reply(office([10, 20]), 9, "ann", :accept(when(10, "09:00")))
+  expect book.booked("ann") == slot(10, "09:00", "10:00")
+}
+
+test "an offer is withdrawn if its counter closes, and can't be accepted" {
+  var book = book_with_offer()
+  expect book.reply(
+    office([20]),
+    5,
+    "ann",
+    :accept(when(10, "09:00")),
+  ) fails Refusal.no_counter_for(["ann"])
+  book.run(office([20]), 5)
+  expect book.booked("ann") == slot(20, "09:00", "10:00") and book.offered("ann") is none
+}
+
+test "a reply about another slot, or from a stranger, is refused" {
+  var book = book_with_offer()
+  hours = office([10, 11, 20])
+  named = each(when(11, "09:00"), when(10, "09:15"))
+  expect book.reply(hours, 5, "ann", :accept(named)) fails Refusal.no_such_offer("ann", named)
+  expect book.reply(hours, 5, "ann", :decline(named)) fails Refusal.no_such_offer("ann", named)
+  expect book.reply(hours, 5, "ann", :rebook(named)) fails Refusal.no_such_appointment("ann", named)
+  expect book.reply(hours, 5, "bo", :cancel) fails Refusal.not_in_book("bo")
+}
+
+test "a cancellation refills the reserve before anyone is given the rest" {
+  var book = Book.empty()
+  book.run(office([9]), 4, [applicant("ann", 4), applicant("bo"), applicant("cy")])
+  book.reply(office([9], reserve: 3), 5, "ann", :cancel)
+  expect book.parties.size == 2
+  expect book.booked("bo") == slot(9, "09:00", "09:15") and book.booked("cy") is none
+}
+
+test "someone who agrees to rebook keeps their place, even after missing the appointment" {
+  var book = Book.empty()
+  book.run(office([9]), 4, [applicant("ann", 4), applicant("bo")])
+  book.reply(office([12]), each(5, 10), "ann", :rebook(when(9, "09:00")))
+  expect book.booked("ann") == slot(12, "09:00", "10:00") and book.booked("bo") is none
+}
+
+test "when production slows, a traveler keeps the appointment and is offered the reserve" {
+  hours = office([5, 6], reserve: 8)
+  var book = Book.empty()
+  book.run(hours, 4, [Application { ..traveler("ann", 9), wants_earlier: false }])
+  book.run(Office { ..hours, production: Production { ..hours.production, express_days: 2 } }, 4)
+  expect book.booked("ann") == slot(6, "09:00", "09:15")
+  expect book.offered("ann") == slot(5, "09:00", "09:15")
+}
+
+test "a new emergency is offered an earlier day only after those already waiting" {
+  var book = Book.empty()
+  book.run(office([6], reserve: 4), 4, [applicant("ann")])
+  book.run(office([5, 6], reserve: 4), 4, [traveler("bo", 9), traveler("cy", 9)])
+  expect book.booked("ann") == slot(5, "09:00", "09:15")
+  expect book.offered("bo") == slot(5, "09:15", "09:30") and book.offered("cy") is none
 }

@@ -10,6 +10,10 @@ pub type Refusal =
   | id_in_use(id: Text)
   | longer_than_any_shift(id: Text)
   | travel_date_passed(id: Text)
+  | not_in_book(id: Text)
+  | no_such_offer(id: Text, named: When)
+  | no_such_appointment(id: Text, named: When)
+  | offer_has_passed(id: Text)
 
 pub Refusal is Shown {
   fn text(self) -> Text {
@@ -22,6 +26,10 @@ pub Refusal is Shown {
       :id_in_use(id) => "{id}: another application has this id"
       :longer_than_any_shift(id) => "{id}: no shift is long enough to see this party together"
       :travel_date_passed(id) => "{id}: the travel date has already passed"
+      :not_in_book(id) => "{id}: there's a reply, but nobody in the book has this id"
+      :no_such_offer(id, named) => "{id}: has no offer for {named}"
+      :no_such_appointment(id, named) => "{id}: has no appointment for {named}"
+      :offer_has_passed(id) => "{id}: the time that was offered has already passed"
     }
   }
 }

@@ -38,6 +38,8 @@ pub Slot is Shown {
 
 pub fn Slot.minutes(self) -> Minute { @end.minute - @start.minute }
 
+pub fn Slot.begins(self) -> When { When { date: @date, time: @start } }
+
 pub fn Slot.contains(self, other: Slot) -> Bool {
   @start.minute <= other.start.minute
     and other.end.minute <= @end.minute
