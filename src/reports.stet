@@ -1,0 +1,149 @@
+// What the desk gets from a plan. A report shows the whole book, so a lost one can be made again.
+import json { Json }
+import time { Date }
+import ./parties { Party }
+import ./planner { Plan }
+import ./production { Production, Service, can_finish }
+import ./slots { Slot }
+
+pub data Report {
+  date: Date,
+  days: List<DayTotals>,
+  appointments: List<Booking>,  // These are in order of time, and the other lists in order of line.
+  offers: List<EarlierOffer>,
+  waiting: List<Waiting>,
+  not_in_time: List<NotInTime>,
+}
+
+pub Report is Json
+
+// Any counter time beyond the other four has gone by, or is in scraps too short for one person.
+pub data DayTotals {
+  date: Date,
+  counter_minutes: Int,
+  booked_minutes: Int,
+  offered_minutes: Int,
+  reserved_minutes: Int,
+  open_minutes: Int,
+}
+
+// Only `in_time` counts as a success for a traveler.
+pub type Timing = no_trip | in_time | too_late
+
+pub data Booking {
+  id: Text,
+  people: List<Text>,
+  slot: Slot,
+  is_new: Bool,  // It was made today.
+  service: Service,
+  arrives: Date?,
+  travel_date: Date?,
+  timing: Timing,
+}
+
+pub data EarlierOffer { id: Text, slot: Slot, is_new: Bool, answer_by: Date }
+pub data Waiting { id: Text, travel_date: Date? }
+pub data NotInTime { id: Text, travel_date: Date, reason: Reason }
+
+pub table Reason    | message: Str {
+  too_soon          | "even an appointment today would be too late"
+  no_room           | "there's no room on a day that would be in time"
+  must_accept_offer | "the appointment is too late, but the offer would be in time"
+}
+
+pub fn report(plan: Plan) -> Report {
+  // Nobody is told that they're in time unless the service that's named can finish before the trip.
+  claim every entry in result.appointments {
+    (entry.timing is :in_time)
+      == (entry.travel_date is some(travel)
+        and can_finish(plan.office.production, entry.service, entry.slot.date, travel))
+  }
+
+  today = plan.now.date
+  bookings = plan.parties.filter_map(party => booking(party, plan.office.production, today))
+  Report {
+    date: today,
+    days: day_totals(plan),
+    appointments: bookings.sorted_by(entry => entry.slot.begins()),
+    offers: plan.parties.filter_map(party => earlier_offer(party, today)),
+    waiting: plan.parties.filter_map(party => waiting(plan, party)),
+    not_in_time: plan.parties.filter_map(party => not_in_time(plan, party)),
+  }
+}
+
+fn day_totals(plan: Plan) -> List<DayTotals> {
+  var offered = Map<Date, Int>()
+  for party in plan.parties {
+    if party.offer is some(offer) {
+      offered.get_or_insert(offer.slot.date, 0) += offer.slot.minutes()
+    }
+  }
+
+  plan.calendar.days.map((date, day) => {
+    offered_minutes = offered.get(date) else 0
+    DayTotals {
+      date,
+      counter_minutes: day.counter_minutes,
+      booked_minutes: day.taken_minutes - offered_minutes,
+      offered_minutes,
+      reserved_minutes: day.reserved_minutes(),
+      open_minutes: day.open_minutes(),
+    }
+  })
+}
+
+fn booking(party: Party, production: Production, today: Date) -> Booking? {
+  appointment = try party.appointment
+  seen = appointment.slot.date
+  travel_date = party.application.travel_date
+  (service, timing) = service_for(production, seen, travel_date)
+  Booking {
+    id: party.id(),
+    people: party.application.people,
+    slot: appointment.slot,
+    is_new: appointment.booked_on == today,
+    service,
+    arrives: production.arrival(service, seen),
+    travel_date,
+    timing,
+  }
+}
+
+// Express production is used only where standard would be too late.
+fn service_for(production: Production, seen: Date, travel_date: Date?) -> (Service, Timing) {
+  travel = travel_date else return (:standard, :no_trip)
+  if production.is_in_time(:standard, seen, travel) { return (:standard, :in_time) }
+  (:express, if production.is_in_time(:express, seen, travel) { :in_time } else { :too_late })
+}
+
+fn earlier_offer(party: Party, today: Date) -> EarlierOffer? {
+  offer = try party.offer
+  EarlierOffer {
+    id: party.id(),
+    slot: offer.slot,
+    is_new: offer.made_on == today,
+    answer_by: offer.answer_by,
+  }
+}
+
+// A traveler who isn't urgent yet is only waiting, since the reserves will open to them later.
+fn waiting(plan: Plan, party: Party) -> Waiting? {
+  if party.appointment is not none or plan.is_urgent(party) { return none }
+  Waiting { id: party.id(), travel_date: party.application.travel_date }
+}
+
+fn not_in_time(plan: Plan, party: Party) -> NotInTime? {
+  production = plan.office.production
+  travel_date = try party.application.travel_date
+  if party.is_served(production) or waiting(plan, party) is not none { return none }
+
+  reason: Reason = if party.offer is not none {
+    :must_accept_offer
+  } else if party.is_in_time(production, plan.now.date) {
+    :no_room
+  } else {
+    :too_soon
+  }
+
+  NotInTime { id: party.id(), travel_date, reason }
+}
