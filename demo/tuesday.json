@@ -1,0 +1,7 @@
+{
+  "date": "2027-01-12",
+  "applicants": [
+    { "id": "reyes", "people": ["Luz", "Teo"] },
+    { "id": "ito", "people": ["Aki"], "travel_date": "2027-01-21" }
+  ]
+}

@@ -1,0 +1,122 @@
+// These tests run the real main on a simulated machine.
+import server/scenarios {
+  CommandResult, check_all_or_nothing, check_concurrent, read_file, run_command, write_file,
+}
+
+const office_file =
+  `{"shifts":[{"counter":"A","opens":"09:00","closes":"10:00","dates":["2027-01-06"]}],`
+    + `"production":{"standard_days":10,"express_days":1,"delivery_days":0},"past_urgent":[0]}`
+
+fn with_tool(scene: fn()) {
+  files: [(Str, [u8])] = [
+    ("book", `{"parties":[]}`),
+    ("office", office_file),
+    ("ann", `{"date":"2027-01-04","applicants":[{"id":"ann","people":["Ann","Al"]}]}`),
+    (
+      "bo",
+      `{"date":"2027-01-04","applicants":[{"id":"bo","people":["Bo"],"travel_date":"2027-01-05"}]}`,
+    ),
+    ("cy", `{"date":"2027-01-04","applicants":[{"id":"cy","people":["Cy","Col","Cat"]}]}`),
+    ("quiet", `{"date":"2027-01-04"}`),
+  ]
+
+  scenarios.run(main, autostart: false, files: files, scene)
+}
+
+test "the desk's sheet shows this run and earlier ones" with scenarios {
+  with_tool(() => {
+    expect run_command("new fresh") == CommandResult {}
+    expect run_command("plan fresh office ann").exit_code == 0
+    expect run_command("plan fresh office cy").exit_code == 0
+    sheet = """
+      Plan of 2027-01-04 (* marks what was made today)
+
+      Cannot be served in time:
+      id  travels     why
+      bo  2027-01-05  even an appointment today would be too late
+
+      Appointments:
+      id     when                         people   service   arrives     travels
+      ann *  2027-01-06 09:00-09:30 at A  Ann, Al  standard  2027-01-20  -
+
+      Offers of earlier dates: none
+
+      Waiting:
+      id  travels
+      cy  -
+
+      Minutes:
+      date        counter  booked  offered  reserved  open
+      2027-01-06       60      30        0         0    30
+
+      """
+
+    expect run_command("plan fresh office bo") == CommandResult { stdout: sheet }
+  })
+}
+
+test "a dry run prints the same report, and saves nothing" with scenarios {
+  with_tool(() => {
+    tried = run_command("plan book office ann --json --dry-run")
+    expect read_file("book") == `{"parties":[]}`
+    expect json.decode<reports.Report>(tried.stdout).appointments[0].people == ["Ann", "Al"]
+    expect run_command("plan book office ann --json") == tried
+  })
+}
+
+test "a reply is read from the intake" with scenarios {
+  with_tool(() => {
+    expect run_command("plan book office ann").exit_code == 0
+    reply = `{"ann":{"answer":"rebook","date":"2027-01-06","time":"09:00"}}`
+    write_file("reply", `{"date":"2027-01-05","replies":` + reply + "}")
+    expect run_command("plan book office reply").stdout.contains("Waiting:\nid   travels\nann  -\n")
+    write_file("reply", `{"date":"2027-01-05","replies":{"ann":{"answer":"cancel"}}}`)
+    expect run_command("plan book office reply").stdout.contains("Waiting: none\n")
+  })
+}
+
+test "a refused run says why, and leaves the book alone" with scenarios {
+  with_tool(() => {
+    expect run_command("plan book office ann").exit_code == 0
+    before = read_file("book")
+    expect run_command("plan book office ann")
+      == CommandResult { exit_code: 1, stderr: "reserves: ann: another application has this id\n" }
+    expect run_command("new book").exit_code == 2
+    expect read_file("book") == before
+  })
+}
+
+test "a book that's missing or damaged isn't taken for an empty one" with scenarios {
+  with_tool(() => {
+    expect run_command("plan typo office ann")
+      == CommandResult { exit_code: 2, stderr: "reserves: \"typo\": no such file or folder\n" }
+    write_file("book", `{"parties":[`)
+    expect run_command("plan book office ann").exit_code == 2
+    expect read_file("book") == `{"parties":[` and read_file("typo") is none
+  })
+}
+
+test "a misspelled field or a second reply from one party is refused" with scenarios {
+  with_tool(() => {
+    expect run_command("plan book office ann").exit_code == 0
+    field = each(
+      `"applicants":[{"id":"di","people":["Di"],"travel":"2027-01-09"}]`,
+      `"applicants":[{"id":"di","people":[]}]`,
+      `"replies":{"ann":{"answer":"cancel"},"ann":{"answer":"cancel"}}`,
+    )
+
+    write_file("bad", `{"date":"2027-01-04",` + field + "}")
+    outcome = run_command("plan book office bad")
+    expect outcome.exit_code == 2 and outcome.stderr.starts_with("reserves: bad: ")
+  })
+}
+
+test "two desks at once act as if one ran after the other" with scenarios {
+  with_tool(() => check_concurrent("plan book office ann", "plan book office cy"))
+}
+
+test "whatever fails, the book is the old one or the new one" with scenarios {
+  with_tool(() => {
+    check_all_or_nothing("plan book office ann", reads: ["plan book office quiet --dry-run"])
+  })
+}
