@@ -29,12 +29,13 @@ pub fn Calendar.new(office: Office, today: Date) -> Calendar {
 
   policy = office.policy
   full_reserve = policy.full_reserve(office.past_urgent)
+  last_held = policy.places_to_hold(full_reserve, 1)
   var days = Map<Date, Day>()
   for date in office.open_dates(today) {
     shifts = office.shifts_on(date)
     refuse_overlaps(shifts)
     held = policy.places_to_hold(full_reserve, time.days_between(today, date))
-    days[date] = Day.new(shifts, policy.minutes_per_person, held)
+    days[date] = Day.new(shifts, policy.minutes_per_person, held, last_held)
   }
 
   Calendar { days }
@@ -60,6 +61,13 @@ pub fn Calendar.occupy(edit self, slot: Slot) -> Bool {
 
   edit day = @days.get(slot.date) else return false
   day.occupy(slot)
+}
+
+pub fn Calendar.save_up(edit self, date: Date, minutes: Int) {
+  claim every other: Date { @counter_on(other) == (old self).counter_on(other) }
+  claim every other: Date { @taken_on(other) == (old self).taken_on(other) }
+
+  @days[date].save_up(minutes)
 }
 
 // Gives up the free time that has already gone by today.

@@ -11,6 +11,8 @@ pub type Day {
   pub readonly counter_minutes: Int,
   pub readonly taken_minutes: Int,
   minutes_to_hold: Size,
+  last_to_hold: Size,    // What will be held on the day before, after the last release.
+  awaited_minutes: Int,  // What the parties that are waiting for this day's releases need.
   minutes_per_person: Positive,
   gaps: List<Slot>,
   room: Room,  // This saves a search of the gaps on a day that's full.
@@ -36,7 +38,12 @@ fn measure(gaps: [Slot], minutes_per_person: Positive) -> Room {
 }
 
 // The shifts have to be on one date, and mustn't overlap at any counter.
-pub fn Day.new(shifts: [Slot], minutes_per_person: Positive, places_to_hold: u32) -> Day {
+pub fn Day.new(
+  shifts: [Slot],
+  minutes_per_person: Positive,
+  places_to_hold: u32,
+  last_places: u32,
+) -> Day {
   claim result.counter_minutes == shifts.sum(shift => shift.minutes())
   claim result.taken_minutes == 0
 
@@ -44,6 +51,8 @@ pub fn Day.new(shifts: [Slot], minutes_per_person: Positive, places_to_hold: u32
     counter_minutes: shifts.sum(shift => Int(shift.minutes())),
     taken_minutes: 0,
     minutes_to_hold: Int(places_to_hold) * minutes_per_person,
+    last_to_hold: Int(last_places) * minutes_per_person,
+    awaited_minutes: 0,
     minutes_per_person,
     gaps: copy shifts,
     room: measure(shifts, minutes_per_person),
@@ -56,7 +65,23 @@ pub fn Day.reserved_minutes(self) -> Int {
   min(@minutes_to_hold, @room.usable)
 }
 
-pub fn Day.open_minutes(self) -> Int { @room.usable - @reserved_minutes() }
+// Returns the released time that's being saved up for parties who need more of it.
+pub fn Day.saved_minutes(self) -> Int { min(@awaited_minutes, @room.usable - @reserved_minutes()) }
+
+pub fn Day.open_minutes(self) -> Int { @room.usable - @reserved_minutes() - @saved_minutes() }
+
+// Says whether the releases that are still to come will make room for a party, unless emergencies
+// use them up.
+pub fn Day.will_fit(self, minutes: Int) -> Bool {
+  minutes <= @room.longest and minutes <= @room.usable - @last_to_hold - @awaited_minutes
+}
+
+// Keeps this many minutes of released time from everyone but emergencies.
+pub fn Day.save_up(edit self, minutes: Int) {
+  claim @counter_minutes == old @counter_minutes and @taken_minutes == old @taken_minutes
+
+  @awaited_minutes += minutes
+}
 
 // Finds a slot in the shortest gap that fits, which leaves the long gaps for families.
 pub fn Day.find(self, minutes: Int, access: Access) -> Slot? {

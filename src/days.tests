@@ -1,7 +1,7 @@
 import ./samples { at, slot }
 
 test "only an emergency can take the reserve" {
-  var day = Day.new([slot(4, "09:00", "10:00")], 15, 3)
+  var day = Day.new([slot(4, "09:00", "10:00")], 15, 3, 0)
   expect day.reserved_minutes() == 45 and day.open_minutes() == 15
   expect day.find(30, :open_time) is none
   expect day.find(15, :open_time) == slot(4, "09:00", "09:15")
@@ -12,22 +12,22 @@ test "only an emergency can take the reserve" {
 }
 
 test "scraps that are too short for anyone don't count as a reserve" {
-  day = Day.new([slot(4, "09:00", "09:25"), slot(4, "10:00", "10:10")], 15, 9)
+  day = Day.new([slot(4, "09:00", "09:25"), slot(4, "10:00", "10:10")], 15, 9, 0)
   expect day.counter_minutes == 35 and day.reserved_minutes() == 15
 }
 
 test "a family isn't split over a break or two counters" {
   shifts = [slot(4, "09:00", "09:30"), slot(4, "09:30", "10:00", "B"), slot(4, "13:00", "13:30")]
-  expect Day.new(shifts, 15, 0).find(45, :reserve_too) is none
+  expect Day.new(shifts, 15, 0, 0).find(45, :reserve_too) is none
 }
 
 test "one person takes the short gap, and leaves the long one for a family" {
-  day = Day.new([slot(4, "09:00", "10:00"), slot(4, "13:00", "13:15")], 15, 0)
+  day = Day.new([slot(4, "09:00", "10:00"), slot(4, "13:00", "13:15")], 15, 0, 0)
   expect day.find(15, :open_time) == slot(4, "13:00", "13:15")
 }
 
 test "a slot can be taken only once, and only inside a shift" {
-  var day = Day.new([slot(4, "09:00", "10:00")], 15, 0)
+  var day = Day.new([slot(4, "09:00", "10:00")], 15, 0, 0)
   expect day.occupy(slot(4, "09:15", "09:30"))
   expect not day.occupy(slot(4, "09:20", "09:35"))
   expect not day.occupy(slot(4, "09:50", "10:05"))
@@ -37,8 +37,17 @@ test "a slot can be taken only once, and only inside a shift" {
 }
 
 test "time that has gone by isn't given out" {
-  var day = Day.new([slot(4, "08:00", "08:30"), slot(4, "09:00", "10:00")], 15, 0)
+  var day = Day.new([slot(4, "08:00", "08:30"), slot(4, "09:00", "10:00")], 15, 0, 0)
   day.close_before(at("09:40"))
   expect day.find(15, :open_time) == slot(4, "09:40", "09:55")
   expect day.find(30, :reserve_too) is none
+}
+
+test "time that's saved up is kept from everyone but emergencies" {
+  var day = Day.new([slot(4, "09:00", "10:00")], 15, 3, 1)
+  expect day.will_fit(45) and not day.will_fit(60)
+  day.save_up(30)
+  expect day.saved_minutes() == 15 and day.reserved_minutes() == 45
+  expect day.will_fit(15) and not day.will_fit(30)
+  expect day.find(15, :open_time) is none and day.find(60, :reserve_too) is not none
 }

@@ -46,8 +46,8 @@ test "the desk's sheet shows this run and earlier ones" with scenarios {
       cy  -
 
       Minutes:
-      date        counter  booked  offered  reserved  open
-      2027-01-06       60      30        0         0    30
+      date        counter  booked  offered  reserved  saved  open
+      2027-01-06       60      30        0         0      0    30
 
       """
 

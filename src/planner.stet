@@ -50,7 +50,11 @@ pub fn plan(book: Book, office: Office, intake: Intake) -> Plan {
   // Newcomers are at the end of the line, so each pass reaches them last.
   var planned = Plan.seat(office, now, line)
   for at in 0..planned.parties.size { planned.give_urgent_time(at) }
-  for at in 0..planned.parties.size { planned.give_open_time(at) }
+  for at in 0..planned.parties.size {
+    planned.give_open_time(at)
+    planned.save_up_for(at)
+  }
+
   planned
 }
 
@@ -158,6 +162,24 @@ fn Plan.first_open_slot(self, party: Party) -> Slot? {
     if date == @now.date or not party.would_take(date) { continue }
     slot = day.find(minutes, :open_time) else continue
     return if party.is_in_time(@office.production, slot.date) { slot } else { none }
+  }
+
+  none
+}
+
+// Time is released a little at a time, so smaller parties further back in line would take each
+// piece before there was enough for a family. So it's saved up, on the first day that will fit.
+fn Plan.save_up_for(edit self, at: Size) {
+  party = @parties[at]
+  if not party.is_looking(@office.production) { return }
+  minutes = @office.minutes_for(party.application.people.size)
+  date = @first_day_to_fit(party, minutes) else return
+  if party.is_in_time(@office.production, date) { @calendar.save_up(date, minutes) }
+}
+
+fn Plan.first_day_to_fit(self, party: Party, minutes: Int) -> Date? {
+  for date, day in @calendar.days {
+    if day.will_fit(minutes) and date != @now.date and party.would_take(date) { return date }
   }
 
   none

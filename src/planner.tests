@@ -1,3 +1,4 @@
+import ./reserves { Policy }
 import ./samples { applicant, at, jan, office, shift, slot, traveler }
 
 // Plans one day, and leaves the result in the book.
@@ -263,4 +264,31 @@ test "a new emergency is offered an earlier day only after those already waiting
   book.run(office([5, 6], reserve: 4), 4, [traveler("bo", 9), traveler("cy", 9)])
   expect book.booked("ann") == slot(5, "09:00", "09:15")
   expect book.offered("bo") == slot(5, "09:15", "09:30") and book.offered("cy") is none
+}
+
+// The 10th is fully reserved, and releases one place on each of the 7th, 8th and 9th.
+fn slow_release() -> Office {
+  Office { ..office([10], reserve: 4), policy: Policy { urgent_days: 4 } }
+}
+
+test "released time is saved up for a waiting family, and not lost to newcomers piece by piece" {
+  var book = Book.empty()
+  book.run(slow_release(), 4, [applicant("ann", 3)])
+  for day in 7..=9 { book.run(slow_release(), day, [applicant("new {day}")]) }
+  expect book.booked("ann") == slot(10, "09:00", "09:45")
+  expect book.parties.count(party => party.appointment is not none) == 1
+}
+
+test "nothing is saved up for a family that will never fit" {
+  var book = Book.empty()
+  book.run(slow_release(), 7, [applicant("ann", 4), applicant("bo")])
+  expect book.booked("bo") == slot(10, "09:00", "09:15")
+}
+
+test "an emergency can take what was saved up, and the rest then goes to others" {
+  var book = Book.empty()
+  book.run(slow_release(), 8, [applicant("ann", 3), applicant("bo")])
+  expect book.booked("bo") is none
+  book.run(slow_release(), 8, [traveler("cy", 13)])
+  expect book.booked("cy") is not none and book.booked("bo") is not none
 }

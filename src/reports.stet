@@ -17,13 +17,14 @@ pub data Report {
 
 pub Report is Json
 
-// Any counter time beyond the other four has gone by, or is in scraps too short for one person.
+// Any counter time beyond the other five has gone by, or is in scraps too short for one person.
 pub data DayTotals {
   date: Date,
   counter_minutes: Int,
   booked_minutes: Int,
   offered_minutes: Int,
   reserved_minutes: Int,
+  saved_minutes: Int,  // This is released, and is being saved up for a family that needs more.
   open_minutes: Int,
 }
 
@@ -87,6 +88,7 @@ fn day_totals(plan: Plan) -> List<DayTotals> {
       booked_minutes: day.taken_minutes - offered_minutes,
       offered_minutes,
       reserved_minutes: day.reserved_minutes(),
+      saved_minutes: day.saved_minutes(),
       open_minutes: day.open_minutes(),
     }
   })

@@ -18,9 +18,9 @@ pub fn sheet(report: Report) -> Text {
     section("Waiting", ["id", "travels"], report.waiting.map(waiting_row)),
     section(
       "Minutes",
-      ["date", "counter", "booked", "offered", "reserved", "open"],
+      ["date", "counter", "booked", "offered", "reserved", "saved", "open"],
       report.days.map(day_row),
-      [:left, :right, :right, :right, :right, :right],
+      [:left, :right, :right, :right, :right, :right, :right],
     ),
   ]
 
@@ -59,6 +59,7 @@ fn day_row(day: DayTotals) -> Row {
     "{day.booked_minutes}",
     "{day.offered_minutes}",
     "{day.reserved_minutes}",
+    "{day.saved_minutes}",
     "{day.open_minutes}",
   ]
 }
