@@ -48,6 +48,19 @@ pub Book is Json { is_saved = true }
 
 pub fn Book.empty() -> Book { Book { last_run: none, parties: [] } }
 
+// The minutes of a day that are booked for these parties or offered to them.
+pub spec fn promised(parties: [Party], date: Date) -> Int {
+  parties.sum(party => party.booked_on(date)) + parties.sum(party => party.offered_on(date))
+}
+
+pub spec fn Party.booked_on(self, date: Date) -> Int {
+  if @appointment is some(held) and held.slot.date == date { held.slot.minutes() } else { 0 }
+}
+
+pub spec fn Party.offered_on(self, date: Date) -> Int {
+  if @offer is some(held) and held.slot.date == date { held.slot.minutes() } else { 0 }
+}
+
 pub fn Party.id(self) -> Str { @application.id }
 
 pub fn Party.can_come(self, date: Date) -> Bool { not @application.cannot_come.has(date) }

@@ -3,8 +3,8 @@
 import json { Json }
 import time { Date }
 import ./calendars { Calendar }
-import ./offices { Office }
-import ./parties { Application, Appointment, Book, Id, Offer, Party, Reply }
+import ./offices { Office, counter_time }
+import ./parties { Application, Appointment, Book, Id, Offer, Party, Reply, promised }
 import ./production { Production }
 import ./refusals { Refusal }
 import ./slots { ClockTime, Slot, When }
@@ -25,9 +25,19 @@ pub type Plan {
   pub readonly parties: List<Party>,
   pub readonly calendar: Calendar,
 }
+  claim every date: Date { @calendar.taken_on(date) == promised(@parties, date) }
+  claim every date: Date { @calendar.counter_on(date) <= counter_time(@office, date) }
 
 // Fails with a Refusal if the inputs contradict each other.
 pub fn plan(book: Book, office: Office, intake: Intake) -> Plan {
+  // Booked, offered and reserved minutes never exceed a day's counter time.
+  claim if succeeds {
+    every date: Date {
+      promised(result.parties, date) + result.calendar.reserved_on(date)
+        <= counter_time(office, date)
+    }
+  }
+
   now = When { date: intake.date, time: intake.time }
   if book.last_run is some(last) and now < last { fail Refusal.before_last_run(last) }
 
@@ -111,7 +121,14 @@ fn refuse_repeated_ids(line: [Party]) {
 // Starts a plan in which everyone has what they were already promised.
 fn Plan.seat(office: Office, now: When, take line: List<Party>) -> Plan {
   var calendar = Calendar(office, now.date), displaced = List<Text>()
-  for party in line {
+  for at, party in line {
+    invariant every date: Date { calendar.counter_on(date) <= counter_time(office, date) }
+    invariant if displaced.is_empty() {
+      every date: Date {
+        calendar.taken_on(date) == line[..at].sum(each => each.booked_on(date))
+      }
+    }
+
     if party.appointment is some(appointment) and not calendar.occupy(appointment.slot) {
       displaced.push(party.id())
     }
@@ -120,8 +137,14 @@ fn Plan.seat(office: Office, now: When, take line: List<Party>) -> Plan {
   if not displaced.is_empty() { fail Refusal.no_counter_for(displaced) }
 
   // An offer isn't confirmed, so it's just withdrawn if its counter has closed.
-  for edit party in line {
-    if party.offer is some(offer) and not calendar.occupy(offer.slot) { party.offer = none }
+  for at in 0..line.size {
+    invariant every date: Date { calendar.counter_on(date) <= counter_time(office, date) }
+    invariant every date: Date {
+      calendar.taken_on(date)
+        == line.sum(each => each.booked_on(date)) + line[..at].sum(each => each.offered_on(date))
+    }
+
+    if line[at].offer is some(offer) and not calendar.occupy(offer.slot) { line[at].offer = none }
   }
 
   calendar.close_before(now.date, now.time)
@@ -187,6 +210,8 @@ fn Plan.first_day_to_fit(self, party: Party, minutes: Int) -> Date? {
 
 // Books the slot for a party that has no appointment, and only offers it to one that has.
 fn Plan.give(edit self, at: Size, slot: Slot) {
+  require @parties[at].offer is none
+
   if not @calendar.occupy(slot) { panic("a slot that was just found is free") }
   today = @now.date
   edit party = @parties[at]

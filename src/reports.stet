@@ -1,7 +1,8 @@
 // What the desk gets from a plan. A report shows the whole book, so a lost one can be made again.
 import json { Json }
 import time { Date }
-import ./parties { Party }
+import ./offices { counter_time }
+import ./parties { Party, promised }
 import ./planner { Plan }
 import ./production { Production, Service, can_finish }
 import ./slots { Slot }
@@ -58,6 +59,13 @@ pub fn report(plan: Plan) -> Report {
     (entry.timing is :in_time)
       == (entry.travel_date is some(travel)
         and can_finish(plan.office.production, entry.service, entry.slot.date, travel))
+  }
+
+  // The totals are those of the book, and never exceed the day's counter time.
+  claim every day in result.days {
+    day.booked_minutes + day.offered_minutes == promised(plan.parties, day.date)
+      and day.booked_minutes + day.offered_minutes + day.reserved_minutes
+        <= counter_time(plan.office, day.date)
   }
 
   today = plan.now.date
