@@ -28,6 +28,42 @@ pub type Plan {
   claim every date: Date { @calendar.taken_on(date) == promised(@parties, date) }
   claim every date: Date { @calendar.counter_on(date) <= counter_time(@office, date) }
 
+// A party may leave the book only by canceling, or once the day of its appointment has passed.
+pub spec fn may_leave(was: Party, reply: Reply?, today: Date) -> Bool {
+  match reply {
+    some(:cancel) => true
+    some(:accept(_)) | some(:rebook(_)) => false
+    else => was.appointment is some(held) and held.slot.date < today
+  }
+}
+
+// Says that `party` is the same people as `was`, with the appointment that they last agreed to.
+pub spec fn honors(was: Party, reply: Reply?, party: Party) -> Bool {
+  party.application.id == was.application.id
+    and party.application.people == was.application.people
+    and match reply {
+      some(:accept(named)) => was.offer is some(offer)
+        and offer.slot.begins() == named
+        and party.appointment?.slot == offer.slot
+      some(:rebook(named)) => was.appointment is some(held) and held.slot.begins() == named
+      else => was.appointment is none or party.appointment == was.appointment
+    }
+}
+
+pub spec fn has_distinct_ids(parties: [Party]) -> Bool {
+  every i in 0..parties.size {
+    every j in 0..i { parties[i].application.id != parties[j].application.id }
+  }
+}
+
+// Says that a step of planning left everyone in place, with any appointment that they had.
+spec fn only_adds(before: [Party], after: [Party]) -> Bool {
+  after.size == before.size and every at in 0..before.size {
+    identical(after[at].application, before[at].application)
+      and (before[at].appointment is none or after[at].appointment == before[at].appointment)
+  }
+}
+
 // Fails with a Refusal if the inputs contradict each other.
 pub fn plan(book: Book, office: Office, intake: Intake) -> Plan {
   // Booked, offered and reserved minutes never exceed a day's counter time.
@@ -37,6 +73,25 @@ pub fn plan(book: Book, office: Office, intake: Intake) -> Plan {
         <= counter_time(office, date)
     }
   }
+
+  // Nobody drops out of the book, and a confirmed appointment never moves without agreement.
+  claim if succeeds {
+    every was in book.parties {
+      may_leave(was, intake.replies.get(was.application.id), intake.date)
+        or any party in result.parties {
+          honors(was, intake.replies.get(was.application.id), party)
+        }
+    }
+  }
+
+  claim if succeeds {
+    every application in intake.applicants {
+      any party in result.parties { identical(party.application, application) }
+    }
+  }
+
+  // An id stands for one party, so the claims above can't be met by a namesake.
+  claim if succeeds { has_distinct_ids(result.parties) }
 
   now = When { date: intake.date, time: intake.time }
   if book.last_run is some(last) and now < last { fail Refusal.before_last_run(last) }
@@ -57,10 +112,25 @@ pub fn plan(book: Book, office: Office, intake: Intake) -> Plan {
     }
   }
 
-  // Newcomers are at the end of the line, so each pass reaches them last.
-  var planned = Plan.seat(office, now, line)
-  for at in 0..planned.parties.size { planned.give_urgent_time(at) }
-  for at in 0..planned.parties.size {
+  share_out(office, now, line)
+}
+
+// Newcomers are at the end of the line, so each pass reaches them last.
+fn share_out(office: Office, now: When, line: [Party]) -> Plan {
+  claim if succeeds {
+    identical(result.office, office) and only_adds(line, result.parties)
+  }
+
+  var planned = Plan.seat(office, now, copy line)
+  for at in 0..line.size {
+    invariant identical(planned.office, office) and only_adds(line, planned.parties)
+
+    planned.give_urgent_time(at)
+  }
+
+  for at in 0..line.size {
+    invariant identical(planned.office, office) and only_adds(line, planned.parties)
+
     planned.give_open_time(at)
     planned.save_up_for(at)
   }
@@ -93,13 +163,25 @@ fn carried_over(
   now: When,
   production: Production,
 ) -> List<Party> {
+  claim if succeeds {
+    every was in parties {
+      may_leave(was, replies.get(was.application.id), now.date)
+        or any party in result { honors(was, replies.get(was.application.id), party) }
+    }
+  }
+
   known = Set.of(parties.map(party => party.application.id))
   for id, _ in replies {
     if not known.has(id) { fail Refusal.not_in_book(id) }
   }
 
   var line = List<Party>()
-  for party in parties {
+  for at, party in parties {
+    invariant every was in parties[..at] {
+      may_leave(was, replies.get(was.application.id), now.date)
+        or any kept in line { honors(was, replies.get(was.application.id), kept) }
+    }
+
     var answered = party
     if replies.get(party.application.id) is some(reply) {
       answered = party.after_reply(reply, now) else continue
@@ -112,14 +194,25 @@ fn carried_over(
 }
 
 fn refuse_repeated_ids(line: [Party]) {
+  claim succeeds == has_distinct_ids(line)
+
   var ids = Set<Text>()
-  for party in line {
+  for at, party in line {
+    invariant has_distinct_ids(line[..at])
+    invariant every id: Text {
+      ids.has(id) == any j in 0..at { line[j].application.id == id }
+    }
+
     if not ids.add(party.id()) { fail Refusal.id_in_use(party.id()) }
   }
 }
 
 // Starts a plan in which everyone has what they were already promised.
 fn Plan.seat(office: Office, now: When, take line: List<Party>) -> Plan {
+  claim if succeeds {
+    identical(result.office, office) and only_adds(old line, result.parties)
+  }
+
   var calendar = Calendar(office, now.date), displaced = List<Text>()
   for at, party in line {
     invariant every date: Date { calendar.counter_on(date) <= counter_time(office, date) }
@@ -138,6 +231,7 @@ fn Plan.seat(office: Office, now: When, take line: List<Party>) -> Plan {
 
   // An offer isn't confirmed, so it's just withdrawn if its counter has closed.
   for at in 0..line.size {
+    invariant only_adds(old line, line)
     invariant every date: Date { calendar.counter_on(date) <= counter_time(office, date) }
     invariant every date: Date {
       calendar.taken_on(date)
@@ -211,6 +305,7 @@ fn Plan.first_day_to_fit(self, party: Party, minutes: Int) -> Date? {
 // Books the slot for a party that has no appointment, and only offers it to one that has.
 fn Plan.give(edit self, at: Size, slot: Slot) {
   require @parties[at].offer is none
+  claim only_adds(old @parties, @parties)
 
   if not @calendar.occupy(slot) { panic("a slot that was just found is free") }
   today = @now.date
