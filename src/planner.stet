@@ -5,7 +5,7 @@ import time { Date }
 import ./calendars { Calendar }
 import ./offices { Office, counter_time }
 import ./parties { Application, Appointment, Book, Id, Offer, Party, Reply, promised }
-import ./production { Production }
+import ./production { Production, can_finish }
 import ./refusals { Refusal }
 import ./slots { ClockTime, Slot, When }
 
@@ -37,10 +37,13 @@ pub spec fn may_leave(was: Party, reply: Reply?, today: Date) -> Bool {
   }
 }
 
-// Says that `party` is the same people as `was`, with the appointment that they last agreed to.
-pub spec fn honors(was: Party, reply: Reply?, party: Party) -> Bool {
+// Says that `party` is the same people as `was`, with any trip that's still to come, and the
+// appointment that they last agreed to.
+pub spec fn honors(was: Party, reply: Reply?, today: Date, party: Party) -> Bool {
   party.application.id == was.application.id
     and party.application.people == was.application.people
+    and (party.application.travel_date == was.application.travel_date
+      or was.application.travel_date is some(travel) and travel < today)
     and match reply {
       some(:accept(named)) => was.offer is some(offer)
         and offer.slot.begins() == named
@@ -50,17 +53,41 @@ pub spec fn honors(was: Party, reply: Reply?, party: Party) -> Bool {
     }
 }
 
+pub spec fn holds(party: Party, slot: Slot) -> Bool {
+  party.appointment?.slot == slot or party.offer?.slot == slot
+}
+
+pub spec fn had(before: [Party], party: Party, slot: Slot) -> Bool {
+  any was in before {
+    was.application.id == party.application.id and holds(was, slot)
+  }
+}
+
+pub spec fn suits(office: Office, application: Application, slot: Slot) -> Bool {
+  slot.end.minute - slot.start.minute == application.people.size * office.policy.minutes_per_person
+    and not application.cannot_come.has(slot.date)
+    and if application.travel_date is some(travel) {
+      can_finish(office.production, :express, slot.date, travel)
+    }
+}
+
 pub spec fn has_distinct_ids(parties: [Party]) -> Bool {
   every i in 0..parties.size {
     every j in 0..i { parties[i].application.id != parties[j].application.id }
   }
 }
 
-// Says that a step of planning left everyone in place, with any appointment that they had.
-spec fn only_adds(before: [Party], after: [Party]) -> Bool {
+// Says that a step of planning left everyone in place, with any appointment that they had, and
+// gave them only slots that suit them.
+spec fn only_adds(office: Office, before: [Party], after: [Party]) -> Bool {
   after.size == before.size and every at in 0..before.size {
     identical(after[at].application, before[at].application)
       and (before[at].appointment is none or after[at].appointment == before[at].appointment)
+      and every slot: Slot {
+        if holds(after[at], slot) {
+          holds(before[at], slot) or suits(office, after[at].application, slot)
+        }
+      }
   }
 }
 
@@ -79,7 +106,7 @@ pub fn plan(book: Book, office: Office, intake: Intake) -> Plan {
     every was in book.parties {
       may_leave(was, intake.replies.get(was.application.id), intake.date)
         or any party in result.parties {
-          honors(was, intake.replies.get(was.application.id), party)
+          honors(was, intake.replies.get(was.application.id), intake.date, party)
         }
     }
   }
@@ -87,6 +114,17 @@ pub fn plan(book: Book, office: Office, intake: Intake) -> Plan {
   claim if succeeds {
     every application in intake.applicants {
       any party in result.parties { identical(party.application, application) }
+    }
+  }
+
+  // Whatever is newly booked or offered sees the whole family together, in time for any trip.
+  claim if succeeds {
+    every party in result.parties {
+      every slot: Slot {
+        if holds(party, slot) {
+          suits(office, party.application, slot) or had(book.parties, party, slot)
+        }
+      }
     }
   }
 
@@ -118,18 +156,18 @@ pub fn plan(book: Book, office: Office, intake: Intake) -> Plan {
 // Newcomers are at the end of the line, so each pass reaches them last.
 fn share_out(office: Office, now: When, line: [Party]) -> Plan {
   claim if succeeds {
-    identical(result.office, office) and only_adds(line, result.parties)
+    identical(result.office, office) and only_adds(office, line, result.parties)
   }
 
   var planned = Plan.seat(office, now, copy line)
   for at in 0..line.size {
-    invariant identical(planned.office, office) and only_adds(line, planned.parties)
+    invariant identical(planned.office, office) and only_adds(office, line, planned.parties)
 
     planned.give_urgent_time(at)
   }
 
   for at in 0..line.size {
-    invariant identical(planned.office, office) and only_adds(line, planned.parties)
+    invariant identical(planned.office, office) and only_adds(office, line, planned.parties)
 
     planned.give_open_time(at)
     planned.save_up_for(at)
@@ -165,8 +203,17 @@ fn carried_over(
 ) -> List<Party> {
   claim if succeeds {
     every was in parties {
-      may_leave(was, replies.get(was.application.id), now.date)
-        or any party in result { honors(was, replies.get(was.application.id), party) }
+      may_leave(was, replies.get(was.application.id), now.date) or any party in result {
+        honors(was, replies.get(was.application.id), now.date, party)
+      }
+    }
+  }
+
+  claim if succeeds {
+    every party in result {
+      every slot: Slot {
+        if holds(party, slot) { had(parties, party, slot) }
+      }
     }
   }
 
@@ -179,7 +226,13 @@ fn carried_over(
   for at, party in parties {
     invariant every was in parties[..at] {
       may_leave(was, replies.get(was.application.id), now.date)
-        or any kept in line { honors(was, replies.get(was.application.id), kept) }
+        or any kept in line { honors(was, replies.get(was.application.id), now.date, kept) }
+    }
+
+    invariant every kept in line {
+      every slot: Slot {
+        if holds(kept, slot) { had(parties, kept, slot) }
+      }
     }
 
     var answered = party
@@ -210,7 +263,7 @@ fn refuse_repeated_ids(line: [Party]) {
 // Starts a plan in which everyone has what they were already promised.
 fn Plan.seat(office: Office, now: When, take line: List<Party>) -> Plan {
   claim if succeeds {
-    identical(result.office, office) and only_adds(old line, result.parties)
+    identical(result.office, office) and only_adds(office, old line, result.parties)
   }
 
   var calendar = Calendar(office, now.date), displaced = List<Text>()
@@ -231,7 +284,7 @@ fn Plan.seat(office: Office, now: When, take line: List<Party>) -> Plan {
 
   // An offer isn't confirmed, so it's just withdrawn if its counter has closed.
   for at in 0..line.size {
-    invariant only_adds(old line, line)
+    invariant only_adds(office, old line, line)
     invariant every date: Date { calendar.counter_on(date) <= counter_time(office, date) }
     invariant every date: Date {
       calendar.taken_on(date)
@@ -256,6 +309,8 @@ fn Plan.give_urgent_time(edit self, at: Size) {
 
 // Taking the last day that will do leaves the nearer reserves for people who must leave sooner.
 fn Plan.last_slot_in_time(self, party: Party) -> Slot? {
+  claim if result is some(slot) { suits(@office, party.application, slot) }
+
   minutes = @office.minutes_for(party.application.people.size)
   var last: Slot? = none
   for _, day in @calendar.days {
@@ -274,10 +329,12 @@ fn Plan.give_open_time(edit self, at: Size) {
 
 // Today is left out, since people need notice. What's left of today is kept for emergencies.
 fn Plan.first_open_slot(self, party: Party) -> Slot? {
+  claim if result is some(slot) { suits(@office, party.application, slot) }
+
   minutes = @office.minutes_for(party.application.people.size)
-  for date, day in @calendar.days {
-    if date == @now.date or not party.would_take(date) { continue }
+  for _, day in @calendar.days {
     slot = day.find(minutes, :open_time) else continue
+    if slot.date == @now.date or not party.would_take(slot.date) { continue }
     return if party.is_in_time(@office.production, slot.date) { slot } else { none }
   }
 
@@ -305,7 +362,8 @@ fn Plan.first_day_to_fit(self, party: Party, minutes: Int) -> Date? {
 // Books the slot for a party that has no appointment, and only offers it to one that has.
 fn Plan.give(edit self, at: Size, slot: Slot) {
   require @parties[at].offer is none
-  claim only_adds(old @parties, @parties)
+  proved require suits(@office, @parties[at].application, slot)
+  claim only_adds(@office, old @parties, @parties)
 
   if not @calendar.occupy(slot) { panic("a slot that was just found is free") }
   today = @now.date

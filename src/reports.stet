@@ -61,12 +61,35 @@ pub fn report(plan: Plan) -> Report {
         and can_finish(plan.office.production, entry.service, entry.slot.date, travel))
   }
 
-  // The totals are those of the book, and never exceed the day's counter time.
-  claim every day in result.days {
-    day.booked_minutes + day.offered_minutes == promised(plan.parties, day.date)
-      and day.booked_minutes + day.offered_minutes + day.reserved_minutes
-        <= counter_time(plan.office, day.date)
+  // Every appointment is shown as it's in the book, and no others are.
+  claim result.appointments.size == plan.parties.count(party => party.appointment is not none)
+  claim every party in plan.parties {
+    if party.appointment is some(held) {
+      any entry in result.appointments {
+        entry.id == party.application.id
+          and entry.slot == held.slot
+          and entry.travel_date == party.application.travel_date
+      }
+    }
   }
+
+  // A traveler is listed as not in time, unless they have an appointment that's in time, or have
+  // none and aren't urgent yet.
+  claim every party in plan.parties {
+    if party.application.travel_date is some(travel) {
+      is_at_risk = match party.appointment {
+        some(held) => not can_finish(plan.office.production, :express, held.slot.date, travel)
+        none => plan.is_urgent(party)
+      }
+
+      if is_at_risk {
+        any entry in result.not_in_time { entry.id == party.application.id }
+      }
+    }
+  }
+
+  // The totals are those of the book, and never exceed the day's counter time.
+  claim every day in result.days { adds_up(plan, day) }
 
   today = plan.now.date
   bookings = plan.parties.filter_map(party => booking(party, plan.office.production, today))
@@ -80,12 +103,26 @@ pub fn report(plan: Plan) -> Report {
   }
 }
 
+pub spec fn adds_up(plan: Plan, day: DayTotals) -> Bool {
+  taken = day.booked_minutes + day.offered_minutes
+  taken == promised(plan.parties, day.date)
+    and taken + day.reserved_minutes <= counter_time(plan.office, day.date)
+}
+
 fn day_totals(plan: Plan) -> List<DayTotals> {
+  claim every day in result { adds_up(plan, day) }
+
   var offered = Map<Date, Int>()
   for party in plan.parties {
     if party.offer is some(offer) {
       offered.get_or_insert(offer.slot.date, 0) += offer.slot.minutes()
     }
+  }
+
+  // Naming these facts makes the proof much quicker.
+  prove every date, day in plan.calendar.days {
+    day.taken_minutes == plan.calendar.taken_on(date)
+      and day.counter_minutes == plan.calendar.counter_on(date)
   }
 
   plan.calendar.days.map((date, day) => {
