@@ -1,0 +1,229 @@
+// A slow, plain version of the planner, written from README.md and NOTES.md. It shares the
+// library's data types and none of its logic, and works everything out afresh from the line each
+// time.
+import time { Date }
+import ./offices { Office }
+import ./parties { Appointment, Offer, Party, Reply }
+import ./planner { Intake }
+import ./slots { ClockTime, Slot }
+
+pub data Model {
+  office: Office,
+  intake: Intake,
+  line: List<Party>,
+  awaited: Map<Date, Int> = Map(),
+}
+
+pub data Displaced { ids: List<Text> }
+
+// The intake has to be valid. Fails if the shifts leave out a confirmed appointment.
+pub fn model_of(before: [Party], office: Office, intake: Intake) -> Model {
+  var model = Model { office, intake, line: [] }
+  for party in before { model.carry(party) }
+  for application in intake.applicants { model.line.push(Party { application }) }
+
+  lost =
+    model.line.filter(party => party.appointment is some(held) and not model.is_staffed(held.slot))
+  if lost.size > 0 {
+    fail Displaced { ids: lost.map(party => party.application.id) }
+  }
+
+  for at in 0..model.line.size { model.serve_emergency(at) }
+  for at in 0..model.line.size { model.serve_in_turn(at) }
+  model
+}
+
+fn Model.carry(edit self, take party: Party) {
+  today = @intake.date
+  reply: Reply? = @intake.replies.get(party.application.id)
+  if reply is some(:cancel) { return }
+  if reply is some(:accept(_)) and party.offer is some(offer) {
+    party.appointment = Appointment { slot: offer.slot, booked_on: today }
+  }
+
+  if reply is some(:decline(named) | :rebook(named)) {
+    party.application.cannot_come.add(named.date)
+  }
+
+  if reply is some(:rebook(_)) { party.appointment = none }
+  if reply is not none { party.offer = none }
+
+  if party.appointment is some(held) and held.slot.date < today { return }
+  if party.application.travel_date is some(travel) and travel < today {
+    party.application.travel_date = none
+  }
+
+  if party.offer is some(offer) {
+    has_begun = offer.slot.date == today and offer.slot.start.minute < @intake.time.minute
+    if offer.answer_by < today or has_begun {
+      party.application.wants_earlier = false
+      party.offer = none
+    } else if not @is_staffed(offer.slot) or not @is_in_time(party, offer.slot.date) {
+      party.offer = none
+    }
+  }
+
+  @line.push(party)
+}
+
+fn Model.serve_emergency(edit self, at: Size) {
+  party = @line[at]
+  if party.offer is not none or @is_served(party) or not @is_urgent(party) { return }
+  slots = @useful_dates(party).filter_map(date => @best_fit(party, date))
+  if slots.last() is some(slot) { @give(at, slot) }
+}
+
+fn Model.serve_in_turn(edit self, at: Size) {
+  minutes = @minutes(@line[at])
+  slots = @later_dates(@line[at])
+    .filter(date => @room(date, @days_ahead(date)) >= minutes)
+    .filter_map(date => @best_fit(@line[at], date))
+  if slots.first() is some(slot) { @give(at, slot) }
+
+  will_fit = @later_dates(@line[at])
+    .filter(date => @room(date, 1) >= minutes and @best_fit(@line[at], date) is not none)
+  if will_fit.first() is some(date) { @awaited[date] = (@awaited.get(date) else 0) + minutes }
+}
+
+fn Model.give(edit self, at: Size, slot: Slot) {
+  today = @intake.date
+  if @line[at].appointment is none {
+    @line[at].appointment = Appointment { slot, booked_on: today }
+  } else {
+    limit = after(today, @office.policy.offer_days)
+    @line[at].offer = Offer {
+      slot,
+      made_on: today,
+      answer_by: if slot.date < limit { slot.date } else { limit },
+    }
+  }
+}
+
+fn after(date: Date, days: Int) -> Date { date.plus_days(days) else panic("tests stay near 2027") }
+
+fn Model.days_ahead(self, date: Date) -> Int { time.days_between(@intake.date, date) }
+
+fn Model.minutes(self, party: Party) -> Int {
+  party.application.people.size * @office.policy.minutes_per_person
+}
+
+pub fn Model.dates(self) -> List<Date> {
+  @intake.date.through(after(@intake.date, 20))
+    .filter(date => @office.shifts.any(shift => shift.dates.has(date)))
+}
+
+fn Model.useful_dates(self, party: Party) -> List<Date> {
+  @dates()
+    .filter(date => not party.application.cannot_come.has(date) and @is_in_time(party, date))
+    .filter(date => if party.appointment is some(held) { date < held.slot.date } else { true })
+}
+
+// Returns the days after today that this party is in line for.
+fn Model.later_dates(self, party: Party) -> List<Date> {
+  is_content = @is_served(party) and not party.application.wants_earlier
+  if party.offer is not none or is_content { return [] }
+  @useful_dates(party).filter(date => date > @intake.date)
+}
+
+fn Model.is_in_time(self, party: Party, seen: Date) -> Bool {
+  travel = party.application.travel_date else return true
+  if travel <= seen { return false }
+  production = @office.production
+  working = seen.through(travel).count(date => {
+    seen < date < travel
+      and not production.holidays.has(date)
+      and not production.weekend.any(day => Int(day) + 1 == date.weekday())
+  })
+
+  working >= Int(production.express_days) + production.delivery_days
+}
+
+fn Model.is_served(self, party: Party) -> Bool {
+  party.appointment is some(held) and @is_in_time(party, held.slot.date)
+}
+
+fn Model.is_urgent(self, party: Party) -> Bool {
+  edge = after(@intake.date, @office.policy.urgent_days)
+  later = @dates().filter(date => date > edge and not party.application.cannot_come.has(date))
+  not @is_in_time(party, later.first() else after(edge, 1))
+}
+
+pub fn Model.not_in_time(self) -> List<Text> {
+  @line
+    .filter(party => not @is_served(party) and (party.appointment is not none or @is_urgent(party)))
+    .map(party => party.application.id)
+}
+
+pub fn Model.is_staffed(self, slot: Slot) -> Bool {
+  @office.shifts.any(shift => {
+    shift.counter == slot.counter
+      and shift.dates.has(slot.date)
+      and shift.opens.minute <= slot.start.minute
+      and slot.end.minute <= shift.closes.minute
+  })
+}
+
+pub fn slots_held(line: [Party]) -> List<Slot> {
+  line.filter_map(party => party.appointment?.slot) + line.filter_map(party => party.offer?.slot)
+}
+
+// Finds the free stretches five minutes at a time, which is as fine as the tests' times get.
+fn Model.gaps(self, date: Date) -> List<Slot> {
+  taken = slots_held(@line).filter(slot => slot.date == date)
+  var gaps = List<Slot>()
+  for shift in @office.shifts {
+    if not shift.dates.has(date) { continue }
+    var start = shift.opens.minute
+    for minute in shift.opens.minute..=shift.closes.minute by 5 {
+      is_free = minute < shift.closes.minute
+        and (date > @intake.date or minute >= @intake.time.minute)
+        and not taken.any(
+          slot => slot.counter == shift.counter and slot.start.minute <= minute < slot.end.minute
+        )
+      if is_free { continue }
+      if start < minute {
+        gaps.push(Slot {
+          date,
+          counter: shift.counter,
+          start: ClockTime { minute: start },
+          end: ClockTime { minute },
+        })
+      }
+
+      start = minute + 5
+    }
+  }
+
+  gaps
+}
+
+fn Model.best_fit(self, party: Party, date: Date) -> Slot? {
+  minutes = @minutes(party)
+  fitting = @gaps(date).filter(gap => gap.end.minute - gap.start.minute >= minutes)
+  gap = try fitting
+    .sorted_by(each => (each.end.minute - each.start.minute, each.start.minute))
+    .get(0)
+  Slot { ..gap, end: ClockTime { minute: gap.start.minute + minutes } }
+}
+
+fn Model.free_places(self, date: Date) -> Int {
+  @gaps(date).sum(gap => (gap.end.minute - gap.start.minute) / @office.policy.minutes_per_person)
+}
+
+fn Model.places_to_hold(self, days_ahead: Int) -> Int {
+  (policy, past) = (@office.policy, @office.past_urgent)
+  var full = 0, held = 0
+  while past.count(count => count <= full) * 100 < past.size * policy.cover_percent { full += 1 }
+  while held < full and held * policy.urgent_days < full * days_ahead { held += 1 }
+  held
+}
+
+// Returns the minutes of a day that nobody has a call on, once it's this many days ahead.
+fn Model.room(self, date: Date, days_ahead: Int) -> Int {
+  places = @free_places(date) - @places_to_hold(days_ahead)
+  places * @office.policy.minutes_per_person - (@awaited.get(date) else 0)
+}
+
+pub fn Model.reserved_minutes(self, date: Date) -> Int {
+  min(@free_places(date), @places_to_hold(@days_ahead(date))) * @office.policy.minutes_per_person
+}

@@ -1,0 +1,168 @@
+// Runs whole seasons of made-up days, in which the hours, the production times and the policy keep
+// changing.
+import random { Rng }
+import ./model { Displaced, Model, model_of, slots_held }
+import ./offices { Office }
+import ./parties { Application, Book, Party, Reply }
+import ./planner { Intake, Plan, plan }
+import ./production { Production }
+import ./refusals { Refusal }
+import ./reports { report }
+import ./reserves { Percent, Policy }
+import ./samples { applicant, jan, office, shift, traveler }
+import ./slots { ClockTime }
+
+// Returns the office as it stands on a day. Each date keeps its shifts, but for a rare closure.
+fn drawn_office(edit rng: Rng, today: Int, minutes_per_person: u16) -> Office {
+  days = List.filled_by(10, ahead => today + ahead)
+  closed = if rng.below(8) == 0 { today + rng.below(10) } else { 0 }
+  Office {
+    shifts: [
+      shift(days.filter(day => day % 7 > 1), "09:00", "10:20"),
+      shift(days.filter(day => day % 3 == 0), "13:00", "13:30"),
+      shift(days.filter(day => day % 2 == 0 and day != closed), "09:00", "09:45", "B"),
+    ],
+    production: Production {
+      standard_days: 6,
+      express_days: if rng.below(5) == 0 { 3 } else { 1 },
+      delivery_days: 1,
+      holidays: Set.of([jan(18)]),
+    },
+    past_urgent: [4, 1, 5, u32(rng.below(9))],
+    policy: Policy {
+      minutes_per_person: if rng.below(10) == 0 { 10 } else { minutes_per_person },
+      cover_percent: 75,
+      urgent_days: u16(3 + rng.below(2)),
+    },
+  }
+}
+
+fn drawn_application(edit rng: Rng, id: Str, today: Int) -> Application {
+  Application {
+    ..applicant(id, 1 + rng.below(2) * rng.below(4)),
+    travel_date: if rng.below(3) == 0 { jan(today + rng.below(18)) } else { none },
+    cannot_come: Set.of([jan(today + rng.below(20))]),
+    wants_earlier: rng.below(4) > 0,
+  }
+}
+
+fn drawn_reply(edit rng: Rng, party: Party, intake: Intake) -> Reply? {
+  roll = rng.below(30)
+  if roll == 0 { return :cancel }
+  if roll == 1 { return :rebook((try party.appointment).slot.begins()) }
+  named = (try party.offer).slot.begins()
+  has_passed = (named.date, named.time) < (intake.date, intake.time)
+  if roll < 8 {
+    :decline(named)
+  } else if roll < 20 and not has_passed {
+    :accept(named)
+  } else {
+    none
+  }
+}
+
+// Checks for harm directly, without the model's view of who should get what.
+fn expect_no_harm(planned: Plan, model: Model) {
+  held = slots_held(planned.parties)
+  for at, slot in held {
+    expect model.is_staffed(slot)
+    for other in held[..at] {
+      expect other.date != slot.date
+        or other.counter != slot.counter
+        or other.end <= slot.start
+        or slot.end <= other.start
+    }
+  }
+
+  for party in planned.parties {
+    if party.offer is some(offer) {
+      expect party.appointment is some(booked) and offer.slot.date < booked.slot.date
+    }
+  }
+
+  // Planning again with no news changes nothing, so a lost report can be printed again.
+  quiet = Intake { date: planned.now.date, time: planned.now.time }
+  expect report(plan(planned.book(), planned.office, quiet)) == report(planned)
+}
+
+// Runs the library and the model, and returns the next book. Nothing changes if both refuse the
+// run.
+fn compare(book: Book, hours: Office, intake: Intake) -> Book {
+  model = model_of(book.parties, hours, intake) catch Displaced { ids } {
+    expect plan(book, hours, intake) fails Refusal.no_counter_for(ids)
+    return book
+  }
+
+  planned = plan(book, hours, intake)
+  desk = report(planned)
+  expect planned.parties == model.line
+  expect desk.not_in_time.map(entry => entry.id) == model.not_in_time()
+  expect desk.days.map(day => (day.date, day.reserved_minutes))
+    == model.dates().map(date => (date, model.reserved_minutes(date)))
+  expect_no_harm(planned, model)
+  planned.book()
+}
+
+test "a season agrees with the model" {
+  set_time_limit(120s)
+  seed = each(0..24)
+  var rng = random.new(u64(seed)), book = Book.empty(), today = 4, minute = 0
+  for run in 0..30 {
+    var intake = Intake { date: jan(today), time: ClockTime { minute } }
+    for party in book.parties {
+      if drawn_reply(edit rng, party, intake) is some(reply) { intake.replies[party.id()] = reply }
+    }
+
+    for n in 0..rng.below(3 + seed % 6) {
+      intake.applicants.push(drawn_application(edit rng, "{run}.{n}", today))
+    }
+
+    book = compare(book, drawn_office(edit rng, today, if seed % 2 == 0 { 15 } else { 20 }), intake)
+
+    // Some days have a second run, and some have none.
+    days_on = if minute == 0 and rng.below(4) == 0 { 0 } else { 1 + rng.below(6) / 5 }
+    minute = if days_on == 0 { 9 * 60 + 5 * rng.below(12) } else { 0 }
+    today += days_on
+  }
+}
+
+// Runs 60 days of an office with 20 places a day, which 25 routine applicants a day keep full, and
+// returns how many travelers weren't served and how many places were never used.
+fn busy_season(cover_percent: Percent) -> (Int, Int) {
+  var rng = random.new(7), book = Book.empty(), missed = Set<Text>(), unused = 0
+  for today in 1..=60 {
+    hours = Office {
+      ..office([]),
+      shifts: [shift(List.filled_by(21, ahead => today + ahead), "09:00", "14:00")],
+      past_urgent: [0, 1, 2, 3, 4, 5, 6],
+      policy: Policy { cover_percent, urgent_days: 5 },
+    }
+
+    var intake = Intake { date: jan(today) }
+    for n in 0..25 {
+      intake.applicants.push(Application { ..applicant("{today}.{n}"), wants_earlier: false })
+    }
+
+    for n in 0..rng.below(7) {
+      intake.applicants.push(traveler("{today}!{n}", today + 4 + rng.below(5)))
+    }
+
+    for party in book.parties {
+      if party.offer is some(offer) { intake.replies[party.id()] = :accept(offer.slot.begins()) }
+    }
+
+    planned = plan(book, hours, intake)
+    desk = report(planned)
+    for entry in desk.not_in_time { missed.add(entry.id) }
+    if today > 1 { unused += desk.days[0].open_minutes / 15 }
+    book = planned.book()
+  }
+
+  (missed.size, unused)
+}
+
+test "in a full office, the reserve serves the emergencies and wastes little" {
+  set_time_limit(120s)
+  expect busy_season(0) == (150, 0)
+  expect busy_season(90) == (0, 102)  // That's out of 1,180 places.
+}
