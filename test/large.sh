@@ -1,0 +1,45 @@
+#!/bin/sh
+# Plans two days for a very large office: 10 counters for 336 days, and 100,000 applications, which
+# is more than there's room for. On the second day a tenth of them cancel.
+set -eu
+
+awk 'BEGIN {
+  for (m = 1; m <= 12; m++) for (d = 1; d <= 28; d++)
+    dates = dates (dates ? "," : "") sprintf("\"2027-%02d-%02d\"", m, d)
+  printf "{\"shifts\":["
+  for (c = 0; c < 10; c++) {
+    shift = "{\"counter\":\"" c "\",\"dates\":[" dates "],"
+    printf "%s%s\"opens\":\"08:00\",\"closes\":\"12:00\"},", (c ? "," : ""), shift
+    printf "%s\"opens\":\"13:00\",\"closes\":\"17:00\"}", shift
+  }
+  print "],\"past_urgent\":[20,45,30,60,25],"
+  print "\"production\":{\"standard_days\":30,\"express_days\":2,\"delivery_days\":1}}"
+}' > office.json
+
+awk 'BEGIN {
+  printf "{\"date\":\"2027-01-04\",\"applicants\":["
+  for (n = 0; n < 100000; n++) {
+    people = n % 7 == 0 ? "\"a\",\"b\",\"c\",\"d\"" : "\"a\""
+    trip = n % 9 == 0 ? sprintf(",\"travel_date\":\"2027-%02d-%02d\"", 1 + n % 11, 5 + n % 23) : ""
+    printf "%s{\"id\":\"p%d\",\"people\":[%s]%s}", (n ? "," : ""), n, people, trip
+  }
+  print "]}"
+}' > first.json
+
+awk 'BEGIN {
+  printf "{\"date\":\"2027-01-05\",\"replies\":{"
+  for (n = 1; n < 100000; n += 10) if (n % 9) printf "%s\"p%d\":{\"answer\":\"cancel\"}", (n > 1 ? "," : ""), n
+  print "}}"
+}' > second.json
+
+"$PROGRAM" new book.json
+for day in first second; do
+  "$PROGRAM" plan book.json office.json $day.json > $day.txt
+
+  # Every day that has a shift is in the sheet, and none is overbooked.
+  awk '/^2027-/ { days++; if ($3 + $4 + $5 + $6 + $7 > $2) exit 1 } END { if (days < 332) exit 1 }' $day.txt
+done
+
+grep -q '^Cannot be served in time:$' first.txt
+grep -q '^Waiting:$' first.txt
+grep -q '^Offers of earlier dates:$' second.txt
