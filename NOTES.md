@@ -22,3 +22,36 @@
    newcomer is an emergency.
 6. Time that's held for emergencies goes only to emergencies, until it's released.
 7. Nobody drops out of the book unless they cancel or their appointment has passed.
+
+## Other rules that a user would notice
+- A passport that would arrive on the travel date is too late.
+- Express production is named only where standard would be too late. It has no capacity limit.
+- A traveler is also urgent if the office is closed, or they can't come, on all the days beyond
+  `urgent_days` that would be in time.
+- A traveler who isn't urgent yet and has no appointment is shown as waiting.
+- A traveler who can't be served in time gets no appointment, and is tried again in each run. Once
+  the trip has gone by, they're a routine applicant with the same place in line.
+- If production slows, an appointment that has become too late stands. Its traveler is listed, and
+  is offered a day that's in time when there is one, even with `wants_earlier` off.
+- A new urgent traveler may get an appointment and an offer of an earlier day in the same run.
+- Only urgent travelers are given a slot on the day of the run.
+- A day's reserve is whatever is free, up to the amount to hold. So a cancellation refills it before
+  anyone is given the time, and a larger reserve never takes back a slot.
+- Time is saved up for a party on one day only: the first where the releases still to come will make
+  it fit. Emergencies can still take that time.
+- A party has one offer at a time, and isn't in line for other time until it has answered.
+- An offer lapses after `offer_days`, or when its slot begins. The party then gets no more offers,
+  unless its appointment is too late for its trip. A late answer counts if it comes in the run that
+  would have ended the offer, and the slot hasn't begun.
+- An offer is withdrawn if its counter closes, or it's no longer in time.
+- Declining an offer or rebooking rules out that whole day. Rebooking keeps the place in line, and
+  works for a missed appointment if it's asked for by the first run after that day.
+- A party leaves the book on the first run after the day of its appointment. Its id is then free,
+  and later delays in production aren't reported for it.
+- One bad item refuses the whole run: an id in use, a travel date in the past, a family longer than
+  every shift, a reply that doesn't match the book, overlapping shifts, an unknown field, or a date
+  that's before the last run or after every shift. A mistyped date between those two can't be told
+  from a real one, and clears out the appointments before it.
+- Today's shifts have to stay in the office's file until the day is over.
+- An appointment never spans two shifts, even if one follows the other directly.
+- Production times and the policy's days and minutes go up to 65,535.

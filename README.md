@@ -1,3 +1,111 @@
 # Passport Appointment Reserves
 
-Shares passport appointments between routine applicants and urgent travelers. See SPEC.md.
+A library, with a small command, that shares passport appointments between routine applicants and
+urgent travelers. It holds back places on each coming day for emergencies that haven't arrived yet,
+and releases them as the day nears. The desk gets appointments, offers of earlier dates and a list
+of travelers who can't be served in time.
+
+## Try it
+
+    stet build -o tmp/reserves
+    tmp/reserves new tmp/book.json
+    tmp/reserves plan tmp/book.json demo/office.json demo/monday.json
+    tmp/reserves plan tmp/book.json demo/office.json demo/tuesday.json
+    tmp/reserves plan tmp/book.json demo/office.json demo/wednesday.json
+
+On Monday the Okafors, a family of four, have to wait. By Tuesday enough has been released for them,
+Aki Ito gets a place for a sudden trip, and a cancellation becomes an offer:
+
+    Cannot be served in time:
+    id     travels     why
+    novak  2027-01-13  even an appointment today would be too late
+
+    Appointments:
+    id        when                         people              service   arrives     travels
+    haddad    2027-01-12 09:00-09:15 at A  Rima                express   2027-01-15  2027-01-16
+    lind      2027-01-12 09:15-10:00 at A  Maja, Erik, Liv     standard  2027-02-04  -
+    okafor *  2027-01-13 09:00-10:00 at A  Ada, Obi, Ife, Uzo  standard  2027-02-05  -
+    ito *     2027-01-14 09:00-09:15 at A  Aki                 express   2027-01-20  2027-01-21
+    silva     2027-01-15 09:00-09:30 at A  Rui, Ana            standard  2027-02-09  -
+
+    Offers of earlier dates:
+    id       when                         answer by
+    silva *  2027-01-14 09:15-09:45 at A  2027-01-14
+
+The sheet goes on with who is waiting and each day's minutes. `--json` prints it as JSON, and
+`--dry-run` leaves the book unchanged. An intake with no replies or applicants prints it again.
+
+The exit code is 1 if the inputs contradict each other and 2 if a file is bad, and then nothing is
+saved. It's 3 if the plan was made but couldn't be printed.
+
+## How time is shared
+1. **The full reserve** is the fewest places that would have been enough on `cover_percent` of past
+   days. A day holds all of it until it's `urgent_days` away, and then releases an even share each
+   day, down to nothing on the day itself.
+2. **Urgent travelers** are placed first, and only they may use the reserve. Each gets the last day
+   that's in time, which leaves nearer days for those who must leave sooner.
+3. **Then everyone, in the order that they applied,** gets the earliest unreserved time from tomorrow
+   on. For someone who already has an appointment, it's only an offer. If a family needs more than
+   has been released, the released time is saved up for it.
+
+NOTES.md has the finer rules and the open questions.
+
+## The files
+demo/ has an example of each. The **office** may change from run to run.
+
+| Field | Meaning |
+|-|-|
+| `shifts` | Each has a `counter`, when it `opens` and `closes`, and its `dates`. Use two for a day with a break. |
+| `production` | `standard_days`, `express_days` and `delivery_days`, in working days after the appointment. Optionally `holidays`, and a `weekend` other than `["saturday", "sunday"]`. |
+| `past_urgent` | How many people came with an urgent request on each past office day. |
+| `policy` | Optionally `minutes_per_person` (15), `cover_percent` (90), `urgent_days` (7) and `offer_days` (2). |
+
+The **intake** is what has reached the desk since the last run.
+
+| Field | Meaning |
+|-|-|
+| `date`, `time` | When the run is. Give the time if the counters have already opened, since it's otherwise 00:00. |
+| `applicants` | Each has an `id` and the names of its `people`. Optionally a `travel_date`, dates that they `cannot_come`, and `"wants_earlier": false`. |
+| `replies` | By id, an `answer`: `accept` or `decline` an offer, `rebook` an appointment, or `cancel`. All but `cancel` name the slot's `date` and `time`. |
+
+## As a library
+Everything but src/main.stet is free of files and clocks. From a module in src/:
+
+```stet
+import ./offices { Office }
+import ./parties { Book }
+import ./planner { Intake }
+import ./reports { Report }
+
+// Start from Book.empty(). This fails with a Refusal, and then the book is unchanged.
+pub fn run_day(edit book: Book, office: Office, intake: Intake) -> Report {
+  planned = planner.plan(book, office, intake)
+  book = planned.book()
+  reports.report(planned)
+}
+```
+
+## What's proved, and what's only tested
+**Proved,** for every plan and report that the library returns:
+- A day's booked, offered and reserved minutes never exceed the counter time in its shifts.
+- A confirmed appointment stays as it is until its day has passed, unless its party cancels, asks to
+  rebook it, or accepts an offer by its date and time. Accepting gives exactly that slot.
+- Every applicant enters the book, and stays until they cancel or their appointment's day has passed.
+- Each new appointment or offer is one unbroken slot as long as the whole family needs, on a day
+  that they can come, and early enough for any trip.
+- The report shows each appointment as it's booked, and calls one in time exactly when production
+  and delivery can finish before the travel date. Which days are working days is only tested.
+- The report lists every traveler whose appointment is too late, and every urgent one who has none.
+  Who counts as urgent is only tested.
+
+**Only tested,** by examples and by comparing made-up seasons with a plain model:
+- The size of the reserve, and that only emergencies get it.
+- That those waiting go before newcomers, and that anyone who fits is booked.
+- That no two parties have one counter at the same time, and that each slot is inside a shift.
+- That a run is refused only for a good reason.
+
+The command's files and printing are only tested too, including crashes and two desks at once.
+
+In one simulated 60-day season of a full office, 150 travelers missed their trips with no reserve.
+With one, none did, and 102 of 1,180 places went unused. A run with 100,000 applications takes about
+a second and 150 MB.

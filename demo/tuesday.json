@@ -1,5 +1,6 @@
 {
   "date": "2027-01-12",
+  "replies": { "chen": { "answer": "cancel" } },
   "applicants": [
     { "id": "reyes", "people": ["Luz", "Teo"] },
     { "id": "ito", "people": ["Aki"], "travel_date": "2027-01-21" }

@@ -1,0 +1,7 @@
+{
+  "date": "2027-01-13",
+  "replies": {
+    "silva": { "answer": "accept", "date": "2027-01-14", "time": "09:15" },
+    "novak": { "answer": "cancel" }
+  }
+}
