@@ -93,6 +93,8 @@ spec fn only_adds(office: Office, before: [Party], after: [Party]) -> Bool {
 
 // Fails with a Refusal if the inputs contradict each other.
 pub fn plan(book: Book, office: Office, intake: Intake) -> Plan {
+  claim if succeeds { identical(result.office, office) }
+
   // Booked, offered and reserved minutes never exceed a day's counter time.
   claim if succeeds {
     every date: Date {
@@ -177,7 +179,11 @@ fn share_out(office: Office, now: When, line: [Party]) -> Plan {
 }
 
 // Returns what to pass to the next run.
-pub fn Plan.book(self) -> Book { Book { last_run: @now, parties: @parties } }
+pub fn Plan.book(self) -> Book {
+  claim identical(result.parties, @parties)
+
+  Book { last_run: @now, parties: @parties }
+}
 
 // A traveler is urgent if waiting for a day beyond the policy's `urgent_days` would be too late.
 // Others can't use the reserve, or trips that are months away would drain it.

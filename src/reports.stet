@@ -61,6 +61,14 @@ pub fn report(plan: Plan) -> Report {
         and can_finish(plan.office.production, entry.service, entry.slot.date, travel))
   }
 
+  // And nobody is told that they're too late if express production would do.
+  claim every entry in result.appointments {
+    if entry.travel_date is some(travel)
+        and can_finish(plan.office.production, :express, entry.slot.date, travel) {
+      entry.timing is :in_time
+    }
+  }
+
   // Every appointment is shown as it's in the book, and no others are.
   claim result.appointments.size == plan.parties.count(party => party.appointment is not none)
   claim every party in plan.parties {
