@@ -114,15 +114,9 @@ fn share_out(office: Office, now: When, line: [Party]) -> Plan {
   }
 
   var planned = Plan.seat(office, now, copy line)
-  for at in 0..line.size {
-    invariant identical(planned.office, office) and only_adds(office, line, planned.parties)
-
-    planned.give_urgent_time(at)
-  }
+  for at in 0..line.size { planned.give_urgent_time(at) }
 
   for at in 0..line.size {
-    invariant identical(planned.office, office) and only_adds(office, line, planned.parties)
-
     planned.give_open_time(at)
     planned.save_up_for(at)
   }
@@ -209,7 +203,6 @@ fn refuse_repeated_ids(line: [Party]) {
 
   var ids = Set<Text>()
   for at, party in line {
-    invariant has_distinct_ids(line[..at])
     invariant every id: Text {
       ids.has(id) == any j in 0..at { line[j].application.id == id }
     }

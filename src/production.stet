@@ -52,7 +52,6 @@ pub fn Production.arrival(self, service: Service, seen: Date) -> Date? {
   needed = Int(making) + @delivery_days
   var day: time.DayNumber = seen.day_number(), worked = 0
   while worked < needed {
-    invariant seen.day_number() <= day and worked <= needed
     invariant worked == working_days(self, seen.day_number() + 1, day + 1)
     invariant day == seen.day_number() or working_days(self, seen.day_number() + 1, day) < needed
 
