@@ -6,7 +6,7 @@ import ./calendars { Calendar }
 import ./offices { Office, counter_time }
 import ./parties { Application, Appointment, Book, Id, Offer, Party, Reply, promised }
 import ./production { Production }
-import ./promises { had, has_distinct_ids, holds, honors, may_leave, suits }
+import ./promises { has_distinct_ids, holds, honors, staying, suits }
 import ./refusals { Refusal }
 import ./slots { ClockTime, Slot, When }
 
@@ -32,19 +32,25 @@ pub type Plan {
 // Says that a step of planning left everyone in place, with any appointment that they had, and
 // gave them only slots that suit them.
 spec fn only_adds(office: Office, before: [Party], after: [Party]) -> Bool {
-  after.size == before.size and every at in 0..before.size {
-    identical(after[at].application, before[at].application)
-      and (before[at].appointment is none or after[at].appointment == before[at].appointment)
-      and every slot: Slot {
-        if holds(after[at], slot) {
-          holds(before[at], slot) or suits(office, after[at].application, slot)
-        }
-      }
-  }
+  after.size == before.size and every at in 0..before.size { gains(office, before[at], after[at]) }
+}
+
+spec fn gains(office: Office, was: Party, party: Party) -> Bool {
+  identical(party.application, was.application)
+    and (party.appointment == was.appointment
+      or was.appointment is none
+        and party.appointment is some(held)
+        and suits(office, party.application, held.slot))
+    and if party.offer is some(offer) {
+      was.offer == offer or suits(office, party.application, offer.slot)
+    }
 }
 
 // Fails with a Refusal if the inputs contradict each other.
 pub fn plan(book: Book, office: Office, intake: Intake) -> Plan {
+  spec stayers = staying(book.parties, intake.replies, intake.date)
+  spec before = stayers + intake.applicants.map(application => Party { application })
+
   claim if succeeds { identical(result.office, office) }
 
   // Booked, offered and reserved minutes never exceed a day's counter time.
@@ -55,34 +61,33 @@ pub fn plan(book: Book, office: Office, intake: Intake) -> Plan {
     }
   }
 
-  // Nobody drops out of the book, and a confirmed appointment never moves without agreement.
+  // The line keeps its order, nobody drops out of it, and newcomers join at its end. A confirmed
+  // appointment never moves without agreement, and no day that a party has ruled out is forgotten.
+  claim if succeeds { result.parties.size == stayers.size + intake.applicants.size }
   claim if succeeds {
-    every was in book.parties {
-      may_leave(was, intake.replies.get(was.application.id), intake.date)
-        or any party in result.parties {
-          honors(was, intake.replies.get(was.application.id), intake.date, party)
-        }
+    every at, was in stayers {
+      honors(was, intake.replies.get(was.application.id), intake.date, result.parties[at])
     }
   }
 
   claim if succeeds {
-    every application in intake.applicants {
-      any party in result.parties { identical(party.application, application) }
+    every at, application in intake.applicants {
+      identical(result.parties[stayers.size + at].application, application)
     }
   }
 
   // Whatever is newly booked or offered sees the whole family together, in time for any trip.
   claim if succeeds {
-    every party in result.parties {
+    every at, party in result.parties {
       every slot: Slot {
         if holds(party, slot) {
-          suits(office, party.application, slot) or had(book.parties, party, slot)
+          holds(before[at], slot) or suits(office, party.application, slot)
         }
       }
     }
   }
 
-  // An id stands for one party, so the claims above can't be met by a namesake.
+  // An id stands for one party, so a reply can't be taken for a namesake's.
   claim if succeeds { has_distinct_ids(result.parties) }
 
   now = When { date: intake.date, time: intake.time }
@@ -145,6 +150,15 @@ pub fn Plan.is_urgent(self, party: Party) -> Bool {
   not party.is_in_time(@office.production, beyond)
 }
 
+// Says that the line is those who stay, in order, and that none of them has gained a slot.
+spec fn carries(stayers: [Party], replies: Map<Id, Reply>, today: Date, line: [Party]) -> Bool {
+  line.size == stayers.size and every at, was in stayers {
+    honors(was, replies.get(was.application.id), today, line[at]) and every slot: Slot {
+      if holds(line[at], slot) { holds(was, slot) }
+    }
+  }
+}
+
 // Returns those who are still in line. Replies come first, so an answer that reached the desk while
 // the office was closed still counts, as does a request to rebook a missed appointment.
 fn carried_over(
@@ -154,19 +168,7 @@ fn carried_over(
   production: Production,
 ) -> List<Party> {
   claim if succeeds {
-    every was in parties {
-      may_leave(was, replies.get(was.application.id), now.date) or any party in result {
-        honors(was, replies.get(was.application.id), now.date, party)
-      }
-    }
-  }
-
-  claim if succeeds {
-    every party in result {
-      every slot: Slot {
-        if holds(party, slot) { had(parties, party, slot) }
-      }
-    }
+    carries(staying(parties, replies, now.date), replies, now.date, result)
   }
 
   known = Set.of(parties.map(party => party.application.id))
@@ -176,16 +178,7 @@ fn carried_over(
 
   var line = List<Party>()
   for at, party in parties {
-    invariant every was in parties[..at] {
-      may_leave(was, replies.get(was.application.id), now.date)
-        or any kept in line { honors(was, replies.get(was.application.id), now.date, kept) }
-    }
-
-    invariant every kept in line {
-      every slot: Slot {
-        if holds(kept, slot) { had(parties, kept, slot) }
-      }
-    }
+    invariant carries(staying(parties[..at], replies, now.date), replies, now.date, line)
 
     var answered = party
     if replies.get(party.application.id) is some(reply) {

@@ -192,6 +192,17 @@ test "a declined day isn't offered again, but another is" {
   expect book.offered("ann") == slot(11, "09:00", "10:00")
 }
 
+test "days that were declined or given up stay ruled out in later runs" {
+  hours = office([10, 11, 20])
+  var book = book_with_offer()
+  book.reply(hours, 5, "ann", :decline(when(10, "09:00")))
+  book.reply(hours, 5, "ann", :decline(when(11, "09:00")))
+  book.reply(hours, 6, "ann", :rebook(when(20, "09:00")))
+  book.run(hours, 7)
+  expect book.booked("ann") is none and book.offered("ann") is none
+  expect book.party("ann").application.cannot_come == Set.of([jan(10), jan(11), jan(20)])
+}
+
 test "an offer that isn't answered lapses, and no more are made" {
   var book = book_with_offer()
   book.run(office([10, 11, 20]), 6)

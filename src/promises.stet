@@ -1,12 +1,12 @@
 // The terms in which `planner.plan` states what it promises applicants. Only claims use them.
 import time { Date }
 import ./offices { Office }
-import ./parties { Application, Party, Reply }
+import ./parties { Application, Id, Party, Reply }
 import ./production { can_finish }
 import ./slots { Slot }
 
-// A party may leave the book only by canceling, or once the day of its appointment has passed.
-pub spec fn may_leave(was: Party, reply: Reply?, today: Date) -> Bool {
+// A party leaves the book by canceling, or once the day of its appointment has passed.
+pub spec fn leaves(was: Party, reply: Reply?, today: Date) -> Bool {
   match reply {
     some(:cancel) => true
     some(:accept(_)) | some(:rebook(_)) => false
@@ -14,31 +14,49 @@ pub spec fn may_leave(was: Party, reply: Reply?, today: Date) -> Bool {
   }
 }
 
-// Says that `party` is the same people as `was`, with any trip that's still to come, and the
-// appointment that they last agreed to.
+// Those who stay in the book, in their order, and as they were before the run.
+pub spec fn staying(parties: [Party], replies: Map<Id, Reply>, today: Date) -> [Party] {
+  parties.filter(was => not leaves(was, replies.get(was.application.id), today))
+}
+
+// Says that `party` is the same people as `was`, with the appointment that they last agreed to, and
+// nothing on a day that they've just turned down.
 pub spec fn honors(was: Party, reply: Reply?, today: Date, party: Party) -> Bool {
-  party.application.id == was.application.id
-    and party.application.people == was.application.people
-    and (party.application.travel_date == was.application.travel_date
-      or was.application.travel_date is some(travel) and travel < today)
-    and match reply {
-      some(:accept(named)) => was.offer is some(offer)
-        and offer.slot.begins() == named
-        and party.appointment?.slot == offer.slot
-      some(:rebook(named)) => was.appointment is some(held) and held.slot.begins() == named
-      else => was.appointment is none or party.appointment == was.appointment
+  remembers(was, reply, today, party.application) and match reply {
+    some(:accept(named)) => was.offer is some(offer)
+      and offer.slot.begins() == named
+      and party.appointment?.slot == offer.slot
+    some(:decline(named)) => was.offer?.slot.begins() == named
+      and party.offer?.slot.date != named.date
+      and (was.appointment is none or party.appointment == was.appointment)
+    some(:rebook(named)) => was.appointment?.slot.begins() == named
+      and party.appointment?.slot.date != named.date
+      and party.offer?.slot.date != named.date
+    else => was.appointment is none or party.appointment == was.appointment
+  }
+}
+
+// Says that an application still has all that the party has told the office. It loses a trip once
+// that has gone by, and its wish for an earlier date only by leaving an offer unanswered.
+pub spec fn remembers(was: Party, reply: Reply?, today: Date, application: Application) -> Bool {
+  told = was.application
+  has_gone_by = told.travel_date is some(travel) and travel < today
+  application.id == told.id
+    and application.people == told.people
+    and application.travel_date == (if has_gone_by { none } else { told.travel_date })
+    and (application.wants_earlier == told.wants_earlier
+      or told.wants_earlier and was.offer is not none and reply is none)
+    and every date: Date {
+      application.cannot_come.has(date) == (told.cannot_come.has(date) or turns_down(reply, date))
     }
+}
+
+pub spec fn turns_down(reply: Reply?, date: Date) -> Bool {
+  reply is some(:decline(named) | :rebook(named)) and named.date == date
 }
 
 pub spec fn holds(party: Party, slot: Slot) -> Bool {
   party.appointment?.slot == slot or party.offer?.slot == slot
-}
-
-// Says that the party already held this slot before the run.
-pub spec fn had(before: [Party], party: Party, slot: Slot) -> Bool {
-  any was in before {
-    was.application.id == party.application.id and holds(was, slot)
-  }
 }
 
 // Says that a slot is as long as the whole family needs, on a day that they can come, and in time.
