@@ -1,9 +1,9 @@
 // The coming days on which the office is open, each with its reserve.
 import time { Date }
 import ./days { Day }
-import ./offices { Office, counter_time }
+import ./offices { Office, counter_time, is_staffed }
 import ./refusals { Refusal }
-import ./slots { ClockTime, Slot }
+import ./slots { ClockTime, Slot, are_apart }
 
 pub type Calendar { pub readonly days: Map<Date, Day> }  // The days are in order.
 
@@ -19,6 +19,10 @@ pub spec fn Calendar.reserved_on(self, date: Date) -> Int {
   if @days.get(date) is some(day) { day.reserved_minutes() } else { 0 }
 }
 
+pub spec fn Calendar.is_free(self, slot: Slot) -> Bool {
+  @days.get(slot.date) is some(day) and day.is_free(slot)
+}
+
 // Lays out the days from today on, with nothing taken yet.
 pub fn Calendar.new(office: Office, today: Date) -> Calendar {
   claim if succeeds {
@@ -27,11 +31,25 @@ pub fn Calendar.new(office: Office, today: Date) -> Calendar {
     }
   }
 
+  claim if succeeds {
+    every slot: Slot {
+      result.is_free(slot) == (slot.date >= today and is_staffed(office, slot))
+    }
+  }
+
   policy = office.policy
   full_reserve = policy.full_reserve(office.past_urgent)
   last_held = policy.places_to_hold(full_reserve, 1)
   var days = Map<Date, Day>()
-  for date in office.open_dates(today) {
+  dates = office.open_dates(today)
+  for at, date in dates {
+    invariant every each: Date { days.has(each) == dates[..at].has(each) }
+    invariant every each, day in days {
+      every slot: Slot {
+        day.is_free(slot) == (slot.date == each and is_staffed(office, slot))
+      }
+    }
+
     shifts = office.shifts_on(date)
     refuse_overlaps(shifts)
     held = policy.places_to_hold(full_reserve, time.days_between(today, date))
@@ -42,8 +60,17 @@ pub fn Calendar.new(office: Office, today: Date) -> Calendar {
 }
 
 fn refuse_overlaps(shifts: [Slot]) {
+  proved require every shift in shifts { shift.date == shifts[0].date }
+  claim succeeds == are_apart(shifts)
+
   sorted = shifts.sorted_by(shift => (shift.counter[..], shift.start.minute))
   for at in 1..sorted.size {
+    invariant every j in 0..min(at, sorted.size) {
+      every i in 0..j {
+        sorted[i].counter != sorted[j].counter or sorted[i].end.minute <= sorted[j].start.minute
+      }
+    }
+
     (earlier, later) = (sorted[at - 1], sorted[at])
     if earlier.counter == later.counter and later.start < earlier.end {
       fail Refusal.shifts_overlap(earlier, later)
@@ -59,6 +86,11 @@ pub fn Calendar.occupy(edit self, slot: Slot) -> Bool {
       == (old self).taken_on(date) + if result and date == slot.date { slot.minutes() } else { 0 }
   }
 
+  claim result == (old self).is_free(slot)
+  claim every other: Slot {
+    @is_free(other) == ((old self).is_free(other) and not (result and other.overlaps(slot)))
+  }
+
   edit day = @days.get(slot.date) else return false
   day.occupy(slot)
 }
@@ -66,6 +98,7 @@ pub fn Calendar.occupy(edit self, slot: Slot) -> Bool {
 pub fn Calendar.save_up(edit self, date: Date, minutes: Int) {
   claim every other: Date { @counter_on(other) == (old self).counter_on(other) }
   claim every other: Date { @taken_on(other) == (old self).taken_on(other) }
+  claim every slot: Slot { @is_free(slot) == (old self).is_free(slot) }
 
   @days[date].save_up(minutes)
 }
@@ -74,6 +107,10 @@ pub fn Calendar.save_up(edit self, date: Date, minutes: Int) {
 pub fn Calendar.close_before(edit self, today: Date, now: ClockTime) {
   claim every date: Date { @counter_on(date) == (old self).counter_on(date) }
   claim every date: Date { @taken_on(date) == (old self).taken_on(date) }
+  claim every slot: Slot {
+    @is_free(slot)
+      == ((old self).is_free(slot) and (slot.date != today or slot.start.minute >= now.minute))
+  }
 
   if edit @days.get(today) is some(day) { day.close_before(now) }
 }

@@ -1,6 +1,6 @@
 // One day's counter time: what's taken, what's held for emergencies and what's open to anyone.
 import ./reserves { Positive }
-import ./slots { ClockTime, Minute, Slot }
+import ./slots { ClockTime, Minute, Slot, are_apart }
 
 pub type Access = open_time | reserve_too
 
@@ -19,6 +19,11 @@ pub type Day {
 }
   claim @taken_minutes + @gaps.sum(gap => gap.minutes()) <= @counter_minutes
   claim @room == measure(@gaps, @minutes_per_person)
+  claim are_apart(@gaps)
+
+pub spec fn Day.is_free(self, slot: Slot) -> Bool {
+  any gap in @gaps { slot.is_within(gap) }
+}
 
 // `usable` leaves out the ends of gaps that are too short for one more person.
 data Room { usable: Int, longest: Minute }
@@ -37,15 +42,19 @@ fn measure(gaps: [Slot], minutes_per_person: Positive) -> Room {
   room
 }
 
-// The shifts have to be on one date, and mustn't overlap at any counter.
+// The shifts have to be on one date.
 pub fn Day.new(
   shifts: [Slot],
   minutes_per_person: Positive,
   places_to_hold: u32,
   last_places: u32,
 ) -> Day {
+  proved require are_apart(shifts)
   claim result.counter_minutes == shifts.sum(shift => shift.minutes())
   claim result.taken_minutes == 0
+  claim every slot: Slot {
+    result.is_free(slot) == any shift in shifts { slot.is_within(shift) }
+  }
 
   Day {
     counter_minutes: shifts.sum(shift => Int(shift.minutes())),
@@ -79,6 +88,7 @@ pub fn Day.will_fit(self, minutes: Int) -> Bool {
 // Keeps this many minutes of released time from everyone but emergencies.
 pub fn Day.save_up(edit self, minutes: Int) {
   claim @counter_minutes == old @counter_minutes and @taken_minutes == old @taken_minutes
+  claim every slot: Slot { @is_free(slot) == (old self).is_free(slot) }
 
   @awaited_minutes += minutes
 }
@@ -98,6 +108,10 @@ pub fn Day.find(self, minutes: Int, access: Access) -> Slot? {
 pub fn Day.occupy(edit self, slot: Slot) -> Bool {
   claim @counter_minutes == old @counter_minutes
   claim @taken_minutes == old @taken_minutes + if result { slot.minutes() } else { 0 }
+  claim result == (old self).is_free(slot)
+  claim every other: Slot {
+    @is_free(other) == ((old self).is_free(other) and not (result and other.overlaps(slot)))
+  }
 
   at = @gaps.find_where(gap => gap.contains(slot)) else return false
   gap = @gaps.remove(at)
@@ -111,10 +125,22 @@ pub fn Day.occupy(edit self, slot: Slot) -> Bool {
 // Gives up the free time that has already gone by.
 pub fn Day.close_before(edit self, now: ClockTime) {
   claim @counter_minutes == old @counter_minutes and @taken_minutes == old @taken_minutes
+  claim every slot: Slot {
+    @is_free(slot) == ((old self).is_free(slot) and slot.start.minute >= now.minute)
+  }
 
   var left = List<Slot>()
   for at, gap in @gaps {
     invariant left.sum(each => each.minutes()) <= @gaps[..at].sum(each => each.minutes())
+    invariant are_apart(left)
+    invariant every kept in left {
+      every later in at..@gaps.size { not kept.overlaps(@gaps[later]) }
+    }
+
+    invariant every slot: Slot {
+      (any kept in left { slot.is_within(kept) })
+        == (slot.start.minute >= now.minute and any i in 0..at { slot.is_within(@gaps[i]) })
+    }
 
     if gap.end.minute <= now.minute { continue }
     left.push(Slot { ..gap, start: ClockTime { minute: max(gap.start.minute, now.minute) } })

@@ -24,15 +24,42 @@ pub spec fn counter_time(office: Office, date: Date) -> Int {
   })
 }
 
+// Says that the whole slot is inside one shift.
+pub spec fn is_staffed(office: Office, slot: Slot) -> Bool {
+  any shift in office.shifts {
+    shift.counter == slot.counter
+      and shift.dates.has(slot.date)
+      and shift.opens.minute <= slot.start.minute
+      and slot.end.minute <= shift.closes.minute
+  }
+}
+
+pub spec fn is_open(office: Office, date: Date) -> Bool {
+  any shift in office.shifts { shift.dates.has(date) }
+}
+
 // Returns the dates from `first` on that have a shift, in order.
 pub fn Office.open_dates(self, first: Date) -> List<Date> {
+  claim every date: Date { result.has(date) == (date >= first and is_open(self, date)) }
+
   var dates = Set<Date>()
-  for shift in @shifts { dates.add_all(shift.dates) }
+  for at, shift in @shifts {
+    invariant every date: Date {
+      dates.has(date) == any i in 0..at { @shifts[i].dates.has(date) }
+    }
+
+    dates.add_all(shift.dates)
+  }
+
   dates.keys().filter(date => date >= first).sorted()
 }
 
 pub fn Office.shifts_on(self, date: Date) -> List<Slot> {
   claim result.sum(slot => slot.minutes()) == counter_time(self, date)
+  claim every slot: Slot {
+    (any shift in result { slot.is_within(shift) })
+      == (slot.date == date and is_staffed(self, slot))
+  }
 
   @shifts
     .filter(shift => shift.dates.has(date))

@@ -3,10 +3,13 @@
 import json { Json }
 import time { Date }
 import ./calendars { Calendar }
-import ./offices { Office, counter_time }
+import ./offices { Office, counter_time, is_staffed }
 import ./parties { Application, Appointment, Book, Id, Offer, Party, Reply, promised }
 import ./production { Production }
-import ./promises { has_distinct_ids, holds, honors, staying, suits }
+import ./promises {
+  are_staffed, clash, has_distinct_ids, has_no_clash, holds, honors, is_to_come, is_vacant, staying,
+  suits,
+}
 import ./refusals { Refusal }
 import ./slots { ClockTime, Slot, When }
 
@@ -28,6 +31,11 @@ pub type Plan {
 }
   claim every date: Date { @calendar.taken_on(date) == promised(@parties, date) }
   claim every date: Date { @calendar.counter_on(date) <= counter_time(@office, date) }
+  claim every slot: Slot {
+    @calendar.is_free(slot) == is_vacant(@office, @now, @parties, slot)
+  }
+  claim has_no_clash(@parties)
+  claim are_staffed(@office, @parties)
 
 // Says that a step of planning left everyone in place, with any appointment that they had, and
 // gave them only slots that suit them.
@@ -59,6 +67,11 @@ pub fn plan(book: Book, office: Office, intake: Intake) -> Plan {
       promised(result.parties, date) + result.calendar.reserved_on(date)
         <= counter_time(office, date)
     }
+  }
+
+  // No two parties are sent to one counter at the same time, or to one that's closed.
+  claim if succeeds {
+    has_no_clash(result.parties) and are_staffed(office, result.parties)
   }
 
   // The line keeps its order, nobody drops out of it, and newcomers join at its end. A confirmed
@@ -204,6 +217,37 @@ fn refuse_repeated_ids(line: [Party]) {
   }
 }
 
+// Says that the calendar has the appointments of the first `booked` parties, the offers of the
+// first `offered`, and nothing else.
+spec fn is_seated(
+  office: Office,
+  today: Date,
+  calendar: Calendar,
+  line: [Party],
+  booked: Int,
+  offered: Int,
+) -> Bool {
+  (every slot: Slot {
+    calendar.is_free(slot)
+      == (slot.date >= today and is_staffed(office, slot) and every at, party in line {
+        not (at < booked and clash(party.appointment?.slot, slot))
+          and not (at < offered and clash(party.offer?.slot, slot))
+      })
+  })
+    and every at, party in line {
+      (if at < booked and party.appointment is some(held) {
+        is_staffed(office, held.slot)
+          and every i in 0..at { not clash(line[i].appointment?.slot, held.slot) }
+      })
+        and if at < offered and party.offer is some(offer) {
+          is_staffed(office, offer.slot) and every i, other in line {
+            not clash(other.appointment?.slot, offer.slot)
+              and not (i < at and clash(other.offer?.slot, offer.slot))
+          }
+        }
+    }
+}
+
 // Starts a plan in which everyone has what they were already promised.
 fn Plan.seat(office: Office, now: When, take line: List<Party>) -> Plan {
   claim if succeeds {
@@ -219,6 +263,8 @@ fn Plan.seat(office: Office, now: When, take line: List<Party>) -> Plan {
       }
     }
 
+    invariant if displaced.is_empty() { is_seated(office, now.date, calendar, line, at, 0) }
+
     if party.appointment is some(appointment) and not calendar.occupy(appointment.slot) {
       displaced.push(party.id())
     }
@@ -229,6 +275,7 @@ fn Plan.seat(office: Office, now: When, take line: List<Party>) -> Plan {
   // An offer isn't confirmed, so it's just withdrawn if its counter has closed.
   for at in 0..line.size {
     invariant only_adds(office, old line, line)
+    invariant is_seated(office, now.date, calendar, line, line.size, at)
     invariant every date: Date { calendar.counter_on(date) <= counter_time(office, date) }
     invariant every date: Date {
       calendar.taken_on(date)

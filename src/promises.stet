@@ -1,9 +1,9 @@
 // The terms in which `planner.plan` states what it promises applicants. Only claims use them.
 import time { Date }
-import ./offices { Office }
+import ./offices { Office, is_staffed }
 import ./parties { Application, Id, Party, Reply }
 import ./production { can_finish }
-import ./slots { Slot }
+import ./slots { Slot, When }
 
 // A party leaves the book by canceling, or once the day of its appointment has passed.
 pub spec fn leaves(was: Party, reply: Reply?, today: Date) -> Bool {
@@ -57,6 +57,45 @@ pub spec fn turns_down(reply: Reply?, date: Date) -> Bool {
 
 pub spec fn holds(party: Party, slot: Slot) -> Bool {
   party.appointment?.slot == slot or party.offer?.slot == slot
+}
+
+// Says that the party's appointment or offer takes up some of this slot.
+pub spec fn blocks(party: Party, slot: Slot) -> Bool {
+  party.appointment is some(held) and held.slot.overlaps(slot)
+    or party.offer is some(offer) and offer.slot.overlaps(slot)
+}
+
+// Says that no two appointments or offers have one counter at the same time.
+pub spec fn has_no_clash(parties: [Party]) -> Bool {
+  every at, party in parties {
+    every other_at, other in parties {
+      (at == other_at or not clash(party.appointment?.slot, other.appointment?.slot))
+        and (at == other_at or not clash(party.offer?.slot, other.offer?.slot))
+        and not clash(party.appointment?.slot, other.offer?.slot)
+    }
+  }
+}
+
+pub spec fn clash(first: Slot?, second: Slot?) -> Bool {
+  first is some(one) and second is some(other) and one.overlaps(other)
+}
+
+pub spec fn are_staffed(office: Office, parties: [Party]) -> Bool {
+  every party in parties {
+    (if party.appointment is some(held) { is_staffed(office, held.slot) })
+      and if party.offer is some(offer) { is_staffed(office, offer.slot) }
+  }
+}
+
+pub spec fn is_to_come(slot: Slot, now: When) -> Bool {
+  slot.date > now.date or slot.date == now.date and slot.start.minute >= now.time.minute
+}
+
+// Says that a slot could be given out: it's inside a shift, hasn't begun, and is nobody's.
+pub spec fn is_vacant(office: Office, now: When, parties: [Party], slot: Slot) -> Bool {
+  is_staffed(office, slot)
+    and is_to_come(slot, now)
+    and every party in parties { not blocks(party, slot) }
 }
 
 // Says that a slot is as long as the whole family needs, on a day that they can come, and in time.

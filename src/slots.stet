@@ -47,6 +47,27 @@ pub fn Slot.contains(self, other: Slot) -> Bool {
     and @counter == other.counter
 }
 
+// Claims use this and not `contains`, so that a slip in the code can't change what they mean.
+pub spec fn Slot.is_within(self, outer: Slot) -> Bool {
+  @date == outer.date
+    and @counter == outer.counter
+    and outer.start.minute <= @start.minute
+    and @end.minute <= outer.end.minute
+}
+
+pub spec fn Slot.overlaps(self, other: Slot) -> Bool {
+  @date == other.date
+    and @counter == other.counter
+    and @start.minute < other.end.minute
+    and other.start.minute < @end.minute
+}
+
+pub spec fn are_apart(slots: [Slot]) -> Bool {
+  every j in 0..slots.size {
+    every i in 0..j { not slots[i].overlaps(slots[j]) }
+  }
+}
+
 pub data When { date: Date, time: ClockTime }
 
 pub When is Ordered
