@@ -1,11 +1,19 @@
 // The coming days on which the office is open, each with its reserve.
 import time { Date }
 import ./days { Day }
-import ./offices { Office, counter_time, is_staffed }
+import ./offices { Office, counter_time, is_open, is_staffed }
 import ./refusals { Refusal }
 import ./slots { ClockTime, Slot, are_apart }
 
-pub type Calendar { pub readonly days: Map<Date, Day> }  // The days are in order.
+pub type Calendar { pub readonly days: Map<Date, Day> }
+  claim every j in 0..@days.size {
+    every i in 0..j { @days.entry_list()[i].key < @days.entry_list()[j].key }
+  }
+  claim every date, day in @days {
+    every slot: Slot {
+      if day.is_free(slot) { slot.date == date }
+    }
+  }
 
 pub spec fn Calendar.counter_on(self, date: Date) -> Int {
   if @days.get(date) is some(day) { day.counter_minutes } else { 0 }
@@ -23,8 +31,14 @@ pub spec fn Calendar.is_free(self, slot: Slot) -> Bool {
   @days.get(slot.date) is some(day) and day.is_free(slot)
 }
 
+// Says that the calendar has each day from today on that the office is open.
+pub spec fn Calendar.follows(self, office: Office, today: Date) -> Bool {
+  every date: Date { @days.has(date) == (date >= today and is_open(office, date)) }
+}
+
 // Lays out the days from today on, with nothing taken yet.
 pub fn Calendar.new(office: Office, today: Date) -> Calendar {
+  claim if succeeds { result.follows(office, today) }
   claim if succeeds {
     every date: Date {
       result.taken_on(date) == 0 and result.counter_on(date) <= counter_time(office, date)
@@ -44,6 +58,7 @@ pub fn Calendar.new(office: Office, today: Date) -> Calendar {
   dates = office.open_dates(today)
   for at, date in dates {
     invariant every each: Date { days.has(each) == dates[..at].has(each) }
+    invariant days.size == at and every i in 0..at { days.entry_list()[i].key == dates[i] }
     invariant every each, day in days {
       every slot: Slot {
         day.is_free(slot) == (slot.date == each and is_staffed(office, slot))

@@ -41,6 +41,7 @@ pub spec fn is_open(office: Office, date: Date) -> Bool {
 // Returns the dates from `first` on that have a shift, in order.
 pub fn Office.open_dates(self, first: Date) -> List<Date> {
   claim every date: Date { result.has(date) == (date >= first and is_open(self, date)) }
+  claim result.strictly_sorted((a, b) => a < b)
 
   var dates = Set<Date>()
   for at, shift in @shifts {

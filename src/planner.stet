@@ -7,8 +7,8 @@ import ./offices { Office, counter_time, is_staffed }
 import ./parties { Application, Appointment, Book, Id, Offer, Party, Reply, promised }
 import ./production { Production }
 import ./promises {
-  are_staffed, clash, has_distinct_ids, has_no_clash, holds, honors, is_to_come, is_vacant, staying,
-  suits,
+  are_staffed, clash, has_distinct_ids, has_no_clash, holds, honors, is_emergency, is_later,
+  is_to_come, is_vacant, staying, suits,
 }
 import ./refusals { Refusal }
 import ./slots { ClockTime, Slot, When }
@@ -31,6 +31,7 @@ pub type Plan {
 }
   claim every date: Date { @calendar.taken_on(date) == promised(@parties, date) }
   claim every date: Date { @calendar.counter_on(date) <= counter_time(@office, date) }
+  claim @calendar.follows(@office, @now.date)
   claim every slot: Slot {
     @calendar.is_free(slot) == is_vacant(@office, @now, @parties, slot)
   }
@@ -152,8 +153,16 @@ pub fn Plan.book(self) -> Book {
 // A traveler is urgent if waiting for a day beyond the policy's `urgent_days` would be too late.
 // Others can't use the reserve, or trips that are months away would drain it.
 pub fn Plan.is_urgent(self, party: Party) -> Bool {
+  claim result == is_emergency(@office, @now.date, party.application)
+
   if party.application.travel_date is none { return false }
   beyond = @now.date.plus_days(Int(@office.policy.urgent_days) + 1) else return true
+  prove every date: Date { is_later(@office, @now.date, date) == (date >= beyond) } by {
+    time.date_round_trip_from_day(@now.date.day_number() + @office.policy.urgent_days + 1)
+    time.epoch_day_is_monotonic(date, beyond)
+  }
+
+  prove beyond > @now.date by { time.epoch_day_is_monotonic(@now.date, beyond) }
   for date, _ in @calendar.days {
     if date >= beyond and party.can_come(date) {
       return not party.is_in_time(@office.production, date)
@@ -227,13 +236,14 @@ spec fn is_seated(
   booked: Int,
   offered: Int,
 ) -> Bool {
-  (every slot: Slot {
-    calendar.is_free(slot)
-      == (slot.date >= today and is_staffed(office, slot) and every at, party in line {
-        not (at < booked and clash(party.appointment?.slot, slot))
-          and not (at < offered and clash(party.offer?.slot, slot))
-      })
-  })
+  calendar.follows(office, today)
+    and (every slot: Slot {
+      calendar.is_free(slot)
+        == (slot.date >= today and is_staffed(office, slot) and every at, party in line {
+          not (at < booked and clash(party.appointment?.slot, slot))
+            and not (at < offered and clash(party.offer?.slot, slot))
+        })
+    })
     and every at, party in line {
       (if at < booked and party.appointment is some(held) {
         is_staffed(office, held.slot)

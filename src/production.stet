@@ -32,7 +32,24 @@ pub spec fn working_days(production: Production, from: Int, to: Int) -> Int {
   range_list(from, to).count(day => time.DayNumber.of(day) is some(n) and production.works_on(n))
 }
 
+// The number that `Date.weekday` gives this day, whatever order Weekday's cases are in.
+pub spec fn weekday_number(day: Weekday) -> Int {
+  match day {
+    :monday => 1
+    :tuesday => 2
+    :wednesday => 3
+    :thursday => 4
+    :friday => 5
+    :saturday => 6
+    :sunday => 7
+  }
+}
+
 pub fn Production.works_on(self, day: time.DayNumber) -> Bool {
+  claim result
+    == not (@holidays.has(Date.from_day_number(day))
+      or any off in @weekend { weekday_number(off) == Date.from_day_number(day).weekday() })
+
   date = Date.from_day_number(day)
   not @weekend.has(Weekday.all[date.weekday() - 1]) and not @holidays.has(date)
 }
@@ -68,4 +85,21 @@ pub fn Production.is_in_time(self, service: Service, seen: Date, travel: Date) -
   claim result == can_finish(self, service, seen, travel)
 
   @arrival(service, seen) is some(date) and date < travel
+}
+
+// If an appointment would be in time, so would any earlier one.
+pub proof fn sooner_is_in_time(
+  production: Production,
+  service: Service,
+  sooner: Date,
+  later: Date,
+  travel: Date,
+) {
+  about can_finish(production, service, sooner, travel),
+    can_finish(production, service, later, travel)
+  claim if sooner <= later and can_finish(production, service, later, travel) {
+    can_finish(production, service, sooner, travel)
+  }
+
+  time.epoch_day_is_monotonic(later, sooner)
 }

@@ -1,6 +1,6 @@
 // The terms in which `planner.plan` states what it promises applicants. Only claims use them.
 import time { Date }
-import ./offices { Office, is_staffed }
+import ./offices { Office, is_open, is_staffed }
 import ./parties { Application, Id, Party, Reply }
 import ./production { can_finish }
 import ./slots { Slot, When }
@@ -105,6 +105,30 @@ pub spec fn suits(office: Office, application: Application, slot: Slot) -> Bool 
     and if application.travel_date is some(travel) {
       can_finish(office.production, :express, slot.date, travel)
     }
+}
+
+// Says that a traveler has to be seen within `urgent_days`: each later day on which the office is
+// open and they can come would be too late. If there are none yet, any later day would be.
+pub spec fn is_emergency(office: Office, today: Date, application: Application) -> Bool {
+  travel = application.travel_date else return false
+  has_later_day = any date: Date {
+    is_later(office, today, date) and could_attend(office, application, date)
+  }
+
+  every date: Date {
+    if is_later(office, today, date)
+        and (could_attend(office, application, date) or not has_later_day) {
+      not can_finish(office.production, :express, date, travel)
+    }
+  }
+}
+
+pub spec fn is_later(office: Office, today: Date, date: Date) -> Bool {
+  date.day_number() > today.day_number() + office.policy.urgent_days
+}
+
+pub spec fn could_attend(office: Office, application: Application, date: Date) -> Bool {
+  is_open(office, date) and not application.cannot_come.has(date)
 }
 
 pub spec fn has_distinct_ids(parties: [Party]) -> Bool {
