@@ -1,7 +1,7 @@
 // The coming days on which the office is open, each with its reserve.
 import time { Date }
 import ./days { Day }
-import ./offices { Office, counter_time, is_open, is_staffed }
+import ./offices { Office, counter_time, is_open, is_staffed, reserve_due }
 import ./refusals { Refusal }
 import ./slots { ClockTime, Slot, are_apart }
 
@@ -31,9 +31,30 @@ pub spec fn Calendar.is_free(self, slot: Slot) -> Bool {
   @days.get(slot.date) is some(day) and day.is_free(slot)
 }
 
-// Says that the calendar has each day from today on that the office is open.
+pub spec fn Calendar.has_days_of(self, other: Calendar) -> Bool {
+  every date: Date {
+    @days.has(date) == other.days.has(date)
+      and @days.get(date)?.minutes_to_hold == other.days.get(date)?.minutes_to_hold
+      and @days.get(date)?.minutes_per_person == other.days.get(date)?.minutes_per_person
+  }
+}
+
+// Says that a slot can be taken out of released time alone.
+pub spec fn Calendar.can_spare(self, slot: Slot) -> Bool {
+  @days.get(slot.date) is some(day)
+    and day.fits_neatly(slot)
+    and slot.minutes() <= day.open_minutes()
+}
+
+// Says that the calendar has each day from today on that the office is open, with its reserve.
 pub spec fn Calendar.follows(self, office: Office, today: Date) -> Bool {
-  every date: Date { @days.has(date) == (date >= today and is_open(office, date)) }
+  every date: Date {
+    @days.has(date) == (date >= today and is_open(office, date))
+      and if @days.get(date) is some(day) {
+        day.minutes_to_hold == reserve_due(office, today, date)
+          and day.minutes_per_person == office.policy.minutes_per_person
+      }
+  }
 }
 
 // Lays out the days from today on, with nothing taken yet.
@@ -59,6 +80,15 @@ pub fn Calendar.new(office: Office, today: Date) -> Calendar {
   for at, date in dates {
     invariant every each: Date { days.has(each) == dates[..at].has(each) }
     invariant days.size == at and every i in 0..at { days.entry_list()[i].key == dates[i] }
+    invariant every each, day in days {
+      day.taken_minutes == 0 and day.counter_minutes == counter_time(office, each)
+    }
+
+    invariant every each, day in days {
+      day.minutes_to_hold == reserve_due(office, today, each)
+        and day.minutes_per_person == policy.minutes_per_person
+    }
+
     invariant every each, day in days {
       every slot: Slot {
         day.is_free(slot) == (slot.date == each and is_staffed(office, slot))
@@ -95,6 +125,7 @@ fn refuse_overlaps(shifts: [Slot]) {
 
 // Marks a slot as taken, and says whether all of it was free. If it wasn't, nothing changes.
 pub fn Calendar.occupy(edit self, slot: Slot) -> Bool {
+  claim @has_days_of(old self)
   claim every date: Date { @counter_on(date) == (old self).counter_on(date) }
   claim every date: Date {
     @taken_on(date)
@@ -102,6 +133,10 @@ pub fn Calendar.occupy(edit self, slot: Slot) -> Bool {
   }
 
   claim result == (old self).is_free(slot)
+  claim if (old self).can_spare(slot) {
+    every date: Date { @reserved_on(date) == (old self).reserved_on(date) }
+  }
+
   claim every other: Slot {
     @is_free(other) == ((old self).is_free(other) and not (result and other.overlaps(slot)))
   }
@@ -111,8 +146,10 @@ pub fn Calendar.occupy(edit self, slot: Slot) -> Bool {
 }
 
 pub fn Calendar.save_up(edit self, date: Date, minutes: Int) {
+  claim @has_days_of(old self)
   claim every other: Date { @counter_on(other) == (old self).counter_on(other) }
   claim every other: Date { @taken_on(other) == (old self).taken_on(other) }
+  claim every other: Date { @reserved_on(other) == (old self).reserved_on(other) }
   claim every slot: Slot { @is_free(slot) == (old self).is_free(slot) }
 
   @days[date].save_up(minutes)
@@ -120,6 +157,7 @@ pub fn Calendar.save_up(edit self, date: Date, minutes: Int) {
 
 // Gives up the free time that has already gone by today.
 pub fn Calendar.close_before(edit self, today: Date, now: ClockTime) {
+  claim @has_days_of(old self)
   claim every date: Date { @counter_on(date) == (old self).counter_on(date) }
   claim every date: Date { @taken_on(date) == (old self).taken_on(date) }
   claim every slot: Slot {

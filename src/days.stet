@@ -10,29 +10,56 @@ pub type Access = open_time | reserve_too
 pub type Day {
   pub readonly counter_minutes: Int,
   pub readonly taken_minutes: Int,
-  minutes_to_hold: Size,
+  pub readonly minutes_to_hold: Size,
   last_to_hold: Size,    // What will be held on the day before, after the last release.
   awaited_minutes: Int,  // What the parties that are waiting for this day's releases need.
-  minutes_per_person: Positive,
+  pub readonly minutes_per_person: Positive,
   gaps: List<Slot>,
   room: Room,  // This saves a search of the gaps on a day that's full.
 }
   claim @taken_minutes + @gaps.sum(gap => gap.minutes()) <= @counter_minutes
   claim @room == measure(@gaps, @minutes_per_person)
   claim are_apart(@gaps)
+  claim @awaited_minutes >= 0
 
 pub spec fn Day.is_free(self, slot: Slot) -> Bool {
   any gap in @gaps { slot.is_within(gap) }
+}
+
+// The free minutes that make up whole places.
+pub spec fn Day.free_minutes(self) -> Int {
+  @gaps.sum(gap => in_whole_places(gap.minutes(), @minutes_per_person))
+}
+
+pub spec fn in_whole_places(minutes: Int, minutes_per_person: Positive) -> Int {
+  minutes - minutes % minutes_per_person
+}
+
+proof fn taking_places(gap: Int, taken: Int, minutes_per_person: Positive) {
+  require 0 <= taken <= gap
+  claim if taken % minutes_per_person == 0 {
+    in_whole_places(gap - taken, minutes_per_person)
+      == in_whole_places(gap, minutes_per_person) - taken
+  }
+}
+
+// Says that a slot is whole places at the start of a gap, so that taking it spoils no other place.
+pub spec fn Day.fits_neatly(self, slot: Slot) -> Bool {
+  slot.minutes() % @minutes_per_person == 0
+    and any gap in @gaps { slot.is_within(gap) and slot.start == gap.start }
 }
 
 // `usable` leaves out the ends of gaps that are too short for one more person.
 data Room { usable: Int, longest: Minute }
 
 fn measure(gaps: [Slot], minutes_per_person: Positive) -> Room {
+  claim result.usable == gaps.sum(gap => in_whole_places(gap.minutes(), minutes_per_person))
   claim 0 <= result.usable <= gaps.sum(gap => gap.minutes())
 
   var room = Room { usable: 0, longest: 0 }
   for at, gap in gaps {
+    invariant room.usable
+      == gaps[..at].sum(each => in_whole_places(each.minutes(), minutes_per_person))
     invariant 0 <= room.usable <= gaps[..at].sum(each => each.minutes())
 
     room.usable += gap.minutes() - gap.minutes() % minutes_per_person
@@ -69,6 +96,7 @@ pub fn Day.new(
 }
 
 pub fn Day.reserved_minutes(self) -> Int {
+  claim result == min(@minutes_to_hold, @free_minutes())
   claim result >= 0 and @taken_minutes + result <= @counter_minutes
 
   min(@minutes_to_hold, @room.usable)
@@ -87,6 +115,7 @@ pub fn Day.will_fit(self, minutes: Int) -> Bool {
 
 // Keeps this many minutes of released time from everyone but emergencies.
 pub fn Day.save_up(edit self, minutes: Int) {
+  require minutes > 0
   claim @counter_minutes == old @counter_minutes and @taken_minutes == old @taken_minutes
   claim every slot: Slot { @is_free(slot) == (old self).is_free(slot) }
 
@@ -97,6 +126,8 @@ pub fn Day.save_up(edit self, minutes: Int) {
 pub fn Day.find(self, minutes: Int, access: Access) -> Slot? {
   require minutes > 0
   claim if result is some(slot) { slot.minutes() == minutes }
+  claim if result is some(slot) and minutes % @minutes_per_person == 0 { @fits_neatly(slot) }
+  claim if result is not none and access is :open_time { minutes <= @open_minutes() }
 
   if minutes > @room.longest or (access is :open_time and minutes > @open_minutes()) { return none }
   gap = try @gaps.min_by(each => (each.minutes() < minutes, each.minutes(), each.start.minute))
@@ -109,11 +140,17 @@ pub fn Day.occupy(edit self, slot: Slot) -> Bool {
   claim @counter_minutes == old @counter_minutes
   claim @taken_minutes == old @taken_minutes + if result { slot.minutes() } else { 0 }
   claim result == (old self).is_free(slot)
+  claim if (old self).fits_neatly(slot) {
+    @free_minutes() == (old self).free_minutes() - slot.minutes()
+  }
+
   claim every other: Slot {
     @is_free(other) == ((old self).is_free(other) and not (result and other.overlaps(slot)))
   }
 
   at = @gaps.find_where(gap => gap.contains(slot)) else return false
+  prove if @fits_neatly(slot) { @gaps[at].start == slot.start }
+  proof taking_places(@gaps[at].minutes(), slot.minutes(), @minutes_per_person)
   gap = @gaps.remove(at)
   if slot.end.minute < gap.end.minute { @gaps.insert(at, Slot { ..gap, start: slot.end }) }
   if gap.start.minute < slot.start.minute { @gaps.insert(at, Slot { ..gap, end: slot.start }) }

@@ -24,6 +24,14 @@ pub spec fn counter_time(office: Office, date: Date) -> Int {
   })
 }
 
+// The minutes that a coming day should hold for emergencies, if it has that many free.
+pub spec fn reserve_due(office: Office, today: Date, date: Date) -> Int {
+  opaque
+  policy = office.policy
+  days_ahead = date.day_number() - today.day_number()
+  policy.share_left(policy.full_reserve(office.past_urgent), days_ahead) * policy.minutes_per_person
+}
+
 // Says that the whole slot is inside one shift.
 pub spec fn is_staffed(office: Office, slot: Slot) -> Bool {
   any shift in office.shifts {

@@ -3,12 +3,12 @@
 import json { Json }
 import time { Date }
 import ./calendars { Calendar }
-import ./offices { Office, counter_time, is_staffed }
+import ./offices { Office, counter_time, is_staffed, reserve_due }
 import ./parties { Application, Appointment, Book, Id, Offer, Party, Reply, promised }
 import ./production { Production }
 import ./promises {
-  are_staffed, clash, has_distinct_ids, has_no_clash, holds, honors, is_emergency, is_later,
-  is_to_come, is_vacant, staying, suits,
+  are_staffed, clash, gets_in_turn, has_distinct_ids, has_no_clash, holds, honors, is_emergency,
+  is_later, is_to_come, is_vacant, staying, suits,
 }
 import ./refusals { Refusal }
 import ./slots { ClockTime, Slot, When }
@@ -51,7 +51,8 @@ spec fn gains(office: Office, was: Party, party: Party) -> Bool {
         and party.appointment is some(held)
         and suits(office, party.application, held.slot))
     and if party.offer is some(offer) {
-      was.offer == offer or suits(office, party.application, offer.slot)
+      was.offer == offer
+        or party.appointment is not none and suits(office, party.application, offer.slot)
     }
 }
 
@@ -67,6 +68,30 @@ pub fn plan(book: Book, office: Office, intake: Intake) -> Plan {
     every date: Date {
       promised(result.parties, date) + result.calendar.reserved_on(date)
         <= counter_time(office, date)
+    }
+  }
+
+  // Each coming day holds the reserve that the past counts call for, or else every free place.
+  claim if succeeds {
+    every date: Date {
+      result.calendar.days.has(date) == (date >= intake.date and offices.is_open(office, date))
+        and if result.calendar.days.get(date) is some(day) {
+          day.reserved_minutes() == min(reserve_due(office, intake.date, date), day.free_minutes())
+        }
+    }
+  }
+
+  // Held time goes only to emergencies: if anyone else is given a slot, it's not today, and its day
+  // still has the whole of its reserve.
+  claim if succeeds {
+    every at, party in result.parties {
+      every slot: Slot {
+        if gets_in_turn(office, intake.date, before[at], party, slot) {
+          slot.date > intake.date
+            and result.calendar.reserved_on(slot.date)
+              == reserve_due(office, intake.date, slot.date)
+        }
+      }
     }
   }
 
@@ -126,16 +151,42 @@ pub fn plan(book: Book, office: Office, intake: Intake) -> Plan {
   share_out(office, now, line)
 }
 
+// Says that only the first `turns` parties have been given anything but an emergency's slot, and
+// only on later days that still have their whole reserve.
+spec fn Plan.keeps_reserves(self, line: [Party], turns: Int) -> Bool {
+  @parties.size == line.size and every at, party in @parties {
+    every slot: Slot {
+      if gets_in_turn(@office, @now.date, line[at], party, slot) {
+        at < turns
+          and slot.date > @now.date
+          and @calendar.reserved_on(slot.date) == reserve_due(@office, @now.date, slot.date)
+      }
+    }
+  }
+}
+
 // Newcomers are at the end of the line, so each pass reaches them last.
 fn share_out(office: Office, now: When, line: [Party]) -> Plan {
   claim if succeeds {
     identical(result.office, office) and only_adds(office, line, result.parties)
   }
 
+  claim if succeeds { result.now == now and result.keeps_reserves(line, line.size) }
+
   var planned = Plan.seat(office, now, copy line)
-  for at in 0..line.size { planned.give_urgent_time(at) }
+  for at in 0..line.size {
+    invariant identical(planned.office, office) and planned.now == now
+    invariant only_adds(office, line, planned.parties)
+    invariant planned.keeps_reserves(line, 0)
+
+    planned.give_urgent_time(at)
+  }
 
   for at in 0..line.size {
+    invariant identical(planned.office, office) and planned.now == now
+    invariant only_adds(office, line, planned.parties)
+    invariant planned.keeps_reserves(line, at)
+
     planned.give_open_time(at)
     planned.save_up_for(at)
   }
@@ -261,7 +312,17 @@ spec fn is_seated(
 // Starts a plan in which everyone has what they were already promised.
 fn Plan.seat(office: Office, now: When, take line: List<Party>) -> Plan {
   claim if succeeds {
-    identical(result.office, office) and only_adds(office, old line, result.parties)
+    identical(result.office, office)
+      and result.now == now
+      and only_adds(office, old line, result.parties)
+  }
+
+  claim if succeeds {
+    every at, party in result.parties {
+      every slot: Slot {
+        if holds(party, slot) { holds((old line)[at], slot) }
+      }
+    }
   }
 
   var calendar = Calendar(office, now.date), displaced = List<Text>()
@@ -299,7 +360,25 @@ fn Plan.seat(office: Office, now: When, take line: List<Party>) -> Plan {
   Plan { office, now, parties: line, calendar }
 }
 
+// Says that a step has changed no party but this one, and has only given it a slot that suits it.
+spec fn Plan.only_serves(self, earlier: Plan, at: Size) -> Bool {
+  identical(@office, earlier.office)
+    and @now == earlier.now
+    and at < @parties.size
+    and @parties.size == earlier.parties.size
+    and gains(@office, earlier.parties[at], @parties[at])
+    and every other in 0..@parties.size {
+      other == at or identical(@parties[other], earlier.parties[other])
+    }
+}
+
 fn Plan.give_urgent_time(edit self, at: Size) {
+  require at < @parties.size
+  claim @only_serves(old self, at)
+  claim every slot: Slot {
+    not gets_in_turn(@office, @now.date, (old @parties)[at], @parties[at], slot)
+  }
+
   party = @parties[at]
   if party.offer is not none or party.is_served(@office.production) or not @is_urgent(party) {
     return
@@ -324,12 +403,26 @@ fn Plan.last_slot_in_time(self, party: Party) -> Slot? {
 }
 
 fn Plan.give_open_time(edit self, at: Size) {
+  require at < @parties.size
+  claim @only_serves(old self, at)
+  claim every date: Date {
+    @calendar.reserved_on(date) == (old @calendar).reserved_on(date)
+  }
+
+  claim every slot: Slot {
+    if holds(@parties[at], slot) and not holds((old @parties)[at], slot) {
+      slot.date > @now.date
+        and @calendar.reserved_on(slot.date) == reserve_due(@office, @now.date, slot.date)
+    }
+  }
+
   if not @parties[at].is_looking(@office.production) { return }
   if @first_open_slot(@parties[at]) is some(slot) { @give(at, slot) }
 }
 
 // Today is left out, since people need notice. What's left of today is kept for emergencies.
 fn Plan.first_open_slot(self, party: Party) -> Slot? {
+  claim if result is some(slot) { slot.date > @now.date and @calendar.can_spare(slot) }
   claim if result is some(slot) { suits(@office, party.application, slot) }
 
   minutes = @office.minutes_for(party.application.people.size)
@@ -345,6 +438,11 @@ fn Plan.first_open_slot(self, party: Party) -> Slot? {
 // Time is released a little at a time, so smaller parties further back in line would take each
 // piece before there was enough for a family. So it's saved up, on the first day that will fit.
 fn Plan.save_up_for(edit self, at: Size) {
+  claim identical(@office, old @office) and @now == old @now and identical(@parties, old @parties)
+  claim every date: Date {
+    @calendar.reserved_on(date) == (old @calendar).reserved_on(date)
+  }
+
   party = @parties[at]
   if not party.is_looking(@office.production) { return }
   minutes = @office.minutes_for(party.application.people.size)
@@ -364,7 +462,18 @@ fn Plan.first_day_to_fit(self, party: Party, minutes: Int) -> Date? {
 fn Plan.give(edit self, at: Size, slot: Slot) {
   require @parties[at].offer is none
   proved require suits(@office, @parties[at].application, slot)
-  claim only_adds(@office, old @parties, @parties)
+  claim @only_serves(old self, at)
+  claim if (old @parties)[at].appointment is none {
+    @parties[at].appointment?.slot == slot and @parties[at].offer is none
+  } else {
+    @parties[at].offer?.slot == slot
+  }
+
+  claim if (old @calendar).can_spare(slot) {
+    every date: Date {
+      @calendar.reserved_on(date) == (old @calendar).reserved_on(date)
+    }
+  }
 
   if not @calendar.occupy(slot) { panic("a slot that was just found is free") }
   today = @now.date

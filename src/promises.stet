@@ -102,14 +102,18 @@ pub spec fn is_vacant(office: Office, now: When, parties: [Party], slot: Slot) -
 pub spec fn suits(office: Office, application: Application, slot: Slot) -> Bool {
   slot.end.minute - slot.start.minute == application.people.size * office.policy.minutes_per_person
     and not application.cannot_come.has(slot.date)
-    and if application.travel_date is some(travel) {
-      can_finish(office.production, :express, slot.date, travel)
-    }
+    and is_early_enough(office, application, slot.date)
+}
+
+pub spec fn is_early_enough(office: Office, application: Application, seen: Date) -> Bool {
+  travel = application.travel_date else return true
+  can_finish(office.production, :express, seen, travel)
 }
 
 // Says that a traveler has to be seen within `urgent_days`: each later day on which the office is
 // open and they can come would be too late. If there are none yet, any later day would be.
 pub spec fn is_emergency(office: Office, today: Date, application: Application) -> Bool {
+  opaque
   travel = application.travel_date else return false
   has_later_day = any date: Date {
     is_later(office, today, date) and could_attend(office, application, date)
@@ -129,6 +133,23 @@ pub spec fn is_later(office: Office, today: Date, date: Date) -> Bool {
 
 pub spec fn could_attend(office: Office, application: Application, date: Date) -> Bool {
   is_open(office, date) and not application.cannot_come.has(date)
+}
+
+// Says that a run gave the party this slot, and not because they're an emergency with no other
+// appointment that's in time.
+pub spec fn gets_in_turn(
+  office: Office,
+  today: Date,
+  was: Party,
+  party: Party,
+  slot: Slot,
+) -> Bool {
+  holds(party, slot)
+    and not holds(was, slot)
+    and (not is_emergency(office, today, party.application)
+      or party.appointment is some(held)
+        and held.slot != slot
+        and is_early_enough(office, party.application, held.slot.date))
 }
 
 pub spec fn has_distinct_ids(parties: [Party]) -> Bool {

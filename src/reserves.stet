@@ -19,15 +19,28 @@ pub data Policy {
 
 pub Policy is Json
 
+pub spec fn Policy.is_enough(self, past: [u32], places: Int) -> Bool {
+  past.count(count => count <= places) * 100 >= past.size * @cover_percent
+}
+
 // Returns the fewest places that would have been enough on the policy's share of past days.
 pub fn Policy.full_reserve(self, past: PastCounts) -> u32 {
+  claim @is_enough(past, result)
+  claim every fewer in 0..Int(result) { not @is_enough(past, fewer) }
+
   days_to_cover = (past.size * @cover_percent).ceil_div(100)
   if days_to_cover == 0 { 0 } else { past.sorted()[days_to_cover - 1] }
+}
+
+// What's left of the full reserve, where a part of a place stays held.
+pub spec fn Policy.share_left(self, full_reserve: Int, days_ahead: Int) -> Int {
+  (full_reserve * min(days_ahead, Int(@urgent_days)) + @urgent_days - 1) / @urgent_days
 }
 
 // Returns the places to hold on a day. Its emergencies are taken to arrive evenly over the
 // `urgent_days` that end with it, so each of those days releases one share of the full reserve.
 pub fn Policy.places_to_hold(self, full_reserve: u32, days_ahead: Size) -> u32 {
+  claim result == @share_left(full_reserve, days_ahead)
   claim result <= full_reserve
   claim if days_ahead >= @urgent_days { result == full_reserve }
   claim (result == 0) == (days_ahead == 0 or full_reserve == 0)
