@@ -39,6 +39,17 @@ pub spec fn Calendar.has_days_of(self, other: Calendar) -> Bool {
   }
 }
 
+// Says that a slot is free, and that its day has that much time which isn't held or saved up.
+pub spec fn Calendar.is_released(self, slot: Slot) -> Bool {
+  @days.get(slot.date) is some(day) and day.is_free(slot) and slot.minutes() <= day.open_minutes()
+}
+
+pub spec fn Calendar.releases_no_more_than(self, earlier: Calendar) -> Bool {
+  every slot: Slot {
+    if @is_released(slot) { earlier.is_released(slot) }
+  }
+}
+
 // Says that a slot can be taken out of released time alone.
 pub spec fn Calendar.can_spare(self, slot: Slot) -> Bool {
   @days.get(slot.date) is some(day)
@@ -133,6 +144,7 @@ pub fn Calendar.occupy(edit self, slot: Slot) -> Bool {
   }
 
   claim result == (old self).is_free(slot)
+  claim if (old self).can_spare(slot) { @releases_no_more_than(old self) }
   claim if (old self).can_spare(slot) {
     every date: Date { @reserved_on(date) == (old self).reserved_on(date) }
   }
@@ -149,6 +161,7 @@ pub fn Calendar.save_up(edit self, date: Date, minutes: Int) {
   claim @has_days_of(old self)
   claim every other: Date { @counter_on(other) == (old self).counter_on(other) }
   claim every other: Date { @taken_on(other) == (old self).taken_on(other) }
+  claim @releases_no_more_than(old self)
   claim every other: Date { @reserved_on(other) == (old self).reserved_on(other) }
   claim every slot: Slot { @is_free(slot) == (old self).is_free(slot) }
 

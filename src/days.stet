@@ -54,6 +54,7 @@ data Room { usable: Int, longest: Minute }
 
 fn measure(gaps: [Slot], minutes_per_person: Positive) -> Room {
   claim result.usable == gaps.sum(gap => in_whole_places(gap.minutes(), minutes_per_person))
+  claim every gap in gaps { gap.minutes() <= result.longest }
   claim 0 <= result.usable <= gaps.sum(gap => gap.minutes())
 
   var room = Room { usable: 0, longest: 0 }
@@ -128,6 +129,9 @@ pub fn Day.find(self, minutes: Int, access: Access) -> Slot? {
   claim if result is some(slot) { slot.minutes() == minutes }
   claim if result is some(slot) and minutes % @minutes_per_person == 0 { @fits_neatly(slot) }
   claim if result is not none and access is :open_time { minutes <= @open_minutes() }
+  claim if result is none and (access is :reserve_too or minutes <= @open_minutes()) {
+    every slot: Slot { slot.minutes() != minutes or not @is_free(slot) }
+  }
 
   if minutes > @room.longest or (access is :open_time and minutes > @open_minutes()) { return none }
   gap = try @gaps.min_by(each => (each.minutes() < minutes, each.minutes(), each.start.minute))

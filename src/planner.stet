@@ -8,7 +8,7 @@ import ./parties { Application, Appointment, Book, Id, Offer, Party, Reply, prom
 import ./production { Production }
 import ./promises {
   are_staffed, clash, gets_in_turn, has_distinct_ids, has_no_clash, holds, honors, is_emergency,
-  is_later, is_to_come, is_vacant, staying, suits,
+  is_later, is_to_come, is_vacant, staying, suits, would_prefer,
 }
 import ./refusals { Refusal }
 import ./slots { ClockTime, Slot, When }
@@ -95,6 +95,24 @@ pub fn plan(book: Book, office: Office, intake: Intake) -> Plan {
     }
   }
 
+  // Those already waiting go before newcomers. If a party would have preferred some slot, it wasn't
+  // given to anyone further back in line but an emergency, and it isn't left open either.
+  claim if succeeds {
+    every at, party in result.parties {
+      every wanted: Slot {
+        if would_prefer(office, intake.date, before[at], party, wanted) {
+          not result.calendar.is_released(wanted) and every behind in at + 1..before.size {
+            every given: Slot {
+              if gets_in_turn(office, intake.date, before[behind], result.parties[behind], given) {
+                not wanted.is_within(given)
+              }
+            }
+          }
+        }
+      }
+    }
+  }
+
   // No two parties are sent to one counter at the same time, or to one that's closed.
   claim if succeeds {
     has_no_clash(result.parties) and are_staffed(office, result.parties)
@@ -165,6 +183,24 @@ spec fn Plan.keeps_reserves(self, line: [Party], turns: Int) -> Bool {
   }
 }
 
+// Says that nothing which the first `turns` parties would prefer is open, or has gone to someone
+// behind them.
+spec fn Plan.keeps_order(self, line: [Party], turns: Int) -> Bool {
+  @parties.size == line.size and every at, party in @parties {
+    every wanted: Slot {
+      if at < turns and would_prefer(@office, @now.date, line[at], party, wanted) {
+        not @calendar.is_released(wanted) and every behind in at + 1..line.size {
+          every given: Slot {
+            if gets_in_turn(@office, @now.date, line[behind], @parties[behind], given) {
+              not wanted.is_within(given)
+            }
+          }
+        }
+      }
+    }
+  }
+}
+
 // Newcomers are at the end of the line, so each pass reaches them last.
 fn share_out(office: Office, now: When, line: [Party]) -> Plan {
   claim if succeeds {
@@ -172,6 +208,7 @@ fn share_out(office: Office, now: When, line: [Party]) -> Plan {
   }
 
   claim if succeeds { result.now == now and result.keeps_reserves(line, line.size) }
+  claim if succeeds { result.keeps_order(line, line.size) }
 
   var planned = Plan.seat(office, now, copy line)
   for at in 0..line.size {
@@ -186,6 +223,7 @@ fn share_out(office: Office, now: When, line: [Party]) -> Plan {
     invariant identical(planned.office, office) and planned.now == now
     invariant only_adds(office, line, planned.parties)
     invariant planned.keeps_reserves(line, at)
+    invariant planned.keeps_order(line, at)
 
     planned.give_open_time(at)
     planned.save_up_for(at)
@@ -416,6 +454,19 @@ fn Plan.give_open_time(edit self, at: Size) {
     }
   }
 
+  claim @calendar.releases_no_more_than(old @calendar)
+  claim every slot: Slot {
+    if holds(@parties[at], slot) and not holds((old @parties)[at], slot) {
+      (old @calendar).is_released(slot)
+    }
+  }
+
+  claim every wanted: Slot {
+    if would_prefer(@office, @now.date, (old @parties)[at], @parties[at], wanted) {
+      not (old @calendar).is_released(wanted)
+    }
+  }
+
   if not @parties[at].is_looking(@office.production) { return }
   if @first_open_slot(@parties[at]) is some(slot) { @give(at, slot) }
 }
@@ -423,6 +474,16 @@ fn Plan.give_open_time(edit self, at: Size) {
 // Today is left out, since people need notice. What's left of today is kept for emergencies.
 fn Plan.first_open_slot(self, party: Party) -> Slot? {
   claim if result is some(slot) { slot.date > @now.date and @calendar.can_spare(slot) }
+  claim if result is some(slot) { party.would_take(slot.date) }
+  claim every wanted: Slot {
+    if suits(@office, party.application, wanted)
+        and wanted.date > @now.date
+        and party.would_take(wanted.date)
+        and @calendar.is_released(wanted) {
+      result is some(slot) and slot.date <= wanted.date
+    }
+  }
+
   claim if result is some(slot) { suits(@office, party.application, slot) }
 
   minutes = @office.minutes_for(party.application.people.size)
@@ -439,6 +500,7 @@ fn Plan.first_open_slot(self, party: Party) -> Slot? {
 // piece before there was enough for a family. So it's saved up, on the first day that will fit.
 fn Plan.save_up_for(edit self, at: Size) {
   claim identical(@office, old @office) and @now == old @now and identical(@parties, old @parties)
+  claim @calendar.releases_no_more_than(old @calendar)
   claim every date: Date {
     @calendar.reserved_on(date) == (old @calendar).reserved_on(date)
   }
@@ -474,6 +536,8 @@ fn Plan.give(edit self, at: Size, slot: Slot) {
       @calendar.reserved_on(date) == (old @calendar).reserved_on(date)
     }
   }
+
+  claim if (old @calendar).can_spare(slot) { @calendar.releases_no_more_than(old @calendar) }
 
   if not @calendar.occupy(slot) { panic("a slot that was just found is free") }
   today = @now.date

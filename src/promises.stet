@@ -152,6 +152,29 @@ pub spec fn gets_in_turn(
         and is_early_enough(office, party.application, held.slot.date))
 }
 
+// Says that the party, as a run leaves it, should rather have had this slot: it suits them, and
+// either they have nothing, or it's on an earlier day than what they have. That leaves out those
+// who have an older offer to answer, and those who asked to keep an appointment that's in time.
+pub spec fn would_prefer(
+  office: Office,
+  today: Date,
+  was: Party,
+  party: Party,
+  slot: Slot,
+) -> Bool {
+  suits(office, party.application, slot)
+    and slot.date > today
+    and match (party.appointment, party.offer) {
+      (_, some(offer)) =>
+        slot.date < offer.slot.date and gets_in_turn(office, today, was, party, offer.slot)
+      (some(held), none) => slot.date < held.slot.date
+        and (party.application.wants_earlier
+          or not is_early_enough(office, party.application, held.slot.date)
+          or gets_in_turn(office, today, was, party, held.slot))
+      (none, none) => true
+    }
+}
+
 pub spec fn has_distinct_ids(parties: [Party]) -> Bool {
   every i in 0..parties.size {
     every j in 0..i { parties[i].application.id != parties[j].application.id }
