@@ -8,7 +8,7 @@ import ./parties { Application, Appointment, Book, Id, Offer, Party, Reply, prom
 import ./production { Production }
 import ./promises {
   are_staffed, clash, gets_in_turn, has_distinct_ids, has_no_clash, holds, honors, is_emergency,
-  is_later, is_to_come, is_vacant, staying, suits, would_prefer,
+  is_later, is_stranded, is_to_come, is_vacant, staying, suits, would_prefer,
 }
 import ./refusals { Refusal }
 import ./slots { ClockTime, Slot, When }
@@ -113,6 +113,10 @@ pub fn plan(book: Book, office: Office, intake: Intake) -> Plan {
     }
   }
 
+  // An emergency is turned away only if every slot that would do was promised before this run, or
+  // has gone to another emergency.
+  claim if succeeds { result.turns_away_fairly(before, before.size) }
+
   // No two parties are sent to one counter at the same time, or to one that's closed.
   claim if succeeds {
     has_no_clash(result.parties) and are_staffed(office, result.parties)
@@ -201,6 +205,28 @@ spec fn Plan.keeps_order(self, line: [Party], turns: Int) -> Bool {
   }
 }
 
+// Says that no slot which suits a stranded traveler among the first `turns` parties is vacant, or
+// was given in this run to anyone but an emergency ahead of them.
+spec fn Plan.turns_away_fairly(self, line: [Party], turns: Int) -> Bool {
+  @parties.size == line.size and every at, party in @parties {
+    every wanted: Slot {
+      if at < turns
+          and is_stranded(@office, @now.date, party)
+          and suits(@office, party.application, wanted) {
+        not @calendar.is_free(wanted) and every other_at, other in @parties {
+          every given: Slot {
+            if holds(other, given)
+                and not holds(line[other_at], given)
+                and wanted.is_within(given) {
+              other_at < at and not gets_in_turn(@office, @now.date, line[other_at], other, given)
+            }
+          }
+        }
+      }
+    }
+  }
+}
+
 // Newcomers are at the end of the line, so each pass reaches them last.
 fn share_out(office: Office, now: When, line: [Party]) -> Plan {
   claim if succeeds {
@@ -209,12 +235,19 @@ fn share_out(office: Office, now: When, line: [Party]) -> Plan {
 
   claim if succeeds { result.now == now and result.keeps_reserves(line, line.size) }
   claim if succeeds { result.keeps_order(line, line.size) }
+  claim if succeeds { result.turns_away_fairly(line, line.size) }
 
   var planned = Plan.seat(office, now, copy line)
   for at in 0..line.size {
     invariant identical(planned.office, office) and planned.now == now
     invariant only_adds(office, line, planned.parties)
     invariant planned.keeps_reserves(line, 0)
+    invariant planned.turns_away_fairly(line, at)
+    invariant every later in at..line.size {
+      every slot: Slot {
+        if holds(planned.parties[later], slot) { holds(line[later], slot) }
+      }
+    }
 
     planned.give_urgent_time(at)
   }
@@ -224,6 +257,7 @@ fn share_out(office: Office, now: When, line: [Party]) -> Plan {
     invariant only_adds(office, line, planned.parties)
     invariant planned.keeps_reserves(line, at)
     invariant planned.keeps_order(line, at)
+    invariant planned.turns_away_fairly(line, line.size)
 
     planned.give_open_time(at)
     planned.save_up_for(at)
@@ -398,13 +432,20 @@ fn Plan.seat(office: Office, now: When, take line: List<Party>) -> Plan {
   Plan { office, now, parties: line, calendar }
 }
 
-// Says that a step has changed no party but this one, and has only given it a slot that suits it.
+// Says that a step has changed no party but this one, and has only given it a free slot.
 spec fn Plan.only_serves(self, earlier: Plan, at: Size) -> Bool {
   identical(@office, earlier.office)
     and @now == earlier.now
     and at < @parties.size
     and @parties.size == earlier.parties.size
     and gains(@office, earlier.parties[at], @parties[at])
+    and (earlier.parties[at].offer is none or identical(@parties[at], earlier.parties[at]))
+    and (every slot: Slot {
+      if @calendar.is_free(slot)
+          or holds(@parties[at], slot) and not holds(earlier.parties[at], slot) {
+        earlier.calendar.is_free(slot)
+      }
+    })
     and every other in 0..@parties.size {
       other == at or identical(@parties[other], earlier.parties[other])
     }
@@ -417,6 +458,13 @@ fn Plan.give_urgent_time(edit self, at: Size) {
     not gets_in_turn(@office, @now.date, (old @parties)[at], @parties[at], slot)
   }
 
+  claim every wanted: Slot {
+    if is_stranded(@office, @now.date, @parties[at])
+        and suits(@office, @parties[at].application, wanted) {
+      not @calendar.is_free(wanted)
+    }
+  }
+
   party = @parties[at]
   if party.offer is not none or party.is_served(@office.production) or not @is_urgent(party) {
     return
@@ -427,11 +475,32 @@ fn Plan.give_urgent_time(edit self, at: Size) {
 
 // Taking the last day that will do leaves the nearer reserves for people who must leave sooner.
 fn Plan.last_slot_in_time(self, party: Party) -> Slot? {
+  claim if result is some(slot) { party.would_take(slot.date) }
+  claim every wanted: Slot {
+    if suits(@office, party.application, wanted)
+        and party.would_take(wanted.date)
+        and @calendar.is_free(wanted) {
+      result is not none
+    }
+  }
+
   claim if result is some(slot) { suits(@office, party.application, slot) }
 
   minutes = @office.minutes_for(party.application.people.size)
   var last: Slot? = none
   for _, day in @calendar.days {
+    invariant if last is some(slot) {
+      suits(@office, party.application, slot) and party.would_take(slot.date)
+    }
+
+    invariant every wanted: Slot {
+      if suits(@office, party.application, wanted)
+          and party.would_take(wanted.date)
+          and @calendar.is_free(wanted) {
+        last is not none or _rest.has(wanted.date)
+      }
+    }
+
     slot = day.find(minutes, :reserve_too) else continue
     if not party.is_in_time(@office.production, slot.date) { break }
     if party.would_take(slot.date) { last = slot }
@@ -500,6 +569,7 @@ fn Plan.first_open_slot(self, party: Party) -> Slot? {
 // piece before there was enough for a family. So it's saved up, on the first day that will fit.
 fn Plan.save_up_for(edit self, at: Size) {
   claim identical(@office, old @office) and @now == old @now and identical(@parties, old @parties)
+  claim every slot: Slot { @calendar.is_free(slot) == (old @calendar).is_free(slot) }
   claim @calendar.releases_no_more_than(old @calendar)
   claim every date: Date {
     @calendar.reserved_on(date) == (old @calendar).reserved_on(date)

@@ -175,6 +175,14 @@ pub spec fn would_prefer(
     }
 }
 
+// Says that an emergency has no offer, and no appointment that's in time.
+pub spec fn is_stranded(office: Office, today: Date, party: Party) -> Bool {
+  is_emergency(office, today, party.application)
+    and party.offer is none
+    and not (party.appointment is some(held)
+      and is_early_enough(office, party.application, held.slot.date))
+}
+
 pub spec fn has_distinct_ids(parties: [Party]) -> Bool {
   every i in 0..parties.size {
     every j in 0..i { parties[i].application.id != parties[j].application.id }
