@@ -7,8 +7,9 @@ import ./offices { Office, counter_time, is_staffed, reserve_due }
 import ./parties { Application, Appointment, Book, Id, Offer, Party, Reply, promised }
 import ./production { Production }
 import ./promises {
-  are_staffed, clash, gets_in_turn, has_distinct_ids, has_no_clash, holds, honors, is_emergency,
-  is_later, is_stranded, is_to_come, is_vacant, staying, suits, would_prefer,
+  are_staffed, clash, gets_in_turn, has_distinct_ids, has_no_clash, holds, honors, is_early_enough,
+  is_emergency, is_later, is_stranded, is_timely, is_to_come, is_vacant, staying, suits,
+  would_prefer,
 }
 import ./refusals { Refusal }
 import ./slots { ClockTime, Slot, When }
@@ -148,6 +149,21 @@ pub fn plan(book: Book, office: Office, intake: Intake) -> Plan {
     }
   }
 
+  // No new slot has already begun, a new offer is for an earlier day, and every offer is in time.
+  claim if succeeds {
+    result.now.date == intake.date and result.now.time == intake.time
+  }
+
+  claim if succeeds {
+    every at, party in result.parties { is_timely(result.now, before[at], party) }
+  }
+
+  claim if succeeds {
+    every party in result.parties {
+      if party.offer is some(offer) { is_early_enough(office, party.application, offer.slot.date) }
+    }
+  }
+
   // An id stands for one party, so a reply can't be taken for a namesake's.
   claim if succeeds { has_distinct_ids(result.parties) }
 
@@ -235,12 +251,17 @@ fn share_out(office: Office, now: When, line: [Party]) -> Plan {
 
   claim if succeeds { result.now == now and result.keeps_reserves(line, line.size) }
   claim if succeeds { result.keeps_order(line, line.size) }
+  claim if succeeds {
+    every at, party in result.parties { is_timely(now, line[at], party) }
+  }
+
   claim if succeeds { result.turns_away_fairly(line, line.size) }
 
   var planned = Plan.seat(office, now, copy line)
   for at in 0..line.size {
     invariant identical(planned.office, office) and planned.now == now
     invariant only_adds(office, line, planned.parties)
+    invariant every i, party in planned.parties { is_timely(now, line[i], party) }
     invariant planned.keeps_reserves(line, 0)
     invariant planned.turns_away_fairly(line, at)
     invariant every later in at..line.size {
@@ -255,6 +276,7 @@ fn share_out(office: Office, now: When, line: [Party]) -> Plan {
   for at in 0..line.size {
     invariant identical(planned.office, office) and planned.now == now
     invariant only_adds(office, line, planned.parties)
+    invariant every i, party in planned.parties { is_timely(now, line[i], party) }
     invariant planned.keeps_reserves(line, at)
     invariant planned.keeps_order(line, at)
     invariant planned.turns_away_fairly(line, line.size)
@@ -314,6 +336,12 @@ fn carried_over(
 ) -> List<Party> {
   claim if succeeds {
     carries(staying(parties, replies, now.date), replies, now.date, result)
+  }
+
+  claim if succeeds {
+    every party in result {
+      if party.offer is some(offer) { party.is_in_time(production, offer.slot.date) }
+    }
   }
 
   known = Set.of(parties.map(party => party.application.id))
@@ -439,6 +467,7 @@ spec fn Plan.only_serves(self, earlier: Plan, at: Size) -> Bool {
     and at < @parties.size
     and @parties.size == earlier.parties.size
     and gains(@office, earlier.parties[at], @parties[at])
+    and is_timely(@now, earlier.parties[at], @parties[at])
     and (earlier.parties[at].offer is none or identical(@parties[at], earlier.parties[at]))
     and (every slot: Slot {
       if @calendar.is_free(slot)
@@ -594,6 +623,7 @@ fn Plan.first_day_to_fit(self, party: Party, minutes: Int) -> Date? {
 fn Plan.give(edit self, at: Size, slot: Slot) {
   require @parties[at].offer is none
   proved require suits(@office, @parties[at].application, slot)
+    and @parties[at].would_take(slot.date)
   claim @only_serves(old self, at)
   claim if (old @parties)[at].appointment is none {
     @parties[at].appointment?.slot == slot and @parties[at].offer is none

@@ -91,6 +91,16 @@ pub spec fn is_to_come(slot: Slot, now: When) -> Bool {
   slot.date > now.date or slot.date == now.date and slot.start.minute >= now.time.minute
 }
 
+// Says that what the party has gained is still to come, and that a new offer is of an earlier day.
+pub spec fn is_timely(now: When, was: Party, party: Party) -> Bool {
+  (if party.appointment is some(held) { holds(was, held.slot) or is_to_come(held.slot, now) })
+    and if party.offer is some(offer) and not holds(was, offer.slot) {
+      is_to_come(offer.slot, now)
+        and party.appointment is some(held)
+        and offer.slot.date < held.slot.date
+    }
+}
+
 // Says that a slot could be given out: it's inside a shift, hasn't begun, and is nobody's.
 pub spec fn is_vacant(office: Office, now: When, parties: [Party], slot: Slot) -> Bool {
   is_staffed(office, slot)
