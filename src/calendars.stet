@@ -62,7 +62,8 @@ pub spec fn Calendar.follows(self, office: Office, today: Date) -> Bool {
   every date: Date {
     @days.has(date) == (date >= today and is_open(office, date))
       and if @days.get(date) is some(day) {
-        day.minutes_to_hold == reserve_due(office, today, date)
+        day.counter_minutes == counter_time(office, date)
+          and day.minutes_to_hold == reserve_due(office, today, date)
           and day.minutes_per_person == office.policy.minutes_per_person
       }
   }

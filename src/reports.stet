@@ -1,10 +1,11 @@
 // What the desk gets from a plan. A report shows the whole book, so a lost one can be made again.
 import json { Json }
 import time { Date }
-import ./offices { counter_time }
-import ./parties { Party, promised }
+import ./offices { counter_time, is_open }
+import ./parties { Party }
 import ./planner { Plan }
 import ./production { Production, Service, can_finish }
+import ./promises { is_early_enough, is_emergency }
 import ./slots { Slot }
 
 pub data Report {
@@ -54,6 +55,12 @@ pub table Reason    | message: Str {
 }
 
 pub fn report(plan: Plan) -> Report {
+  spec offered = plan.parties.filter(party => party.offer is not none)
+  spec waiters = plan.parties.filter(party => is_waiting(plan, party))
+  spec at_risk = plan.parties.filter(party => is_at_risk(plan, party))
+
+  claim result.date == plan.now.date
+
   // Nobody is told that they're in time unless the service that's named can finish before the trip.
   claim every entry in result.appointments {
     (entry.timing is :in_time)
@@ -69,6 +76,10 @@ pub fn report(plan: Plan) -> Report {
     }
   }
 
+  // Express production is named only for a trip that standard would miss, and `arrives` is the day
+  // that production and delivery finish.
+  claim every entry in result.appointments { has_right_service(plan.office.production, entry) }
+
   // Every appointment is shown as it's in the book, and no others are.
   claim result.appointments.size == plan.parties.count(party => party.appointment is not none)
   claim every party in plan.parties {
@@ -76,25 +87,32 @@ pub fn report(plan: Plan) -> Report {
       any entry in result.appointments {
         entry.id == party.application.id
           and entry.slot == held.slot
+          and entry.people == party.application.people
+          and entry.is_new == (held.booked_on == plan.now.date)
           and entry.travel_date == party.application.travel_date
       }
     }
   }
 
-  // A traveler is listed as not in time, unless they have an appointment that's in time, or have
-  // none and aren't urgent yet.
-  claim every party in plan.parties {
-    if party.application.travel_date is some(travel) {
-      is_at_risk = match party.appointment {
-        some(held) => not can_finish(plan.office.production, :express, held.slot.date, travel)
-        none => plan.is_urgent(party)
-      }
+  // Each other list has just those who belong on it, in their order in line.
+  claim result.offers.size == offered.size
+    and every at, party in offered { shows_offer(plan, party, result.offers[at]) }
 
-      if is_at_risk {
-        any entry in result.not_in_time { entry.id == party.application.id }
-      }
-    }
+  claim result.waiting.size == waiters.size and every at, party in waiters {
+    result.waiting[at].id == party.application.id
+      and result.waiting[at].travel_date == party.application.travel_date
   }
+
+  claim result.not_in_time.size == at_risk.size
+    and every at, party in at_risk { shows_risk(plan, party, result.not_in_time[at]) }
+
+  // Each coming day that has a shift is shown once, in order.
+  claim every date: Date {
+    (any day in result.days { day.date == date })
+      == (date >= plan.now.date and is_open(plan.office, date))
+  }
+
+  claim every at in 1..result.days.size { result.days[at - 1].date < result.days[at].date }
 
   // The totals are those of the book, and never exceed the day's counter time.
   claim every day in result.days { adds_up(plan, day) }
@@ -111,17 +129,74 @@ pub fn report(plan: Plan) -> Report {
   }
 }
 
+pub spec fn has_right_service(production: Production, entry: Booking) -> Bool {
+  seen = entry.slot.date
+  needs_express =
+    entry.travel_date is some(travel) and not can_finish(production, :standard, seen, travel)
+  (entry.service is :express) == needs_express
+    and (entry.timing is :no_trip) == (entry.travel_date is none)
+    and every date: Date {
+      (entry.arrives is some(arrives) and arrives < date)
+        == can_finish(production, entry.service, seen, date)
+    }
+}
+
+pub spec fn is_waiting(plan: Plan, party: Party) -> Bool {
+  party.appointment is none and not is_emergency(plan.office, plan.now.date, party.application)
+}
+
+// Says that a traveler's appointment is too late, or that they're urgent and have none.
+pub spec fn is_at_risk(plan: Plan, party: Party) -> Bool {
+  party.application.travel_date is not none and match party.appointment {
+    some(held) => not is_early_enough(plan.office, party.application, held.slot.date)
+    none => is_emergency(plan.office, plan.now.date, party.application)
+  }
+}
+
+pub spec fn shows_offer(plan: Plan, party: Party, entry: EarlierOffer) -> Bool {
+  party.offer is some(offer)
+    and entry.id == party.application.id
+    and entry.slot == offer.slot
+    and entry.answer_by == offer.answer_by
+    and entry.is_new == (offer.made_on == plan.now.date)
+}
+
+pub spec fn shows_risk(plan: Plan, party: Party, entry: NotInTime) -> Bool {
+  today_would_do = is_early_enough(plan.office, party.application, plan.now.date)
+  entry.id == party.application.id
+    and party.application.travel_date == entry.travel_date
+    and match entry.reason {
+      :must_accept_offer => party.offer is not none
+      :no_room => party.offer is none and today_would_do
+      :too_soon => party.offer is none and not today_would_do
+    }
+}
+
 pub spec fn adds_up(plan: Plan, day: DayTotals) -> Bool {
-  taken = day.booked_minutes + day.offered_minutes
-  taken == promised(plan.parties, day.date)
-    and taken + day.reserved_minutes <= counter_time(plan.office, day.date)
+  planned = plan.calendar.days.get(day.date) else return false
+  free = day.reserved_minutes + day.saved_minutes + day.open_minutes
+  day.counter_minutes == counter_time(plan.office, day.date)
+    and day.booked_minutes == plan.parties.sum(party => party.booked_on(day.date))
+    and day.offered_minutes == plan.parties.sum(party => party.offered_on(day.date))
+    and day.reserved_minutes == planned.reserved_minutes()
+    and day.open_minutes == planned.open_minutes()
+    and day.saved_minutes >= 0
+    and day.open_minutes >= 0
+    and free == planned.free_minutes()
+    and day.booked_minutes + day.offered_minutes + free <= day.counter_minutes
 }
 
 fn day_totals(plan: Plan) -> List<DayTotals> {
   claim every day in result { adds_up(plan, day) }
+  claim result.size == plan.calendar.days.size
+    and every at, day in result { day.date == plan.calendar.days.entry_list()[at].key }
 
   var offered = Map<Date, Int>()
-  for party in plan.parties {
+  for at, party in plan.parties {
+    invariant every date: Date {
+      (offered.get(date) else 0) == plan.parties[..at].sum(each => each.offered_on(date))
+    }
+
     if party.offer is some(offer) {
       offered.get_or_insert(offer.slot.date, 0) += offer.slot.minutes()
     }
@@ -188,6 +263,9 @@ fn waiting(plan: Plan, party: Party) -> Waiting? {
 }
 
 fn not_in_time(plan: Plan, party: Party) -> NotInTime? {
+  claim (result is not none) == is_at_risk(plan, party)
+  claim if result is some(entry) { shows_risk(plan, party, entry) }
+
   production = plan.office.production
   travel_date = try party.application.travel_date
   if party.is_served(production) or waiting(plan, party) is not none { return none }
