@@ -71,6 +71,12 @@ pub spec fn Calendar.follows(self, office: Office, today: Date) -> Bool {
 
 // Lays out the days from today on, with nothing taken yet.
 pub fn Calendar.new(office: Office, today: Date) -> Calendar {
+  claim if fails refusal {
+    refusal is :shifts_overlap(first, _)
+      and first.date >= today
+      and not are_apart(office.shifts_on(first.date))
+  }
+
   claim if succeeds { result.follows(office, today) }
   claim if succeeds {
     every date: Date {
@@ -119,6 +125,7 @@ pub fn Calendar.new(office: Office, today: Date) -> Calendar {
 fn refuse_overlaps(shifts: [Slot]) {
   proved require every shift in shifts { shift.date == shifts[0].date }
   claim succeeds == are_apart(shifts)
+  claim if fails refusal { refusal is :shifts_overlap(first, _) and shifts.has(first) }
 
   sorted = shifts.sorted_by(shift => (shift.counter[..], shift.start.minute))
   for at in 1..sorted.size {

@@ -77,6 +77,13 @@ pub fn Office.shifts_on(self, date: Date) -> List<Slot> {
 
 // Returns the minutes of the longest shift from `first` on, or none if there's no such shift.
 pub fn Office.longest_shift(self, first: Date) -> Int? {
+  claim every shift in @shifts {
+    every date in shift.dates {
+      date < first
+        or result is some(longest) and shift.closes.minute - shift.opens.minute <= longest
+    }
+  }
+
   @shifts
     .filter(shift => shift.dates.any(date => date >= first))
     .map(shift => shift.closes.minute - shift.opens.minute)

@@ -3,6 +3,7 @@
 import json { Json }
 import time { Date }
 import ./calendars { Calendar }
+import ./grounds { agreed_slot, cannot_seat, is_justified, is_mismatch }
 import ./offices { Office, counter_time, is_staffed, reserve_due }
 import ./parties { Application, Appointment, Book, Id, Offer, Party, Reply, promised }
 import ./production { Production }
@@ -12,7 +13,7 @@ import ./promises {
   would_prefer,
 }
 import ./refusals { Refusal }
-import ./slots { ClockTime, Slot, When }
+import ./slots { ClockTime, Slot, When, are_apart }
 
 // What has reached the desk since the last run.
 pub data Intake {
@@ -167,6 +168,9 @@ pub fn plan(book: Book, office: Office, intake: Intake) -> Plan {
   // An id stands for one party, so a reply can't be taken for a namesake's.
   claim if succeeds { has_distinct_ids(result.parties) }
 
+  // A run is refused only for a reason that's true of its inputs.
+  claim if fails refusal { is_justified(refusal, book, office, intake) }
+
   now = When { date: intake.date, time: intake.time }
   if book.last_run is some(last) and now < last { fail Refusal.before_last_run(last) }
 
@@ -186,6 +190,13 @@ pub fn plan(book: Book, office: Office, intake: Intake) -> Plan {
     }
   }
 
+  spec agreed = stayers.map(was => agreed_slot(was, intake.replies.get(was.application.id)))
+  spec to_seat = line.map(party => party.appointment?.slot)
+  prove every at, slot in to_seat {
+    slot == if at < agreed.size { agreed[at] } else { none }
+  }
+
+  prove if cannot_seat(office, to_seat) { cannot_seat(office, agreed) }
   share_out(office, now, line)
 }
 
@@ -245,6 +256,8 @@ spec fn Plan.turns_away_fairly(self, line: [Party], turns: Int) -> Bool {
 
 // Newcomers are at the end of the line, so each pass reaches them last.
 fn share_out(office: Office, now: When, line: [Party]) -> Plan {
+  proved require has_none_passed(line, now.date)
+  claim if fails refusal { is_about_shifts(refusal, office, now.date, line) }
   claim if succeeds {
     identical(result.office, office) and only_adds(office, line, result.parties)
   }
@@ -344,6 +357,24 @@ fn carried_over(
     }
   }
 
+  claim if succeeds { has_none_passed(result, now.date) }
+  claim if succeeds {
+    every at, was in staying(parties, replies, now.date) {
+      result[at].appointment?.slot == agreed_slot(was, replies.get(was.application.id))
+    }
+  }
+
+  claim if fails refusal {
+    if refusal is :not_in_book(id) {
+      (any sender, _ in replies { sender == id })
+        and every was in parties { was.application.id != id }
+    } else {
+      any was in parties {
+        replies.get(was.application.id) is some(reply) and is_mismatch(refusal, was, reply, now)
+      }
+    }
+  }
+
   known = Set.of(parties.map(party => party.application.id))
   for id, _ in replies {
     if not known.has(id) { fail Refusal.not_in_book(id) }
@@ -409,8 +440,24 @@ spec fn is_seated(
     }
 }
 
+spec fn has_none_passed(line: [Party], today: Date) -> Bool {
+  every party in line {
+    if party.appointment is some(held) { held.slot.date >= today }
+  }
+}
+
+spec fn is_about_shifts(refusal: Refusal, office: Office, today: Date, line: [Party]) -> Bool {
+  match refusal {
+    :shifts_overlap(first, _) => first.date >= today and not are_apart(office.shifts_on(first.date))
+    :no_counter_for(_) => cannot_seat(office, line.map(party => party.appointment?.slot))
+    else => false
+  }
+}
+
 // Starts a plan in which everyone has what they were already promised.
 fn Plan.seat(office: Office, now: When, take line: List<Party>) -> Plan {
+  proved require has_none_passed(line, now.date)
+  claim if fails refusal { is_about_shifts(refusal, office, now.date, old line) }
   claim if succeeds {
     identical(result.office, office)
       and result.now == now
@@ -435,6 +482,7 @@ fn Plan.seat(office: Office, now: When, take line: List<Party>) -> Plan {
     }
 
     invariant if displaced.is_empty() { is_seated(office, now.date, calendar, line, at, 0) }
+    invariant displaced.is_empty() or cannot_seat(office, line.map(each => each.appointment?.slot))
 
     if party.appointment is some(appointment) and not calendar.occupy(appointment.slot) {
       displaced.push(party.id())

@@ -1,0 +1,74 @@
+// When a run may be refused. Only claims use this.
+import ./offices { Office, is_staffed }
+import ./parties { Book, Party, Reply }
+import ./planner { Intake }
+import ./promises { clash, has_distinct_ids, staying }
+import ./refusals { Refusal }
+import ./slots { Slot, When, are_apart }
+
+pub spec fn is_justified(refusal: Refusal, book: Book, office: Office, intake: Intake) -> Bool {
+  now = When { date: intake.date, time: intake.time }
+  stayers = staying(book.parties, intake.replies, intake.date)
+  match refusal {
+    :before_last_run(last) => book.last_run == last and now < last
+    :no_coming_shifts(_) => every shift in office.shifts {
+      every date in shift.dates { date < intake.date }
+    }
+    :shifts_overlap(first, _) =>
+      first.date >= intake.date and not are_apart(office.shifts_on(first.date))
+    :no_counter_for(_) => cannot_seat(
+      office,
+      stayers.map(was => agreed_slot(was, intake.replies.get(was.application.id))),
+    )
+    :id_in_use(_) =>
+      not has_distinct_ids(stayers + intake.applicants.map(application => Party { application }))
+    :longer_than_any_shift(id) => any application in intake.applicants {
+      application.id == id and every shift in office.shifts {
+        shift.closes.minute - shift.opens.minute
+            < application.people.size * office.policy.minutes_per_person
+          or every date in shift.dates { date < intake.date }
+      }
+    }
+    :travel_date_passed(id) => any application in intake.applicants {
+      application.id == id and application.travel_date is some(travel) and travel < intake.date
+    }
+    :not_in_book(id) => (any sender, _ in intake.replies { sender == id })
+      and every was in book.parties { was.application.id != id }
+    :no_such_offer(_, _)
+      | :no_such_appointment(_, _)
+      | :offer_has_passed(_) => any was in book.parties {
+        intake.replies.get(was.application.id) is some(reply)
+          and is_mismatch(refusal, was, reply, now)
+      }
+  }
+}
+
+// Says that the refusal names something that's wrong with this party's reply.
+pub spec fn is_mismatch(refusal: Refusal, was: Party, reply: Reply, now: When) -> Bool {
+  match refusal {
+    :no_such_offer(id, _) => id == was.application.id
+      and reply is :accept(named) | :decline(named)
+      and was.offer?.slot.begins() != named
+    :no_such_appointment(id, _) => id == was.application.id
+      and reply is :rebook(named)
+      and was.appointment?.slot.begins() != named
+    :offer_has_passed(id) => id == was.application.id and reply is :accept(named) and named < now
+    else => false
+  }
+}
+
+// The appointment that a party has once its reply is taken.
+pub spec fn agreed_slot(was: Party, reply: Reply?) -> Slot? {
+  match reply {
+    some(:accept(_)) => was.offer?.slot
+    some(:rebook(_)) => none
+    else => was.appointment?.slot
+  }
+}
+
+pub spec fn cannot_seat(office: Office, appointments: [Slot?]) -> Bool {
+  any at, appointment in appointments {
+    appointment is some(slot)
+      and (not is_staffed(office, slot) or any i in 0..at { clash(appointments[i], slot) })
+  }
+}
