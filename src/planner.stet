@@ -1,5 +1,7 @@
 // The library's entry point: `plan` takes the book, the office and the day's intake, and shares out
 // the counter time.
+part planner_steps
+
 import json { Json }
 import time { Date }
 import ./calendars { Calendar }
@@ -40,30 +42,16 @@ pub type Plan {
   claim has_no_clash(@parties)
   claim are_staffed(@office, @parties)
 
-// Says that a step of planning left everyone in place, with any appointment that they had, and
-// gave them only slots that suit them.
-spec fn only_adds(office: Office, before: [Party], after: [Party]) -> Bool {
-  after.size == before.size and every at in 0..before.size { gains(office, before[at], after[at]) }
-}
-
-spec fn gains(office: Office, was: Party, party: Party) -> Bool {
-  identical(party.application, was.application)
-    and (party.appointment == was.appointment
-      or was.appointment is none
-        and party.appointment is some(held)
-        and suits(office, party.application, held.slot))
-    and if party.offer is some(offer) {
-      was.offer == offer
-        or party.appointment is not none and suits(office, party.application, offer.slot)
-    }
-}
-
 // Fails with a Refusal if the inputs contradict each other.
 pub fn plan(book: Book, office: Office, intake: Intake) -> Plan {
+  // Each party in the result is at the same place in `before`, as it was before the run.
   spec stayers = staying(book.parties, intake.replies, intake.date)
   spec before = stayers + intake.applicants.map(application => Party { application })
 
   claim if succeeds { identical(result.office, office) }
+  claim if succeeds {
+    result.now.date == intake.date and result.now.time == intake.time
+  }
 
   // Booked, offered and reserved minutes never exceed a day's counter time.
   claim if succeeds {
@@ -85,35 +73,11 @@ pub fn plan(book: Book, office: Office, intake: Intake) -> Plan {
 
   // Held time goes only to emergencies: if anyone else is given a slot, it's not today, and its day
   // still has the whole of its reserve.
-  claim if succeeds {
-    every at, party in result.parties {
-      every slot: Slot {
-        if gets_in_turn(office, intake.date, before[at], party, slot) {
-          slot.date > intake.date
-            and result.calendar.reserved_on(slot.date)
-              == reserve_due(office, intake.date, slot.date)
-        }
-      }
-    }
-  }
+  claim if succeeds { result.keeps_reserves(before, before.size) }
 
   // Those already waiting go before newcomers. If a party would have preferred some slot, it wasn't
   // given to anyone further back in line but an emergency, and it isn't left open either.
-  claim if succeeds {
-    every at, party in result.parties {
-      every wanted: Slot {
-        if would_prefer(office, intake.date, before[at], party, wanted) {
-          not result.calendar.is_released(wanted) and every behind in at + 1..before.size {
-            every given: Slot {
-              if gets_in_turn(office, intake.date, before[behind], result.parties[behind], given) {
-                not wanted.is_within(given)
-              }
-            }
-          }
-        }
-      }
-    }
-  }
+  claim if succeeds { result.keeps_order(before, before.size) }
 
   // An emergency is turned away only if every slot that would do was promised before this run, or
   // has gone to another emergency.
@@ -151,10 +115,6 @@ pub fn plan(book: Book, office: Office, intake: Intake) -> Plan {
   }
 
   // No new slot has already begun, a new offer is for an earlier day, and every offer is in time.
-  claim if succeeds {
-    result.now.date == intake.date and result.now.time == intake.time
-  }
-
   claim if succeeds {
     every at, party in result.parties { is_timely(result.now, before[at], party) }
   }
@@ -330,15 +290,6 @@ pub fn Plan.is_urgent(self, party: Party) -> Bool {
   not party.is_in_time(@office.production, beyond)
 }
 
-// Says that the line is those who stay, in order, and that none of them has gained a slot.
-spec fn carries(stayers: [Party], replies: Map<Id, Reply>, today: Date, line: [Party]) -> Bool {
-  line.size == stayers.size and every at, was in stayers {
-    honors(was, replies.get(was.application.id), today, line[at]) and every slot: Slot {
-      if holds(line[at], slot) { holds(was, slot) }
-    }
-  }
-}
-
 // Returns those who are still in line. Replies come first, so an answer that reached the desk while
 // the office was closed still counts, as does a request to rebook a missed appointment.
 fn carried_over(
@@ -408,52 +359,6 @@ fn refuse_repeated_ids(line: [Party]) {
   }
 }
 
-// Says that the calendar has the appointments of the first `booked` parties, the offers of the
-// first `offered`, and nothing else.
-spec fn is_seated(
-  office: Office,
-  today: Date,
-  calendar: Calendar,
-  line: [Party],
-  booked: Int,
-  offered: Int,
-) -> Bool {
-  calendar.follows(office, today)
-    and (every slot: Slot {
-      calendar.is_free(slot)
-        == (slot.date >= today and is_staffed(office, slot) and every at, party in line {
-          not (at < booked and clash(party.appointment?.slot, slot))
-            and not (at < offered and clash(party.offer?.slot, slot))
-        })
-    })
-    and every at, party in line {
-      (if at < booked and party.appointment is some(held) {
-        is_staffed(office, held.slot)
-          and every i in 0..at { not clash(line[i].appointment?.slot, held.slot) }
-      })
-        and if at < offered and party.offer is some(offer) {
-          is_staffed(office, offer.slot) and every i, other in line {
-            not clash(other.appointment?.slot, offer.slot)
-              and not (i < at and clash(other.offer?.slot, offer.slot))
-          }
-        }
-    }
-}
-
-spec fn has_none_passed(line: [Party], today: Date) -> Bool {
-  every party in line {
-    if party.appointment is some(held) { held.slot.date >= today }
-  }
-}
-
-spec fn is_about_shifts(refusal: Refusal, office: Office, today: Date, line: [Party]) -> Bool {
-  match refusal {
-    :shifts_overlap(first, _) => first.date >= today and not are_apart(office.shifts_on(first.date))
-    :no_counter_for(_) => cannot_seat(office, line.map(party => party.appointment?.slot))
-    else => false
-  }
-}
-
 // Starts a plan in which everyone has what they were already promised.
 fn Plan.seat(office: Office, now: When, take line: List<Party>) -> Plan {
   proved require has_none_passed(line, now.date)
@@ -506,26 +411,6 @@ fn Plan.seat(office: Office, now: When, take line: List<Party>) -> Plan {
 
   calendar.close_before(now.date, now.time)
   Plan { office, now, parties: line, calendar }
-}
-
-// Says that a step has changed no party but this one, and has only given it a free slot.
-spec fn Plan.only_serves(self, earlier: Plan, at: Size) -> Bool {
-  identical(@office, earlier.office)
-    and @now == earlier.now
-    and at < @parties.size
-    and @parties.size == earlier.parties.size
-    and gains(@office, earlier.parties[at], @parties[at])
-    and is_timely(@now, earlier.parties[at], @parties[at])
-    and (earlier.parties[at].offer is none or identical(@parties[at], earlier.parties[at]))
-    and (every slot: Slot {
-      if @calendar.is_free(slot)
-          or holds(@parties[at], slot) and not holds(earlier.parties[at], slot) {
-        earlier.calendar.is_free(slot)
-      }
-    })
-    and every other in 0..@parties.size {
-      other == at or identical(@parties[other], earlier.parties[other])
-    }
 }
 
 fn Plan.give_urgent_time(edit self, at: Size) {
