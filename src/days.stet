@@ -58,11 +58,7 @@ fn measure(gaps: [Slot], minutes_per_person: Positive) -> Room {
   claim 0 <= result.usable <= gaps.sum(gap => gap.minutes())
 
   var room = Room { usable: 0, longest: 0 }
-  for at, gap in gaps {
-    invariant room.usable
-      == gaps[..at].sum(each => in_whole_places(each.minutes(), minutes_per_person))
-    invariant 0 <= room.usable <= gaps[..at].sum(each => each.minutes())
-
+  for gap in gaps {
     room.usable += gap.minutes() - gap.minutes() % minutes_per_person
     room.longest = max(room.longest, gap.minutes())
   }
@@ -153,7 +149,6 @@ pub fn Day.occupy(edit self, slot: Slot) -> Bool {
   }
 
   at = @gaps.find_where(gap => gap.contains(slot)) else return false
-  prove if @fits_neatly(slot) { @gaps[at].start == slot.start }
   proof taking_places(@gaps[at].minutes(), slot.minutes(), @minutes_per_person)
   gap = @gaps.remove(at)
   if slot.end.minute < gap.end.minute { @gaps.insert(at, Slot { ..gap, start: slot.end }) }
@@ -174,9 +169,6 @@ pub fn Day.close_before(edit self, now: ClockTime) {
   for at, gap in @gaps {
     invariant left.sum(each => each.minutes()) <= @gaps[..at].sum(each => each.minutes())
     invariant are_apart(left)
-    invariant every kept in left {
-      every later in at..@gaps.size { not kept.overlaps(@gaps[later]) }
-    }
 
     invariant every slot: Slot {
       (any kept in left { slot.is_within(kept) })

@@ -234,7 +234,6 @@ fn share_out(office: Office, now: When, line: [Party]) -> Plan {
   for at in 0..line.size {
     invariant identical(planned.office, office) and planned.now == now
     invariant only_adds(office, line, planned.parties)
-    invariant every i, party in planned.parties { is_timely(now, line[i], party) }
     invariant planned.keeps_reserves(line, 0)
     invariant planned.turns_away_fairly(line, at)
     invariant every later in at..line.size {
@@ -247,8 +246,6 @@ fn share_out(office: Office, now: When, line: [Party]) -> Plan {
   }
 
   for at in 0..line.size {
-    invariant identical(planned.office, office) and planned.now == now
-    invariant only_adds(office, line, planned.parties)
     invariant every i, party in planned.parties { is_timely(now, line[i], party) }
     invariant planned.keeps_reserves(line, at)
     invariant planned.keeps_order(line, at)

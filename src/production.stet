@@ -100,6 +100,4 @@ pub proof fn sooner_is_in_time(
   claim if sooner <= later and can_finish(production, service, later, travel) {
     can_finish(production, service, sooner, travel)
   }
-
-  time.epoch_day_is_monotonic(later, sooner)
 }
