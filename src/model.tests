@@ -227,3 +227,5 @@ fn Model.room(self, date: Date, days_ahead: Int) -> Int {
 pub fn Model.reserved_minutes(self, date: Date) -> Int {
   min(@free_places(date), @places_to_hold(@days_ahead(date))) * @office.policy.minutes_per_person
 }
+
+pub fn Model.open_minutes(self, date: Date) -> Int { max(@room(date, @days_ahead(date)), 0) }

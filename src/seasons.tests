@@ -1,11 +1,12 @@
 // Runs whole seasons of made-up days, in which the hours, the production times and the policy keep
 // changing.
+import json
 import random { Rng }
 import ./model { Displaced, Model, model_of, slots_held }
-import ./offices { Office }
+import ./offices { Office, Shift }
 import ./parties { Application, Book, Party, Reply }
 import ./planner { Intake, Plan, plan }
-import ./production { Production }
+import ./production { Production, Weekday }
 import ./refusals { Refusal }
 import ./reports { report }
 import ./reserves { Percent, Policy }
@@ -85,6 +86,14 @@ fn expect_no_harm(planned: Plan, model: Model) {
   expect report(plan(planned.book(), planned.office, quiet)) == report(planned)
 }
 
+// Routine newcomers make no difference at all to those who applied before them.
+fn expect_newcomers_take_nothing(book: Book, intake: Intake, planned: Plan) {
+  urgent = intake.applicants.filter(application => planned.is_urgent(Party { application }))
+  without = plan(book, planned.office, Intake { ..intake, applicants: urgent })
+  in_line = planned.parties.size - intake.applicants.size
+  expect planned.parties[..in_line] == without.parties[..in_line]
+}
+
 // Runs the library and the model, and returns the next book. Nothing changes if both refuse the
 // run.
 fn compare(book: Book, hours: Office, intake: Intake) -> Book {
@@ -99,7 +108,11 @@ fn compare(book: Book, hours: Office, intake: Intake) -> Book {
   expect desk.not_in_time.map(entry => entry.id) == model.not_in_time()
   expect desk.days.map(day => (day.date, day.reserved_minutes))
     == model.dates().map(date => (date, model.reserved_minutes(date)))
+  expect desk.days.map(day => day.open_minutes)
+    == model.dates().map(date => model.open_minutes(date))
   expect_no_harm(planned, model)
+  expect_newcomers_take_nothing(book, intake, planned)
+  expect json.decode_saved<Book>(json.encode(planned.book())) == planned.book()
   planned.book()
 }
 
@@ -123,6 +136,68 @@ test "a season agrees with the model" {
     days_on = if minute == 0 and rng.below(4) == 0 { 0 } else { 1 + rng.below(6) / 5 }
     minute = if days_on == 0 { 9 * 60 + 5 * rng.below(12) } else { 0 }
     today += days_on
+  }
+}
+
+// Returns shifts that are in no order, may follow one another directly, and leave scraps of time.
+fn odd_shifts(edit rng: Rng) -> List<Shift> {
+  var shifts: List<Shift> = [shift([20], "22:00", "24:00", "C")]  // Any party fits in this one.
+  for counter in ["A", "B"] {
+    var opens = 9 * 60
+    for _ in 0..rng.below(4) {
+      closes = opens + 5 + 5 * rng.below(16)
+      shifts.push(Shift {
+        counter,
+        opens: ClockTime { minute: opens },
+        closes: ClockTime { minute: closes },
+        dates: Set.of(List.filled_by(6, _ => jan(3 + rng.below(16)))),
+      })
+
+      opens = closes + 5 * rng.below(2)
+    }
+  }
+
+  rng.shuffle(edit shifts)
+  shifts
+}
+
+fn odd_office(edit rng: Rng, take shifts: List<Shift>) -> Office {
+  Office {
+    shifts,
+    production: Production {
+      standard_days: 3,
+      express_days: u16(rng.below(4)),
+      delivery_days: u16(rng.below(2)),
+      weekend: List.filled_by(rng.below(4), _ => Weekday.all[rng.below(7)]),
+      holidays: Set.of([jan(4 + rng.below(16))]),
+    },
+    past_urgent: List.filled_by(1 + rng.below(5), _ => u32(rng.below(8))),
+    policy: Policy {
+      minutes_per_person: u16(10 + 5 * rng.below(3)),
+      cover_percent: 25 * rng.below(5),
+      urgent_days: u16(1 + rng.below(9)),
+      offer_days: u16(1 + rng.below(4)),
+    },
+  }
+}
+
+test "an odd office agrees with the model" (seed: u64) {
+  set_time_limit(120s)
+  var rng = random.new(seed), book = Book.empty()
+  shifts = odd_shifts(edit rng)
+  var hours = odd_office(edit rng, shifts)
+  for today in 4..16 {
+    if rng.below(4) == 0 { hours = odd_office(edit rng, shifts) }
+    var intake = Intake { date: jan(today), time: ClockTime { minute: 530 + 5 * rng.below(12) } }
+    for party in book.parties {
+      if drawn_reply(edit rng, party, intake) is some(reply) { intake.replies[party.id()] = reply }
+    }
+
+    for n in 0..rng.below(5) {
+      intake.applicants.push(drawn_application(edit rng, "{today}.{n}", today))
+    }
+
+    book = compare(book, hours, intake)
   }
 }
 
