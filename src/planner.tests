@@ -303,3 +303,41 @@ test "an emergency can take what was saved up, and the rest then goes to others"
   book.run(slow_release(), 8, [traveler("cy", 13)])
   expect book.booked("cy") is not none and book.booked("bo") is not none
 }
+
+test "a book that was edited to put two parties in one slot is refused" {
+  var book = Book.empty()
+  book.run(office([9]), 4, [applicant("ann", 2), applicant("bo")])
+  book.parties[1].appointment = Appointment { slot: slot(9, "09:15", "09:30"), booked_on: jan(4) }
+  expect book.run(office([9]), 5) fails Refusal.no_counter_for(["bo"])
+}
+
+test "an offer stands until its slot has begun, and not a minute longer" {
+  hours = office([5, 20])
+  var book = Book.empty()
+  book.run(office([20]), 3, [applicant("ann")])
+  book.run(hours, 4)
+  expect plan(book, hours, Intake { date: jan(5), time: at("09:00") }).book().offered("ann")
+    == slot(5, "09:00", "09:15")
+  expect plan(book, hours, Intake { date: jan(5), time: at("09:01") }).book().offered("ann") is none
+}
+
+test "someone who cancels and applies again goes to the end of the line" {
+  var book = Book.empty()
+  book.run(office([9]), 4, [applicant("ann", 4), applicant("bo")])
+  var intake = Intake { date: jan(5), applicants: [applicant("ann", 4)] }
+  intake.replies["ann"] = :cancel
+  book = plan(book, office([9]), intake).book()
+  expect book.parties.map(party => party.application.id) == ["bo", "ann"]
+  expect book.booked("bo") == slot(9, "09:00", "09:15") and book.booked("ann") is none
+}
+
+test "the largest reserve on the last dates that there are still goes only to an emergency" {
+  (eve, last) = (Date { year: 9999, month: 12, day: 30 }, Date { year: 9999, month: 12, day: 31 })
+  var hours = office([], reserve: u32.max_value())
+  hours.shifts[0].dates = Set.of([last, eve])
+  hours.production = Production { standard_days: 65_535, express_days: 0, delivery_days: 0 }
+  hours.policy.urgent_days = 65_535
+  applicants = [applicant("ann"), Application { ..applicant("bo"), travel_date: last }]
+  book = plan(Book.empty(), hours, Intake { date: eve, applicants }).book()
+  expect book.booked("ann") is none and book.booked("bo")?.date == eve
+}

@@ -1,0 +1,43 @@
+import ./parties { Book }
+import ./planner { Intake, plan }
+import ./samples { applicant, jan, office, traveler }
+
+test "the sheet flags an appointment that's too late, and shows the offer that would do" {
+  var hours = office([5, 6], reserve: 8)
+  book = plan(Book.empty(), hours, Intake { date: jan(4), applicants: [traveler("ann", 9)] }).book()
+  hours.production.express_days = 2
+  expected = """
+    Plan of 2027-01-05 (* marks what was made today)
+
+    Cannot be served in time:
+    id   travels     why
+    ann  2027-01-09  the appointment is too late, but the offer would be in time
+
+    Appointments:
+    id   when                         people  service  arrives     travels
+    ann  2027-01-06 09:00-09:15 at A  ann 1   express  2027-01-09  2027-01-09 TOO LATE
+
+    Offers of earlier dates:
+    id     when                         answer by
+    ann *  2027-01-05 09:00-09:15 at A  2027-01-05
+
+    Waiting: none
+
+    Minutes:
+    date        counter  booked  offered  reserved  saved  open
+    2027-01-05       60       0       15         0      0    45
+    2027-01-06       60      15        0        45      0     0
+
+    """
+
+  expect sheet(reports.report(plan(book, hours, Intake { date: jan(5) }))) == expected
+}
+
+fn sheet_with(id: Str) -> Text {
+  intake = Intake { date: jan(4), applicants: [applicant(id)] }
+  sheet(reports.report(plan(Book.empty(), office([5]), intake)))
+}
+
+test "an id or a name can't add a row to the sheet" {
+  expect sheet_with("ann\nbo").lines().size == sheet_with("ann").lines().size
+}
