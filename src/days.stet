@@ -102,7 +102,11 @@ pub fn Day.reserved_minutes(self) -> Int {
 // Returns the released time that's being saved up for parties who need more of it.
 pub fn Day.saved_minutes(self) -> Int { min(@awaited_minutes, @room.usable - @reserved_minutes()) }
 
-pub fn Day.open_minutes(self) -> Int { @room.usable - @reserved_minutes() - @saved_minutes() }
+pub fn Day.open_minutes(self) -> Int {
+  claim result == max(@free_minutes() - @minutes_to_hold - @awaited_minutes, 0)
+
+  @room.usable - @reserved_minutes() - @saved_minutes()
+}
 
 // Says whether the releases that are still to come will make room for a party, unless emergencies
 // use them up.

@@ -11,8 +11,8 @@ import ./parties { Application, Appointment, Book, Id, Offer, Party, Reply, prom
 import ./production { Production }
 import ./promises {
   are_staffed, clash, gets_in_turn, has_distinct_ids, has_no_clash, holds, honors, is_early_enough,
-  is_emergency, is_later, is_stranded, is_timely, is_to_come, is_vacant, staying, suits,
-  would_prefer,
+  is_emergency, is_later, is_standing, is_stranded, is_timely, is_to_come, is_vacant, staying,
+  suits, would_prefer,
 }
 import ./refusals { Refusal }
 import ./slots { ClockTime, Slot, When, are_apart }
@@ -125,6 +125,17 @@ pub fn plan(book: Book, office: Office, intake: Intake) -> Plan {
     }
   }
 
+  // An offer is kept until it's answered, lapses, is too late or loses its counter.
+  claim if succeeds and has_no_clash(stayers) {
+    every at, was in stayers {
+      if is_standing(office.production, result.now, was, intake.replies.get(was.application.id))
+          and was.offer is some(offer)
+          and is_staffed(office, offer.slot) {
+        result.parties[at].offer == offer
+      }
+    }
+  }
+
   // An id stands for one party, so a reply can't be taken for a namesake's.
   claim if succeeds { has_distinct_ids(result.parties) }
 
@@ -157,6 +168,7 @@ pub fn plan(book: Book, office: Office, intake: Intake) -> Plan {
   }
 
   prove if cannot_seat(office, to_seat) { cannot_seat(office, agreed) }
+  proof replies_cause_no_clash(stayers, line)
   share_out(office, now, line)
 }
 
@@ -224,6 +236,7 @@ fn share_out(office: Office, now: When, line: [Party]) -> Plan {
 
   claim if succeeds { result.now == now and result.keeps_reserves(line, line.size) }
   claim if succeeds { result.keeps_order(line, line.size) }
+  claim if succeeds { keeps_offers(office, line, result.parties) }
   claim if succeeds {
     every at, party in result.parties { is_timely(now, line[at], party) }
   }
@@ -234,6 +247,7 @@ fn share_out(office: Office, now: When, line: [Party]) -> Plan {
   for at in 0..line.size {
     invariant identical(planned.office, office) and planned.now == now
     invariant only_adds(office, line, planned.parties)
+    invariant keeps_offers(office, line, planned.parties)
     invariant planned.keeps_reserves(line, 0)
     invariant planned.turns_away_fairly(line, at)
     invariant every later in at..line.size {
@@ -247,6 +261,7 @@ fn share_out(office: Office, now: When, line: [Party]) -> Plan {
 
   for at in 0..line.size {
     invariant every i, party in planned.parties { is_timely(now, line[i], party) }
+    invariant keeps_offers(office, line, planned.parties)
     invariant planned.keeps_reserves(line, at)
     invariant planned.keeps_order(line, at)
     invariant planned.turns_away_fairly(line, line.size)
@@ -260,7 +275,7 @@ fn share_out(office: Office, now: When, line: [Party]) -> Plan {
 
 // Returns what to pass to the next run.
 pub fn Plan.book(self) -> Book {
-  claim identical(result.parties, @parties)
+  claim identical(result.parties, @parties) and result.last_run == @now
 
   Book { last_run: @now, parties: @parties }
 }
@@ -323,6 +338,14 @@ fn carried_over(
     }
   }
 
+  claim if succeeds {
+    every at, was in staying(parties, replies, now.date) {
+      (result[at].offer is none
+          and not is_standing(production, now, was, replies.get(was.application.id)))
+        or result[at].offer == was.offer and replies.get(was.application.id) is none
+    }
+  }
+
   known = Set.of(parties.map(party => party.application.id))
   for id, _ in replies {
     if not known.has(id) { fail Refusal.not_in_book(id) }
@@ -374,6 +397,8 @@ fn Plan.seat(office: Office, now: When, take line: List<Party>) -> Plan {
     }
   }
 
+  claim if succeeds { keeps_offers(office, old line, result.parties) }
+
   var calendar = Calendar(office, now.date), displaced = List<Text>()
   for at, party in line {
     invariant every date: Date { calendar.counter_on(date) <= counter_time(office, date) }
@@ -396,6 +421,12 @@ fn Plan.seat(office: Office, now: When, take line: List<Party>) -> Plan {
   // An offer isn't confirmed, so it's just withdrawn if its counter has closed.
   for at in 0..line.size {
     invariant only_adds(office, old line, line)
+    invariant keeps_offers(office, old line, line)
+    invariant every i, party in line {
+      party.appointment == (old line)[i].appointment
+        and (party.offer is none or party.offer == (old line)[i].offer)
+    }
+
     invariant is_seated(office, now.date, calendar, line, line.size, at)
     invariant every date: Date { calendar.counter_on(date) <= counter_time(office, date) }
     invariant every date: Date {

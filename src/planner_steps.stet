@@ -12,7 +12,8 @@ spec fn carries(stayers: [Party], replies: Map<Id, Reply>, today: Date, line: [P
 
 spec fn has_none_passed(line: [Party], today: Date) -> Bool {
   every party in line {
-    if party.appointment is some(held) { held.slot.date >= today }
+    (if party.appointment is some(held) { held.slot.date >= today })
+      and if party.offer is some(offer) { offer.slot.date >= today }
   }
 }
 
@@ -92,4 +93,45 @@ spec fn Plan.only_serves(self, earlier: Plan, at: Size) -> Bool {
     and every other in 0..@parties.size {
       other == at or identical(@parties[other], earlier.parties[other])
     }
+}
+
+// Says that each offer whose counter is open has been kept, unless the line was double-booked.
+spec fn keeps_offers(office: Office, before: [Party], after: [Party]) -> Bool {
+  after.size == before.size
+    and if has_no_clash(before) {
+      every at, was in before {
+        if was.offer is some(offer) and is_staffed(office, offer.slot) { after[at].offer == offer }
+      }
+    }
+}
+
+// A reply can only drop a slot, or turn an offer into the appointment, and newcomers have neither.
+proof fn replies_cause_no_clash(stayers: [Party], line: [Party]) {
+  require every at, party in line {
+    if at < stayers.size {
+      (party.offer is none or party.offer == stayers[at].offer)
+        and (party.appointment is none
+          or party.appointment?.slot == stayers[at].appointment?.slot
+          or party.offer is none and party.appointment?.slot == stayers[at].offer?.slot)
+    } else {
+      party.appointment is none and party.offer is none
+    }
+  }
+
+  claim if has_no_clash(stayers) { has_no_clash(line) }
+}
+
+// A day that was turned down is ruled out, so no slot that suits the party can be on it.
+proof fn gains_honor_replies(
+  office: Office,
+  was: Party,
+  reply: Reply?,
+  today: Date,
+  carried: Party,
+  party: Party,
+) {
+  about honors(was, reply, today, carried), gains(office, carried, party)
+  claim if honors(was, reply, today, carried) and gains(office, carried, party) {
+    honors(was, reply, today, party)
+  }
 }

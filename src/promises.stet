@@ -2,7 +2,7 @@
 import time { Date }
 import ./offices { Office, is_open, is_staffed }
 import ./parties { Application, Id, Party, Reply }
-import ./production { can_finish }
+import ./production { Production, can_finish }
 import ./slots { Slot, When }
 
 // A party leaves the book by canceling, or once the day of its appointment has passed.
@@ -98,6 +98,17 @@ pub spec fn is_timely(now: When, was: Party, party: Party) -> Bool {
       is_to_come(offer.slot, now)
         and party.appointment is some(held)
         and offer.slot.date < held.slot.date
+    }
+}
+
+// Says that an offer is unanswered, hasn't lapsed, and is still in time.
+pub spec fn is_standing(production: Production, now: When, was: Party, reply: Reply?) -> Bool {
+  was.offer is some(offer)
+    and reply is none
+    and offer.answer_by >= now.date
+    and is_to_come(offer.slot, now)
+    and if was.application.travel_date is some(travel) {
+      can_finish(production, :express, offer.slot.date, travel)
     }
 }
 

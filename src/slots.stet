@@ -38,7 +38,11 @@ pub Slot is Shown {
 
 pub fn Slot.minutes(self) -> Minute { @end.minute - @start.minute }
 
-pub fn Slot.begins(self) -> When { When { date: @date, time: @start } }
+pub fn Slot.begins(self) -> When {
+  claim result.date == @date and result.time == @start
+
+  When { date: @date, time: @start }
+}
 
 pub fn Slot.contains(self, other: Slot) -> Bool {
   @start.minute <= other.start.minute
