@@ -86,6 +86,15 @@ test "a refused run says why, and leaves the book alone" with scenarios {
   })
 }
 
+test "the saved book remembers when the last run was" with scenarios {
+  with_tool(() => {
+    write_file("noon", `{"date":"2027-01-04","time":"12:00"}`)
+    expect run_command("plan book office noon").exit_code == 0
+    stderr = "reserves: the date and time are before those of the last run, 2027-01-04 12:00\n"
+    expect run_command("plan book office ann") == CommandResult { exit_code: 1, stderr }
+  })
+}
+
 test "a book that's missing or damaged isn't taken for an empty one" with scenarios {
   with_tool(() => {
     expect run_command("plan typo office ann")

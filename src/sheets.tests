@@ -33,6 +33,12 @@ test "the sheet flags an appointment that's too late, and shows the offer that w
   expect sheet(reports.report(plan(book, hours, Intake { date: jan(5) }))) == expected
 }
 
+test "the sheet shows the minutes that are saved up for a family" {
+  intake = Intake { date: jan(4), applicants: [applicant("ann", 2)] }
+  printed = sheet(reports.report(plan(Book.empty(), office([9], reserve: 3), intake)))
+  expect printed.ends_with("2027-01-09       60       0        0        45     15     0\n")
+}
+
 fn sheet_with(id: Str) -> Text {
   intake = Intake { date: jan(4), applicants: [applicant(id)] }
   sheet(reports.report(plan(Book.empty(), office([5]), intake)))
