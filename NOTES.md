@@ -10,10 +10,13 @@
 3. **What if a counter closes under a confirmed appointment?** Either the appointment moves or the
    day is overbooked, and the spec forbids both. Here the new hours are refused, naming the people
    affected, until each of them has agreed to rebook or has canceled.
+4. **May a newcomer be booked while a larger family is still waiting?** Here they may, in time that
+   the family can't use yet. Time is saved up for the family on one day, and not on all of them,
+   which would leave places empty.
 
 ## Rules that must always hold
 1. No day is promised more than it has: booked, offered and reserved minutes together never exceed
-   its counter time, and no two parties are sent to one counter at the same time.
+   its counter time, and no two parties are sent to one counter at the same time, or to a closed one.
 2. My confirmed appointment never moves unless I agree.
 3. If I'm told that my appointment is in time, my passport can be made and delivered before the day
    that I travel. If I can't be served in time, the desk is told.
@@ -22,6 +25,7 @@
    newcomer is an emergency.
 6. Time that's held for emergencies goes only to emergencies, until it's released.
 7. Nobody drops out of the book unless they cancel or their appointment has passed.
+8. I keep my place in line, and I'm never given a day that I've ruled out, declined or given up.
 
 ## Other rules that a user would notice
 - A passport that would arrive on the travel date is too late.

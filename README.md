@@ -86,23 +86,49 @@ pub fn run_day(edit book: Book, office: Office, intake: Intake) -> Report {
 ```
 
 ## What's proved, and what's only tested
-**Proved,** for every plan and report that the library returns:
-- A day's booked, offered and reserved minutes never exceed the counter time in its shifts.
-- A confirmed appointment stays as it is until its day has passed, unless its party cancels, asks to
-  rebook it, or accepts an offer by its date and time. Accepting gives exactly that slot.
-- Every applicant enters the book, and stays until they cancel or their appointment's day has passed.
-- Each new appointment or offer is one unbroken slot as long as the whole family needs, on a day
-  that they can come, and early enough for any trip.
-- The report shows each appointment as it's booked, and calls one in time exactly when production
-  and delivery can finish before the travel date. Which days are working days is only tested.
-- The report lists every traveler whose appointment is too late, and every urgent one who has none.
-  Who counts as urgent is only tested.
+**Proved** of `planner.plan`, for any book, office and intake:
+- **Counter time.** A day's booked, offered and reserved minutes never exceed the time in its shifts.
+  Each appointment and offer is inside one shift, and no two have one counter at the same time.
+- **The reserve.** Each coming day holds what the past counts and the policy call for, or all its
+  free places if there are fewer.
+- **Held time goes only to emergencies,** who are urgent travelers with no appointment that's in
+  time. If anyone else is given a slot, it isn't today, and its day still has its whole reserve.
+- **An emergency is left with nothing** only if every slot that would do is at least partly taken.
+  No such slot was given whole, in that run, to anyone but an emergency ahead of them.
+- **The line** keeps its order from run to run, and newcomers join at its end. A party leaves it
+  exactly when it cancels or its appointment's day has passed, unless it asks to rebook.
+- **Those waiting go first.** Nobody but an emergency is given a slot that would have done for a
+  party further ahead, if that party is left waiting, or with a later day and a wish for an earlier
+  one. Nor is such a slot left open. This leaves out a party with an older offer to answer, and a
+  family that's too large for the slot.
+- **A confirmed appointment** stays as it is until its day has passed, unless its party cancels, asks
+  to rebook it, or accepts an offer by its date and time. Accepting gives exactly that slot.
+- **Each new appointment or offer** is one unbroken slot as long as the whole family needs. It hasn't
+  begun, it's early enough for any trip, and it's on a day that they can come. Days that they've
+  ruled out, declined or given up are never forgotten.
+- **An offer** is made only for an earlier day. It's kept until it's answered, lapses, is too late
+  or loses its counter, as long as the book wasn't edited to put two parties in one slot.
+- **A run is refused** only for a reason that's true of its inputs.
 
-**Only tested,** by examples and by comparing made-up seasons with a plain model:
-- The size of the reserve, and that only emergencies get it.
-- That those waiting go before newcomers, and that anyone who fits is booked.
-- That no two parties have one counter at the same time, and that each slot is inside a shift.
-- That a run is refused only for a good reason.
+**Proved** of `reports.report`, for any plan:
+- It shows each appointment as it's booked, with the day that the passports arrive, and calls one in
+  time exactly when production and delivery can finish before the travel date. It names express
+  production only where standard would be too late.
+- Its offers are exactly the book's. It lists as not in time exactly the travelers whose appointment
+  is too late, and the urgent ones who have none, each with the right reason. It lists as waiting
+  exactly the others who have no appointment.
+- It shows each coming day that has a shift, once and in order, with the plan's own minutes.
+
+Who is urgent and which days are working days are proved too. The proofs are about calls that end,
+and don't rule out a panic, after which the command has saved nothing.
+
+**Only tested,** by examples and by comparing made-up seasons and offices with a plain model:
+- How much time is saved up for a waiting family, and so that routine newcomers make no difference
+  to anyone who applied before them. The proofs don't count saved time as open.
+- That an emergency gets the last day that's in time, and which gap in a day a party gets.
+- An offer's last day for an answer, and that it does lapse then.
+- Which ids, dates and shifts a refusal names, and that a wrong date, an outsize family, a stranger's
+  reply or a late acceptance is always refused.
 
 The command's files and printing are only tested too, including crashes and two desks at once.
 

@@ -79,8 +79,8 @@ pub fn plan(book: Book, office: Office, intake: Intake) -> Plan {
   // given to anyone further back in line but an emergency, and it isn't left open either.
   claim if succeeds { result.keeps_order(before, before.size) }
 
-  // An emergency is turned away only if every slot that would do was promised before this run, or
-  // has gone to another emergency.
+  // An emergency is turned away only if no slot that would do is vacant, or was given in this run
+  // to anyone but an emergency ahead of them.
   claim if succeeds { result.turns_away_fairly(before, before.size) }
 
   // No two parties are sent to one counter at the same time, or to one that's closed.
