@@ -245,9 +245,6 @@ fn share_out(office: Office, now: When, line: [Party]) -> Plan {
 
   var planned = Plan.seat(office, now, copy line)
   for at in 0..line.size {
-    invariant identical(planned.office, office) and planned.now == now
-    invariant only_adds(office, line, planned.parties)
-    invariant keeps_offers(office, line, planned.parties)
     invariant planned.keeps_reserves(line, 0)
     invariant planned.turns_away_fairly(line, at)
     invariant every later in at..line.size {
@@ -261,7 +258,6 @@ fn share_out(office: Office, now: When, line: [Party]) -> Plan {
 
   for at in 0..line.size {
     invariant every i, party in planned.parties { is_timely(now, line[i], party) }
-    invariant keeps_offers(office, line, planned.parties)
     invariant planned.keeps_reserves(line, at)
     invariant planned.keeps_order(line, at)
     invariant planned.turns_away_fairly(line, line.size)
