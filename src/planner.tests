@@ -130,6 +130,20 @@ test "a trip is urgent early if the office is about to close, or the traveler ca
   expect book.booked("bo") == slot(5, "09:15", "09:30")
 }
 
+test "a traveler who can't come later is urgent, however far ahead the shifts are listed" {
+  away = Application { ..traveler("ann", 20), cannot_come: Set.of(jan(6).through(jan(19))) }
+  var book = Book.empty()
+  book.run(office([5, each(6, 12, 30)], reserve: 8), 4, [away])
+  expect book.booked("ann") == slot(5, "09:00", "09:15")
+}
+
+test "a family is urgent if the later shifts that are in time are too short for it" {
+  var hours = office([5, 30], reserve: 8), book = Book.empty()
+  hours.shifts.push(shift([12], "09:00", "09:30"))
+  book.run(hours, 4, [traveler("ann", 15, 2), traveler("bo", 15, 3)])
+  expect book.booked("ann") is none and book.booked("bo") == slot(5, "09:00", "09:45")
+}
+
 test "an emergency can have what's left of today" {
   intake = Intake {
     date: jan(4),
