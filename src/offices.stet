@@ -46,6 +46,13 @@ pub spec fn is_open(office: Office, date: Date) -> Bool {
   any shift in office.shifts { shift.dates.has(date) }
 }
 
+// Says that a shift on this date lasts at least this many minutes.
+pub spec fn has_shift_of(office: Office, date: Date, minutes: Int) -> Bool {
+  any shift in office.shifts {
+    shift.dates.has(date) and shift.closes.minute - shift.opens.minute >= minutes
+  }
+}
+
 // Returns the dates from `first` on that have a shift, in order.
 pub fn Office.open_dates(self, first: Date) -> List<Date> {
   claim every date: Date { result.has(date) == (date >= first and is_open(self, date)) }

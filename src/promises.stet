@@ -1,6 +1,6 @@
 // The terms in which `planner.plan` states what it promises applicants. Only claims use them.
 import time { Date }
-import ./offices { Office, is_open, is_staffed }
+import ./offices { Office, has_shift_of, is_open, is_staffed }
 import ./parties { Application, Id, Party, Reply }
 import ./production { Production, can_finish }
 import ./slots { Slot, When }
@@ -131,18 +131,13 @@ pub spec fn is_early_enough(office: Office, application: Application, seen: Date
   can_finish(office.production, :express, seen, travel)
 }
 
-// Says that a traveler has to be seen within `urgent_days`: each later day on which the office is
-// open and they can come would be too late. If there are none yet, any later day would be.
+// Says that a traveler has to be seen within `urgent_days`: each later day on which they could be
+// seen would be too late.
 pub spec fn is_emergency(office: Office, today: Date, application: Application) -> Bool {
   opaque
   travel = application.travel_date else return false
-  has_later_day = any date: Date {
-    is_later(office, today, date) and could_attend(office, application, date)
-  }
-
   every date: Date {
-    if is_later(office, today, date)
-        and (could_attend(office, application, date) or not has_later_day) {
+    if is_later(office, today, date) and could_attend(office, application, date) {
       not can_finish(office.production, :express, date, travel)
     }
   }
@@ -152,8 +147,14 @@ pub spec fn is_later(office: Office, today: Date, date: Date) -> Bool {
   date.day_number() > today.day_number() + office.policy.urgent_days
 }
 
+// Says that the party can come on this day, and that it has a shift long enough for them all, or
+// may yet get one because it's after every day that the office has listed.
 pub spec fn could_attend(office: Office, application: Application, date: Date) -> Bool {
-  is_open(office, date) and not application.cannot_come.has(date)
+  not application.cannot_come.has(date)
+    and (has_shift_of(office, date, application.people.size * office.policy.minutes_per_person)
+      or every listed: Date {
+        if is_open(office, listed) { listed < date }
+      })
 }
 
 // Says that a run gave the party this slot, and not because they're an emergency with no other
