@@ -30,8 +30,9 @@
 ## Other rules that a user would notice
 - A passport that would arrive on the travel date is too late.
 - Express production is named only where standard would be too late. It has no capacity limit.
-- A traveler is also urgent if the office is closed, or they can't come, on all the days beyond
-  `urgent_days` that would be in time.
+- A traveler is also urgent if each day beyond `urgent_days` that would be in time is closed, has no
+  shift long enough for their family, or is one on which they can't come. Days after the last one in
+  the office's file don't count as closed.
 - A traveler who isn't urgent yet and has no appointment is shown as waiting.
 - A traveler who can't be served in time gets no appointment, and is tried again in each run. Once
   the trip has gone by, they're a routine applicant with the same place in line.

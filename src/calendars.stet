@@ -1,7 +1,7 @@
 // The coming days on which the office is open, each with its reserve.
 import time { Date }
 import ./days { Day }
-import ./offices { Office, counter_time, is_open, is_staffed, reserve_due }
+import ./offices { Office, counter_time, is_longest_shift, is_open, is_staffed, reserve_due }
 import ./refusals { Refusal }
 import ./slots { ClockTime, Slot, are_apart }
 
@@ -34,6 +34,7 @@ pub spec fn Calendar.is_free(self, slot: Slot) -> Bool {
 pub spec fn Calendar.has_days_of(self, other: Calendar) -> Bool {
   every date: Date {
     @days.has(date) == other.days.has(date)
+      and @days.get(date)?.longest_shift == other.days.get(date)?.longest_shift
       and @days.get(date)?.minutes_to_hold == other.days.get(date)?.minutes_to_hold
       and @days.get(date)?.minutes_per_person == other.days.get(date)?.minutes_per_person
   }
@@ -65,6 +66,7 @@ pub spec fn Calendar.follows(self, office: Office, today: Date) -> Bool {
         day.counter_minutes == counter_time(office, date)
           and day.minutes_to_hold == reserve_due(office, today, date)
           and day.minutes_per_person == office.policy.minutes_per_person
+          and is_longest_shift(office, date, day.longest_shift)
       }
   }
 }
@@ -105,6 +107,7 @@ pub fn Calendar.new(office: Office, today: Date) -> Calendar {
     invariant every each, day in days {
       day.minutes_to_hold == reserve_due(office, today, each)
         and day.minutes_per_person == policy.minutes_per_person
+        and is_longest_shift(office, each, day.longest_shift)
     }
 
     invariant every each, day in days {
@@ -140,6 +143,12 @@ fn refuse_overlaps(shifts: [Slot]) {
       fail Refusal.shifts_overlap(earlier, later)
     }
   }
+}
+
+// Says whether a day has a shift this long. One that's after the last listed day may yet get any.
+pub fn Calendar.may_have_shift(self, date: Date, minutes: Int) -> Bool {
+  if @days.get(date) is some(day) { return minutes <= day.longest_shift }
+  @days.is_empty() or date > @days.key_at(@days.size - 1)
 }
 
 // Marks a slot as taken, and says whether all of it was free. If it wasn't, nothing changes.

@@ -9,6 +9,7 @@ pub type Access = open_time | reserve_too
 // first.
 pub type Day {
   pub readonly counter_minutes: Int,
+  pub readonly longest_shift: Minute,
   pub readonly taken_minutes: Int,
   pub readonly minutes_to_hold: Size,
   last_to_hold: Size,    // What will be held on the day before, after the last release.
@@ -76,12 +77,15 @@ pub fn Day.new(
   proved require are_apart(shifts)
   claim result.counter_minutes == shifts.sum(shift => shift.minutes())
   claim result.taken_minutes == 0
+  claim every shift in shifts { shift.minutes() <= result.longest_shift }
+  claim shifts.is_empty() or any shift in shifts { shift.minutes() == result.longest_shift }
   claim every slot: Slot {
     result.is_free(slot) == any shift in shifts { slot.is_within(shift) }
   }
 
   Day {
     counter_minutes: shifts.sum(shift => Int(shift.minutes())),
+    longest_shift: shifts.map(shift => shift.minutes()).max() else 0,
     taken_minutes: 0,
     minutes_to_hold: Int(places_to_hold) * minutes_per_person,
     last_to_hold: Int(last_places) * minutes_per_person,

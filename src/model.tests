@@ -144,8 +144,16 @@ fn Model.is_served(self, party: Party) -> Bool {
 
 fn Model.is_urgent(self, party: Party) -> Bool {
   edge = after(@intake.date, @office.policy.urgent_days)
-  later = @dates().filter(date => date > edge and not party.application.cannot_come.has(date))
-  not @is_in_time(party, later.first() else after(edge, 1))
+  listed = @dates()
+  party.application.travel_date is some(travel) and not after(edge, 1).through(travel).any(date => {
+    is_long_enough = @office.shifts.any(
+      shift => shift.dates.has(date) and shift.closes.minute - shift.opens.minute >= @minutes(party)
+    )
+
+    (is_long_enough or listed.all(each => each < date))
+      and not party.application.cannot_come.has(date)
+      and @is_in_time(party, date)
+  })
 }
 
 pub fn Model.not_in_time(self) -> List<Text> {

@@ -53,6 +53,10 @@ pub spec fn has_shift_of(office: Office, date: Date, minutes: Int) -> Bool {
   }
 }
 
+pub spec fn is_longest_shift(office: Office, date: Date, minutes: Int) -> Bool {
+  has_shift_of(office, date, minutes) and not has_shift_of(office, date, minutes + 1)
+}
+
 // Returns the dates from `first` on that have a shift, in order.
 pub fn Office.open_dates(self, first: Date) -> List<Date> {
   claim every date: Date { result.has(date) == (date >= first and is_open(self, date)) }
@@ -72,6 +76,10 @@ pub fn Office.open_dates(self, first: Date) -> List<Date> {
 
 pub fn Office.shifts_on(self, date: Date) -> List<Slot> {
   claim result.sum(slot => slot.minutes()) == counter_time(self, date)
+  claim every minutes: Int {
+    has_shift_of(self, date, minutes) == any shift in result { shift.minutes() >= minutes }
+  }
+
   claim every slot: Slot {
     (any shift in result { slot.is_within(shift) })
       == (slot.date == date and is_staffed(self, slot))

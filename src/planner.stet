@@ -10,9 +10,9 @@ import ./offices { Office, counter_time, is_staffed, reserve_due }
 import ./parties { Application, Appointment, Book, Id, Offer, Party, Reply, promised }
 import ./production { Production }
 import ./promises {
-  are_staffed, clash, gets_in_turn, has_distinct_ids, has_no_clash, holds, honors, is_early_enough,
-  is_emergency, is_later, is_standing, is_stranded, is_timely, is_to_come, is_vacant, staying,
-  suits, would_prefer,
+  are_staffed, clash, could_attend, gets_in_turn, has_distinct_ids, has_no_clash, holds, honors,
+  is_early_enough, is_emergency, is_later, is_standing, is_stranded, is_timely, is_to_come,
+  is_vacant, staying, suits, would_prefer,
 }
 import ./refusals { Refusal }
 import ./slots { ClockTime, Slot, When, are_apart }
@@ -281,21 +281,32 @@ pub fn Plan.book(self) -> Book {
 pub fn Plan.is_urgent(self, party: Party) -> Bool {
   claim result == is_emergency(@office, @now.date, party.application)
 
-  if party.application.travel_date is none { return false }
-  beyond = @now.date.plus_days(Int(@office.policy.urgent_days) + 1) else return true
-  prove every date: Date { is_later(@office, @now.date, date) == (date >= beyond) } by {
-    time.date_round_trip_from_day(@now.date.day_number() + @office.policy.urgent_days + 1)
-    time.epoch_day_is_monotonic(date, beyond)
-  }
+  travel = party.application.travel_date else return false
+  minutes = @office.minutes_for(party.application.people.size)
+  beyond = Int(@now.date.day_number()) + @office.policy.urgent_days + 1
+  for number in beyond..travel.day_number() {
+    invariant every other: Date {
+      if beyond <= other.day_number() < number {
+        not could_attend(@office, party.application, other)
+      }
+    }
 
-  prove beyond > @now.date by { time.epoch_day_is_monotonic(@now.date, beyond) }
-  for date, _ in @calendar.days {
-    if date >= beyond and party.can_come(date) {
+    date = Date.from_day_number(number)
+    prove date.day_number() == number by { time.date_round_trip_from_day(number) }
+    prove every other: Date {
+      (other.day_number() < number) == (other < date)
+        and (number < other.day_number()) == (date < other)
+    } by {
+      time.epoch_day_is_monotonic(other, date)
+      time.epoch_day_is_monotonic(date, other)
+    }
+
+    if party.can_come(date) and @calendar.may_have_shift(date, minutes) {
       return not party.is_in_time(@office.production, date)
     }
   }
 
-  not party.is_in_time(@office.production, beyond)
+  true
 }
 
 // Returns those who are still in line. Replies come first, so an answer that reached the desk while

@@ -39,10 +39,12 @@ fn drawn_office(edit rng: Rng, today: Int, minutes_per_person: u16) -> Office {
 }
 
 fn drawn_application(edit rng: Rng, id: Str, today: Int) -> Application {
+  leaves = today + rng.below(20)
+  days_away = if rng.below(4) == 0 { 1 + rng.below(15) } else { 1 }
   Application {
     ..applicant(id, 1 + rng.below(2) * rng.below(4)),
     travel_date: if rng.below(3) == 0 { jan(today + rng.below(18)) } else { none },
-    cannot_come: Set.of([jan(today + rng.below(20))]),
+    cannot_come: Set.of(List.filled_by(days_away, n => jan(leaves + n))),
     wants_earlier: rng.below(4) > 0,
   }
 }
