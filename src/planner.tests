@@ -304,6 +304,22 @@ test "released time is saved up for a waiting family, and not lost to newcomers 
   expect book.parties.count(party => party.appointment is not none) == 1
 }
 
+test "two waiting families don't count on one gap while a newcomer takes the other" {
+  var hours = Office { ..office([10, 11], reserve: 8), policy: Policy { urgent_days: 8 } }
+  for counter in ["B", "C", "D"] {
+    hours.shifts.push(shift([10, 11], "09:00", "09:30", counter))
+  }
+
+  hours.shifts.push(shift([11], "09:00", "09:15", "E"))
+
+  var book = Book.empty()
+  book.run(hours, 2, [applicant("ann", 4), applicant("bo", 4)])
+  book.run(hours, 2, [applicant("cy", 3)])
+  for day in 3..=9 { book.run(hours, day) }
+  expect book.booked("ann") == slot(10, "09:00", "10:00")
+  expect book.booked("bo") == slot(11, "09:00", "10:00") and book.booked("cy") is none
+}
+
 test "nothing is saved up for a family that will never fit" {
   var book = Book.empty()
   book.run(slow_release(), 7, [applicant("ann", 4), applicant("bo")])
