@@ -51,3 +51,28 @@ test "time that's saved up is kept from everyone but emergencies" {
   expect day.will_fit(15) and not day.will_fit(30)
   expect day.find(15, :open_time) is none and day.find(60, :reserve_too) is not none
 }
+
+type Places = Int where 1 <= it <= 6
+type FewPlaces = List<Places> where it.size <= 8
+
+// `eve` is the same day after its last release, on which each party that's saved for is seated.
+test "time is saved up for just the parties that the last release will seat" (
+  gaps: FewPlaces,
+  parties: FewPlaces,
+  last_places: Places,
+) {
+  shifts = List.filled_by(gaps.size, n => {
+    Slot { ..slot(4, "00:00", "24:00", "{n}"), end: ClockTime { minute: gaps[n] * 15 + n } }
+  })
+
+  var day = Day.new(shifts, 15, 99, u32(last_places))
+  var eve = Day.new(shifts, 15, u32(last_places), u32(last_places))
+  for places in parties {
+    seat = eve.find(places * 15, :open_time)
+    expect day.will_fit(places * 15) == (seat is not none)
+    if seat is some(taken) {
+      day.save_up(places * 15)
+      expect eve.occupy(taken)
+    }
+  }
+}
