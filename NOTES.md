@@ -43,7 +43,7 @@
 - A day's reserve is whatever is free, up to the amount to hold. So a cancellation refills it before
   anyone is given the time, and a larger reserve never takes back a slot.
 - Time is saved up for a party on one day only: the first where the releases still to come will make
-  it fit. Emergencies can still take that time.
+  it fit, beside those ahead of it. Emergencies can still take that time.
 - A party has one offer at a time, and isn't in line for other time until it has answered.
 - An offer lapses after `offer_days`, or when its slot begins. The party then gets no more offers,
   unless its appointment is too late for its trip. A late answer counts if it comes in the run that

@@ -14,6 +14,9 @@ pub type Day {
   pub readonly minutes_to_hold: Size,
   last_to_hold: Size,    // What will be held on the day before, after the last release.
   awaited_minutes: Int,  // What the parties that are waiting for this day's releases need.
+  // The gaps' lengths once those parties are seated, shortest first, or none if there are no such
+  // parties.
+  spare_lengths: List<Int>?,
   pub readonly minutes_per_person: Positive,
   gaps: List<Slot>,
   room: Room,  // This saves a search of the gaps on a day that's full.
@@ -90,6 +93,7 @@ pub fn Day.new(
     minutes_to_hold: Int(places_to_hold) * minutes_per_person,
     last_to_hold: Int(last_places) * minutes_per_person,
     awaited_minutes: 0,
+    spare_lengths: none,
     minutes_per_person,
     gaps: copy shifts,
     room: measure(shifts, minutes_per_person),
@@ -112,18 +116,23 @@ pub fn Day.open_minutes(self) -> Int {
   @room.usable - @reserved_minutes() - @saved_minutes()
 }
 
-// Says whether the releases that are still to come will make room for a party, unless emergencies
-// use them up.
+// Says whether the releases that are still to come will make room for a party, after those that
+// time is already saved up for, unless emergencies use them up.
 pub fn Day.will_fit(self, minutes: Int) -> Bool {
-  minutes <= @room.longest and minutes <= @room.usable - @last_to_hold - @awaited_minutes
+  longest = @spare_lengths?.last() else @room.longest
+  minutes <= longest and minutes <= @room.usable - @last_to_hold - @awaited_minutes
 }
 
 // Keeps this many minutes of released time from everyone but emergencies.
 pub fn Day.save_up(edit self, minutes: Int) {
-  require minutes > 0
+  require minutes > 0 and @will_fit(minutes)
   claim @counter_minutes == old @counter_minutes and @taken_minutes == old @taken_minutes
   claim every slot: Slot { @is_free(slot) == (old self).is_free(slot) }
 
+  // As in `find`, the party takes the shortest gap that fits.
+  var lengths = @spare_lengths.take() else @gaps.map(gap => Int(gap.minutes())).sorted()
+  lengths[lengths.partition_point(length => length < minutes)] -= minutes
+  @spare_lengths = lengths.sorted()
   @awaited_minutes += minutes
 }
 
@@ -145,6 +154,8 @@ pub fn Day.find(self, minutes: Int, access: Access) -> Slot? {
 
 // Marks a slot as taken, and says whether all of it was free. If it wasn't, nothing changes.
 pub fn Day.occupy(edit self, slot: Slot) -> Bool {
+  // Emergencies are placed before any time is saved up, and a day that has some has none open.
+  require @spare_lengths is none
   claim @counter_minutes == old @counter_minutes
   claim @taken_minutes == old @taken_minutes + if result { slot.minutes() } else { 0 }
   claim result == (old self).is_free(slot)

@@ -11,7 +11,7 @@ pub data Model {
   office: Office,
   intake: Intake,
   line: List<Party>,
-  awaited: Map<Date, Int> = Map(),
+  awaited: List<Slot> = [],  // Where those that time is saved up for will sit.
 }
 
 pub data Displaced { ids: List<Text> }
@@ -81,8 +81,9 @@ fn Model.serve_in_turn(edit self, at: Size) {
   if slots.first() is some(slot) { @give(at, slot) }
 
   will_fit = @later_dates(@line[at])
-    .filter(date => @room(date, 1) >= minutes and @best_fit(@line[at], date) is not none)
-  if will_fit.first() is some(date) { @awaited[date] = (@awaited.get(date) else 0) + minutes }
+    .filter(date => @room(date, 1) >= minutes)
+    .filter_map(date => @best_fit(@line[at], date))
+  if will_fit.first() is some(slot) { @awaited.push(slot) }
 }
 
 fn Model.give(edit self, at: Size, slot: Slot) {
@@ -176,8 +177,8 @@ pub fn slots_held(line: [Party]) -> List<Slot> {
 }
 
 // Finds the free stretches five minutes at a time, which is as fine as the tests' times get.
-fn Model.gaps(self, date: Date) -> List<Slot> {
-  taken = slots_held(@line).filter(slot => slot.date == date)
+fn Model.gaps(self, date: Date, set_aside: [Slot] = []) -> List<Slot> {
+  taken = (slots_held(@line) + set_aside).filter(slot => slot.date == date)
   var gaps = List<Slot>()
   for shift in @office.shifts {
     if not shift.dates.has(date) { continue }
@@ -207,7 +208,7 @@ fn Model.gaps(self, date: Date) -> List<Slot> {
 
 fn Model.best_fit(self, party: Party, date: Date) -> Slot? {
   minutes = @minutes(party)
-  fitting = @gaps(date).filter(gap => gap.end.minute - gap.start.minute >= minutes)
+  fitting = @gaps(date, @awaited).filter(gap => gap.end.minute - gap.start.minute >= minutes)
   gap = try fitting
     .sorted_by(each => (each.end.minute - each.start.minute, each.start.minute))
     .get(0)
@@ -229,7 +230,9 @@ fn Model.places_to_hold(self, days_ahead: Int) -> Int {
 // Returns the minutes of a day that nobody has a call on, once it's this many days ahead.
 fn Model.room(self, date: Date, days_ahead: Int) -> Int {
   places = @free_places(date) - @places_to_hold(days_ahead)
-  places * @office.policy.minutes_per_person - (@awaited.get(date) else 0)
+  saved =
+    @awaited.filter(slot => slot.date == date).sum(slot => slot.end.minute - slot.start.minute)
+  places * @office.policy.minutes_per_person - saved
 }
 
 pub fn Model.reserved_minutes(self, date: Date) -> Int {
