@@ -283,6 +283,18 @@ test "when production slows, a traveler keeps the appointment and is offered the
   expect book.offered("ann") == slot(5, "09:00", "09:15")
 }
 
+test "an offer that's made for today leaves time to accept it" {
+  var hours = office([5, 6], reserve: 8), book = Book.empty()
+  book.run(hours, 4, [traveler("ann", 9)])
+  hours.production.express_days = 2
+  book = plan(book, hours, Intake { date: jan(5), time: at("09:10") }).book()
+  offered = book.offered("ann") else panic("today is in time, and has room")
+
+  var intake = Intake { date: jan(5), time: at("09:40") }
+  intake.replies["ann"] = :accept(offered.begins())
+  expect plan(book, hours, intake).book().booked("ann") == offered
+}
+
 test "a new emergency is offered an earlier day only after those already waiting" {
   var book = Book.empty()
   book.run(office([6], reserve: 4), 4, [applicant("ann")])
