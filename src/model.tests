@@ -177,7 +177,7 @@ pub fn slots_held(line: [Party]) -> List<Slot> {
 }
 
 // Finds the free stretches five minutes at a time, which is as fine as the tests' times get.
-fn Model.gaps(self, date: Date, set_aside: [Slot] = []) -> List<Slot> {
+pub fn Model.gaps(self, date: Date, set_aside: [Slot] = []) -> List<Slot> {
   taken = (slots_held(@line) + set_aside).filter(slot => slot.date == date)
   var gaps = List<Slot>()
   for shift in @office.shifts {

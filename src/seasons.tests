@@ -88,6 +88,17 @@ fn expect_no_harm(planned: Plan, model: Model) {
   expect report(plan(planned.book(), planned.office, quiet)) == report(planned)
 }
 
+// An offer lapses when it begins, so one that's made for today begins no sooner than it has to.
+fn expect_time_to_answer(book: Book, planned: Plan, model: Model) {
+  older = slots_held(book.parties)
+  for slot in planned.parties.filter_map(party => party.offer?.slot) {
+    if slot.date != planned.now.date or older.has(slot) { continue }
+    for gap in model.gaps(slot.date) {
+      expect gap.minutes() < slot.minutes() or gap.end <= slot.end
+    }
+  }
+}
+
 // Routine newcomers make no difference at all to those who applied before them.
 fn expect_newcomers_take_nothing(book: Book, intake: Intake, planned: Plan) {
   urgent = intake.applicants.filter(application => planned.is_urgent(Party { application }))
@@ -113,6 +124,7 @@ fn compare(book: Book, hours: Office, intake: Intake) -> Book {
   expect desk.days.map(day => day.open_minutes)
     == model.dates().map(date => model.open_minutes(date))
   expect_no_harm(planned, model)
+  expect_time_to_answer(book, planned, model)
   expect_newcomers_take_nothing(book, intake, planned)
   expect json.decode_saved<Book>(json.encode(planned.book())) == planned.book()
   planned.book()
