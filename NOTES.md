@@ -39,7 +39,8 @@
 - If production slows, an appointment that has become too late stands. Its traveler is listed, and
   is offered a day that's in time when there is one, even with `wants_earlier` off.
 - A new urgent traveler may get an appointment and an offer of an earlier day in the same run.
-- Only urgent travelers are given a slot on the day of the run.
+- Only urgent travelers are given a slot on the day of the run. An offer for that day is the last
+  time that's left, so that there's as long as possible to accept it.
 - A day's reserve is whatever is free, up to the amount to hold. So a cancellation refills it before
   anyone is given the time, and a larger reserve never takes back a slot.
 - Time is saved up for a party on one day only: the first where the releases still to come will make

@@ -152,6 +152,22 @@ pub fn Day.find(self, minutes: Int, access: Access) -> Slot? {
   Slot { ..gap, end: ClockTime { minute: gap.start.minute + minutes } }
 }
 
+// Finds the slot that begins last, whether or not its time is held.
+pub fn Day.find_last(self, minutes: Int) -> Slot? {
+  require minutes > 0
+  claim if result is some(slot) { slot.minutes() == minutes and @is_free(slot) }
+  claim every slot: Slot {
+    if slot.minutes() == minutes and @is_free(slot) {
+      result is some(last) and slot.start.minute <= last.start.minute
+    }
+  }
+
+  if minutes > @room.longest { return none }
+  gap = try @gaps.max_by(each => (each.minutes() >= minutes, each.end.minute))
+  if gap.minutes() < minutes { panic("the longest gap fits") }
+  Slot { ..gap, start: ClockTime { minute: gap.end.minute - minutes } }
+}
+
 // Marks a slot as taken, and says whether all of it was free. If it wasn't, nothing changes.
 pub fn Day.occupy(edit self, slot: Slot) -> Bool {
   // Emergencies are placed before any time is saved up, and a day that has some has none open.

@@ -70,7 +70,16 @@ fn Model.serve_emergency(edit self, at: Size) {
   party = @line[at]
   if party.offer is not none or @is_served(party) or not @is_urgent(party) { return }
   slots = @useful_dates(party).filter_map(date => @best_fit(party, date))
-  if slots.last() is some(slot) { @give(at, slot) }
+  slot = slots.last() else return
+  is_offer_for_today = party.appointment is not none and slot.date == @intake.date
+  @give(at, if is_offer_for_today { @last_fit_today(party) } else { slot })
+}
+
+fn Model.last_fit_today(self, party: Party) -> Slot {
+  minutes = @minutes(party)
+  fitting = @gaps(@intake.date).filter(gap => gap.end.minute - gap.start.minute >= minutes)
+  gap = fitting.sorted_by(each => -each.end.minute)[0]
+  Slot { ..gap, start: ClockTime { minute: gap.end.minute - minutes } }
 }
 
 fn Model.serve_in_turn(edit self, at: Size) {

@@ -485,7 +485,7 @@ fn Plan.last_slot_in_time(self, party: Party) -> Slot? {
 
   minutes = @office.minutes_for(party.application.people.size)
   var last: Slot? = none
-  for _, day in @calendar.days {
+  for date, day in @calendar.days {
     invariant if last is some(slot) {
       suits(@office, party.application, slot) and party.would_take(slot.date)
     }
@@ -498,7 +498,15 @@ fn Plan.last_slot_in_time(self, party: Party) -> Slot? {
       }
     }
 
-    slot = day.find(minutes, :reserve_too) else continue
+    // An offer lapses when it begins, so one for today is as late as it can be.
+    is_offer_for_today = date == @now.date and party.appointment is not none
+    found = if is_offer_for_today {
+      day.find_last(minutes)
+    } else {
+      day.find(minutes, :reserve_too)
+    }
+
+    slot = found else continue
     if not party.is_in_time(@office.production, slot.date) { break }
     if party.would_take(slot.date) { last = slot }
   }

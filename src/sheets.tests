@@ -19,7 +19,7 @@ test "the sheet flags an appointment that's too late, and shows the offer that w
 
     Offers of earlier dates:
     id     when                         answer by
-    ann *  2027-01-05 09:00-09:15 at A  2027-01-05
+    ann *  2027-01-05 09:45-10:00 at A  2027-01-05
 
     Waiting: none
 
