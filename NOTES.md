@@ -6,17 +6,38 @@
    emergencies. Here the day's urgent travelers are placed first, even beyond the reserve, and only
    what they leave is released. Among urgent travelers, those already waiting go first.
 2. **Who is urgent?** The spec doesn't say. Here it's a traveler who has to be seen within the
-   policy's `urgent_days`. Nobody checks that the trip is real.
+   policy's `urgent_days`. Nobody checks that the trip is real. A later day counts even if it's
+   full, so a traveler can wait for it while a nearer reserve goes unused.
 3. **What if a counter closes under a confirmed appointment?** Either the appointment moves or the
    day is overbooked, and the spec forbids both. Here the new hours are refused, naming the people
-   affected, until each of them has agreed to rebook or has canceled.
+   affected, until each of them has agreed to rebook or has canceled. Rebooking rules out the whole
+   day, so a traveler can miss a trip while another counter has room. It could rule out just the
+   slot.
 4. **May a newcomer be booked while a larger family is still waiting?** Here they may, in time that
    the family can't use yet. Time is saved up for the family on one day, and not on all of them,
    which would leave places empty.
+5. **Should the desk be stopped from skipping days?** A mistyped date, such as February 5 for
+   January 5, clears out every appointment before it, and the right date is then refused. A run that
+   skips a day with appointments could be refused until the desk confirms it.
+6. **How hard should the office try for an urgent family?** Here the reserve is a number of places,
+   which may be scattered, and emergencies are placed one at a time. So a family can be turned away
+   though enough places are held, or because one person ahead of it took the only long gap and could
+   have come on another day. The reserve could be kept in one piece, and a run's emergencies placed
+   together.
+7. **May an emergency take a slot that's only on offer?** Here an offer stands, so a traveler can be
+   turned away while someone who has an appointment thinks it over. It could be taken back.
+8. **Should a party that rebooks keep its offer?** Here it loses both, and may be left waiting. It
+   could be booked into the offered slot.
+9. **How much notice do people need?** Here an emergency's appointment can begin at the minute of
+   the run, and nobody else gets a slot on that day. So the reserve's last share never reaches those
+   who are waiting, nor does what's released for a Monday if there's no run on the weekend.
+10. **May an application be changed?** Here a new trip, or a day that's possible after all, means
+    canceling and applying again, which gives up the appointment and the place in line.
 
 ## Rules that must always hold
 1. No day is promised more than it has: booked, offered and reserved minutes together never exceed
-   its counter time, and no two parties are sent to one counter at the same time, or to a closed one.
+   its counter time, and no two parties are sent to one counter at the same time, or to a closed
+   one.
 2. My confirmed appointment never moves unless I agree.
 3. If I'm told that my appointment is in time, my passport can be made and delivered before the day
    that I travel. If I can't be served in time, the desk is told.
@@ -49,15 +70,18 @@
 - An offer lapses after `offer_days`, or when its slot begins. The party then gets no more offers,
   unless its appointment is too late for its trip. A late answer counts if it comes in the run that
   would have ended the offer, and the slot hasn't begun.
-- An offer is withdrawn if its counter closes, or it's no longer in time.
+- An offer is withdrawn if its counter closes, it's no longer in time, or its party rebooks. The
+  desk isn't told, except that it's gone from the sheet. Accepting it in the run that closes its
+  counter is refused, as a confirmed appointment that the shifts don't cover.
+- "No room" is also the reason given if a traveler can't come on the days that have room, or if
+  their appointment is too late and they aren't urgent enough for the reserve yet.
 - Declining an offer or rebooking rules out that whole day. Rebooking keeps the place in line, and
   works for a missed appointment if it's asked for by the first run after that day.
 - A party leaves the book on the first run after the day of its appointment. Its id is then free,
   and later delays in production aren't reported for it.
 - One bad item refuses the whole run: an id in use, a travel date in the past, a family longer than
   every shift, a reply that doesn't match the book, overlapping shifts, an unknown field, or a date
-  that's before the last run or after every shift. A mistyped date between those two can't be told
-  from a real one, and clears out the appointments before it.
+  that's before the last run or after every shift.
 - Today's shifts have to stay in the office's file until the day is over.
 - An appointment never spans two shifts, even if one follows the other directly.
 - Production times and the policy's days and minutes go up to 65,535.

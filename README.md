@@ -38,15 +38,19 @@ The sheet goes on with who is waiting and each day's minutes. `--json` prints it
 The exit code is 1 if the inputs contradict each other and 2 if a file is bad, and then nothing is
 saved. It's 3 if the plan was made but couldn't be printed.
 
+Run it every day, even when the office is closed, since released time is only given out by a run.
+Check the intake's date, and keep a copy of the book: a date that's too late clears out the
+appointments before it, and can't be undone.
+
 ## How time is shared
 1. **The full reserve** is the fewest places that would have been enough on `cover_percent` of past
    days. A day holds all of it until it's `urgent_days` away, and then releases an even share each
    day, down to nothing on the day itself.
 2. **Urgent travelers** are placed first, and only they may use the reserve. Each gets the last day
    that's in time, which leaves nearer days for those who must leave sooner.
-3. **Then everyone, in the order that they applied,** gets the earliest unreserved time from tomorrow
-   on. For someone who already has an appointment, it's only an offer. If a family needs more than
-   has been released, the released time is saved up for it.
+3. **Then everyone, in the order that they applied,** gets the earliest unreserved time from
+   tomorrow on. For someone who already has an appointment, it's only an offer. If a family needs
+   more than has been released, the released time is saved up for it.
 
 NOTES.md has the finer rules and the open questions.
 
@@ -87,27 +91,30 @@ pub fn run_day(edit book: Book, office: Office, intake: Intake) -> Report {
 
 ## What's proved, and what's only tested
 **Proved** of `planner.plan`, for any book, office and intake:
-- **Counter time.** A day's booked, offered and reserved minutes never exceed the time in its shifts.
-  Each appointment and offer is inside one shift, and no two have one counter at the same time.
+- **Counter time.** A day's booked, offered and reserved minutes never exceed the time in its
+  shifts. Each appointment and offer is inside one shift, and no two have one counter at the same
+  time.
 - **The reserve.** Each coming day holds what the past counts and the policy call for, or all its
-  free places if there are fewer.
+  free places if there are fewer. They needn't be side by side, so they may not seat a family.
 - **Held time goes only to emergencies,** who are urgent travelers with no appointment that's in
   time. If anyone else is given a slot, it isn't today, and its day still has its whole reserve.
 - **An emergency is left with nothing** only if every slot that would do is at least partly taken.
-  No such slot was given whole, in that run, to anyone but an emergency ahead of them.
+  No such slot was given whole, in that run, to anyone but an emergency ahead of them. They might
+  still have fitted if other emergencies had been placed differently, or an offer taken back.
 - **The line** keeps its order from run to run, and newcomers join at its end. A party leaves it
   exactly when it cancels or its appointment's day has passed, unless it asks to rebook.
 - **Those waiting go first.** Nobody but an emergency is given a slot that would have done for a
   party further ahead, if that party is left waiting, or with a later day and a wish for an earlier
-  one. Nor is such a slot left open. This leaves out a party with an older offer to answer, and a
-  family that's too large for the slot.
-- **A confirmed appointment** stays as it is until its day has passed, unless its party cancels, asks
-  to rebook it, or accepts an offer by its date and time. Accepting gives exactly that slot.
-- **Each new appointment or offer** is one unbroken slot as long as the whole family needs. It hasn't
-  begun, it's early enough for any trip, and it's on a day that they can come. Days that they've
-  ruled out, declined or given up are never forgotten.
-- **An offer** is made only for an earlier day. It's kept until it's answered, lapses, is too late
-  or loses its counter, as long as the book wasn't edited to put two parties in one slot.
+  one. Nor is such a slot left open, though it may be saved up. This is about one run, and leaves
+  out a party with an older offer to answer, and a family that's too large for the slot.
+- **A confirmed appointment** stays as it is until its day has passed, unless its party cancels,
+  asks to rebook it, or accepts an offer by its date and time. Accepting gives exactly that slot.
+- **Each new appointment or offer** is one unbroken slot as long as the whole family needs. It
+  hasn't begun, it's early enough for any trip, and it's on a day that they can come. Days that
+  they've ruled out, declined or given up are never forgotten.
+- **An offer** is made only for an earlier day. It's kept until it lapses, is too late or loses its
+  counter, or its party sends any reply, even one to rebook. That assumes that the book wasn't
+  edited to put two parties in one slot.
 - **A run is refused** only for a reason that's true of its inputs.
 
 **Proved** of `reports.report`, for any plan:
@@ -115,23 +122,26 @@ pub fn run_day(edit book: Book, office: Office, intake: Intake) -> Report {
   time exactly when production and delivery can finish before the travel date. It names express
   production only where standard would be too late.
 - Its offers are exactly the book's. It lists as not in time exactly the travelers whose appointment
-  is too late, and the urgent ones who have none, each with the right reason. It lists as waiting
-  exactly the others who have no appointment.
+  is too late, and the urgent ones who have none. It lists as waiting exactly the others who have no
+  appointment.
+- For a traveler who isn't in time, it says whether they have an offer, or else whether even today
+  is too late. In every other case it says "no room", even if there's room that they can't have.
 - It shows each coming day that has a shift, once and in order, with the plan's own minutes.
 
 Who is urgent and which days are working days are proved too. The proofs are about calls that end,
 and don't rule out a panic, after which the command has saved nothing.
 
 **Only tested,** by examples and by comparing made-up seasons and offices with a plain model:
-- How much time is saved up for a waiting family, and so that routine newcomers make no difference
-  to anyone who applied before them. The proofs don't count saved time as open.
-- That an emergency gets the last day that's in time, and which gap in a day a party gets.
+- How much time is saved up for a waiting family, and that it will seat them.
+- That a run's routine newcomers make no difference, in that run, to anyone who applied before them.
+  They can still take time that a family could have used once more was released.
+- That an emergency gets the last day that's in time, and which part of a day a party gets.
 - An offer's last day for an answer, and that it does lapse then.
-- Which ids, dates and shifts a refusal names, and that a wrong date, an outsize family, a stranger's
-  reply or a late acceptance is always refused.
+- Which ids, dates and shifts a refusal names, and that a date before the last run or after every
+  shift, an outsize family, a stranger's reply or a late acceptance is always refused.
 
 The command's files and printing are only tested too, including crashes and two desks at once.
 
-In one simulated 60-day season of a full office, 150 travelers missed their trips with no reserve.
-With one, none did, and 102 of 1,180 places went unused. A run with 100,000 applications takes about
-a second and 150 MB.
+In one simulated 60-day season of a full office, in which everyone came alone, 150 travelers missed
+their trips with no reserve. With one, none did, and 102 of 1,180 places went unused. At 10
+counters, a run with 100,000 applications takes about a second and 150 MB.
