@@ -2,6 +2,10 @@
 import server/scenarios {
   CommandResult, check_all_or_nothing, check_concurrent, read_file, run_command, write_file,
 }
+import ./offices { Shift }
+import ./production { Production }
+import ./reports { Report }
+import ./samples { shift }
 
 const office_file =
   `{"shifts":[{"counter":"A","opens":"09:00","closes":"10:00","dates":["2027-01-06"]}],`
@@ -59,7 +63,7 @@ test "a dry run prints the same report, and saves nothing" with scenarios {
   with_tool(() => {
     tried = run_command("plan book office ann --json --dry-run")
     expect read_file("book") == `{"parties":[]}`
-    expect json.decode<reports.Report>(tried.stdout).appointments[0].people == ["Ann", "Al"]
+    expect json.decode<Report>(tried.stdout).appointments[0].people == ["Ann", "Al"]
     expect run_command("plan book office ann --json") == tried
   })
 }
@@ -127,5 +131,75 @@ test "two desks at once act as if one ran after the other" with scenarios {
 test "whatever fails, the book is the old one or the new one" with scenarios {
   with_tool(() => {
     check_all_or_nothing("plan book office ann", reads: ["plan book office quiet --dry-run"])
+  })
+}
+
+fn write_office(take shifts: List<Shift>) {
+  production = Production { standard_days: 15, express_days: 2, delivery_days: 1 }
+  write_file("office", json.encode(Office { shifts, production, past_urgent: [0] }))
+}
+
+// Runs an intake that has to succeed.
+fn report_after(intake: Str) -> Report {
+  write_file("intake", intake)
+  outcome = run_command("plan book office intake --json")
+  expect outcome.exit_code == 0
+  json.decode<Report>(outcome.stdout)
+}
+
+fn booked(desk: Report) -> List<Text> { desk.appointments.map(entry => "{entry.id} {entry.slot}") }
+
+// Runs an intake that has to be refused, also as a dry run, and returns the message.
+fn refusal_of(intake: Str) -> Text {
+  before = read_file("book")
+  write_file("intake", intake)
+  outcome = run_command("plan book office intake")
+  expect outcome.exit_code == 1 and outcome.stdout == "" and read_file("book") == before
+  expect run_command("plan book office intake --dry-run") == outcome
+  outcome.stderr
+}
+
+const a_and_b: List<Text> = ["a 2027-01-05 09:00-09:15 at A", "b 2027-01-06 09:00-09:15 at A"]
+
+// There's one place on each of January 5, 6 and 7 and February 5, and a and b have the first two.
+fn with_a_and_b(scene: fn()) {
+  with_tool(() => {
+    write_office([shift([5, 6, 7, 36], "09:00", "09:15")])
+    intake =
+      `{"date":"2027-01-04","applicants":[{"id":"a","people":["A"]},{"id":"b","people":["B"]}]}`
+    expect booked(report_after(intake)) == a_and_b
+    scene()
+  })
+}
+
+test "a mistyped date is refused, and the right one then shows the appointments" with scenarios {
+  with_a_and_b(() => {
+    message = refusal_of(`{"date":"2027-02-05"}`)
+    expect message.contains("2027-01-05") and message.contains("skip_to")
+    expect booked(report_after(`{"date":"2027-01-05"}`)) == a_and_b
+  })
+}
+
+test "a skip is confirmed only by the intake's own date" with scenarios {
+  with_a_and_b(() => {
+    expect refusal_of(`{"date":"2027-02-05","skip_to":"2027-01-05"}`).contains("skip_to")
+    expect booked(report_after(`{"date":"2027-02-05","skip_to":"2027-02-05"}`)).is_empty()
+  })
+}
+
+test "a skipped day has to be confirmed even if its party rebooks" with scenarios {
+  with_a_and_b(() => {
+    replies = `"replies":{"a":{"answer":"rebook","date":"2027-01-05","time":"09:00"}}}`
+    expect refusal_of(`{"date":"2027-01-06",` + replies).contains("skip_to")
+    expect booked(report_after(`{"date":"2027-01-06","skip_to":"2027-01-06",` + replies))
+      == ["b 2027-01-06 09:00-09:15 at A", "a 2027-01-07 09:00-09:15 at A"]
+  })
+}
+
+test "days on which nobody is booked can be skipped" with scenarios {
+  with_a_and_b(() => {
+    expect booked(report_after(`{"date":"2027-01-05"}`)) == a_and_b
+    expect booked(report_after(`{"date":"2027-01-06"}`)) == ["b 2027-01-06 09:00-09:15 at A"]
+    expect booked(report_after(`{"date":"2027-02-05"}`)).is_empty()
   })
 }
