@@ -21,6 +21,7 @@ import ./slots { ClockTime, Slot, When, are_apart }
 pub data Intake {
   date: Date,
   time: ClockTime = ClockTime { minute: 0 },
+  skip_to: Date? = none,  // If this is `date`, the desk confirms that it has missed a run.
   replies: Map<Id, Reply> = Map(),
   applicants: List<Application> = [],
 }
@@ -100,6 +101,15 @@ pub fn plan(book: Book, office: Office, intake: Intake) -> Plan {
   claim if succeeds {
     every at, application in intake.applicants {
       identical(result.parties[stayers.size + at].application, application)
+    }
+  }
+
+  // The day of an appointment is never left behind without a run, unless the desk confirms it.
+  claim if succeeds and intake.skip_to != intake.date {
+    every was in book.parties {
+      if was.appointment is some(held) and held.slot.date < intake.date {
+        book.last_run is some(last) and held.slot.date <= last.date
+      }
     }
   }
 
