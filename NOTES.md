@@ -16,9 +16,6 @@
 4. **May a newcomer be booked while a larger family is still waiting?** Here they may, in time that
    the family can't use yet. Time is saved up for the family on one day, and not on all of them,
    which would leave places empty.
-5. **Should the desk be stopped from skipping days?** A mistyped date, such as February 5 for
-   January 5, clears out every appointment before it, and the right date is then refused. A run that
-   skips a day with appointments could be refused until the desk confirms it.
 6. **How hard should the office try for an urgent family?** Here the reserve is a number of places,
    which may be scattered, and emergencies are placed one at a time. So a family can be turned away
    though enough places are held, or because one person ahead of it took the only long gap and could
@@ -47,6 +44,7 @@
 6. Time that's held for emergencies goes only to emergencies, until it's released.
 7. Nobody drops out of the book unless they cancel or their appointment has passed.
 8. I keep my place in line, and I'm never given a day that I've ruled out, declined or given up.
+9. My appointment's day is never skipped over unless the desk confirms it.
 
 ## Other rules that a user would notice
 - A passport that would arrive on the travel date is too late.
@@ -77,6 +75,9 @@
   their appointment is too late and they aren't urgent enough for the reserve yet.
 - Declining an offer or rebooking rules out that whole day. Rebooking keeps the place in line, and
   works for a missed appointment if it's asked for by the first run after that day.
+- A skipped day is judged before the replies and the shifts, so even an appointment that the intake
+  cancels or rebooks counts. Offers and empty days don't. In a book with no last run, any
+  appointment before the intake's date counts.
 - A party leaves the book on the first run after the day of its appointment. Its id is then free,
   and later delays in production aren't reported for it.
 - One bad item refuses the whole run: an id in use, a travel date in the past, a family longer than

@@ -39,8 +39,10 @@ The exit code is 1 if the inputs contradict each other and 2 if a file is bad, a
 saved. It's 3 if the plan was made but couldn't be printed.
 
 Run it every day, even when the office is closed, since released time is only given out by a run.
-Check the intake's date, and keep a copy of the book: a date that's too late clears out the
-appointments before it, and can't be undone.
+A run is refused if it would skip a day that has a confirmed appointment. If that run was really
+missed, set the intake's `skip_to` to its own date, and the skipped appointments leave the book. A
+wrong date that skips no such day can't be told from a right one, and an earlier date is refused
+after it, so check the date and keep a copy of the book.
 
 ## How time is shared
 1. **The full reserve** is the fewest places that would have been enough on `cover_percent` of past
@@ -69,6 +71,7 @@ The **intake** is what has reached the desk since the last run.
 | Field | Meaning |
 |-|-|
 | `date`, `time` | When the run is. Give the time if the counters have already opened, since it's otherwise 00:00. |
+| `skip_to` | Optional. If it's the same as `date`, it confirms that days with appointments have gone by without a run. Any other date is ignored. |
 | `applicants` | Each has an `id` and the names of its `people`. Optionally a `travel_date`, dates that they `cannot_come`, and `"wants_earlier": false`. |
 | `replies` | By id, an `answer`: `accept` or `decline` an offer, `rebook` an appointment, or `cancel`. All but `cancel` name the slot's `date` and `time`. |
 
@@ -109,6 +112,8 @@ pub fn run_day(edit book: Book, office: Office, intake: Intake) -> Report {
   out a party with an older offer to answer, and a family that's too large for the slot.
 - **A confirmed appointment** stays as it is until its day has passed, unless its party cancels,
   asks to rebook it, or accepts an offer by its date and time. Accepting gives exactly that slot.
+- **An appointment's day is never skipped** unless `skip_to` confirms it. The refusal names the
+  first day that would be.
 - **Each new appointment or offer** is one unbroken slot as long as the whole family needs. It
   hasn't begun, it's early enough for any trip, and it's on a day that they can come. Days that
   they've ruled out, declined or given up are never forgotten.
@@ -137,7 +142,7 @@ and don't rule out a panic, after which the command has saved nothing.
   They can still take time that a family could have used once more was released.
 - That an emergency gets the last day that's in time, and which part of a day a party gets.
 - An offer's last day for an answer, and that it does lapse then.
-- Which ids, dates and shifts a refusal names, and that a date before the last run or after every
+- Which ids, dates and shifts any other refusal names, and that a date before the last run or after every
   shift, an outsize family, a stranger's reply or a late acceptance is always refused.
 
 The command's files and printing are only tested too, including crashes and two desks at once.

@@ -1,4 +1,5 @@
 // When a run may be refused. Only claims use this.
+import time { Date }
 import ./offices { Office, is_staffed }
 import ./parties { Book, Party, Reply }
 import ./planner { Intake }
@@ -11,6 +12,11 @@ pub spec fn is_justified(refusal: Refusal, book: Book, office: Office, intake: I
   stayers = staying(book.parties, intake.replies, intake.date)
   match refusal {
     :before_last_run(last) => book.last_run == last and now < last
+    :skips_appointments(first_day) => intake.skip_to != intake.date
+      and is_skipped(book, intake.date, first_day)
+      and every date: Date {
+        if is_skipped(book, intake.date, date) { first_day <= date }
+      }
     :no_coming_shifts(_) => every shift in office.shifts {
       every date in shift.dates { date < intake.date }
     }
@@ -41,6 +47,13 @@ pub spec fn is_justified(refusal: Refusal, book: Book, office: Office, intake: I
           and is_mismatch(refusal, was, reply, now)
       }
   }
+}
+
+// Says that a day before today has a confirmed appointment, and that no run has reached it.
+pub spec fn is_skipped(book: Book, today: Date, date: Date) -> Bool {
+  date < today
+    and (if book.last_run is some(last) { last.date < date })
+    and any party in book.parties { party.appointment?.slot.date == date }
 }
 
 // Says that the refusal names something that's wrong with this party's reply.

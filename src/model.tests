@@ -3,7 +3,7 @@
 // time.
 import time { Date }
 import ./offices { Office }
-import ./parties { Appointment, Offer, Party, Reply }
+import ./parties { Appointment, Book, Offer, Party, Reply }
 import ./planner { Intake }
 import ./slots { ClockTime, Slot }
 
@@ -15,6 +15,15 @@ pub data Model {
 }
 
 pub data Displaced { ids: List<Text> }
+
+// Returns the first day whose appointments the intake would skip without the desk's confirmation.
+pub fn unconfirmed_skip(book: Book, intake: Intake) -> Date? {
+  if intake.skip_to == intake.date { return none }
+  last = try book.last_run
+  after(last.date, 1)
+    .through(after(intake.date, -1))
+    .first_where(date => book.parties.any(party => party.appointment?.slot.date == date))
+}
 
 // The intake has to be valid. Fails if the shifts leave out a confirmed appointment.
 pub fn model_of(before: [Party], office: Office, intake: Intake) -> Model {

@@ -48,6 +48,14 @@ pub Book is Json { is_saved = true }
 
 pub fn Book.empty() -> Book { Book { last_run: none, parties: [] } }
 
+// Returns the first day with an appointment that's after the last run's date and before today.
+pub fn Book.first_day_skipped(self, today: Date) -> Date? {
+  @parties
+    .filter_map(party => party.appointment?.slot.date)
+    .filter(date => date < today and not (@last_run is some(last) and date <= last.date))
+    .min()
+}
+
 // The minutes of a day that are booked for these parties or offered to them.
 pub spec fn promised(parties: [Party], date: Date) -> Int {
   parties.sum(party => party.booked_on(date)) + parties.sum(party => party.offered_on(date))

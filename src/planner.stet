@@ -155,7 +155,11 @@ pub fn plan(book: Book, office: Office, intake: Intake) -> Plan {
   now = When { date: intake.date, time: intake.time }
   if book.last_run is some(last) and now < last { fail Refusal.before_last_run(last) }
 
-  // With a mistyped year, every appointment would otherwise leave the book as one that has passed.
+  // With a mistyped date, appointments would otherwise leave the book as ones that have passed.
+  if intake.skip_to != now.date and book.first_day_skipped(now.date) is some(date) {
+    fail Refusal.skips_appointments(date)
+  }
+
   longest_shift = office.longest_shift(now.date) else fail Refusal.no_coming_shifts(now.date)
 
   newcomers = intake.applicants.map(application => Party { application })

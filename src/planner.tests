@@ -81,6 +81,22 @@ test "a date that goes backward, or past every shift, is refused" {
   expect plan(book, office([9]), Intake { date: jan(10) }) fails Refusal.no_coming_shifts(jan(10))
 }
 
+test "a skip is refused by its first day, whatever the replies, the shifts or a wrong skip_to" {
+  var book = Book.empty()
+  away = Application { ..applicant("ann"), cannot_come: Set.of([jan(6)]) }
+  book.run(office([6, 7]), 4, [away, applicant("bo")])
+  var intake = Intake { date: jan(8), skip_to: each(jan(6), jan(7), jan(9)) }
+  intake.replies[each("bo", "stranger")] = :cancel
+  expect plan(book, office([each(7, 9)]), intake) fails Refusal.skips_appointments(jan(6))
+}
+
+test "a book with no last run can't have its appointments skipped either" {
+  var book = Book.empty()
+  book.run(office([6]), 4, [applicant("ann")])
+  book.last_run = none
+  expect book.run(office([9]), 7) fails Refusal.skips_appointments(jan(6))
+}
+
 test "an id that's in use, or a family that no shift fits, is refused" {
   var book = Book.empty()
   book.run(office([9]), 4, [applicant("ann", 4)])
@@ -237,6 +253,12 @@ test "a late answer counts while the offer is still in the book and hasn't passe
   expect book.booked("ann") == slot(10, "09:00", "10:00")
 }
 
+test "the day of an offer can be skipped" {
+  var book = book_with_offer()
+  book.run(office([20]), 12)
+  expect book.booked("ann") == slot(20, "09:00", "10:00")
+}
+
 test "an offer is withdrawn if its counter closes, and can't be accepted" {
   var book = book_with_offer()
   expect book.reply(
@@ -270,7 +292,10 @@ test "a cancellation refills the reserve before anyone is given the rest" {
 test "someone who agrees to rebook keeps their place, even after missing the appointment" {
   var book = Book.empty()
   book.run(office([9]), 4, [applicant("ann", 4), applicant("bo")])
-  book.reply(office([12]), each(5, 10), "ann", :rebook(when(9, "09:00")))
+  date = jan(each(5, 10))
+  var intake = Intake { date, skip_to: date }
+  intake.replies["ann"] = :rebook(when(9, "09:00"))
+  book = plan(book, office([12]), intake).book()
   expect book.booked("ann") == slot(12, "09:00", "10:00") and book.booked("bo") is none
 }
 

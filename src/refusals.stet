@@ -4,6 +4,7 @@ import ./slots { Slot, When }
 
 pub type Refusal =
   | before_last_run(When)
+  | skips_appointments(first_day: Date)
   | no_coming_shifts(Date)
   | shifts_overlap(Slot, Slot)
   | no_counter_for(ids: List<Text>)
@@ -19,6 +20,8 @@ pub Refusal is Shown {
   fn text(self) -> Text {
     match self {
       :before_last_run(last) => "the date and time are before those of the last run, {last}"
+      :skips_appointments(first_day) => "the date skips the appointments of {first_day}; "
+        + "if a run was really missed, set skip_to to the intake's date"
       :no_coming_shifts(date) => "no counter opens on or after {date}"
       :shifts_overlap(first, second) => "two shifts overlap: {first} and {second}"
       :no_counter_for(ids) =>

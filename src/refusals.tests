@@ -6,6 +6,9 @@ test "a refusal names the party, the date or the shifts at fault" {
   nine = When { date: jan(5), time: at("09:00") }
   expect message(:before_last_run(nine))
     == "the date and time are before those of the last run, 2027-01-05 09:00"
+  expect message(:skips_appointments(jan(5)))
+    == "the date skips the appointments of 2027-01-05; "
+      + "if a run was really missed, set skip_to to the intake's date"
   expect message(:no_coming_shifts(jan(5))) == "no counter opens on or after 2027-01-05"
   expect message(:shifts_overlap(slot(5, "09:00", "10:00"), slot(5, "09:30", "11:00")))
     == "two shifts overlap: 2027-01-05 09:00-10:00 at A and 2027-01-05 09:30-11:00 at A"

@@ -2,7 +2,7 @@
 // changing.
 import json
 import random { Rng }
-import ./model { Displaced, Model, model_of, slots_held }
+import ./model { Displaced, Model, model_of, slots_held, unconfirmed_skip }
 import ./offices { Office, Shift }
 import ./parties { Application, Book, Party, Reply }
 import ./planner { Intake, Plan, plan }
@@ -108,8 +108,13 @@ fn expect_newcomers_take_nothing(book: Book, intake: Intake, planned: Plan) {
 }
 
 // Runs the library and the model, and returns the next book. Nothing changes if both refuse the
-// run.
+// run, except that a desk which is asked to confirm a skip does so.
 fn compare(book: Book, hours: Office, intake: Intake) -> Book {
+  if unconfirmed_skip(book, intake) is some(date) {
+    expect plan(book, hours, intake) fails Refusal.skips_appointments(date)
+    return compare(book, hours, Intake { ..intake, skip_to: intake.date })
+  }
+
   model = model_of(book.parties, hours, intake) catch Displaced { ids } {
     expect plan(book, hours, intake) fails Refusal.no_counter_for(ids)
     return book
