@@ -203,3 +203,23 @@ test "days on which nobody is booked can be skipped" with scenarios {
     expect booked(report_after(`{"date":"2027-02-05"}`)).is_empty()
   })
 }
+
+fn cancel_a_and_apply_as(id: Str) -> Text {
+  `{"date":"2027-01-04","replies":{"a":{"answer":"cancel"}},"applicants":[{"id":"`
+    + id
+    + `","people":["A"],"cannot_come":["2027-01-05"]}]}`
+}
+
+test "someone who cancels applies again under a new id, and a repeat can't undo it" with scenarios {
+  with_a_and_b(() => {
+    expect refusal_of(cancel_a_and_apply_as("a"))
+      == "reserves: a: another application has this id\n"
+
+    desk = report_after(cancel_a_and_apply_as("a2"))
+    expect booked(desk) == ["b 2027-01-06 09:00-09:15 at A", "a2 2027-01-07 09:00-09:15 at A"]
+    expect desk.offers.map(offer => "{offer.id} {offer.slot}") == ["b 2027-01-05 09:00-09:15 at A"]
+
+    _ = refusal_of(cancel_a_and_apply_as("a2"))
+    expect report_after(`{"date":"2027-01-04"}`) == desk
+  })
+}
