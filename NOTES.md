@@ -45,6 +45,7 @@
 7. Nobody drops out of the book unless they cancel or their appointment has passed.
 8. I keep my place in line, and I'm never given a day that I've ruled out, declined or given up.
 9. My appointment's day is never skipped over unless the desk confirms it.
+10. Running the same intake twice never cancels an appointment that it made.
 
 ## Other rules that a user would notice
 - A passport that would arrive on the travel date is too late.

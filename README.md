@@ -75,6 +75,10 @@ The **intake** is what has reached the desk since the last run.
 | `applicants` | Each has an `id` and the names of its `people`. Optionally a `travel_date`, dates that they `cannot_come`, and `"wants_earlier": false`. |
 | `replies` | By id, an `answer`: `accept` or `decline` an offer, `rebook` an appointment, or `cancel`. All but `cancel` name the slot's `date` and `time`. |
 
+To change an application, cancel it and apply again under a new id, at the end of the line. An
+intake that cancels an id and has an applicant with that id is refused. A cancellation goes to
+whoever has that id now, so if an id is used again, an old intake can cancel the new application.
+
 ## As a library
 Everything but src/main.stet is free of files and clocks. From a module in src/:
 
@@ -120,6 +124,8 @@ pub fn run_day(edit book: Book, office: Office, intake: Intake) -> Report {
 - **An offer** is made only for an earlier day. It's kept until it lapses, is too late or loses its
   counter, or its party sends any reply, even one to rebook. That assumes that the book wasn't
   edited to put two parties in one slot.
+- **An intake that's run twice in a row** is refused the second time, or leaves every appointment as
+  it was, even if the office has changed.
 - **A run is refused** only for a reason that's true of its inputs.
 
 **Proved** of `reports.report`, for any plan:

@@ -26,8 +26,11 @@ pub spec fn is_justified(refusal: Refusal, book: Book, office: Office, intake: I
       office,
       stayers.map(was => agreed_slot(was, intake.replies.get(was.application.id))),
     )
-    :id_in_use(_) =>
-      not has_distinct_ids(stayers + intake.applicants.map(application => Party { application }))
+    :id_in_use(id) => not has_distinct_ids(
+      stayers + intake.applicants.map(application => Party { application })
+    )
+      or intake.replies.get(id) is some(:cancel)
+        and any application in intake.applicants { application.id == id }
     :longer_than_any_shift(id) => any application in intake.applicants {
       application.id == id and every shift in office.shifts {
         shift.closes.minute - shift.opens.minute

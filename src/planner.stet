@@ -11,8 +11,8 @@ import ./parties { Application, Appointment, Book, Id, Offer, Party, Reply, prom
 import ./production { Production }
 import ./promises {
   are_staffed, clash, could_attend, gets_in_turn, has_distinct_ids, has_no_clash, holds, honors,
-  is_early_enough, is_emergency, is_later, is_standing, is_stranded, is_timely, is_to_come,
-  is_vacant, staying, suits, would_prefer,
+  is_early_enough, is_emergency, is_later, is_settled, is_standing, is_stranded, is_timely,
+  is_to_come, is_vacant, staying, suits, would_prefer,
 }
 import ./refusals { Refusal }
 import ./slots { ClockTime, Slot, When, are_apart }
@@ -149,6 +149,13 @@ pub fn plan(book: Book, office: Office, intake: Intake) -> Plan {
   // An id stands for one party, so a reply can't be taken for a namesake's.
   claim if succeeds { has_distinct_ids(result.parties) }
 
+  // There's nothing left for this intake to end or move, if it's run again.
+  claim if succeeds {
+    every party in result.parties {
+      is_settled(party, intake.replies.get(party.application.id), result.now)
+    }
+  }
+
   // A run is refused only for a reason that's true of its inputs.
   claim if fails refusal { is_justified(refusal, book, office, intake) }
 
@@ -161,6 +168,13 @@ pub fn plan(book: Book, office: Office, intake: Intake) -> Plan {
   }
 
   longest_shift = office.longest_shift(now.date) else fail Refusal.no_coming_shifts(now.date)
+
+  // If such an intake were run again, it would cancel the application that it had made.
+  for application in intake.applicants {
+    if intake.replies.get(application.id) is some(:cancel) {
+      fail Refusal.id_in_use(application.id)
+    }
+  }
 
   newcomers = intake.applicants.map(application => Party { application })
   line = carried_over(book.parties, intake.replies, now, office.production) + newcomers
@@ -183,6 +197,10 @@ pub fn plan(book: Book, office: Office, intake: Intake) -> Plan {
 
   prove if cannot_seat(office, to_seat) { cannot_seat(office, agreed) }
   proof replies_cause_no_clash(stayers, line)
+  prove every at in stayers.size..line.size {
+    intake.replies.get(line[at].application.id) is none | some(:decline(_))
+  }
+
   share_out(office, now, line)
 }
 
@@ -342,6 +360,14 @@ fn carried_over(
   }
 
   claim if succeeds { has_none_passed(result, now.date) }
+  claim if succeeds {
+    every id: Id {
+      if replies.get(id) is some(:accept(_) | :rebook(_)) {
+        any party in result { party.application.id == id }
+      }
+    }
+  }
+
   claim if succeeds {
     every at, was in staying(parties, replies, now.date) {
       result[at].appointment?.slot == agreed_slot(was, replies.get(was.application.id))

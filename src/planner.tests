@@ -391,11 +391,28 @@ test "an offer stands until its slot has begun, and not a minute longer" {
 test "someone who cancels and applies again goes to the end of the line" {
   var book = Book.empty()
   book.run(office([9]), 4, [applicant("ann", 4), applicant("bo")])
-  var intake = Intake { date: jan(5), applicants: [applicant("ann", 4)] }
+  var intake = Intake { date: jan(5), applicants: [applicant("ann 2", 4)] }
   intake.replies["ann"] = :cancel
   book = plan(book, office([9]), intake).book()
-  expect book.parties.map(party => party.application.id) == ["bo", "ann"]
-  expect book.booked("bo") == slot(9, "09:00", "09:15") and book.booked("ann") is none
+  expect book.parties.map(party => party.application.id) == ["bo", "ann 2"]
+  expect book.booked("bo") == slot(9, "09:00", "09:15") and book.booked("ann 2") is none
+}
+
+test "an id can't be canceled and applied for in one intake, even if it isn't in the book" {
+  var book = Book.empty()
+  book.run(office([9]), 4, [applicant("ann")])
+  id = each("ann", "stranger")
+  var intake = Intake { date: jan(5), applicants: [applicant("bo"), applicant(id)] }
+  intake.replies[id] = :cancel
+  expect plan(book, office([9]), intake) fails Refusal.id_in_use(id)
+}
+
+test "an id is free again in the intake after its cancellation" {
+  var book = Book.empty()
+  book.run(office([9]), 4, [applicant("ann")])
+  book.reply(office([9]), 4, "ann", :cancel)
+  book.run(office([9]), 4, [applicant("ann", 2)])
+  expect book.booked("ann") == slot(9, "09:00", "09:30")
 }
 
 test "the largest reserve on the last dates that there are still goes only to an emergency" {

@@ -55,6 +55,15 @@ pub spec fn turns_down(reply: Reply?, date: Date) -> Bool {
   reply is some(:decline(named) | :rebook(named)) and named.date == date
 }
 
+// Says that a run with this reply, at this time, can't end or move the party's appointment.
+pub spec fn is_settled(party: Party, reply: Reply?, now: When) -> Bool {
+  not leaves(party, reply, now.date) and match reply {
+    some(:accept(named)) => party.offer?.slot.begins() != named
+    some(:rebook(named)) => party.appointment?.slot.begins() != named
+    else => true
+  }
+}
+
 pub spec fn holds(party: Party, slot: Slot) -> Bool {
   party.appointment?.slot == slot or party.offer?.slot == slot
 }

@@ -2,6 +2,7 @@
 import ./offices { Office }
 import ./parties { Book }
 import ./planner { Intake, plan }
+import ./promises
 
 // Whatever the office has become, the second run is refused or leaves each appointment as it was.
 pub fn keeps_appointments(
@@ -14,6 +15,7 @@ pub fn keeps_appointments(
 
   first = plan(book, office, intake)
   second = plan(first.book(), later_office, intake)
+  prove identical(promises.staying(first.parties, intake.replies, intake.date), first.parties[..])
   proof_only(
     second.parties.size >= first.parties.size and every at,
     party in first.parties {
