@@ -5,7 +5,7 @@ import server/scenarios {
 import ./offices { Shift }
 import ./production { Production }
 import ./reports { Report }
-import ./samples { shift }
+import ./samples { jan, shift }
 
 const office_file =
   `{"shifts":[{"counter":"A","opens":"09:00","closes":"10:00","dates":["2027-01-06"]}],`
@@ -221,5 +221,52 @@ test "someone who cancels applies again under a new id, and a repeat can't undo 
 
     _ = refusal_of(cancel_a_and_apply_as("a2"))
     expect report_after(`{"date":"2027-01-04"}`) == desk
+  })
+}
+
+const t_rebooks =
+  `{"date":"2027-01-05","replies":{"t":{"answer":"rebook","date":"2027-01-06","time":"09:00"}}}`
+
+// Counters A and B each have one place, on the only day that's in time for t, who is booked at A.
+fn with_traveler_at_a(scene: fn()) {
+  with_tool(() => {
+    write_office([shift([6], "09:00", "09:15", "A"), shift([6], "09:00", "09:15", "B")])
+    intake =
+      `{"date":"2027-01-04","applicants":[{"id":"t","people":["T"],"travel_date":"2027-01-12"}]}`
+    expect booked(report_after(intake)) == ["t 2027-01-06 09:00-09:15 at A"]
+    scene()
+  })
+}
+
+test "a traveler whose counter closes is rebooked at another on the same day" with scenarios {
+  with_traveler_at_a(() => {
+    write_office([shift([6], "09:00", "09:15", "B")])
+    expect refusal_of(`{"date":"2027-01-05"}`)
+      == "reserves: the shifts don't cover the confirmed appointments of t\n"
+
+    desk = report_after(t_rebooks)
+    expect booked(desk) == ["t 2027-01-06 09:00-09:15 at B"] and desk.not_in_time.is_empty()
+    expect desk.appointments[0].service is :express and desk.appointments[0].arrives == jan(11)
+  })
+}
+
+test "rebooking an appointment that's still covered rules out its day" with scenarios {
+  with_traveler_at_a(() => {
+    desk = report_after(t_rebooks)
+    expect booked(desk).is_empty()
+    expect desk.not_in_time.map(entry => "{entry.id} {entry.reason}") == ["t no_room"]
+  })
+}
+
+test "someone whose counter opens later is rebooked later on the same day" with scenarios {
+  with_tool(() => {
+    write_office([shift([6, 7], "09:00", "10:00")])
+    desk = report_after(`{"date":"2027-01-04","applicants":[{"id":"r","people":["R"]}]}`)
+    expect booked(desk) == ["r 2027-01-06 09:00-09:15 at A"]
+
+    write_office([shift([6, 7], "09:30", "10:00")])
+    intake =
+      `{"date":"2027-01-05","replies":{"r":{"answer":"rebook","date":"2027-01-06","time":"09:00"}}}`
+    expect booked(report_after(intake)) == ["r 2027-01-06 09:30-09:45 at A"]
   })
 }
