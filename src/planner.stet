@@ -8,7 +8,6 @@ import ./calendars { Calendar }
 import ./grounds { agreed_slot, cannot_seat, is_justified, is_mismatch }
 import ./offices { Office, counter_time, is_staffed, reserve_due }
 import ./parties { Application, Appointment, Book, Id, Offer, Party, Reply, promised }
-import ./production { Production }
 import ./promises {
   are_staffed, clash, could_attend, gets_in_turn, has_distinct_ids, has_no_clash, holds, honors,
   is_early_enough, is_emergency, is_later, is_settled, is_standing, is_stranded, is_timely,
@@ -94,13 +93,23 @@ pub fn plan(book: Book, office: Office, intake: Intake) -> Plan {
   claim if succeeds { result.parties.size == stayers.size + intake.applicants.size }
   claim if succeeds {
     every at, was in stayers {
-      honors(was, intake.replies.get(was.application.id), intake.date, result.parties[at])
+      honors(office, was, intake.replies.get(was.application.id), intake.date, result.parties[at])
     }
   }
 
   claim if succeeds {
     every at, application in intake.applicants {
       identical(result.parties[stayers.size + at].application, application)
+    }
+  }
+
+  // A party whose counter the office takes away can still be given that day.
+  claim if succeeds {
+    every at, was in stayers {
+      if was.appointment is some(held) and not is_staffed(office, held.slot) {
+        result.parties[at].application.cannot_come.has(held.slot.date)
+          == was.application.cannot_come.has(held.slot.date)
+      }
     }
   }
 
@@ -177,7 +186,7 @@ pub fn plan(book: Book, office: Office, intake: Intake) -> Plan {
   }
 
   newcomers = intake.applicants.map(application => Party { application })
-  line = carried_over(book.parties, intake.replies, now, office.production) + newcomers
+  line = carried_over(book.parties, intake.replies, now, office) + newcomers
   refuse_repeated_ids(line)
   for application in intake.applicants {
     if office.minutes_for(application.people.size) > longest_shift {
@@ -347,15 +356,15 @@ fn carried_over(
   parties: [Party],
   replies: Map<Id, Reply>,
   now: When,
-  production: Production,
+  office: Office,
 ) -> List<Party> {
   claim if succeeds {
-    carries(staying(parties, replies, now.date), replies, now.date, result)
+    carries(office, staying(parties, replies, now.date), replies, now.date, result)
   }
 
   claim if succeeds {
     every party in result {
-      if party.offer is some(offer) { party.is_in_time(production, offer.slot.date) }
+      if party.offer is some(offer) { party.is_in_time(office.production, offer.slot.date) }
     }
   }
 
@@ -388,7 +397,7 @@ fn carried_over(
   claim if succeeds {
     every at, was in staying(parties, replies, now.date) {
       (result[at].offer is none
-          and not is_standing(production, now, was, replies.get(was.application.id)))
+          and not is_standing(office.production, now, was, replies.get(was.application.id)))
         or result[at].offer == was.offer and replies.get(was.application.id) is none
     }
   }
@@ -400,14 +409,14 @@ fn carried_over(
 
   var line = List<Party>()
   for at, party in parties {
-    invariant carries(staying(parties[..at], replies, now.date), replies, now.date, line)
+    invariant carries(office, staying(parties[..at], replies, now.date), replies, now.date, line)
 
     var answered = party
     if replies.get(party.application.id) is some(reply) {
       answered = party.after_reply(reply, now) else continue
     }
 
-    line.push(answered.carried_to(now, production) else continue)
+    line.push(answered.carried_to(now, office.production) else continue)
   }
 
   line

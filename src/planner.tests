@@ -1,3 +1,4 @@
+import ./production { Production }
 import ./reserves { Policy }
 import ./samples { applicant, at, jan, office, shift, slot, traveler }
 

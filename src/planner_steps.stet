@@ -2,9 +2,15 @@
 part of planner
 
 // Says that the line is those who stay, in order, and that none of them has gained a slot.
-spec fn carries(stayers: [Party], replies: Map<Id, Reply>, today: Date, line: [Party]) -> Bool {
+spec fn carries(
+  office: Office,
+  stayers: [Party],
+  replies: Map<Id, Reply>,
+  today: Date,
+  line: [Party],
+) -> Bool {
   line.size == stayers.size and every at, was in stayers {
-    honors(was, replies.get(was.application.id), today, line[at]) and every slot: Slot {
+    honors(office, was, replies.get(was.application.id), today, line[at]) and every slot: Slot {
       if holds(line[at], slot) { holds(was, slot) }
     }
   }
@@ -130,8 +136,8 @@ proof fn gains_honor_replies(
   carried: Party,
   party: Party,
 ) {
-  about honors(was, reply, today, carried), gains(office, carried, party)
-  claim if honors(was, reply, today, carried) and gains(office, carried, party) {
-    honors(was, reply, today, party)
+  about honors(office, was, reply, today, carried), gains(office, carried, party)
+  claim if honors(office, was, reply, today, carried) and gains(office, carried, party) {
+    honors(office, was, reply, today, party)
   }
 }

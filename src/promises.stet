@@ -21,8 +21,8 @@ pub spec fn staying(parties: [Party], replies: Map<Id, Reply>, today: Date) -> [
 
 // Says that `party` is the same people as `was`, with the appointment that they last agreed to, and
 // nothing on a day that they've just turned down.
-pub spec fn honors(was: Party, reply: Reply?, today: Date, party: Party) -> Bool {
-  remembers(was, reply, today, party.application) and match reply {
+pub spec fn honors(office: Office, was: Party, reply: Reply?, today: Date, party: Party) -> Bool {
+  remembers(office, was, reply, today, party.application) and match reply {
     some(:accept(named)) => was.offer is some(offer)
       and offer.slot.begins() == named
       and party.appointment?.slot == offer.slot
@@ -30,15 +30,22 @@ pub spec fn honors(was: Party, reply: Reply?, today: Date, party: Party) -> Bool
       and party.offer?.slot.date != named.date
       and (was.appointment is none or party.appointment == was.appointment)
     some(:rebook(named)) => was.appointment?.slot.begins() == named
-      and party.appointment?.slot.date != named.date
-      and party.offer?.slot.date != named.date
+      and if is_covered(office, was) {
+        party.appointment?.slot.date != named.date and party.offer?.slot.date != named.date
+      }
     else => was.appointment is none or party.appointment == was.appointment
   }
 }
 
 // Says that an application still has all that the party has told the office. It loses a trip once
 // that has gone by, and its wish for an earlier date only by leaving an offer unanswered.
-pub spec fn remembers(was: Party, reply: Reply?, today: Date, application: Application) -> Bool {
+pub spec fn remembers(
+  office: Office,
+  was: Party,
+  reply: Reply?,
+  today: Date,
+  application: Application,
+) -> Bool {
   told = was.application
   has_gone_by = told.travel_date is some(travel) and travel < today
   application.id == told.id
@@ -47,12 +54,21 @@ pub spec fn remembers(was: Party, reply: Reply?, today: Date, application: Appli
     and (application.wants_earlier == told.wants_earlier
       or told.wants_earlier and was.offer is not none and reply is none)
     and every date: Date {
-      application.cannot_come.has(date) == (told.cannot_come.has(date) or turns_down(reply, date))
+      application.cannot_come.has(date)
+        == (told.cannot_come.has(date) or turns_down(office, was, reply, date))
     }
 }
 
-pub spec fn turns_down(reply: Reply?, date: Date) -> Bool {
-  reply is some(:decline(named) | :rebook(named)) and named.date == date
+pub spec fn turns_down(office: Office, was: Party, reply: Reply?, date: Date) -> Bool {
+  match reply {
+    some(:decline(named)) => named.date == date
+    some(:rebook(named)) => named.date == date and is_covered(office, was)
+    else => false
+  }
+}
+
+pub spec fn is_covered(office: Office, party: Party) -> Bool {
+  party.appointment is some(held) and is_staffed(office, held.slot)
 }
 
 // Says that a run with this reply, at this time, can't end or move the party's appointment.
