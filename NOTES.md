@@ -8,11 +8,6 @@
 2. **Who is urgent?** The spec doesn't say. Here it's a traveler who has to be seen within the
    policy's `urgent_days`. Nobody checks that the trip is real. A later day counts even if it's
    full, so a traveler can wait for it while a nearer reserve goes unused.
-3. **What if a counter closes under a confirmed appointment?** Either the appointment moves or the
-   day is overbooked, and the spec forbids both. Here the new hours are refused, naming the people
-   affected, until each of them has agreed to rebook or has canceled. Rebooking rules out the whole
-   day, so a traveler can miss a trip while another counter has room. It could rule out just the
-   slot.
 4. **May a newcomer be booked while a larger family is still waiting?** Here they may, in time that
    the family can't use yet. Time is saved up for the family on one day, and not on all of them,
    which would leave places empty.
@@ -43,9 +38,11 @@
    newcomer is an emergency.
 6. Time that's held for emergencies goes only to emergencies, until it's released.
 7. Nobody drops out of the book unless they cancel or their appointment has passed.
-8. I keep my place in line, and I'm never given a day that I've ruled out, declined or given up.
+8. I keep my place in line, and I'm never given a day that I've ruled out or declined, or on
+   which I gave up an appointment that the shifts still covered.
 9. My appointment's day is never skipped over unless the desk confirms it.
 10. Running the same intake twice never cancels an appointment that it made.
+11. When the office takes away my counter, that doesn't rule out my day.
 
 ## Other rules that a user would notice
 - A passport that would arrive on the travel date is too late.
@@ -74,8 +71,12 @@
   counter is refused, as a confirmed appointment that the shifts don't cover.
 - "No room" is also the reason given if a traveler can't come on the days that have room, or if
   their appointment is too late and they aren't urgent enough for the reserve yet.
-- Declining an offer or rebooking rules out that whole day. Rebooking keeps the place in line, and
-  works for a missed appointment if it's asked for by the first run after that day.
+- Hours that leave out a confirmed appointment are refused, naming the people affected, until each
+  of them has agreed to rebook or has canceled.
+- Declining an offer rules out that whole day, even if its counter has just closed. So does
+  rebooking, unless the appointment is no longer wholly inside one of this run's shifts.
+- Rebooking keeps the place in line, and works for a missed appointment if it's asked for by the
+  first run after that day.
 - A skipped day is judged before the replies and the shifts, so even an appointment that the intake
   cancels or rebooks counts. Offers and empty days don't. In a book with no last run, any
   appointment before the intake's date counts.

@@ -79,6 +79,10 @@ To change an application, cancel it and apply again under a new id, at the end o
 intake that cancels an id and has an applicant with that id is refused. A cancellation goes to
 whoever has that id now, so if an id is used again, an old intake can cancel the new application.
 
+If a counter closes, a party that rebooks may get the same date and time at another counter. Its
+reply would then match the new appointment, so that reply is refused in any further intake with the
+same `date` and `time`. In a later intake it's taken as a new request, and rules out the day.
+
 ## As a library
 Everything but src/main.stet is free of files and clocks. From a module in src/:
 
@@ -120,7 +124,9 @@ pub fn run_day(edit book: Book, office: Office, intake: Intake) -> Report {
   first day that would be.
 - **Each new appointment or offer** is one unbroken slot as long as the whole family needs. It
   hasn't begun, it's early enough for any trip, and it's on a day that they can come. Days that
-  they've ruled out, declined or given up are never forgotten.
+  they've ruled out are never forgotten.
+- **A day is ruled out** for a party exactly when it declines an offer for that day, or rebooks an
+  appointment that the shifts still cover. Losing its counter never rules the day out.
 - **An offer** is made only for an earlier day. It's kept until it lapses, is too late or loses its
   counter, or its party sends any reply, even one to rebook. That assumes that the book wasn't
   edited to put two parties in one slot.

@@ -1,7 +1,7 @@
 // When a run may be refused. Only claims use this.
 import time { Date }
 import ./offices { Office, is_staffed }
-import ./parties { Book, Party, Reply }
+import ./parties { Book, Party, Rebooking, Reply }
 import ./planner { Intake }
 import ./promises { clash, has_distinct_ids, staying }
 import ./refusals { Refusal }
@@ -45,6 +45,7 @@ pub spec fn is_justified(refusal: Refusal, book: Book, office: Office, intake: I
       and every was in book.parties { was.application.id != id }
     :no_such_offer(_, _)
       | :no_such_appointment(_, _)
+      | :already_rebooked(_, _)
       | :offer_has_passed(_) => any was in book.parties {
         intake.replies.get(was.application.id) is some(reply)
           and is_mismatch(refusal, was, reply, now)
@@ -68,6 +69,9 @@ pub spec fn is_mismatch(refusal: Refusal, was: Party, reply: Reply, now: When) -
     :no_such_appointment(id, _) => id == was.application.id
       and reply is :rebook(named)
       and was.appointment?.slot.begins() != named
+    :already_rebooked(id, _) => id == was.application.id
+      and reply is :rebook(named)
+      and was.rebookings.has(Rebooking { named, run: now })
     :offer_has_passed(id) => id == was.application.id and reply is :accept(named) and named < now
     else => false
   }

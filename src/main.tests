@@ -99,6 +99,19 @@ test "the saved book remembers when the last run was" with scenarios {
   })
 }
 
+test "a book that was saved before rebookings were recorded still opens" with scenarios {
+  with_tool(() => {
+    write_file(
+      "book",
+      `{"last_run":{"date":"2027-01-04","time":"00:00"},"parties":[{"application":{"id":"bo",`
+        + `"people":["Bo"],"cannot_come":[],"wants_earlier":true},"appointment":{"slot":{"date":`
+        + `"2027-01-06","counter":"A","start":"09:30","end":"09:45"},"booked_on":"2027-01-04"}}]}`,
+    )
+
+    expect booked(report_after(`{"date":"2027-01-05"}`)) == ["bo 2027-01-06 09:30-09:45 at A"]
+  })
+}
+
 test "a book that's missing or damaged isn't taken for an empty one" with scenarios {
   with_tool(() => {
     expect run_command("plan typo office ann")
@@ -247,6 +260,20 @@ test "a traveler whose counter closes is rebooked at another on the same day" wi
     desk = report_after(t_rebooks)
     expect booked(desk) == ["t 2027-01-06 09:00-09:15 at B"] and desk.not_in_time.is_empty()
     expect desk.appointments[0].service is :express and desk.appointments[0].arrives == jan(11)
+  })
+}
+
+test "a repeated intake can't rebook the appointment that it made, but a later run can"
+    with scenarios {
+  with_traveler_at_a(() => {
+    write_office([shift([6], "09:00", "09:15", "B")])
+    desk = report_after(t_rebooks)
+    expect refusal_of(t_rebooks).starts_with("reserves: t: has already rebooked 2027-01-06 09:00")
+    expect report_after(`{"date":"2027-01-05"}`) == desk
+    _ = refusal_of(t_rebooks)
+
+    later = report_after(t_rebooks.replace(`"2027-01-05"`, `"2027-01-05","time":"00:01"`))
+    expect booked(later).is_empty()
   })
 }
 

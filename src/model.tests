@@ -3,9 +3,9 @@
 // time.
 import time { Date }
 import ./offices { Office }
-import ./parties { Appointment, Book, Offer, Party, Reply }
+import ./parties { Appointment, Book, Offer, Party, Rebooking, Reply }
 import ./planner { Intake }
-import ./slots { ClockTime, Slot }
+import ./slots { ClockTime, Slot, When }
 
 pub data Model {
   office: Office,
@@ -50,8 +50,13 @@ fn Model.carry(edit self, take party: Party) {
     party.appointment = Appointment { slot: offer.slot, booked_on: today }
   }
 
-  if reply is some(:decline(named) | :rebook(named)) {
-    party.application.cannot_come.add(named.date)
+  if reply is some(:decline(named)) { party.application.cannot_come.add(named.date) }
+  if reply is some(:rebook(named)) and party.appointment is some(held) {
+    if @is_staffed(held.slot) {
+      party.application.cannot_come.add(held.slot.date)
+    } else {
+      party.rebookings.push(Rebooking { named, run: When { date: today, time: @intake.time } })
+    }
   }
 
   if reply is some(:rebook(_)) { party.appointment = none }

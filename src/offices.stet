@@ -90,6 +90,12 @@ pub fn Office.shifts_on(self, date: Date) -> List<Slot> {
     .map(shift => Slot { date, counter: shift.counter, start: shift.opens, end: shift.closes })
 }
 
+pub fn Office.covers(self, slot: Slot) -> Bool {
+  claim result == is_staffed(self, slot)
+
+  @shifts_on(slot.date).any(shift => shift.contains(slot))
+}
+
 // Returns the minutes of the longest shift from `first` on, or none if there's no such shift.
 pub fn Office.longest_shift(self, first: Date) -> Int? {
   claim every shift in @shifts {

@@ -1,6 +1,7 @@
 // The people who apply, and the book that remembers them from one run to the next.
 import json { Json }
 import time { Date }
+import ./offices { Office }
 import ./production { Production }
 import ./refusals { Refusal }
 import ./slots { Slot, When }
@@ -33,13 +34,22 @@ pub Offer is Json
 pub type Reply =
   | accept(When)   // Move my appointment to this offer.
   | decline(When)  // I can't come on the day of this offer.
-  | rebook(When)   // I give up this appointment and its day, but not my place in line.
+  | rebook(When)   // I give up this appointment, but not my place in line.
   | cancel         // I no longer need an appointment.
 
 pub Reply is Json { tag = :member("answer") }
 
+// A reply that gave up an appointment whose counter had closed, and the run that took it. The party
+// may be given the same time at another counter, which that reply would match if it were run again.
+pub data Rebooking { named: When, run: When }
+
 // An application, and what has come of it so far.
-pub data Party { application: Application, appointment: Appointment? = none, offer: Offer? = none }
+pub data Party {
+  application: Application,
+  appointment: Appointment? = none,
+  offer: Offer? = none,
+  rebookings: List<Rebooking> = [],
+}
 
 // The parties are in the order that they applied, which is their order in line.
 pub data Book { last_run: When?, parties: List<Party> }
@@ -96,7 +106,7 @@ pub fn Party.would_take(self, date: Date) -> Bool {
 }
 
 // Returns the party after its reply, or none if it has canceled.
-pub fn Party.after_reply(take self, reply: Reply, now: When) -> Party? {
+pub fn Party.after_reply(take self, reply: Reply, now: When, office: Office) -> Party? {
   match reply {
     :accept(named) => {
       slot = @offered_slot(named)
@@ -105,8 +115,15 @@ pub fn Party.after_reply(take self, reply: Reply, now: When) -> Party? {
     }
     :decline(named) => @application.cannot_come.add(@offered_slot(named).date)
     :rebook(named) => {
-      if @appointment?.slot.begins() != named { fail Refusal.no_such_appointment(@id(), named) }
-      @application.cannot_come.add(named.date)
+      slot = @booked_slot(named)
+      rebooking = Rebooking { named, run: now }
+      if @rebookings.has(rebooking) { fail Refusal.already_rebooked(@id(), named) }
+      if office.covers(slot) {
+        @application.cannot_come.add(named.date)
+      } else {
+        @rebookings.push(rebooking)
+      }
+
       @appointment = none
     }
     :cancel => return none
@@ -114,6 +131,11 @@ pub fn Party.after_reply(take self, reply: Reply, now: When) -> Party? {
 
   @offer = none
   self
+}
+
+fn Party.booked_slot(self, named: When) -> Slot {
+  if @appointment is some(held) and held.slot.begins() == named { return held.slot }
+  fail Refusal.no_such_appointment(@id(), named)
 }
 
 fn Party.offered_slot(self, named: When) -> Slot {

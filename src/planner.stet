@@ -93,7 +93,7 @@ pub fn plan(book: Book, office: Office, intake: Intake) -> Plan {
   claim if succeeds { result.parties.size == stayers.size + intake.applicants.size }
   claim if succeeds {
     every at, was in stayers {
-      honors(office, was, intake.replies.get(was.application.id), intake.date, result.parties[at])
+      honors(office, was, intake.replies.get(was.application.id), result.now, result.parties[at])
     }
   }
 
@@ -359,7 +359,7 @@ fn carried_over(
   office: Office,
 ) -> List<Party> {
   claim if succeeds {
-    carries(office, staying(parties, replies, now.date), replies, now.date, result)
+    carries(office, staying(parties, replies, now.date), replies, now, result)
   }
 
   claim if succeeds {
@@ -409,11 +409,11 @@ fn carried_over(
 
   var line = List<Party>()
   for at, party in parties {
-    invariant carries(office, staying(parties[..at], replies, now.date), replies, now.date, line)
+    invariant carries(office, staying(parties[..at], replies, now.date), replies, now, line)
 
     var answered = party
     if replies.get(party.application.id) is some(reply) {
-      answered = party.after_reply(reply, now) else continue
+      answered = party.after_reply(reply, now, office) else continue
     }
 
     line.push(answered.carried_to(now, office.production) else continue)

@@ -300,6 +300,25 @@ test "someone who agrees to rebook keeps their place, even after missing the app
   expect book.booked("ann") == slot(12, "09:00", "10:00") and book.booked("bo") is none
 }
 
+test "an appointment that's only partly covered, or by two shifts, doesn't rule out its day" {
+  var book = Book.empty(), hours = office([10])
+  book.run(office([9]), 4, [applicant("ann", 2), applicant("bo", 3)])
+  hours.shifts.push(shift([9], "09:15", "10:00"))
+  if each(false, true) { hours.shifts.push(shift([9], "09:00", "09:15")) }
+  book.reply(hours, 5, "ann", :rebook(when(9, "09:00")))
+  expect book.booked("ann") == slot(9, "09:15", "09:45")
+  expect book.booked("bo") == slot(10, "09:00", "09:45")
+}
+
+test "a party can rebook the new time that it's given, in another intake at the same time" {
+  var book = Book.empty()
+  book.run(office([9]), 4, [applicant("ann")])
+  later = Office { ..office([]), shifts: [shift([9, 10], "09:30", "10:00")] }
+  book.reply(later, 4, "ann", :rebook(when(9, "09:00")))
+  book.reply(later, 4, "ann", :rebook(when(9, "09:30")))
+  expect book.booked("ann") == slot(10, "09:30", "09:45")
+}
+
 test "when production slows, a traveler keeps the appointment and is offered the reserve" {
   hours = office([5, 6], reserve: 8)
   var book = Book.empty()

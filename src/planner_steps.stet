@@ -6,11 +6,11 @@ spec fn carries(
   office: Office,
   stayers: [Party],
   replies: Map<Id, Reply>,
-  today: Date,
+  now: When,
   line: [Party],
 ) -> Bool {
   line.size == stayers.size and every at, was in stayers {
-    honors(office, was, replies.get(was.application.id), today, line[at]) and every slot: Slot {
+    honors(office, was, replies.get(was.application.id), now, line[at]) and every slot: Slot {
       if holds(line[at], slot) { holds(was, slot) }
     }
   }
@@ -71,6 +71,7 @@ spec fn only_adds(office: Office, before: [Party], after: [Party]) -> Bool {
 
 spec fn gains(office: Office, was: Party, party: Party) -> Bool {
   identical(party.application, was.application)
+    and identical(party.rebookings, was.rebookings)
     and (party.appointment == was.appointment
       or was.appointment is none
         and party.appointment is some(held)
@@ -132,12 +133,12 @@ proof fn gains_honor_replies(
   office: Office,
   was: Party,
   reply: Reply?,
-  today: Date,
+  now: When,
   carried: Party,
   party: Party,
 ) {
-  about honors(office, was, reply, today, carried), gains(office, carried, party)
-  claim if honors(office, was, reply, today, carried) and gains(office, carried, party) {
-    honors(office, was, reply, today, party)
+  about honors(office, was, reply, now, carried), gains(office, carried, party)
+  claim if honors(office, was, reply, now, carried) and gains(office, carried, party) {
+    honors(office, was, reply, now, party)
   }
 }

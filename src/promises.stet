@@ -1,7 +1,7 @@
 // The terms in which `planner.plan` states what it promises applicants. Only claims use them.
 import time { Date }
 import ./offices { Office, has_shift_of, is_open, is_staffed }
-import ./parties { Application, Id, Party, Reply }
+import ./parties { Application, Id, Party, Rebooking, Reply }
 import ./production { Production, can_finish }
 import ./slots { Slot, When }
 
@@ -21,8 +21,8 @@ pub spec fn staying(parties: [Party], replies: Map<Id, Reply>, today: Date) -> [
 
 // Says that `party` is the same people as `was`, with the appointment that they last agreed to, and
 // nothing on a day that they've just turned down.
-pub spec fn honors(office: Office, was: Party, reply: Reply?, today: Date, party: Party) -> Bool {
-  remembers(office, was, reply, today, party.application) and match reply {
+pub spec fn honors(office: Office, was: Party, reply: Reply?, now: When, party: Party) -> Bool {
+  remembers(office, was, reply, now.date, party.application) and match reply {
     some(:accept(named)) => was.offer is some(offer)
       and offer.slot.begins() == named
       and party.appointment?.slot == offer.slot
@@ -30,8 +30,11 @@ pub spec fn honors(office: Office, was: Party, reply: Reply?, today: Date, party
       and party.offer?.slot.date != named.date
       and (was.appointment is none or party.appointment == was.appointment)
     some(:rebook(named)) => was.appointment?.slot.begins() == named
+      and not was.rebookings.has(Rebooking { named, run: now })
       and if is_covered(office, was) {
         party.appointment?.slot.date != named.date and party.offer?.slot.date != named.date
+      } else {
+        party.rebookings.has(Rebooking { named, run: now })
       }
     else => was.appointment is none or party.appointment == was.appointment
   }
@@ -76,6 +79,7 @@ pub spec fn is_settled(party: Party, reply: Reply?, now: When) -> Bool {
   not leaves(party, reply, now.date) and match reply {
     some(:accept(named)) => party.offer?.slot.begins() != named
     some(:rebook(named)) => party.appointment?.slot.begins() != named
+      or party.rebookings.has(Rebooking { named, run: now })
     else => true
   }
 }

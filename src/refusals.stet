@@ -14,6 +14,7 @@ pub type Refusal =
   | not_in_book(id: Text)
   | no_such_offer(id: Text, named: When)
   | no_such_appointment(id: Text, named: When)
+  | already_rebooked(id: Text, named: When)
   | offer_has_passed(id: Text)
 
 pub Refusal is Shown {
@@ -32,6 +33,8 @@ pub Refusal is Shown {
       :not_in_book(id) => "{id}: there's a reply, but nobody in the book has this id"
       :no_such_offer(id, named) => "{id}: has no offer for {named}"
       :no_such_appointment(id, named) => "{id}: has no appointment for {named}"
+      :already_rebooked(id, named) => "{id}: has already rebooked {named} in a run at this time; "
+        + "to rebook again, give the intake a later time"
       :offer_has_passed(id) => "{id}: the time that was offered has already passed"
     }
   }

@@ -21,5 +21,8 @@ test "a refusal names the party, the date or the shifts at fault" {
   expect message(:no_such_offer("ann", nine)) == "ann: has no offer for 2027-01-05 09:00"
   expect message(:no_such_appointment("ann", nine))
     == "ann: has no appointment for 2027-01-05 09:00"
+  expect message(:already_rebooked("ann", nine))
+    == "ann: has already rebooked 2027-01-05 09:00 in a run at this time; "
+      + "to rebook again, give the intake a later time"
   expect message(:offer_has_passed("ann")) == "ann: the time that was offered has already passed"
 }

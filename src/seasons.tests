@@ -107,8 +107,22 @@ fn expect_newcomers_take_nothing(book: Book, intake: Intake, planned: Plan) {
   expect planned.parties[..in_line] == without.parties[..in_line]
 }
 
-// Runs the library and the model, and returns the next book. Nothing changes if both refuse the
-// run, except that a desk which is asked to confirm a skip does so.
+// Those whose counter has closed agree to rebook, unless it was only their offer's counter.
+fn with_rebookings(book: Book, take intake: Intake, displaced: [Text]) -> Intake {
+  for party in book.parties {
+    if not displaced.has(party.application.id) { continue }
+    if intake.replies.get(party.id()) is some(:accept(_)) {
+      _ = intake.replies.swap_remove(party.id())
+    } else if party.appointment is some(held) {
+      intake.replies[party.id()] = :rebook(held.slot.begins())
+    }
+  }
+
+  intake
+}
+
+// Runs the library and the model, and returns the next book. If both refuse the run, the desk
+// mends the intake and tries again.
 fn compare(book: Book, hours: Office, intake: Intake) -> Book {
   if unconfirmed_skip(book, intake) is some(date) {
     expect plan(book, hours, intake) fails Refusal.skips_appointments(date)
@@ -117,7 +131,7 @@ fn compare(book: Book, hours: Office, intake: Intake) -> Book {
 
   model = model_of(book.parties, hours, intake) catch Displaced { ids } {
     expect plan(book, hours, intake) fails Refusal.no_counter_for(ids)
-    return book
+    return compare(book, hours, with_rebookings(book, intake, ids))
   }
 
   planned = plan(book, hours, intake)
