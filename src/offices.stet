@@ -93,7 +93,12 @@ pub fn Office.shifts_on(self, date: Date) -> List<Slot> {
 pub fn Office.covers(self, slot: Slot) -> Bool {
   claim result == is_staffed(self, slot)
 
-  @shifts_on(slot.date).any(shift => shift.contains(slot))
+  @shifts.any(shift => {
+    shift.counter == slot.counter
+      and shift.opens <= slot.start
+      and slot.end <= shift.closes
+      and shift.dates.has(slot.date)
+  })
 }
 
 // Returns the minutes of the longest shift from `first` on, or none if there's no such shift.
