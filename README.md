@@ -39,6 +39,9 @@ The exit code is 1 if the inputs contradict each other and 2 if a file is bad, a
 saved. It's 3 if the plan was made but couldn't be printed.
 
 Run it every day, even when the office is closed, since released time is only given out by a run.
+A waiting traveler may never be listed as not in time if their trip passes during a long gap between
+runs.
+
 A run is refused if it would skip a day that has a confirmed appointment. If that run was really
 missed, set the intake's `skip_to` to its own date, and the skipped appointments leave the book. A
 wrong date that skips no such day can't be told from a right one, and an earlier date is refused
@@ -54,7 +57,7 @@ after it, so check the date and keep a copy of the book.
    tomorrow on. For someone who already has an appointment, it's only an offer. If a family needs
    more than has been released, the released time is saved up for it.
 
-NOTES.md has the finer rules and the open questions.
+NOTES.md has the finer rules and their limits.
 
 ## The files
 demo/ has an example of each. The **office** may change from run to run.
@@ -125,8 +128,8 @@ pub fn run_day(edit book: Book, office: Office, intake: Intake) -> Report {
 - **Each new appointment or offer** is one unbroken slot as long as the whole family needs. It
   hasn't begun, it's early enough for any trip, and it's on a day that they can come. Days that
   they've ruled out are never forgotten.
-- **A day is ruled out** for a party exactly when it declines an offer for that day, or rebooks an
-  appointment that the shifts still cover. Losing its counter never rules the day out.
+- **A run rules out a day** for a party exactly when the party declines an offer for it, or rebooks
+  an appointment that the shifts still cover. Losing its counter never rules the day out.
 - **An offer** is made only for an earlier day. It's kept until it lapses, is too late or loses its
   counter, or its party sends any reply, even one to rebook. That assumes that the book wasn't
   edited to put two parties in one slot.
@@ -156,6 +159,8 @@ and don't rule out a panic, after which the command has saved nothing.
 - An offer's last day for an answer, and that it does lapse then.
 - Which ids, dates and shifts any other refusal names, and that a date before the last run or after every
   shift, an outsize family, a stranger's reply or a late acceptance is always refused.
+- That a skip is judged before the replies, and that the book records only real rebookings, so that
+  a new one isn't refused as a repeat.
 
 The command's files and printing are only tested too, including crashes and two desks at once.
 
