@@ -157,8 +157,9 @@ and don't rule out a panic, after which the command has saved nothing.
   They can still take time that a family could have used once more was released.
 - That an emergency gets the last day that's in time, and which part of a day a party gets.
 - An offer's last day for an answer, and that it does lapse then.
-- Which ids, dates and shifts any other refusal names, and that a date before the last run or after every
-  shift, an outsize family, a stranger's reply or a late acceptance is always refused.
+- Which ids, dates and shifts any other refusal names, and that a date before the last run or
+  after every shift, an outsize family, a stranger's reply or a late acceptance is always
+  refused.
 - That a skip is judged before the replies, and that the book records only real rebookings, so that
   a new one isn't refused as a repeat.
 

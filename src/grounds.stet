@@ -10,6 +10,7 @@ import ./slots { Slot, When, are_apart }
 pub spec fn is_justified(refusal: Refusal, book: Book, office: Office, intake: Intake) -> Bool {
   now = When { date: intake.date, time: intake.time }
   stayers = staying(book.parties, intake.replies, intake.date)
+  newcomers = intake.applicants.map(application => Party { application })
   match refusal {
     :before_last_run(last) => book.last_run == last and now < last
     :skips_appointments(first_day) => intake.skip_to != intake.date
@@ -26,9 +27,7 @@ pub spec fn is_justified(refusal: Refusal, book: Book, office: Office, intake: I
       office,
       stayers.map(was => agreed_slot(was, intake.replies.get(was.application.id))),
     )
-    :id_in_use(id) => not has_distinct_ids(
-      stayers + intake.applicants.map(application => Party { application })
-    )
+    :id_in_use(id) => not has_distinct_ids(stayers + newcomers)
       or intake.replies.get(id) is some(:cancel)
         and any application in intake.applicants { application.id == id }
     :longer_than_any_shift(id) => any application in intake.applicants {
