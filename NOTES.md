@@ -1,7 +1,10 @@
 # Notes
 
 ## Open questions about the spec
-None.
+1. Should a service be fixed once its appointment has begun? A party is in line for the whole day of
+   its appointment, and is watched with the service that its last run in line named. So if a run
+   later that day has slower production, it can name express for passports that were ordered as
+   standard. The desk sees only that the service has changed, and the watch takes them as express.
 
 ## Rules that must always hold
 1. No day is promised more than it has: booked, offered and reserved minutes together never exceed
@@ -15,16 +18,25 @@ None.
    newcomer is an emergency. There are two more exceptions: a newcomer may have time that a larger
    waiting family can't use yet, and may pass a party that has an offer to answer.
 6. Time that's held for emergencies goes only to emergencies, until it's released.
-7. Nobody drops out of the book unless they cancel or their appointment has passed.
+7. Nobody drops out of the line unless they cancel or their appointment has passed.
 8. I keep my place in line, and I'm never given a day that I've ruled out or declined, or on
    which I gave up an appointment that the shifts still covered.
 9. My appointment's day is never skipped over unless the desk confirms it.
 10. Running the same intake twice never cancels an appointment that it made.
 11. When the office takes away my counter, that doesn't rule out my day.
+12. Another traveler's days to spare never leave me, an emergency, without a slot that the same run
+    would have given me with `spare_days` 0.
+13. After I've been seen, and until my watch ends, the desk is told in every run in which my
+    passports would be too late.
 
 ## Other rules that a user would notice
 - A passport that would arrive on the travel date is too late.
-- Express production is named only where standard would be too late. It has no capacity limit.
+- Express production is named only where standard wouldn't be safe. It has no capacity limit.
+- A tight appointment or offer is in time for every rule but the move to a safer day. So it doesn't
+  make its traveler urgent, list them as not in time, or get them the reserve in a later run.
+- Only a slot that an emergency was given in this run is moved, and only once, when its turn in line
+  comes. That includes one that it got on being tried again, unless its turn has gone by.
+- A move can take released time that someone else would have been given or offered.
 - A new emergency goes ahead of routine applicants who are waiting, even beyond the reserve. Among
   emergencies, those already waiting go first.
 - A traveler is urgent if they have to be seen within `urgent_days`. Nobody checks that the trip is
@@ -73,8 +85,16 @@ None.
   appointment before the intake's date counts.
 - An application is changed by canceling it and applying again, which gives up the appointment and
   the place in line.
-- A party leaves the book on the first run after the day of its appointment. Its id is then free,
-  and later delays in production aren't reported for it.
+- A party leaves the line on the first run after the day of its appointment. A traveler is then
+  watched, even if the day was skipped. Anyone else leaves the book, and their id is free.
+- A watched party's service is the one named in its last run in line. If the book doesn't record
+  one, it's the one that the first run after the appointment's day would name.
+- Replies are taken before any watch ends, and applicants after. So the run that ends a watch still
+  takes its `cancel` or `expedite`, and accepts a new applicant with its id unless it cancels.
+- A watch that has ended doesn't begin again, even if production then slows.
+- After the first run in which a party is watched, only `cancel` and `expedite` are taken from it.
+  `expedite` is refused from a party that's on express or isn't watched, but not for being too late
+  to help.
 - One bad item refuses the whole run: an id in use, a travel date in the past, a family longer than
   every shift, a reply that doesn't match the book, overlapping shifts, an unknown field, or a date
   that's before the last run or after every shift.
