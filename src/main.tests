@@ -3,9 +3,11 @@ import server/scenarios {
   CommandResult, check_all_or_nothing, check_concurrent, read_file, run_command, write_file,
 }
 import ./offices { Shift }
+import ./parties { Application }
 import ./production { Production }
 import ./reports { Report }
-import ./samples { jan, shift }
+import ./reserves { Policy }
+import ./samples { jan, shift, traveler }
 
 const office_file =
   `{"shifts":[{"counter":"A","opens":"09:00","closes":"10:00","dates":["2027-01-06"]}],`
@@ -295,5 +297,70 @@ test "someone whose counter opens later is rebooked later on the same day" with 
     intake =
       `{"date":"2027-01-05","replies":{"r":{"answer":"rebook","date":"2027-01-06","time":"09:00"}}}`
     expect booked(report_after(intake)) == ["r 2027-01-06 09:30-09:45 at A"]
+  })
+}
+
+// Counter A has one place on each weekday from January 4 to February 5.
+fn write_weekdays(
+  spare_days: u16 = 1,
+  reserve: u32 = 1,
+  standard_days: u16 = 15,
+  express_days: u16 = 2,
+) {
+  weekdays = List.filled_by(33, n => 4 + n).filter(day => jan(day).weekday() <= 5)
+  hours = Office {
+    shifts: [shift(weekdays, "09:00", "09:15")],
+    production: Production { standard_days, express_days, delivery_days: 1 },
+    past_urgent: [reserve],
+    policy: Policy { spare_days },
+  }
+
+  write_file("office", json.encode(hours))
+}
+
+fn intake_on(day: Int, take applicants: List<Application> = []) -> Text {
+  json.encode(Intake { date: jan(day), applicants })
+}
+
+// Starts a new book, with these applicants in a run on January 4.
+fn first_report(take applicants: List<Application>) -> Report {
+  write_file("book", `{"parties":[]}`)
+  report_after(intake_on(4, applicants))
+}
+
+fn timings(desk: Report) -> List<Text> {
+  desk.appointments.map(entry => {
+    arrives = entry.arrives else panic("tests stay near 2027")
+    "{entry.id} {entry.slot.date} {entry.service} {arrives} {entry.timing}"
+  })
+}
+
+test "an appointment from an earlier run that has become tight stands" with scenarios {
+  with_tool(() => {
+    write_weekdays(spare_days: 0)
+    expect timings(first_report([traveler("t", 13)])) == ["t 2027-01-07 express 2027-01-12 in_time"]
+
+    write_weekdays()
+    desk = report_after(intake_on(5))
+    expect timings(desk) == ["t 2027-01-07 express 2027-01-12 tight"]
+    expect desk.offers.is_empty() and desk.not_in_time.is_empty()
+  })
+}
+
+test "standard production is named only where it's safe" with scenarios {
+  with_tool(() => {
+    write_weekdays(reserve: 0)
+    expect timings(first_report([traveler("r", 28)])) == ["r 2027-01-05 express 2027-01-08 in_time"]
+    write_weekdays(spare_days: 0, reserve: 0)
+    expect timings(first_report([traveler("r", 28)]))
+      == ["r 2027-01-05 standard 2027-01-27 in_time"]
+  })
+}
+
+test "spare_days goes from 0 to 65,535" with scenarios {
+  with_tool(() => {
+    (days, exit_code) = each((-1, 2), (0, 0), (65_535, 0), (65_536, 2))
+    write_file("office", office_file.replace("[0]", `[0],"policy":{"spare_days":` + "{days}}"))
+    expect run_command("plan book office bo").exit_code == exit_code
   })
 }

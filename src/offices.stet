@@ -1,7 +1,7 @@
 // What the office tells the library about itself. Any of it may change from one run to the next.
 import json { Json }
 import time { Date }
-import ./production { Production }
+import ./production { Production, Service, can_finish_early }
 import ./reserves { PastCounts, Policy }
 import ./slots { ClockTime, Slot }
 
@@ -117,3 +117,20 @@ pub fn Office.longest_shift(self, first: Date) -> Int? {
 }
 
 pub fn Office.minutes_for(self, people: Size) -> Int { people * @policy.minutes_per_person }
+
+pub fn Office.is_safe(self, service: Service, seen: Date, travel: Date) -> Bool {
+  @production.is_safe(service, seen, travel, @policy.spare_days)
+}
+
+// Express production is used only for a trip that standard wouldn't be safe for.
+pub fn Office.service_for(self, seen: Date, travel_date: Date?) -> Service {
+  claim (result is :express) == needs_express(self, seen, travel_date)
+
+  travel = travel_date else return :standard
+  if @is_safe(:standard, seen, travel) { :standard } else { :express }
+}
+
+pub spec fn needs_express(office: Office, seen: Date, travel_date: Date?) -> Bool {
+  travel_date is some(travel)
+    and not can_finish_early(office.production, :standard, seen, travel, office.policy.spare_days)
+}

@@ -27,6 +27,20 @@ pub spec fn can_finish(production: Production, service: Service, seen: Date, tra
       >= making + production.delivery_days
 }
 
+// Says that the passport would still be in time if it arrived this many working days later.
+pub spec fn can_finish_early(
+  production: Production,
+  service: Service,
+  seen: Date,
+  travel: Date,
+  spare_days: Int,
+) -> Bool {
+  making = if service is :express { production.express_days } else { production.standard_days }
+  seen.day_number() < travel.day_number()
+    and working_days(production, seen.day_number() + 1, travel.day_number())
+      >= making + production.delivery_days + spare_days
+}
+
 // Counts the working days from one day number up to, but not including, another.
 pub spec fn working_days(production: Production, from: Int, to: Int) -> Int {
   range_list(from, to).count(day => time.DayNumber.of(day) is some(n) and production.works_on(n))
@@ -54,6 +68,15 @@ pub fn Production.works_on(self, day: time.DayNumber) -> Bool {
   not @weekend.has(Weekday.all[date.weekday() - 1]) and not @holidays.has(date)
 }
 
+fn Production.days_for(self, service: Service) -> Int {
+  making = match service {
+    :standard => @standard_days
+    :express => @express_days
+  }
+
+  Int(making) + @delivery_days
+}
+
 // Returns the day that a passport reaches an applicant who is seen on the given day, or none if
 // that's after the year 9999.
 pub fn Production.arrival(self, service: Service, seen: Date) -> Date? {
@@ -61,12 +84,7 @@ pub fn Production.arrival(self, service: Service, seen: Date) -> Date? {
     can_finish(self, service, seen, travel) == (result is some(date) and date < travel)
   }
 
-  making = match service {
-    :standard => @standard_days
-    :express => @express_days
-  }
-
-  needed = Int(making) + @delivery_days
+  needed = @days_for(service)
   var day: time.DayNumber = seen.day_number(), worked = 0
   while worked < needed {
     invariant worked == working_days(self, seen.day_number() + 1, day + 1)
@@ -85,6 +103,32 @@ pub fn Production.is_in_time(self, service: Service, seen: Date, travel: Date) -
   claim result == can_finish(self, service, seen, travel)
 
   @arrival(service, seen) is some(date) and date < travel
+}
+
+// Says whether a passport would still be in time if it arrived `spare_days` working days later.
+pub fn Production.is_safe(
+  self,
+  service: Service,
+  seen: Date,
+  travel: Date,
+  spare_days: u16,
+) -> Bool {
+  claim result == can_finish_early(self, service, seen, travel, spare_days)
+
+  needed = @days_for(service) + spare_days
+  if time.days_between(seen, travel) <= needed { return false }
+
+  var day: time.DayNumber = seen.day_number(), worked = 0
+  while worked < needed {
+    invariant day < travel.day_number()
+    invariant worked == working_days(self, seen.day_number() + 1, day + 1)
+
+    day += 1
+    if day == travel.day_number() { return false }
+    if @works_on(day) { worked += 1 }
+  }
+
+  true
 }
 
 // If an appointment would be in time, so would any earlier one.

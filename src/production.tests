@@ -37,3 +37,23 @@ test "times that make no sense are refused" {
   idle = `{"standard_days":1,"express_days":1,"delivery_days":0,"weekend":` + week + "}"
   expect json.decode<Production>(idle) fails json.Error { .. }
 }
+
+test "days to spare are working days" {
+  expect usual.is_safe(:express, jan(4), jan(9), 1)
+  expect not usual.is_safe(:express, jan(4), jan(each(8, 1)), 1)
+  expect not usual.is_safe(:express, jan(5), jan(11), 1)
+  expect usual.is_safe(:express, jan(5), jan(12), 1)
+  expect not Production { ..usual, holidays: Set.of([jan(11)]) }.is_safe(
+    :express,
+    jan(5),
+    jan(12),
+    1,
+  )
+}
+
+test "the most days to spare take over 251 years, and never pass the last date" {
+  expect not usual.is_safe(:express, jan(4), Date { year: 2278, month: 1, day: 1 }, 65_535)
+  expect usual.is_safe(:express, jan(4), Date { year: 2279, month: 1, day: 1 }, 65_535)
+  last = Date { year: 9999, month: 12, day: 31 }
+  expect not usual.is_safe(:express, Date { ..last, day: 1 }, last, each(25, 65_535))
+}

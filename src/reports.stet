@@ -1,10 +1,10 @@
 // What the desk gets from a plan. A report shows the whole book, so a lost one can be made again.
 import json { Json }
 import time { Date }
-import ./offices { counter_time, is_open }
+import ./offices { Office, counter_time, is_open, needs_express }
 import ./parties { Party }
 import ./planner { Plan }
-import ./production { Production, Service, can_finish }
+import ./production { Service, can_finish, can_finish_early }
 import ./promises { is_early_enough, is_emergency }
 import ./slots { Slot }
 
@@ -30,8 +30,8 @@ pub data DayTotals {
   open_minutes: Int,
 }
 
-// Only `in_time` counts as a success for a traveler.
-pub type Timing = no_trip | in_time | too_late
+// Passports that are `tight` are in time, but without all of the policy's days to spare.
+pub type Timing = no_trip | in_time | tight | too_late
 
 pub data Booking {
   id: Text,
@@ -63,7 +63,7 @@ pub fn report(plan: Plan) -> Report {
 
   // Nobody is told that they're in time unless the service that's named can finish before the trip.
   claim every entry in result.appointments {
-    (entry.timing is :in_time)
+    (entry.timing is :in_time | :tight)
       == (entry.travel_date is some(travel)
         and can_finish(plan.office.production, entry.service, entry.slot.date, travel))
   }
@@ -72,13 +72,13 @@ pub fn report(plan: Plan) -> Report {
   claim every entry in result.appointments {
     if entry.travel_date is some(travel)
         and can_finish(plan.office.production, :express, entry.slot.date, travel) {
-      entry.timing is :in_time
+      entry.timing is :in_time | :tight
     }
   }
 
-  // Express production is named only for a trip that standard would miss, and `arrives` is the day
-  // that production and delivery finish.
-  claim every entry in result.appointments { has_right_service(plan.office.production, entry) }
+  // Express production is named only where standard isn't safe, `in_time` means safe, and `arrives`
+  // is the day that production and delivery finish.
+  claim every entry in result.appointments { has_right_service(plan.office, entry) }
 
   // Every appointment is shown as it's in the book, and no others are.
   claim result.appointments.size == plan.parties.count(party => party.appointment is not none)
@@ -118,7 +118,7 @@ pub fn report(plan: Plan) -> Report {
   claim every day in result.days { adds_up(plan, day) }
 
   today = plan.now.date
-  bookings = plan.parties.filter_map(party => booking(party, plan.office.production, today))
+  bookings = plan.parties.filter_map(party => booking(party, plan.office, today))
   Report {
     date: today,
     days: day_totals(plan),
@@ -129,11 +129,12 @@ pub fn report(plan: Plan) -> Report {
   }
 }
 
-pub spec fn has_right_service(production: Production, entry: Booking) -> Bool {
-  seen = entry.slot.date
-  needs_express =
-    entry.travel_date is some(travel) and not can_finish(production, :standard, seen, travel)
-  (entry.service is :express) == needs_express
+pub spec fn has_right_service(office: Office, entry: Booking) -> Bool {
+  (production, seen) = (office.production, entry.slot.date)
+  is_safe = entry.travel_date is some(travel)
+    and can_finish_early(production, entry.service, seen, travel, office.policy.spare_days)
+  (entry.service is :express) == needs_express(office, seen, entry.travel_date)
+    and (entry.timing is :in_time) == is_safe
     and (entry.timing is :no_trip) == (entry.travel_date is none)
     and every date: Date {
       (entry.arrives is some(arrives) and arrives < date)
@@ -222,28 +223,27 @@ fn day_totals(plan: Plan) -> List<DayTotals> {
   })
 }
 
-fn booking(party: Party, production: Production, today: Date) -> Booking? {
+fn booking(party: Party, office: Office, today: Date) -> Booking? {
   appointment = try party.appointment
   seen = appointment.slot.date
   travel_date = party.application.travel_date
-  (service, timing) = service_for(production, seen, travel_date)
+  service = office.service_for(seen, travel_date)
   Booking {
     id: party.id(),
     people: party.application.people,
     slot: appointment.slot,
     is_new: appointment.booked_on == today,
     service,
-    arrives: production.arrival(service, seen),
+    arrives: office.production.arrival(service, seen),
     travel_date,
-    timing,
+    timing: timing(office, service, seen, travel_date),
   }
 }
 
-// Express production is used only where standard would be too late.
-fn service_for(production: Production, seen: Date, travel_date: Date?) -> (Service, Timing) {
-  travel = travel_date else return (:standard, :no_trip)
-  if production.is_in_time(:standard, seen, travel) { return (:standard, :in_time) }
-  (:express, if production.is_in_time(:express, seen, travel) { :in_time } else { :too_late })
+fn timing(office: Office, service: Service, seen: Date, travel_date: Date?) -> Timing {
+  travel = travel_date else return :no_trip
+  if office.is_safe(service, seen, travel) { return :in_time }
+  if office.production.is_in_time(service, seen, travel) { :tight } else { :too_late }
 }
 
 fn earlier_offer(party: Party, today: Date) -> EarlierOffer? {

@@ -1,6 +1,7 @@
 import ./offices { Office }
 import ./parties { Application, Book }
 import ./planner { Intake }
+import ./production { Production }
 import ./samples { applicant, jan, office, slot, traveler }
 
 fn first_plan(hours: Office, take applicants: List<Application>) -> Plan {

@@ -15,6 +15,7 @@ pub data Policy {
   cover_percent: Percent = 90,  // A full reserve would have been enough on this share of past days.
   urgent_days: Positive = 7,    // How much notice an emergency gives, at most.
   offer_days: Positive = 2,     // How long an offer of an earlier date waits for its answer.
+  spare_days: u16 = 0,          // How many working days' delay a safe passport can stand.
 }
 
 pub Policy is Json

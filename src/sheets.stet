@@ -1,7 +1,7 @@
 // A report as plain text, for the desk to read.
 import time { Date }
 import unicode
-import ./reports { Booking, DayTotals, EarlierOffer, NotInTime, Report, Waiting }
+import ./reports { Booking, DayTotals, EarlierOffer, NotInTime, Report, Timing, Waiting }
 
 type Row = List<Text>
 
@@ -35,14 +35,13 @@ fn section(title: Str, heading: Row, rows: [Row], alignments: [unicode.Align] = 
 fn late_row(entry: NotInTime) -> Row { [entry.id, "{entry.travel_date}", entry.reason.message] }
 
 fn appointment_row(entry: Booking) -> Row {
-  warning = if entry.timing is :too_late { " TOO LATE" } else { "" }
   [
     marked(entry.id, entry.is_new),
     "{entry.slot}",
     entry.people.join(", "),
     entry.service.name,
     date_cell(entry.arrives),
-    date_cell(entry.travel_date) + warning,
+    date_cell(entry.travel_date) + warning(entry.timing),
   ]
 }
 
@@ -62,6 +61,12 @@ fn day_row(day: DayTotals) -> Row {
     "{day.saved_minutes}",
     "{day.open_minutes}",
   ]
+}
+
+table warning(timing: Timing) -> Str {
+  :no_trip or :in_time => ""
+  :tight               => " TIGHT"
+  :too_late            => " TOO LATE"
 }
 
 fn marked(id: Str, is_new: Bool) -> Text {

@@ -47,3 +47,12 @@ fn sheet_with(id: Str) -> Text {
 test "an id or a name can't add a row to the sheet" {
   expect sheet_with("ann\nbo").lines().size == sheet_with("ann").lines().size
 }
+
+test "the sheet flags an appointment that's tight" {
+  var hours = office([5])
+  hours.policy.spare_days = 1
+  intake = Intake { date: jan(4), applicants: [traveler("ann", 8), traveler("bo", 9)] }
+  printed = sheet(reports.report(plan(Book.empty(), hours, intake)))
+  expect printed.contains("ann 1   express  2027-01-07  2027-01-08 TIGHT\n")
+  expect printed.contains("bo 1    express  2027-01-07  2027-01-09\n")
+}
