@@ -174,6 +174,9 @@ pub fn Calendar.occupy(edit self, slot: Slot) -> Bool {
   day.occupy(slot)
 }
 
+// Frees a slot that was taken.
+pub fn Calendar.release(edit self, slot: Slot) { @days[slot.date].release(slot) }
+
 pub fn Calendar.save_up(edit self, date: Date, minutes: Int) {
   claim @has_days_of(old self)
   claim every other: Date { @counter_on(other) == (old self).counter_on(other) }

@@ -18,8 +18,9 @@ pub type Day {
   // parties.
   spare_lengths: List<Int>?,
   pub readonly minutes_per_person: Positive,
-  gaps: List<Slot>,
-  room: Room,  // This saves a search of the gaps on a day that's full.
+  shifts: List<Slot>,
+  gaps: List<Slot>,  // These are in the order of their shifts, which settles a tie between them.
+  room: Room,        // This saves a search of the gaps on a day that's full.
 }
   claim @taken_minutes + @gaps.sum(gap => gap.minutes()) <= @counter_minutes
   claim @room == measure(@gaps, @minutes_per_person)
@@ -95,6 +96,7 @@ pub fn Day.new(
     awaited_minutes: 0,
     spare_lengths: none,
     minutes_per_person,
+    shifts: copy shifts,
     gaps: copy shifts,
     room: measure(shifts, minutes_per_person),
   }
@@ -191,6 +193,27 @@ pub fn Day.occupy(edit self, slot: Slot) -> Bool {
   @taken_minutes += slot.minutes()
   @room = measure(@gaps, @minutes_per_person)
   true
+}
+
+// Frees a slot that was taken, and joins it to the gaps beside it in its shift.
+pub fn Day.release(edit self, slot: Slot) {
+  require @spare_lengths is none
+
+  place = @shifts.find_where(shift => shift.contains(slot)) else panic("it was taken from a shift")
+  shift = @shifts[place]
+  var joined = slot
+  if @gaps.find_where(gap => gap.end == slot.start and shift.contains(gap)) is some(at) {
+    joined = Slot { ..joined, start: @gaps.remove(at).start }
+  }
+
+  if @gaps.find_where(gap => gap.start == slot.end and shift.contains(gap)) is some(at) {
+    joined = Slot { ..joined, end: @gaps.remove(at).end }
+  }
+
+  at = @gaps.partition_point(gap => @shifts[..place].any(earlier => earlier.contains(gap)))
+  @gaps.insert(at, joined)
+  @taken_minutes -= slot.minutes()
+  @room = measure(@gaps, @minutes_per_person)
 }
 
 // Gives up the free time that has already gone by.

@@ -36,6 +36,17 @@ test "a slot can be taken only once, and only inside a shift" {
   expect day.taken_minutes == 60
 }
 
+test "a slot that's released joins the gaps beside it, but not those of another shift" {
+  var day = Day.new([slot(4, "09:00", "09:45"), slot(4, "09:45", "10:15")], 15, 0, 0)
+  expect day.occupy(slot(4, "09:15", "09:30")) and day.occupy(slot(4, "09:45", "10:00"))
+  day.release(slot(4, "09:15", "09:30"))
+  day.release(slot(4, "09:45", "10:00"))
+  expect day.find(45, :reserve_too) == slot(4, "09:00", "09:45")
+  expect day.find(30, :reserve_too) == slot(4, "09:45", "10:15")
+  expect day.find(60, :reserve_too) is none
+  expect day.taken_minutes == 0 and day.open_minutes() == 75
+}
+
 test "time that has gone by isn't given out" {
   var day = Day.new([slot(4, "08:00", "08:30"), slot(4, "09:00", "10:00")], 15, 0, 0)
   day.close_before(at("09:40"))
@@ -74,5 +85,32 @@ test "time is saved up for just the parties that the last release will seat" (
       day.save_up(places * 15)
       expect eve.occupy(taken)
     }
+  }
+}
+
+test "a slot that's released might as well never have been taken" (parties: FewPlaces) {
+  shifts = [
+    slot(4, "10:00", "11:00", "B"),
+    slot(4, "09:00", "10:00"),
+    slot(4, "10:00", "11:00"),
+    slot(4, "09:00", "10:00", "B"),
+  ]
+
+  var day = Day.new(shifts, 15, 2, 0), kept = Day.new(shifts, 15, 2, 0), taken = List<Slot>()
+  for places in parties {
+    found = day.find(places * 15, :reserve_too) else continue
+    expect day.occupy(found)
+    taken.push(found)
+  }
+
+  keep_every = each(2, 3, 9)
+  for n, held in taken {
+    if (n + 1) % keep_every == 0 { expect kept.occupy(held) } else { day.release(held) }
+  }
+
+  expect day.taken_minutes == kept.taken_minutes and day.open_minutes() == kept.open_minutes()
+  for places in 1..=5 {
+    expect day.find(places * 15, :reserve_too) == kept.find(places * 15, :reserve_too)
+    expect day.find_last(places * 15) == kept.find_last(places * 15)
   }
 }
