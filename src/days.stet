@@ -109,6 +109,8 @@ pub fn Day.reserved_minutes(self) -> Int {
   min(@minutes_to_hold, @room.usable)
 }
 
+pub fn Day.longest_gap(self) -> Minute { @room.longest }
+
 // Returns the released time that's being saved up for parties who need more of it.
 pub fn Day.saved_minutes(self) -> Int { min(@awaited_minutes, @room.usable - @reserved_minutes()) }
 

@@ -335,6 +335,60 @@ fn timings(desk: Report) -> List<Text> {
   })
 }
 
+fn late_ones(desk: Report) -> List<Text> {
+  desk.not_in_time.map(entry => "{entry.id} {entry.reason}")
+}
+
+test "an emergency gets the last safe day, or else the first day after today" with scenarios {
+  with_tool(() => {
+    (spare_days, expected) = each(
+      (1, "t 2027-01-06 express 2027-01-11 in_time"),
+      (0, "t 2027-01-07 express 2027-01-12 in_time"),
+      (5, "t 2027-01-05 express 2027-01-08 tight"),
+    )
+
+    write_weekdays(u16(spare_days))
+    expect timings(first_report([traveler("t", 13)])) == [expected]
+  })
+}
+
+test "one traveler's day to spare doesn't take another's only day" with scenarios {
+  with_tool(() => {
+    write_weekdays()
+    b = Application { ..traveler("b", 12), cannot_come: Set.of([jan(4), jan(5)]) }
+    desk = first_report([traveler("a", 13), b])
+    expect timings(desk)
+      == ["a 2027-01-05 express 2027-01-08 in_time", "b 2027-01-06 express 2027-01-11 tight"]
+    expect desk.not_in_time.is_empty()
+  })
+}
+
+test "an emergency that got nothing is given what a move frees" with scenarios {
+  with_tool(() => {
+    write_weekdays()
+    b = Application { ..traveler("b", 13), cannot_come: Set.of(jan(4).through(jan(6))) }
+    expect timings(first_report([traveler("a", 13), b]))
+      == ["a 2027-01-06 express 2027-01-11 in_time", "b 2027-01-07 express 2027-01-12 tight"]
+
+    write_weekdays(spare_days: 0)
+    desk = first_report([traveler("a", 13), b])
+    expect booked(desk) == ["a 2027-01-07 09:00-09:15 at A"] and late_ones(desk) == ["b no_room"]
+  })
+}
+
+test "a new offer that's tight is moved, and the appointment stands" with scenarios {
+  with_tool(() => {
+    write_weekdays()
+    expect booked(first_report([traveler("t", 15)])) == ["t 2027-01-08 09:00-09:15 at A"]
+
+    write_weekdays(express_days: 4)
+    desk = report_after(intake_on(5))
+    expect timings(desk) == ["t 2027-01-08 express 2027-01-15 too_late"]
+    expect desk.offers.map(offer => (offer.slot.date, offer.answer_by)) == [(jan(6), jan(6))]
+    expect late_ones(desk) == ["t must_accept_offer"]
+  })
+}
+
 test "an appointment from an earlier run that has become tight stands" with scenarios {
   with_tool(() => {
     write_weekdays(spare_days: 0)

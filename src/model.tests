@@ -5,6 +5,8 @@ import time { Date }
 import ./offices { Office }
 import ./parties { Appointment, Book, Offer, Party, Rebooking, Reply }
 import ./planner { Intake }
+import ./production { Service }
+import ./reports { Timing }
 import ./slots { ClockTime, Slot, When }
 
 pub data Model {
@@ -37,7 +39,13 @@ pub fn model_of(before: [Party], office: Office, intake: Intake) -> Model {
     fail Displaced { ids: lost.map(party => party.application.id) }
   }
 
+  carried = copy model.line
   for at in 0..model.line.size { model.serve_emergency(at) }
+  for at, was in carried {
+    if not model.move_if_tight(at, was) { continue }
+    for other in 0..model.line.size { model.serve_emergency(other) }
+  }
+
   for at in 0..model.line.size { model.serve_in_turn(at) }
   model
 }
@@ -87,6 +95,24 @@ fn Model.serve_emergency(edit self, at: Size) {
   slot = slots.last() else return
   is_offer_for_today = party.appointment is not none and slot.date == @intake.date
   @give(at, if is_offer_for_today { @last_fit_today(party) } else { slot })
+}
+
+// Says whether the party was moved.
+fn Model.move_if_tight(edit self, at: Size, was: Party) -> Bool {
+  given =
+    slots_held([@line[at]]).first_where(slot => not slots_held([was]).has(slot)) else return false
+  if @is_safe(was, given.date) { return false }
+  slots =
+    @useful_dates(was).filter(date => date != @intake.date).filter_map(date => @best_fit(was, date))
+  first = slots.first() else return false
+  safe = slots.last_where(slot => @is_safe(was, slot.date))
+  if safe is none and @arrival(:express, first.date) >= @arrival(:express, given.date) {
+    return false
+  }
+
+  @line[at] = was
+  @give(at, safe else first)
+  true
 }
 
 fn Model.last_fit_today(self, party: Party) -> Slot {
@@ -153,13 +179,42 @@ fn Model.is_in_time(self, party: Party, seen: Date) -> Bool {
   travel = party.application.travel_date else return true
   if travel <= seen { return false }
   production = @office.production
-  working = seen.through(travel).count(date => {
-    seen < date < travel
-      and not production.holidays.has(date)
-      and not production.weekend.any(day => Int(day) + 1 == date.weekday())
-  })
-
+  working = seen.through(travel).count(date => seen < date < travel and @is_working_day(date))
   working >= Int(production.express_days) + production.delivery_days
+}
+
+fn Model.is_working_day(self, date: Date) -> Bool {
+  not @office.production.holidays.has(date)
+    and not @office.production.weekend.any(day => Int(day) + 1 == date.weekday())
+}
+
+fn Model.working_days_after(self, date: Date, days: Int) -> Date {
+  if days == 0 { return date }
+  next = after(date, 1)
+  @working_days_after(next, if @is_working_day(next) { days - 1 } else { days })
+}
+
+fn Model.arrival(self, service: Service, seen: Date) -> Date {
+  production = @office.production
+  making = if service is :express { production.express_days } else { production.standard_days }
+  @working_days_after(seen, Int(making) + production.delivery_days)
+}
+
+fn Model.timing(self, arrives: Date, travel: Date) -> Timing {
+  if arrives >= travel { return :too_late }
+  if @working_days_after(arrives, @office.policy.spare_days) < travel { :in_time } else { :tight }
+}
+
+fn Model.is_safe(self, party: Party, seen: Date) -> Bool {
+  travel = party.application.travel_date else return true
+  @timing(@arrival(:express, seen), travel) is :in_time
+}
+
+// Returns the service and the timing of an appointment.
+pub fn Model.outlook(self, seen: Date, travel_date: Date?) -> (Service, Timing) {
+  travel = travel_date else return (:standard, :no_trip)
+  if @timing(@arrival(:standard, seen), travel) is :in_time { return (:standard, :in_time) }
+  (:express, @timing(@arrival(:express, seen), travel))
 }
 
 fn Model.is_served(self, party: Party) -> Bool {

@@ -89,6 +89,12 @@ pub fn Party.is_in_time(self, production: Production, seen: Date) -> Bool {
   production.is_in_time(:express, seen, travel)
 }
 
+// Says whether it would also leave the office's days to spare.
+pub fn Party.is_safe(self, office: Office, seen: Date) -> Bool {
+  travel = @application.travel_date else return true
+  office.is_safe(:express, seen, travel)
+}
+
 // Says whether the party has an appointment that's in time.
 pub fn Party.is_served(self, production: Production) -> Bool {
   @appointment is some(appointment) and @is_in_time(production, appointment.slot.date)
@@ -103,6 +109,12 @@ pub fn Party.is_looking(self, production: Production) -> Bool {
 // Says whether a slot on this date would be of use to the party, leaving aside any trip.
 pub fn Party.would_take(self, date: Date) -> Bool {
   @can_come(date) and not (@appointment is some(appointment) and appointment.slot.date <= date)
+}
+
+// Returns the offer that the party has gained, or else the appointment.
+pub fn Party.gained_since(self, was: Party) -> Slot? {
+  if @offer is some(offer) and was.offer != offer { return offer.slot }
+  if was.appointment is none { @appointment?.slot } else { none }
 }
 
 // Returns the party after its reply, or none if it has canceled.

@@ -297,6 +297,9 @@ fn share_out(office: Office, now: When, line: [Party]) -> Plan {
     planned.give_urgent_time(at)
   }
 
+  // This comes after every emergency has had its turn, so it can't cost any of them a slot.
+  planned.move_tight_slots(line)
+
   for at in 0..line.size {
     invariant every i, party in planned.parties { is_timely(now, line[i], party) }
     invariant planned.keeps_reserves(line, at)
@@ -512,11 +515,11 @@ fn Plan.give_urgent_time(edit self, at: Size) {
   }
 
   party = @parties[at]
-  if party.offer is not none or party.is_served(@office.production) or not @is_urgent(party) {
-    return
-  }
+  if @needs_urgent_time(party) and @last_slot_in_time(party) is some(slot) { @give(at, slot) }
+}
 
-  if @last_slot_in_time(party) is some(slot) { @give(at, slot) }
+fn Plan.needs_urgent_time(self, party: Party) -> Bool {
+  party.offer is none and not party.is_served(@office.production) and @is_urgent(party)
 }
 
 // Taking the last day that will do leaves the nearer reserves for people who must leave sooner.
@@ -561,6 +564,76 @@ fn Plan.last_slot_in_time(self, party: Party) -> Slot? {
   }
 
   last
+}
+
+// Moves what emergencies have just been given, if it's tight. `line` is as it was before that.
+fn Plan.move_tight_slots(edit self, line: [Party]) {
+  if @office.policy.spare_days == 0 { return }
+
+  var stranded = List<Size>()
+  for at, party in @parties {
+    if @needs_urgent_time(party) { stranded.push(at) }
+  }
+
+  for at in 0..line.size {
+    given = @parties[at].gained_since(line[at]) else continue
+    safer = @safer_slot(@parties[at], given.date) else continue
+    @take_back(at, given)
+    @give(at, safer)
+    stranded = @try_again(stranded, given.date)
+  }
+}
+
+// If the day `given` is tight, returns a slot on the last safe day with room. Failing that, it's on
+// the first day with room, if the passports would arrive sooner.
+fn Plan.safer_slot(self, party: Party, given: Date) -> Slot? {
+  if party.is_safe(@office, given) { return none }
+
+  minutes = @office.minutes_for(party.application.people.size)
+  var last_safe: Slot? = none
+  for date, day in @calendar.days {
+    if date >= given { break }
+    slot = day.find(minutes, :reserve_too) else continue
+    if date == @now.date or not party.can_come(date) { continue }
+    if party.is_safe(@office, date) {
+      last_safe = slot
+    } else {
+      is_sooner =
+        @office.production.arrival(:express, date) != @office.production.arrival(:express, given)
+      return if last_safe is none and is_sooner { slot } else { last_safe }
+    }
+  }
+
+  last_safe
+}
+
+// Undoes `give`.
+fn Plan.take_back(edit self, at: Size, slot: Slot) {
+  @calendar.release(slot)
+  edit party = @parties[at]
+  if party.offer is none { party.appointment = none } else { party.offer = none }
+}
+
+// Tries the emergencies that got nothing again, and returns those who still have nothing. This runs
+// after every move, so it searches only for those who could use the day that has gained room.
+fn Plan.try_again(edit self, stranded: [Size], freed: Date) -> List<Size> {
+  arrives = @office.production.arrival(:express, freed) else panic("the day was in time")
+  var left = List<Size>(), longest = @calendar.days[freed].longest_gap()
+  for at in stranded {
+    party = @parties[at]
+    could_use = @office.minutes_for(party.application.people.size) <= longest
+      and party.application.travel_date is some(travel)
+      and arrives < travel
+      and party.can_come(freed)
+    if could_use and @last_slot_in_time(party) is some(slot) {
+      @give(at, slot)
+      longest = @calendar.days[freed].longest_gap()
+    } else {
+      left.push(at)
+    }
+  }
+
+  left
 }
 
 fn Plan.give_open_time(edit self, at: Size) {

@@ -1,4 +1,4 @@
-import ./production { Production }
+import ./production { Production, Weekday }
 import ./reserves { Policy }
 import ./samples { applicant, at, jan, office, shift, slot, traveler }
 
@@ -346,6 +346,50 @@ test "a new emergency is offered an earlier day only after those already waiting
   book.run(office([5, 6], reserve: 4), 4, [traveler("bo", 9), traveler("cy", 9)])
   expect book.booked("ann") == slot(5, "09:00", "09:15")
   expect book.offered("bo") == slot(5, "09:15", "09:30") and book.offered("cy") is none
+}
+
+// Every place is reserved, and a trip needs one day to spare.
+fn careful_office(days: [Int]) -> Office {
+  Office { ..office(days, reserve: 99), policy: Policy { spare_days: 1 } }
+}
+
+fn Application.away_on(take self, days: [Int]) -> Application {
+  Application { ..self, cannot_come: Set.of(days.map(day => jan(day))) }
+}
+
+test "a tight appointment is never moved to the day of the run" {
+  var book = Book.empty()
+  book.run(careful_office([4, 5]), 4, [traveler("ann", 8)])
+  expect book.booked("ann") == slot(5, "09:00", "09:15")
+}
+
+test "with no safe day, an appointment is moved only if the passports would arrive sooner" {
+  var hours = careful_office([8, 9]), book = Book.empty()
+  (weekend, day) = each((Weekday.sunday, 8), (Weekday.saturday, 9))
+  hours.production.weekend = [weekend]
+  hours.policy.spare_days = 5
+  book.run(hours, 4, [traveler("ann", 13)])
+  expect book.booked("ann") == slot(day, "09:00", "09:15")
+}
+
+test "a family that got nothing is seated once enough of those behind it have been moved" {
+  var book = Book.empty()
+  family = traveler("cy", 10, 4).away_on([5, 6])
+  book.run(careful_office([5, 6, 7]), 4, [traveler("ann", 10), family, traveler("bo", 10)])
+  expect book.booked("ann") == slot(6, "09:00", "09:15")
+  expect book.booked("bo") == slot(6, "09:15", "09:30")
+  expect book.booked("cy") == slot(7, "09:00", "10:00")
+}
+
+test "an emergency that's seated on a second try is moved too, when its turn comes" {
+  var book = Book.empty()
+  book.run(careful_office([5, 6, 7, 8]), 4, [
+    traveler("ann", 11, 4).away_on([7]),
+    traveler("bo", 10, 4),
+    traveler("cy", 11, 4).away_on([5, 6]),
+  ])
+
+  expect ["ann", "bo", "cy"].filter_map(id => book.booked(id)?.date) == [jan(6), jan(5), jan(7)]
 }
 
 // The 10th is fully reserved, and releases one place on each of the 7th, 8th and 9th.

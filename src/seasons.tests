@@ -107,6 +107,23 @@ fn expect_newcomers_take_nothing(book: Book, intake: Intake, planned: Plan) {
   expect planned.parties[..in_line] == without.parties[..in_line]
 }
 
+// Whoever would have had an appointment or an offer that's in time with no days to spare, and is
+// urgent, has one.
+fn expect_spare_days_strand_nobody(book: Book, intake: Intake, planned: Plan) {
+  var hours = planned.office
+  hours.policy.spare_days = 0
+  without = plan(book, hours, intake)
+  for at, party in planned.parties {
+    if planned.is_urgent(party) and has_slot_in_time(without.parties[at], hours) {
+      expect has_slot_in_time(party, hours)
+    }
+  }
+}
+
+fn has_slot_in_time(party: Party, hours: Office) -> Bool {
+  slots_held([party]).any(slot => party.is_in_time(hours.production, slot.date))
+}
+
 // Those whose counter has closed agree to rebook, unless it was only their offer's counter.
 fn with_rebookings(book: Book, take intake: Intake, displaced: [Text]) -> Intake {
   for party in book.parties {
@@ -142,7 +159,12 @@ fn compare(book: Book, hours: Office, intake: Intake) -> Book {
     == model.dates().map(date => (date, model.reserved_minutes(date)))
   expect desk.days.map(day => day.open_minutes)
     == model.dates().map(date => model.open_minutes(date))
+  for entry in desk.appointments {
+    expect (entry.service, entry.timing) == model.outlook(entry.slot.date, entry.travel_date)
+  }
+
   expect_no_harm(planned, model)
+  expect_spare_days_strand_nobody(book, intake, planned)
   expect_time_to_answer(book, planned, model)
   expect_newcomers_take_nothing(book, intake, planned)
   expect json.decode_saved<Book>(json.encode(planned.book())) == planned.book()
@@ -152,6 +174,7 @@ fn compare(book: Book, hours: Office, intake: Intake) -> Book {
 test "a season agrees with the model" {
   set_time_limit(120s)
   seed = each(0..24)
+  spare_days = u16(each(0, 1 + seed % 3))
   var rng = random.new(u64(seed)), book = Book.empty(), today = 4, minute = 0
   for run in 0..30 {
     var intake = Intake { date: jan(today), time: ClockTime { minute } }
@@ -163,7 +186,9 @@ test "a season agrees with the model" {
       intake.applicants.push(drawn_application(edit rng, "{run}.{n}", today))
     }
 
-    book = compare(book, drawn_office(edit rng, today, if seed % 2 == 0 { 15 } else { 20 }), intake)
+    var hours = drawn_office(edit rng, today, if seed % 2 == 0 { 15 } else { 20 })
+    hours.policy.spare_days = spare_days
+    book = compare(book, hours, intake)
 
     // Some days have a second run, and some have none.
     days_on = if minute == 0 and rng.below(4) == 0 { 0 } else { 1 + rng.below(6) / 5 }
@@ -210,6 +235,7 @@ fn odd_office(edit rng: Rng, take shifts: List<Shift>) -> Office {
       cover_percent: 25 * rng.below(5),
       urgent_days: u16(1 + rng.below(9)),
       offer_days: u16(1 + rng.below(4)),
+      spare_days: u16(rng.below(4)),
     },
   }
 }
@@ -231,6 +257,28 @@ test "an odd office agrees with the model" (seed: u64) {
     }
 
     book = compare(book, hours, intake)
+  }
+}
+
+// There are more emergencies than places, so one often gets what another's move has freed.
+test "a rush of emergencies agrees with the model" (seed: u64) {
+  set_time_limit(120s)
+  var rng = random.new(seed), book = Book.empty()
+  var hours = office([4, 5, 6, 7, 8, 9], reserve: u32(rng.below(9)))
+  hours.shifts.push(shift([5, 7, 8], "09:00", "09:30", "B"))
+  hours.production.weekend = [Weekday.all[rng.below(7)]]
+  hours.policy = Policy { spare_days: u16(1 + rng.below(3)) }
+  for today in 4..6 {
+    var intake = Intake { date: jan(today) }
+    for n in 0..rng.below(20) {
+      intake.applicants.push(Application {
+        ..traveler("{today}.{n}", 9 + rng.below(4), 1 + rng.below(2) * rng.below(3)),
+        cannot_come: Set.of(List.filled_by(rng.below(2) * rng.below(5), day => jan(4 + day))),
+      })
+    }
+
+    book = compare(book, hours, intake)
+    hours.production.express_days += u16(rng.below(2))
   }
 }
 
