@@ -49,6 +49,8 @@ pub spec fn is_justified(refusal: Refusal, book: Book, office: Office, intake: I
         intake.replies.get(was.application.id) is some(reply)
           and is_mismatch(refusal, was, reply, now)
       }
+    :has_left_line(id) => intake.replies.get(id) is some(:accept(_) | :decline(_) | :rebook(_))
+      and any watch in book.watched { watch.id == id }
   }
 }
 

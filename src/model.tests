@@ -8,11 +8,13 @@ import ./planner { Intake }
 import ./production { Service }
 import ./reports { Timing }
 import ./slots { ClockTime, Slot, When }
+import ./watches { Watch }
 
 pub data Model {
   office: Office,
   intake: Intake,
   line: List<Party>,
+  watched: List<Watch> = [],
   awaited: List<Slot> = [],  // Where those that time is saved up for will sit.
 }
 
@@ -28,9 +30,10 @@ pub fn unconfirmed_skip(book: Book, intake: Intake) -> Date? {
 }
 
 // The intake has to be valid. Fails if the shifts leave out a confirmed appointment.
-pub fn model_of(before: [Party], office: Office, intake: Intake) -> Model {
+pub fn model_of(book: Book, office: Office, intake: Intake) -> Model {
   var model = Model { office, intake, line: [] }
-  for party in before { model.carry(party) }
+  for party in book.parties { model.carry(party) }
+  for watch in book.watched { model.keep_watch(watch) }
   for application in intake.applicants { model.line.push(Party { application }) }
 
   lost =
@@ -70,7 +73,17 @@ fn Model.carry(edit self, take party: Party) {
   if reply is some(:rebook(_)) { party.appointment = none }
   if reply is not none { party.offer = none }
 
-  if party.appointment is some(held) and held.slot.date < today { return }
+  if party.appointment is some(held) and held.slot.date < today {
+    travel_date = party.application.travel_date else return
+    ordered = party.service else @outlook(held.slot.date, travel_date).0
+    return @keep_watch(Watch {
+      id: party.application.id,
+      seen: held.slot.date,
+      travel_date,
+      ordered,
+    })
+  }
+
   if party.application.travel_date is some(travel) and travel < today {
     party.application.travel_date = none
   }
@@ -86,6 +99,23 @@ fn Model.carry(edit self, take party: Party) {
   }
 
   @line.push(party)
+}
+
+fn Model.keep_watch(edit self, take watch: Watch) {
+  if @intake.replies.get(watch.id) is some(:cancel) { return }
+  if @intake.date <= min(@arrival(watch.ordered, watch.seen), watch.travel_date) {
+    @watched.push(watch)
+  }
+}
+
+pub fn Model.saved_line(self) -> List<Party> {
+  @line.map(party => {
+    travel_date = party.application.travel_date else return Party { ..party, service: none }
+    Party {
+      ..party,
+      service: party.appointment.map(held => @outlook(held.slot.date, travel_date).0),
+    }
+  })
 }
 
 fn Model.serve_emergency(edit self, at: Size) {

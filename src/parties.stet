@@ -2,9 +2,10 @@
 import json { Json }
 import time { Date }
 import ./offices { Office }
-import ./production { Production }
+import ./production { Production, Service }
 import ./refusals { Refusal }
 import ./slots { Slot, When }
+import ./watches { Watch }
 
 pub type Id = Text where not it.is_blank(), "can't be blank"
 pub type People = List<Text> where not it.is_empty(), "needs at least one name"
@@ -49,10 +50,11 @@ pub data Party {
   appointment: Appointment? = none,
   offer: Offer? = none,
   rebookings: List<Rebooking> = [],
+  service: Service? = none,  // What the last run named, if this was a traveler with an appointment.
 }
 
 // The parties are in the order that they applied, which is their order in line.
-pub data Book { last_run: When?, parties: List<Party> }
+pub data Book { last_run: When?, parties: List<Party>, watched: List<Watch> = [] }
 
 pub Book is Json { is_saved = true }
 
@@ -109,6 +111,17 @@ pub fn Party.is_looking(self, production: Production) -> Bool {
 // Says whether a slot on this date would be of use to the party, leaving aside any trip.
 pub fn Party.would_take(self, date: Date) -> Bool {
   @can_come(date) and not (@appointment is some(appointment) and appointment.slot.date <= date)
+}
+
+// Returns the party with the service that the office names for it now, for a watch to begin with.
+pub fn Party.with_service(self, office: Office) -> Party {
+  service: Service? = if @appointment is some(held) and @application.travel_date is some(travel) {
+    office.service_for(held.slot.date, travel)
+  } else {
+    none
+  }
+
+  Party { ..self, service }
 }
 
 // Returns the offer that the party has gained, or else the appointment.

@@ -15,6 +15,7 @@ import ./promises {
 }
 import ./refusals { Refusal }
 import ./slots { ClockTime, Slot, When, are_apart }
+import ./watches { Watch }
 
 // What has reached the desk since the last run.
 pub data Intake {
@@ -31,6 +32,7 @@ pub type Plan {
   pub readonly office: Office,
   pub readonly now: When,
   pub readonly parties: List<Party>,
+  pub readonly watched: List<Watch>,
   pub readonly calendar: Calendar,
 }
   claim every date: Date { @calendar.taken_on(date) == promised(@parties, date) }
@@ -185,9 +187,11 @@ pub fn plan(book: Book, office: Office, intake: Intake) -> Plan {
     }
   }
 
+  refuse_strangers(book, intake.replies)
   newcomers = intake.applicants.map(application => Party { application })
   line = carried_over(book.parties, intake.replies, now, office) + newcomers
-  refuse_repeated_ids(line)
+  watched = still_watched(book, intake.replies, now.date, office)
+  refuse_repeated_ids(line, watched)
   for application in intake.applicants {
     if office.minutes_for(application.people.size) > longest_shift {
       fail Refusal.longer_than_any_shift(application.id)
@@ -210,7 +214,7 @@ pub fn plan(book: Book, office: Office, intake: Intake) -> Plan {
     intake.replies.get(line[at].application.id) is none | some(:decline(_))
   }
 
-  share_out(office, now, line)
+  share_out(office, now, line, watched)
 }
 
 // Says that only the first `turns` parties have been given anything but an emergency's slot, and
@@ -268,7 +272,7 @@ spec fn Plan.turns_away_fairly(self, line: [Party], turns: Int) -> Bool {
 }
 
 // Newcomers are at the end of the line, so each pass reaches them last.
-fn share_out(office: Office, now: When, line: [Party]) -> Plan {
+fn share_out(office: Office, now: When, line: [Party], watched: [Watch]) -> Plan {
   proved require has_none_passed(line, now.date)
   claim if fails refusal { is_about_shifts(refusal, office, now.date, line) }
   claim if succeeds {
@@ -284,7 +288,7 @@ fn share_out(office: Office, now: When, line: [Party]) -> Plan {
 
   claim if succeeds { result.turns_away_fairly(line, line.size) }
 
-  var planned = Plan.seat(office, now, copy line)
+  var planned = Plan.seat(office, now, copy line, watched)
   for at in 0..line.size {
     invariant planned.keeps_reserves(line, 0)
     invariant planned.turns_away_fairly(line, at)
@@ -315,9 +319,13 @@ fn share_out(office: Office, now: When, line: [Party]) -> Plan {
 
 // Returns what to pass to the next run.
 pub fn Plan.book(self) -> Book {
-  claim identical(result.parties, @parties) and result.last_run == @now
+  claim result.last_run == @now and identical(result.watched, @watched)
+  claim result.parties.size == @parties.size and every at, party in result.parties {
+    identical(party, Party { ..@parties[at], service: party.service })
+  }
 
-  Book { last_run: @now, parties: @parties }
+  parties = @parties.map(party => party.with_service(@office))
+  Book { last_run: @now, parties, watched: @watched }
 }
 
 // A traveler is urgent if waiting for a day beyond the policy's `urgent_days` would be too late.
@@ -351,6 +359,14 @@ pub fn Plan.is_urgent(self, party: Party) -> Bool {
   }
 
   true
+}
+
+fn refuse_strangers(book: Book, replies: Map<Id, Reply>) {
+  known =
+    Set.of(book.parties.map(party => party.application.id) + book.watched.map(watch => watch.id))
+  for id, _ in replies {
+    if not known.has(id) { fail Refusal.not_in_book(id) }
+  }
 }
 
 // Returns those who are still in line. Replies come first, so an answer that reached the desk while
@@ -387,13 +403,8 @@ fn carried_over(
   }
 
   claim if fails refusal {
-    if refusal is :not_in_book(id) {
-      (any sender, _ in replies { sender == id })
-        and every was in parties { was.application.id != id }
-    } else {
-      any was in parties {
-        replies.get(was.application.id) is some(reply) and is_mismatch(refusal, was, reply, now)
-      }
+    any was in parties {
+      replies.get(was.application.id) is some(reply) and is_mismatch(refusal, was, reply, now)
     }
   }
 
@@ -403,11 +414,6 @@ fn carried_over(
           and not is_standing(office.production, now, was, replies.get(was.application.id)))
         or result[at].offer == was.offer and replies.get(was.application.id) is none
     }
-  }
-
-  known = Set.of(parties.map(party => party.application.id))
-  for id, _ in replies {
-    if not known.has(id) { fail Refusal.not_in_book(id) }
   }
 
   var line = List<Party>()
@@ -425,7 +431,22 @@ fn carried_over(
   line
 }
 
-fn refuse_repeated_ids(line: [Party]) {
+// Returns those who were watched, and then those who have just left the line, but for the watches
+// that end today.
+fn still_watched(book: Book, replies: Map<Id, Reply>, today: Date, office: Office) -> List<Watch> {
+  var watched = List<Watch>()
+  for watch in book.watched {
+    watched.push(watch.after_reply(replies.get(watch.id)) else continue)
+  }
+
+  for party in book.parties {
+    watched.push(Watch.begin(party, replies.get(party.id()), today, office) else continue)
+  }
+
+  watched.filter(watch => not watch.has_ended(office.production, today))
+}
+
+fn refuse_repeated_ids(line: [Party], watched: [Watch]) {
   claim succeeds == has_distinct_ids(line)
 
   var ids = Set<Text>()
@@ -436,10 +457,14 @@ fn refuse_repeated_ids(line: [Party]) {
 
     if not ids.add(party.id()) { fail Refusal.id_in_use(party.id()) }
   }
+
+  for watch in watched {
+    if not ids.add(watch.id) { fail Refusal.id_in_use(watch.id) }
+  }
 }
 
 // Starts a plan in which everyone has what they were already promised.
-fn Plan.seat(office: Office, now: When, take line: List<Party>) -> Plan {
+fn Plan.seat(office: Office, now: When, take line: List<Party>, watched: [Watch]) -> Plan {
   proved require has_none_passed(line, now.date)
   claim if fails refusal { is_about_shifts(refusal, office, now.date, old line) }
   claim if succeeds {
@@ -497,7 +522,7 @@ fn Plan.seat(office: Office, now: When, take line: List<Party>) -> Plan {
   }
 
   calendar.close_before(now.date, now.time)
-  Plan { office, now, parties: line, calendar }
+  Plan { office, now, parties: line, watched, calendar }
 }
 
 fn Plan.give_urgent_time(edit self, at: Size) {

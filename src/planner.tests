@@ -348,6 +348,66 @@ test "a new emergency is offered an earlier day only after those already waiting
   expect book.offered("bo") == slot(5, "09:15", "09:30") and book.offered("cy") is none
 }
 
+// Ann is seen on the 5th, for standard passports that arrive on the 16th, and travels on the 20th.
+fn book_on_the_day() -> Book {
+  var book = Book.empty()
+  book.run(office([5, 30]), 4, [traveler("ann", 20), applicant("bo")])
+  book.run(office([5, 30]), 5)
+  book
+}
+
+fn with_standard_days(days: u16) -> Office {
+  var hours = office([30])
+  hours.production.standard_days = days
+  hours
+}
+
+test "only a traveler is watched, with the service that the last run in line named" {
+  var book = book_on_the_day()
+  expect book.watched.is_empty()
+  book.run(with_standard_days(each(10, 20)), 6)
+  expect book.parties.is_empty()
+  expect book.watched
+    == [Watch { id: "ann", seen: jan(5), travel_date: jan(20), ordered: :standard }]
+}
+
+test "a watch ends after the arrival or the trip, whichever is first, and frees the id" {
+  (standard_days, last_day) = each((10, 16), (12, 18), (20, 20))
+  hours = with_standard_days(u16(standard_days))
+  var book = book_on_the_day()
+  if each(false, true) { book.run(hours, 6) }
+  expect book.run(hours, last_day, [applicant("ann")]) fails Refusal.id_in_use("ann")
+  book.run(hours, last_day + 1, [applicant("ann")])
+  expect book.watched.is_empty()
+}
+
+test "a watched party can cancel, even in the run that would end the watch" {
+  var book = book_on_the_day()
+  if each(false, true) { book.run(office([30]), 6) }
+  book.reply(office([30]), each(7, 17), "ann", :cancel)
+  expect book.watched.is_empty()
+}
+
+test "a missed appointment can be rebooked in the first run after it, and no later" {
+  var book = book_on_the_day(), late = book_on_the_day()
+  book.reply(office([7]), 6, "ann", :rebook(when(5, "09:00")))
+  expect book.booked("ann") == slot(7, "09:00", "09:15") and book.watched.is_empty()
+
+  late.run(office([7]), 6)
+  named = when(5, "09:00")
+  reply = each(Reply.rebook(named), Reply.accept(named), Reply.decline(named))
+  expect late.reply(office([7]), 6, "ann", reply) fails Refusal.has_left_line("ann")
+}
+
+test "a traveler whose day is skipped is watched, even after declining an offer" {
+  var book = Book.empty()
+  book.run(office([9]), 4, [traveler("ann", 25)])
+  book.run(office([6, 9]), 4)
+  var intake = Intake { date: jan(10), skip_to: jan(10) }
+  intake.replies["ann"] = :decline(when(6, "09:00"))
+  expect plan(book, office([30]), intake).watched.map(watch => watch.seen) == [jan(9)]
+}
+
 // Every place is reserved, and a trip needs one day to spare.
 fn careful_office(days: [Int]) -> Office {
   Office { ..office(days, reserve: 99), policy: Policy { spare_days: 1 } }

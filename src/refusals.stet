@@ -16,6 +16,7 @@ pub type Refusal =
   | no_such_appointment(id: Text, named: When)
   | already_rebooked(id: Text, named: When)
   | offer_has_passed(id: Text)
+  | has_left_line(id: Text)
 
 pub Refusal is Shown {
   fn text(self) -> Text {
@@ -36,6 +37,7 @@ pub Refusal is Shown {
       :already_rebooked(id, named) => "{id}: has already rebooked {named} in a run at this time; "
         + "to rebook again, give the intake a later time"
       :offer_has_passed(id) => "{id}: the time that was offered has already passed"
+      :has_left_line(id) => "{id}: has left the line, and has no appointment or offer to answer for"
     }
   }
 }

@@ -24,7 +24,7 @@ fn drawn_office(edit rng: Rng, today: Int, minutes_per_person: u16) -> Office {
       shift(days.filter(day => day % 2 == 0 and day != closed), "09:00", "09:45", "B"),
     ],
     production: Production {
-      standard_days: 6,
+      standard_days: if rng.below(4) == 0 { 9 } else { 6 },
       express_days: if rng.below(5) == 0 { 3 } else { 1 },
       delivery_days: 1,
       holidays: Set.of([jan(18)]),
@@ -61,6 +61,16 @@ fn drawn_reply(edit rng: Rng, party: Party, intake: Intake) -> Reply? {
     :accept(named)
   } else {
     none
+  }
+}
+
+fn draw_replies(edit rng: Rng, book: Book, edit intake: Intake) {
+  for party in book.parties {
+    if drawn_reply(edit rng, party, intake) is some(reply) { intake.replies[party.id()] = reply }
+  }
+
+  for watch in book.watched {
+    if rng.below(20) == 0 { intake.replies[watch.id] = :cancel }
   }
 }
 
@@ -146,7 +156,7 @@ fn compare(book: Book, hours: Office, intake: Intake) -> Book {
     return compare(book, hours, Intake { ..intake, skip_to: intake.date })
   }
 
-  model = model_of(book.parties, hours, intake) catch Displaced { ids } {
+  model = model_of(book, hours, intake) catch Displaced { ids } {
     expect plan(book, hours, intake) fails Refusal.no_counter_for(ids)
     return compare(book, hours, with_rebookings(book, intake, ids))
   }
@@ -154,6 +164,9 @@ fn compare(book: Book, hours: Office, intake: Intake) -> Book {
   planned = plan(book, hours, intake)
   desk = report(planned)
   expect planned.parties == model.line
+  expect planned.book().parties == model.saved_line()
+  expect planned.watched.sorted_by(watch => watch.id[..])
+    == model.watched.sorted_by(watch => watch.id[..])
   expect desk.not_in_time.map(entry => entry.id) == model.not_in_time()
   expect desk.days.map(day => (day.date, day.reserved_minutes))
     == model.dates().map(date => (date, model.reserved_minutes(date)))
@@ -178,9 +191,7 @@ test "a season agrees with the model" {
   var rng = random.new(u64(seed)), book = Book.empty(), today = 4, minute = 0
   for run in 0..30 {
     var intake = Intake { date: jan(today), time: ClockTime { minute } }
-    for party in book.parties {
-      if drawn_reply(edit rng, party, intake) is some(reply) { intake.replies[party.id()] = reply }
-    }
+    draw_replies(edit rng, book, edit intake)
 
     for n in 0..rng.below(3 + seed % 6) {
       intake.applicants.push(drawn_application(edit rng, "{run}.{n}", today))
@@ -248,9 +259,7 @@ test "an odd office agrees with the model" (seed: u64) {
   for today in 4..16 {
     if rng.below(4) == 0 { hours = odd_office(edit rng, shifts) }
     var intake = Intake { date: jan(today), time: ClockTime { minute: 530 + 5 * rng.below(12) } }
-    for party in book.parties {
-      if drawn_reply(edit rng, party, intake) is some(reply) { intake.replies[party.id()] = reply }
-    }
+    draw_replies(edit rng, book, edit intake)
 
     for n in 0..rng.below(5) {
       intake.applicants.push(drawn_application(edit rng, "{today}.{n}", today))
