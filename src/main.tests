@@ -7,7 +7,7 @@ import ./parties { Application }
 import ./production { Production }
 import ./reports { Report }
 import ./reserves { Policy }
-import ./samples { jan, shift, traveler }
+import ./samples { applicant, jan, shift, traveler }
 
 const office_file =
   `{"shifts":[{"counter":"A","opens":"09:00","closes":"10:00","dates":["2027-01-06"]}],`
@@ -416,5 +416,62 @@ test "spare_days goes from 0 to 65,535" with scenarios {
     (days, exit_code) = each((-1, 2), (0, 0), (65_535, 0), (65_536, 2))
     write_file("office", office_file.replace("[0]", `[0],"policy":{"spare_days":` + "{days}}"))
     expect run_command("plan book office bo").exit_code == exit_code
+  })
+}
+
+fn watched(desk: Report) -> List<Text> {
+  desk.watched.map(entry => {
+    arrives = entry.arrives else panic("tests stay near 2027")
+    "{entry.id} {entry.service} {arrives} {entry.timing}"
+  })
+}
+
+fn reply_on(day: Int, id: Str, answer: Str) -> Text {
+  `{"date":"` + "{jan(day)}" + `","replies":{"` + id + `":{"answer":` + answer + "}}}"
+}
+
+test "a traveler whose express passports are delayed is listed until the trip" with scenarios {
+  with_tool(() => {
+    write_weekdays()
+    expect booked(first_report([traveler("t", 13)])) == ["t 2027-01-06 09:00-09:15 at A"]
+    expect report_after(intake_on(6)).watched.is_empty()
+
+    write_weekdays(express_days: 5)
+    desk = report_after(intake_on(7))
+    expect watched(desk) == ["t express 2027-01-14 too_late"]
+    expect late_ones(desk) == ["t arrives_late"] and desk.appointments.is_empty()
+
+    expect refusal_of(reply_on(8, "t", `"rebook","date":"2027-01-06","time":"09:00"`))
+      .starts_with("reserves: t: has left the line")
+    expect refusal_of(intake_on(8, [applicant("t")]))
+      == "reserves: t: another application has this id\n"
+    write_file("intake", reply_on(8, "t", `"cancel"`))
+    tried = json.decode<Report>(run_command("plan book office intake --json --dry-run").stdout)
+    expect tried.watched.is_empty() and tried.not_in_time.is_empty()
+
+    last = report_after(intake_on(13))
+    expect last.watched == desk.watched and last.not_in_time == desk.not_in_time
+    ended = report_after(intake_on(14, [applicant("t")]))
+    expect ended.watched.is_empty() and ended.not_in_time.is_empty()
+    expect booked(ended).size + ended.waiting.size == 1
+  })
+}
+
+test "in a book that records no service, a watch has the one that its first run names"
+    with scenarios {
+  with_tool(() => {
+    write_file(
+      "book",
+      `{"last_run":{"date":"2027-01-05","time":"00:00"},"parties":[{"application":{"id":"r",`
+        + `"people":["R"],"travel_date":"2027-01-28","cannot_come":[],"wants_earlier":true},`
+        + `"appointment":{"slot":{"date":"2027-01-05","counter":"A","start":"09:00","end":"09:15"},`
+        + `"booked_on":"2027-01-04"},"rebookings":[]}]}`,
+    )
+
+    (spare_days, expected) = each((0, "r standard 2027-01-27"), (1, "r express 2027-01-08"))
+    write_weekdays(u16(spare_days))
+    expect watched(report_after(intake_on(6))) == ["{expected} in_time"]
+    write_weekdays(u16(1 - spare_days))
+    expect watched(report_after(intake_on(7)))[0].starts_with(expected)
   })
 }

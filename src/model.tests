@@ -6,7 +6,7 @@ import ./offices { Office }
 import ./parties { Appointment, Book, Offer, Party, Rebooking, Reply }
 import ./planner { Intake }
 import ./production { Service }
-import ./reports { Timing }
+import ./reports { NotInTime, Timing, Watched }
 import ./slots { ClockTime, Slot, When }
 import ./watches { Watch }
 
@@ -269,6 +269,30 @@ pub fn Model.not_in_time(self) -> List<Text> {
   @line
     .filter(party => not @is_served(party) and (party.appointment is not none or @is_urgent(party)))
     .map(party => party.application.id)
+}
+
+pub fn Model.watch_list(self) -> List<Watched> {
+  @watched.sorted_by(watch => "{watch.travel_date} {watch.id}").map(watch => {
+    (travel_date, arrives) = (watch.travel_date, @arrival(watch.ordered, watch.seen))
+    Watched {
+      id: watch.id,
+      service: watch.ordered,
+      arrives,
+      travel_date,
+      timing: @timing(arrives, travel_date),
+    }
+  })
+}
+
+pub fn Model.late_arrivals(self) -> List<NotInTime> {
+  @watch_list().filter(entry => entry.timing is :too_late).map(entry => {
+    would_help = entry.service is :standard and @arrival(:express, @intake.date) < entry.travel_date
+    NotInTime {
+      id: entry.id,
+      travel_date: entry.travel_date,
+      reason: if would_help { :must_expedite } else { :arrives_late },
+    }
+  })
 }
 
 pub fn Model.is_staffed(self, slot: Slot) -> Bool {

@@ -4,17 +4,19 @@ import time { Date }
 import ./offices { Office, counter_time, is_open, needs_express }
 import ./parties { Party }
 import ./planner { Plan }
-import ./production { Service, can_finish, can_finish_early }
+import ./production { Production, Service, can_finish, can_finish_early }
 import ./promises { is_early_enough, is_emergency }
 import ./slots { Slot }
+import ./watches { Watch }
 
 pub data Report {
   date: Date,
   days: List<DayTotals>,
-  appointments: List<Booking>,  // These are in order of time, and the other lists in order of line.
+  appointments: List<Booking>,  // These are in order of time, and the next three in order of line.
   offers: List<EarlierOffer>,
   waiting: List<Waiting>,
-  not_in_time: List<NotInTime>,
+  not_in_time: List<NotInTime>,  // Watched parties come last, in their order below.
+  watched: List<Watched>,        // These are in order of travel date, and then of id.
 }
 
 pub Report is Json
@@ -47,11 +49,14 @@ pub data Booking {
 pub data EarlierOffer { id: Text, slot: Slot, is_new: Bool, answer_by: Date }
 pub data Waiting { id: Text, travel_date: Date? }
 pub data NotInTime { id: Text, travel_date: Date, reason: Reason }
+pub data Watched { id: Text, service: Service, arrives: Date?, travel_date: Date, timing: Timing }
 
 pub table Reason    | message: Str {
   too_soon          | "even an appointment today would be too late"
   no_room           | "there's no room on a day that would be in time"
   must_accept_offer | "the appointment is too late, but the offer would be in time"
+  must_expedite     | "the passports will be too late, but expediting them today would be in time"
+  arrives_late      | "the passports will be too late, even by express"
 }
 
 pub fn report(plan: Plan) -> Report {
@@ -119,13 +124,16 @@ pub fn report(plan: Plan) -> Report {
 
   today = plan.now.date
   bookings = plan.parties.filter_map(party => booking(party, plan.office, today))
+  watches = plan.watched.sorted_by(watch => (watch.travel_date, watch.id[..]))
   Report {
     date: today,
     days: day_totals(plan),
     appointments: bookings.sorted_by(entry => entry.slot.begins()),
     offers: plan.parties.filter_map(party => earlier_offer(party, today)),
     waiting: plan.parties.filter_map(party => waiting(plan, party)),
-    not_in_time: plan.parties.filter_map(party => not_in_time(plan, party)),
+    not_in_time: plan.parties.filter_map(party => not_in_time(plan, party))
+      + watches.filter_map(watch => late_arrival(watch, plan.office.production, today)),
+    watched: watches.map(watch => watched(watch, plan.office)),
   }
 }
 
@@ -170,6 +178,7 @@ pub spec fn shows_risk(plan: Plan, party: Party, entry: NotInTime) -> Bool {
       :must_accept_offer => party.offer is not none
       :no_room => party.offer is none and today_would_do
       :too_soon => party.offer is none and not today_would_do
+      :must_expedite | :arrives_late => false
     }
 }
 
@@ -279,4 +288,30 @@ fn not_in_time(plan: Plan, party: Party) -> NotInTime? {
   }
 
   NotInTime { id: party.id(), travel_date, reason }
+}
+
+fn watched(watch: Watch, office: Office) -> Watched {
+  timing: Timing = if watch.is_safe(office) {
+    :in_time
+  } else if watch.is_in_time(office.production) {
+    :tight
+  } else {
+    :too_late
+  }
+
+  Watched {
+    id: watch.id,
+    service: watch.ordered,
+    arrives: watch.arrival(office.production),
+    travel_date: watch.travel_date,
+    timing,
+  }
+}
+
+fn late_arrival(watch: Watch, production: Production, today: Date) -> NotInTime? {
+  if watch.is_in_time(production) { return none }
+  can_expedite =
+    watch.ordered is :standard and production.is_in_time(:express, today, watch.travel_date)
+  reason: Reason = if can_expedite { :must_expedite } else { :arrives_late }
+  NotInTime { id: watch.id, travel_date: watch.travel_date, reason }
 }

@@ -167,7 +167,11 @@ fn compare(book: Book, hours: Office, intake: Intake) -> Book {
   expect planned.book().parties == model.saved_line()
   expect planned.watched.sorted_by(watch => watch.id[..])
     == model.watched.sorted_by(watch => watch.id[..])
-  expect desk.not_in_time.map(entry => entry.id) == model.not_in_time()
+  expect desk.watched == model.watch_list()
+  late = model.late_arrivals()
+  expect desk.not_in_time.map(entry => entry.id)
+    == model.not_in_time() + late.map(entry => entry.id)
+  expect desk.not_in_time.last_items(late.size) == late
   expect desk.days.map(day => (day.date, day.reserved_minutes))
     == model.dates().map(date => (date, model.reserved_minutes(date)))
   expect desk.days.map(day => day.open_minutes)

@@ -1,12 +1,12 @@
 // A report as plain text, for the desk to read.
 import time { Date }
 import unicode
-import ./reports { Booking, DayTotals, EarlierOffer, NotInTime, Report, Timing, Waiting }
+import ./reports { Booking, DayTotals, EarlierOffer, NotInTime, Report, Timing, Waiting, Watched }
 
 type Row = List<Text>
 
 pub fn sheet(report: Report) -> Text {
-  sections = [
+  var sections: List<Text> = [
     "Plan of {report.date} (* marks what was made today)\n",
     section("Cannot be served in time", ["id", "travels", "why"], report.not_in_time.map(late_row)),
     section(
@@ -16,13 +16,21 @@ pub fn sheet(report: Report) -> Text {
     ),
     section("Offers of earlier dates", ["id", "when", "answer by"], report.offers.map(offer_row)),
     section("Waiting", ["id", "travels"], report.waiting.map(waiting_row)),
+  ]
+
+  if not report.watched.is_empty() {
+    heading: Row = ["id", "service", "arrives", "travels"]
+    sections.push(section("Watched", heading, report.watched.map(watched_row)))
+  }
+
+  sections.push(
     section(
       "Minutes",
       ["date", "counter", "booked", "offered", "reserved", "saved", "open"],
       report.days.map(day_row),
       [:left, :right, :right, :right, :right, :right, :right],
-    ),
-  ]
+    )
+  )
 
   sections.join("\n")
 }
@@ -50,6 +58,15 @@ fn offer_row(offer: EarlierOffer) -> Row {
 }
 
 fn waiting_row(entry: Waiting) -> Row { [entry.id, date_cell(entry.travel_date)] }
+
+fn watched_row(entry: Watched) -> Row {
+  [
+    entry.id,
+    entry.service.name,
+    date_cell(entry.arrives),
+    "{entry.travel_date}{warning(entry.timing)}",
+  ]
+}
 
 fn day_row(day: DayTotals) -> Row {
   [

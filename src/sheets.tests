@@ -1,6 +1,7 @@
 import ./parties { Book }
 import ./planner { Intake, plan }
 import ./samples { applicant, jan, office, traveler }
+import ./watches { Watch }
 
 test "the sheet flags an appointment that's too late, and shows the offer that would do" {
   var hours = office([5, 6], reserve: 8)
@@ -55,4 +56,45 @@ test "the sheet flags an appointment that's tight" {
   printed = sheet(reports.report(plan(Book.empty(), hours, intake)))
   expect printed.contains("ann 1   express  2027-01-07  2027-01-08 TIGHT\n")
   expect printed.contains("bo 1    express  2027-01-07  2027-01-09\n")
+}
+
+test "the sheet shows who is watched by travel date and id, and lists the late after the line" {
+  var hours = office([30]), book = Book.empty()
+  hours.policy.spare_days = 1
+  for (id, travel_day) in [("ed", 30), ("di", 17), ("cy", 16), ("bo", 16), ("zoe", 10)] {
+    book.watched.push(Watch { id, seen: jan(5), travel_date: jan(travel_day), ordered: :standard })
+  }
+
+  expected = """
+    Plan of 2027-01-08 (* marks what was made today)
+
+    Cannot be served in time:
+    id   travels     why
+    ann  2027-01-20  there's no room on a day that would be in time
+    zoe  2027-01-10  the passports will be too late, even by express
+    bo   2027-01-16  the passports will be too late, but expediting them today would be in time
+    cy   2027-01-16  the passports will be too late, but expediting them today would be in time
+
+    Appointments: none
+
+    Offers of earlier dates: none
+
+    Waiting: none
+
+    Watched:
+    id   service   arrives     travels
+    zoe  standard  2027-01-16  2027-01-10 TOO LATE
+    bo   standard  2027-01-16  2027-01-16 TOO LATE
+    cy   standard  2027-01-16  2027-01-16 TOO LATE
+    di   standard  2027-01-16  2027-01-17 TIGHT
+    ed   standard  2027-01-16  2027-01-30
+
+    Minutes:
+    date        counter  booked  offered  reserved  saved  open
+    2027-01-30       60       0        0         0      0    60
+
+    """
+
+  intake = Intake { date: jan(8), applicants: [traveler("ann", 20)] }
+  expect sheet(reports.report(plan(book, hours, intake))) == expected
 }

@@ -18,6 +18,12 @@ pub fn Watch.begin(party: Party, reply: Reply?, today: Date, office: Office) -> 
 
 pub fn Watch.arrival(self, production: Production) -> Date? { production.arrival(@ordered, @seen) }
 
+pub fn Watch.is_in_time(self, production: Production) -> Bool {
+  @arrival(production) is some(date) and date < @travel_date
+}
+
+pub fn Watch.is_safe(self, office: Office) -> Bool { office.is_safe(@ordered, @seen, @travel_date) }
+
 pub fn Watch.has_ended(self, production: Production, today: Date) -> Bool {
   @travel_date < today or @arrival(production) is some(date) and date < today
 }
