@@ -45,12 +45,14 @@ pub spec fn is_justified(refusal: Refusal, book: Book, office: Office, intake: I
     :no_such_offer(_, _)
       | :no_such_appointment(_, _)
       | :already_rebooked(_, _)
+      | :not_watched(_)
       | :offer_has_passed(_) => any was in book.parties {
         intake.replies.get(was.application.id) is some(reply)
           and is_mismatch(refusal, was, reply, now)
       }
     :has_left_line(id) => intake.replies.get(id) is some(:accept(_) | :decline(_) | :rebook(_))
       and any watch in book.watched { watch.id == id }
+    :already_express(id) => intake.replies.get(id) is some(:expedite)
   }
 }
 

@@ -430,6 +430,32 @@ fn reply_on(day: Int, id: Str, answer: Str) -> Text {
   `{"date":"` + "{jan(day)}" + `","replies":{"` + id + `":{"answer":` + answer + "}}}"
 }
 
+test "a traveler whose standard passports are delayed is told to expedite them" with scenarios {
+  with_tool(() => {
+    write_weekdays(reserve: 0)
+    expect timings(first_report([traveler("r", 29)]))
+      == ["r 2027-01-05 standard 2027-01-27 in_time"]
+    expect refusal_of(reply_on(5, "r", `"expedite"`)).starts_with("reserves: r: isn't watched")
+    expect report_after(intake_on(5)).watched.is_empty()
+    expect watched(report_after(intake_on(6))) == ["r standard 2027-01-27 in_time"]
+
+    write_weekdays(reserve: 0, standard_days: 16)
+    tight = report_after(intake_on(7))
+    expect watched(tight) == ["r standard 2027-01-28 tight"] and tight.not_in_time.is_empty()
+
+    write_weekdays(reserve: 0, standard_days: 17)
+    late = report_after(intake_on(8))
+    expect watched(late) == ["r standard 2027-01-29 too_late"]
+    expect late_ones(late) == ["r must_expedite"]
+
+    desk = report_after(reply_on(11, "r", `"expedite"`))
+    expect watched(desk) == ["r express 2027-01-14 in_time"] and desk.not_in_time.is_empty()
+    expect refusal_of(reply_on(11, "r", `"expedite"`)) == "reserves: r: is already on express\n"
+    expect report_after(intake_on(14)).watched == desk.watched
+    expect report_after(intake_on(15)).watched.is_empty()
+  })
+}
+
 test "a traveler whose express passports are delayed is listed until the trip" with scenarios {
   with_tool(() => {
     write_weekdays()
@@ -441,6 +467,7 @@ test "a traveler whose express passports are delayed is listed until the trip" w
     expect watched(desk) == ["t express 2027-01-14 too_late"]
     expect late_ones(desk) == ["t arrives_late"] and desk.appointments.is_empty()
 
+    expect refusal_of(reply_on(8, "t", `"expedite"`)) == "reserves: t: is already on express\n"
     expect refusal_of(reply_on(8, "t", `"rebook","date":"2027-01-06","time":"09:00"`))
       .starts_with("reserves: t: has left the line")
     expect refusal_of(intake_on(8, [applicant("t")]))

@@ -103,9 +103,13 @@ fn Model.carry(edit self, take party: Party) {
 
 fn Model.keep_watch(edit self, take watch: Watch) {
   if @intake.replies.get(watch.id) is some(:cancel) { return }
-  if @intake.date <= min(@arrival(watch.ordered, watch.seen), watch.travel_date) {
-    @watched.push(watch)
-  }
+  if @intake.replies.get(watch.id) is some(:expedite) { watch.expedited_on = @intake.date }
+  if @intake.date <= min(@delivery(watch), watch.travel_date) { @watched.push(watch) }
+}
+
+fn Model.delivery(self, watch: Watch) -> Date {
+  expedited_on = watch.expedited_on else return @arrival(watch.ordered, watch.seen)
+  min(@arrival(:express, expedited_on), @arrival(:standard, watch.seen))
 }
 
 pub fn Model.saved_line(self) -> List<Party> {
@@ -273,10 +277,10 @@ pub fn Model.not_in_time(self) -> List<Text> {
 
 pub fn Model.watch_list(self) -> List<Watched> {
   @watched.sorted_by(watch => "{watch.travel_date} {watch.id}").map(watch => {
-    (travel_date, arrives) = (watch.travel_date, @arrival(watch.ordered, watch.seen))
+    (travel_date, arrives) = (watch.travel_date, @delivery(watch))
     Watched {
       id: watch.id,
-      service: watch.ordered,
+      service: if watch.expedited_on is none { watch.ordered } else { :express },
       arrives,
       travel_date,
       timing: @timing(arrives, travel_date),

@@ -36,7 +36,8 @@ pub type Reply =
   | accept(When)   // Move my appointment to this offer.
   | decline(When)  // I can't come on the day of this offer.
   | rebook(When)   // I give up this appointment, but not my place in line.
-  | cancel         // I no longer need an appointment.
+  | cancel         // I no longer need an appointment, or to be watched.
+  | expedite       // I've been seen, and want my standard passports made by express.
 
 pub Reply is Json { tag = :member("answer") }
 
@@ -130,7 +131,7 @@ pub fn Party.gained_since(self, was: Party) -> Slot? {
   if was.appointment is none { @appointment?.slot } else { none }
 }
 
-// Returns the party after its reply, or none if it has canceled.
+// Returns the party after its reply, or none if the reply takes it out of the line.
 pub fn Party.after_reply(take self, reply: Reply, now: When, office: Office) -> Party? {
   match reply {
     :accept(named) => {
@@ -152,6 +153,11 @@ pub fn Party.after_reply(take self, reply: Reply, now: When, office: Office) -> 
       @appointment = none
     }
     :cancel => return none
+    :expedite => {
+      has_been_seen = @appointment is some(held) and held.slot.date < now.date
+      if has_been_seen and @application.travel_date is not none { return none }
+      fail Refusal.not_watched(@id())
+    }
   }
 
   @offer = none

@@ -436,7 +436,7 @@ fn carried_over(
 fn still_watched(book: Book, replies: Map<Id, Reply>, today: Date, office: Office) -> List<Watch> {
   var watched = List<Watch>()
   for watch in book.watched {
-    watched.push(watch.after_reply(replies.get(watch.id)) else continue)
+    watched.push(watch.after_reply(replies.get(watch.id), today) else continue)
   }
 
   for party in book.parties {

@@ -388,6 +388,41 @@ test "a watched party can cancel, even in the run that would end the watch" {
   expect book.watched.is_empty()
 }
 
+fn Book.arrives(self, hours: Office) -> Date? { @watched[0].arrival(hours.production) }
+
+test "expedited passports come by the sooner service, at each run's production times" {
+  var book = book_on_the_day(), hours = office([30])
+  book.reply(hours, 6, "ann", :expedite)
+  expect book.watched[0].service() is :express and book.arrives(hours) == jan(8)
+
+  hours.production.express_days = 8
+  expect book.arrives(hours) == jan(15)
+  hours.production.express_days = 10
+  expect book.arrives(hours) == jan(16)
+  hours.production.standard_days = 12
+  expect book.arrives(hours) == jan(17)
+}
+
+test "expediting is taken even in the run that ends the watch, and frees the id" {
+  var book = book_on_the_day()
+  if each(false, true) { book.run(office([30]), 6) }
+  var intake = Intake { date: jan(each(17, 21)), applicants: [applicant("ann")] }
+  intake.replies["ann"] = :expedite
+  expect plan(book, office([30]), intake).watched.is_empty()
+}
+
+test "only a watched party that's on standard can expedite" {
+  var book = Book.empty()
+  hours = office([5, 30])
+  book.run(hours, 4, [traveler("ann", 9), applicant("bo"), traveler("cy", 20, 4)])
+  book.run(hours, 5)
+  expect book.reply(hours, 5, "ann", :expedite) fails Refusal.not_watched("ann")
+  expect book.reply(hours, 6, "ann", :expedite) fails Refusal.already_express("ann")
+  id = each("bo", "cy")
+  expect book.reply(hours, 6, id, :expedite) fails Refusal.not_watched(id)
+  expect book.reply(hours, 6, "di", :expedite) fails Refusal.not_in_book("di")
+}
+
 test "a missed appointment can be rebooked in the first run after it, and no later" {
   var book = book_on_the_day(), late = book_on_the_day()
   book.reply(office([7]), 6, "ann", :rebook(when(5, "09:00")))

@@ -17,6 +17,8 @@ pub type Refusal =
   | already_rebooked(id: Text, named: When)
   | offer_has_passed(id: Text)
   | has_left_line(id: Text)
+  | not_watched(id: Text)
+  | already_express(id: Text)
 
 pub Refusal is Shown {
   fn text(self) -> Text {
@@ -37,7 +39,9 @@ pub Refusal is Shown {
       :already_rebooked(id, named) => "{id}: has already rebooked {named} in a run at this time; "
         + "to rebook again, give the intake a later time"
       :offer_has_passed(id) => "{id}: the time that was offered has already passed"
-      :has_left_line(id) => "{id}: has left the line, and has no appointment or offer to answer for"
+      :has_left_line(id) => "{id}: has left the line, and can only cancel or expedite"
+      :not_watched(id) => "{id}: isn't watched, so there's nothing to expedite"
+      :already_express(id) => "{id}: is already on express"
     }
   }
 }

@@ -301,7 +301,7 @@ fn watched(watch: Watch, office: Office) -> Watched {
 
   Watched {
     id: watch.id,
-    service: watch.ordered,
+    service: watch.service(),
     arrives: watch.arrival(office.production),
     travel_date: watch.travel_date,
     timing,
@@ -311,7 +311,7 @@ fn watched(watch: Watch, office: Office) -> Watched {
 fn late_arrival(watch: Watch, production: Production, today: Date) -> NotInTime? {
   if watch.is_in_time(production) { return none }
   can_expedite =
-    watch.ordered is :standard and production.is_in_time(:express, today, watch.travel_date)
+    watch.service() is :standard and production.is_in_time(:express, today, watch.travel_date)
   reason: Reason = if can_expedite { :must_expedite } else { :arrives_late }
   NotInTime { id: watch.id, travel_date: watch.travel_date, reason }
 }

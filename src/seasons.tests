@@ -67,10 +67,16 @@ fn drawn_reply(edit rng: Rng, party: Party, intake: Intake) -> Reply? {
 fn draw_replies(edit rng: Rng, book: Book, edit intake: Intake) {
   for party in book.parties {
     if drawn_reply(edit rng, party, intake) is some(reply) { intake.replies[party.id()] = reply }
+    has_been_seen = party.appointment is some(held) and held.slot.date < intake.date
+    if has_been_seen and party.service is some(:standard) and rng.below(6) == 0 {
+      intake.replies[party.id()] = :expedite
+    }
   }
 
   for watch in book.watched {
-    if rng.below(20) == 0 { intake.replies[watch.id] = :cancel }
+    roll = rng.below(20)
+    if roll == 0 { intake.replies[watch.id] = :cancel }
+    if roll > 16 and watch.service() is :standard { intake.replies[watch.id] = :expedite }
   }
 }
 

@@ -5,34 +5,64 @@ import ./parties { Id, Party, Reply }
 import ./production { Production, Service }
 import ./refusals { Refusal }
 
-pub data Watch { id: Id, seen: Date, travel_date: Date, ordered: Service }
+pub data Watch {
+  id: Id,
+  seen: Date,
+  travel_date: Date,
+  ordered: Service,  // What was named for the appointment.
+  expedited_on: Date? = none,
+}
 
 // Returns the watch of a traveler who leaves the line today because their appointment has passed.
 pub fn Watch.begin(party: Party, reply: Reply?, today: Date, office: Office) -> Watch? {
   seen = (try party.appointment).slot.date
   travel_date = try party.application.travel_date
   if seen >= today or reply is some(:accept(_) | :rebook(_) | :cancel) { return none }
+
   ordered = party.service else office.service_for(seen, travel_date)
-  Watch { id: party.application.id, seen, travel_date, ordered }
+  var watch = Watch { id: party.application.id, seen, travel_date, ordered }
+  if reply is some(:expedite) { watch.expedite(today) }
+  watch
 }
 
-pub fn Watch.arrival(self, production: Production) -> Date? { production.arrival(@ordered, @seen) }
+// Returns the watch after the party's reply, or none if it has canceled.
+pub fn Watch.after_reply(take self, reply: Reply?, today: Date) -> Watch? {
+  match reply {
+    none => {}
+    some(:cancel) => return none
+    some(:expedite) => @expedite(today)
+    some(:accept(_) | :decline(_) | :rebook(_)) => fail Refusal.has_left_line(@id)
+  }
+
+  self
+}
+
+fn Watch.expedite(edit self, today: Date) {
+  if @service() is :express { fail Refusal.already_express(@id) }
+  @expedited_on = today
+}
+
+pub fn Watch.service(self) -> Service {
+  if @expedited_on is none { @ordered } else { :express }
+}
+
+// Expedited passports come by whichever service is sooner. This is none after the year 9999.
+pub fn Watch.arrival(self, production: Production) -> Date? {
+  as_ordered = production.arrival(@ordered, @seen)
+  expedited_on = @expedited_on else return as_ordered
+  by_express = production.arrival(:express, expedited_on) else return as_ordered
+  if as_ordered is some(date) and date < by_express { date } else { by_express }
+}
 
 pub fn Watch.is_in_time(self, production: Production) -> Bool {
   @arrival(production) is some(date) and date < @travel_date
 }
 
-pub fn Watch.is_safe(self, office: Office) -> Bool { office.is_safe(@ordered, @seen, @travel_date) }
+pub fn Watch.is_safe(self, office: Office) -> Bool {
+  office.is_safe(@ordered, @seen, @travel_date)
+    or @expedited_on is some(date) and office.is_safe(:express, date, @travel_date)
+}
 
 pub fn Watch.has_ended(self, production: Production, today: Date) -> Bool {
   @travel_date < today or @arrival(production) is some(date) and date < today
-}
-
-// Returns the watch after the party's reply, or none if it has canceled.
-pub fn Watch.after_reply(take self, reply: Reply?) -> Watch? {
-  match reply {
-    none => self
-    some(:cancel) => none
-    some(:accept(_) | :decline(_) | :rebook(_)) => fail Refusal.has_left_line(@id)
-  }
 }
