@@ -124,7 +124,7 @@ pub fn report(plan: Plan) -> Report {
 
   today = plan.now.date
   bookings = plan.parties.filter_map(party => booking(party, plan.office, today))
-  watches = plan.watched.sorted_by(watch => (watch.travel_date, watch.id[..]))
+  watched = watch_list(plan)
   Report {
     date: today,
     days: day_totals(plan),
@@ -132,8 +132,8 @@ pub fn report(plan: Plan) -> Report {
     offers: plan.parties.filter_map(party => earlier_offer(party, today)),
     waiting: plan.parties.filter_map(party => waiting(plan, party)),
     not_in_time: plan.parties.filter_map(party => not_in_time(plan, party))
-      + watches.filter_map(watch => late_arrival(watch, plan.office.production, today)),
-    watched: watches.map(watch => watched(watch, plan.office)),
+      + watched.filter_map(entry => late_arrival(entry, plan.office.production, today)),
+    watched,
   }
 }
 
@@ -251,7 +251,9 @@ fn booking(party: Party, office: Office, today: Date) -> Booking? {
 
 fn timing(office: Office, service: Service, seen: Date, travel_date: Date?) -> Timing {
   travel = travel_date else return :no_trip
-  if office.is_safe(service, seen, travel) { return :in_time }
+
+  // Standard production is only named where it's safe.
+  if service is :standard or office.is_safe(service, seen, travel) { return :in_time }
   if office.production.is_in_time(service, seen, travel) { :tight } else { :too_late }
 }
 
@@ -290,11 +292,15 @@ fn not_in_time(plan: Plan, party: Party) -> NotInTime? {
   NotInTime { id: party.id(), travel_date, reason }
 }
 
-fn watched(watch: Watch, office: Office) -> Watched {
-  timing: Timing = if watch.is_safe(office) {
-    :in_time
-  } else if watch.is_in_time(office.production) {
-    :tight
+fn watch_list(plan: Plan) -> List<Watched> {
+  entries = plan.watched.map(watch => watch_entry(watch, plan.office))
+  entries.sorted_by(entry => (entry.travel_date, entry.id[..]))
+}
+
+fn watch_entry(watch: Watch, office: Office) -> Watched {
+  arrives = watch.arrival(office.production)
+  timing: Timing = if arrives is some(date) and date < watch.travel_date {
+    if watch.is_safe(office) { :in_time } else { :tight }
   } else {
     :too_late
   }
@@ -302,16 +308,16 @@ fn watched(watch: Watch, office: Office) -> Watched {
   Watched {
     id: watch.id,
     service: watch.service(),
-    arrives: watch.arrival(office.production),
+    arrives,
     travel_date: watch.travel_date,
     timing,
   }
 }
 
-fn late_arrival(watch: Watch, production: Production, today: Date) -> NotInTime? {
-  if watch.is_in_time(production) { return none }
+fn late_arrival(entry: Watched, production: Production, today: Date) -> NotInTime? {
+  if entry.timing is not :too_late { return none }
   can_expedite =
-    watch.service() is :standard and production.is_in_time(:express, today, watch.travel_date)
+    entry.service is :standard and production.is_in_time(:express, today, entry.travel_date)
   reason: Reason = if can_expedite { :must_expedite } else { :arrives_late }
-  NotInTime { id: watch.id, travel_date: watch.travel_date, reason }
+  NotInTime { id: entry.id, travel_date: entry.travel_date, reason }
 }

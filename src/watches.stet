@@ -54,10 +54,6 @@ pub fn Watch.arrival(self, production: Production) -> Date? {
   if as_ordered is some(date) and date < by_express { date } else { by_express }
 }
 
-pub fn Watch.is_in_time(self, production: Production) -> Bool {
-  @arrival(production) is some(date) and date < @travel_date
-}
-
 pub fn Watch.is_safe(self, office: Office) -> Bool {
   office.is_safe(@ordered, @seen, @travel_date)
     or @expedited_on is some(date) and office.is_safe(:express, date, @travel_date)
