@@ -1,7 +1,9 @@
 // The coming days on which the office is open, each with its reserve.
 import time { Date }
 import ./days { Day }
-import ./offices { Office, counter_time, is_longest_shift, is_open, is_staffed, reserve_due }
+import ./offices {
+  Office, counter_time, has_shifts, is_longest_shift, is_open, is_staffed, reserve_due,
+}
 import ./refusals { Refusal }
 import ./slots { ClockTime, Slot, are_apart }
 
@@ -31,9 +33,14 @@ pub spec fn Calendar.is_free(self, slot: Slot) -> Bool {
   @days.get(slot.date) is some(day) and day.is_free(slot)
 }
 
+pub spec fn Calendar.covers(self, slot: Slot) -> Bool {
+  @days.get(slot.date) is some(day) and day.covers(slot)
+}
+
 pub spec fn Calendar.has_days_of(self, other: Calendar) -> Bool {
   every date: Date {
     @days.has(date) == other.days.has(date)
+      and identical(@days.get(date)?.shifts, other.days.get(date)?.shifts)
       and @days.get(date)?.longest_shift == other.days.get(date)?.longest_shift
       and @days.get(date)?.minutes_to_hold == other.days.get(date)?.minutes_to_hold
       and @days.get(date)?.minutes_per_person == other.days.get(date)?.minutes_per_person
@@ -67,6 +74,7 @@ pub spec fn Calendar.follows(self, office: Office, today: Date) -> Bool {
           and day.minutes_to_hold == reserve_due(office, today, date)
           and day.minutes_per_person == office.policy.minutes_per_person
           and is_longest_shift(office, date, day.longest_shift)
+          and has_shifts(office, date, day.shifts)
       }
   }
 }
@@ -108,6 +116,7 @@ pub fn Calendar.new(office: Office, today: Date) -> Calendar {
       day.minutes_to_hold == reserve_due(office, today, each)
         and day.minutes_per_person == policy.minutes_per_person
         and is_longest_shift(office, each, day.longest_shift)
+        and has_shifts(office, each, day.shifts)
     }
 
     invariant every each, day in days {
@@ -175,7 +184,24 @@ pub fn Calendar.occupy(edit self, slot: Slot) -> Bool {
 }
 
 // Frees a slot that was taken.
-pub fn Calendar.release(edit self, slot: Slot) { @days[slot.date].release(slot) }
+pub fn Calendar.release(edit self, slot: Slot) {
+  proved require @covers(slot) and every other: Slot {
+    if @is_free(other) { @covers(other) and not other.overlaps(slot) }
+  }
+
+  claim @has_days_of(old self)
+  claim every date: Date { @counter_on(date) == (old self).counter_on(date) }
+  claim every date: Date {
+    @taken_on(date)
+      == (old self).taken_on(date) - if date == slot.date { slot.minutes() } else { 0 }
+  }
+
+  claim every other: Slot {
+    @is_free(other) == ((old self).is_free(other) or (old @days)[slot.date].lacks_only(slot, other))
+  }
+
+  @days[slot.date].release(slot)
+}
 
 pub fn Calendar.save_up(edit self, date: Date, minutes: Int) {
   claim @has_days_of(old self)

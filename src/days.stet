@@ -18,17 +18,29 @@ pub type Day {
   // parties.
   spare_lengths: List<Int>?,
   pub readonly minutes_per_person: Positive,
-  shifts: List<Slot>,
+  pub readonly shifts: List<Slot>,
   gaps: List<Slot>,  // These are in the order of their shifts, which settles a tie between them.
   room: Room,        // This saves a search of the gaps on a day that's full.
 }
   claim @taken_minutes + @gaps.sum(gap => gap.minutes()) <= @counter_minutes
   claim @room == measure(@gaps, @minutes_per_person)
-  claim are_apart(@gaps)
+  claim are_apart(@gaps) and are_apart(@shifts)
   claim @awaited_minutes >= 0
 
 pub spec fn Day.is_free(self, slot: Slot) -> Bool {
   any gap in @gaps { slot.is_within(gap) }
+}
+
+pub spec fn Day.covers(self, slot: Slot) -> Bool {
+  any shift in @shifts { slot.is_within(shift) }
+}
+
+// Says that a slot is in one shift, and that `taken` is all that keeps it from being free.
+pub spec fn Day.lacks_only(self, taken: Slot, slot: Slot) -> Bool {
+  slot.overlaps(taken)
+    and @covers(slot)
+    and (if slot.start.minute < taken.start.minute { @is_free(Slot { ..slot, end: taken.start }) })
+    and if taken.end.minute < slot.end.minute { @is_free(Slot { ..slot, start: taken.end }) }
 }
 
 // The free minutes that make up whole places.
@@ -80,7 +92,7 @@ pub fn Day.new(
 ) -> Day {
   proved require are_apart(shifts)
   claim result.counter_minutes == shifts.sum(shift => shift.minutes())
-  claim result.taken_minutes == 0
+  claim result.taken_minutes == 0 and identical(result.shifts[..], shifts)
   claim every shift in shifts { shift.minutes() <= result.longest_shift }
   claim shifts.is_empty() or any shift in shifts { shift.minutes() == result.longest_shift }
   claim every slot: Slot {
@@ -109,7 +121,13 @@ pub fn Day.reserved_minutes(self) -> Int {
   min(@minutes_to_hold, @room.usable)
 }
 
-pub fn Day.longest_gap(self) -> Minute { @room.longest }
+pub fn Day.longest_gap(self) -> Minute {
+  claim every slot: Slot {
+    if @is_free(slot) { slot.minutes() <= result }
+  }
+
+  @room.longest
+}
 
 // Returns the released time that's being saved up for parties who need more of it.
 pub fn Day.saved_minutes(self) -> Int { min(@awaited_minutes, @room.usable - @reserved_minutes()) }
@@ -200,22 +218,79 @@ pub fn Day.occupy(edit self, slot: Slot) -> Bool {
 // Frees a slot that was taken, and joins it to the gaps beside it in its shift.
 pub fn Day.release(edit self, slot: Slot) {
   require @spare_lengths is none
+  proved require @covers(slot) and every other: Slot {
+    if @is_free(other) { @covers(other) and not other.overlaps(slot) }
+  }
+
+  claim @taken_minutes == old @taken_minutes - slot.minutes()
+  claim every other: Slot {
+    @is_free(other) == ((old self).is_free(other) or (old self).lacks_only(slot, other))
+  }
 
   place = @shifts.find_where(shift => shift.contains(slot)) else panic("it was taken from a shift")
   shift = @shifts[place]
-  var joined = slot
-  if @gaps.find_where(gap => gap.end == slot.start and shift.contains(gap)) is some(at) {
-    joined = Slot { ..joined, start: @gaps.remove(at).start }
+  prove every gap in @gaps { @is_free(gap) }
+  prove every other: Slot {
+    if @covers(other) and other.overlaps(shift) { other.is_within(shift) }
   }
 
-  if @gaps.find_where(gap => gap.start == slot.end and shift.contains(gap)) is some(at) {
-    joined = Slot { ..joined, end: @gaps.remove(at).end }
+  prove every gap in @gaps {
+    not gap.overlaps(slot) and if gap.overlaps(shift) { gap.is_within(shift) }
+  }
+
+  joined = take_neighbors(edit @gaps, shift, slot)
+  prove every other: Slot {
+    if other.is_within(joined) {
+      (old self).is_free(other) or (old self).lacks_only(slot, other)
+    }
+  }
+
+  prove every other: Slot {
+    if (old self).lacks_only(slot, other) { other.is_within(joined) }
   }
 
   at = @gaps.partition_point(gap => @shifts[..place].any(earlier => earlier.contains(gap)))
   @gaps.insert(at, joined)
   @taken_minutes -= slot.minutes()
   @room = measure(@gaps, @minutes_per_person)
+}
+
+// Removes the gaps that touch a slot in its shift, and returns the stretch that they make with it.
+fn take_neighbors(edit gaps: List<Slot>, shift: Slot, slot: Slot) -> Slot {
+  proved require are_apart(gaps)
+    and slot.is_within(shift)
+    and every gap in gaps { not gap.overlaps(slot) }
+
+  claim slot.is_within(result) and result.is_within(shift)
+  claim are_apart(gaps) and every gap in gaps { not gap.overlaps(result) and (old gaps).has(gap) }
+  claim gaps.sum(gap => gap.minutes()) + result.minutes()
+    == (old gaps).sum(gap => gap.minutes()) + slot.minutes()
+  claim every gap in old gaps {
+    if gap.is_within(shift) and (gap.end == slot.start or gap.start == slot.end) {
+      gap.is_within(result)
+    } else {
+      gaps.has(gap)
+    }
+  }
+
+  claim result.start == slot.start or any gap in old gaps {
+    gap.is_within(shift) and gap.start == result.start and gap.end == slot.start
+  }
+
+  claim result.end == slot.end or any gap in old gaps {
+    gap.is_within(shift) and gap.start == slot.end and gap.end == result.end
+  }
+
+  var joined = slot
+  if gaps.find_where(gap => gap.end == slot.start and shift.contains(gap)) is some(at) {
+    joined = Slot { ..joined, start: gaps.remove(at).start }
+  }
+
+  if gaps.find_where(gap => gap.start == slot.end and shift.contains(gap)) is some(at) {
+    joined = Slot { ..joined, end: gaps.remove(at).end }
+  }
+
+  joined
 }
 
 // Gives up the free time that has already gone by.

@@ -1,11 +1,12 @@
 // When a run may be refused. Only claims use this.
 import time { Date }
 import ./offices { Office, is_staffed }
-import ./parties { Book, Party, Rebooking, Reply }
+import ./parties { Book, Id, Party, Rebooking, Reply }
 import ./planner { Intake }
-import ./promises { clash, has_distinct_ids, staying }
+import ./promises { clash, first_watch, has_one_each, is_on_express, staying, watching }
 import ./refusals { Refusal }
 import ./slots { Slot, When, are_apart }
+import ./watches { Watch }
 
 pub spec fn is_justified(refusal: Refusal, book: Book, office: Office, intake: Intake) -> Bool {
   now = When { date: intake.date, time: intake.time }
@@ -27,7 +28,10 @@ pub spec fn is_justified(refusal: Refusal, book: Book, office: Office, intake: I
       office,
       stayers.map(was => agreed_slot(was, intake.replies.get(was.application.id))),
     )
-    :id_in_use(id) => not has_distinct_ids(stayers + newcomers)
+    :id_in_use(id) => not has_one_each(
+      stayers + newcomers,
+      watching(book, office, intake.replies, intake.date),
+    )
       or intake.replies.get(id) is some(:cancel)
         and any application in intake.applicants { application.id == id }
     :longer_than_any_shift(id) => any application in intake.applicants {
@@ -41,7 +45,8 @@ pub spec fn is_justified(refusal: Refusal, book: Book, office: Office, intake: I
       application.id == id and application.travel_date is some(travel) and travel < intake.date
     }
     :not_in_book(id) => (any sender, _ in intake.replies { sender == id })
-      and every was in book.parties { was.application.id != id }
+      and (every was in book.parties { was.application.id != id })
+      and every was in book.watched { was.id != id }
     :no_such_offer(_, _)
       | :no_such_appointment(_, _)
       | :already_rebooked(_, _)
@@ -50,9 +55,37 @@ pub spec fn is_justified(refusal: Refusal, book: Book, office: Office, intake: I
         intake.replies.get(was.application.id) is some(reply)
           and is_mismatch(refusal, was, reply, now)
       }
-    :has_left_line(id) => intake.replies.get(id) is some(:accept(_) | :decline(_) | :rebook(_))
-      and any watch in book.watched { watch.id == id }
-    :already_express(id) => intake.replies.get(id) is some(:expedite)
+    :has_left_line(_) | :already_express(_) =>
+      is_about_watch(refusal, book, office, intake.replies, intake.date)
+  }
+}
+
+pub spec fn is_about_watch(
+  refusal: Refusal,
+  book: Book,
+  office: Office,
+  replies: Map<Id, Reply>,
+  today: Date,
+) -> Bool {
+  (any was in book.watched { is_refused(refusal, was, replies.get(was.id)) })
+    or refusal is :already_express(id)
+      and replies.get(id) is some(:expedite)
+      and any was in book.parties {
+        was.application.id == id and first_watch(office, was, today)?.ordered == :express
+      }
+}
+
+// Says that this reply, if there is one, works for a party that was watched in an earlier run.
+pub spec fn is_taken(was: Watch, reply: Reply?) -> Bool {
+  reply is none | some(:cancel) or reply is some(:expedite) and not is_on_express(was)
+}
+
+// Says that the refusal names what's wrong with a watched party's reply.
+pub spec fn is_refused(refusal: Refusal, was: Watch, reply: Reply?) -> Bool {
+  match refusal {
+    :has_left_line(id) => id == was.id and reply is some(:accept(_) | :decline(_) | :rebook(_))
+    :already_express(id) => id == was.id and reply is some(:expedite) and is_on_express(was)
+    else => false
   }
 }
 
@@ -75,9 +108,18 @@ pub spec fn is_mismatch(refusal: Refusal, was: Party, reply: Reply, now: When) -
     :already_rebooked(id, _) => id == was.application.id
       and reply is :rebook(named)
       and was.rebookings.has(Rebooking { named, run: now })
+    :not_watched(id) =>
+      id == was.application.id and reply is :expedite and not has_been_seen(was, now.date)
     :offer_has_passed(id) => id == was.application.id and reply is :accept(named) and named < now
     else => false
   }
+}
+
+// Says that the party is a traveler, and that the day of its appointment has passed.
+pub spec fn has_been_seen(was: Party, today: Date) -> Bool {
+  was.application.travel_date is not none
+    and was.appointment is some(held)
+    and held.slot.date < today
 }
 
 // The appointment that a party has once its reply is taken.

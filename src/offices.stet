@@ -42,6 +42,15 @@ pub spec fn is_staffed(office: Office, slot: Slot) -> Bool {
   }
 }
 
+// Says that these slots cover just what the office's shifts do on this date.
+pub spec fn has_shifts(office: Office, date: Date, shifts: [Slot]) -> Bool {
+  opaque
+  every slot: Slot {
+    (any shift in shifts { slot.is_within(shift) })
+      == (slot.date == date and is_staffed(office, slot))
+  }
+}
+
 pub spec fn is_open(office: Office, date: Date) -> Bool {
   any shift in office.shifts { shift.dates.has(date) }
 }

@@ -5,13 +5,16 @@ part planner_steps
 import json { Json }
 import time { Date }
 import ./calendars { Calendar }
-import ./grounds { agreed_slot, cannot_seat, is_justified, is_mismatch }
-import ./offices { Office, counter_time, is_staffed, reserve_due }
+import ./grounds {
+  agreed_slot, cannot_seat, has_been_seen, is_about_watch, is_justified, is_mismatch, is_taken,
+}
+import ./offices { Office, counter_time, is_staffed, needs_express, reserve_due }
 import ./parties { Application, Appointment, Book, Id, Offer, Party, Reply, promised }
 import ./promises {
-  are_staffed, clash, could_attend, gets_in_turn, has_distinct_ids, has_no_clash, holds, honors,
-  is_early_enough, is_emergency, is_later, is_settled, is_standing, is_stranded, is_timely,
-  is_to_come, is_vacant, staying, suits, would_prefer,
+  are_staffed, begun, clash, continued, could_attend, first_watch, gets_in_turn, has_no_clash,
+  has_one_each, holds, honors, is_early_enough, is_emergency, is_later, is_safe_day, is_settled,
+  is_standing, is_stranded, is_timely, is_to_come, is_vacant, staying, suits, watching,
+  would_prefer,
 }
 import ./refusals { Refusal }
 import ./slots { ClockTime, Slot, When, are_apart }
@@ -158,7 +161,27 @@ pub fn plan(book: Book, office: Office, intake: Intake) -> Plan {
   }
 
   // An id stands for one party, so a reply can't be taken for a namesake's.
-  claim if succeeds { has_distinct_ids(result.parties) }
+  claim if succeeds { has_one_each(result.parties, result.watched) }
+
+  // A traveler is watched from the first run after their appointment's day until they cancel, or
+  // the passports have arrived, or the trip has gone by.
+  claim if succeeds {
+    result.watched == watching(book, office, intake.replies, intake.date)
+  }
+
+  // After that first run they can only cancel or expedite, and only a watched party on standard can
+  // expedite.
+  claim if succeeds {
+    every was in book.watched { is_taken(was, intake.replies.get(was.id)) }
+  }
+
+  claim if succeeds {
+    every was in book.parties {
+      if intake.replies.get(was.application.id) is some(:expedite) {
+        first_watch(office, was, intake.date)?.ordered == :standard
+      }
+    }
+  }
 
   // There's nothing left for this intake to end or move, if it's run again.
   claim if succeeds {
@@ -191,6 +214,11 @@ pub fn plan(book: Book, office: Office, intake: Intake) -> Plan {
   newcomers = intake.applicants.map(application => Party { application })
   line = carried_over(book.parties, intake.replies, now, office) + newcomers
   watched = still_watched(book, intake.replies, now.date, office)
+  prove line.size == before.size
+    and every at, party in line { party.application.id == before[at].application.id }
+
+  prove has_one_each(line, watched)
+    == has_one_each(before, watching(book, office, intake.replies, intake.date))
   refuse_repeated_ids(line, watched)
   for application in intake.applicants {
     if office.minutes_for(application.people.size) > longest_shift {
@@ -211,7 +239,7 @@ pub fn plan(book: Book, office: Office, intake: Intake) -> Plan {
   prove if cannot_seat(office, to_seat) { cannot_seat(office, agreed) }
   proof replies_cause_no_clash(stayers, line)
   prove every at in stayers.size..line.size {
-    intake.replies.get(line[at].application.id) is none | some(:decline(_))
+    intake.replies.get(line[at].application.id) is none | some(:decline(_) | :expedite)
   }
 
   share_out(office, now, line, watched)
@@ -280,6 +308,7 @@ fn share_out(office: Office, now: When, line: [Party], watched: [Watch]) -> Plan
   }
 
   claim if succeeds { result.now == now and result.keeps_reserves(line, line.size) }
+  claim if succeeds { result.watched == watched }
   claim if succeeds { result.keeps_order(line, line.size) }
   claim if succeeds { keeps_offers(office, line, result.parties) }
   claim if succeeds {
@@ -292,6 +321,10 @@ fn share_out(office: Office, now: When, line: [Party], watched: [Watch]) -> Plan
   for at in 0..line.size {
     invariant planned.keeps_reserves(line, 0)
     invariant planned.turns_away_fairly(line, at)
+    invariant every i, party in planned.parties {
+      has_gained_nothing(line[i], party) or i < at and is_rescued(office, now, line[i], party)
+    }
+
     invariant every later in at..line.size {
       every slot: Slot {
         if holds(planned.parties[later], slot) { holds(line[later], slot) }
@@ -322,6 +355,10 @@ pub fn Plan.book(self) -> Book {
   claim result.last_run == @now and identical(result.watched, @watched)
   claim result.parties.size == @parties.size and every at, party in result.parties {
     identical(party, Party { ..@parties[at], service: party.service })
+      and if party.appointment is some(held) and party.application.travel_date is some(travel) {
+        party.service is some(service)
+          and (service is :express) == needs_express(@office, held.slot.date, travel)
+      }
   }
 
   parties = @parties.map(party => party.with_service(@office))
@@ -362,6 +399,20 @@ pub fn Plan.is_urgent(self, party: Party) -> Bool {
 }
 
 fn refuse_strangers(book: Book, replies: Map<Id, Reply>) {
+  claim if succeeds {
+    every id, _ in replies {
+      (any was in book.parties { was.application.id == id })
+        or any was in book.watched { was.id == id }
+    }
+  }
+
+  claim if fails refusal {
+    refusal is :not_in_book(id)
+      and (any sender, _ in replies { sender == id })
+      and (every was in book.parties { was.application.id != id })
+      and every was in book.watched { was.id != id }
+  }
+
   known =
     Set.of(book.parties.map(party => party.application.id) + book.watched.map(watch => watch.id))
   for id, _ in replies {
@@ -389,10 +440,16 @@ fn carried_over(
 
   claim if succeeds { has_none_passed(result, now.date) }
   claim if succeeds {
-    every id: Id {
-      if replies.get(id) is some(:accept(_) | :rebook(_)) {
-        any party in result { party.application.id == id }
+    every was in parties {
+      if replies.get(was.application.id) is some(:accept(_) | :rebook(_)) {
+        any party in result { party.application.id == was.application.id }
       }
+    }
+  }
+
+  claim if succeeds {
+    every was in parties {
+      if replies.get(was.application.id) is some(:expedite) { has_been_seen(was, now.date) }
     }
   }
 
@@ -434,12 +491,31 @@ fn carried_over(
 // Returns those who were watched, and then those who have just left the line, but for the watches
 // that end today.
 fn still_watched(book: Book, replies: Map<Id, Reply>, today: Date, office: Office) -> List<Watch> {
+  claim if succeeds { result == watching(book, office, replies, today) }
+  claim if fails refusal { is_about_watch(refusal, book, office, replies, today) }
+  claim if succeeds {
+    every was in book.watched { is_taken(was, replies.get(was.id)) }
+  }
+
+  claim if succeeds {
+    every was in book.parties {
+      if replies.get(was.application.id) is some(:expedite) {
+        first_watch(office, was, today)?.ordered != :express
+      }
+    }
+  }
+
   var watched = List<Watch>()
-  for watch in book.watched {
+  for at, watch in book.watched {
+    invariant watched == continued(book.watched[..at], replies, today)
+
     watched.push(watch.after_reply(replies.get(watch.id), today) else continue)
   }
 
-  for party in book.parties {
+  for at, party in book.parties {
+    invariant watched
+      == continued(book.watched, replies, today) + begun(office, book.parties[..at], replies, today)
+
     watched.push(Watch.begin(party, replies.get(party.id()), today, office) else continue)
   }
 
@@ -447,7 +523,8 @@ fn still_watched(book: Book, replies: Map<Id, Reply>, today: Date, office: Offic
 }
 
 fn refuse_repeated_ids(line: [Party], watched: [Watch]) {
-  claim succeeds == has_distinct_ids(line)
+  claim succeeds == has_one_each(line, watched)
+  claim if fails refusal { refusal is :id_in_use(_) }
 
   var ids = Set<Text>()
   for at, party in line {
@@ -458,7 +535,13 @@ fn refuse_repeated_ids(line: [Party], watched: [Watch]) {
     if not ids.add(party.id()) { fail Refusal.id_in_use(party.id()) }
   }
 
-  for watch in watched {
+  for at, watch in watched {
+    invariant every id: Text {
+      ids.has(id)
+        == ((any party in line { party.application.id == id })
+          or any j in 0..at { watched[j].id == id })
+    }
+
     if not ids.add(watch.id) { fail Refusal.id_in_use(watch.id) }
   }
 }
@@ -470,6 +553,7 @@ fn Plan.seat(office: Office, now: When, take line: List<Party>, watched: [Watch]
   claim if succeeds {
     identical(result.office, office)
       and result.now == now
+      and result.watched == watched
       and only_adds(office, old line, result.parties)
   }
 
@@ -482,6 +566,9 @@ fn Plan.seat(office: Office, now: When, take line: List<Party>, watched: [Watch]
   }
 
   claim if succeeds { keeps_offers(office, old line, result.parties) }
+  claim if succeeds {
+    every at, party in result.parties { has_gained_nothing((old line)[at], party) }
+  }
 
   var calendar = Calendar(office, now.date), displaced = List<Text>()
   for at, party in line {
@@ -532,6 +619,8 @@ fn Plan.give_urgent_time(edit self, at: Size) {
     not gets_in_turn(@office, @now.date, (old @parties)[at], @parties[at], slot)
   }
 
+  claim serves_stranded(@office, @now, old @parties, @parties)
+
   claim every wanted: Slot {
     if is_stranded(@office, @now.date, @parties[at])
         and suits(@office, @parties[at].application, wanted) {
@@ -544,6 +633,8 @@ fn Plan.give_urgent_time(edit self, at: Size) {
 }
 
 fn Plan.needs_urgent_time(self, party: Party) -> Bool {
+  claim result == is_stranded(@office, @now.date, party)
+
   party.offer is none and not party.is_served(@office.production) and @is_urgent(party)
 }
 
@@ -593,14 +684,28 @@ fn Plan.last_slot_in_time(self, party: Party) -> Slot? {
 
 // Moves what emergencies have just been given, if it's tight. `line` is as it was before that.
 fn Plan.move_tight_slots(edit self, line: [Party]) {
+  proved require @has_placed_emergencies(line)
+  claim identical(@office, old @office) and @now == old @now and @has_placed_emergencies(line)
+
+  // No move leaves an emergency with nothing, and with no days to spare there are no moves.
+  claim strands_nobody(@office, @now.date, old @parties, @parties)
+  claim if @office.policy.spare_days == 0 { identical(self, old self) }
+
   if @office.policy.spare_days == 0 { return }
 
   var stranded = List<Size>()
   for at, party in @parties {
+    invariant lists_stranded(@office, @now.date, @parties, at, stranded)
+
     if @needs_urgent_time(party) { stranded.push(at) }
   }
 
   for at in 0..line.size {
+    invariant identical(@office, old @office) and @now == old @now
+    invariant @has_placed_emergencies(line)
+    invariant lists_stranded(@office, @now.date, @parties, @parties.size, stranded)
+    invariant strands_nobody(@office, @now.date, old @parties, @parties)
+
     given = @parties[at].gained_since(line[at]) else continue
     safer = @safer_slot(@parties[at], given.date) else continue
     @take_back(at, given)
@@ -612,11 +717,41 @@ fn Plan.move_tight_slots(edit self, line: [Party]) {
 // If the day `given` is tight, returns a slot on the last safe day with room. Failing that, it's on
 // the first day with room, if the passports would arrive sooner.
 fn Plan.safer_slot(self, party: Party, given: Date) -> Slot? {
+  proved require is_early_enough(@office, party.application, given)
+  claim if result is some(slot) {
+    @now.date < slot.date < given
+      and suits(@office, party.application, slot)
+      and @calendar.is_free(slot)
+  }
+
+  claim if is_safe_day(@office, party.application, given) { result is none }
+  claim every wanted: Slot {
+    if not is_safe_day(@office, party.application, given) and @is_safe_choice(party, wanted) {
+      result is some(slot) and @is_safe_choice(party, slot) and wanted.date <= slot.date
+    }
+  }
+
   if party.is_safe(@office, given) { return none }
 
   minutes = @office.minutes_for(party.application.people.size)
   var last_safe: Slot? = none
   for date, day in @calendar.days {
+    invariant if last_safe is some(slot) {
+      @now.date < slot.date < given
+        and suits(@office, party.application, slot)
+        and @calendar.is_free(slot)
+    }
+
+    invariant if last_safe is some(slot) {
+      @is_safe_choice(party, slot) and not _rest.has(slot.date)
+    }
+
+    invariant every wanted: Slot {
+      if @is_safe_choice(party, wanted) and not _rest.has(wanted.date) {
+        last_safe is some(slot) and wanted.date <= slot.date
+      }
+    }
+
     if date >= given { break }
     slot = day.find(minutes, :reserve_too) else continue
     if date == @now.date or not party.can_come(date) { continue }
@@ -634,6 +769,31 @@ fn Plan.safer_slot(self, party: Party, given: Date) -> Slot? {
 
 // Undoes `give`.
 fn Plan.take_back(edit self, at: Size, slot: Slot) {
+  proved require at < @parties.size
+    and slot.date > @now.date
+    and slot == (@parties[at].offer?.slot else @parties[at].appointment?.slot)
+  claim identical(@office, old @office) and @now == old @now
+  claim @parties.size == (old @parties).size and every other in 0..@parties.size {
+    other == at or identical(@parties[other], (old @parties)[other])
+  }
+
+  claim identical(
+    @parties[at],
+    if (old @parties)[at].offer is none {
+      Party { ..(old @parties)[at], appointment: none }
+    } else {
+      Party { ..(old @parties)[at], offer: none }
+    },
+  )
+
+  claim every other: Slot {
+    if other.date != slot.date { @calendar.is_free(other) == (old @calendar).is_free(other) }
+  }
+
+  prove every other: Slot {
+    @calendar.covers(other) == (other.date >= @now.date and is_staffed(@office, other))
+  }
+
   @calendar.release(slot)
   edit party = @parties[at]
   if party.offer is none { party.appointment = none } else { party.offer = none }
@@ -642,9 +802,30 @@ fn Plan.take_back(edit self, at: Size, slot: Slot) {
 // Tries the emergencies that got nothing again, and returns those who still have nothing. This runs
 // after every move, so it searches only for those who could use the day that has gained room.
 fn Plan.try_again(edit self, stranded: [Size], freed: Date) -> List<Size> {
+  proved require lists_stranded(@office, @now.date, @parties, @parties.size, stranded)
+  proved require every at in 0..@parties.size { @has_no_room_for(@parties[at], freed) }
+  claim identical(@office, old @office) and @now == old @now
+  claim lists_stranded(@office, @now.date, @parties, @parties.size, result)
+  claim every at in 0..@parties.size { @has_no_room_for(@parties[at], none) }
+  claim serves_stranded(@office, @now, old @parties, @parties)
+  claim serves_in_order(@office, @now.date, old @parties, @parties)
+
   arrives = @office.production.arrival(:express, freed) else panic("the day was in time")
   var left = List<Size>(), longest = @calendar.days[freed].longest_gap()
-  for at in stranded {
+  for done, at in stranded {
+    spec next = stranded.get(done) else @parties.size
+
+    invariant identical(@office, old @office) and @now == old @now
+    invariant serves_stranded(@office, @now, old @parties, @parties)
+    invariant serves_in_order(@office, @now.date, old @parties, @parties)
+    invariant lists_stranded(@office, @now.date, @parties, next, left)
+    invariant every i in next..@parties.size { identical(@parties[i], (old @parties)[i]) }
+    invariant every i in 0..@parties.size { @has_no_room_for(@parties[i], freed) }
+    invariant every i in 0..next { @has_no_room_for(@parties[i], none) }
+    invariant every slot: Slot {
+      if slot.date == freed and @calendar.is_free(slot) { slot.minutes() <= longest }
+    }
+
     party = @parties[at]
     could_use = @office.minutes_for(party.application.people.size) <= longest
       and party.application.travel_date is some(travel)

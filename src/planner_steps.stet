@@ -112,6 +112,107 @@ spec fn keeps_offers(office: Office, before: [Party], after: [Party]) -> Bool {
     }
 }
 
+// Says that each emergency has had its turn, and that nobody else has been given anything.
+spec fn Plan.has_placed_emergencies(self, line: [Party]) -> Bool {
+  @parties.size == line.size
+    and (every at, party in @parties {
+      (has_gained_nothing(line[at], party) or is_rescued(@office, @now, line[at], party))
+        and @has_no_room_for(party, none)
+    })
+    and keeps_offers(@office, line, @parties)
+    and serves_in_order(@office, @now.date, line, @parties)
+}
+
+spec fn has_gained_nothing(was: Party, party: Party) -> Bool {
+  identical(party.application, was.application)
+    and identical(party.rebookings, was.rebookings)
+    and party.appointment == was.appointment
+    and (party.offer is none or party.offer == was.offer)
+}
+
+// Says that an emergency with no appointment that's in time has been given one slot that suits it.
+spec fn is_rescued(office: Office, now: When, was: Party, party: Party) -> Bool {
+  identical(party.application, was.application)
+    and identical(party.rebookings, was.rebookings)
+    and is_emergency(office, now.date, party.application)
+    and match (was.appointment, party.appointment, party.offer) {
+      (none, some(held), none) =>
+        suits(office, party.application, held.slot) and is_to_come(held.slot, now)
+      (some(held), some(kept), some(offer)) => kept == held
+        and not is_early_enough(office, party.application, held.slot.date)
+        and suits(office, party.application, offer.slot)
+        and is_to_come(offer.slot, now)
+        and offer.slot.date < held.slot.date
+      else => false
+    }
+}
+
+// Says that if the party is stranded, no slot that suits it is free, unless it's on the day `but`.
+spec fn Plan.has_no_room_for(self, party: Party, but: Date?) -> Bool {
+  every wanted: Slot {
+    if is_stranded(@office, @now.date, party) and suits(@office, party.application, wanted) {
+      but == wanted.date or not @calendar.is_free(wanted)
+    }
+  }
+}
+
+// Says that no slot which suits a stranded traveler has been given to anyone behind them.
+spec fn serves_in_order(office: Office, today: Date, before: [Party], after: [Party]) -> Bool {
+  after.size == before.size and every at, party in after {
+    every wanted: Slot {
+      if is_stranded(office, today, party) and suits(office, party.application, wanted) {
+        every other_at, other in after {
+          every given: Slot {
+            if holds(other, given)
+                and not holds(before[other_at], given)
+                and wanted.is_within(given) {
+              other_at < at
+            }
+          }
+        }
+      }
+    }
+  }
+}
+
+spec fn Plan.is_safe_choice(self, party: Party, slot: Slot) -> Bool {
+  slot.date > @now.date
+    and @calendar.is_free(slot)
+    and suits(@office, party.application, slot)
+    and is_safe_day(@office, party.application, slot.date)
+}
+
+spec fn serves_stranded(office: Office, now: When, before: [Party], after: [Party]) -> Bool {
+  after.size == before.size and every at, party in after {
+    identical(party, before[at])
+      or is_stranded(office, now.date, before[at]) and is_rescued(office, now, before[at], party)
+  }
+}
+
+spec fn strands_nobody(office: Office, today: Date, before: [Party], after: [Party]) -> Bool {
+  after.size == before.size and every at, party in after {
+    if is_stranded(office, today, party) { is_stranded(office, today, before[at]) }
+  }
+}
+
+// Says that `places` is where the stranded are among the first `count` parties, in order.
+spec fn lists_stranded(
+  office: Office,
+  today: Date,
+  parties: [Party],
+  count: Int,
+  places: [Size],
+) -> Bool {
+  count <= parties.size
+    and (every j in 0..places.size {
+      every i in 0..j { places[i] < places[j] }
+    })
+    and (every at in places { at < count and is_stranded(office, today, parties[at]) })
+    and every at in 0..count {
+      if is_stranded(office, today, parties[at]) { places.has(at) }
+    }
+}
+
 // A reply can only drop a slot, or turn an offer into the appointment, and newcomers have neither.
 proof fn replies_cause_no_clash(stayers: [Party], line: [Party]) {
   require every at, party in line {

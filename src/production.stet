@@ -145,3 +145,19 @@ pub proof fn sooner_is_in_time(
     can_finish(production, service, sooner, travel)
   }
 }
+
+// And if it would be safe, so would any earlier one.
+pub proof fn sooner_is_safe(
+  production: Production,
+  service: Service,
+  sooner: Date,
+  later: Date,
+  travel: Date,
+  spare_days: Int,
+) {
+  about can_finish_early(production, service, sooner, travel, spare_days),
+    can_finish_early(production, service, later, travel, spare_days)
+  claim if sooner <= later and can_finish_early(production, service, later, travel, spare_days) {
+    can_finish_early(production, service, sooner, travel, spare_days)
+  }
+}

@@ -1,11 +1,12 @@
 // The terms in which `planner.plan` states what it promises applicants. Only claims use them.
 import time { Date }
-import ./offices { Office, has_shift_of, is_open, is_staffed }
-import ./parties { Application, Id, Party, Rebooking, Reply }
-import ./production { Production, can_finish }
+import ./offices { Office, has_shift_of, is_open, is_staffed, needs_express }
+import ./parties { Application, Book, Id, Party, Rebooking, Reply }
+import ./production { Production, Service, can_finish, can_finish_early }
 import ./slots { Slot, When }
+import ./watches { Watch }
 
-// A party leaves the book by canceling, or once the day of its appointment has passed.
+// A party leaves the line by canceling, or once the day of its appointment has passed.
 pub spec fn leaves(was: Party, reply: Reply?, today: Date) -> Bool {
   match reply {
     some(:cancel) => true
@@ -14,7 +15,7 @@ pub spec fn leaves(was: Party, reply: Reply?, today: Date) -> Bool {
   }
 }
 
-// Those who stay in the book, in their order, and as they were before the run.
+// Those who stay in the line, in their order, and as they were before the run.
 pub spec fn staying(parties: [Party], replies: Map<Id, Reply>, today: Date) -> [Party] {
   parties.filter(was => not leaves(was, replies.get(was.application.id), today))
 }
@@ -160,6 +161,11 @@ pub spec fn is_early_enough(office: Office, application: Application, seen: Date
   can_finish(office.production, :express, seen, travel)
 }
 
+pub spec fn is_safe_day(office: Office, application: Application, seen: Date) -> Bool {
+  travel = application.travel_date else return true
+  can_finish_early(office.production, :express, seen, travel, office.policy.spare_days)
+}
+
 // Says that a traveler has to be seen within `urgent_days`: each later day on which they could be
 // seen would be too late.
 pub spec fn is_emergency(office: Office, today: Date, application: Application) -> Bool {
@@ -238,4 +244,79 @@ pub spec fn has_distinct_ids(parties: [Party]) -> Bool {
   every i in 0..parties.size {
     every j in 0..i { parties[i].application.id != parties[j].application.id }
   }
+}
+
+// Says that no id is used twice, in the line or among the watches.
+pub spec fn has_one_each(parties: [Party], watched: [Watch]) -> Bool {
+  has_distinct_ids(parties) and every at, watch in watched {
+    (every party in parties { party.application.id != watch.id })
+      and every i in 0..at { watched[i].id != watch.id }
+  }
+}
+
+// Says that a watched party's passports arrive before this date.
+pub spec fn arrives_before(production: Production, watch: Watch, date: Date) -> Bool {
+  can_finish(production, watch.ordered, watch.seen, date)
+    or watch.expedited_on is some(day) and can_finish(production, :express, day, date)
+}
+
+// Says that they'd still be in time if they arrived the policy's days to spare later.
+pub spec fn arrives_early(office: Office, watch: Watch) -> Bool {
+  (production, spare_days) = (office.production, office.policy.spare_days)
+  can_finish_early(production, watch.ordered, watch.seen, watch.travel_date, spare_days)
+    or watch.expedited_on is some(day)
+      and can_finish_early(production, :express, day, watch.travel_date, spare_days)
+}
+
+pub spec fn is_on_express(watch: Watch) -> Bool {
+  watch.ordered is :express or watch.expedited_on is not none
+}
+
+// The watch that a traveler is due once their appointment's day has passed, before any reply.
+pub spec fn first_watch(office: Office, was: Party, today: Date) -> Watch? {
+  seen = (try was.appointment).slot.date
+  travel_date = try was.application.travel_date
+  named: Service = if needs_express(office, seen, travel_date) { :express } else { :standard }
+  if seen < today {
+    Watch { id: was.application.id, seen, travel_date, ordered: was.service else named }
+  } else {
+    none
+  }
+}
+
+// A party that rebooks stays in line, and isn't watched.
+pub spec fn answered(watch: Watch?, reply: Reply?, today: Date) -> Watch? {
+  was = try watch
+  match reply {
+    some(:cancel) | some(:accept(_)) | some(:rebook(_)) => none
+    some(:expedite) => Watch { ..was, expedited_on: today }
+    else => was
+  }
+}
+
+// Those who are watched after a run: replies are taken, and then the watches that are over end.
+pub spec fn watching(book: Book, office: Office, replies: Map<Id, Reply>, today: Date) -> [Watch] {
+  opaque
+  (continued(book.watched, replies, today) + begun(office, book.parties, replies, today)).filter(
+    watch => not is_over(office.production, watch, today)
+  )
+}
+
+pub spec fn continued(watched: [Watch], replies: Map<Id, Reply>, today: Date) -> [Watch] {
+  watched.filter_map(was => answered(was, replies.get(was.id), today))
+}
+
+pub spec fn begun(
+  office: Office,
+  parties: [Party],
+  replies: Map<Id, Reply>,
+  today: Date,
+) -> [Watch] {
+  parties.filter_map(was => {
+    answered(first_watch(office, was, today), replies.get(was.application.id), today)
+  })
+}
+
+pub spec fn is_over(production: Production, watch: Watch, today: Date) -> Bool {
+  watch.travel_date < today or arrives_before(production, watch, today)
 }

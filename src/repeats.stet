@@ -2,7 +2,7 @@
 import ./offices { Office }
 import ./parties { Book, Party }
 import ./planner { Intake, plan }
-import ./promises { staying }
+import ./promises { is_settled, staying }
 
 // Whatever the office has become, the second run is refused or leaves each appointment as it was.
 pub fn keeps_appointments(
@@ -14,8 +14,16 @@ pub fn keeps_appointments(
   claim if succeeds { result }
 
   first = plan(book, office, intake)
-  second = plan(first.book(), later_office, intake)
-  prove identical(staying(first.parties, intake.replies, intake.date), first.parties[..])
+  saved = first.book()
+  second = plan(saved, later_office, intake)
+  prove every at, party in saved.parties {
+    party.application.id == first.parties[at].application.id
+      and party.appointment == first.parties[at].appointment
+      and is_settled(party, intake.replies.get(party.application.id), first.now)
+  }
+
+  prove identical(staying(saved.parties, intake.replies, intake.date), saved.parties[..])
+  prove has_same_appointments(saved.parties, second.parties)
   proof_only(has_same_appointments(first.parties, second.parties))
 }
 

@@ -5,7 +5,7 @@ import ./offices { Office, counter_time, is_open, needs_express }
 import ./parties { Party }
 import ./planner { Plan }
 import ./production { Production, Service, can_finish, can_finish_early }
-import ./promises { is_early_enough, is_emergency }
+import ./promises { arrives_before, arrives_early, is_early_enough, is_emergency, is_on_express }
 import ./slots { Slot }
 import ./watches { Watch }
 
@@ -62,7 +62,6 @@ pub table Reason    | message: Str {
 pub fn report(plan: Plan) -> Report {
   spec offered = plan.parties.filter(party => party.offer is not none)
   spec waiters = plan.parties.filter(party => is_waiting(plan, party))
-  spec at_risk = plan.parties.filter(party => is_at_risk(plan, party))
 
   claim result.date == plan.now.date
 
@@ -108,8 +107,16 @@ pub fn report(plan: Plan) -> Report {
       and result.waiting[at].travel_date == party.application.travel_date
   }
 
-  claim result.not_in_time.size == at_risk.size
-    and every at, party in at_risk { shows_risk(plan, party, result.not_in_time[at]) }
+  // Watched parties whose passports would be too late come after those in line.
+  claim lists_the_late(plan, result.watched, result.not_in_time)
+
+  claim every watch in plan.watched {
+    arrives_before(plan.office.production, watch, watch.travel_date)
+      or any entry in result.not_in_time { entry.id == watch.id }
+  }
+
+  // Everyone who is watched is shown, by travel date and then id.
+  claim shows_watches(plan, result.watched)
 
   // Each coming day that has a shift is shown once, in order.
   claim every date: Date {
@@ -131,8 +138,7 @@ pub fn report(plan: Plan) -> Report {
     appointments: bookings.sorted_by(entry => entry.slot.begins()),
     offers: plan.parties.filter_map(party => earlier_offer(party, today)),
     waiting: plan.parties.filter_map(party => waiting(plan, party)),
-    not_in_time: plan.parties.filter_map(party => not_in_time(plan, party))
-      + watched.filter_map(entry => late_arrival(entry, plan.office.production, today)),
+    not_in_time: late_list(plan, watched),
     watched,
   }
 }
@@ -179,6 +185,55 @@ pub spec fn shows_risk(plan: Plan, party: Party, entry: NotInTime) -> Bool {
       :no_room => party.offer is none and today_would_do
       :too_soon => party.offer is none and not today_would_do
       :must_expedite | :arrives_late => false
+    }
+}
+
+pub spec fn lists_the_late(plan: Plan, watched: [Watched], listed: [NotInTime]) -> Bool {
+  opaque
+  at_risk = plan.parties.filter(party => is_at_risk(plan, party))
+  late = watched.filter(entry => entry.timing is :too_late)
+  listed.size == at_risk.size + late.size
+    and (every at, party in at_risk { shows_risk(plan, party, listed[at]) })
+    and every at, entry in late { shows_delay(plan, entry, listed[at_risk.size + at]) }
+}
+
+pub spec fn shows_delay(plan: Plan, late: Watched, entry: NotInTime) -> Bool {
+  would_help = late.service is :standard
+    and can_finish(plan.office.production, :express, plan.now.date, late.travel_date)
+  entry.id == late.id
+    and entry.travel_date == late.travel_date
+    and if would_help { entry.reason is :must_expedite } else { entry.reason is :arrives_late }
+}
+
+pub spec fn shows_watches(plan: Plan, entries: [Watched]) -> Bool {
+  opaque
+  entries.size == plan.watched.size
+    and (every watch in plan.watched {
+      any entry in entries { shows_watch(plan.office, watch, entry) }
+    })
+    and (every entry in entries {
+      any watch in plan.watched { shows_watch(plan.office, watch, entry) }
+    })
+    and every at in 1..entries.size {
+      (entries[at - 1].travel_date, entries[at - 1].id[..])
+        <= (entries[at].travel_date, entries[at].id[..])
+    }
+}
+
+pub spec fn shows_watch(office: Office, watch: Watch, entry: Watched) -> Bool {
+  is_in_time = arrives_before(office.production, watch, watch.travel_date)
+  entry.id == watch.id
+    and entry.travel_date == watch.travel_date
+    and (entry.service is :express) == is_on_express(watch)
+    and (every date: Date {
+      (entry.arrives is some(arrives) and arrives < date)
+        == arrives_before(office.production, watch, date)
+    })
+    and match entry.timing {
+      :in_time => is_in_time and arrives_early(office, watch)
+      :tight => is_in_time and not arrives_early(office, watch)
+      :too_late => not is_in_time
+      :no_trip => false
     }
 }
 
@@ -273,6 +328,19 @@ fn waiting(plan: Plan, party: Party) -> Waiting? {
   Waiting { id: party.id(), travel_date: party.application.travel_date }
 }
 
+fn late_list(plan: Plan, watched: [Watched]) -> List<NotInTime> {
+  claim lists_the_late(plan, watched, result)
+  claim every late in watched {
+    if late.timing is :too_late {
+      any entry in result { entry.id == late.id }
+    }
+  }
+
+  in_line = plan.parties.filter_map(party => not_in_time(plan, party))
+  late = watched.filter(entry => entry.timing is :too_late)
+  in_line + late.map(entry => late_arrival(entry, plan.office.production, plan.now.date))
+}
+
 fn not_in_time(plan: Plan, party: Party) -> NotInTime? {
   claim (result is not none) == is_at_risk(plan, party)
   claim if result is some(entry) { shows_risk(plan, party, entry) }
@@ -293,11 +361,19 @@ fn not_in_time(plan: Plan, party: Party) -> NotInTime? {
 }
 
 fn watch_list(plan: Plan) -> List<Watched> {
+  claim shows_watches(plan, result)
+  claim every watch in plan.watched {
+    arrives_before(plan.office.production, watch, watch.travel_date)
+      or any entry in result { entry.id == watch.id and entry.timing is :too_late }
+  }
+
   entries = plan.watched.map(watch => watch_entry(watch, plan.office))
   entries.sorted_by(entry => (entry.travel_date, entry.id[..]))
 }
 
 fn watch_entry(watch: Watch, office: Office) -> Watched {
+  claim shows_watch(office, watch, result)
+
   arrives = watch.arrival(office.production)
   timing: Timing = if arrives is some(date) and date < watch.travel_date {
     if watch.is_safe(office) { :in_time } else { :tight }
@@ -314,8 +390,7 @@ fn watch_entry(watch: Watch, office: Office) -> Watched {
   }
 }
 
-fn late_arrival(entry: Watched, production: Production, today: Date) -> NotInTime? {
-  if entry.timing is not :too_late { return none }
+fn late_arrival(entry: Watched, production: Production, today: Date) -> NotInTime {
   can_expedite =
     entry.service is :standard and production.is_in_time(:express, today, entry.travel_date)
   reason: Reason = if can_expedite { :must_expedite } else { :arrives_late }

@@ -1,8 +1,10 @@
 // Travelers who have been seen, and whose passports are still on their way.
 import time { Date }
+import ./grounds { is_refused, is_taken }
 import ./offices { Office }
 import ./parties { Id, Party, Reply }
 import ./production { Production, Service }
+import ./promises { answered, arrives_before, arrives_early, first_watch, is_over }
 import ./refusals { Refusal }
 
 pub data Watch {
@@ -15,6 +17,16 @@ pub data Watch {
 
 // Returns the watch of a traveler who leaves the line today because their appointment has passed.
 pub fn Watch.begin(party: Party, reply: Reply?, today: Date, office: Office) -> Watch? {
+  claim if succeeds {
+    result == answered(first_watch(office, party, today), reply, today)
+  }
+
+  claim fails
+    == (reply is some(:expedite) and first_watch(office, party, today)?.ordered == :express)
+  claim if fails refusal {
+    refusal is :already_express(id) and id == party.application.id
+  }
+
   seen = (try party.appointment).slot.date
   travel_date = try party.application.travel_date
   if seen >= today or reply is some(:accept(_) | :rebook(_) | :cancel) { return none }
@@ -27,6 +39,12 @@ pub fn Watch.begin(party: Party, reply: Reply?, today: Date, office: Office) -> 
 
 // Returns the watch after the party's reply, or none if it has canceled.
 pub fn Watch.after_reply(take self, reply: Reply?, today: Date) -> Watch? {
+  claim if succeeds {
+    result == answered(old self, reply, today) and is_taken(old self, reply)
+  }
+
+  claim if fails refusal { is_refused(refusal, old self, reply) }
+
   match reply {
     none => {}
     some(:cancel) => return none
@@ -48,6 +66,10 @@ pub fn Watch.service(self) -> Service {
 
 // Expedited passports come by whichever service is sooner. This is none after the year 9999.
 pub fn Watch.arrival(self, production: Production) -> Date? {
+  claim every date: Date {
+    arrives_before(production, self, date) == (result is some(arrives) and arrives < date)
+  }
+
   as_ordered = production.arrival(@ordered, @seen)
   expedited_on = @expedited_on else return as_ordered
   by_express = production.arrival(:express, expedited_on) else return as_ordered
@@ -55,10 +77,14 @@ pub fn Watch.arrival(self, production: Production) -> Date? {
 }
 
 pub fn Watch.is_safe(self, office: Office) -> Bool {
+  claim result == arrives_early(office, self)
+
   office.is_safe(@ordered, @seen, @travel_date)
     or @expedited_on is some(date) and office.is_safe(:express, date, @travel_date)
 }
 
 pub fn Watch.has_ended(self, production: Production, today: Date) -> Bool {
+  claim result == is_over(production, self, today)
+
   @travel_date < today or @arrival(production) is some(date) and date < today
 }
