@@ -229,10 +229,6 @@ pub fn Day.release(edit self, slot: Slot) {
 
   place = @shifts.find_where(shift => shift.contains(slot)) else panic("it was taken from a shift")
   shift = @shifts[place]
-  prove every gap in @gaps { @is_free(gap) }
-  prove every other: Slot {
-    if @covers(other) and other.overlaps(shift) { other.is_within(shift) }
-  }
 
   prove every gap in @gaps {
     not gap.overlaps(slot) and if gap.overlaps(shift) { gap.is_within(shift) }

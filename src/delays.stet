@@ -55,7 +55,6 @@ proof fn keeps_late_watch(book: Book, office: Office, intake: Intake, was: Watch
   claim is_kept(watching(book, office, intake.replies, intake.date), office, intake, was)
 
   if answered(was, intake.replies.get(was.id), intake.date) is some(watch) {
-    prove continued(book.watched, intake.replies, intake.date).has(watch)
     outlasts_run(book, office, intake, watch)
   }
 }
@@ -71,7 +70,6 @@ proof fn begins_late_watch(book: Book, office: Office, intake: Intake, was: Part
     intake.replies.get(was.application.id),
     intake.date,
   ) is some(watch) {
-    prove begun(office, book.parties, intake.replies, intake.date).has(watch)
     outlasts_run(book, office, intake, watch)
   }
 }

@@ -321,9 +321,6 @@ fn share_out(office: Office, now: When, line: [Party], watched: [Watch]) -> Plan
   for at in 0..line.size {
     invariant planned.keeps_reserves(line, 0)
     invariant planned.turns_away_fairly(line, at)
-    invariant every i, party in planned.parties {
-      has_gained_nothing(line[i], party) or i < at and is_rescued(office, now, line[i], party)
-    }
 
     invariant every later in at..line.size {
       every slot: Slot {
@@ -527,11 +524,7 @@ fn refuse_repeated_ids(line: [Party], watched: [Watch]) {
   claim if fails refusal { refusal is :id_in_use(_) }
 
   var ids = Set<Text>()
-  for at, party in line {
-    invariant every id: Text {
-      ids.has(id) == any j in 0..at { line[j].application.id == id }
-    }
-
+  for party in line {
     if not ids.add(party.id()) { fail Refusal.id_in_use(party.id()) }
   }
 
@@ -701,7 +694,6 @@ fn Plan.move_tight_slots(edit self, line: [Party]) {
   }
 
   for at in 0..line.size {
-    invariant identical(@office, old @office) and @now == old @now
     invariant @has_placed_emergencies(line)
     invariant lists_stranded(@office, @now.date, @parties, @parties.size, stranded)
     invariant strands_nobody(@office, @now.date, old @parties, @parties)
@@ -815,7 +807,6 @@ fn Plan.try_again(edit self, stranded: [Size], freed: Date) -> List<Size> {
   for done, at in stranded {
     spec next = stranded.get(done) else @parties.size
 
-    invariant identical(@office, old @office) and @now == old @now
     invariant serves_stranded(@office, @now, old @parties, @parties)
     invariant serves_in_order(@office, @now.date, old @parties, @parties)
     invariant lists_stranded(@office, @now.date, @parties, next, left)
