@@ -3,7 +3,8 @@
 A library, with a small command, that shares passport appointments between routine applicants and
 urgent travelers. It holds back places on each coming day for emergencies that haven't arrived yet,
 and releases them as the day nears. The desk gets appointments, offers of earlier dates and a list
-of travelers who can't be served in time.
+of travelers who can't be served in time. A traveler who has been seen is watched until their
+passports arrive.
 
 ## Try it
 
@@ -32,8 +33,9 @@ Aki Ito gets a place for a sudden trip, and a cancellation becomes an offer:
     id       when                         answer by
     silva *  2027-01-14 09:15-09:45 at A  2027-01-14
 
-The sheet goes on with who is waiting and each day's minutes. `--json` prints it as JSON, and
-`--dry-run` leaves the book unchanged. An intake with no replies or applicants prints it again.
+The sheet goes on with who is waiting, anyone who is watched, and each day's minutes. `--json`
+prints it as JSON, and `--dry-run` leaves the book unchanged. An intake with no replies or
+applicants prints it again.
 
 The exit code is 1 if the inputs contradict each other and 2 if a file is bad, and then nothing is
 saved. It's 3 if the plan was made but couldn't be printed.
@@ -43,7 +45,7 @@ A waiting traveler may never be listed as not in time if their trip passes durin
 runs.
 
 A run is refused if it would skip a day that has a confirmed appointment. If that run was really
-missed, set the intake's `skip_to` to its own date, and the skipped appointments leave the book. A
+missed, set the intake's `skip_to` to its own date, and the skipped appointments leave the line. A
 wrong date that skips no such day can't be told from a right one, and an earlier date is refused
 after it, so check the date and keep a copy of the book.
 
@@ -53,11 +55,36 @@ after it, so check the date and keep a copy of the book.
    day, down to nothing on the day itself.
 2. **Urgent travelers** are placed first, and only they may use the reserve. Each gets the last day
    that's in time, which leaves nearer days for those who must leave sooner.
-3. **Then everyone, in the order that they applied,** gets the earliest unreserved time from
+3. **Those who were just given a tight slot** are moved, in line order, to the last safe day with
+   room. Failing that, they get the earliest day with room, if the passports would arrive sooner. A
+   move may use the reserve, but never goes to the day of the run. After each one, the emergencies
+   that got nothing are tried again.
+4. **Then everyone, in the order that they applied,** gets the earliest unreserved time from
    tomorrow on. For someone who already has an appointment, it's only an offer. If a family needs
    more than has been released, the released time is saved up for it.
 
+Passports are *safe* if they'd still be in time arriving `spare_days` working days later, and
+*tight* if they're in time but not safe. A day is judged by express production, and standard is
+named only where it's safe or there's no trip. A tight appointment's `timing` is `tight`, and the
+sheet marks it TIGHT.
+
+A move never leaves an emergency in the same run without a slot. But **it can take time that a later
+run's emergency needed,** since it uses up the nearer days.
+
 NOTES.md has the finer rules and their limits.
+
+## Watching passports
+From the first run after the day of their appointment, a traveler is *watched*, with the service
+that was last named for them. They have no slot, but their id is still in use. Each run works out
+the arrival from its own production times, and shows it under `watched`. The watch ends in the first
+run that's dated after the arrival or the travel date, whichever is earlier.
+
+Passports that would be too late are also listed as not in time. The reason is `must_expedite` if
+expediting in this run would be in time, and otherwise `arrives_late`.
+
+A watched party can reply `cancel`, which ends the watch, or `expedite` if it's on standard. Its
+passports then arrive as if it had been seen for express on that run's date, or on their standard
+date if that's sooner. A missed appointment can be rebooked only up to the first run after its day.
 
 ## The files
 demo/ has an example of each. The **office** may change from run to run.
@@ -67,7 +94,7 @@ demo/ has an example of each. The **office** may change from run to run.
 | `shifts` | Each has a `counter`, when it `opens` and `closes`, and its `dates`. Use two for a day with a break. |
 | `production` | `standard_days`, `express_days` and `delivery_days`, in working days after the appointment. Optionally `holidays`, and a `weekend` other than `["saturday", "sunday"]`. |
 | `past_urgent` | How many people came with an urgent request on each past office day. |
-| `policy` | Optionally `minutes_per_person` (15), `cover_percent` (90), `urgent_days` (7) and `offer_days` (2). |
+| `policy` | Optionally `minutes_per_person` (15), `cover_percent` (90), `urgent_days` (7), `offer_days` (2) and `spare_days` (0). |
 
 The **intake** is what has reached the desk since the last run.
 
@@ -76,7 +103,7 @@ The **intake** is what has reached the desk since the last run.
 | `date`, `time` | When the run is. Give the time if the counters have already opened, since it's otherwise 00:00. |
 | `skip_to` | Optional. If it's the same as `date`, it confirms that days with appointments have gone by without a run. Any other date is ignored. |
 | `applicants` | Each has an `id` and the names of its `people`. Optionally a `travel_date`, dates that they `cannot_come`, and `"wants_earlier": false`. |
-| `replies` | By id, an `answer`: `accept` or `decline` an offer, `rebook` an appointment, or `cancel`. All but `cancel` name the slot's `date` and `time`. |
+| `replies` | By id, an `answer`: `accept` or `decline` an offer, `rebook` an appointment, `cancel`, or `expedite`. The first three name the slot's `date` and `time`. |
 
 To change an application, cancel it and apply again under a new id, at the end of the line. An
 intake that cancels an id and has an applicant with that id is refused. A cancellation goes to
@@ -115,6 +142,9 @@ pub fn run_day(edit book: Book, office: Office, intake: Intake) -> Report {
 - **An emergency is left with nothing** only if every slot that would do is at least partly taken.
   No such slot was given whole, in that run, to anyone but an emergency ahead of them. They might
   still have fitted if other emergencies had been placed differently, or an offer taken back.
+- **Moves** leave no emergency with nothing if it had a slot before them, and there are none with
+  `spare_days` 0. The slot that's chosen for a move is never today, and is on the last safe day with
+  room if there is one.
 - **The line** keeps its order from run to run, and newcomers join at its end. A party leaves it
   exactly when it cancels or its appointment's day has passed, unless it asks to rebook.
 - **Those waiting go first.** Nobody but an emergency is given a slot that would have done for a
@@ -133,20 +163,31 @@ pub fn run_day(edit book: Book, office: Office, intake: Intake) -> Report {
 - **An offer** is made only for an earlier day. It's kept until it lapses, is too late or loses its
   counter, or its party sends any reply, even one to rebook. That assumes that the book wasn't
   edited to put two parties in one slot.
+- **Who is watched** is exactly as described above, with the service that the book recorded, and no
+  id is used twice among the line and the watches. `expedite` is taken only from a watched party on
+  standard, and after a watch's first run the only other reply that's taken is `cancel`.
 - **An intake that's run twice in a row** is refused the second time, or leaves every appointment as
   it was, even if the office has changed.
 - **A run is refused** only for a reason that's true of its inputs.
 
 **Proved** of `reports.report`, for any plan:
-- It shows each appointment as it's booked, with the day that the passports arrive, and calls one in
-  time exactly when production and delivery can finish before the travel date. It names express
-  production only where standard would be too late.
+- It shows each appointment as it's booked, with the day that the passports arrive. It calls one
+  `in_time` exactly when it's safe, and `tight` when production and delivery can otherwise finish
+  before the travel date. It names express production only where standard isn't safe, and the book
+  records the same service.
 - Its offers are exactly the book's. It lists as not in time exactly the travelers whose appointment
-  is too late, and the urgent ones who have none. It lists as waiting exactly the others who have no
-  appointment.
-- For a traveler who isn't in time, it says whether they have an offer, or else whether even today
-  is too late. In every other case it says "no room", even if there's room that they can't have.
+  is too late and the urgent ones who have none, and then the watched whose passports are too late.
+  It lists as waiting exactly the others in line who have no appointment.
+- For a traveler in line who isn't in time, it says whether they have an offer, or else whether even
+  today is too late. In every other case it says "no room", even if there's room that they can't
+  have.
+- It shows each watch, by travel date and id, with its service, arrival and timing. It says
+  `must_expedite` exactly when the passports are too late on standard and express would be in time.
 - It shows each coming day that has a shift, once and in order, with the plan's own minutes.
+
+**Proved** of the two together: from the first run after a traveler's appointment day until their
+travel date, each run in which their passports would be too late lists them, unless they cancel or
+go back in line, or an earlier run has ended the watch.
 
 Who is urgent and which days are working days are proved too. The proofs are about calls that end,
 and don't rule out a panic, after which the command has saved nothing.
@@ -156,6 +197,10 @@ and don't rule out a panic, after which the command has saved nothing.
 - That a run's routine newcomers make no difference, in that run, to anyone who applied before them.
   They can still take time that a family could have used once more was released.
 - That an emergency gets the last day that's in time, and which part of a day a party gets.
+- That days to spare never leave an emergency without a slot that it would have had with
+  `spare_days` 0. The moves are proved not to, and the rest is tested by planning each run both
+  ways.
+- That each tight slot is moved when it should be, and where it goes if no safe day has room.
 - An offer's last day for an answer, and that it does lapse then.
 - Which ids, dates and shifts any other refusal names, and that a date before the last run or
   after every shift, an outsize family, a stranger's reply or a late acceptance is always
@@ -167,4 +212,6 @@ The command's files and printing are only tested too, including crashes and two 
 
 In one simulated 60-day season of a full office, in which everyone came alone, 150 travelers missed
 their trips with no reserve. With one, none did, and 102 of 1,180 places went unused. At 10
-counters, a run with 100,000 applications takes about a second and 150 MB.
+counters, a run with 100,000 applications takes about a second and 150 MB. Emergencies that got
+nothing are looked at after every move, so a run with over 50,000 of them and a year of moves took
+8 seconds.

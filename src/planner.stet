@@ -196,7 +196,7 @@ pub fn plan(book: Book, office: Office, intake: Intake) -> Plan {
   now = When { date: intake.date, time: intake.time }
   if book.last_run is some(last) and now < last { fail Refusal.before_last_run(last) }
 
-  // With a mistyped date, appointments would otherwise leave the book as ones that have passed.
+  // With a mistyped date, appointments would otherwise leave the line as ones that have passed.
   if intake.skip_to != now.date and book.first_day_skipped(now.date) is some(date) {
     fail Refusal.skips_appointments(date)
   }

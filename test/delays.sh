@@ -1,6 +1,6 @@
 #!/bin/sh
-# Plans for 100,000 travelers at 10 counters, with days to spare. First they're all emergencies, most
-# of whom get nothing, and are tried again after each move. Then they're all seen, and watched.
+# Plans for 100,000 travelers at 10 counters, with days to spare. First they're all emergencies, and
+# most get nothing and are tried again after each move. Then they're all seen, and watched.
 set -eu
 
 office() {
