@@ -1,10 +1,7 @@
 # Notes
 
 ## Open questions about the spec
-1. Should a service be fixed once its appointment has begun? A party is in line for the whole day of
-   its appointment, and is watched with the service that its last run in line named. So if a run
-   later that day has slower production, it can name express for passports that were ordered as
-   standard. The desk sees only that the service has changed, and the watch takes them as express.
+None.
 
 ## Rules that must always hold
 1. No day is promised more than it has: booked, offered and reserved minutes together never exceed
@@ -28,10 +25,19 @@
     would have given me with `spare_days` 0.
 13. After I've been seen, and until my watch ends, the desk is told in every run in which my
     passports would be too late.
+14. Changing my travel date never costs me my appointment or my place in line.
+15. Once my appointment has begun, its service changes only if I expedite.
 
 ## Other rules that a user would notice
 - A passport that would arrive on the travel date is too late.
-- Express production is named only where standard wouldn't be safe. It has no capacity limit.
+- Up to an appointment's start, express production is named only where standard wouldn't be safe. It
+  has no capacity limit.
+- In a run that's later than an appointment's start, its service is the one that was last named,
+  even if the trip has changed or gone by. If the book doesn't record one, it's the one that the
+  first such run would name for the travel date in the book. A party that rebooks has a service
+  named afresh.
+- A traveler whose appointment began earlier today is listed with `must_expedite` if only expediting
+  would be in time, and with `too_soon` if even that wouldn't.
 - A tight appointment or offer is in time for every rule but the move to a safer day. So it doesn't
   make its traveler urgent, list them as not in time, or get them the reserve in a later run.
 - Only a slot that an emergency was given in this run is moved, and only once, when its turn in line
@@ -47,8 +53,14 @@
 - A traveler who isn't urgent yet and has no appointment is shown as waiting.
 - A traveler who can't be served in time gets no appointment, and is tried again in each run. Once
   the trip has gone by, they're a routine applicant with the same place in line.
-- If production slows, an appointment that has become too late stands. Its traveler is listed, and
-  is offered a day that's in time when there is one, even with `wants_earlier` off.
+- If production slows or a trip is brought forward, an appointment that has become too late stands.
+  Its traveler is listed, and is offered a day that's in time when there is one, even with
+  `wants_earlier` off.
+- Neither `travel` nor `expedite` answers an offer. The offer stands, lapses or is withdrawn as it
+  would with no reply, going by the new travel date.
+- A party whose trip is put off keeps any appointment or offer that it was given from the reserve.
+- A travel date can be the date of the run. An earlier one is refused, even if it's the date that
+  the party already has. A trip can't be taken away by a reply.
 - A new urgent traveler may get an appointment and an offer of an earlier day in the same run.
 - Only an emergency gets a slot on the day of the run, and its appointment can begin at that minute.
   So the reserve's last share never reaches those who are waiting, nor does what's released for a
@@ -83,18 +95,19 @@
 - A skipped day is judged before the replies and the shifts, so even an appointment that the intake
   cancels or rebooks counts. Offers and empty days don't. In a book with no last run, any
   appointment before the intake's date counts.
-- An application is changed by canceling it and applying again, which gives up the appointment and
-  the place in line.
+- Apart from its travel date, an application is changed by canceling it and applying again, which
+  gives up the appointment and the place in line.
 - A party leaves the line on the first run after the day of its appointment. A traveler is then
-  watched, even if the day was skipped. Anyone else leaves the book, and their id is free.
-- A watched party's service is the one named in its last run in line. If the book doesn't record
-  one, it's the one that the first run after the appointment's day would name.
-- Replies are taken before any watch ends, and applicants after. So the run that ends a watch still
-  takes its `cancel` or `expedite`, and accepts a new applicant with its id unless it cancels.
+  watched, even if the day was skipped, and so is a party that sends its first travel date in that
+  run. Anyone else leaves the book, and their id is free.
+- Replies are taken before any watch ends, and applicants after. So the run that would end a watch
+  still takes its reply, and a new travel date can keep it going. A run that does end it accepts a
+  new applicant with its id, unless it cancels.
 - A watch that has ended doesn't begin again, even if production then slows.
-- After the first run in which a party is watched, only `cancel` and `expedite` are taken from it.
-  `expedite` is refused from a party that's on express or isn't watched, but not for being too late
-  to help.
+- After the first run in which a party is watched, only `cancel`, `expedite` and `travel` are taken
+  from it.
+- `expedite` is refused from a party that's on express, has no trip, or has no appointment that has
+  begun, but not for being too late to help.
 - One bad item refuses the whole run: an id in use, a travel date in the past, a family longer than
   every shift, a reply that doesn't match the book, overlapping shifts, an unknown field, or a date
   that's before the last run or after every shift.
