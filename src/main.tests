@@ -300,16 +300,17 @@ test "someone whose counter opens later is rebooked later on the same day" with 
   })
 }
 
-// Counter A has one place on each weekday from January 4 to February 5.
+// Counter A opens at 09:00 on each weekday from January 4 to February 5, by default for one place.
 fn write_weekdays(
   spare_days: u16 = 1,
   reserve: u32 = 1,
   standard_days: u16 = 15,
   express_days: u16 = 2,
+  closes: Str = "09:15",
 ) {
   weekdays = List.filled_by(33, n => 4 + n).filter(day => jan(day).weekday() <= 5)
   hours = Office {
-    shifts: [shift(weekdays, "09:00", "09:15")],
+    shifts: [shift(weekdays, "09:00", closes)],
     production: Production { standard_days, express_days, delivery_days: 1 },
     past_urgent: [reserve],
     policy: Policy { spare_days },
@@ -472,8 +473,7 @@ test "a traveler whose express passports are delayed is listed until the trip" w
       .starts_with("reserves: t: has left the line")
     expect refusal_of(intake_on(8, [applicant("t")]))
       == "reserves: t: another application has this id\n"
-    write_file("intake", reply_on(8, "t", `"cancel"`))
-    tried = json.decode<Report>(run_command("plan book office intake --json --dry-run").stdout)
+    tried = dry_report(reply_on(8, "t", `"cancel"`))
     expect tried.watched.is_empty() and tried.not_in_time.is_empty()
 
     last = report_after(intake_on(13))
@@ -500,5 +500,47 @@ test "in a book that records no service, a watch has the one that its first run 
     expect watched(report_after(intake_on(6))) == ["{expected} in_time"]
     write_weekdays(u16(1 - spare_days))
     expect watched(report_after(intake_on(7)))[0].starts_with(expected)
+  })
+}
+
+// There are two places a day, one of them reserved, and no days to spare.
+fn write_two_places(standard_days: u16 = 15) {
+  write_weekdays(spare_days: 0, standard_days: standard_days, closes: "09:30")
+}
+
+// Adds a time of day to an intake that has none.
+fn at_time(time: Str, intake: Str) -> Text { `{"time":"` + time + `",` + intake[1..] }
+
+fn dry_report(intake: Str) -> Report {
+  write_file("intake", intake)
+  json.decode<Report>(run_command("plan book office intake --json --dry-run").stdout)
+}
+
+const quiet_5th = `{"date":"2027-01-05"}`
+
+// r travels on January 29, and is to be seen at 09:00 on the 5th, the day of the last run.
+fn with_r_on_the_day(scene: fn()) {
+  with_tool(() => {
+    write_two_places()
+    expect booked(first_report([traveler("r", 29)])) == ["r 2027-01-05 09:00-09:15 at A"]
+    expect timings(report_after(quiet_5th)) == ["r 2027-01-05 standard 2027-01-27 in_time"]
+    scene()
+  })
+}
+
+test "a service is named afresh up to the appointment's start, and is then fixed" with scenarios {
+  with_r_on_the_day(() => {
+    write_two_places(standard_days: 17)
+    expect timings(dry_report(at_time("09:00", quiet_5th)))
+      == ["r 2027-01-05 express 2027-01-08 in_time"]
+    expect refusal_of(at_time("09:00", reply_on(5, "r", `"expedite"`))).starts_with("reserves: r: ")
+
+    begun = report_after(at_time("09:01", quiet_5th))
+    expect timings(begun) == ["r 2027-01-05 standard 2027-01-29 too_late"]
+    expect late_ones(begun) == ["r must_expedite"]
+
+    desk = report_after(intake_on(6))
+    expect watched(desk) == ["r standard 2027-01-29 too_late"]
+    expect late_ones(desk) == ["r must_expedite"]
   })
 }

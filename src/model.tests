@@ -6,7 +6,7 @@ import ./offices { Office }
 import ./parties { Appointment, Book, Offer, Party, Rebooking, Reply }
 import ./planner { Intake }
 import ./production { Service }
-import ./reports { NotInTime, Timing, Watched }
+import ./reports { NotInTime, Reason, Timing, Watched }
 import ./slots { ClockTime, Slot, When }
 import ./watches { Watch }
 
@@ -57,6 +57,10 @@ fn Model.carry(edit self, take party: Party) {
   today = @intake.date
   reply: Reply? = @intake.replies.get(party.application.id)
   if reply is some(:cancel) { return }
+  if party.appointment is some(held) and @has_begun(held.slot) and party.service is none {
+    party.service = @named_service(held.slot.date, party.application.travel_date)
+  }
+
   if reply is some(:accept(_)) and party.offer is some(offer) {
     party.appointment = Appointment { slot: offer.slot, booked_on: today }
   }
@@ -75,12 +79,11 @@ fn Model.carry(edit self, take party: Party) {
 
   if party.appointment is some(held) and held.slot.date < today {
     travel_date = party.application.travel_date else return
-    ordered = party.service else @outlook(held.slot.date, travel_date).0
     return @keep_watch(Watch {
       id: party.application.id,
       seen: held.slot.date,
       travel_date,
-      ordered,
+      ordered: @service(party, held.slot),
     })
   }
 
@@ -89,8 +92,7 @@ fn Model.carry(edit self, take party: Party) {
   }
 
   if party.offer is some(offer) {
-    has_begun = offer.slot.date == today and offer.slot.start.minute < @intake.time.minute
-    if offer.answer_by < today or has_begun {
+    if offer.answer_by < today or @has_begun(offer.slot) {
       party.application.wants_earlier = false
       party.offer = none
     } else if not @is_staffed(offer.slot) or not @is_in_time(party, offer.slot.date) {
@@ -99,6 +101,10 @@ fn Model.carry(edit self, take party: Party) {
   }
 
   @line.push(party)
+}
+
+fn Model.has_begun(self, slot: Slot) -> Bool {
+  slot.date < @intake.date or slot.date == @intake.date and slot.start.minute < @intake.time.minute
 }
 
 fn Model.keep_watch(edit self, take watch: Watch) {
@@ -114,11 +120,9 @@ fn Model.delivery(self, watch: Watch) -> Date {
 
 pub fn Model.saved_line(self) -> List<Party> {
   @line.map(party => {
-    travel_date = party.application.travel_date else return Party { ..party, service: none }
-    Party {
-      ..party,
-      service: party.appointment.map(held => @outlook(held.slot.date, travel_date).0),
-    }
+    held = party.appointment else return Party { ..party, service: none }
+    is_routine = party.application.travel_date is none and not @has_begun(held.slot)
+    Party { ..party, service: if is_routine { none } else { @service(party, held.slot) } }
   })
 }
 
@@ -244,11 +248,26 @@ fn Model.is_safe(self, party: Party, seen: Date) -> Bool {
   @timing(@arrival(:express, seen), travel) is :in_time
 }
 
-// Returns the service and the timing of an appointment.
-pub fn Model.outlook(self, seen: Date, travel_date: Date?) -> (Service, Timing) {
-  travel = travel_date else return (:standard, :no_trip)
-  if @timing(@arrival(:standard, seen), travel) is :in_time { return (:standard, :in_time) }
-  (:express, @timing(@arrival(:express, seen), travel))
+fn Model.named_service(self, seen: Date, travel_date: Date?) -> Service {
+  travel = travel_date else return :standard
+  if @timing(@arrival(:standard, seen), travel) is :in_time { :standard } else { :express }
+}
+
+fn Model.service(self, party: Party, slot: Slot) -> Service {
+  if not @has_begun(slot) {
+    return @named_service(slot.date, party.application.travel_date)
+  }
+
+  party.service else panic("it was fixed when the party was carried over")
+}
+
+// Returns the service, the arrival and the timing of a party's appointment.
+pub fn Model.outlook(self, party: Party) -> (Service, Date, Timing)? {
+  slot = (try party.appointment).slot
+  service = @service(party, slot)
+  arrives = @arrival(service, slot.date)
+  travel = party.application.travel_date else return (service, arrives, :no_trip)
+  (service, arrives, @timing(arrives, travel))
 }
 
 fn Model.is_served(self, party: Party) -> Bool {
@@ -269,10 +288,24 @@ fn Model.is_urgent(self, party: Party) -> Bool {
   })
 }
 
-pub fn Model.not_in_time(self) -> List<Text> {
-  @line
-    .filter(party => not @is_served(party) and (party.appointment is not none or @is_urgent(party)))
-    .map(party => party.application.id)
+pub fn Model.not_in_time(self) -> List<NotInTime> {
+  @line.filter_map(party => {
+    travel_date = try party.application.travel_date
+    is_late = if @outlook(party) is some((_, _, timing)) {
+      timing is :too_late
+    } else {
+      @is_urgent(party)
+    }
+
+    if not is_late { return none }
+    NotInTime { id: party.application.id, travel_date, reason: @reason(party) }
+  })
+}
+
+fn Model.reason(self, party: Party) -> Reason {
+  if party.offer is not none { return :must_accept_offer }
+  if not @is_in_time(party, @intake.date) { return :too_soon }
+  if party.appointment is some(held) and @has_begun(held.slot) { :must_expedite } else { :no_room }
 }
 
 pub fn Model.watch_list(self) -> List<Watched> {

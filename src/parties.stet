@@ -51,7 +51,7 @@ pub data Party {
   appointment: Appointment? = none,
   offer: Offer? = none,
   rebookings: List<Rebooking> = [],
-  service: Service? = none,  // What the last run named, if this was a traveler with an appointment.
+  service: Service? = none,  // The last run's, for a traveler's appointment or one that had begun.
 }
 
 // The parties are in the order that they applied, which is their order in line.
@@ -114,15 +114,20 @@ pub fn Party.would_take(self, date: Date) -> Bool {
   @can_come(date) and not (@appointment is some(appointment) and appointment.slot.date <= date)
 }
 
-// Returns the party with the service that the office names for it now, for a watch to begin with.
-pub fn Party.with_service(self, office: Office) -> Party {
-  service: Service? = if @appointment is some(held) and @application.travel_date is some(travel) {
-    office.service_for(held.slot.date, travel)
-  } else {
-    none
-  }
+pub fn Party.has_begun(self, now: When) -> Bool {
+  @appointment is some(held) and held.slot.begins() < now
+}
 
-  Party { ..self, service }
+// Returns the service of the party's appointment. Each run names it afresh until it has begun.
+pub fn Party.service_at(self, now: When, office: Office) -> Service? {
+  if @has_begun(now) and @service is some(fixed) { return fixed }
+  office.service_for((try @appointment).slot.date, @application.travel_date)
+}
+
+// Returns the party with its service recorded, unless it has no trip and is still to be seen.
+pub fn Party.with_service(self, now: When, office: Office) -> Party {
+  is_recorded = @application.travel_date is not none or @has_begun(now)
+  Party { ..self, service: if is_recorded { @service_at(now, office) } else { none } }
 }
 
 // Returns the offer that the party has gained, or else the appointment.

@@ -358,7 +358,7 @@ pub fn Plan.book(self) -> Book {
       }
   }
 
-  parties = @parties.map(party => party.with_service(@office))
+  parties = @parties.map(party => party.with_service(@now, @office))
   Book { last_run: @now, parties, watched: @watched }
 }
 
@@ -474,9 +474,10 @@ fn carried_over(
   for at, party in parties {
     invariant carries(office, staying(parties[..at], replies, now.date), replies, now, line)
 
-    var answered = party
+    // A service that the book doesn't record is fixed first, since the trip may be about to change.
+    var answered = if party.has_begun(now) { party.with_service(now, office) } else { party }
     if replies.get(party.application.id) is some(reply) {
-      answered = party.after_reply(reply, now, office) else continue
+      answered = answered.after_reply(reply, now, office) else continue
     }
 
     line.push(answered.carried_to(now, office.production) else continue)

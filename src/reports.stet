@@ -6,7 +6,7 @@ import ./parties { Party }
 import ./planner { Plan }
 import ./production { Production, Service, can_finish, can_finish_early }
 import ./promises { arrives_before, arrives_early, is_early_enough, is_emergency, is_on_express }
-import ./slots { Slot }
+import ./slots { Slot, When }
 import ./watches { Watch }
 
 pub data Report {
@@ -130,7 +130,7 @@ pub fn report(plan: Plan) -> Report {
   claim every day in result.days { adds_up(plan, day) }
 
   today = plan.now.date
-  bookings = plan.parties.filter_map(party => booking(party, plan.office, today))
+  bookings = plan.parties.filter_map(party => booking(party, plan.office, plan.now))
   watched = watch_list(plan)
   Report {
     date: today,
@@ -287,28 +287,37 @@ fn day_totals(plan: Plan) -> List<DayTotals> {
   })
 }
 
-fn booking(party: Party, office: Office, today: Date) -> Booking? {
+fn booking(party: Party, office: Office, now: When) -> Booking? {
   appointment = try party.appointment
   seen = appointment.slot.date
   travel_date = party.application.travel_date
-  service = office.service_for(seen, travel_date)
+  service = try party.service_at(now, office)
   Booking {
     id: party.id(),
     people: party.application.people,
     slot: appointment.slot,
-    is_new: appointment.booked_on == today,
+    is_new: appointment.booked_on == now.date,
     service,
     arrives: office.production.arrival(service, seen),
     travel_date,
-    timing: timing(office, service, seen, travel_date),
+    timing: timing(office, service, seen, travel_date, party.has_begun(now)),
   }
 }
 
-fn timing(office: Office, service: Service, seen: Date, travel_date: Date?) -> Timing {
+fn timing(
+  office: Office,
+  service: Service,
+  seen: Date,
+  travel_date: Date?,
+  has_begun: Bool,
+) -> Timing {
   travel = travel_date else return :no_trip
 
-  // Standard production is only named where it's safe.
-  if service is :standard or office.is_safe(service, seen, travel) { return :in_time }
+  // Until an appointment has begun, standard production is only named where it's safe.
+  if service is :standard and not has_begun or office.is_safe(service, seen, travel) {
+    return :in_time
+  }
+
   if office.production.is_in_time(service, seen, travel) { :tight } else { :too_late }
 }
 
@@ -347,6 +356,10 @@ fn not_in_time(plan: Plan, party: Party) -> NotInTime? {
 
   production = plan.office.production
   travel_date = try party.application.travel_date
+  if needs_expediting(plan, party) {
+    return NotInTime { id: party.id(), travel_date, reason: :must_expedite }
+  }
+
   if party.is_served(production) or waiting(plan, party) is not none { return none }
 
   reason: Reason = if party.offer is not none {
@@ -358,6 +371,13 @@ fn not_in_time(plan: Plan, party: Party) -> NotInTime? {
   }
 
   NotInTime { id: party.id(), travel_date, reason }
+}
+
+// Says whether the appointment is in time by express, but has begun with a service that isn't.
+fn needs_expediting(plan: Plan, party: Party) -> Bool {
+  party.has_begun(plan.now)
+    and party.is_served(plan.office.production)
+    and booking(party, plan.office, plan.now)?.timing == :too_late
 }
 
 fn watch_list(plan: Plan) -> List<Watched> {

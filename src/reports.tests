@@ -2,7 +2,7 @@ import ./offices { Office }
 import ./parties { Application, Book }
 import ./planner { Intake }
 import ./production { Production }
-import ./samples { applicant, jan, office, slot, traveler }
+import ./samples { applicant, at, jan, office, slot, traveler }
 
 fn first_plan(hours: Office, take applicants: List<Application>) -> Plan {
   planner.plan(Book.empty(), hours, Intake { date: jan(4), applicants })
@@ -52,4 +52,40 @@ test "an appointment stops counting as a success when production slows" {
   expect desk.appointments.map(entry => (entry.timing, entry.is_new)) == [(:too_late, false)]
   expect desk.not_in_time
     == [NotInTime { id: "ann", travel_date: jan(9), reason: :must_accept_offer }]
+}
+
+fn noon_plan(book: Book, hours: Office, day: Int) -> Plan {
+  planner.plan(book, hours, Intake { date: jan(day), time: at("12:00") })
+}
+
+fn outlooks(desk: Report) -> List<Text> {
+  desk.appointments.map(entry => "{entry.id} {entry.service} {entry.timing}")
+}
+
+test "once appointments have begun, their timing follows the service that was last named" {
+  var hours = office([5])
+  applicants = [traveler("ann", 17), traveler("bo", 9), traveler("cy", 18), traveler("di", 19)]
+  book = first_plan(hours, applicants).book()
+  hours.production = Production { ..hours.production, standard_days: 11, express_days: 3 }
+  hours.policy.spare_days = 1
+  desk = report(noon_plan(book, hours, 5))
+  expect outlooks(desk)
+    == ["bo express too_late", "ann standard too_late", "cy standard tight", "di standard in_time"]
+  expect desk.not_in_time.map(entry => "{entry.id} {entry.reason}")
+    == ["ann must_expedite", "bo too_soon"]
+}
+
+test "an appointment that has begun stays on express, even if its trip has gone by" {
+  var hours = office([6]), book = first_plan(hours, [traveler("ann", 12)]).book()
+  if each(false, true) {
+    hours.production.standard_days = 1
+  } else {
+    book.parties[0].application.travel_date = jan(5)
+  }
+
+  for _ in 0..2 {
+    planned = noon_plan(book, hours, 6)
+    expect report(planned).appointments.map(entry => entry.service) == [:express]
+    book = planned.book()
+  }
 }

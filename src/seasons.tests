@@ -68,7 +68,8 @@ fn draw_replies(edit rng: Rng, book: Book, edit intake: Intake) {
   for party in book.parties {
     if drawn_reply(edit rng, party, intake) is some(reply) { intake.replies[party.id()] = reply }
     has_been_seen = party.appointment is some(held) and held.slot.date < intake.date
-    if has_been_seen and party.service is some(:standard) and rng.below(6) == 0 {
+    is_on_standard = party.application.travel_date is not none and party.service is some(:standard)
+    if has_been_seen and is_on_standard and rng.below(6) == 0 {
       intake.replies[party.id()] = :expedite
     }
   }
@@ -174,16 +175,16 @@ fn compare(book: Book, hours: Office, intake: Intake) -> Book {
   expect planned.watched.sorted_by(watch => watch.id[..])
     == model.watched.sorted_by(watch => watch.id[..])
   expect desk.watched == model.watch_list()
-  late = model.late_arrivals()
-  expect desk.not_in_time.map(entry => entry.id)
-    == model.not_in_time() + late.map(entry => entry.id)
-  expect desk.not_in_time.last_items(late.size) == late
+  expect desk.not_in_time == model.not_in_time() + model.late_arrivals()
   expect desk.days.map(day => (day.date, day.reserved_minutes))
     == model.dates().map(date => (date, model.reserved_minutes(date)))
   expect desk.days.map(day => day.open_minutes)
     == model.dates().map(date => model.open_minutes(date))
   for entry in desk.appointments {
-    expect (entry.service, entry.timing) == model.outlook(entry.slot.date, entry.travel_date)
+    party =
+      model.line.first_where(other => other.id() == entry.id) else panic("the lines are equal")
+    expect entry.arrives is some(arrives)
+      and model.outlook(party) == (entry.service, arrives, entry.timing)
   }
 
   expect_no_harm(planned, model)
