@@ -544,3 +544,17 @@ test "a service is named afresh up to the appointment's start, and is then fixed
     expect late_ones(desk) == ["r must_expedite"]
   })
 }
+
+test "a traveler can expedite for the rest of the day of their appointment" with scenarios {
+  with_r_on_the_day(() => {
+    write_two_places(standard_days: 17)
+    intake = at_time("13:00", reply_on(5, "r", `"expedite"`))
+    desk = report_after(intake)
+    expect timings(desk) == ["r 2027-01-05 express 2027-01-08 in_time"]
+    expect desk.not_in_time.is_empty()
+    expect refusal_of(intake) == "reserves: r: is already on express\n"
+
+    write_two_places()
+    expect watched(report_after(intake_on(6))) == ["r express 2027-01-08 in_time"]
+  })
+}

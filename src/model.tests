@@ -75,7 +75,7 @@ fn Model.carry(edit self, take party: Party) {
   }
 
   if reply is some(:rebook(_)) { party.appointment = none }
-  if reply is not none { party.offer = none }
+  if reply is some(:accept(_) | :decline(_) | :rebook(_)) { party.offer = none }
 
   if party.appointment is some(held) and held.slot.date < today {
     travel_date = party.application.travel_date else return
@@ -87,6 +87,7 @@ fn Model.carry(edit self, take party: Party) {
     })
   }
 
+  if reply is some(:expedite) { party.service = :express }
   if party.application.travel_date is some(travel) and travel < today {
     party.application.travel_date = none
   }

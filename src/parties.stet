@@ -37,7 +37,7 @@ pub type Reply =
   | decline(When)  // I can't come on the day of this offer.
   | rebook(When)   // I give up this appointment, but not my place in line.
   | cancel         // I no longer need an appointment, or to be watched.
-  | expedite       // I've been seen, and want my standard passports made by express.
+  | expedite       // My appointment has begun, and I want express in place of standard.
 
 pub Reply is Json { tag = :member("answer") }
 
@@ -159,9 +159,11 @@ pub fn Party.after_reply(take self, reply: Reply, now: When, office: Office) -> 
     }
     :cancel => return none
     :expedite => {
-      has_been_seen = @appointment is some(held) and held.slot.date < now.date
-      if has_been_seen and @application.travel_date is not none { return none }
-      fail Refusal.not_watched(@id())
+      if not @has_begun(now) or @application.travel_date is none { fail Refusal.not_watched(@id()) }
+      if @appointment?.slot.date != now.date { return none }  // Its watch takes the reply.
+      if @service_at(now, office) == :express { fail Refusal.already_express(@id()) }
+      @service = :express
+      return self
     }
   }
 

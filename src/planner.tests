@@ -411,7 +411,7 @@ test "expediting is taken even in the run that ends the watch, and frees the id"
   expect plan(book, office([30]), intake).watched.is_empty()
 }
 
-test "only a watched party that's on standard can expedite" {
+test "only a traveler on standard whose appointment has begun can expedite" {
   var book = Book.empty()
   hours = office([5, 30])
   book.run(hours, 4, [traveler("ann", 9), applicant("bo"), traveler("cy", 20, 4)])
@@ -421,6 +421,30 @@ test "only a watched party that's on standard can expedite" {
   id = each("bo", "cy")
   expect book.reply(hours, 6, id, :expedite) fails Refusal.not_watched(id)
   expect book.reply(hours, 6, "di", :expedite) fails Refusal.not_in_book("di")
+}
+
+fn Book.reply_at_noon(edit self, hours: Office, day: Int, id: Str, reply: Reply) {
+  intake = Intake { date: jan(day), time: at("12:00"), replies: Map.of_pairs([(id, reply)]) }
+  self = plan(self, hours, intake).book()
+}
+
+test "on the day, a party with no trip can't expedite, and one that rebooks starts afresh" {
+  var book = book_on_the_day()
+  hours = office([5, 6])
+  expect book.reply_at_noon(hours, 5, "bo", :expedite) fails Refusal.not_watched("bo")
+  book.reply_at_noon(hours, 5, "ann", :expedite)
+  expect book.party("ann").service == :express
+
+  book.reply_at_noon(hours, 5, "ann", :rebook(when(5, "09:00")))
+  expect book.booked("ann") == slot(6, "09:00", "09:15") and book.party("ann").service == :standard
+}
+
+test "expediting on the day isn't an answer to an offer, which lapses" {
+  var book = Book.empty()
+  book.run(office([9]), 4, [traveler("ann", 25)])
+  book.run(office([6, 9]), 4)
+  book.reply_at_noon(office([9]), 9, "ann", :expedite)
+  expect book.offered("ann") is none and not book.party("ann").application.wants_earlier
 }
 
 test "a missed appointment can be rebooked in the first run after it, and no later" {

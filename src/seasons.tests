@@ -67,11 +67,10 @@ fn drawn_reply(edit rng: Rng, party: Party, intake: Intake) -> Reply? {
 fn draw_replies(edit rng: Rng, book: Book, edit intake: Intake) {
   for party in book.parties {
     if drawn_reply(edit rng, party, intake) is some(reply) { intake.replies[party.id()] = reply }
-    has_been_seen = party.appointment is some(held) and held.slot.date < intake.date
+    has_begun = party.appointment is some(held)
+      and (held.slot.date, held.slot.start) < (intake.date, intake.time)
     is_on_standard = party.application.travel_date is not none and party.service is some(:standard)
-    if has_been_seen and is_on_standard and rng.below(6) == 0 {
-      intake.replies[party.id()] = :expedite
-    }
+    if has_begun and is_on_standard and rng.below(6) == 0 { intake.replies[party.id()] = :expedite }
   }
 
   for watch in book.watched {
