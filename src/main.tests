@@ -558,3 +558,117 @@ test "a traveler can expedite for the rest of the day of their appointment" with
     expect watched(report_after(intake_on(6))) == ["r express 2027-01-08 in_time"]
   })
 }
+
+fn trip_on(day: Int, id: Str, travel_day: Int) -> Text {
+  reply_on(day, id, `"travel","travel_date":"` + "{jan(travel_day)}" + `"`)
+}
+
+fn offered(desk: Report) -> List<Text> {
+  desk.offers.map(offer => "{offer.id} {offer.slot.begins()} by {offer.answer_by}")
+}
+
+// a, b, c and d have no trips, and are booked for 09:00 on January 5, 6, 7 and 8.
+fn with_four_booked(scene: fn()) {
+  with_tool(() => {
+    write_two_places()
+    desk = first_report(["a", "b", "c", "d"].map(id => applicant(id)))
+    expect desk.appointments.map(entry => "{entry.id} {entry.slot.begins()}")
+      == ["a 2027-01-05 09:00", "b 2027-01-06 09:00", "c 2027-01-07 09:00", "d 2027-01-08 09:00"]
+    scene()
+  })
+}
+
+test "a party whose new trip is too soon keeps its appointment, and is offered one in time"
+    with scenarios {
+  with_four_booked(() => {
+    desk = report_after(trip_on(5, "d", 13))
+    expect timings(desk).has("d 2027-01-08 express 2027-01-13 too_late")
+    expect offered(desk) == ["d 2027-01-07 09:15 by 2027-01-07"]
+    expect late_ones(desk) == ["d must_accept_offer"]
+
+    accepted = report_after(reply_on(6, "d", `"accept","date":"2027-01-07","time":"09:15"`))
+    expect timings(accepted).has("d 2027-01-07 express 2027-01-12 in_time")
+    expect accepted.not_in_time.is_empty()
+  })
+}
+
+test "a service follows the travel date, and sending the same date changes nothing" with scenarios {
+  with_four_booked(() => {
+    desk = report_after(trip_on(5, "d", 15))
+    expect timings(desk).has("d 2027-01-08 express 2027-01-13 in_time")
+    expect not desk.offers.any(offer => offer.id == "d")
+    book = read_file("book")
+    expect report_after(trip_on(5, "d", 15)) == desk and read_file("book") == book
+    expect timings(report_after(trip_on(6, "d", 60)))
+      .has("d 2027-01-08 standard 2027-02-01 in_time")
+  })
+}
+
+test "a new travel date isn't an answer to an offer" with scenarios {
+  with_four_booked(() => {
+    offer = "c 2027-01-06 09:00 by 2027-01-06"
+    expect offered(report_after(reply_on(5, "b", `"cancel"`))).has(offer)
+    desk = report_after(trip_on(5, "c", 60))
+    expect timings(desk).has("c 2027-01-07 standard 2027-01-29 in_time")
+    expect offered(desk).has(offer)
+  })
+}
+
+test "a travel date can be today, but not earlier, missing or a stranger's" with scenarios {
+  with_four_booked(() => {
+    expect refusal_of(trip_on(5, "d", 4)) == "reserves: d: the travel date has already passed\n"
+    expect refusal_of(trip_on(5, "z", 13)).starts_with("reserves: z: ")
+    write_file("intake", reply_on(5, "d", each(`"travel"`, `"travel","travel_date":null`)))
+    expect run_command("plan book office intake").exit_code == 2
+
+    desk = report_after(trip_on(5, "d", 5))
+    expect timings(desk).has("d 2027-01-08 express 2027-01-13 too_late")
+    expect desk.offers.is_empty() and late_ones(desk) == ["d too_soon"]
+  })
+}
+
+test "a waiting party that now has a trip goes before a new emergency" with scenarios {
+  with_tool(() => {
+    write_weekdays(spare_days: 0)
+    expect first_report([applicant("w")]).waiting.map(entry => entry.id) == ["w"]
+    intake = Intake { ..json.decode<Intake>(trip_on(5, "w", 13)), applicants: [traveler("n", 13)] }
+    expect timings(report_after(json.encode(intake)))
+      == ["n 2027-01-06 express 2027-01-11 in_time", "w 2027-01-07 express 2027-01-12 in_time"]
+  })
+}
+
+test "a watch's timing and end go by the latest travel date" with scenarios {
+  with_r_on_the_day(() => {
+    expect watched(report_after(intake_on(6))) == ["r standard 2027-01-27 in_time"]
+    sooner = report_after(trip_on(7, "r", 20))
+    expect watched(sooner) == ["r standard 2027-01-27 too_late"]
+    expect late_ones(sooner) == ["r must_expedite"]
+
+    expect dry_report(intake_on(21)).watched.is_empty()
+    expect refusal_of(trip_on(21, "r", 20)) == "reserves: r: the travel date has already passed\n"
+    kept = report_after(trip_on(21, "r", 26))
+    expect watched(kept) == ["r standard 2027-01-27 too_late"]
+    expect late_ones(kept) == ["r arrives_late"]
+
+    later = report_after(trip_on(22, "r", 60))
+    expect watched(later) == ["r standard 2027-01-27 in_time"] and later.not_in_time.is_empty()
+    expect report_after(intake_on(27)).watched == later.watched
+    expect report_after(intake_on(28)).watched.is_empty()
+  })
+}
+
+test "a routine party that gets a trip after its appointment has begun is on standard"
+    with scenarios {
+  with_four_booked(() => {
+    _ = report_after(quiet_5th)
+    if each(false, true) {
+      desk = report_after(at_time("09:01", trip_on(5, "a", 15)))
+      expect timings(desk).has("a 2027-01-05 standard 2027-01-27 too_late")
+      expect late_ones(desk) == ["a must_expedite"]
+    }
+
+    desk = report_after(trip_on(6, "a", 15))
+    expect watched(desk) == ["a standard 2027-01-27 too_late"]
+    expect late_ones(desk) == ["a must_expedite"]
+  })
+}

@@ -61,6 +61,7 @@ fn Model.carry(edit self, take party: Party) {
     party.service = @named_service(held.slot.date, party.application.travel_date)
   }
 
+  if reply is some(:travel(trip)) { party.application.travel_date = trip.travel_date }
   if reply is some(:accept(_)) and party.offer is some(offer) {
     party.appointment = Appointment { slot: offer.slot, booked_on: today }
   }
@@ -111,6 +112,7 @@ fn Model.has_begun(self, slot: Slot) -> Bool {
 fn Model.keep_watch(edit self, take watch: Watch) {
   if @intake.replies.get(watch.id) is some(:cancel) { return }
   if @intake.replies.get(watch.id) is some(:expedite) { watch.expedited_on = @intake.date }
+  if @intake.replies.get(watch.id) is some(:travel(trip)) { watch.travel_date = trip.travel_date }
   if @intake.date <= min(@delivery(watch), watch.travel_date) { @watched.push(watch) }
 }
 

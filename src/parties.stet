@@ -38,8 +38,11 @@ pub type Reply =
   | rebook(When)   // I give up this appointment, but not my place in line.
   | cancel         // I no longer need an appointment, or to be watched.
   | expedite       // My appointment has begun, and I want express in place of standard.
+  | travel(Trip)   // This is now my travel date.
 
 pub Reply is Json { tag = :member("answer") }
+
+pub data Trip { travel_date: Date }
 
 // A reply that gave up an appointment whose counter had closed, and the run that took it. The party
 // may be given the same time at another counter, which that reply would match if it were run again.
@@ -136,7 +139,8 @@ pub fn Party.gained_since(self, was: Party) -> Slot? {
   if was.appointment is none { @appointment?.slot } else { none }
 }
 
-// Returns the party after its reply, or none if the reply takes it out of the line.
+// Returns the party after its reply, or none if the reply takes it out of the line. Expediting and
+// changing the trip leave any offer unanswered.
 pub fn Party.after_reply(take self, reply: Reply, now: When, office: Office) -> Party? {
   match reply {
     :accept(named) => {
@@ -163,6 +167,10 @@ pub fn Party.after_reply(take self, reply: Reply, now: When, office: Office) -> 
       if @appointment?.slot.date != now.date { return none }  // Its watch takes the reply.
       if @service_at(now, office) == :express { fail Refusal.already_express(@id()) }
       @service = :express
+      return self
+    }
+    :travel(trip) => {
+      @application.travel_date = trip.travel_date
       return self
     }
   }

@@ -211,6 +211,12 @@ pub fn plan(book: Book, office: Office, intake: Intake) -> Plan {
   }
 
   refuse_strangers(book, intake.replies)
+  for id, reply in intake.replies {
+    if reply is :travel(trip) and trip.travel_date < now.date {
+      fail Refusal.travel_date_passed(id)
+    }
+  }
+
   newcomers = intake.applicants.map(application => Party { application })
   line = carried_over(book.parties, intake.replies, now, office) + newcomers
   watched = still_watched(book, intake.replies, now.date, office)

@@ -1,4 +1,5 @@
-import ./production { Production, Weekday }
+import ./parties { Trip }
+import ./production { Production, Service, Weekday }
 import ./reserves { Policy }
 import ./samples { applicant, at, jan, office, shift, slot, traveler }
 
@@ -465,6 +466,36 @@ test "a traveler whose day is skipped is watched, even after declining an offer"
   var intake = Intake { date: jan(10), skip_to: jan(10) }
   intake.replies["ann"] = :decline(when(6, "09:00"))
   expect plan(book, office([30]), intake).watched.map(watch => watch.seen) == [jan(9)]
+}
+
+fn travels_on(day: Int) -> Reply { :travel(Trip { travel_date: jan(day) }) }
+
+test "a new travel date doesn't keep an offer from lapsing, and rules out no day" {
+  var book = book_with_offer()
+  book.reply(office([10, 11, 20]), 7, "ann", travels_on(40))
+  expect book.booked("ann") == slot(20, "09:00", "10:00") and book.offered("ann") is none
+  expect book.party("ann").application
+    == Application { ..traveler("ann", 40, 4), wants_earlier: false }
+}
+
+test "an offer that's too late for the new trip gives way to one that's in time" {
+  var book = book_with_offer()
+  book.reply(office([7, 10, 20]), 5, "ann", travels_on(12))
+  expect book.booked("ann") == slot(20, "09:00", "10:00")
+  expect book.offered("ann") == slot(7, "09:00", "10:00")
+}
+
+test "a new travel date doesn't change a service that has begun, even if it wasn't recorded" {
+  (old_day, new_day, service) = each((20, 10, Service.standard), (10, 20, Service.express))
+  var book = Book.empty()
+  hours = office([5, 30])
+  book.run(hours, 4, [traveler("ann", old_day)])
+  book.run(hours, 5)
+  if each(false, true) { book.parties[0].service = none }
+  if each(false, true) { book.reply_at_noon(hours, 5, "ann", travels_on(new_day)) }
+  book.reply(hours, 6, "ann", travels_on(new_day))
+  expect book.watched
+    == [Watch { id: "ann", seen: jan(5), travel_date: jan(new_day), ordered: service }]
 }
 
 // Every place is reserved, and a trip needs one day to spare.

@@ -39,7 +39,8 @@ pub Refusal is Shown {
       :already_rebooked(id, named) => "{id}: has already rebooked {named} in a run at this time; "
         + "to rebook again, give the intake a later time"
       :offer_has_passed(id) => "{id}: the time that was offered has already passed"
-      :has_left_line(id) => "{id}: has left the line, and can only cancel or expedite"
+      :has_left_line(id) =>
+        "{id}: has left the line, and can only cancel, expedite or change its trip"
       :not_watched(id) => "{id}: isn't watched, so there's nothing to expedite"
       :already_express(id) => "{id}: is already on express"
     }

@@ -25,7 +25,8 @@ test "a refusal names the party, the date or the shifts at fault" {
     == "ann: has already rebooked 2027-01-05 09:00 in a run at this time; "
       + "to rebook again, give the intake a later time"
   expect message(:offer_has_passed("ann")) == "ann: the time that was offered has already passed"
-  expect message(:has_left_line("ann")) == "ann: has left the line, and can only cancel or expedite"
+  expect message(:has_left_line("ann"))
+    == "ann: has left the line, and can only cancel, expedite or change its trip"
   expect message(:not_watched("ann")) == "ann: isn't watched, so there's nothing to expedite"
   expect message(:already_express("ann")) == "ann: is already on express"
 }

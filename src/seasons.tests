@@ -2,9 +2,10 @@
 // changing.
 import json
 import random { Rng }
+import time
 import ./model { Displaced, Model, model_of, slots_held, unconfirmed_skip }
 import ./offices { Office, Shift }
-import ./parties { Application, Book, Party, Reply }
+import ./parties { Application, Book, Party, Reply, Trip }
 import ./planner { Intake, Plan, plan }
 import ./production { Production, Weekday }
 import ./refusals { Refusal }
@@ -49,10 +50,15 @@ fn drawn_application(edit rng: Rng, id: Str, today: Int) -> Application {
   }
 }
 
+fn drawn_trip(edit rng: Rng, intake: Intake) -> Reply {
+  :travel(Trip { travel_date: jan(time.days_between(jan(0), intake.date) + rng.below(18)) })
+}
+
 fn drawn_reply(edit rng: Rng, party: Party, intake: Intake) -> Reply? {
   roll = rng.below(30)
   if roll == 0 { return :cancel }
   if roll == 1 { return :rebook((try party.appointment).slot.begins()) }
+  if roll > 26 { return drawn_trip(edit rng, intake) }
   named = (try party.offer).slot.begins()
   has_passed = (named.date, named.time) < (intake.date, intake.time)
   if roll < 8 {
@@ -76,6 +82,7 @@ fn draw_replies(edit rng: Rng, book: Book, edit intake: Intake) {
   for watch in book.watched {
     roll = rng.below(20)
     if roll == 0 { intake.replies[watch.id] = :cancel }
+    if roll is 1 | 2 { intake.replies[watch.id] = drawn_trip(edit rng, intake) }
     if roll > 16 and watch.service() is :standard { intake.replies[watch.id] = :expedite }
   }
 }
@@ -121,6 +128,20 @@ fn expect_newcomers_take_nothing(book: Book, intake: Intake, planned: Plan) {
   without = plan(book, planned.office, Intake { ..intake, applicants: urgent })
   in_line = planned.parties.size - intake.applicants.size
   expect planned.parties[..in_line] == without.parties[..in_line]
+}
+
+// Sending the travel date that a party already has is the same as sending nothing.
+fn expect_same_dates_change_nothing(book: Book, take intake: Intake, planned: Plan) {
+  trips = book.parties.filter_map(
+    party => (party.application.id, try party.application.travel_date)
+  ) + book.watched.map(watch => (watch.id, watch.travel_date))
+  for (id, travel_date) in trips {
+    if travel_date >= intake.date and not intake.replies.has(id) {
+      intake.replies[id] = :travel(Trip { travel_date })
+    }
+  }
+
+  expect plan(book, planned.office, intake).book() == planned.book()
 }
 
 // Whoever would have had an appointment or an offer that's in time with no days to spare, and is
@@ -190,6 +211,7 @@ fn compare(book: Book, hours: Office, intake: Intake) -> Book {
   expect_spare_days_strand_nobody(book, intake, planned)
   expect_time_to_answer(book, planned, model)
   expect_newcomers_take_nothing(book, intake, planned)
+  expect_same_dates_change_nothing(book, intake, planned)
   expect json.decode_saved<Book>(json.encode(planned.book())) == planned.book()
   planned.book()
 }

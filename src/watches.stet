@@ -28,10 +28,11 @@ pub fn Watch.begin(party: Party, reply: Reply?, today: Date, office: Office) -> 
   }
 
   seen = (try party.appointment).slot.date
-  travel_date = try party.application.travel_date
+  old_date = party.application.travel_date
+  travel_date = if reply is some(:travel(trip)) { trip.travel_date } else { try old_date }
   if seen >= today or reply is some(:accept(_) | :rebook(_) | :cancel) { return none }
 
-  ordered = party.service else office.service_for(seen, travel_date)
+  ordered = party.service else office.service_for(seen, old_date)
   var watch = Watch { id: party.application.id, seen, travel_date, ordered }
   if reply is some(:expedite) { watch.expedite(today) }
   watch
@@ -49,6 +50,7 @@ pub fn Watch.after_reply(take self, reply: Reply?, today: Date) -> Watch? {
     none => {}
     some(:cancel) => return none
     some(:expedite) => @expedite(today)
+    some(:travel(trip)) => @travel_date = trip.travel_date
     some(:accept(_) | :decline(_) | :rebook(_)) => fail Refusal.has_left_line(@id)
   }
 
