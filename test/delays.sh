@@ -50,3 +50,17 @@ office 700
 "$PROGRAM" plan book.json office.json last.json > last.txt
 test "$(grep -c ' standard .* TOO LATE$' last.txt)" = 100000
 test "$(grep -c 'expediting them today would be in time$' last.txt)" = 100000
+
+# Half of them bring their trips forward, and half put them off until the passports have arrived.
+awk 'BEGIN {
+  printf "{\"date\":\"2027-12-28\",\"replies\":{"
+  for (n = 0; n < 100000; n++) {
+    trip = n % 2 ? "2031-01-01" : "2028-06-01"
+    printf "%s\"p%d\":{\"answer\":\"travel\",\"travel_date\":\"%s\"}", (n ? "," : ""), n, trip
+  }
+  print "}}"
+}' > trips.json
+
+"$PROGRAM" plan book.json office.json trips.json > trips.txt
+test "$(grep -c ' standard .* 2031-01-01$' trips.txt)" = 50000
+test "$(grep -c ' standard .* 2028-06-01 TOO LATE$' trips.txt)" = 50000

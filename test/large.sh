@@ -1,5 +1,5 @@
 #!/bin/sh
-# Plans two days for a very large office: 10 counters for 336 days, and 100,000 applications, which
+# Plans three days for a very large office: 10 counters for 336 days, and 100,000 applications, which
 # is more than there's room for. On the second day a tenth of them cancel.
 set -eu
 
@@ -43,3 +43,23 @@ done
 grep -q '^Cannot be served in time:$' first.txt
 grep -q '^Waiting:$' first.txt
 grep -q '^Offers of earlier dates:$' second.txt
+
+# On the third day, everyone who is still in line has a new travel date.
+awk 'BEGIN {
+  printf "{\"date\":\"2027-01-06\",\"replies\":{"
+  for (n = 0; n < 100000; n++) if (n % 10 != 1 || n % 9 == 0) {
+    trip = sprintf("2027-%02d-%02d", 1 + n % 12, 6 + n % 19)
+    printf "%s\"p%d\":{\"answer\":\"travel\",\"travel_date\":\"%s\"}", (n ? "," : ""), n, trip
+  }
+  print "}}"
+}' > third.json
+
+"$PROGRAM" plan book.json office.json third.json > third.txt
+
+# The appointments from that day on are the ones that there were, and perhaps more.
+booked() { awk '/^Appointments:/, /^$/ { sub(/ \*/, ""); if ($2 >= "2027-01-06") print $1, $2, $3, $5 }' "$1" | sort; }
+booked second.txt > before.txt
+booked third.txt > after.txt
+test "$(wc -l < before.txt)" -gt 50000
+test -z "$(comm -23 before.txt after.txt)"
+grep -q ' TOO LATE$' third.txt
