@@ -19,7 +19,8 @@ pub fn tells_the_desk(book: Book, office: Office, intake: Intake) -> ProofOnly<B
   }
 
   prove every was in book.parties {
-    if first_watch(office, was, intake.date) is some(watch) {
+    if first_watch(office, was, intake.replies.get(was.application.id), intake.date)
+        is some(watch) {
       is_kept(planned.watched, office, intake, watch)
     }
   } by {
@@ -29,7 +30,8 @@ pub fn tells_the_desk(book: Book, office: Office, intake: Intake) -> ProofOnly<B
   proof_only(
     (every was in book.watched { is_told(desk, office, intake, was) })
       and every was in book.parties {
-        if first_watch(office, was, intake.date) is some(watch) {
+        if first_watch(office, was, intake.replies.get(was.application.id), intake.date)
+            is some(watch) {
           is_told(desk, office, intake, watch)
         }
       }
@@ -61,12 +63,13 @@ proof fn keeps_late_watch(book: Book, office: Office, intake: Intake, was: Watch
 
 proof fn begins_late_watch(book: Book, office: Office, intake: Intake, was: Party) {
   require book.parties.has(was)
-  claim if first_watch(office, was, intake.date) is some(watch) {
+  claim if first_watch(office, was, intake.replies.get(was.application.id), intake.date)
+      is some(watch) {
     is_kept(watching(book, office, intake.replies, intake.date), office, intake, watch)
   }
 
   if answered(
-    first_watch(office, was, intake.date),
+    first_watch(office, was, intake.replies.get(was.application.id), intake.date),
     intake.replies.get(was.application.id),
     intake.date,
   ) is some(watch) {

@@ -3,7 +3,9 @@ import time { Date }
 import ./offices { Office, is_staffed }
 import ./parties { Book, Id, Party, Rebooking, Reply }
 import ./planner { Intake }
-import ./promises { clash, first_watch, has_one_each, is_on_express, staying, watching }
+import ./promises {
+  clash, first_watch, has_one_each, has_started, is_on_express, service_due, staying, watching,
+}
 import ./refusals { Refusal }
 import ./slots { Slot, When, are_apart }
 import ./watches { Watch }
@@ -41,9 +43,9 @@ pub spec fn is_justified(refusal: Refusal, book: Book, office: Office, intake: I
           or every date in shift.dates { date < intake.date }
       }
     }
-    :travel_date_passed(id) => any application in intake.applicants {
+    :travel_date_passed(id) => (any application in intake.applicants {
       application.id == id and application.travel_date is some(travel) and travel < intake.date
-    }
+    }) or intake.replies.get(id) is some(:travel(trip)) and trip.travel_date < intake.date
     :not_in_book(id) => (any sender, _ in intake.replies { sender == id })
       and (every was in book.parties { was.application.id != id })
       and every was in book.watched { was.id != id }
@@ -51,12 +53,22 @@ pub spec fn is_justified(refusal: Refusal, book: Book, office: Office, intake: I
       | :no_such_appointment(_, _)
       | :already_rebooked(_, _)
       | :not_watched(_)
-      | :offer_has_passed(_) => any was in book.parties {
-        intake.replies.get(was.application.id) is some(reply)
-          and is_mismatch(refusal, was, reply, now)
-      }
-    :has_left_line(_) | :already_express(_) =>
-      is_about_watch(refusal, book, office, intake.replies, intake.date)
+      | :offer_has_passed(_) => is_about_line(refusal, book.parties, office, intake.replies, now)
+    :has_left_line(_) => is_about_watch(refusal, book, office, intake.replies, intake.date)
+    :already_express(_) => is_about_line(refusal, book.parties, office, intake.replies, now)
+      or is_about_watch(refusal, book, office, intake.replies, intake.date)
+  }
+}
+
+pub spec fn is_about_line(
+  refusal: Refusal,
+  parties: [Party],
+  office: Office,
+  replies: Map<Id, Reply>,
+  now: When,
+) -> Bool {
+  any was in parties {
+    replies.get(was.application.id) is some(reply) and is_mismatch(refusal, office, was, reply, now)
   }
 }
 
@@ -71,13 +83,13 @@ pub spec fn is_about_watch(
     or refusal is :already_express(id)
       and replies.get(id) is some(:expedite)
       and any was in book.parties {
-        was.application.id == id and first_watch(office, was, today)?.ordered == :express
+        was.application.id == id and first_watch(office, was, :expedite, today)?.ordered == :express
       }
 }
 
 // Says that this reply, if there is one, works for a party that was watched in an earlier run.
 pub spec fn is_taken(was: Watch, reply: Reply?) -> Bool {
-  reply is none | some(:cancel) or reply is some(:expedite) and not is_on_express(was)
+  reply is none | some(:cancel | :travel(_)) or reply is some(:expedite) and not is_on_express(was)
 }
 
 // Says that the refusal names what's wrong with a watched party's reply.
@@ -97,7 +109,13 @@ pub spec fn is_skipped(book: Book, today: Date, date: Date) -> Bool {
 }
 
 // Says that the refusal names something that's wrong with this party's reply.
-pub spec fn is_mismatch(refusal: Refusal, was: Party, reply: Reply, now: When) -> Bool {
+pub spec fn is_mismatch(
+  refusal: Refusal,
+  office: Office,
+  was: Party,
+  reply: Reply,
+  now: When,
+) -> Bool {
   match refusal {
     :no_such_offer(id, _) => id == was.application.id
       and reply is :accept(named) | :decline(named)
@@ -109,17 +127,19 @@ pub spec fn is_mismatch(refusal: Refusal, was: Party, reply: Reply, now: When) -
       and reply is :rebook(named)
       and was.rebookings.has(Rebooking { named, run: now })
     :not_watched(id) =>
-      id == was.application.id and reply is :expedite and not has_been_seen(was, now.date)
+      id == was.application.id and reply is :expedite and not has_been_seen(was, now)
+    :already_express(id) => id == was.application.id
+      and reply is :expedite
+      and has_been_seen(was, now)
+      and service_due(office, now, was) == :express
     :offer_has_passed(id) => id == was.application.id and reply is :accept(named) and named < now
     else => false
   }
 }
 
-// Says that the party is a traveler, and that the day of its appointment has passed.
-pub spec fn has_been_seen(was: Party, today: Date) -> Bool {
-  was.application.travel_date is not none
-    and was.appointment is some(held)
-    and held.slot.date < today
+// Says that the party is a traveler, and that its appointment has begun.
+pub spec fn has_been_seen(was: Party, now: When) -> Bool {
+  was.application.travel_date is not none and has_started(was, now)
 }
 
 // The appointment that a party has once its reply is taken.

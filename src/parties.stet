@@ -3,6 +3,7 @@ import json { Json }
 import time { Date }
 import ./offices { Office }
 import ./production { Production, Service }
+import ./promises { service_due }
 import ./refusals { Refusal }
 import ./slots { Slot, When }
 import ./watches { Watch }
@@ -123,6 +124,8 @@ pub fn Party.has_begun(self, now: When) -> Bool {
 
 // Returns the service of the party's appointment. Each run names it afresh until it has begun.
 pub fn Party.service_at(self, now: When, office: Office) -> Service? {
+  claim result == service_due(office, now, self)
+
   if @has_begun(now) and @service is some(fixed) { return fixed }
   office.service_for((try @appointment).slot.date, @application.travel_date)
 }

@@ -6,15 +6,15 @@ import json { Json }
 import time { Date }
 import ./calendars { Calendar }
 import ./grounds {
-  agreed_slot, cannot_seat, has_been_seen, is_about_watch, is_justified, is_mismatch, is_taken,
+  agreed_slot, cannot_seat, has_been_seen, is_about_line, is_about_watch, is_justified, is_taken,
 }
-import ./offices { Office, counter_time, is_staffed, needs_express, reserve_due }
+import ./offices { Office, counter_time, is_staffed, reserve_due }
 import ./parties { Application, Appointment, Book, Id, Offer, Party, Reply, promised }
 import ./promises {
   are_staffed, begun, clash, continued, could_attend, first_watch, gets_in_turn, has_no_clash,
-  has_one_each, holds, honors, is_early_enough, is_emergency, is_later, is_safe_day, is_settled,
-  is_standing, is_stranded, is_timely, is_to_come, is_vacant, staying, suits, watching,
-  would_prefer,
+  has_one_each, has_started, holds, honors, is_early_enough, is_emergency, is_later, is_safe_day,
+  is_settled, is_standing, is_stranded, is_timely, is_to_come, is_vacant, leaves_offer, service_due,
+  staying, suits, watching, would_prefer,
 }
 import ./refusals { Refusal }
 import ./slots { ClockTime, Slot, When, are_apart }
@@ -108,6 +108,26 @@ pub fn plan(book: Book, office: Office, intake: Intake) -> Plan {
     }
   }
 
+  // A new travel date is taken unless it has passed, and never costs a party its appointment.
+  claim if succeeds {
+    every _, reply in intake.replies {
+      if reply is :travel(trip) { trip.travel_date >= intake.date }
+    }
+  }
+
+  claim if succeeds {
+    every was in book.parties {
+      if intake.replies.get(was.application.id) is some(:travel(trip))
+          and not (was.appointment is some(held) and held.slot.date < intake.date) {
+        any party in result.parties {
+          party.application.id == was.application.id
+            and party.application.travel_date == trip.travel_date
+            and (was.appointment is none or party.appointment == was.appointment)
+        }
+      }
+    }
+  }
+
   // A party whose counter the office takes away can still be given that day.
   claim if succeeds {
     every at, was in stayers {
@@ -169,8 +189,8 @@ pub fn plan(book: Book, office: Office, intake: Intake) -> Plan {
     result.watched == watching(book, office, intake.replies, intake.date)
   }
 
-  // After that first run they can only cancel or expedite, and only a watched party on standard can
-  // expedite.
+  // After that first run they can only cancel, expedite or change their trip. Only a traveler on
+  // standard whose appointment has begun can expedite.
   claim if succeeds {
     every was in book.watched { is_taken(was, intake.replies.get(was.id)) }
   }
@@ -178,7 +198,7 @@ pub fn plan(book: Book, office: Office, intake: Intake) -> Plan {
   claim if succeeds {
     every was in book.parties {
       if intake.replies.get(was.application.id) is some(:expedite) {
-        first_watch(office, was, intake.date)?.ordered == :standard
+        has_been_seen(was, result.now) and service_due(office, result.now, was) == :standard
       }
     }
   }
@@ -245,7 +265,7 @@ pub fn plan(book: Book, office: Office, intake: Intake) -> Plan {
   prove if cannot_seat(office, to_seat) { cannot_seat(office, agreed) }
   proof replies_cause_no_clash(stayers, line)
   prove every at in stayers.size..line.size {
-    intake.replies.get(line[at].application.id) is none | some(:decline(_) | :expedite)
+    intake.replies.get(line[at].application.id) is none | some(:decline(_) | :expedite | :travel(_))
   }
 
   share_out(office, now, line, watched)
@@ -327,6 +347,9 @@ fn share_out(office: Office, now: When, line: [Party], watched: [Watch]) -> Plan
   for at in 0..line.size {
     invariant planned.keeps_reserves(line, 0)
     invariant planned.turns_away_fairly(line, at)
+    invariant every i, party in planned.parties {
+      has_gained_nothing(line[i], party) or i < at and is_rescued(office, now, line[i], party)
+    }
 
     invariant every later in at..line.size {
       every slot: Slot {
@@ -358,10 +381,12 @@ pub fn Plan.book(self) -> Book {
   claim result.last_run == @now and identical(result.watched, @watched)
   claim result.parties.size == @parties.size and every at, party in result.parties {
     identical(party, Party { ..@parties[at], service: party.service })
-      and if party.appointment is some(held) and party.application.travel_date is some(travel) {
-        party.service is some(service)
-          and (service is :express) == needs_express(@office, held.slot.date, travel)
-      }
+      and party.service
+        == if party.application.travel_date is none and not has_started(party, @now) {
+          none
+        } else {
+          service_due(@office, @now, @parties[at])
+        }
   }
 
   parties = @parties.map(party => party.with_service(@now, @office))
@@ -452,7 +477,10 @@ fn carried_over(
 
   claim if succeeds {
     every was in parties {
-      if replies.get(was.application.id) is some(:expedite) { has_been_seen(was, now.date) }
+      if replies.get(was.application.id) is some(:expedite) {
+        has_been_seen(was, now)
+          and (was.appointment?.slot.date != now.date or service_due(office, now, was) == :standard)
+      }
     }
   }
 
@@ -462,23 +490,24 @@ fn carried_over(
     }
   }
 
-  claim if fails refusal {
-    any was in parties {
-      replies.get(was.application.id) is some(reply) and is_mismatch(refusal, was, reply, now)
-    }
-  }
+  claim if fails refusal { is_about_line(refusal, parties, office, replies, now) }
 
   claim if succeeds {
     every at, was in staying(parties, replies, now.date) {
       (result[at].offer is none
           and not is_standing(office.production, now, was, replies.get(was.application.id)))
-        or result[at].offer == was.offer and replies.get(was.application.id) is none
+        or result[at].offer == was.offer and leaves_offer(replies.get(was.application.id))
     }
   }
 
   var line = List<Party>()
   for at, party in parties {
     invariant carries(office, staying(parties[..at], replies, now.date), replies, now, line)
+    invariant every i, was in staying(parties[..at], replies, now.date) {
+      (line[i].offer is none
+          and not is_standing(office.production, now, was, replies.get(was.application.id)))
+        or line[i].offer == was.offer and leaves_offer(replies.get(was.application.id))
+    }
 
     // A service that the book doesn't record is fixed first, since the trip may be about to change.
     var answered = if party.has_begun(now) { party.with_service(now, office) } else { party }
@@ -504,7 +533,7 @@ fn still_watched(book: Book, replies: Map<Id, Reply>, today: Date, office: Offic
   claim if succeeds {
     every was in book.parties {
       if replies.get(was.application.id) is some(:expedite) {
-        first_watch(office, was, today)?.ordered != :express
+        first_watch(office, was, :expedite, today)?.ordered != :express
       }
     }
   }

@@ -72,6 +72,7 @@ spec fn only_adds(office: Office, before: [Party], after: [Party]) -> Bool {
 spec fn gains(office: Office, was: Party, party: Party) -> Bool {
   identical(party.application, was.application)
     and identical(party.rebookings, was.rebookings)
+    and party.service == was.service
     and (party.appointment == was.appointment
       or was.appointment is none
         and party.appointment is some(held)
@@ -126,6 +127,7 @@ spec fn Plan.has_placed_emergencies(self, line: [Party]) -> Bool {
 spec fn has_gained_nothing(was: Party, party: Party) -> Bool {
   identical(party.application, was.application)
     and identical(party.rebookings, was.rebookings)
+    and party.service == was.service
     and party.appointment == was.appointment
     and (party.offer is none or party.offer == was.offer)
 }
@@ -134,6 +136,7 @@ spec fn has_gained_nothing(was: Party, party: Party) -> Bool {
 spec fn is_rescued(office: Office, now: When, was: Party, party: Party) -> Bool {
   identical(party.application, was.application)
     and identical(party.rebookings, was.rebookings)
+    and party.service == was.service
     and is_emergency(office, now.date, party.application)
     and match (was.appointment, party.appointment, party.offer) {
       (none, some(held), none) =>

@@ -20,26 +20,59 @@ pub spec fn staying(parties: [Party], replies: Map<Id, Reply>, today: Date) -> [
   parties.filter(was => not leaves(was, replies.get(was.application.id), today))
 }
 
-// Says that `party` is the same people as `was`, with the appointment that they last agreed to, and
-// nothing on a day that they've just turned down.
+// Says that `party` is the same people as `was`, with the appointment that they last agreed to, any
+// service that's fixed, and nothing on a day that they've just turned down.
 pub spec fn honors(office: Office, was: Party, reply: Reply?, now: When, party: Party) -> Bool {
-  remembers(office, was, reply, now.date, party.application) and match reply {
-    some(:accept(named)) => was.offer is some(offer)
-      and offer.slot.begins() == named
-      and party.appointment?.slot == offer.slot
-    some(:decline(named)) => was.offer?.slot.begins() == named
-      and party.offer?.slot.date != named.date
-      and (was.appointment is none or party.appointment == was.appointment)
-    some(:rebook(named)) => was.appointment?.slot.begins() == named
-      and not was.rebookings.has(Rebooking { named, run: now })
-      and if is_covered(office, was) {
-        party.appointment?.slot.date != named.date and party.offer?.slot.date != named.date
-      } else {
-        party.rebookings.has(Rebooking { named, run: now })
-      }
-    else => was.appointment is none or party.appointment == was.appointment
-  }
+  remembers(office, was, reply, now.date, party.application)
+    and match reply {
+      some(:accept(named)) => was.offer is some(offer)
+        and offer.slot.begins() == named
+        and party.appointment?.slot == offer.slot
+      some(:decline(named)) => was.offer?.slot.begins() == named
+        and party.offer?.slot.date != named.date
+        and (was.appointment is none or party.appointment == was.appointment)
+      some(:rebook(named)) => was.appointment?.slot.begins() == named
+        and not was.rebookings.has(Rebooking { named, run: now })
+        and if is_covered(office, was) {
+          party.appointment?.slot.date != named.date and party.offer?.slot.date != named.date
+        } else {
+          party.rebookings.has(Rebooking { named, run: now })
+        }
+      else => was.appointment is none or party.appointment == was.appointment
+    }
+    and if keeps_begun(was, reply, now) { party.service == fixed_service(office, was, reply, now) }
 }
+
+pub spec fn has_started(party: Party, now: When) -> Bool {
+  party.appointment is some(held) and not is_to_come(held.slot, now)
+}
+
+// Says that the party's appointment has begun, and that its reply doesn't ask for another.
+pub spec fn keeps_begun(was: Party, reply: Reply?, now: When) -> Bool {
+  has_started(was, now) and reply is not some(:accept(_) | :rebook(_))
+}
+
+// The service that such an appointment has once the reply is taken.
+pub spec fn fixed_service(office: Office, was: Party, reply: Reply?, now: When) -> Service? {
+  if reply is some(:expedite) { :express } else { service_due(office, now, was) }
+}
+
+// The service of a party's appointment. Once that has begun, it's the one that the book records.
+pub spec fn service_due(office: Office, now: When, party: Party) -> Service? {
+  named = service_named(office, (try party.appointment).slot.date, party.application.travel_date)
+  if has_started(party, now) { party.service else named } else { named }
+}
+
+pub spec fn service_named(office: Office, seen: Date, travel_date: Date?) -> Service {
+  if needs_express(office, seen, travel_date) { :express } else { :standard }
+}
+
+// The travel date that a party has once its reply is taken.
+pub spec fn latest_trip(was: Party, reply: Reply?) -> Date? {
+  if reply is some(:travel(trip)) { trip.travel_date } else { was.application.travel_date }
+}
+
+pub spec fn leaves_offer(reply: Reply?) -> Bool { reply is none | some(:expedite | :travel(_)) }
 
 // Says that an application still has all that the party has told the office. It loses a trip once
 // that has gone by, and its wish for an earlier date only by leaving an offer unanswered.
@@ -51,12 +84,13 @@ pub spec fn remembers(
   application: Application,
 ) -> Bool {
   told = was.application
-  has_gone_by = told.travel_date is some(travel) and travel < today
+  travel_date = latest_trip(was, reply)
+  has_gone_by = travel_date is some(travel) and travel < today
   application.id == told.id
     and application.people == told.people
-    and application.travel_date == (if has_gone_by { none } else { told.travel_date })
+    and application.travel_date == (if has_gone_by { none } else { travel_date })
     and (application.wants_earlier == told.wants_earlier
-      or told.wants_earlier and was.offer is not none and reply is none)
+      or told.wants_earlier and was.offer is not none and leaves_offer(reply))
     and every date: Date {
       application.cannot_come.has(date)
         == (told.cannot_come.has(date) or turns_down(office, was, reply, date))
@@ -134,10 +168,10 @@ pub spec fn is_timely(now: When, was: Party, party: Party) -> Bool {
 // Says that an offer is unanswered, hasn't lapsed, and is still in time.
 pub spec fn is_standing(production: Production, now: When, was: Party, reply: Reply?) -> Bool {
   was.offer is some(offer)
-    and reply is none
+    and leaves_offer(reply)
     and offer.answer_by >= now.date
     and is_to_come(offer.slot, now)
-    and if was.application.travel_date is some(travel) {
+    and if latest_trip(was, reply) is some(travel) {
       can_finish(production, :express, offer.slot.date, travel)
     }
 }
@@ -272,11 +306,12 @@ pub spec fn is_on_express(watch: Watch) -> Bool {
   watch.ordered is :express or watch.expedited_on is not none
 }
 
-// The watch that a traveler is due once their appointment's day has passed, before any reply.
-pub spec fn first_watch(office: Office, was: Party, today: Date) -> Watch? {
+// The watch that a traveler is due once their appointment's day has passed. A reply can give its
+// travel date, but has no say in what was ordered.
+pub spec fn first_watch(office: Office, was: Party, reply: Reply?, today: Date) -> Watch? {
   seen = (try was.appointment).slot.date
-  travel_date = try was.application.travel_date
-  named: Service = if needs_express(office, seen, travel_date) { :express } else { :standard }
+  travel_date = try latest_trip(was, reply)
+  named = service_named(office, seen, was.application.travel_date)
   if seen < today {
     Watch { id: was.application.id, seen, travel_date, ordered: was.service else named }
   } else {
@@ -290,6 +325,7 @@ pub spec fn answered(watch: Watch?, reply: Reply?, today: Date) -> Watch? {
   match reply {
     some(:cancel) | some(:accept(_)) | some(:rebook(_)) => none
     some(:expedite) => Watch { ..was, expedited_on: today }
+    some(:travel(trip)) => Watch { ..was, travel_date: trip.travel_date }
     else => was
   }
 }
@@ -313,7 +349,8 @@ pub spec fn begun(
   today: Date,
 ) -> [Watch] {
   parties.filter_map(was => {
-    answered(first_watch(office, was, today), replies.get(was.application.id), today)
+    reply = replies.get(was.application.id)
+    answered(first_watch(office, was, reply, today), reply, today)
   })
 }
 

@@ -5,7 +5,10 @@ import ./offices { Office, counter_time, is_open, needs_express }
 import ./parties { Party }
 import ./planner { Plan }
 import ./production { Production, Service, can_finish, can_finish_early }
-import ./promises { arrives_before, arrives_early, is_early_enough, is_emergency, is_on_express }
+import ./promises {
+  arrives_before, arrives_early, has_started, is_early_enough, is_emergency, is_on_express,
+  is_to_come, service_due,
+}
 import ./slots { Slot, When }
 import ./watches { Watch }
 
@@ -72,17 +75,18 @@ pub fn report(plan: Plan) -> Report {
         and can_finish(plan.office.production, entry.service, entry.slot.date, travel))
   }
 
-  // And nobody is told that they're too late if express production would do.
+  // And nobody who is still to be seen is told that they're too late if express would do.
   claim every entry in result.appointments {
-    if entry.travel_date is some(travel)
+    if is_to_come(entry.slot, plan.now)
+        and entry.travel_date is some(travel)
         and can_finish(plan.office.production, :express, entry.slot.date, travel) {
       entry.timing is :in_time | :tight
     }
   }
 
-  // Express production is named only where standard isn't safe, `in_time` means safe, and `arrives`
-  // is the day that production and delivery finish.
-  claim every entry in result.appointments { has_right_service(plan.office, entry) }
+  // Up to the start, express production is named only where standard isn't safe. `in_time` means
+  // safe, and `arrives` is the day that production and delivery finish.
+  claim every entry in result.appointments { has_right_service(plan.office, plan.now, entry) }
 
   // Every appointment is shown as it's in the book, and no others are.
   claim result.appointments.size == plan.parties.count(party => party.appointment is not none)
@@ -94,6 +98,7 @@ pub fn report(plan: Plan) -> Report {
           and entry.people == party.application.people
           and entry.is_new == (held.booked_on == plan.now.date)
           and entry.travel_date == party.application.travel_date
+          and service_due(plan.office, plan.now, party) == entry.service
       }
     }
   }
@@ -143,11 +148,13 @@ pub fn report(plan: Plan) -> Report {
   }
 }
 
-pub spec fn has_right_service(office: Office, entry: Booking) -> Bool {
+pub spec fn has_right_service(office: Office, now: When, entry: Booking) -> Bool {
   (production, seen) = (office.production, entry.slot.date)
   is_safe = entry.travel_date is some(travel)
     and can_finish_early(production, entry.service, seen, travel, office.policy.spare_days)
-  (entry.service is :express) == needs_express(office, seen, entry.travel_date)
+  (if is_to_come(entry.slot, now) {
+    (entry.service is :express) == needs_express(office, seen, entry.travel_date)
+  })
     and (entry.timing is :in_time) == is_safe
     and (entry.timing is :no_trip) == (entry.travel_date is none)
     and every date: Date {
@@ -164,8 +171,19 @@ pub spec fn is_waiting(plan: Plan, party: Party) -> Bool {
 pub spec fn is_at_risk(plan: Plan, party: Party) -> Bool {
   party.application.travel_date is not none and match party.appointment {
     some(held) => not is_early_enough(plan.office, party.application, held.slot.date)
+      or has_to_expedite(plan, party)
     none => is_emergency(plan.office, plan.now.date, party.application)
   }
+}
+
+// Says that an appointment has begun on standard, and that only express would be in time.
+pub spec fn has_to_expedite(plan: Plan, party: Party) -> Bool {
+  has_started(party, plan.now)
+    and service_due(plan.office, plan.now, party) == :standard
+    and party.appointment is some(held)
+    and party.application.travel_date is some(travel)
+    and not can_finish(plan.office.production, :standard, held.slot.date, travel)
+    and can_finish(plan.office.production, :express, held.slot.date, travel)
 }
 
 pub spec fn shows_offer(plan: Plan, party: Party, entry: EarlierOffer) -> Bool {
@@ -180,11 +198,13 @@ pub spec fn shows_risk(plan: Plan, party: Party, entry: NotInTime) -> Bool {
   today_would_do = is_early_enough(plan.office, party.application, plan.now.date)
   entry.id == party.application.id
     and party.application.travel_date == entry.travel_date
+    and (entry.reason is :must_expedite) == has_to_expedite(plan, party)
     and match entry.reason {
       :must_accept_offer => party.offer is not none
       :no_room => party.offer is none and today_would_do
       :too_soon => party.offer is none and not today_would_do
-      :must_expedite | :arrives_late => false
+      :must_expedite => true
+      :arrives_late => false
     }
 }
 

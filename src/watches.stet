@@ -18,11 +18,11 @@ pub data Watch {
 // Returns the watch of a traveler who leaves the line today because their appointment has passed.
 pub fn Watch.begin(party: Party, reply: Reply?, today: Date, office: Office) -> Watch? {
   claim if succeeds {
-    result == answered(first_watch(office, party, today), reply, today)
+    result == answered(first_watch(office, party, reply, today), reply, today)
   }
 
   claim fails
-    == (reply is some(:expedite) and first_watch(office, party, today)?.ordered == :express)
+    == (reply is some(:expedite) and first_watch(office, party, reply, today)?.ordered == :express)
   claim if fails refusal {
     refusal is :already_express(id) and id == party.application.id
   }
