@@ -1,6 +1,6 @@
 #!/bin/sh
-# Plans three days for a very large office: 10 counters for 336 days, and 100,000 applications, which
-# is more than there's room for. On the second day a tenth of them cancel.
+# Plans three days for a very large office: 10 counters for 336 days, and 100,000 applications,
+# which is more than there's room for. On the second day a tenth of them cancel.
 set -eu
 
 awk 'BEGIN {
@@ -57,7 +57,13 @@ awk 'BEGIN {
 "$PROGRAM" plan book.json office.json third.json > third.txt
 
 # The appointments from that day on are the ones that there were, and perhaps more.
-booked() { awk '/^Appointments:/, /^$/ { sub(/ \*/, ""); if ($2 >= "2027-01-06") print $1, $2, $3, $5 }' "$1" | sort; }
+booked() {
+  awk '/^Appointments:/, /^$/ {
+    sub(/ \*/, "")
+    if ($2 >= "2027-01-06") print $1, $2, $3, $5
+  }' "$1" | sort
+}
+
 booked second.txt > before.txt
 booked third.txt > after.txt
 test "$(wc -l < before.txt)" -gt 50000
