@@ -73,11 +73,25 @@ run's emergency needed,** since it uses up the nearer days.
 
 NOTES.md has the finer rules and their limits.
 
+## Changing a travel date
+Any party in the book, in line or watched, with or without a trip, can reply
+`{"answer": "travel", "travel_date": "2027-01-13"}`. From that run on, urgency, timing, the lists
+and the end of a watch all go by the new date. A date before the run's is refused.
+
+The party keeps its appointment and its place in line. If the appointment is now too late, the party
+is listed, and is offered a day that's in time when there is one. The reply isn't an answer to an
+offer, and rules out no day.
+
 ## Watching passports
-From the first run after the day of their appointment, a traveler is *watched*, with the service
-that was last named for them. They have no slot, but their id is still in use. Each run works out
-the arrival from its own production times, and shows it under `watched`. The watch ends in the first
-run that's dated after the arrival or the travel date, whichever is earlier.
+Each run names an appointment's service afresh, up to its start. In any later run it's fixed, and
+the arrival and timing follow it. For the rest of that day, a traveler on standard can reply
+`expedite`, and is listed with `must_expedite` if only that would be in time. So give the intake's
+`time` once the counters have opened.
+
+From the first run after the day of their appointment, a traveler is *watched*, with that service.
+They have no slot, but their id is still in use. Each run works out the arrival from its own
+production times, and shows it under `watched`. The watch ends in the first run that's dated after
+the arrival or the travel date, whichever is earlier.
 
 Passports that would be too late are also listed as not in time. The reason is `must_expedite` if
 expediting in this run would be in time, and otherwise `arrives_late`.
@@ -103,11 +117,12 @@ The **intake** is what has reached the desk since the last run.
 | `date`, `time` | When the run is. Give the time if the counters have already opened, since it's otherwise 00:00. |
 | `skip_to` | Optional. If it's the same as `date`, it confirms that days with appointments have gone by without a run. Any other date is ignored. |
 | `applicants` | Each has an `id` and the names of its `people`. Optionally a `travel_date`, dates that they `cannot_come`, and `"wants_earlier": false`. |
-| `replies` | By id, an `answer`: `accept` or `decline` an offer, `rebook` an appointment, `cancel`, or `expedite`. The first three name the slot's `date` and `time`. |
+| `replies` | By id, an `answer`: `accept` or `decline` an offer, `rebook` an appointment, `cancel`, `expedite`, or `travel` with a `travel_date`. The first three name the slot's `date` and `time`. |
 
-To change an application, cancel it and apply again under a new id, at the end of the line. An
-intake that cancels an id and has an applicant with that id is refused. A cancellation goes to
-whoever has that id now, so if an id is used again, an old intake can cancel the new application.
+To change anything else in an application, cancel it and apply again under a new id, at the end of
+the line. An intake that cancels an id and has an applicant with that id is refused. A cancellation
+goes to whoever has that id now, so if an id is used again, an old intake can cancel the new
+application. The same goes for a new travel date.
 
 If a counter closes, a party that rebooks may get the same date and time at another counter. Its
 reply would then match the new appointment, so that reply is refused in any further intake with the
@@ -153,6 +168,8 @@ pub fn run_day(edit book: Book, office: Office, intake: Intake) -> Report {
   out a party with an older offer to answer, and a family that's too large for the slot.
 - **A confirmed appointment** stays as it is until its day has passed, unless its party cancels,
   asks to rebook it, or accepts an offer by its date and time. Accepting gives exactly that slot.
+- **A new travel date** replaces any old one, and is refused if it's before the run's. It never
+  costs a party its appointment or its place in line, and rules out no day.
 - **An appointment's day is never skipped** unless `skip_to` confirms it. The refusal names the
   first day that would be.
 - **Each new appointment or offer** is one unbroken slot as long as the whole family needs. It
@@ -161,11 +178,12 @@ pub fn run_day(edit book: Book, office: Office, intake: Intake) -> Report {
 - **A run rules out a day** for a party exactly when the party declines an offer for it, or rebooks
   an appointment that the shifts still cover. Losing its counter never rules the day out.
 - **An offer** is made only for an earlier day. It's kept until it lapses, is too late or loses its
-  counter, or its party sends any reply, even one to rebook. That assumes that the book wasn't
+  counter, or its party accepts, declines, rebooks or cancels. That assumes that the book wasn't
   edited to put two parties in one slot.
 - **Who is watched** is exactly as described above, with the service that the book recorded, and no
-  id is used twice among the line and the watches. `expedite` is taken only from a watched party on
-  standard, and after a watch's first run the only other reply that's taken is `cancel`.
+  id is used twice among the line and the watches. `expedite` is taken only from a traveler on
+  standard whose appointment has begun, and after a watch's first run the only other replies that
+  are taken are `cancel` and `travel`.
 - **An intake that's run twice in a row** is refused the second time, or leaves every appointment as
   it was, even if the office has changed.
 - **A run is refused** only for a reason that's true of its inputs.
@@ -173,21 +191,26 @@ pub fn run_day(edit book: Book, office: Office, intake: Intake) -> Report {
 **Proved** of `reports.report`, for any plan:
 - It shows each appointment as it's booked, with the day that the passports arrive. It calls one
   `in_time` exactly when it's safe, and `tight` when production and delivery can otherwise finish
-  before the travel date. It names express production only where standard isn't safe, and the book
-  records the same service.
+  before the travel date. Up to the start, it names express production only where standard isn't
+  safe. The book records the same service, unless there's no trip and it hasn't begun.
 - Its offers are exactly the book's. It lists as not in time exactly the travelers whose appointment
   is too late and the urgent ones who have none, and then the watched whose passports are too late.
   It lists as waiting exactly the others in line who have no appointment.
-- For a traveler in line who isn't in time, it says whether they have an offer, or else whether even
-  today is too late. In every other case it says "no room", even if there's room that they can't
-  have.
+- For a traveler in line who isn't in time, it says `must_expedite` exactly when their appointment
+  has begun on standard and only express would do. Otherwise it says whether they have an offer, or
+  else whether even today is too late. In every other case it says "no room", even if there's room
+  that they can't have.
 - It shows each watch, by travel date and id, with its service, arrival and timing. It says
   `must_expedite` exactly when the passports are too late on standard and express would be in time.
 - It shows each coming day that has a shift, once and in order, with the plan's own minutes.
 
-**Proved** of the two together: from the first run after a traveler's appointment day until their
-travel date, each run in which their passports would be too late lists them, unless they cancel or
-go back in line, or an earlier run has ended the watch.
+**Proved** of the two together:
+- From the first run after a traveler's appointment day until their latest travel date, each run in
+  which their passports would be too late lists them, unless they cancel or go back in line, or an
+  earlier run has ended the watch.
+- While a party keeps an appointment that has begun, the report and the next book have the service
+  that the last book recorded, or express if the party expedites. Its watch begins with that
+  service, and only expediting changes it.
 
 Who is urgent and which days are working days are proved too. The proofs are about calls that end,
 and don't rule out a panic, after which the command has saved nothing.
@@ -202,6 +225,7 @@ and don't rule out a panic, after which the command has saved nothing.
   ways.
 - That each tight slot is moved when it should be, and where it goes if no safe day has room.
 - An offer's last day for an answer, and that it does lapse then.
+- That sending the travel date that a party already has changes nothing.
 - Which ids, dates and shifts any other refusal names, and that a date before the last run or
   after every shift, an outsize family, a stranger's reply or a late acceptance is always
   refused.
