@@ -146,6 +146,10 @@ pub fn run_day(edit book: Book, office: Office, intake: Intake) -> Report {
 ```
 
 ## What's proved, and what's only tested
+Every rule here takes the intake's `date` and `time`, and that run's office file, as true. So a time
+that's left out, a mistyped production time or a past holiday that's been deleted can make late
+passports look in time.
+
 **Proved** of `planner.plan`, for any book, office and intake:
 - **Counter time.** A day's booked, offered and reserved minutes never exceed the time in its
   shifts. Each appointment and offer is inside one shift, and no two have one counter at the same
@@ -162,21 +166,23 @@ pub fn run_day(edit book: Book, office: Office, intake: Intake) -> Report {
   room if there is one.
 - **The line** keeps its order from run to run, and newcomers join at its end. A party leaves it
   exactly when it cancels or its appointment's day has passed, unless it asks to rebook.
-- **Those waiting go first.** Nobody but an emergency is given a slot that would have done for a
-  party further ahead, if that party is left waiting, or with a later day and a wish for an earlier
-  one. Nor is such a slot left open, though it may be saved up. This is about one run, and leaves
-  out a party with an older offer to answer, and a family that's too large for the slot.
+- **Those waiting go first.** If a run leaves a party waiting, or wanting an earlier day, then no
+  slot that would have suited it went to anyone behind it but an emergency. Nor is such a slot left
+  open from tomorrow on, unless it's held or saved up. This doesn't cover a party that has an offer
+  from an earlier run, or one made to it as an emergency. A slot suits a family only if it's long
+  enough for all of them.
 - **A confirmed appointment** stays as it is until its day has passed, unless its party cancels,
   asks to rebook it, or accepts an offer by its date and time. Accepting gives exactly that slot.
 - **A new travel date** replaces any old one, and is refused if it's before the run's. It never
   costs a party its appointment or its place in line, and rules out no day.
 - **An appointment's day is never skipped** unless `skip_to` confirms it. The refusal names the
   first day that would be.
-- **Each new appointment or offer** is one unbroken slot as long as the whole family needs. It
-  hasn't begun, it's early enough for any trip, and it's on a day that they can come. Days that
-  they've ruled out are never forgotten.
+- **Each slot that's newly booked or offered** is unbroken, and as long as the whole family needs.
+  It hasn't begun, it's early enough for any trip, and it's on a day that they can come. Accepting
+  an offer doesn't judge it again, so it can be too late if production slows in that run.
 - **A run rules out a day** for a party exactly when the party declines an offer for it, or rebooks
-  an appointment that the shifts still cover. Losing its counter never rules the day out.
+  an appointment that the shifts still cover. Losing its counter never rules the day out. Days that
+  are ruled out are never forgotten.
 - **An offer** is made only for an earlier day. It's kept until it lapses, is too late or loses its
   counter, or its party accepts, declines, rebooks or cancels. That assumes that the book wasn't
   edited to put two parties in one slot.
@@ -196,10 +202,10 @@ pub fn run_day(edit book: Book, office: Office, intake: Intake) -> Report {
 - Its offers are exactly the book's. It lists as not in time exactly the travelers whose appointment
   is too late and the urgent ones who have none, and then the watched whose passports are too late.
   It lists as waiting exactly the others in line who have no appointment.
-- For a traveler in line who isn't in time, it says `must_expedite` exactly when their appointment
-  has begun on standard and only express would do. Otherwise it says whether they have an offer, or
-  else whether even today is too late. In every other case it says "no room", even if there's room
-  that they can't have.
+- A traveler in line who isn't in time is given the first of these reasons that applies:
+  `must_expedite` if their appointment has begun on standard and only express would do,
+  `must_accept_offer` if they have an offer, `too_soon` if even today is too late, and otherwise
+  `no_room`, even if there's room that they can't have.
 - It shows each watch, by travel date and id, with its service, arrival and timing. It says
   `must_expedite` exactly when the passports are too late on standard and express would be in time.
 - It shows each coming day that has a shift, once and in order, with the plan's own minutes.
@@ -216,7 +222,8 @@ Who is urgent and which days are working days are proved too. The proofs are abo
 and don't rule out a panic, after which the command has saved nothing.
 
 **Only tested,** by examples and by comparing made-up seasons and offices with a plain model:
-- How much time is saved up for a waiting family, and that it will seat them.
+- How much time is saved up for a waiting family, and that it will seat them. The proofs alone would
+  allow all released time to be saved up, and none given to routine applicants.
 - That a run's routine newcomers make no difference, in that run, to anyone who applied before them.
   They can still take time that a family could have used once more was released.
 - That an emergency gets the last day that's in time, and which part of a day a party gets.
@@ -224,13 +231,14 @@ and don't rule out a panic, after which the command has saved nothing.
   `spare_days` 0. The moves are proved not to, and the rest is tested by planning each run both
   ways.
 - That each tight slot is moved when it should be, and where it goes if no safe day has room.
-- An offer's last day for an answer, and that it does lapse then.
+- An offer's last day for an answer, that it does lapse then, and that a party with an unanswered
+  offer keeps its wish for an earlier day until it lapses.
 - That sending the travel date that a party already has changes nothing.
-- Which ids, dates and shifts any other refusal names, and that a date before the last run or
-  after every shift, an outsize family, a stranger's reply or a late acceptance is always
-  refused.
-- That a skip is judged before the replies, and that the book records only real rebookings, so that
-  a new one isn't refused as a repeat.
+- That these are always refused: a date before the last run or after every shift, a family too large
+  for any shift, a stranger's reply, and accepting a slot that has begun.
+- Which ids, dates and shifts a refusal names, apart from the first skipped day.
+- That a skip is judged before the replies, and that a new request to rebook isn't mistaken for a
+  repeated one.
 
 The command's files and printing are only tested too, including crashes and two desks at once.
 
