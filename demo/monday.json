@@ -1,5 +1,6 @@
 {
   "date": "2027-01-11",
+  "time": "08:00",
   "applicants": [
     { "id": "okafor", "people": ["Ada", "Obi", "Ife", "Uzo"] },
     { "id": "lind", "people": ["Maja", "Erik", "Liv"] },

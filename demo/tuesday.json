@@ -1,5 +1,6 @@
 {
   "date": "2027-01-12",
+  "time": "08:00",
   "replies": { "chen": { "answer": "cancel" } },
   "applicants": [
     { "id": "reyes", "people": ["Luz", "Teo"] },

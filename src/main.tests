@@ -7,7 +7,7 @@ import ./parties { Application }
 import ./production { Production }
 import ./reports { Report }
 import ./reserves { Policy }
-import ./samples { applicant, jan, shift, traveler }
+import ./samples { applicant, jan, midnight, shift, traveler }
 
 const office_file =
   `{"shifts":[{"counter":"A","opens":"09:00","closes":"10:00","dates":["2027-01-06"]}],`
@@ -17,13 +17,20 @@ fn with_tool(scene: fn()) {
   files: [(Str, [u8])] = [
     ("book", `{"parties":[]}`),
     ("office", office_file),
-    ("ann", `{"date":"2027-01-04","applicants":[{"id":"ann","people":["Ann","Al"]}]}`),
+    (
+      "ann",
+      `{"date":"2027-01-04","time":"00:00","applicants":[{"id":"ann","people":["Ann","Al"]}]}`,
+    ),
     (
       "bo",
-      `{"date":"2027-01-04","applicants":[{"id":"bo","people":["Bo"],"travel_date":"2027-01-05"}]}`,
+      `{"date":"2027-01-04","time":"00:00",`
+        + `"applicants":[{"id":"bo","people":["Bo"],"travel_date":"2027-01-05"}]}`,
     ),
-    ("cy", `{"date":"2027-01-04","applicants":[{"id":"cy","people":["Cy","Col","Cat"]}]}`),
-    ("quiet", `{"date":"2027-01-04"}`),
+    (
+      "cy",
+      `{"date":"2027-01-04","time":"00:00","applicants":[{"id":"cy","people":["Cy","Col","Cat"]}]}`,
+    ),
+    ("quiet", `{"date":"2027-01-04","time":"00:00"}`),
   ]
 
   scenarios.run(main, autostart: false, files: files, scene)
@@ -74,9 +81,12 @@ test "a reply is read from the intake" with scenarios {
   with_tool(() => {
     expect run_command("plan book office ann").exit_code == 0
     reply = `{"ann":{"answer":"rebook","date":"2027-01-06","time":"09:00"}}`
-    write_file("reply", `{"date":"2027-01-05","replies":` + reply + "}")
+    write_file("reply", `{"date":"2027-01-05","time":"00:00","replies":` + reply + "}")
     expect run_command("plan book office reply").stdout.contains("Waiting:\nid   travels\nann  -\n")
-    write_file("reply", `{"date":"2027-01-05","replies":{"ann":{"answer":"cancel"}}}`)
+    write_file(
+      "reply",
+      `{"date":"2027-01-05","time":"00:00","replies":{"ann":{"answer":"cancel"}}}`,
+    )
     expect run_command("plan book office reply").stdout.contains("Waiting: none\n")
   })
 }
@@ -110,7 +120,7 @@ test "a book that was saved before rebookings were recorded still opens" with sc
         + `"2027-01-06","counter":"A","start":"09:30","end":"09:45"},"booked_on":"2027-01-04"}}]}`,
     )
 
-    expect booked(report_after(`{"date":"2027-01-05"}`)) == ["bo 2027-01-06 09:30-09:45 at A"]
+    expect booked(report_after(intake_on(5))) == ["bo 2027-01-06 09:30-09:45 at A"]
   })
 }
 
@@ -133,7 +143,7 @@ test "a misspelled field or a second reply from one party is refused" with scena
       `"replies":{"ann":{"answer":"cancel"},"ann":{"answer":"cancel"}}`,
     )
 
-    write_file("bad", `{"date":"2027-01-04",` + field + "}")
+    write_file("bad", `{"date":"2027-01-04","time":"00:00",` + field + "}")
     outcome = run_command("plan book office bad")
     expect outcome.exit_code == 2 and outcome.stderr.starts_with("reserves: bad: ")
   })
@@ -180,8 +190,8 @@ const a_and_b: List<Text> = ["a 2027-01-05 09:00-09:15 at A", "b 2027-01-06 09:0
 fn with_a_and_b(scene: fn()) {
   with_tool(() => {
     write_office([shift([5, 6, 7, 36], "09:00", "09:15")])
-    intake =
-      `{"date":"2027-01-04","applicants":[{"id":"a","people":["A"]},{"id":"b","people":["B"]}]}`
+    intake = `{"date":"2027-01-04","time":"00:00",`
+      + `"applicants":[{"id":"a","people":["A"]},{"id":"b","people":["B"]}]}`
     expect booked(report_after(intake)) == a_and_b
     scene()
   })
@@ -189,38 +199,41 @@ fn with_a_and_b(scene: fn()) {
 
 test "a mistyped date is refused, and the right one then shows the appointments" with scenarios {
   with_a_and_b(() => {
-    message = refusal_of(`{"date":"2027-02-05"}`)
+    message = refusal_of(intake_on(36))
     expect message.contains("2027-01-05") and message.contains("skip_to")
-    expect booked(report_after(`{"date":"2027-01-05"}`)) == a_and_b
+    expect booked(report_after(intake_on(5))) == a_and_b
   })
 }
 
 test "a skip is confirmed only by the intake's own date" with scenarios {
   with_a_and_b(() => {
-    expect refusal_of(`{"date":"2027-02-05","skip_to":"2027-01-05"}`).contains("skip_to")
-    expect booked(report_after(`{"date":"2027-02-05","skip_to":"2027-02-05"}`)).is_empty()
+    expect refusal_of(`{"date":"2027-02-05","time":"00:00","skip_to":"2027-01-05"}`)
+      .contains("skip_to")
+    expect booked(report_after(`{"date":"2027-02-05","time":"00:00","skip_to":"2027-02-05"}`))
+      .is_empty()
   })
 }
 
 test "a skipped day has to be confirmed even if its party rebooks" with scenarios {
   with_a_and_b(() => {
     replies = `"replies":{"a":{"answer":"rebook","date":"2027-01-05","time":"09:00"}}}`
-    expect refusal_of(`{"date":"2027-01-06",` + replies).contains("skip_to")
-    expect booked(report_after(`{"date":"2027-01-06","skip_to":"2027-01-06",` + replies))
-      == ["b 2027-01-06 09:00-09:15 at A", "a 2027-01-07 09:00-09:15 at A"]
+    expect refusal_of(`{"date":"2027-01-06","time":"00:00",` + replies).contains("skip_to")
+    expect booked(
+      report_after(`{"date":"2027-01-06","time":"00:00","skip_to":"2027-01-06",` + replies)
+    ) == ["b 2027-01-06 09:00-09:15 at A", "a 2027-01-07 09:00-09:15 at A"]
   })
 }
 
 test "days on which nobody is booked can be skipped" with scenarios {
   with_a_and_b(() => {
-    expect booked(report_after(`{"date":"2027-01-05"}`)) == a_and_b
-    expect booked(report_after(`{"date":"2027-01-06"}`)) == ["b 2027-01-06 09:00-09:15 at A"]
-    expect booked(report_after(`{"date":"2027-02-05"}`)).is_empty()
+    expect booked(report_after(intake_on(5))) == a_and_b
+    expect booked(report_after(intake_on(6))) == ["b 2027-01-06 09:00-09:15 at A"]
+    expect booked(report_after(intake_on(36))).is_empty()
   })
 }
 
 fn cancel_a_and_apply_as(id: Str) -> Text {
-  `{"date":"2027-01-04","replies":{"a":{"answer":"cancel"}},"applicants":[{"id":"`
+  `{"date":"2027-01-04","time":"00:00","replies":{"a":{"answer":"cancel"}},"applicants":[{"id":"`
     + id
     + `","people":["A"],"cannot_come":["2027-01-05"]}]}`
 }
@@ -235,19 +248,19 @@ test "someone who cancels applies again under a new id, and a repeat can't undo 
     expect desk.offers.map(offer => "{offer.id} {offer.slot}") == ["b 2027-01-05 09:00-09:15 at A"]
 
     _ = refusal_of(cancel_a_and_apply_as("a2"))
-    expect report_after(`{"date":"2027-01-04"}`) == desk
+    expect report_after(intake_on(4)) == desk
   })
 }
 
-const t_rebooks =
-  `{"date":"2027-01-05","replies":{"t":{"answer":"rebook","date":"2027-01-06","time":"09:00"}}}`
+const t_rebooks = `{"date":"2027-01-05","time":"00:00",`
+  + `"replies":{"t":{"answer":"rebook","date":"2027-01-06","time":"09:00"}}}`
 
 // Counters A and B each have one place, on the only day that's in time for t, who is booked at A.
 fn with_traveler_at_a(scene: fn()) {
   with_tool(() => {
     write_office([shift([6], "09:00", "09:15", "A"), shift([6], "09:00", "09:15", "B")])
-    intake =
-      `{"date":"2027-01-04","applicants":[{"id":"t","people":["T"],"travel_date":"2027-01-12"}]}`
+    intake = `{"date":"2027-01-04","time":"00:00",`
+      + `"applicants":[{"id":"t","people":["T"],"travel_date":"2027-01-12"}]}`
     expect booked(report_after(intake)) == ["t 2027-01-06 09:00-09:15 at A"]
     scene()
   })
@@ -256,7 +269,7 @@ fn with_traveler_at_a(scene: fn()) {
 test "a traveler whose counter closes is rebooked at another on the same day" with scenarios {
   with_traveler_at_a(() => {
     write_office([shift([6], "09:00", "09:15", "B")])
-    expect refusal_of(`{"date":"2027-01-05"}`)
+    expect refusal_of(intake_on(5))
       == "reserves: the shifts don't cover the confirmed appointments of t\n"
 
     desk = report_after(t_rebooks)
@@ -271,10 +284,10 @@ test "a repeated intake can't rebook the appointment that it made, but a later r
     write_office([shift([6], "09:00", "09:15", "B")])
     desk = report_after(t_rebooks)
     expect refusal_of(t_rebooks).starts_with("reserves: t: has already rebooked 2027-01-06 09:00")
-    expect report_after(`{"date":"2027-01-05"}`) == desk
+    expect report_after(intake_on(5)) == desk
     _ = refusal_of(t_rebooks)
 
-    later = report_after(t_rebooks.replace(`"2027-01-05"`, `"2027-01-05","time":"00:01"`))
+    later = report_after(at_time("00:01", t_rebooks))
     expect booked(later).is_empty()
   })
 }
@@ -290,12 +303,13 @@ test "rebooking an appointment that's still covered rules out its day" with scen
 test "someone whose counter opens later is rebooked later on the same day" with scenarios {
   with_tool(() => {
     write_office([shift([6, 7], "09:00", "10:00")])
-    desk = report_after(`{"date":"2027-01-04","applicants":[{"id":"r","people":["R"]}]}`)
+    desk =
+      report_after(`{"date":"2027-01-04","time":"00:00","applicants":[{"id":"r","people":["R"]}]}`)
     expect booked(desk) == ["r 2027-01-06 09:00-09:15 at A"]
 
     write_office([shift([6, 7], "09:30", "10:00")])
-    intake =
-      `{"date":"2027-01-05","replies":{"r":{"answer":"rebook","date":"2027-01-06","time":"09:00"}}}`
+    intake = `{"date":"2027-01-05","time":"00:00",`
+      + `"replies":{"r":{"answer":"rebook","date":"2027-01-06","time":"09:00"}}}`
     expect booked(report_after(intake)) == ["r 2027-01-06 09:30-09:45 at A"]
   })
 }
@@ -320,7 +334,7 @@ fn write_weekdays(
 }
 
 fn intake_on(day: Int, take applicants: List<Application> = []) -> Text {
-  json.encode(Intake { date: jan(day), applicants })
+  json.encode(Intake { date: jan(day), time: midnight, applicants })
 }
 
 // Starts a new book, with these applicants in a run on January 4.
@@ -428,7 +442,8 @@ fn watched(desk: Report) -> List<Text> {
 }
 
 fn reply_on(day: Int, id: Str, answer: Str) -> Text {
-  `{"date":"` + "{jan(day)}" + `","replies":{"` + id + `":{"answer":` + answer + "}}}"
+  replies = `"replies":{"` + id + `":{"answer":` + answer + "}}"
+  `{"date":"` + "{jan(day)}" + `","time":"00:00",` + replies + "}"
 }
 
 test "a traveler whose standard passports are delayed is told to expedite them" with scenarios {
@@ -508,15 +523,15 @@ fn write_two_places(standard_days: u16 = 15) {
   write_weekdays(spare_days: 0, standard_days: standard_days, closes: "09:30")
 }
 
-// Adds a time of day to an intake that has none.
-fn at_time(time: Str, intake: Str) -> Text { `{"time":"` + time + `",` + intake[1..] }
+// Moves an intake from midnight to another time of day.
+fn at_time(time: Str, intake: Str) -> Text { intake.replace("00:00", time) }
 
 fn dry_report(intake: Str) -> Report {
   write_file("intake", intake)
   json.decode<Report>(run_command("plan book office intake --json --dry-run").stdout)
 }
 
-const quiet_5th = `{"date":"2027-01-05"}`
+const quiet_5th = `{"date":"2027-01-05","time":"00:00"}`
 
 // r travels on January 29, and is to be seen at 09:00 on the 5th, the day of the last run.
 fn with_r_on_the_day(scene: fn()) {

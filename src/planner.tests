@@ -1,15 +1,19 @@
 import ./parties { Trip }
 import ./production { Production, Service, Weekday }
 import ./reserves { Policy }
-import ./samples { applicant, at, jan, office, shift, slot, traveler }
+import ./samples { applicant, at, jan, midnight, office, shift, slot, traveler }
 
 // Plans one day, and leaves the result in the book.
 fn Book.run(edit self, hours: Office, day: Int, take applicants: List<Application> = []) {
-  self = plan(self, hours, Intake { date: jan(day), applicants }).book()
+  self = plan(self, hours, Intake { date: jan(day), time: midnight, applicants }).book()
 }
 
 fn Book.reply(edit self, hours: Office, day: Int, id: Str, reply: Reply) {
-  self = plan(self, hours, Intake { date: jan(day), replies: Map.of_pairs([(id, reply)]) }).book()
+  self = plan(self, hours, Intake {
+    date: jan(day),
+    time: midnight,
+    replies: Map.of_pairs([(id, reply)]),
+  }).book()
 }
 
 fn when(day: Int, time: Str) -> When { When { date: jan(day), time: at(time) } }
@@ -51,7 +55,7 @@ test "released time goes to those already waiting, and then to newcomers" {
 test "a larger reserve doesn't move a confirmed appointment" {
   var book = Book.empty()
   book.run(office([9]), 4, [applicant("ann", 3)])
-  later = plan(book, office([9], reserve: 4), Intake { date: jan(5) })
+  later = plan(book, office([9], reserve: 4), Intake { date: jan(5), time: midnight })
   expect later.book().booked("ann") == slot(9, "09:00", "09:45")
   expect later.calendar.days[jan(9)].reserved_minutes() == 15
 }
@@ -80,14 +84,17 @@ test "a date that goes backward, or past every shift, is refused" {
     time: at("11:59"),
   }) fails Refusal.before_last_run(When { date: jan(5), time: at("12:00") })
 
-  expect plan(book, office([9]), Intake { date: jan(10) }) fails Refusal.no_coming_shifts(jan(10))
+  expect plan(book, office([9]), Intake {
+    date: jan(10),
+    time: midnight,
+  }) fails Refusal.no_coming_shifts(jan(10))
 }
 
 test "a skip is refused by its first day, whatever the replies, the shifts or a wrong skip_to" {
   var book = Book.empty()
   away = Application { ..applicant("ann"), cannot_come: Set.of([jan(6)]) }
   book.run(office([6, 7]), 4, [away, applicant("bo")])
-  var intake = Intake { date: jan(8), skip_to: each(jan(6), jan(7), jan(9)) }
+  var intake = Intake { date: jan(8), time: midnight, skip_to: each(jan(6), jan(7), jan(9)) }
   intake.replies[each("bo", "stranger")] = :cancel
   expect plan(book, office([each(7, 9)]), intake) fails Refusal.skips_appointments(jan(6))
 }
@@ -295,7 +302,7 @@ test "someone who agrees to rebook keeps their place, even after missing the app
   var book = Book.empty()
   book.run(office([9]), 4, [applicant("ann", 4), applicant("bo")])
   date = jan(each(5, 10))
-  var intake = Intake { date, skip_to: date }
+  var intake = Intake { date, time: midnight, skip_to: date }
   intake.replies["ann"] = :rebook(when(9, "09:00"))
   book = plan(book, office([12]), intake).book()
   expect book.booked("ann") == slot(12, "09:00", "10:00") and book.booked("bo") is none
@@ -407,7 +414,7 @@ test "expedited passports come by the sooner service, at each run's production t
 test "expediting is taken even in the run that ends the watch, and frees the id" {
   var book = book_on_the_day()
   if each(false, true) { book.run(office([30]), 6) }
-  var intake = Intake { date: jan(each(17, 21)), applicants: [applicant("ann")] }
+  var intake = Intake { date: jan(each(17, 21)), time: midnight, applicants: [applicant("ann")] }
   intake.replies["ann"] = :expedite
   expect plan(book, office([30]), intake).watched.is_empty()
 }
@@ -463,7 +470,7 @@ test "a traveler whose day is skipped is watched, even after declining an offer"
   var book = Book.empty()
   book.run(office([9]), 4, [traveler("ann", 25)])
   book.run(office([6, 9]), 4)
-  var intake = Intake { date: jan(10), skip_to: jan(10) }
+  var intake = Intake { date: jan(10), time: midnight, skip_to: jan(10) }
   intake.replies["ann"] = :decline(when(6, "09:00"))
   expect plan(book, office([30]), intake).watched.map(watch => watch.seen) == [jan(9)]
 }
@@ -605,7 +612,7 @@ test "an offer stands until its slot has begun, and not a minute longer" {
 test "someone who cancels and applies again goes to the end of the line" {
   var book = Book.empty()
   book.run(office([9]), 4, [applicant("ann", 4), applicant("bo")])
-  var intake = Intake { date: jan(5), applicants: [applicant("ann 2", 4)] }
+  var intake = Intake { date: jan(5), time: midnight, applicants: [applicant("ann 2", 4)] }
   intake.replies["ann"] = :cancel
   book = plan(book, office([9]), intake).book()
   expect book.parties.map(party => party.application.id) == ["bo", "ann 2"]
@@ -616,7 +623,7 @@ test "an id can't be canceled and applied for in one intake, even if it isn't in
   var book = Book.empty()
   book.run(office([9]), 4, [applicant("ann")])
   id = each("ann", "stranger")
-  var intake = Intake { date: jan(5), applicants: [applicant("bo"), applicant(id)] }
+  var intake = Intake { date: jan(5), time: midnight, applicants: [applicant("bo"), applicant(id)] }
   intake.replies[id] = :cancel
   expect plan(book, office([9]), intake) fails Refusal.id_in_use(id)
 }
@@ -636,6 +643,6 @@ test "the largest reserve on the last dates that there are still goes only to an
   hours.production = Production { standard_days: 65_535, express_days: 0, delivery_days: 0 }
   hours.policy.urgent_days = 65_535
   applicants = [applicant("ann"), Application { ..applicant("bo"), travel_date: last }]
-  book = plan(Book.empty(), hours, Intake { date: eve, applicants }).book()
+  book = plan(Book.empty(), hours, Intake { date: eve, time: midnight, applicants }).book()
   expect book.booked("ann") is none and book.booked("bo")?.date == eve
 }

@@ -2,10 +2,10 @@ import ./offices { Office }
 import ./parties { Application, Book }
 import ./planner { Intake }
 import ./production { Production }
-import ./samples { applicant, at, jan, office, slot, traveler }
+import ./samples { applicant, at, jan, midnight, office, slot, traveler }
 
 fn first_plan(hours: Office, take applicants: List<Application>) -> Plan {
-  planner.plan(Book.empty(), hours, Intake { date: jan(4), applicants })
+  planner.plan(Book.empty(), hours, Intake { date: jan(4), time: midnight, applicants })
 }
 
 test "a day's totals show what's booked, offered, reserved and open" {
@@ -48,7 +48,7 @@ test "an appointment stops counting as a success when production slows" {
   hours = office([5, 6], reserve: 8)
   book = first_plan(hours, [traveler("ann", 9, 4), traveler("bo", 40)]).book()
   slower = Office { ..hours, production: Production { ..hours.production, express_days: 2 } }
-  desk = report(planner.plan(book, slower, Intake { date: jan(5) }))
+  desk = report(planner.plan(book, slower, Intake { date: jan(5), time: midnight }))
   expect desk.appointments.map(entry => (entry.timing, entry.is_new)) == [(:too_late, false)]
   expect desk.not_in_time
     == [NotInTime { id: "ann", travel_date: jan(9), reason: :must_accept_offer }]

@@ -11,6 +11,8 @@ pub fn jan(day: Int) -> Date {
   Date { year: 2027, month: 1, day: 1 }.plus_days(day - 1) else panic("tests stay near 2027")
 }
 
+pub const midnight = ClockTime { minute: 0 }
+
 pub fn at(text: Str) -> ClockTime { ClockTime.read(text) else panic("tests write valid times") }
 
 pub fn slot(day: Int, start: Str, end: Str, counter: Str = "A") -> Slot {

@@ -11,7 +11,7 @@ import ./production { Production, Weekday }
 import ./refusals { Refusal }
 import ./reports { report }
 import ./reserves { Percent, Policy }
-import ./samples { applicant, jan, office, shift, traveler }
+import ./samples { applicant, jan, midnight, office, shift, traveler }
 import ./slots { ClockTime }
 
 // Returns the office as it stands on a day. Each date keeps its shifts, but for a rare closure.
@@ -310,7 +310,7 @@ test "a rush of emergencies agrees with the model" (seed: u64) {
   hours.production.weekend = [Weekday.all[rng.below(7)]]
   hours.policy = Policy { spare_days: u16(1 + rng.below(3)) }
   for today in 4..6 {
-    var intake = Intake { date: jan(today) }
+    var intake = Intake { date: jan(today), time: midnight }
     for n in 0..rng.below(20) {
       intake.applicants.push(Application {
         ..traveler("{today}.{n}", 9 + rng.below(4), 1 + rng.below(2) * rng.below(3)),
@@ -335,7 +335,7 @@ fn busy_season(cover_percent: Percent) -> (Int, Int) {
       policy: Policy { cover_percent, urgent_days: 5 },
     }
 
-    var intake = Intake { date: jan(today) }
+    var intake = Intake { date: jan(today), time: midnight }
     for n in 0..25 {
       intake.applicants.push(Application { ..applicant("{today}.{n}"), wants_earlier: false })
     }

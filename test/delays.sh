@@ -21,7 +21,7 @@ office() {
 office 300
 awk 'BEGIN {
   for (d = 4; d <= 12; d++) away = away (away ? "," : "") sprintf("\"2027-01-%02d\"", d)
-  printf "{\"date\":\"2027-01-04\",\"applicants\":["
+  printf "{\"date\":\"2027-01-04\",\"time\":\"00:00\",\"applicants\":["
   for (n = 0; n < 100000; n++) {
     trip = n < 640 || n >= 99360 ? "2027-01-20" : "2027-01-06"
     printf "%s{\"id\":\"p%d\",\"people\":[\"a\"],\"travel_date\":\"%s\"", (n ? "," : ""), n, trip
@@ -37,12 +37,12 @@ test "$(grep -c ' express ' rush.txt)" = 1280
 test "$(grep -c 'even an appointment today' rush.txt)" = 98720
 
 awk 'BEGIN {
-  printf "{\"date\":\"2027-01-04\",\"applicants\":["
+  printf "{\"date\":\"2027-01-04\",\"time\":\"00:00\",\"applicants\":["
   for (n = 0; n < 100000; n++)
     printf "%s{\"id\":\"p%d\",\"people\":[\"a\"],\"travel_date\":\"2029-06-01\"}", (n ? "," : ""), n
   print "]}"
 }' > first.json
-echo '{"date":"2027-12-28","skip_to":"2027-12-28"}' > last.json
+echo '{"date":"2027-12-28","time":"00:00","skip_to":"2027-12-28"}' > last.json
 
 "$PROGRAM" new book.json
 "$PROGRAM" plan book.json office.json first.json > first.txt
@@ -53,7 +53,7 @@ test "$(grep -c 'expediting them today would be in time$' last.txt)" = 100000
 
 # Half of them bring their trips forward, and half put them off until the passports have arrived.
 awk 'BEGIN {
-  printf "{\"date\":\"2027-12-28\",\"replies\":{"
+  printf "{\"date\":\"2027-12-28\",\"time\":\"00:00\",\"replies\":{"
   for (n = 0; n < 100000; n++) {
     trip = n % 2 ? "2031-01-01" : "2028-06-01"
     printf "%s\"p%d\":{\"answer\":\"travel\",\"travel_date\":\"%s\"}", (n ? "," : ""), n, trip

@@ -17,7 +17,7 @@ awk 'BEGIN {
 }' > office.json
 
 awk 'BEGIN {
-  printf "{\"date\":\"2027-01-04\",\"applicants\":["
+  printf "{\"date\":\"2027-01-04\",\"time\":\"00:00\",\"applicants\":["
   for (n = 0; n < 100000; n++) {
     people = n % 7 == 0 ? "\"a\",\"b\",\"c\",\"d\"" : "\"a\""
     trip = n % 9 == 0 ? sprintf(",\"travel_date\":\"2027-%02d-%02d\"", 1 + n % 11, 5 + n % 23) : ""
@@ -27,7 +27,7 @@ awk 'BEGIN {
 }' > first.json
 
 awk 'BEGIN {
-  printf "{\"date\":\"2027-01-05\",\"replies\":{"
+  printf "{\"date\":\"2027-01-05\",\"time\":\"00:00\",\"replies\":{"
   for (n = 1; n < 100000; n += 10) if (n % 9) printf "%s\"p%d\":{\"answer\":\"cancel\"}", (n > 1 ? "," : ""), n
   print "}}"
 }' > second.json
@@ -46,7 +46,7 @@ grep -q '^Offers of earlier dates:$' second.txt
 
 # On the third day, everyone who is still in line has a new travel date.
 awk 'BEGIN {
-  printf "{\"date\":\"2027-01-06\",\"replies\":{"
+  printf "{\"date\":\"2027-01-06\",\"time\":\"00:00\",\"replies\":{"
   for (n = 0; n < 100000; n++) if (n % 10 != 1 || n % 9 == 0) {
     trip = sprintf("2027-%02d-%02d", 1 + n % 12, 6 + n % 19)
     printf "%s\"p%d\":{\"answer\":\"travel\",\"travel_date\":\"%s\"}", (n ? "," : ""), n, trip
