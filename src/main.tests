@@ -687,3 +687,18 @@ test "a routine party that gets a trip after its appointment has begun is on sta
     expect late_ones(desk) == ["a must_expedite"]
   })
 }
+
+test "an intake with no time is a bad file, and can't hide late passports" with scenarios {
+  with_r_on_the_day(() => {
+    write_two_places(standard_days: 17)
+    before = read_file("book")
+    write_file("intake", `{"date":"2027-01-05"}`)
+    outcome = run_command(each("plan book office intake", "plan book office intake --dry-run"))
+    expect outcome.exit_code == 2 and outcome.stdout == "" and read_file("book") == before
+    expect outcome.stderr.contains("time")
+
+    desk = report_after(at_time("13:00", quiet_5th))
+    expect timings(desk) == ["r 2027-01-05 standard 2027-01-29 too_late"]
+    expect late_ones(desk) == ["r must_expedite"]
+  })
+}
