@@ -8,6 +8,7 @@ import ./production { Production }
 import ./reports { Report }
 import ./reserves { Policy }
 import ./samples { applicant, jan, midnight, shift, traveler }
+import ./slots { When }
 
 const office_file =
   `{"shifts":[{"counter":"A","opens":"09:00","closes":"10:00","dates":["2027-01-06"]}],`
@@ -700,5 +701,28 @@ test "an intake with no time is a bad file, and can't hide late passports" with 
     desk = report_after(at_time("13:00", quiet_5th))
     expect timings(desk) == ["r 2027-01-05 standard 2027-01-29 too_late"]
     expect late_ones(desk) == ["r must_expedite"]
+  })
+}
+
+// Returns a field of a JSON object, which is tried as written, as null and left out.
+fn any_field(name: Str, value: Str) -> List<Text> {
+  each(["\"{name}\":\"{value}\""], ["\"{name}\":null"], [])
+}
+
+test "a run is at the date and time that its intake gives, or doesn't happen" with scenarios {
+  with_tool(() => {
+    if each(false, true) { _ = report_after(intake_on(4)) }
+    before = read_file("book")
+    now = When { date: jan(5), time: samples.at(each("00:00", "13:00")) }
+    fields = any_field("date", "{now.date}")
+      + any_field("time", "{now.time}")
+      + any_field("skip_to", "{now.date}")
+    write_file("intake", "\{{fields.join(",")}}")
+    outcome = run_command("plan book office intake")
+    if fields.has("\"date\":\"{now.date}\"") and fields.has("\"time\":\"{now.time}\"") {
+      expect read_file("book") is some(saved) and json.decode<Book>(saved).last_run == now
+    } else {
+      expect outcome.exit_code == 2 and read_file("book") == before
+    }
   })
 }
