@@ -85,8 +85,7 @@ offer, and rules out no day.
 ## Watching passports
 Each run names an appointment's service afresh, up to its start. In any later run it's fixed, and
 the arrival and timing follow it. For the rest of that day, a traveler on standard can reply
-`expedite`, and is listed with `must_expedite` if only that would be in time. So give the intake's
-`time` once the counters have opened.
+`expedite`, and is listed with `must_expedite` if only that would be in time.
 
 From the first run after the day of their appointment, a traveler is *watched*, with that service.
 They have no slot, but their id is still in use. Each run works out the arrival from its own
@@ -114,7 +113,7 @@ The **intake** is what has reached the desk since the last run.
 
 | Field | Meaning |
 |-|-|
-| `date`, `time` | When the run is. Give the time if the counters have already opened, since it's otherwise 00:00. |
+| `date`, `time` | When the run is. Both are required. |
 | `skip_to` | Optional. If it's the same as `date`, it confirms that days with appointments have gone by without a run. Any other date is ignored. |
 | `applicants` | Each has an `id` and the names of its `people`. Optionally a `travel_date`, dates that they `cannot_come`, and `"wants_earlier": false`. |
 | `replies` | By id, an `answer`: `accept` or `decline` an offer, `rebook` an appointment, `cancel`, `expedite`, or `travel` with a `travel_date`. The first three name the slot's `date` and `time`. |
@@ -146,8 +145,8 @@ pub fn run_day(edit book: Book, office: Office, intake: Intake) -> Report {
 ```
 
 ## What's proved, and what's only tested
-Every rule here takes the intake's `date` and `time`, and that run's office file, as true. So a time
-that's left out, a mistyped production time or a past holiday that's been deleted can make late
+Every rule here takes the intake's `date` and `time`, and that run's office file, as true. So a wrong
+time, a mistyped production time or a past holiday that's been deleted can make late
 passports look in time.
 
 **Proved** of `planner.plan`, for any book, office and intake:

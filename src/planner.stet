@@ -23,7 +23,7 @@ import ./watches { Watch }
 // What has reached the desk since the last run.
 pub data Intake {
   date: Date,
-  time: ClockTime = ClockTime { minute: 0 },
+  time: ClockTime,
   skip_to: Date? = none,  // If this is `date`, the desk confirms that it has missed a run.
   replies: Map<Id, Reply> = Map(),
   applicants: List<Application> = [],
