@@ -726,3 +726,34 @@ test "a run is at the date and time that its intake gives, or doesn't happen" wi
     }
   })
 }
+
+test "a mistyped production time doesn't end a watch" with scenarios {
+  with_r_on_the_day(() => {
+    _ = report_after(intake_on(6))
+    write_two_places(standard_days: 5)
+    expect watched(report_after(intake_on(14))) == ["r standard 2027-01-13 in_time"]
+
+    write_two_places(standard_days: 17)
+    desk = report_after(intake_on(14))
+    expect watched(desk) == ["r standard 2027-01-29 too_late"]
+    expect late_ones(desk) == ["r must_expedite"]
+  })
+}
+
+test "a delay that comes after the estimated arrival is listed until the trip" with scenarios {
+  with_r_on_the_day(() => {
+    _ = report_after(intake_on(6))
+    expect watched(report_after(intake_on(28))) == ["r standard 2027-01-27 in_time"]
+    expect refusal_of(intake_on(28, [applicant("r")]))
+      == "reserves: r: another application has this id\n"
+    expect dry_report(reply_on(28, "r", `"cancel"`)).watched.is_empty()
+
+    write_two_places(standard_days: 17)
+    expect late_ones(report_after(at_time("12:00", intake_on(28)))) == ["r arrives_late"]
+    expect late_ones(report_after(intake_on(29))) == ["r arrives_late"]
+
+    ended = report_after(intake_on(30, [applicant("r")]))
+    expect ended.watched.is_empty() and ended.not_in_time.is_empty()
+    expect booked(ended) == ["r 2027-02-01 09:00-09:15 at A"]
+  })
+}
