@@ -8,12 +8,14 @@ import ./reports { Report, report }
 import ./watches { Watch }
 
 // From the first run after the appointment's day until the trip, the desk is told of passports that
-// would be too late, unless their traveler cancels or rebooks.
+// would be too late, unless their traveler cancels or rebooks. Late or not, they're in the next
+// book, so the same holds of the next run, whatever this one's office said.
 pub fn tells_the_desk(book: Book, office: Office, intake: Intake) -> ProofOnly<Bool> {
   claim if succeeds { result }
 
   planned = plan(book, office, intake)
   desk = report(planned)
+  saved = planned.book()
   prove every was in book.watched { is_kept(planned.watched, office, intake, was) } by {
     keeps_late_watch(book, office, intake, was)
   }
@@ -28,21 +30,22 @@ pub fn tells_the_desk(book: Book, office: Office, intake: Intake) -> ProofOnly<B
   }
 
   proof_only(
-    (every was in book.watched { is_told(desk, office, intake, was) })
+    (every was in book.watched { is_told(desk, saved, office, intake, was) })
       and every was in book.parties {
         if first_watch(office, was, intake.replies.get(was.application.id), intake.date)
             is some(watch) {
-          is_told(desk, office, intake, watch)
+          is_told(desk, saved, office, intake, watch)
         }
       }
   )
 }
 
-spec fn is_told(desk: Report, office: Office, intake: Intake, was: Watch) -> Bool {
+spec fn is_told(desk: Report, saved: Book, office: Office, intake: Intake, was: Watch) -> Bool {
   watch = answered(was, intake.replies.get(was.id), intake.date) else return true
   watch.travel_date < intake.date
-    or arrives_before(office.production, watch, watch.travel_date)
-    or any entry in desk.not_in_time { entry.id == was.id }
+    or saved.watched.has(watch)
+      and (arrives_before(office.production, watch, watch.travel_date)
+        or any entry in desk.not_in_time { entry.id == was.id })
 }
 
 spec fn is_kept(watched: [Watch], office: Office, intake: Intake, was: Watch) -> Bool {
