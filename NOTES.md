@@ -23,8 +23,8 @@ None.
 11. When the office takes away my counter, that doesn't rule out my day.
 12. Another traveler's days to spare never leave me, an emergency, without a slot that the same run
     would have given me with `spare_days` 0.
-13. After I've been seen, and until my watch ends, the desk is told in every run in which my
-    passports would be too late.
+13. After I've been seen, every run up to my trip in which my passports would be too late lists me,
+    unless I cancel or rebook.
 14. Changing my travel date never costs me my appointment or my place in line.
 15. Once my appointment has begun, its service changes only if I expedite.
 
@@ -103,7 +103,7 @@ None.
 - Replies are taken before any watch ends, and applicants after. So the run that would end a watch
   still takes its reply, and a new travel date can keep it going. A run that does end it accepts a
   new applicant with its id, unless it cancels.
-- A watch that has ended doesn't begin again, even if production then slows.
+- A watch that has ended doesn't begin again, even if the trip is then put off.
 - After the first run in which a party is watched, only `cancel`, `expedite` and `travel` are taken
   from it.
 - `expedite` is refused from a party that's on express, has no trip, or has no appointment that has

@@ -4,7 +4,7 @@ A library, with a small command, that shares passport appointments between routi
 urgent travelers. It holds back places on each coming day for emergencies that haven't arrived yet,
 and releases them as the day nears. The desk gets appointments, offers of earlier dates and a list
 of travelers who can't be served in time. A traveler who has been seen is watched until their
-passports arrive.
+trip.
 
 ## Try it
 
@@ -89,8 +89,8 @@ the arrival and timing follow it. For the rest of that day, a traveler on standa
 
 From the first run after the day of their appointment, a traveler is *watched*, with that service.
 They have no slot, but their id is still in use. Each run works out the arrival from its own
-production times, and shows it under `watched`. The watch ends in the first run that's dated after
-the arrival or the travel date, whichever is earlier.
+production times, and shows it under `watched`. That's only an estimate, so the watch ends only on
+`cancel`, or in the first run that's dated after the travel date.
 
 Passports that would be too late are also listed as not in time. The reason is `must_expedite` if
 expediting in this run would be in time, and otherwise `arrives_late`.
@@ -211,8 +211,8 @@ passports look in time.
 
 **Proved** of the two together:
 - From the first run after a traveler's appointment day until their latest travel date, each run in
-  which their passports would be too late lists them, unless they cancel or go back in line, or an
-  earlier run has ended the watch.
+  which their passports would be too late lists them, unless they cancel or go back in line. No
+  production time, in that run or an earlier one, can end the watch.
 - While a party keeps an appointment that has begun, the report and the next book have the service
   that the last book recorded, or express if the party expedites. Its watch begins with that
   service, and only expediting changes it.

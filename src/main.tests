@@ -468,8 +468,8 @@ test "a traveler whose standard passports are delayed is told to expedite them" 
     desk = report_after(reply_on(11, "r", `"expedite"`))
     expect watched(desk) == ["r express 2027-01-14 in_time"] and desk.not_in_time.is_empty()
     expect refusal_of(reply_on(11, "r", `"expedite"`)) == "reserves: r: is already on express\n"
-    expect report_after(intake_on(14)).watched == desk.watched
-    expect report_after(intake_on(15)).watched.is_empty()
+    for day in [14, 15, 29] { expect report_after(intake_on(day)).watched == desk.watched }
+    expect report_after(intake_on(30)).watched.is_empty()
   })
 }
 
@@ -668,8 +668,9 @@ test "a watch's timing and end go by the latest travel date" with scenarios {
 
     later = report_after(trip_on(22, "r", 60))
     expect watched(later) == ["r standard 2027-01-27 in_time"] and later.not_in_time.is_empty()
-    expect report_after(intake_on(27)).watched == later.watched
-    expect report_after(intake_on(28)).watched.is_empty()
+    for day in [27, 28, 33] { expect report_after(intake_on(day)).watched == later.watched }
+    expect watched(report_after(trip_on(33, "r", 34))) == watched(later)
+    expect report_after(intake_on(35)).watched.is_empty()
   })
 }
 

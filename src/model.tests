@@ -113,7 +113,7 @@ fn Model.keep_watch(edit self, take watch: Watch) {
   if @intake.replies.get(watch.id) is some(:cancel) { return }
   if @intake.replies.get(watch.id) is some(:expedite) { watch.expedited_on = @intake.date }
   if @intake.replies.get(watch.id) is some(:travel(trip)) { watch.travel_date = trip.travel_date }
-  if @intake.date <= min(@delivery(watch), watch.travel_date) { @watched.push(watch) }
+  if @intake.date <= watch.travel_date { @watched.push(watch) }
 }
 
 fn Model.delivery(self, watch: Watch) -> Date {

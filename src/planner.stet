@@ -184,7 +184,7 @@ pub fn plan(book: Book, office: Office, intake: Intake) -> Plan {
   claim if succeeds { has_one_each(result.parties, result.watched) }
 
   // A traveler is watched from the first run after their appointment's day until they cancel, or
-  // the passports have arrived, or the trip has gone by.
+  // the trip has gone by.
   claim if succeeds {
     result.watched == watching(book, office, intake.replies, intake.date)
   }
@@ -552,7 +552,7 @@ fn still_watched(book: Book, replies: Map<Id, Reply>, today: Date, office: Offic
     watched.push(Watch.begin(party, replies.get(party.id()), today, office) else continue)
   }
 
-  watched.filter(watch => not watch.has_ended(office.production, today))
+  watched.filter(watch => not watch.has_ended(today))
 }
 
 fn refuse_repeated_ids(line: [Party], watched: [Watch]) {

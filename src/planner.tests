@@ -379,20 +379,19 @@ test "only a traveler is watched, with the service that the last run in line nam
     == [Watch { id: "ann", seen: jan(5), travel_date: jan(20), ordered: :standard }]
 }
 
-test "a watch ends after the arrival or the trip, whichever is first, and frees the id" {
-  (standard_days, last_day) = each((10, 16), (12, 18), (20, 20))
-  hours = with_standard_days(u16(standard_days))
+test "a watch ends after the trip, whenever the passports arrive, and frees the id" {
+  hours = with_standard_days(each(10, 12, 20))
   var book = book_on_the_day()
   if each(false, true) { book.run(hours, 6) }
-  expect book.run(hours, last_day, [applicant("ann")]) fails Refusal.id_in_use("ann")
-  book.run(hours, last_day + 1, [applicant("ann")])
+  expect book.run(hours, 20, [applicant("ann")]) fails Refusal.id_in_use("ann")
+  book.run(hours, 21, [applicant("ann")])
   expect book.watched.is_empty()
 }
 
 test "a watched party can cancel, even in the run that would end the watch" {
   var book = book_on_the_day()
   if each(false, true) { book.run(office([30]), 6) }
-  book.reply(office([30]), each(7, 17), "ann", :cancel)
+  book.reply(office([30]), each(7, 17, 21), "ann", :cancel)
   expect book.watched.is_empty()
 }
 
@@ -411,10 +410,17 @@ test "expedited passports come by the sooner service, at each run's production t
   expect book.arrives(hours) == jan(17)
 }
 
+test "expediting after the estimated arrival is taken, and doesn't put the arrival off" {
+  var book = book_on_the_day()
+  if each(false, true) { book.run(office([30]), 6) }
+  book.reply(office([30]), 17, "ann", :expedite)
+  expect book.watched[0].service() is :express and book.arrives(office([30])) == jan(16)
+}
+
 test "expediting is taken even in the run that ends the watch, and frees the id" {
   var book = book_on_the_day()
   if each(false, true) { book.run(office([30]), 6) }
-  var intake = Intake { date: jan(each(17, 21)), time: midnight, applicants: [applicant("ann")] }
+  var intake = Intake { date: jan(21), time: midnight, applicants: [applicant("ann")] }
   intake.replies["ann"] = :expedite
   expect plan(book, office([30]), intake).watched.is_empty()
 }

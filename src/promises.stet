@@ -330,11 +330,12 @@ pub spec fn answered(watch: Watch?, reply: Reply?, today: Date) -> Watch? {
   }
 }
 
-// Those who are watched after a run: replies are taken, and then the watches that are over end.
+// Those who are watched after a run: replies are taken, and then those whose trips have gone by
+// are dropped.
 pub spec fn watching(book: Book, office: Office, replies: Map<Id, Reply>, today: Date) -> [Watch] {
   opaque
   (continued(book.watched, replies, today) + begun(office, book.parties, replies, today)).filter(
-    watch => not is_over(office.production, watch, today)
+    watch => watch.travel_date >= today
   )
 }
 
@@ -352,8 +353,4 @@ pub spec fn begun(
     reply = replies.get(was.application.id)
     answered(first_watch(office, was, reply, today), reply, today)
   })
-}
-
-pub spec fn is_over(production: Production, watch: Watch, today: Date) -> Bool {
-  watch.travel_date < today or arrives_before(production, watch, today)
 }

@@ -1,10 +1,10 @@
-// Travelers who have been seen, and whose passports are still on their way.
+// Travelers who have been seen, and whose trips are still to come.
 import time { Date }
 import ./grounds { is_refused, is_taken }
 import ./offices { Office }
 import ./parties { Id, Party, Reply }
 import ./production { Production, Service }
-import ./promises { answered, arrives_before, arrives_early, first_watch, is_over }
+import ./promises { answered, arrives_before, arrives_early, first_watch }
 import ./refusals { Refusal }
 
 pub data Watch {
@@ -85,8 +85,5 @@ pub fn Watch.is_safe(self, office: Office) -> Bool {
     or @expedited_on is some(date) and office.is_safe(:express, date, @travel_date)
 }
 
-pub fn Watch.has_ended(self, production: Production, today: Date) -> Bool {
-  claim result == is_over(production, self, today)
-
-  @travel_date < today or @arrival(production) is some(date) and date < today
-}
+// The arrival is only an estimate, which a later run may put off, so it doesn't end a watch.
+pub fn Watch.has_ended(self, today: Date) -> Bool { @travel_date < today }
