@@ -758,3 +758,42 @@ test "a delay that comes after the estimated arrival is listed until the trip" w
     expect booked(ended) == ["r 2027-02-01 09:00-09:15 at A"]
   })
 }
+
+// d's trip is now on January 13, and d has been offered the reserved place on the 7th.
+fn with_d_offered_the_reserve(scene: fn()) {
+  with_four_booked(() => {
+    expect offered(report_after(trip_on(5, "d", 13))) == ["d 2027-01-07 09:15 by 2027-01-07"]
+    scene()
+  })
+}
+
+test "a reserved slot goes to the next emergency when its party's trip is put off" with scenarios {
+  with_d_offered_the_reserve(() => {
+    intake = Intake { ..json.decode<Intake>(trip_on(6, "d", 60)), applicants: [traveler("e", 13)] }
+    desk = report_after(at_time("12:00", json.encode(intake)))
+    expect desk.offers.is_empty() and desk.not_in_time.is_empty()
+    expect timings(desk).has("d 2027-01-08 standard 2027-02-01 in_time")
+    expect booked(desk).has("e 2027-01-07 09:15-09:30 at A")
+    expect timings(desk).has("e 2027-01-07 express 2027-01-12 in_time")
+  })
+}
+
+test "an emergency's offer is withdrawn when express speeds up, unless it's accepted"
+    with scenarios {
+  with_d_offered_the_reserve(() => {
+    write_weekdays(spare_days: 0, express_days: 1, closes: "09:30")
+    desk = dry_report(quiet_5th)
+    expect timings(desk).has("d 2027-01-08 express 2027-01-12 in_time") and desk.offers.is_empty()
+    expect booked(dry_report(reply_on(5, "d", `"accept","date":"2027-01-07","time":"09:15"`)))
+      .has("d 2027-01-07 09:15-09:30 at A")
+  })
+}
+
+test "an offer that was withdrawn is made again if the emergency comes back" with scenarios {
+  with_d_offered_the_reserve(() => {
+    expect report_after(trip_on(5, "d", 60)).offers.is_empty()
+    desk = report_after(trip_on(5, "d", 13))
+    expect offered(desk) == ["d 2027-01-07 09:15 by 2027-01-07"]
+    expect late_ones(desk) == ["d must_accept_offer"]
+  })
+}
