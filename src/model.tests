@@ -131,7 +131,7 @@ pub fn Model.saved_line(self) -> List<Party> {
 
 fn Model.serve_emergency(edit self, at: Size) {
   party = @line[at]
-  if party.offer is not none or @is_served(party) or not @is_urgent(party) { return }
+  if party.offer is not none or not @is_emergency(party) { return }
   slots = @useful_dates(party).filter_map(date => @best_fit(party, date))
   slot = slots.last() else return
   is_offer_for_today = party.appointment is not none and slot.date == @intake.date
@@ -277,6 +277,8 @@ fn Model.is_served(self, party: Party) -> Bool {
   party.appointment is some(held) and @is_in_time(party, held.slot.date)
 }
 
+pub fn Model.is_emergency(self, party: Party) -> Bool { @is_urgent(party) and not @is_served(party) }
+
 fn Model.is_urgent(self, party: Party) -> Bool {
   edge = after(@intake.date, @office.policy.urgent_days)
   listed = @dates()
@@ -409,6 +411,10 @@ fn Model.room(self, date: Date, days_ahead: Int) -> Int {
 
 pub fn Model.reserved_minutes(self, date: Date) -> Int {
   min(@free_places(date), @places_to_hold(@days_ahead(date))) * @office.policy.minutes_per_person
+}
+
+pub fn Model.has_whole_reserve(self, date: Date) -> Bool {
+  @free_places(date) >= @places_to_hold(@days_ahead(date))
 }
 
 pub fn Model.open_minutes(self, date: Date) -> Int { max(@room(date, @days_ahead(date)), 0) }

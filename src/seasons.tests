@@ -12,7 +12,7 @@ import ./refusals { Refusal }
 import ./reports { report }
 import ./reserves { Percent, Policy }
 import ./samples { applicant, jan, midnight, office, shift, traveler }
-import ./slots { ClockTime }
+import ./slots { ClockTime, Slot }
 
 // Returns the office as it stands on a day. Each date keeps its shifts, but for a rare closure.
 fn drawn_office(edit rng: Rng, today: Int, minutes_per_person: u16) -> Office {
@@ -111,6 +111,25 @@ fn expect_no_harm(planned: Plan, model: Model) {
   expect report(plan(planned.book(), planned.office, quiet)) == report(planned)
 }
 
+// By id, the slots that are on offer because their parties were emergencies.
+type Rescues = Map<Text, Slot>
+
+// However many runs later a party stops being an emergency, and whatever the cause, it can have its
+// slot on offer only if anyone could: after today, and with the whole reserve left beside it.
+fn expect_held_time_for_emergencies(book: Book, model: Model, edit rescues: Rescues) {
+  older = book.parties.filter_map(party => (party.application.id, try party.offer))
+  for party in model.line {
+    rescue = rescues.swap_remove(party.id())
+    offer = party.offer else continue
+    if older.has((party.application.id, offer)) and rescue != offer.slot { continue }
+    if model.is_emergency(party) {
+      rescues[party.id()] = offer.slot
+    } else {
+      expect offer.slot.date > model.intake.date and model.has_whole_reserve(offer.slot.date)
+    }
+  }
+}
+
 // An offer lapses when it begins, so one that's made for today begins no sooner than it has to.
 fn expect_time_to_answer(book: Book, planned: Plan, model: Model) {
   older = slots_held(book.parties)
@@ -177,15 +196,15 @@ fn with_rebookings(book: Book, take intake: Intake, displaced: [Text]) -> Intake
 
 // Runs the library and the model, and returns the next book. If both refuse the run, the desk
 // mends the intake and tries again.
-fn compare(book: Book, hours: Office, intake: Intake) -> Book {
+fn compare(book: Book, hours: Office, intake: Intake, edit rescues: Rescues) -> Book {
   if unconfirmed_skip(book, intake) is some(date) {
     expect plan(book, hours, intake) fails Refusal.skips_appointments(date)
-    return compare(book, hours, Intake { ..intake, skip_to: intake.date })
+    return compare(book, hours, Intake { ..intake, skip_to: intake.date }, edit rescues)
   }
 
   model = model_of(book, hours, intake) catch Displaced { ids } {
     expect plan(book, hours, intake) fails Refusal.no_counter_for(ids)
-    return compare(book, hours, with_rebookings(book, intake, ids))
+    return compare(book, hours, with_rebookings(book, intake, ids), edit rescues)
   }
 
   planned = plan(book, hours, intake)
@@ -208,6 +227,7 @@ fn compare(book: Book, hours: Office, intake: Intake) -> Book {
   }
 
   expect_no_harm(planned, model)
+  expect_held_time_for_emergencies(book, model, edit rescues)
   expect_spare_days_strand_nobody(book, intake, planned)
   expect_time_to_answer(book, planned, model)
   expect_newcomers_take_nothing(book, intake, planned)
@@ -220,7 +240,7 @@ test "a season agrees with the model" {
   set_time_limit(120s)
   seed = each(0..24)
   spare_days = u16(each(0, 1 + seed % 3))
-  var rng = random.new(u64(seed)), book = Book.empty(), today = 4, minute = 0
+  var rng = random.new(u64(seed)), book = Book.empty(), rescues = Rescues(), today = 4, minute = 0
   for run in 0..30 {
     var intake = Intake { date: jan(today), time: ClockTime { minute } }
     draw_replies(edit rng, book, edit intake)
@@ -231,7 +251,7 @@ test "a season agrees with the model" {
 
     var hours = drawn_office(edit rng, today, if seed % 2 == 0 { 15 } else { 20 })
     hours.policy.spare_days = spare_days
-    book = compare(book, hours, intake)
+    book = compare(book, hours, intake, edit rescues)
 
     // Some days have a second run, and some have none.
     days_on = if minute == 0 and rng.below(4) == 0 { 0 } else { 1 + rng.below(6) / 5 }
@@ -285,7 +305,7 @@ fn odd_office(edit rng: Rng, take shifts: List<Shift>) -> Office {
 
 test "an odd office agrees with the model" (seed: u64) {
   set_time_limit(120s)
-  var rng = random.new(seed), book = Book.empty()
+  var rng = random.new(seed), book = Book.empty(), rescues = Rescues()
   shifts = odd_shifts(edit rng)
   var hours = odd_office(edit rng, shifts)
   for today in 4..16 {
@@ -297,14 +317,14 @@ test "an odd office agrees with the model" (seed: u64) {
       intake.applicants.push(drawn_application(edit rng, "{today}.{n}", today))
     }
 
-    book = compare(book, hours, intake)
+    book = compare(book, hours, intake, edit rescues)
   }
 }
 
 // There are more emergencies than places, so one often gets what another's move has freed.
 test "a rush of emergencies agrees with the model" (seed: u64) {
   set_time_limit(120s)
-  var rng = random.new(seed), book = Book.empty()
+  var rng = random.new(seed), book = Book.empty(), rescues = Rescues()
   var hours = office([4, 5, 6, 7, 8, 9], reserve: u32(rng.below(9)))
   hours.shifts.push(shift([5, 7, 8], "09:00", "09:30", "B"))
   hours.production.weekend = [Weekday.all[rng.below(7)]]
@@ -318,8 +338,40 @@ test "a rush of emergencies agrees with the model" (seed: u64) {
       })
     }
 
-    book = compare(book, hours, intake)
+    book = compare(book, hours, intake, edit rescues)
     hours.production.express_days += u16(rng.below(2))
+  }
+}
+
+// Everyone is booked far ahead, and trips, production, hours and the policy then keep changing, so
+// that parties with offers are often no longer emergencies.
+test "emergencies that come and go agree with the model" (seed: u64) {
+  set_time_limit(120s)
+  var rng = random.new(seed), book = Book.empty(), rescues = Rescues()
+  applicants = List.filled_by(6, n => drawn_application(edit rng, "{n}", 3))
+  first = Intake { date: jan(3), time: midnight, applicants }
+  book = compare(book, office([14, 15, 16]), first, edit rescues)
+  for run in 0..10 {
+    today = 4 + run / 3
+    var hours = office([4, 5, 6, 7, 8, 14, 15, 16], reserve: u32(2 + rng.below(4)))
+    if rng.below(3) == 0 {
+      hours.shifts.push(shift([9 + rng.below(5)], "09:00", "09:30", "B"))
+    }
+
+    hours.production.express_days = u16(rng.below(4))
+    hours.policy = Policy { urgent_days: u16(2 + rng.below(6)), spare_days: u16(rng.below(2)) }
+
+    var intake = Intake { date: jan(today), time: ClockTime { minute: 530 + 10 * (run % 3) } }
+    if rng.below(3) == 0 { draw_replies(edit rng, book, edit intake) }
+    for party in book.parties {
+      if rng.below(5) == 0 { intake.replies[party.id()] = drawn_trip(edit rng, intake) }
+    }
+
+    if rng.below(2) == 0 {
+      intake.applicants.push(traveler("e{run}", today + 3 + rng.below(4)))
+    }
+
+    book = compare(book, hours, intake, edit rescues)
   }
 }
 
