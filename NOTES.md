@@ -14,7 +14,8 @@ None.
 5. Released time goes to those of us who were already waiting before any newcomer, unless the
    newcomer is an emergency. There are two more exceptions: a newcomer may have time that a larger
    waiting family can't use yet, and may pass a party that has an offer to answer.
-6. Time that's held for emergencies goes only to emergencies, until it's released.
+6. Time that's held for emergencies goes only to emergencies, until it's released. It's never left
+   on offer to someone who is no longer one.
 7. Nobody drops out of the line unless they cancel or their appointment has passed.
 8. I keep my place in line, and I'm never given a day that I've ruled out or declined, or on
    which I gave up an appointment that the shifts still covered.
@@ -58,7 +59,7 @@ None.
   `wants_earlier` off.
 - Neither `travel` nor `expedite` answers an offer. The offer stands, lapses or is withdrawn as it
   would with no reply, going by the new travel date.
-- A party whose trip is put off keeps any appointment or offer that it was given from the reserve.
+- A party whose trip is put off keeps any appointment that it was given from the reserve.
 - A travel date can be the date of the run. An earlier one is refused, even if it's the date that
   the party already has. A trip can't be taken away by a reply.
 - A new urgent traveler may get an appointment and an offer of an earlier day in the same run.
@@ -84,6 +85,10 @@ None.
 - An offer is withdrawn if its counter closes or it's no longer in time. The desk isn't told,
   except that it's gone from the sheet. Accepting it in the run that closes its counter is refused,
   as a confirmed appointment that the shifts don't cover.
+- An offer that was made to an emergency is withdrawn once its party is no longer one, even if the
+  time isn't held. It's judged after the replies, rules out no day, and doesn't end the wish for an
+  earlier one, unless the offer lapses in the same run. The time is shared again in that run, so the
+  party may get it as a new offer. A book that doesn't record who an offer was for keeps it.
 - "No room" is also the reason given if a traveler can't come on the days that have room, or if
   their appointment is too late and they aren't urgent enough for the reserve yet.
 - Hours that leave out a confirmed appointment are refused, naming the people affected, until each

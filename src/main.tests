@@ -797,3 +797,11 @@ test "an offer that was withdrawn is made again if the emergency comes back" wit
     expect late_ones(desk) == ["d must_accept_offer"]
   })
 }
+
+test "a book that doesn't say which offers were made to emergencies still opens" with scenarios {
+  with_d_offered_the_reserve(() => {
+    saved = read_file("book") else panic("there has been a run")
+    write_file("book", saved.replace(`,"is_for_emergency":true`, ""))
+    expect offered(report_after(trip_on(5, "d", 60))) == ["d 2027-01-07 09:15 by 2027-01-07"]
+  })
+}

@@ -99,6 +99,8 @@ fn Model.carry(edit self, take party: Party) {
       party.offer = none
     } else if not @is_staffed(offer.slot) or not @is_in_time(party, offer.slot.date) {
       party.offer = none
+    } else if offer.is_for_emergency and not @is_emergency(party) {
+      party.offer = none
     }
   }
 
@@ -135,7 +137,7 @@ fn Model.serve_emergency(edit self, at: Size) {
   slots = @useful_dates(party).filter_map(date => @best_fit(party, date))
   slot = slots.last() else return
   is_offer_for_today = party.appointment is not none and slot.date == @intake.date
-  @give(at, if is_offer_for_today { @last_fit_today(party) } else { slot })
+  @give(at, if is_offer_for_today { @last_fit_today(party) } else { slot }, is_for_emergency: true)
 }
 
 // Says whether the party was moved.
@@ -152,7 +154,7 @@ fn Model.move_if_tight(edit self, at: Size, was: Party) -> Bool {
   }
 
   @line[at] = was
-  @give(at, safe else first)
+  @give(at, safe else first, is_for_emergency: true)
   true
 }
 
@@ -176,7 +178,7 @@ fn Model.serve_in_turn(edit self, at: Size) {
   if will_fit.first() is some(slot) { @awaited.push(slot) }
 }
 
-fn Model.give(edit self, at: Size, slot: Slot) {
+fn Model.give(edit self, at: Size, slot: Slot, is_for_emergency: Bool = false) {
   today = @intake.date
   if @line[at].appointment is none {
     @line[at].appointment = Appointment { slot, booked_on: today }
@@ -186,6 +188,7 @@ fn Model.give(edit self, at: Size, slot: Slot) {
       slot,
       made_on: today,
       answer_by: if slot.date < limit { slot.date } else { limit },
+      is_for_emergency,
     }
   }
 }
@@ -277,7 +280,9 @@ fn Model.is_served(self, party: Party) -> Bool {
   party.appointment is some(held) and @is_in_time(party, held.slot.date)
 }
 
-pub fn Model.is_emergency(self, party: Party) -> Bool { @is_urgent(party) and not @is_served(party) }
+pub fn Model.is_emergency(self, party: Party) -> Bool {
+  @is_urgent(party) and not @is_served(party)
+}
 
 fn Model.is_urgent(self, party: Party) -> Bool {
   edge = after(@intake.date, @office.policy.urgent_days)

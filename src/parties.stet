@@ -27,7 +27,12 @@ pub data Appointment { slot: Slot, booked_on: Date }
 pub Appointment is Json
 
 // An earlier slot that's kept for a party until it answers. Its appointment stands meanwhile.
-pub data Offer { slot: Slot, made_on: Date, answer_by: Date }
+pub data Offer {
+  slot: Slot,
+  made_on: Date,
+  answer_by: Date,
+  is_for_emergency: Bool = false,  // It was made to an emergency, and stands only while it's one.
+}
 
 pub Offer is Json
 

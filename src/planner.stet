@@ -344,6 +344,7 @@ fn share_out(office: Office, now: When, line: [Party], watched: [Watch]) -> Plan
   claim if succeeds { result.turns_away_fairly(line, line.size) }
 
   var planned = Plan.seat(office, now, copy line, watched)
+  planned.withdraw_spent_offers()
   for at in 0..line.size {
     invariant planned.keeps_reserves(line, 0)
     invariant planned.turns_away_fairly(line, at)
@@ -641,6 +642,14 @@ fn Plan.seat(office: Office, now: When, take line: List<Party>, watched: [Watch]
   Plan { office, now, parties: line, watched, calendar }
 }
 
+// An emergency's offer may be of held time, so it's taken back once the emergency is over.
+fn Plan.withdraw_spent_offers(edit self) {
+  for at in 0..@parties.size {
+    offer = @parties[at].offer else continue
+    if offer.is_for_emergency and not @is_in_need(@parties[at]) { @take_back(at, offer.slot) }
+  }
+}
+
 fn Plan.give_urgent_time(edit self, at: Size) {
   require at < @parties.size
   claim @only_serves(old self, at)
@@ -664,7 +673,12 @@ fn Plan.give_urgent_time(edit self, at: Size) {
 fn Plan.needs_urgent_time(self, party: Party) -> Bool {
   claim result == is_stranded(@office, @now.date, party)
 
-  party.offer is none and not party.is_served(@office.production) and @is_urgent(party)
+  party.offer is none and @is_in_need(party)
+}
+
+// Says whether the party is an emergency: urgent, and with no appointment that's in time.
+fn Plan.is_in_need(self, party: Party) -> Bool {
+  not party.is_served(@office.production) and @is_urgent(party)
 }
 
 // Taking the last day that will do leaves the nearer reserves for people who must leave sooner.
@@ -972,12 +986,12 @@ fn Plan.give(edit self, at: Size, slot: Slot) {
 
   if not @calendar.occupy(slot) { panic("a slot that was just found is free") }
   today = @now.date
-  edit party = @parties[at]
-  if party.appointment is none {
-    party.appointment = Appointment { slot, booked_on: today }
+  if @parties[at].appointment is none {
+    @parties[at].appointment = Appointment { slot, booked_on: today }
   } else {
     days_to_answer = min(time.days_between(today, slot.date), @office.policy.offer_days)
     answer_by = today.plus_days(days_to_answer) else panic("it's no later than the slot")
-    party.offer = Offer { slot, made_on: today, answer_by }
+    is_for_emergency = @is_in_need(@parties[at])
+    @parties[at].offer = Offer { slot, made_on: today, answer_by, is_for_emergency }
   }
 }

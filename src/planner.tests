@@ -498,6 +498,46 @@ test "an offer that's too late for the new trip gives way to one that's in time"
   expect book.offered("ann") == slot(7, "09:00", "10:00")
 }
 
+// Ann is booked for the 20th, travels on the 10th, and has been offered all of the 7th.
+fn book_with_rescue() -> Book {
+  var book = Book.empty()
+  book.run(office([20]), 3, [applicant("ann", 4)])
+  book.reply(office([7, 20], reserve: 4), 5, "ann", travels_on(10))
+  expect book.offered("ann") == slot(7, "09:00", "10:00")
+  book
+}
+
+test "an offer is withdrawn if a later day opens, and its party is no longer urgent" {
+  var book = book_with_rescue()
+  book.reply(office([7, 20], reserve: 4), 5, "ann", travels_on(15))
+  expect book.offered("ann") == slot(7, "09:00", "10:00")
+  book.run(office([7, 12, 20], reserve: 4), 5)
+  expect book.offered("ann") is none and book.booked("ann") == slot(20, "09:00", "10:00")
+  expect book.party("ann").application == traveler("ann", 15, 4)
+}
+
+test "a withdrawn slot that isn't held is shared again, in the order of the line" {
+  var book = book_with_rescue()
+  book.reply(office([7, 20]), 6, "ann", travels_on(40))
+  expect book.party("ann").offer
+    == Offer { slot: slot(7, "09:00", "10:00"), made_on: jan(6), answer_by: jan(7) }
+}
+
+test "an offer that lapses in the run that ends the emergency still counts as lapsed" {
+  var book = book_with_rescue()
+  book.reply_at_noon(office([7, 10, 20]), 7, "ann", travels_on(40))
+  expect book.offered("ann") is none and not book.party("ann").application.wants_earlier
+}
+
+test "an ordinary offer stays, though its party becomes an emergency and then stops being one" {
+  var book = book_with_offer()
+  offer = book.party("ann").offer
+  for day in [13, 40] {
+    book.reply(office([10, 20], reserve: 4), 5, "ann", travels_on(day))
+    expect book.party("ann").offer == offer
+  }
+}
+
 test "a new travel date doesn't change a service that has begun, even if it wasn't recorded" {
   (old_day, new_day, service) = each((20, 10, Service.standard), (10, 20, Service.express))
   var book = Book.empty()
