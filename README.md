@@ -71,6 +71,10 @@ sheet marks it TIGHT.
 A move never leaves an emergency in the same run without a slot. But **it can take time that a later
 run's emergency needed,** since it uses up the nearer days.
 
+An offer that was made to an emergency is withdrawn once its party is no longer one, because the
+trip was put off, production sped up or anything else. Accepting it in that run still counts.
+Otherwise the time is shared again in that run.
+
 NOTES.md has the finer rules and their limits.
 
 ## Changing a travel date
@@ -157,6 +161,9 @@ passports look in time.
   free places if there are fewer. They needn't be side by side, so they may not seat a family.
 - **Held time goes only to emergencies,** who are urgent travelers with no appointment that's in
   time. If anyone else is given a slot, it isn't today, and its day still has its whole reserve.
+  That includes a slot that's withdrawn and offered again. Each new offer records whether its party
+  is an emergency, and no run leaves such an offer with a party that's no longer one. An offer from
+  an older book has no such record.
 - **An emergency is left with nothing** only if every slot that would do is at least partly taken.
   No such slot was given whole, in that run, to anyone but an emergency ahead of them. They might
   still have fitted if other emergencies had been placed differently, or an offer taken back.
@@ -183,8 +190,8 @@ passports look in time.
   an appointment that the shifts still cover. Losing its counter never rules the day out. Days that
   are ruled out are never forgotten.
 - **An offer** is made only for an earlier day. It's kept until it lapses, is too late or loses its
-  counter, or its party accepts, declines, rebooks or cancels. That assumes that the book wasn't
-  edited to put two parties in one slot.
+  counter, the emergency that it was made to is over, or its party accepts, declines, rebooks or
+  cancels. That assumes that the book wasn't edited to put two parties in one slot.
 - **Who is watched** is exactly as described above, with the service that the book recorded, and no
   id is used twice among the line and the watches. `expedite` is taken only from a traveler on
   standard whose appointment has begun, and after a watch's first run the only other replies that
@@ -232,6 +239,7 @@ and don't rule out a panic, after which the command has saved nothing.
 - That each tight slot is moved when it should be, and where it goes if no safe day has room.
 - An offer's last day for an answer, that it does lapse then, and that a party with an unanswered
   offer keeps its wish for an earlier day until it lapses.
+- That withdrawing an emergency's offer doesn't end its wish for an earlier day.
 - That sending the travel date that a party already has changes nothing.
 - That these are always refused: a date before the last run or after every shift, a family too large
   for any shift, a stranger's reply, and accepting a slot that has begun.

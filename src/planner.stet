@@ -12,9 +12,10 @@ import ./offices { Office, counter_time, is_staffed, reserve_due }
 import ./parties { Application, Appointment, Book, Id, Offer, Party, Reply, promised }
 import ./promises {
   are_staffed, begun, clash, continued, could_attend, first_watch, gets_in_turn, has_no_clash,
-  has_one_each, has_started, holds, honors, is_early_enough, is_emergency, is_later, is_safe_day,
-  is_settled, is_standing, is_stranded, is_timely, is_to_come, is_vacant, leaves_offer, service_due,
-  staying, suits, watching, would_prefer,
+  has_one_each, has_spent_offer, has_started, holds, honors, is_early_enough, is_emergency,
+  is_given, is_in_need, is_later, is_safe_day, is_settled, is_standing, is_stranded, is_timely,
+  is_to_come, is_vacant, leaves_offer, marks_offers, service_due, staying, suits, watching,
+  would_prefer,
 }
 import ./refusals { Refusal }
 import ./slots { ClockTime, Slot, When, are_apart }
@@ -79,6 +80,10 @@ pub fn plan(book: Book, office: Office, intake: Intake) -> Plan {
   // Held time goes only to emergencies: if anyone else is given a slot, it's not today, and its day
   // still has the whole of its reserve.
   claim if succeeds { result.keeps_reserves(before, before.size) }
+
+  // Nor is it left on offer to someone who is no longer one. An offer records whether it was made
+  // to an emergency, and if it was, its party still is one.
+  claim if succeeds { marks_offers(office, intake.date, before, result.parties) }
 
   // Those already waiting go before newcomers. If a party would have preferred some slot, it wasn't
   // given to anyone further back in line but an emergency, and it isn't left open either.
@@ -169,12 +174,14 @@ pub fn plan(book: Book, office: Office, intake: Intake) -> Plan {
     }
   }
 
-  // An offer is kept until it's answered, lapses, is too late or loses its counter.
+  // An offer is kept until it's answered, lapses, is too late or loses its counter, or the
+  // emergency that it was made to is over.
   claim if succeeds and has_no_clash(stayers) {
     every at, was in stayers {
       if is_standing(office.production, result.now, was, intake.replies.get(was.application.id))
           and was.offer is some(offer)
-          and is_staffed(office, offer.slot) {
+          and is_staffed(office, offer.slot)
+          and (not offer.is_for_emergency or is_in_need(office, intake.date, result.parties[at])) {
         result.parties[at].offer == offer
       }
     }
@@ -313,9 +320,7 @@ spec fn Plan.turns_away_fairly(self, line: [Party], turns: Int) -> Bool {
           and suits(@office, party.application, wanted) {
         not @calendar.is_free(wanted) and every other_at, other in @parties {
           every given: Slot {
-            if holds(other, given)
-                and not holds(line[other_at], given)
-                and wanted.is_within(given) {
+            if is_given(line[other_at], other, given) and wanted.is_within(given) {
               other_at < at and not gets_in_turn(@office, @now.date, line[other_at], other, given)
             }
           }
@@ -327,7 +332,7 @@ spec fn Plan.turns_away_fairly(self, line: [Party], turns: Int) -> Bool {
 
 // Newcomers are at the end of the line, so each pass reaches them last.
 fn share_out(office: Office, now: When, line: [Party], watched: [Watch]) -> Plan {
-  proved require has_none_passed(line, now.date)
+  proved require has_none_passed(line, now)
   claim if fails refusal { is_about_shifts(refusal, office, now.date, line) }
   claim if succeeds {
     identical(result.office, office) and only_adds(office, line, result.parties)
@@ -336,7 +341,8 @@ fn share_out(office: Office, now: When, line: [Party], watched: [Watch]) -> Plan
   claim if succeeds { result.now == now and result.keeps_reserves(line, line.size) }
   claim if succeeds { result.watched == watched }
   claim if succeeds { result.keeps_order(line, line.size) }
-  claim if succeeds { keeps_offers(office, line, result.parties) }
+  claim if succeeds { keeps_offers(office, now.date, line, result.parties) }
+  claim if succeeds { marks_offers(office, now.date, line, result.parties) }
   claim if succeeds {
     every at, party in result.parties { is_timely(now, line[at], party) }
   }
@@ -347,6 +353,7 @@ fn share_out(office: Office, now: When, line: [Party], watched: [Watch]) -> Plan
   planned.withdraw_spent_offers()
   for at in 0..line.size {
     invariant planned.keeps_reserves(line, 0)
+    invariant marks_offers(office, now.date, line, planned.parties)
     invariant planned.turns_away_fairly(line, at)
     invariant every i, party in planned.parties {
       has_gained_nothing(line[i], party) or i < at and is_rescued(office, now, line[i], party)
@@ -367,10 +374,33 @@ fn share_out(office: Office, now: When, line: [Party], watched: [Watch]) -> Plan
   for at in 0..line.size {
     invariant every i, party in planned.parties { is_timely(now, line[i], party) }
     invariant planned.keeps_reserves(line, at)
+    invariant marks_offers(office, now.date, line, planned.parties)
     invariant planned.keeps_order(line, at)
     invariant planned.turns_away_fairly(line, line.size)
 
+    spec earlier = planned.parties[at]
     planned.give_open_time(at)
+    prove every slot: Slot {
+      if is_given(line[at], planned.parties[at], slot) {
+        is_given(line[at], earlier, slot) or is_given(earlier, planned.parties[at], slot)
+      }
+    }
+
+    prove every slot: Slot {
+      if gets_in_turn(office, now.date, line[at], planned.parties[at], slot) {
+        gets_in_turn(office, now.date, earlier, planned.parties[at], slot)
+      }
+    }
+
+    prove every slot: Slot {
+      if would_prefer(office, now.date, line[at], planned.parties[at], slot) {
+        would_prefer(office, now.date, earlier, planned.parties[at], slot)
+      }
+    }
+
+    prove planned.keeps_reserves(line, at + 1)
+    prove planned.keeps_order(line, at + 1)
+    prove planned.turns_away_fairly(line, line.size)
     planned.save_up_for(at)
   }
 
@@ -467,7 +497,7 @@ fn carried_over(
     }
   }
 
-  claim if succeeds { has_none_passed(result, now.date) }
+  claim if succeeds { has_none_passed(result, now) }
   claim if succeeds {
     every was in parties {
       if replies.get(was.application.id) is some(:accept(_) | :rebook(_)) {
@@ -578,7 +608,7 @@ fn refuse_repeated_ids(line: [Party], watched: [Watch]) {
 
 // Starts a plan in which everyone has what they were already promised.
 fn Plan.seat(office: Office, now: When, take line: List<Party>, watched: [Watch]) -> Plan {
-  proved require has_none_passed(line, now.date)
+  proved require has_none_passed(line, now)
   claim if fails refusal { is_about_shifts(refusal, office, now.date, old line) }
   claim if succeeds {
     identical(result.office, office)
@@ -595,7 +625,7 @@ fn Plan.seat(office: Office, now: When, take line: List<Party>, watched: [Watch]
     }
   }
 
-  claim if succeeds { keeps_offers(office, old line, result.parties) }
+  claim if succeeds { keeps_offers(office, now.date, old line, result.parties) }
   claim if succeeds {
     every at, party in result.parties { has_gained_nothing((old line)[at], party) }
   }
@@ -622,7 +652,7 @@ fn Plan.seat(office: Office, now: When, take line: List<Party>, watched: [Watch]
   // An offer isn't confirmed, so it's just withdrawn if its counter has closed.
   for at in 0..line.size {
     invariant only_adds(office, old line, line)
-    invariant keeps_offers(office, old line, line)
+    invariant keeps_offers(office, now.date, old line, line)
     invariant every i, party in line {
       party.appointment == (old line)[i].appointment
         and (party.offer is none or party.offer == (old line)[i].offer)
@@ -644,7 +674,12 @@ fn Plan.seat(office: Office, now: When, take line: List<Party>, watched: [Watch]
 
 // An emergency's offer may be of held time, so it's taken back once the emergency is over.
 fn Plan.withdraw_spent_offers(edit self) {
+  proved require has_none_passed(@parties, @now)
+  claim @has_withdrawn(old self, @parties.size)
+
   for at in 0..@parties.size {
+    invariant @has_withdrawn(old self, at)
+
     offer = @parties[at].offer else continue
     if offer.is_for_emergency and not @is_in_need(@parties[at]) { @take_back(at, offer.slot) }
   }
@@ -678,6 +713,8 @@ fn Plan.needs_urgent_time(self, party: Party) -> Bool {
 
 // Says whether the party is an emergency: urgent, and with no appointment that's in time.
 fn Plan.is_in_need(self, party: Party) -> Bool {
+  claim result == is_in_need(@office, @now.date, party)
+
   not party.is_served(@office.production) and @is_urgent(party)
 }
 
@@ -812,7 +849,7 @@ fn Plan.safer_slot(self, party: Party, given: Date) -> Slot? {
 // Undoes `give`.
 fn Plan.take_back(edit self, at: Size, slot: Slot) {
   proved require at < @parties.size
-    and slot.date > @now.date
+    and is_to_come(slot, @now)
     and slot == (@parties[at].offer?.slot else @parties[at].appointment?.slot)
   claim identical(@office, old @office) and @now == old @now
   claim @parties.size == (old @parties).size and every other in 0..@parties.size {
@@ -891,7 +928,7 @@ fn Plan.give_open_time(edit self, at: Size) {
   }
 
   claim every slot: Slot {
-    if holds(@parties[at], slot) and not holds((old @parties)[at], slot) {
+    if is_given((old @parties)[at], @parties[at], slot) {
       slot.date > @now.date
         and @calendar.reserved_on(slot.date) == reserve_due(@office, @now.date, slot.date)
     }
@@ -899,9 +936,7 @@ fn Plan.give_open_time(edit self, at: Size) {
 
   claim @calendar.releases_no_more_than(old @calendar)
   claim every slot: Slot {
-    if holds(@parties[at], slot) and not holds((old @parties)[at], slot) {
-      (old @calendar).is_released(slot)
-    }
+    if is_given((old @parties)[at], @parties[at], slot) { (old @calendar).is_released(slot) }
   }
 
   claim every wanted: Slot {
@@ -984,14 +1019,15 @@ fn Plan.give(edit self, at: Size, slot: Slot) {
 
   claim if (old @calendar).can_spare(slot) { @calendar.releases_no_more_than(old @calendar) }
 
+  is_for_emergency = @is_in_need(@parties[at])
   if not @calendar.occupy(slot) { panic("a slot that was just found is free") }
   today = @now.date
-  if @parties[at].appointment is none {
-    @parties[at].appointment = Appointment { slot, booked_on: today }
+  edit party = @parties[at]
+  if party.appointment is none {
+    party.appointment = Appointment { slot, booked_on: today }
   } else {
     days_to_answer = min(time.days_between(today, slot.date), @office.policy.offer_days)
     answer_by = today.plus_days(days_to_answer) else panic("it's no later than the slot")
-    is_for_emergency = @is_in_need(@parties[at])
-    @parties[at].offer = Offer { slot, made_on: today, answer_by, is_for_emergency }
+    party.offer = Offer { slot, made_on: today, answer_by, is_for_emergency }
   }
 }

@@ -16,10 +16,10 @@ spec fn carries(
   }
 }
 
-spec fn has_none_passed(line: [Party], today: Date) -> Bool {
+spec fn has_none_passed(line: [Party], now: When) -> Bool {
   every party in line {
-    (if party.appointment is some(held) { held.slot.date >= today })
-      and if party.offer is some(offer) { offer.slot.date >= today }
+    (if party.appointment is some(held) { held.slot.date >= now.date })
+      and if party.offer is some(offer) { is_to_come(offer.slot, now) }
   }
 }
 
@@ -91,10 +91,12 @@ spec fn Plan.only_serves(self, earlier: Plan, at: Size) -> Bool {
     and @parties.size == earlier.parties.size
     and gains(@office, earlier.parties[at], @parties[at])
     and is_timely(@now, earlier.parties[at], @parties[at])
+    and (if earlier.parties[at].offer is none and @parties[at].offer is some(offer) {
+      offer.is_for_emergency == is_in_need(@office, @now.date, @parties[at])
+    })
     and (earlier.parties[at].offer is none or identical(@parties[at], earlier.parties[at]))
     and (every slot: Slot {
-      if @calendar.is_free(slot)
-          or holds(@parties[at], slot) and not holds(earlier.parties[at], slot) {
+      if @calendar.is_free(slot) or is_given(earlier.parties[at], @parties[at], slot) {
         earlier.calendar.is_free(slot)
       }
     })
@@ -103,13 +105,29 @@ spec fn Plan.only_serves(self, earlier: Plan, at: Size) -> Bool {
     }
 }
 
-// Says that each offer whose counter is open has been kept, unless the line was double-booked.
-spec fn keeps_offers(office: Office, before: [Party], after: [Party]) -> Bool {
+// Says that each offer whose counter is open has been kept, unless it was spent or the line was
+// double-booked.
+spec fn keeps_offers(office: Office, today: Date, before: [Party], after: [Party]) -> Bool {
   after.size == before.size
     and if has_no_clash(before) {
       every at, was in before {
-        if was.offer is some(offer) and is_staffed(office, offer.slot) { after[at].offer == offer }
+        if was.offer is some(offer)
+            and is_staffed(office, offer.slot)
+            and not has_spent_offer(office, today, was) {
+          after[at].offer == offer
+        }
       }
+    }
+}
+
+// Says that the first `count` parties have lost any spent offer, and that nothing else has changed.
+spec fn Plan.has_withdrawn(self, earlier: Plan, count: Int) -> Bool {
+  identical(@office, earlier.office)
+    and @now == earlier.now
+    and @parties.size == earlier.parties.size
+    and every at, was in earlier.parties {
+      is_withdrawn = at < count and has_spent_offer(@office, @now.date, was)
+      identical(@parties[at], if is_withdrawn { Party { ..was, offer: none } } else { was })
     }
 }
 
@@ -120,7 +138,8 @@ spec fn Plan.has_placed_emergencies(self, line: [Party]) -> Bool {
       (has_gained_nothing(line[at], party) or is_rescued(@office, @now, line[at], party))
         and @has_no_room_for(party, none)
     })
-    and keeps_offers(@office, line, @parties)
+    and keeps_offers(@office, @now.date, line, @parties)
+    and marks_offers(@office, @now.date, line, @parties)
     and serves_in_order(@office, @now.date, line, @parties)
 }
 
@@ -146,6 +165,7 @@ spec fn is_rescued(office: Office, now: When, was: Party, party: Party) -> Bool 
         and suits(office, party.application, offer.slot)
         and is_to_come(offer.slot, now)
         and offer.slot.date < held.slot.date
+        and offer.is_for_emergency
       else => false
     }
 }
@@ -166,9 +186,7 @@ spec fn serves_in_order(office: Office, today: Date, before: [Party], after: [Pa
       if is_stranded(office, today, party) and suits(office, party.application, wanted) {
         every other_at, other in after {
           every given: Slot {
-            if holds(other, given)
-                and not holds(before[other_at], given)
-                and wanted.is_within(given) {
+            if is_given(before[other_at], other, given) and wanted.is_within(given) {
               other_at < at
             }
           }

@@ -226,6 +226,13 @@ pub spec fn could_attend(office: Office, application: Application, date: Date) -
       })
 }
 
+// Says that a run gave the party this slot. An offer that ends and is made again counts.
+pub spec fn is_given(was: Party, party: Party, slot: Slot) -> Bool {
+  opaque
+  holds(party, slot) and not holds(was, slot)
+    or party.offer is some(offer) and offer.slot == slot and was.offer != offer
+}
+
 // Says that a run gave the party this slot, and not because they're an emergency with no other
 // appointment that's in time.
 pub spec fn gets_in_turn(
@@ -235,8 +242,7 @@ pub spec fn gets_in_turn(
   party: Party,
   slot: Slot,
 ) -> Bool {
-  holds(party, slot)
-    and not holds(was, slot)
+  is_given(was, party, slot)
     and (not is_emergency(office, today, party.application)
       or party.appointment is some(held)
         and held.slot != slot
@@ -266,12 +272,31 @@ pub spec fn would_prefer(
     }
 }
 
-// Says that an emergency has no offer, and no appointment that's in time.
-pub spec fn is_stranded(office: Office, today: Date, party: Party) -> Bool {
+// Says that a traveler is urgent, and has no appointment that's in time.
+pub spec fn is_in_need(office: Office, today: Date, party: Party) -> Bool {
   is_emergency(office, today, party.application)
-    and party.offer is none
     and not (party.appointment is some(held)
       and is_early_enough(office, party.application, held.slot.date))
+}
+
+pub spec fn is_stranded(office: Office, today: Date, party: Party) -> Bool {
+  party.offer is none and is_in_need(office, today, party)
+}
+
+// Says that the party has an offer that was made to it as an emergency, and is no longer one.
+pub spec fn has_spent_offer(office: Office, today: Date, party: Party) -> Bool {
+  party.offer is some(offer) and offer.is_for_emergency and not is_in_need(office, today, party)
+}
+
+// Says that no offer is spent, and that each one that's new or changed is marked as an emergency's
+// if its party is one.
+pub spec fn marks_offers(office: Office, today: Date, before: [Party], after: [Party]) -> Bool {
+  after.size == before.size and every at, party in after {
+    not has_spent_offer(office, today, party)
+      and if party.offer is some(offer) and before[at].offer != offer {
+        offer.is_for_emergency == is_in_need(office, today, party)
+      }
+  }
 }
 
 pub spec fn has_distinct_ids(parties: [Party]) -> Bool {
