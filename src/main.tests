@@ -805,3 +805,19 @@ test "a book that doesn't say which offers were made to emergencies still opens"
     expect offered(report_after(trip_on(5, "d", 60))) == ["d 2027-01-07 09:15 by 2027-01-07"]
   })
 }
+
+test "a traveler who rebooks five minutes late is seen that morning" with scenarios {
+  with_tool(() => {
+    write_weekdays(spare_days: 0, closes: "10:00")
+    expect booked(first_report([traveler("t", 8)])) == ["t 2027-01-04 09:00-09:15 at A"]
+    rebooks = reply_on(4, "t", `"rebook","date":"2027-01-04","time":"09:00"`)
+    tried = dry_report(at_time("09:00", rebooks))
+    expect booked(tried).is_empty() and late_ones(tried) == ["t no_room"]
+
+    desk = report_after(at_time("09:05", rebooks))
+    expect booked(desk) == ["t 2027-01-04 09:05-09:20 at A"] and desk.not_in_time.is_empty()
+    expect timings(desk) == ["t 2027-01-04 express 2027-01-07 in_time"]
+    expect refusal_of(at_time("09:05", rebooks))
+      == "reserves: t: has no appointment for 2027-01-04 09:00\n"
+  })
+}
