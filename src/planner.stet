@@ -133,10 +133,12 @@ pub fn plan(book: Book, office: Office, intake: Intake) -> Plan {
     }
   }
 
-  // A party whose counter the office takes away can still be given that day.
+  // A party that misses its appointment, or whose counter the office takes away, can still be given
+  // that day.
   claim if succeeds {
     every at, was in stayers {
-      if was.appointment is some(held) and not is_staffed(office, held.slot) {
+      if was.appointment is some(held)
+          and (not is_to_come(held.slot, result.now) or not is_staffed(office, held.slot)) {
         result.parties[at].application.cannot_come.has(held.slot.date)
           == was.application.cannot_come.has(held.slot.date)
       }
