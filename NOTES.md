@@ -18,7 +18,7 @@ None.
    on offer to someone who is no longer one.
 7. Nobody drops out of the line unless they cancel or their appointment has passed.
 8. I keep my place in line, and I'm never given a day that I've ruled out or declined, or on
-   which I gave up an appointment that the shifts still covered.
+   which I gave up an appointment that hadn't begun and that the shifts still covered.
 9. My appointment's day is never skipped over unless the desk confirms it.
 10. Running the same intake twice never cancels an appointment that it made.
 11. When the office takes away my counter, that doesn't rule out my day.
@@ -28,6 +28,7 @@ None.
     unless I cancel or rebook.
 14. Changing my travel date never costs me my appointment or my place in line.
 15. Once my appointment has begun, its service changes only if I expedite.
+16. Missing my appointment never rules out its day.
 
 ## Other rules that a user would notice
 - A passport that would arrive on the travel date is too late.
@@ -94,7 +95,8 @@ None.
 - Hours that leave out a confirmed appointment are refused, naming the people affected, until each
   of them has agreed to rebook or has canceled.
 - Declining an offer rules out that whole day, even if its counter has just closed. So does
-  rebooking, unless the appointment is no longer wholly inside one of this run's shifts.
+  rebooking, unless the run is later than the appointment's start, or the appointment is no longer
+  wholly inside one of this run's shifts.
 - Rebooking keeps the place in line, and works for a missed appointment if it's asked for by the
   first run after that day.
 - A skipped day is judged before the replies and the shifts, so even an appointment that the intake

@@ -129,7 +129,11 @@ application. The same goes for a new travel date.
 
 If a counter closes, a party that rebooks may get the same date and time at another counter. Its
 reply would then match the new appointment, so that reply is refused in any further intake with the
-same `date` and `time`. In a later intake it's taken as a new request, and rules out the day.
+same `date` and `time`. In a later intake, up to the start, it's taken as a new request, and rules
+out the day.
+
+Rebooking in a run that's later than the appointment's start doesn't rule out its day. The party
+keeps its place in line, and an emergency can be given what's left of that day.
 
 ## As a library
 Everything but src/main.stet is free of files and clocks. From a module in src/:
@@ -187,8 +191,8 @@ passports look in time.
   It hasn't begun, it's early enough for any trip, and it's on a day that they can come. Accepting
   an offer doesn't judge it again, so it can be too late if production slows in that run.
 - **A run rules out a day** for a party exactly when the party declines an offer for it, or rebooks
-  an appointment that the shifts still cover. Losing its counter never rules the day out. Days that
-  are ruled out are never forgotten.
+  an appointment that hasn't begun and that the shifts still cover. Missing the appointment or losing
+  its counter never rules the day out. Days that are ruled out are never forgotten.
 - **An offer** is made only for an earlier day. It's kept until it lapses, is too late or loses its
   counter, the emergency that it was made to is over, or its party accepts, declines, rebooks or
   cancels. That assumes that the book wasn't edited to put two parties in one slot.

@@ -68,7 +68,7 @@ fn Model.carry(edit self, take party: Party) {
 
   if reply is some(:decline(named)) { party.application.cannot_come.add(named.date) }
   if reply is some(:rebook(named)) and party.appointment is some(held) {
-    if @is_staffed(held.slot) {
+    if @is_staffed(held.slot) and not @has_begun(held.slot) {
       party.application.cannot_come.add(held.slot.date)
     } else {
       party.rebookings.push(Rebooking { named, run: When { date: today, time: @intake.time } })

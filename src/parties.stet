@@ -50,8 +50,9 @@ pub Reply is Json { tag = :member("answer") }
 
 pub data Trip { travel_date: Date }
 
-// A reply that gave up an appointment whose counter had closed, and the run that took it. The party
-// may be given the same time at another counter, which that reply would match if it were run again.
+// A reply that gave up an appointment but not its day, and the run that took it. If its counter had
+// closed, the party may be given the same time at another, which a repeat of that reply would
+// match.
 pub data Rebooking { named: When, run: When }
 
 // An application, and what has come of it so far.
@@ -161,7 +162,7 @@ pub fn Party.after_reply(take self, reply: Reply, now: When, office: Office) -> 
       slot = @booked_slot(named)
       rebooking = Rebooking { named, run: now }
       if @rebookings.has(rebooking) { fail Refusal.already_rebooked(@id(), named) }
-      if office.covers(slot) {
+      if not @has_begun(now) and office.covers(slot) {
         @application.cannot_come.add(named.date)
       } else {
         @rebookings.push(rebooking)

@@ -133,12 +133,23 @@ pub fn plan(book: Book, office: Office, intake: Intake) -> Plan {
     }
   }
 
-  // A party that misses its appointment, or whose counter the office takes away, can still be given
-  // that day.
+  // A party whose counter the office takes away can still be given that day.
+  claim if succeeds {
+    every at, was in stayers {
+      if was.appointment is some(held) and not is_staffed(office, held.slot) {
+        result.parties[at].application.cannot_come.has(held.slot.date)
+          == was.application.cannot_come.has(held.slot.date)
+      }
+    }
+  }
+
+  // So can one that misses its appointment. Only an edited book has an offer on that day to
+  // decline.
   claim if succeeds {
     every at, was in stayers {
       if was.appointment is some(held)
-          and (not is_to_come(held.slot, result.now) or not is_staffed(office, held.slot)) {
+          and not is_to_come(held.slot, result.now)
+          and was.offer?.slot.date != held.slot.date {
         result.parties[at].application.cannot_come.has(held.slot.date)
           == was.application.cannot_come.has(held.slot.date)
       }
@@ -277,7 +288,14 @@ pub fn plan(book: Book, office: Office, intake: Intake) -> Plan {
     intake.replies.get(line[at].application.id) is none | some(:decline(_) | :expedite | :travel(_))
   }
 
-  share_out(office, now, line, watched)
+  planned = share_out(office, now, line, watched)
+  prove every at, party in planned.parties {
+    every slot: Slot {
+      if is_given(before[at], party, slot) { is_given(line[at], party, slot) }
+    }
+  }
+
+  planned
 }
 
 // Says that only the first `turns` parties have been given anything but an emergency's slot, and

@@ -453,6 +453,16 @@ test "on the day, a party with no trip can't expedite, and one that rebooks star
   expect book.booked("ann") == slot(6, "09:00", "09:15") and book.party("ann").service == :standard
 }
 
+test "a routine party that rebooks late waits for tomorrow, and can have the day in an emergency" {
+  var book = Book.empty()
+  var hours = Office { ..office([]), shifts: [shift([5, 9], "09:00", "13:00")] }
+  book.run(hours, 4, [applicant("ann")])
+  book.reply_at_noon(hours, 5, "ann", :rebook(when(5, "09:00")))
+  expect book.booked("ann") == slot(9, "09:00", "09:15") and book.offered("ann") is none
+  book.reply_at_noon(hours, 5, "ann", travels_on(8))
+  expect book.offered("ann") == slot(5, "12:45", "13:00")
+}
+
 test "expediting on the day isn't an answer to an offer, which lapses" {
   var book = Book.empty()
   book.run(office([9]), 4, [traveler("ann", 25)])

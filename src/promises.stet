@@ -23,7 +23,7 @@ pub spec fn staying(parties: [Party], replies: Map<Id, Reply>, today: Date) -> [
 // Says that `party` is the same people as `was`, with the appointment that they last agreed to, any
 // service that's fixed, and nothing on a day that they've just turned down.
 pub spec fn honors(office: Office, was: Party, reply: Reply?, now: When, party: Party) -> Bool {
-  remembers(office, was, reply, now.date, party.application)
+  remembers(office, was, reply, now, party.application)
     and match reply {
       some(:accept(named)) => was.offer is some(offer)
         and offer.slot.begins() == named
@@ -33,7 +33,7 @@ pub spec fn honors(office: Office, was: Party, reply: Reply?, now: When, party: 
         and (was.appointment is none or party.appointment == was.appointment)
       some(:rebook(named)) => was.appointment?.slot.begins() == named
         and not was.rebookings.has(Rebooking { named, run: now })
-        and if is_covered(office, was) {
+        and if could_keep(office, was, now) {
           party.appointment?.slot.date != named.date and party.offer?.slot.date != named.date
         } else {
           party.rebookings.has(Rebooking { named, run: now })
@@ -80,12 +80,12 @@ pub spec fn remembers(
   office: Office,
   was: Party,
   reply: Reply?,
-  today: Date,
+  now: When,
   application: Application,
 ) -> Bool {
   told = was.application
   travel_date = latest_trip(was, reply)
-  has_gone_by = travel_date is some(travel) and travel < today
+  has_gone_by = travel_date is some(travel) and travel < now.date
   application.id == told.id
     and application.people == told.people
     and application.travel_date == (if has_gone_by { none } else { travel_date })
@@ -93,20 +93,21 @@ pub spec fn remembers(
       or told.wants_earlier and was.offer is not none and leaves_offer(reply))
     and every date: Date {
       application.cannot_come.has(date)
-        == (told.cannot_come.has(date) or turns_down(office, was, reply, date))
+        == (told.cannot_come.has(date) or turns_down(office, was, reply, now, date))
     }
 }
 
-pub spec fn turns_down(office: Office, was: Party, reply: Reply?, date: Date) -> Bool {
+pub spec fn turns_down(office: Office, was: Party, reply: Reply?, now: When, date: Date) -> Bool {
   match reply {
     some(:decline(named)) => named.date == date
-    some(:rebook(named)) => named.date == date and is_covered(office, was)
+    some(:rebook(named)) => named.date == date and could_keep(office, was, now)
     else => false
   }
 }
 
-pub spec fn is_covered(office: Office, party: Party) -> Bool {
-  party.appointment is some(held) and is_staffed(office, held.slot)
+// Says that the party's appointment hasn't begun, and that the shifts still cover it.
+pub spec fn could_keep(office: Office, party: Party, now: When) -> Bool {
+  party.appointment is some(held) and is_to_come(held.slot, now) and is_staffed(office, held.slot)
 }
 
 // Says that a run with this reply, at this time, can't end or move the party's appointment.

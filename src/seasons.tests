@@ -58,6 +58,10 @@ fn drawn_reply(edit rng: Rng, party: Party, intake: Intake) -> Reply? {
   roll = rng.below(30)
   if roll == 0 { return :cancel }
   if roll == 1 { return :rebook((try party.appointment).slot.begins()) }
+  if roll < 8 and party.appointment is some(held) and held.slot.date == intake.date {
+    return :rebook(held.slot.begins())
+  }
+
   if roll > 26 { return drawn_trip(edit rng, intake) }
   named = (try party.offer).slot.begins()
   has_passed = (named.date, named.time) < (intake.date, intake.time)
