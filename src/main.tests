@@ -821,3 +821,11 @@ test "a traveler who rebooks five minutes late is seen that morning" with scenar
       == "reserves: t: has no appointment for 2027-01-04 09:00\n"
   })
 }
+
+test "an early expedite is told that the appointment has to have begun" with scenarios {
+  with_r_on_the_day(() => {
+    message = refusal_of(at_time("08:00", reply_on(5, "r", `"expedite"`)))
+    expect message.starts_with("reserves: r: ") and message.contains("begun")
+    expect not message.contains("watched")
+  })
+}
