@@ -437,6 +437,27 @@ test "only a traveler on standard whose appointment has begun can expedite" {
   expect book.reply(hours, 6, "di", :expedite) fails Refusal.not_in_book("di")
 }
 
+test "expediting is taken, or the message gives a condition that the party doesn't meet" {
+  (has_trip, has_appointment) = (each(false, true), each(false, true))
+  (day, time) = each((4, "12:00"), (5, "09:00"), (5, "09:01"), (6, "00:00"))
+  hours = office(if has_appointment { [5, 30] } else { [30] })
+  application = if has_trip { traveler("ann", 25) } else { applicant("ann") }
+  var book = Book.empty(), intake = Intake { date: jan(day), time: at(time), skip_to: jan(day) }
+  book.run(hours, 4, [application.away_on([30])])
+  intake.replies["ann"] = :expedite
+
+  has_begun = has_appointment and when(5, "09:00") < when(day, time)
+  _ = plan(book, hours, intake) catch refusal {
+    message = "{refusal}"
+    expect message.starts_with("ann: ") and not (has_trip and has_begun)
+    expect has_trip or message.contains("needs a trip")
+    expect has_begun or message.contains("an appointment that has begun")
+    return
+  }
+
+  expect has_trip and has_begun
+}
+
 fn Book.reply_at_noon(edit self, hours: Office, day: Int, id: Str, reply: Reply) {
   intake = Intake { date: jan(day), time: at("12:00"), replies: Map.of_pairs([(id, reply)]) }
   self = plan(self, hours, intake).book()
