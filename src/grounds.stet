@@ -52,7 +52,7 @@ pub spec fn is_justified(refusal: Refusal, book: Book, office: Office, intake: I
     :no_such_offer(_, _)
       | :no_such_appointment(_, _)
       | :already_rebooked(_, _)
-      | :not_watched(_)
+      | :cannot_expedite(_)
       | :offer_has_passed(_) => is_about_line(refusal, book.parties, office, intake.replies, now)
     :has_left_line(_) => is_about_watch(refusal, book, office, intake.replies, intake.date)
     :already_express(_) => is_about_line(refusal, book.parties, office, intake.replies, now)
@@ -126,7 +126,7 @@ pub spec fn is_mismatch(
     :already_rebooked(id, _) => id == was.application.id
       and reply is :rebook(named)
       and was.rebookings.has(Rebooking { named, run: now })
-    :not_watched(id) =>
+    :cannot_expedite(id) =>
       id == was.application.id and reply is :expedite and not has_been_seen(was, now)
     :already_express(id) => id == was.application.id
       and reply is :expedite

@@ -452,7 +452,7 @@ test "a traveler whose standard passports are delayed is told to expedite them" 
     write_weekdays(reserve: 0)
     expect timings(first_report([traveler("r", 29)]))
       == ["r 2027-01-05 standard 2027-01-27 in_time"]
-    expect refusal_of(reply_on(5, "r", `"expedite"`)).starts_with("reserves: r: isn't watched")
+    expect refusal_of(reply_on(5, "r", `"expedite"`)).starts_with("reserves: r: expediting needs")
     expect report_after(intake_on(5)).watched.is_empty()
     expect watched(report_after(intake_on(6))) == ["r standard 2027-01-27 in_time"]
 

@@ -172,7 +172,10 @@ pub fn Party.after_reply(take self, reply: Reply, now: When, office: Office) -> 
     }
     :cancel => return none
     :expedite => {
-      if not @has_begun(now) or @application.travel_date is none { fail Refusal.not_watched(@id()) }
+      if not @has_begun(now) or @application.travel_date is none {
+        fail Refusal.cannot_expedite(@id())
+      }
+
       if @appointment?.slot.date != now.date { return none }  // Its watch takes the reply.
       if @service_at(now, office) == :express { fail Refusal.already_express(@id()) }
       @service = :express

@@ -430,10 +430,10 @@ test "only a traveler on standard whose appointment has begun can expedite" {
   hours = office([5, 30])
   book.run(hours, 4, [traveler("ann", 9), applicant("bo"), traveler("cy", 20, 4)])
   book.run(hours, 5)
-  expect book.reply(hours, 5, "ann", :expedite) fails Refusal.not_watched("ann")
+  expect book.reply(hours, 5, "ann", :expedite) fails Refusal.cannot_expedite("ann")
   expect book.reply(hours, 6, "ann", :expedite) fails Refusal.already_express("ann")
   id = each("bo", "cy")
-  expect book.reply(hours, 6, id, :expedite) fails Refusal.not_watched(id)
+  expect book.reply(hours, 6, id, :expedite) fails Refusal.cannot_expedite(id)
   expect book.reply(hours, 6, "di", :expedite) fails Refusal.not_in_book("di")
 }
 
@@ -466,7 +466,7 @@ fn Book.reply_at_noon(edit self, hours: Office, day: Int, id: Str, reply: Reply)
 test "on the day, a party with no trip can't expedite, and one that rebooks starts afresh" {
   var book = book_on_the_day()
   hours = office([5, 6])
-  expect book.reply_at_noon(hours, 5, "bo", :expedite) fails Refusal.not_watched("bo")
+  expect book.reply_at_noon(hours, 5, "bo", :expedite) fails Refusal.cannot_expedite("bo")
   book.reply_at_noon(hours, 5, "ann", :expedite)
   expect book.party("ann").service == :express
 

@@ -17,7 +17,7 @@ pub type Refusal =
   | already_rebooked(id: Text, named: When)
   | offer_has_passed(id: Text)
   | has_left_line(id: Text)
-  | not_watched(id: Text)
+  | cannot_expedite(id: Text)
   | already_express(id: Text)
 
 pub Refusal is Shown {
@@ -41,7 +41,7 @@ pub Refusal is Shown {
       :offer_has_passed(id) => "{id}: the time that was offered has already passed"
       :has_left_line(id) =>
         "{id}: has left the line, and can only cancel, expedite or change its trip"
-      :not_watched(id) => "{id}: isn't watched, so there's nothing to expedite"
+      :cannot_expedite(id) => "{id}: expediting needs a trip and an appointment that has begun"
       :already_express(id) => "{id}: is already on express"
     }
   }

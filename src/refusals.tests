@@ -27,6 +27,7 @@ test "a refusal names the party, the date or the shifts at fault" {
   expect message(:offer_has_passed("ann")) == "ann: the time that was offered has already passed"
   expect message(:has_left_line("ann"))
     == "ann: has left the line, and can only cancel, expedite or change its trip"
-  expect message(:not_watched("ann")) == "ann: isn't watched, so there's nothing to expedite"
+  expect message(:cannot_expedite("ann"))
+    == "ann: expediting needs a trip and an appointment that has begun"
   expect message(:already_express("ann")) == "ann: is already on express"
 }
