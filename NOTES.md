@@ -75,7 +75,8 @@ None.
 - A day's reserve is whatever is free, up to the amount to hold. So a cancellation refills it before
   anyone is given the time, and a larger reserve never takes back a slot.
 - Time is saved up for a party on one day only: the first where the releases still to come will make
-  it fit, beside those ahead of it. Emergencies can still take that time.
+  it fit, beside those ahead of it. That's worked out afresh in each run, and emergencies or those
+  ahead of it can still take that time.
 - A party has one offer at a time, and isn't in line for other time until it has answered.
 - An offer isn't taken back for an emergency, even one that would otherwise be turned away.
 - Rebooking ends an offer, and may leave the party waiting. One that wants the offered slot accepts

@@ -4,7 +4,7 @@ A library, with a small command, that shares passport appointments between routi
 urgent travelers. It holds back places on each coming day for emergencies that haven't arrived yet,
 and releases them as the day nears. The desk gets appointments, offers of earlier dates and a list
 of travelers who can't be served in time. A traveler who has been seen is watched until their
-trip.
+trip has gone by.
 
 ## Try it
 
@@ -61,7 +61,7 @@ after it, so check the date and keep a copy of the book.
    that got nothing are tried again.
 4. **Then everyone, in the order that they applied,** gets the earliest unreserved time from
    tomorrow on. For someone who already has an appointment, it's only an offer. If a family needs
-   more than has been released, the released time is saved up for it.
+   more than has been released, the released time is saved up for it, though that may not seat it.
 
 Passports are *safe* if they'd still be in time arriving `spare_days` working days later, and
 *tight* if they're in time but not safe. A day is judged by express production, and standard is
@@ -135,6 +135,17 @@ out the day.
 Rebooking in a run that's later than the appointment's start doesn't rule out its day. The party
 keeps its place in line, and an emergency can be given what's left of that day.
 
+## Limits
+- **A wrong time can't be told from a right one,** and a wrong date that's past a trip still ends
+  its watch. Past holidays must stay in the office's file, since each run works out arrivals afresh.
+- **The program doesn't know when passports are delivered.** Cancel the watch then, or a later delay
+  can list that party.
+- **Nor does it know who came.** A no-show who is too late to rebook cancels any watch, and applies
+  under a new id.
+- **To close a day before everyone has replied,** trim its shifts to the appointments that are left.
+- **Saved-up time may not seat its family.** A routine family that always needs the reserve's last
+  share waits for ever.
+
 ## As a library
 Everything but src/main.stet is free of files and clocks. From a module in src/:
 
@@ -153,9 +164,9 @@ pub fn run_day(edit book: Book, office: Office, intake: Intake) -> Report {
 ```
 
 ## What's proved, and what's only tested
-Every rule here takes the intake's `date` and `time`, and that run's office file, as true. So a wrong
-time, a mistyped production time or a past holiday that's been deleted can make late
-passports look in time.
+Every rule here takes the intake's `date` and `time`, and that run's office file, as true. So a
+wrong time, a mistyped production time or a past holiday that's been deleted can make late passports
+look in time.
 
 **Proved** of `planner.plan`, for any book, office and intake:
 - **Counter time.** A day's booked, offered and reserved minutes never exceed the time in its
@@ -191,8 +202,8 @@ passports look in time.
   It hasn't begun, it's early enough for any trip, and it's on a day that they can come. Accepting
   an offer doesn't judge it again, so it can be too late if production slows in that run.
 - **A run rules out a day** for a party exactly when the party declines an offer for it, or rebooks
-  an appointment that hasn't begun and that the shifts still cover. Missing the appointment or losing
-  its counter never rules the day out. Days that are ruled out are never forgotten.
+  an appointment that hasn't begun and that the shifts still cover. Missing the appointment or
+  losing its counter never rules the day out. Days that are ruled out are never forgotten.
 - **An offer** is made only for an earlier day. It's kept until it lapses, is too late or loses its
   counter, the emergency that it was made to is over, or its party accepts, declines, rebooks or
   cancels. That assumes that the book wasn't edited to put two parties in one slot.
@@ -232,8 +243,8 @@ Who is urgent and which days are working days are proved too. The proofs are abo
 and don't rule out a panic, after which the command has saved nothing.
 
 **Only tested,** by examples and by comparing made-up seasons and offices with a plain model:
-- How much time is saved up for a waiting family, and that it will seat them. The proofs alone would
-  allow all released time to be saved up, and none given to routine applicants.
+- How much time is saved up for a waiting family. The proofs alone would allow all released time to
+  be saved up, and none given to routine applicants.
 - That a run's routine newcomers make no difference, in that run, to anyone who applied before them.
   They can still take time that a family could have used once more was released.
 - That an emergency gets the last day that's in time, and which part of a day a party gets.
@@ -245,6 +256,7 @@ and don't rule out a panic, after which the command has saved nothing.
   offer keeps its wish for an earlier day until it lapses.
 - That withdrawing an emergency's offer doesn't end its wish for an earlier day.
 - That sending the travel date that a party already has changes nothing.
+- That an intake with no `time` is a bad file, and the words of each refusal.
 - That these are always refused: a date before the last run or after every shift, a family too large
   for any shift, a stranger's reply, and accepting a slot that has begun.
 - Which ids, dates and shifts a refusal names, apart from the first skipped day.
