@@ -169,9 +169,7 @@ pub fn plan(book: Book, office: Office, intake: Intake) -> Plan {
   claim if succeeds {
     every at, party in result.parties {
       every slot: Slot {
-        if holds(party, slot) {
-          holds(before[at], slot) or suits(office, party.application, slot)
-        }
+        if is_given(before[at], party, slot) { suits(office, party.application, slot) }
       }
     }
   }

@@ -159,7 +159,7 @@ pub spec fn is_to_come(slot: Slot, now: When) -> Bool {
 // Says that what the party has gained is still to come, and that a new offer is of an earlier day.
 pub spec fn is_timely(now: When, was: Party, party: Party) -> Bool {
   (if party.appointment is some(held) { holds(was, held.slot) or is_to_come(held.slot, now) })
-    and if party.offer is some(offer) and not holds(was, offer.slot) {
+    and if party.offer is some(offer) and was.offer != offer {
       is_to_come(offer.slot, now)
         and party.appointment is some(held)
         and offer.slot.date < held.slot.date
