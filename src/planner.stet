@@ -805,9 +805,34 @@ fn Plan.move_tight_slots(edit self, line: [Party]) {
 
     given = @parties[at].gained_since(line[at]) else continue
     safer = @safer_slot(@parties[at], given.date) else continue
+    prove every party in @parties {
+      every wanted: Slot {
+        if is_stranded(@office, @now.date, party) and suits(@office, party.application, wanted) {
+          not wanted.is_within(safer)
+        }
+      }
+    }
+
     @take_back(at, given)
     @give(at, safer)
+    prove is_rescued(@office, @now, line[at], @parties[at])
+    prove every slot: Slot {
+      if is_given(line[at], @parties[at], slot) { slot == safer }
+    }
+
+    prove serves_in_order(@office, @now.date, line, @parties)
+    prove marks_offers(@office, @now.date, line, @parties)
+    spec moved = @parties
     stranded = @try_again(stranded, given.date)
+    prove every i, party in @parties {
+      every slot: Slot {
+        if is_given(line[i], party, slot) {
+          is_given(line[i], moved[i], slot) or is_given(moved[i], party, slot)
+        }
+      }
+    }
+
+    prove serves_in_order(@office, @now.date, line, @parties)
   }
 }
 
