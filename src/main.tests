@@ -7,7 +7,7 @@ import ./parties { Application }
 import ./production { Production }
 import ./reports { Report }
 import ./reserves { Policy }
-import ./samples { applicant, jan, midnight, shift, traveler }
+import ./samples { applicant, jan, shift, traveler }
 import ./slots { When }
 
 const office_file =
@@ -335,7 +335,7 @@ fn write_weekdays(
 }
 
 fn intake_on(day: Int, take applicants: List<Application> = []) -> Text {
-  json.encode(Intake { date: jan(day), time: midnight, applicants })
+  json.encode(samples.intake_on(day, applicants))
 }
 
 // Starts a new book, with these applicants in a run on January 4.

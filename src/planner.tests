@@ -1,22 +1,21 @@
-import ./parties { Trip }
 import ./production { Production, Service, Weekday }
 import ./reserves { Policy }
-import ./samples { applicant, at, jan, midnight, office, shift, slot, traveler }
+import ./samples {
+  applicant, away_on, intake_on, jan, office, shift, slot, traveler, travels_on, when,
+}
 
 // Plans one day, and leaves the result in the book.
-fn Book.run(edit self, hours: Office, day: Int, take applicants: List<Application> = []) {
-  self = plan(self, hours, Intake { date: jan(day), time: midnight, applicants }).book()
+fn Book.run(
+  edit self,
+  hours: Office,
+  day: Int,
+  take applicants: List<Application> = [],
+  replies: [(Str, Reply)] = [],
+  time: Str = "00:00",
+  skip_to: Int? = none,
+) {
+  self = plan(self, hours, intake_on(day, applicants, replies, time, skip_to)).book()
 }
-
-fn Book.reply(edit self, hours: Office, day: Int, id: Str, reply: Reply) {
-  self = plan(self, hours, Intake {
-    date: jan(day),
-    time: midnight,
-    replies: Map.of_pairs([(id, reply)]),
-  }).book()
-}
-
-fn when(day: Int, time: Str) -> When { When { date: jan(day), time: at(time) } }
 
 fn Book.party(self, id: Str) -> Party {
   @parties.first_where(party => party.id() == id) else panic("the test's party is in the book")
@@ -25,6 +24,49 @@ fn Book.party(self, id: Str) -> Party {
 fn Book.booked(self, id: Str) -> Slot? { @party(id).appointment?.slot }
 
 fn Book.offered(self, id: Str) -> Slot? { @party(id).offer?.slot }
+
+fn Book.arrives(self, hours: Office) -> Date? { @watched[0].arrival(hours.production) }
+
+// Ann is booked for the 20th, and then the office opens on the 10th and 11th too.
+fn book_with_offer() -> Book {
+  var book = Book.empty()
+  book.run(office([20]), 3, [applicant("ann", 4)])
+  book.run(office([10, 11, 20]), 4)
+  book
+}
+
+// Ann is seen on the 5th, for standard passports that arrive on the 16th, and travels on the 20th.
+fn book_on_the_day() -> Book {
+  var book = Book.empty()
+  book.run(office([5, 30]), 4, [traveler("ann", 20), applicant("bo")])
+  book.run(office([5, 30]), 5)
+  book
+}
+
+fn with_standard_days(days: u16) -> Office {
+  var hours = office([30])
+  hours.production.standard_days = days
+  hours
+}
+
+// Ann is booked for the 20th, travels on the 10th, and has been offered all of the 7th.
+fn book_with_rescue() -> Book {
+  var book = Book.empty()
+  book.run(office([20]), 3, [applicant("ann", 4)])
+  book.run(office([7, 20], reserve: 4), 5, replies: [("ann", travels_on(10))])
+  expect book.offered("ann") == slot(7, "09:00", "10:00")
+  book
+}
+
+// Every place is reserved, and a trip needs one day to spare.
+fn careful_office(days: [Int]) -> Office {
+  Office { ..office(days, reserve: 99), policy: Policy { spare_days: 1 } }
+}
+
+// The 10th is fully reserved, and releases one place on each of the 7th, 8th and 9th.
+fn slow_release() -> Office {
+  Office { ..office([10], reserve: 4), policy: Policy { urgent_days: 4 } }
+}
 
 test "applicants are booked in order from tomorrow on, and a family is seen together" {
   var book = Book.empty()
@@ -36,7 +78,7 @@ test "applicants are booked in order from tomorrow on, and a family is seen toge
 
 test "nobody is booked on a day that they can't come" {
   var book = Book.empty()
-  book.run(office([5, 6]), 4, [Application { ..applicant("ann"), cannot_come: Set.of([jan(5)]) }])
+  book.run(office([5, 6]), 4, [away_on(applicant("ann"), [5])])
   expect book.booked("ann") == slot(6, "09:00", "09:15")
 }
 
@@ -55,7 +97,7 @@ test "released time goes to those already waiting, and then to newcomers" {
 test "a larger reserve doesn't move a confirmed appointment" {
   var book = Book.empty()
   book.run(office([9]), 4, [applicant("ann", 3)])
-  later = plan(book, office([9], reserve: 4), Intake { date: jan(5), time: midnight })
+  later = plan(book, office([9], reserve: 4), intake_on(5))
   expect later.book().booked("ann") == slot(9, "09:00", "09:45")
   expect later.calendar.days[jan(9)].reserved_minutes() == 15
 }
@@ -78,24 +120,18 @@ test "a party leaves the book on the day after its appointment" {
 }
 
 test "a date that goes backward, or past every shift, is refused" {
-  book = plan(Book.empty(), office([9]), Intake { date: jan(5), time: at("12:00") }).book()
-  expect plan(book, office([9]), Intake {
-    date: each(jan(4), jan(5)),
-    time: at("11:59"),
-  }) fails Refusal.before_last_run(When { date: jan(5), time: at("12:00") })
-
-  expect plan(book, office([9]), Intake {
-    date: jan(10),
-    time: midnight,
-  }) fails Refusal.no_coming_shifts(jan(10))
+  var book = Book.empty()
+  book.run(office([9]), 5, time: "12:00")
+  last = when(5, "12:00")
+  expect book.run(office([9]), each(4, 5), time: "11:59") fails Refusal.before_last_run(last)
+  expect book.run(office([9]), 10) fails Refusal.no_coming_shifts(jan(10))
 }
 
 test "a skip is refused by its first day, whatever the replies, the shifts or a wrong skip_to" {
   var book = Book.empty()
-  away = Application { ..applicant("ann"), cannot_come: Set.of([jan(6)]) }
+  away = away_on(applicant("ann"), [6])
   book.run(office([6, 7]), 4, [away, applicant("bo")])
-  var intake = Intake { date: jan(8), time: midnight, skip_to: each(jan(6), jan(7), jan(9)) }
-  intake.replies[each("bo", "stranger")] = :cancel
+  intake = intake_on(8, replies: [(each("bo", "stranger"), :cancel)], skip_to: each(6, 7, 9))
   expect plan(book, office([each(7, 9)]), intake) fails Refusal.skips_appointments(jan(6))
 }
 
@@ -149,7 +185,7 @@ test "a trip that's far off gets the reserve only once it has become urgent" {
 
 test "a trip is urgent early if the office is about to close, or the traveler can't come later" {
   var book = Book.empty()
-  away = Application { ..traveler("bo", 25), cannot_come: Set.of([jan(20)]) }
+  away = away_on(traveler("bo", 25), [20])
   book.run(office([5, 20, 30], reserve: 8), 4, [traveler("ann", 15), away])
   expect book.booked("ann") == slot(5, "09:00", "09:15")
   expect book.booked("bo") == slot(5, "09:15", "09:30")
@@ -170,13 +206,8 @@ test "a family is urgent if the later shifts that are in time are too short for 
 }
 
 test "an emergency can have what's left of today" {
-  intake = Intake {
-    date: jan(4),
-    time: at("09:40"),
-    applicants: [traveler("a", 7), traveler("b", 7)],
-  }
-
-  book = plan(Book.empty(), office([4, 5]), intake).book()
+  var book = Book.empty()
+  book.run(office([4, 5]), 4, [traveler("a", 7), traveler("b", 7)], time: "09:40")
   expect book.booked("a") == slot(4, "09:40", "09:55") and book.booked("b") is none
 }
 
@@ -199,14 +230,6 @@ test "a new application can't have a travel date in the past" {
   expect book.run(office([9]), 4, [traveler("ann", 3)]) fails Refusal.travel_date_passed("ann")
 }
 
-// Ann is booked for the 20th, and then the office opens on the 10th and 11th too.
-fn book_with_offer() -> Book {
-  var book = Book.empty()
-  book.run(office([20]), 3, [applicant("ann", 4)])
-  book.run(office([10, 11, 20]), 4)
-  book
-}
-
 test "an earlier date is only offered, and is kept from newcomers meanwhile" {
   var book = book_with_offer()
   book.run(office([10, 11, 20]), 5, [applicant("bo")])
@@ -219,14 +242,14 @@ test "an earlier date is only offered, and is kept from newcomers meanwhile" {
 test "accepting an offer frees the old slot for the next in line" {
   var book = book_with_offer()
   book.run(office([10, 20]), 4, [applicant("bo")])
-  book.reply(office([10, 20]), 5, "ann", :accept(when(10, "09:00")))
+  book.run(office([10, 20]), 5, replies: [("ann", :accept(when(10, "09:00")))])
   expect book.booked("ann") == slot(10, "09:00", "10:00") and book.offered("ann") is none
   expect book.booked("bo") == slot(20, "09:00", "09:15")
 }
 
 test "a declined day isn't offered again, but another is" {
   var book = book_with_offer()
-  book.reply(office([10, 11, 20]), 5, "ann", :decline(when(10, "09:00")))
+  book.run(office([10, 11, 20]), 5, replies: [("ann", :decline(when(10, "09:00")))])
   expect book.booked("ann") == slot(20, "09:00", "10:00")
   expect book.offered("ann") == slot(11, "09:00", "10:00")
 }
@@ -234,9 +257,9 @@ test "a declined day isn't offered again, but another is" {
 test "days that were declined or given up stay ruled out in later runs" {
   hours = office([10, 11, 20])
   var book = book_with_offer()
-  book.reply(hours, 5, "ann", :decline(when(10, "09:00")))
-  book.reply(hours, 5, "ann", :decline(when(11, "09:00")))
-  book.reply(hours, 6, "ann", :rebook(when(20, "09:00")))
+  book.run(hours, 5, replies: [("ann", :decline(when(10, "09:00")))])
+  book.run(hours, 5, replies: [("ann", :decline(when(11, "09:00")))])
+  book.run(hours, 6, replies: [("ann", :rebook(when(20, "09:00")))])
   book.run(hours, 7)
   expect book.booked("ann") is none and book.offered("ann") is none
   expect book.party("ann").application.cannot_come == Set.of([jan(10), jan(11), jan(20)])
@@ -252,13 +275,9 @@ test "an offer that isn't answered lapses, and no more are made" {
 
 test "a late answer counts while the offer is still in the book and hasn't passed" {
   var book = book_with_offer()
-  expect book.reply(
-    office([11, 20]),
-    11,
-    "ann",
-    :accept(when(10, "09:00")),
-  ) fails Refusal.offer_has_passed("ann")
-  book.reply(office([10, 20]), 9, "ann", :accept(when(10, "09:00")))
+  accepts = ("ann", Reply.accept(when(10, "09:00")))
+  expect book.run(office([11, 20]), 11, replies: [accepts]) fails Refusal.offer_has_passed("ann")
+  book.run(office([10, 20]), 9, replies: [accepts])
   expect book.booked("ann") == slot(10, "09:00", "10:00")
 }
 
@@ -270,12 +289,8 @@ test "the day of an offer can be skipped" {
 
 test "an offer is withdrawn if its counter closes, and can't be accepted" {
   var book = book_with_offer()
-  expect book.reply(
-    office([20]),
-    5,
-    "ann",
-    :accept(when(10, "09:00")),
-  ) fails Refusal.no_counter_for(["ann"])
+  accepts = ("ann", Reply.accept(when(10, "09:00")))
+  expect book.run(office([20]), 5, replies: [accepts]) fails Refusal.no_counter_for(["ann"])
   book.run(office([20]), 5)
   expect book.booked("ann") == slot(20, "09:00", "10:00") and book.offered("ann") is none
 }
@@ -284,16 +299,18 @@ test "a reply about another slot, or from a stranger, is refused" {
   var book = book_with_offer()
   hours = office([10, 11, 20])
   named = each(when(11, "09:00"), when(10, "09:15"))
-  expect book.reply(hours, 5, "ann", :accept(named)) fails Refusal.no_such_offer("ann", named)
-  expect book.reply(hours, 5, "ann", :decline(named)) fails Refusal.no_such_offer("ann", named)
-  expect book.reply(hours, 5, "ann", :rebook(named)) fails Refusal.no_such_appointment("ann", named)
-  expect book.reply(hours, 5, "bo", :cancel) fails Refusal.not_in_book("bo")
+  no_offer = Refusal.no_such_offer("ann", named)
+  no_appointment = Refusal.no_such_appointment("ann", named)
+  expect book.run(hours, 5, replies: [("ann", :accept(named))]) fails no_offer
+  expect book.run(hours, 5, replies: [("ann", :decline(named))]) fails no_offer
+  expect book.run(hours, 5, replies: [("ann", :rebook(named))]) fails no_appointment
+  expect book.run(hours, 5, replies: [("bo", :cancel)]) fails Refusal.not_in_book("bo")
 }
 
 test "a cancellation refills the reserve before anyone is given the rest" {
   var book = Book.empty()
   book.run(office([9]), 4, [applicant("ann", 4), applicant("bo"), applicant("cy")])
-  book.reply(office([9], reserve: 3), 5, "ann", :cancel)
+  book.run(office([9], reserve: 3), 5, replies: [("ann", :cancel)])
   expect book.parties.size == 2
   expect book.booked("bo") == slot(9, "09:00", "09:15") and book.booked("cy") is none
 }
@@ -301,10 +318,8 @@ test "a cancellation refills the reserve before anyone is given the rest" {
 test "someone who agrees to rebook keeps their place, even after missing the appointment" {
   var book = Book.empty()
   book.run(office([9]), 4, [applicant("ann", 4), applicant("bo")])
-  date = jan(each(5, 10))
-  var intake = Intake { date, time: midnight, skip_to: date }
-  intake.replies["ann"] = :rebook(when(9, "09:00"))
-  book = plan(book, office([12]), intake).book()
+  day = each(5, 10)
+  book.run(office([12]), day, replies: [("ann", :rebook(when(9, "09:00")))], skip_to: day)
   expect book.booked("ann") == slot(12, "09:00", "10:00") and book.booked("bo") is none
 }
 
@@ -313,7 +328,7 @@ test "an appointment that's only partly covered, or by two shifts, doesn't rule 
   book.run(office([9]), 4, [applicant("ann", 2), applicant("bo", 3)])
   hours.shifts.push(shift([9], "09:15", "10:00"))
   if each(false, true) { hours.shifts.push(shift([9], "09:00", "09:15")) }
-  book.reply(hours, 5, "ann", :rebook(when(9, "09:00")))
+  book.run(hours, 5, replies: [("ann", :rebook(when(9, "09:00")))])
   expect book.booked("ann") == slot(9, "09:15", "09:45")
   expect book.booked("bo") == slot(10, "09:00", "09:45")
 }
@@ -322,8 +337,8 @@ test "a party can rebook the new time that it's given, in another intake at the 
   var book = Book.empty()
   book.run(office([9]), 4, [applicant("ann")])
   later = Office { ..office([]), shifts: [shift([9, 10], "09:30", "10:00")] }
-  book.reply(later, 4, "ann", :rebook(when(9, "09:00")))
-  book.reply(later, 4, "ann", :rebook(when(9, "09:30")))
+  book.run(later, 4, replies: [("ann", :rebook(when(9, "09:00")))])
+  book.run(later, 4, replies: [("ann", :rebook(when(9, "09:30")))])
   expect book.booked("ann") == slot(10, "09:30", "09:45")
 }
 
@@ -340,12 +355,11 @@ test "an offer that's made for today leaves time to accept it" {
   var hours = office([5, 6], reserve: 8), book = Book.empty()
   book.run(hours, 4, [traveler("ann", 9)])
   hours.production.express_days = 2
-  book = plan(book, hours, Intake { date: jan(5), time: at("09:10") }).book()
+  book.run(hours, 5, time: "09:10")
   offered = book.offered("ann") else panic("today is in time, and has room")
 
-  var intake = Intake { date: jan(5), time: at("09:40") }
-  intake.replies["ann"] = :accept(offered.begins())
-  expect plan(book, hours, intake).book().booked("ann") == offered
+  book.run(hours, 5, replies: [("ann", :accept(offered.begins()))], time: "09:40")
+  expect book.booked("ann") == offered
 }
 
 test "a new emergency is offered an earlier day only after those already waiting" {
@@ -354,20 +368,6 @@ test "a new emergency is offered an earlier day only after those already waiting
   book.run(office([5, 6], reserve: 4), 4, [traveler("bo", 9), traveler("cy", 9)])
   expect book.booked("ann") == slot(5, "09:00", "09:15")
   expect book.offered("bo") == slot(5, "09:15", "09:30") and book.offered("cy") is none
-}
-
-// Ann is seen on the 5th, for standard passports that arrive on the 16th, and travels on the 20th.
-fn book_on_the_day() -> Book {
-  var book = Book.empty()
-  book.run(office([5, 30]), 4, [traveler("ann", 20), applicant("bo")])
-  book.run(office([5, 30]), 5)
-  book
-}
-
-fn with_standard_days(days: u16) -> Office {
-  var hours = office([30])
-  hours.production.standard_days = days
-  hours
 }
 
 test "only a traveler is watched, with the service that the last run in line named" {
@@ -391,15 +391,13 @@ test "a watch ends after the trip, whenever the passports arrive, and frees the 
 test "a watched party can cancel, even in the run that would end the watch" {
   var book = book_on_the_day()
   if each(false, true) { book.run(office([30]), 6) }
-  book.reply(office([30]), each(7, 17, 21), "ann", :cancel)
+  book.run(office([30]), each(7, 17, 21), replies: [("ann", :cancel)])
   expect book.watched.is_empty()
 }
 
-fn Book.arrives(self, hours: Office) -> Date? { @watched[0].arrival(hours.production) }
-
 test "expedited passports come by the sooner service, at each run's production times" {
   var book = book_on_the_day(), hours = office([30])
-  book.reply(hours, 6, "ann", :expedite)
+  book.run(hours, 6, replies: [("ann", :expedite)])
   expect book.watched[0].service() is :express and book.arrives(hours) == jan(8)
 
   hours.production.express_days = 8
@@ -413,16 +411,15 @@ test "expedited passports come by the sooner service, at each run's production t
 test "expediting after the estimated arrival is taken, and doesn't put the arrival off" {
   var book = book_on_the_day()
   if each(false, true) { book.run(office([30]), 6) }
-  book.reply(office([30]), 17, "ann", :expedite)
+  book.run(office([30]), 17, replies: [("ann", :expedite)])
   expect book.watched[0].service() is :express and book.arrives(office([30])) == jan(16)
 }
 
 test "expediting is taken even in the run that ends the watch, and frees the id" {
   var book = book_on_the_day()
   if each(false, true) { book.run(office([30]), 6) }
-  var intake = Intake { date: jan(21), time: midnight, applicants: [applicant("ann")] }
-  intake.replies["ann"] = :expedite
-  expect plan(book, office([30]), intake).watched.is_empty()
+  book.run(office([30]), 21, [applicant("ann")], replies: [("ann", :expedite)])
+  expect book.watched.is_empty()
 }
 
 test "only a traveler on standard whose appointment has begun can expedite" {
@@ -430,11 +427,11 @@ test "only a traveler on standard whose appointment has begun can expedite" {
   hours = office([5, 30])
   book.run(hours, 4, [traveler("ann", 9), applicant("bo"), traveler("cy", 20, 4)])
   book.run(hours, 5)
-  expect book.reply(hours, 5, "ann", :expedite) fails Refusal.cannot_expedite("ann")
-  expect book.reply(hours, 6, "ann", :expedite) fails Refusal.already_express("ann")
+  expect book.run(hours, 5, replies: [("ann", :expedite)]) fails Refusal.cannot_expedite("ann")
+  expect book.run(hours, 6, replies: [("ann", :expedite)]) fails Refusal.already_express("ann")
   id = each("bo", "cy")
-  expect book.reply(hours, 6, id, :expedite) fails Refusal.cannot_expedite(id)
-  expect book.reply(hours, 6, "di", :expedite) fails Refusal.not_in_book("di")
+  expect book.run(hours, 6, replies: [(id, :expedite)]) fails Refusal.cannot_expedite(id)
+  expect book.run(hours, 6, replies: [("di", :expedite)]) fails Refusal.not_in_book("di")
 }
 
 test "expediting is taken, or the message gives a condition that the party doesn't meet" {
@@ -442,12 +439,11 @@ test "expediting is taken, or the message gives a condition that the party doesn
   (day, time) = each((4, "12:00"), (5, "09:00"), (5, "09:01"), (6, "00:00"))
   hours = office(if has_appointment { [5, 30] } else { [30] })
   application = if has_trip { traveler("ann", 25) } else { applicant("ann") }
-  var book = Book.empty(), intake = Intake { date: jan(day), time: at(time), skip_to: jan(day) }
-  book.run(hours, 4, [application.away_on([30])])
-  intake.replies["ann"] = :expedite
+  var book = Book.empty()
+  book.run(hours, 4, [away_on(application, [30])])
 
   has_begun = has_appointment and when(5, "09:00") < when(day, time)
-  _ = plan(book, hours, intake) catch refusal {
+  book.run(hours, day, replies: [("ann", :expedite)], time: time, skip_to: day) catch refusal {
     message = "{refusal}"
     expect message.starts_with("ann: ") and not (has_trip and has_begun)
     expect has_trip or message.contains("needs a trip")
@@ -458,19 +454,15 @@ test "expediting is taken, or the message gives a condition that the party doesn
   expect has_trip and has_begun
 }
 
-fn Book.reply_at_noon(edit self, hours: Office, day: Int, id: Str, reply: Reply) {
-  intake = Intake { date: jan(day), time: at("12:00"), replies: Map.of_pairs([(id, reply)]) }
-  self = plan(self, hours, intake).book()
-}
-
 test "on the day, a party with no trip can't expedite, and one that rebooks starts afresh" {
   var book = book_on_the_day()
   hours = office([5, 6])
-  expect book.reply_at_noon(hours, 5, "bo", :expedite) fails Refusal.cannot_expedite("bo")
-  book.reply_at_noon(hours, 5, "ann", :expedite)
+  refusal = Refusal.cannot_expedite("bo")
+  expect book.run(hours, 5, replies: [("bo", :expedite)], time: "12:00") fails refusal
+  book.run(hours, 5, replies: [("ann", :expedite)], time: "12:00")
   expect book.party("ann").service == :express
 
-  book.reply_at_noon(hours, 5, "ann", :rebook(when(5, "09:00")))
+  book.run(hours, 5, replies: [("ann", :rebook(when(5, "09:00")))], time: "12:00")
   expect book.booked("ann") == slot(6, "09:00", "09:15") and book.party("ann").service == :standard
 }
 
@@ -478,9 +470,9 @@ test "a routine party that rebooks late waits for tomorrow, and can have the day
   var book = Book.empty()
   var hours = Office { ..office([]), shifts: [shift([5, 9], "09:00", "13:00")] }
   book.run(hours, 4, [applicant("ann")])
-  book.reply_at_noon(hours, 5, "ann", :rebook(when(5, "09:00")))
+  book.run(hours, 5, replies: [("ann", :rebook(when(5, "09:00")))], time: "12:00")
   expect book.booked("ann") == slot(9, "09:00", "09:15") and book.offered("ann") is none
-  book.reply_at_noon(hours, 5, "ann", travels_on(8))
+  book.run(hours, 5, replies: [("ann", travels_on(8))], time: "12:00")
   expect book.offered("ann") == slot(5, "12:45", "13:00")
 }
 
@@ -488,35 +480,32 @@ test "expediting on the day isn't an answer to an offer, which lapses" {
   var book = Book.empty()
   book.run(office([9]), 4, [traveler("ann", 25)])
   book.run(office([6, 9]), 4)
-  book.reply_at_noon(office([9]), 9, "ann", :expedite)
+  book.run(office([9]), 9, replies: [("ann", :expedite)], time: "12:00")
   expect book.offered("ann") is none and not book.party("ann").application.wants_earlier
 }
 
 test "a missed appointment can be rebooked in the first run after it, and no later" {
   var book = book_on_the_day(), late = book_on_the_day()
-  book.reply(office([7]), 6, "ann", :rebook(when(5, "09:00")))
+  book.run(office([7]), 6, replies: [("ann", :rebook(when(5, "09:00")))])
   expect book.booked("ann") == slot(7, "09:00", "09:15") and book.watched.is_empty()
 
   late.run(office([7]), 6)
   named = when(5, "09:00")
   reply = each(Reply.rebook(named), Reply.accept(named), Reply.decline(named))
-  expect late.reply(office([7]), 6, "ann", reply) fails Refusal.has_left_line("ann")
+  expect late.run(office([7]), 6, replies: [("ann", reply)]) fails Refusal.has_left_line("ann")
 }
 
 test "a traveler whose day is skipped is watched, even after declining an offer" {
   var book = Book.empty()
   book.run(office([9]), 4, [traveler("ann", 25)])
   book.run(office([6, 9]), 4)
-  var intake = Intake { date: jan(10), time: midnight, skip_to: jan(10) }
-  intake.replies["ann"] = :decline(when(6, "09:00"))
-  expect plan(book, office([30]), intake).watched.map(watch => watch.seen) == [jan(9)]
+  book.run(office([30]), 10, replies: [("ann", :decline(when(6, "09:00")))], skip_to: 10)
+  expect book.watched.map(watch => watch.seen) == [jan(9)]
 }
-
-fn travels_on(day: Int) -> Reply { :travel(Trip { travel_date: jan(day) }) }
 
 test "a new travel date doesn't keep an offer from lapsing, and rules out no day" {
   var book = book_with_offer()
-  book.reply(office([10, 11, 20]), 7, "ann", travels_on(40))
+  book.run(office([10, 11, 20]), 7, replies: [("ann", travels_on(40))])
   expect book.booked("ann") == slot(20, "09:00", "10:00") and book.offered("ann") is none
   expect book.party("ann").application
     == Application { ..traveler("ann", 40, 4), wants_earlier: false }
@@ -524,23 +513,14 @@ test "a new travel date doesn't keep an offer from lapsing, and rules out no day
 
 test "an offer that's too late for the new trip gives way to one that's in time" {
   var book = book_with_offer()
-  book.reply(office([7, 10, 20]), 5, "ann", travels_on(12))
+  book.run(office([7, 10, 20]), 5, replies: [("ann", travels_on(12))])
   expect book.booked("ann") == slot(20, "09:00", "10:00")
   expect book.offered("ann") == slot(7, "09:00", "10:00")
 }
 
-// Ann is booked for the 20th, travels on the 10th, and has been offered all of the 7th.
-fn book_with_rescue() -> Book {
-  var book = Book.empty()
-  book.run(office([20]), 3, [applicant("ann", 4)])
-  book.reply(office([7, 20], reserve: 4), 5, "ann", travels_on(10))
-  expect book.offered("ann") == slot(7, "09:00", "10:00")
-  book
-}
-
 test "an offer is withdrawn if a later day opens, and its party is no longer urgent" {
   var book = book_with_rescue()
-  book.reply(office([7, 20], reserve: 4), 5, "ann", travels_on(15))
+  book.run(office([7, 20], reserve: 4), 5, replies: [("ann", travels_on(15))])
   expect book.offered("ann") == slot(7, "09:00", "10:00")
   book.run(office([7, 12, 20], reserve: 4), 5)
   expect book.offered("ann") is none and book.booked("ann") == slot(20, "09:00", "10:00")
@@ -549,14 +529,14 @@ test "an offer is withdrawn if a later day opens, and its party is no longer urg
 
 test "a withdrawn slot that isn't held is shared again, in the order of the line" {
   var book = book_with_rescue()
-  book.reply(office([7, 20]), 6, "ann", travels_on(40))
+  book.run(office([7, 20]), 6, replies: [("ann", travels_on(40))])
   expect book.party("ann").offer
     == Offer { slot: slot(7, "09:00", "10:00"), made_on: jan(6), answer_by: jan(7) }
 }
 
 test "an offer that lapses in the run that ends the emergency still counts as lapsed" {
   var book = book_with_rescue()
-  book.reply_at_noon(office([7, 10, 20]), 7, "ann", travels_on(40))
+  book.run(office([7, 10, 20]), 7, replies: [("ann", travels_on(40))], time: "12:00")
   expect book.offered("ann") is none and not book.party("ann").application.wants_earlier
 }
 
@@ -564,7 +544,7 @@ test "an ordinary offer stays, though its party becomes an emergency and then st
   var book = book_with_offer()
   offer = book.party("ann").offer
   for day in [13, 40] {
-    book.reply(office([10, 20], reserve: 4), 5, "ann", travels_on(day))
+    book.run(office([10, 20], reserve: 4), 5, replies: [("ann", travels_on(day))])
     expect book.party("ann").offer == offer
   }
 }
@@ -576,19 +556,13 @@ test "a new travel date doesn't change a service that has begun, even if it wasn
   book.run(hours, 4, [traveler("ann", old_day)])
   book.run(hours, 5)
   if each(false, true) { book.parties[0].service = none }
-  if each(false, true) { book.reply_at_noon(hours, 5, "ann", travels_on(new_day)) }
-  book.reply(hours, 6, "ann", travels_on(new_day))
+  if each(false, true) {
+    book.run(hours, 5, replies: [("ann", travels_on(new_day))], time: "12:00")
+  }
+
+  book.run(hours, 6, replies: [("ann", travels_on(new_day))])
   expect book.watched
     == [Watch { id: "ann", seen: jan(5), travel_date: jan(new_day), ordered: service }]
-}
-
-// Every place is reserved, and a trip needs one day to spare.
-fn careful_office(days: [Int]) -> Office {
-  Office { ..office(days, reserve: 99), policy: Policy { spare_days: 1 } }
-}
-
-fn Application.away_on(take self, days: [Int]) -> Application {
-  Application { ..self, cannot_come: Set.of(days.map(day => jan(day))) }
 }
 
 test "a tight appointment is never moved to the day of the run" {
@@ -608,7 +582,7 @@ test "with no safe day, an appointment is moved only if the passports would arri
 
 test "a family that got nothing is seated once enough of those behind it have been moved" {
   var book = Book.empty()
-  family = traveler("cy", 10, 4).away_on([5, 6])
+  family = away_on(traveler("cy", 10, 4), [5, 6])
   book.run(careful_office([5, 6, 7]), 4, [traveler("ann", 10), family, traveler("bo", 10)])
   expect book.booked("ann") == slot(6, "09:00", "09:15")
   expect book.booked("bo") == slot(6, "09:15", "09:30")
@@ -618,17 +592,12 @@ test "a family that got nothing is seated once enough of those behind it have be
 test "an emergency that's seated on a second try is moved too, when its turn comes" {
   var book = Book.empty()
   book.run(careful_office([5, 6, 7, 8]), 4, [
-    traveler("ann", 11, 4).away_on([7]),
+    away_on(traveler("ann", 11, 4), [7]),
     traveler("bo", 10, 4),
-    traveler("cy", 11, 4).away_on([5, 6]),
+    away_on(traveler("cy", 11, 4), [5, 6]),
   ])
 
   expect ["ann", "bo", "cy"].filter_map(id => book.booked(id)?.date) == [jan(6), jan(5), jan(7)]
-}
-
-// The 10th is fully reserved, and releases one place on each of the 7th, 8th and 9th.
-fn slow_release() -> Office {
-  Office { ..office([10], reserve: 4), policy: Policy { urgent_days: 4 } }
 }
 
 test "released time is saved up for a waiting family, and not lost to newcomers piece by piece" {
@@ -681,17 +650,15 @@ test "an offer stands until its slot has begun, and not a minute longer" {
   var book = Book.empty()
   book.run(office([20]), 3, [applicant("ann")])
   book.run(hours, 4)
-  expect plan(book, hours, Intake { date: jan(5), time: at("09:00") }).book().offered("ann")
+  expect plan(book, hours, intake_on(5, time: "09:00")).book().offered("ann")
     == slot(5, "09:00", "09:15")
-  expect plan(book, hours, Intake { date: jan(5), time: at("09:01") }).book().offered("ann") is none
+  expect plan(book, hours, intake_on(5, time: "09:01")).book().offered("ann") is none
 }
 
 test "someone who cancels and applies again goes to the end of the line" {
   var book = Book.empty()
   book.run(office([9]), 4, [applicant("ann", 4), applicant("bo")])
-  var intake = Intake { date: jan(5), time: midnight, applicants: [applicant("ann 2", 4)] }
-  intake.replies["ann"] = :cancel
-  book = plan(book, office([9]), intake).book()
+  book.run(office([9]), 5, [applicant("ann 2", 4)], replies: [("ann", :cancel)])
   expect book.parties.map(party => party.application.id) == ["bo", "ann 2"]
   expect book.booked("bo") == slot(9, "09:00", "09:15") and book.booked("ann 2") is none
 }
@@ -700,15 +667,14 @@ test "an id can't be canceled and applied for in one intake, even if it isn't in
   var book = Book.empty()
   book.run(office([9]), 4, [applicant("ann")])
   id = each("ann", "stranger")
-  var intake = Intake { date: jan(5), time: midnight, applicants: [applicant("bo"), applicant(id)] }
-  intake.replies[id] = :cancel
+  intake = intake_on(5, [applicant("bo"), applicant(id)], replies: [(id, :cancel)])
   expect plan(book, office([9]), intake) fails Refusal.id_in_use(id)
 }
 
 test "an id is free again in the intake after its cancellation" {
   var book = Book.empty()
   book.run(office([9]), 4, [applicant("ann")])
-  book.reply(office([9]), 4, "ann", :cancel)
+  book.run(office([9]), 4, replies: [("ann", :cancel)])
   book.run(office([9]), 4, [applicant("ann", 2)])
   expect book.booked("ann") == slot(9, "09:00", "09:30")
 }
@@ -720,6 +686,6 @@ test "the largest reserve on the last dates that there are still goes only to an
   hours.production = Production { standard_days: 65_535, express_days: 0, delivery_days: 0 }
   hours.policy.urgent_days = 65_535
   applicants = [applicant("ann"), Application { ..applicant("bo"), travel_date: last }]
-  book = plan(Book.empty(), hours, Intake { date: eve, time: midnight, applicants }).book()
+  book = plan(Book.empty(), hours, Intake { ..intake_on(4, applicants), date: eve }).book()
   expect book.booked("ann") is none and book.booked("bo")?.date == eve
 }

@@ -1,11 +1,14 @@
 import ./offices { Office }
 import ./parties { Application, Book }
-import ./planner { Intake }
 import ./production { Production }
-import ./samples { applicant, at, jan, midnight, office, slot, traveler }
+import ./samples { applicant, intake_on, jan, office, slot, traveler }
 
 fn first_plan(hours: Office, take applicants: List<Application>) -> Plan {
-  planner.plan(Book.empty(), hours, Intake { date: jan(4), time: midnight, applicants })
+  planner.plan(Book.empty(), hours, intake_on(4, applicants))
+}
+
+fn outlooks(desk: Report) -> List<Text> {
+  desk.appointments.map(entry => "{entry.id} {entry.service} {entry.timing}")
 }
 
 test "a day's totals show what's booked, offered, reserved and open" {
@@ -21,7 +24,7 @@ test "a day's totals show what's booked, offered, reserved and open" {
 test "appointments are in order of time, and use express production only where it's needed" {
   applicants = [applicant("ann"), traveler("bo", 17), traveler("cy", 16), traveler("di", 8)]
   desk = report(first_plan(office([5, 7]), applicants))
-  expect desk.appointments.map(entry => "{entry.id} {entry.service} {entry.timing}")
+  expect outlooks(desk)
     == ["di express in_time", "ann standard no_trip", "bo standard in_time", "cy express in_time"]
   expect desk.appointments.filter_map(entry => entry.arrives) == [jan(7), jan(16), jan(16), jan(7)]
 }
@@ -48,18 +51,10 @@ test "an appointment stops counting as a success when production slows" {
   hours = office([5, 6], reserve: 8)
   book = first_plan(hours, [traveler("ann", 9, 4), traveler("bo", 40)]).book()
   slower = Office { ..hours, production: Production { ..hours.production, express_days: 2 } }
-  desk = report(planner.plan(book, slower, Intake { date: jan(5), time: midnight }))
+  desk = report(planner.plan(book, slower, intake_on(5)))
   expect desk.appointments.map(entry => (entry.timing, entry.is_new)) == [(:too_late, false)]
   expect desk.not_in_time
     == [NotInTime { id: "ann", travel_date: jan(9), reason: :must_accept_offer }]
-}
-
-fn noon_plan(book: Book, hours: Office, day: Int) -> Plan {
-  planner.plan(book, hours, Intake { date: jan(day), time: at("12:00") })
-}
-
-fn outlooks(desk: Report) -> List<Text> {
-  desk.appointments.map(entry => "{entry.id} {entry.service} {entry.timing}")
 }
 
 test "once appointments have begun, their timing follows the service that was last named" {
@@ -68,7 +63,7 @@ test "once appointments have begun, their timing follows the service that was la
   book = first_plan(hours, applicants).book()
   hours.production = Production { ..hours.production, standard_days: 11, express_days: 3 }
   hours.policy.spare_days = 1
-  desk = report(noon_plan(book, hours, 5))
+  desk = report(planner.plan(book, hours, intake_on(5, time: "12:00")))
   expect outlooks(desk)
     == ["bo express too_late", "ann standard too_late", "cy standard tight", "di standard in_time"]
   expect desk.not_in_time.map(entry => "{entry.id} {entry.reason}")
@@ -84,7 +79,7 @@ test "an appointment that has begun stays on express, even if its trip has gone 
   }
 
   for _ in 0..2 {
-    planned = noon_plan(book, hours, 6)
+    planned = planner.plan(book, hours, intake_on(6, time: "12:00"))
     expect report(planned).appointments.map(entry => entry.service) == [:express]
     book = planned.book()
   }

@@ -11,7 +11,7 @@ import ./production { Production, Weekday }
 import ./refusals { Refusal }
 import ./reports { report }
 import ./reserves { Percent, Policy }
-import ./samples { applicant, jan, midnight, office, shift, traveler }
+import ./samples { applicant, intake_on, jan, office, shift, traveler, travels_on }
 import ./slots { ClockTime, Slot }
 
 // Returns the office as it stands on a day. Each date keeps its shifts, but for a rare closure.
@@ -51,7 +51,7 @@ fn drawn_application(edit rng: Rng, id: Str, today: Int) -> Application {
 }
 
 fn drawn_trip(edit rng: Rng, intake: Intake) -> Reply {
-  :travel(Trip { travel_date: jan(time.days_between(jan(0), intake.date) + rng.below(18)) })
+  travels_on(time.days_between(jan(0), intake.date) + rng.below(18))
 }
 
 fn drawn_reply(edit rng: Rng, party: Party, intake: Intake) -> Reply? {
@@ -334,7 +334,7 @@ test "a rush of emergencies agrees with the model" (seed: u64) {
   hours.production.weekend = [Weekday.all[rng.below(7)]]
   hours.policy = Policy { spare_days: u16(1 + rng.below(3)) }
   for today in 4..6 {
-    var intake = Intake { date: jan(today), time: midnight }
+    var intake = intake_on(today)
     for n in 0..rng.below(20) {
       intake.applicants.push(Application {
         ..traveler("{today}.{n}", 9 + rng.below(4), 1 + rng.below(2) * rng.below(3)),
@@ -353,7 +353,7 @@ test "emergencies that come and go agree with the model" (seed: u64) {
   set_time_limit(120s)
   var rng = random.new(seed), book = Book.empty(), rescues = Rescues()
   applicants = List.filled_by(6, n => drawn_application(edit rng, "{n}", 3))
-  first = Intake { date: jan(3), time: midnight, applicants }
+  first = intake_on(3, applicants)
   book = compare(book, office([14, 15, 16]), first, edit rescues)
   for run in 0..10 {
     today = 4 + run / 3
@@ -391,7 +391,7 @@ fn busy_season(cover_percent: Percent) -> (Int, Int) {
       policy: Policy { cover_percent, urgent_days: 5 },
     }
 
-    var intake = Intake { date: jan(today), time: midnight }
+    var intake = intake_on(today)
     for n in 0..25 {
       intake.applicants.push(Application { ..applicant("{today}.{n}"), wants_earlier: false })
     }

@@ -1,15 +1,16 @@
+import ./offices { Office }
 import ./parties { Book }
 import ./planner { Intake, plan }
-import ./samples { applicant, jan, midnight, office, traveler }
+import ./samples { applicant, intake_on, jan, office, traveler }
 import ./watches { Watch }
+
+fn sheet_after(book: Book, hours: Office, intake: Intake) -> Text {
+  sheet(reports.report(plan(book, hours, intake)))
+}
 
 test "the sheet flags an appointment that's too late, and shows the offer that would do" {
   var hours = office([5, 6], reserve: 8)
-  book = plan(Book.empty(), hours, Intake {
-    date: jan(4),
-    time: midnight,
-    applicants: [traveler("ann", 9)],
-  }).book()
+  book = plan(Book.empty(), hours, intake_on(4, [traveler("ann", 9)])).book()
 
   hours.production.express_days = 2
   expected = """
@@ -36,35 +37,28 @@ test "the sheet flags an appointment that's too late, and shows the offer that w
 
     """
 
-  expect sheet(reports.report(plan(book, hours, Intake { date: jan(5), time: midnight })))
-    == expected
+  expect sheet_after(book, hours, intake_on(5)) == expected
 }
 
 test "the sheet shows the minutes that are saved up for a family" {
-  intake = Intake { date: jan(4), time: midnight, applicants: [applicant("ann", 2)] }
-  printed = sheet(reports.report(plan(Book.empty(), office([9], reserve: 3), intake)))
+  intake = intake_on(4, [applicant("ann", 2)])
+  printed = sheet_after(Book.empty(), office([9], reserve: 3), intake)
   expect printed.ends_with("2027-01-09       60       0        0        45     15     0\n")
 }
 
-fn sheet_with(id: Str) -> Text {
-  intake = Intake { date: jan(4), time: midnight, applicants: [applicant(id)] }
-  sheet(reports.report(plan(Book.empty(), office([5]), intake)))
-}
-
 test "an id or a name can't add a row to the sheet" {
-  expect sheet_with("ann\nbo").lines().size == sheet_with("ann").lines().size
+  printed = ["ann\nbo", "ann"].map(
+    id => sheet_after(Book.empty(), office([5]), intake_on(4, [applicant(id)]))
+  )
+  expect printed[0].lines().size == printed[1].lines().size
 }
 
 test "the sheet flags an appointment that's tight" {
   var hours = office([5])
   hours.policy.spare_days = 1
-  intake = Intake {
-    date: jan(4),
-    time: midnight,
-    applicants: [traveler("ann", 8), traveler("bo", 9)],
-  }
+  intake = intake_on(4, [traveler("ann", 8), traveler("bo", 9)])
 
-  printed = sheet(reports.report(plan(Book.empty(), hours, intake)))
+  printed = sheet_after(Book.empty(), hours, intake)
   expect printed.contains("ann 1   express  2027-01-07  2027-01-08 TIGHT\n")
   expect printed.contains("bo 1    express  2027-01-07  2027-01-09\n")
 }
@@ -106,6 +100,6 @@ test "the sheet shows who is watched by travel date and id, and lists the late a
 
     """
 
-  intake = Intake { date: jan(8), time: midnight, applicants: [traveler("ann", 20)] }
-  expect sheet(reports.report(plan(book, hours, intake))) == expected
+  intake = intake_on(8, [traveler("ann", 20)])
+  expect sheet_after(book, hours, intake) == expected
 }
