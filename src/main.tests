@@ -2,13 +2,13 @@
 import server/scenarios {
   CommandResult, check_all_or_nothing, check_concurrent, read_file, run_command, write_file,
 }
-import ./offices { Shift }
-import ./parties { Application }
-import ./production { Production }
+import ./desk {
+  booked, dry_report, first_report, late_ones, offered, one_place_a_day, refusal_of, report_after,
+  run_intake, timings, watched, weekdays, write_office,
+}
+import ./parties { Reply }
 import ./reports { Report }
-import ./reserves { Policy }
-import ./samples { applicant, jan, shift, traveler }
-import ./slots { When }
+import ./samples { applicant, away_on, intake_on, jan, shift, traveler, travels_on, when }
 
 const office_file =
   `{"shifts":[{"counter":"A","opens":"09:00","closes":"10:00","dates":["2027-01-06"]}],`
@@ -78,17 +78,49 @@ test "a dry run prints the same report, and saves nothing" with scenarios {
   })
 }
 
-test "a reply is read from the intake" with scenarios {
+test "the sheet shows who is waiting after a reply" with scenarios {
   with_tool(() => {
     expect run_command("plan book office ann").exit_code == 0
-    reply = `{"ann":{"answer":"rebook","date":"2027-01-06","time":"09:00"}}`
-    write_file("reply", `{"date":"2027-01-05","time":"00:00","replies":` + reply + "}")
-    expect run_command("plan book office reply").stdout.contains("Waiting:\nid   travels\nann  -\n")
-    write_file(
-      "reply",
-      `{"date":"2027-01-05","time":"00:00","replies":{"ann":{"answer":"cancel"}}}`,
+    rebooked = run_intake(intake_on(5, replies: [("ann", :rebook(when(6, "09:00")))]))
+    expect rebooked.stdout.contains("Waiting:\nid   travels\nann  -\n")
+    expect run_intake(intake_on(5, replies: [("ann", :cancel)])).stdout.contains("Waiting: none\n")
+  })
+}
+
+// The other tests encode their intakes, so they wouldn't notice a change to the format.
+test "each kind of reply is read as the desk writes it" with scenarios {
+  with_d_offered_the_reserve(() => {
+    _ = report_after(intake_on(5, replies: [("a", travels_on(60))]))
+    (the_7th, the_8th) = (when(7, "09:15"), when(8, "09:00"))
+    (id, reply, written) = each(
+      ("d", Reply.accept(the_7th), `{"answer":"accept","date":"2027-01-07","time":"09:15"}`),
+      ("d", Reply.decline(the_7th), `{"answer":"decline","date":"2027-01-07","time":"09:15"}`),
+      ("d", Reply.rebook(the_8th), `{"answer":"rebook","date":"2027-01-08","time":"09:00"}`),
+      ("d", Reply.cancel, `{"answer":"cancel"}`),
+      ("a", Reply.expedite, `{"answer":"expedite"}`),
+      ("d", travels_on(15), `{"answer":"travel","travel_date":"2027-01-15"}`),
     )
-    expect run_command("plan book office reply").stdout.contains("Waiting: none\n")
+
+    expected = dry_report(intake_on(5, replies: [(id, reply)], time: "13:00"))
+    expect expected != dry_report(intake_on(5, time: "13:00"))
+    replies = "\{\"{id}\":{written}}"
+    write_file("intake", `{"date":"2027-01-05","time":"13:00","replies":` + replies + "}")
+    expect json.decode<Report>(run_command("plan book office intake --json").stdout) == expected
+  })
+}
+
+test "a skip and an application's wishes are read as the desk writes them" with scenarios {
+  with_a_and_b(() => {
+    write_file(
+      "intake",
+      `{"date":"2027-01-06","time":"00:00","skip_to":"2027-01-06","applicants":`
+        + `[{"id":"c","people":["C"],"cannot_come":["2027-01-07"],"wants_earlier":false}]}`,
+    )
+
+    desk = json.decode<Report>(run_command("plan book office intake --json").stdout)
+    expect booked(desk) == ["b 2027-01-06 09:00-09:15 at A", "c 2027-02-05 09:00-09:15 at A"]
+    write_office([shift([6, 7, 8, 36], "09:00", "09:15")], reserve: 0)
+    expect report_after(intake_on(6)).offers.is_empty()
   })
 }
 
@@ -105,8 +137,7 @@ test "a refused run says why, and leaves the book alone" with scenarios {
 
 test "the saved book remembers when the last run was" with scenarios {
   with_tool(() => {
-    write_file("noon", `{"date":"2027-01-04","time":"12:00"}`)
-    expect run_command("plan book office noon").exit_code == 0
+    _ = report_after(intake_on(4, time: "12:00"))
     stderr = "reserves: the date and time are before those of the last run, 2027-01-04 12:00\n"
     expect run_command("plan book office ann") == CommandResult { exit_code: 1, stderr }
   })
@@ -160,40 +191,13 @@ test "whatever fails, the book is the old one or the new one" with scenarios {
   })
 }
 
-fn write_office(take shifts: List<Shift>) {
-  production = Production { standard_days: 15, express_days: 2, delivery_days: 1 }
-  write_file("office", json.encode(Office { shifts, production, past_urgent: [0] }))
-}
-
-// Runs an intake that has to succeed.
-fn report_after(intake: Str) -> Report {
-  write_file("intake", intake)
-  outcome = run_command("plan book office intake --json")
-  expect outcome.exit_code == 0
-  json.decode<Report>(outcome.stdout)
-}
-
-fn booked(desk: Report) -> List<Text> { desk.appointments.map(entry => "{entry.id} {entry.slot}") }
-
-// Runs an intake that has to be refused, also as a dry run, and returns the message.
-fn refusal_of(intake: Str) -> Text {
-  before = read_file("book")
-  write_file("intake", intake)
-  outcome = run_command("plan book office intake")
-  expect outcome.exit_code == 1 and outcome.stdout == "" and read_file("book") == before
-  expect run_command("plan book office intake --dry-run") == outcome
-  outcome.stderr
-}
-
 const a_and_b: List<Text> = ["a 2027-01-05 09:00-09:15 at A", "b 2027-01-06 09:00-09:15 at A"]
 
 // There's one place on each of January 5, 6 and 7 and February 5, and a and b have the first two.
 fn with_a_and_b(scene: fn()) {
   with_tool(() => {
-    write_office([shift([5, 6, 7, 36], "09:00", "09:15")])
-    intake = `{"date":"2027-01-04","time":"00:00",`
-      + `"applicants":[{"id":"a","people":["A"]},{"id":"b","people":["B"]}]}`
-    expect booked(report_after(intake)) == a_and_b
+    write_office([shift([5, 6, 7, 36], "09:00", "09:15")], reserve: 0)
+    expect booked(first_report([applicant("a"), applicant("b")])) == a_and_b
     scene()
   })
 }
@@ -208,20 +212,17 @@ test "a mistyped date is refused, and the right one then shows the appointments"
 
 test "a skip is confirmed only by the intake's own date" with scenarios {
   with_a_and_b(() => {
-    expect refusal_of(`{"date":"2027-02-05","time":"00:00","skip_to":"2027-01-05"}`)
-      .contains("skip_to")
-    expect booked(report_after(`{"date":"2027-02-05","time":"00:00","skip_to":"2027-02-05"}`))
-      .is_empty()
+    expect refusal_of(intake_on(36, skip_to: 5)).contains("skip_to")
+    expect booked(report_after(intake_on(36, skip_to: 36))).is_empty()
   })
 }
 
 test "a skipped day has to be confirmed even if its party rebooks" with scenarios {
   with_a_and_b(() => {
-    replies = `"replies":{"a":{"answer":"rebook","date":"2027-01-05","time":"09:00"}}}`
-    expect refusal_of(`{"date":"2027-01-06","time":"00:00",` + replies).contains("skip_to")
-    expect booked(
-      report_after(`{"date":"2027-01-06","time":"00:00","skip_to":"2027-01-06",` + replies)
-    ) == ["b 2027-01-06 09:00-09:15 at A", "a 2027-01-07 09:00-09:15 at A"]
+    rebooks = ("a", Reply.rebook(when(5, "09:00")))
+    expect refusal_of(intake_on(6, replies: [rebooks])).contains("skip_to")
+    expect booked(report_after(intake_on(6, replies: [rebooks], skip_to: 6)))
+      == ["b 2027-01-06 09:00-09:15 at A", "a 2027-01-07 09:00-09:15 at A"]
   })
 }
 
@@ -233,47 +234,37 @@ test "days on which nobody is booked can be skipped" with scenarios {
   })
 }
 
-fn cancel_a_and_apply_as(id: Str) -> Text {
-  `{"date":"2027-01-04","time":"00:00","replies":{"a":{"answer":"cancel"}},"applicants":[{"id":"`
-    + id
-    + `","people":["A"],"cannot_come":["2027-01-05"]}]}`
-}
-
 test "someone who cancels applies again under a new id, and a repeat can't undo it" with scenarios {
   with_a_and_b(() => {
-    expect refusal_of(cancel_a_and_apply_as("a"))
+    expect refusal_of(intake_on(4, [away_on(applicant("a"), [5])], replies: [("a", :cancel)]))
       == "reserves: a: another application has this id\n"
 
-    desk = report_after(cancel_a_and_apply_as("a2"))
+    intake = intake_on(4, [away_on(applicant("a2"), [5])], replies: [("a", :cancel)])
+    desk = report_after(intake)
     expect booked(desk) == ["b 2027-01-06 09:00-09:15 at A", "a2 2027-01-07 09:00-09:15 at A"]
     expect desk.offers.map(offer => "{offer.id} {offer.slot}") == ["b 2027-01-05 09:00-09:15 at A"]
 
-    _ = refusal_of(cancel_a_and_apply_as("a2"))
+    _ = refusal_of(intake)
     expect report_after(intake_on(4)) == desk
   })
 }
 
-const t_rebooks = `{"date":"2027-01-05","time":"00:00",`
-  + `"replies":{"t":{"answer":"rebook","date":"2027-01-06","time":"09:00"}}}`
-
 // Counters A and B each have one place, on the only day that's in time for t, who is booked at A.
 fn with_traveler_at_a(scene: fn()) {
   with_tool(() => {
-    write_office([shift([6], "09:00", "09:15", "A"), shift([6], "09:00", "09:15", "B")])
-    intake = `{"date":"2027-01-04","time":"00:00",`
-      + `"applicants":[{"id":"t","people":["T"],"travel_date":"2027-01-12"}]}`
-    expect booked(report_after(intake)) == ["t 2027-01-06 09:00-09:15 at A"]
+    write_office([shift([6], "09:00", "09:15", "A"), shift([6], "09:00", "09:15", "B")], reserve: 0)
+    expect booked(first_report([traveler("t", 12)])) == ["t 2027-01-06 09:00-09:15 at A"]
     scene()
   })
 }
 
 test "a traveler whose counter closes is rebooked at another on the same day" with scenarios {
   with_traveler_at_a(() => {
-    write_office([shift([6], "09:00", "09:15", "B")])
+    write_office([shift([6], "09:00", "09:15", "B")], reserve: 0)
     expect refusal_of(intake_on(5))
       == "reserves: the shifts don't cover the confirmed appointments of t\n"
 
-    desk = report_after(t_rebooks)
+    desk = report_after(intake_on(5, replies: [("t", :rebook(when(6, "09:00")))]))
     expect booked(desk) == ["t 2027-01-06 09:00-09:15 at B"] and desk.not_in_time.is_empty()
     expect desk.appointments[0].service is :express and desk.appointments[0].arrives == jan(11)
   })
@@ -282,77 +273,36 @@ test "a traveler whose counter closes is rebooked at another on the same day" wi
 test "a repeated intake can't rebook the appointment that it made, but a later run can"
     with scenarios {
   with_traveler_at_a(() => {
-    write_office([shift([6], "09:00", "09:15", "B")])
-    desk = report_after(t_rebooks)
-    expect refusal_of(t_rebooks).starts_with("reserves: t: has already rebooked 2027-01-06 09:00")
+    write_office([shift([6], "09:00", "09:15", "B")], reserve: 0)
+    rebooks = ("t", Reply.rebook(when(6, "09:00")))
+    intake = intake_on(5, replies: [rebooks])
+    desk = report_after(intake)
+    expect refusal_of(intake).starts_with("reserves: t: has already rebooked 2027-01-06 09:00")
     expect report_after(intake_on(5)) == desk
-    _ = refusal_of(t_rebooks)
+    _ = refusal_of(intake)
 
-    later = report_after(at_time("00:01", t_rebooks))
+    later = report_after(intake_on(5, replies: [rebooks], time: "00:01"))
     expect booked(later).is_empty()
   })
 }
 
 test "rebooking an appointment that's still covered rules out its day" with scenarios {
   with_traveler_at_a(() => {
-    desk = report_after(t_rebooks)
+    desk = report_after(intake_on(5, replies: [("t", :rebook(when(6, "09:00")))]))
     expect booked(desk).is_empty()
-    expect desk.not_in_time.map(entry => "{entry.id} {entry.reason}") == ["t no_room"]
+    expect late_ones(desk) == ["t no_room"]
   })
 }
 
 test "someone whose counter opens later is rebooked later on the same day" with scenarios {
   with_tool(() => {
-    write_office([shift([6, 7], "09:00", "10:00")])
-    desk =
-      report_after(`{"date":"2027-01-04","time":"00:00","applicants":[{"id":"r","people":["R"]}]}`)
-    expect booked(desk) == ["r 2027-01-06 09:00-09:15 at A"]
+    write_office([shift([6, 7], "09:00", "10:00")], reserve: 0)
+    expect booked(first_report([applicant("r")])) == ["r 2027-01-06 09:00-09:15 at A"]
 
-    write_office([shift([6, 7], "09:30", "10:00")])
-    intake = `{"date":"2027-01-05","time":"00:00",`
-      + `"replies":{"r":{"answer":"rebook","date":"2027-01-06","time":"09:00"}}}`
+    write_office([shift([6, 7], "09:30", "10:00")], reserve: 0)
+    intake = intake_on(5, replies: [("r", :rebook(when(6, "09:00")))])
     expect booked(report_after(intake)) == ["r 2027-01-06 09:30-09:45 at A"]
   })
-}
-
-// Counter A opens at 09:00 on each weekday from January 4 to February 5, by default for one place.
-fn write_weekdays(
-  spare_days: u16 = 1,
-  reserve: u32 = 1,
-  standard_days: u16 = 15,
-  express_days: u16 = 2,
-  closes: Str = "09:15",
-) {
-  weekdays = List.filled_by(33, n => 4 + n).filter(day => jan(day).weekday() <= 5)
-  hours = Office {
-    shifts: [shift(weekdays, "09:00", closes)],
-    production: Production { standard_days, express_days, delivery_days: 1 },
-    past_urgent: [reserve],
-    policy: Policy { spare_days },
-  }
-
-  write_file("office", json.encode(hours))
-}
-
-fn intake_on(day: Int, take applicants: List<Application> = []) -> Text {
-  json.encode(samples.intake_on(day, applicants))
-}
-
-// Starts a new book, with these applicants in a run on January 4.
-fn first_report(take applicants: List<Application>) -> Report {
-  write_file("book", `{"parties":[]}`)
-  report_after(intake_on(4, applicants))
-}
-
-fn timings(desk: Report) -> List<Text> {
-  desk.appointments.map(entry => {
-    arrives = entry.arrives else panic("tests stay near 2027")
-    "{entry.id} {entry.slot.date} {entry.service} {arrives} {entry.timing}"
-  })
-}
-
-fn late_ones(desk: Report) -> List<Text> {
-  desk.not_in_time.map(entry => "{entry.id} {entry.reason}")
 }
 
 test "an emergency gets the last safe day, or else the first day after today" with scenarios {
@@ -363,15 +313,15 @@ test "an emergency gets the last safe day, or else the first day after today" wi
       (5, "t 2027-01-05 express 2027-01-08 tight"),
     )
 
-    write_weekdays(u16(spare_days))
+    write_office(one_place_a_day, spare_days: u16(spare_days))
     expect timings(first_report([traveler("t", 13)])) == [expected]
   })
 }
 
 test "one traveler's day to spare doesn't take another's only day" with scenarios {
   with_tool(() => {
-    write_weekdays()
-    b = Application { ..traveler("b", 12), cannot_come: Set.of([jan(4), jan(5)]) }
+    write_office(one_place_a_day, spare_days: 1)
+    b = away_on(traveler("b", 12), [4, 5])
     desk = first_report([traveler("a", 13), b])
     expect timings(desk)
       == ["a 2027-01-05 express 2027-01-08 in_time", "b 2027-01-06 express 2027-01-11 tight"]
@@ -381,12 +331,12 @@ test "one traveler's day to spare doesn't take another's only day" with scenario
 
 test "an emergency that got nothing is given what a move frees" with scenarios {
   with_tool(() => {
-    write_weekdays()
-    b = Application { ..traveler("b", 13), cannot_come: Set.of(jan(4).through(jan(6))) }
+    write_office(one_place_a_day, spare_days: 1)
+    b = away_on(traveler("b", 13), [4, 5, 6])
     expect timings(first_report([traveler("a", 13), b]))
       == ["a 2027-01-06 express 2027-01-11 in_time", "b 2027-01-07 express 2027-01-12 tight"]
 
-    write_weekdays(spare_days: 0)
+    write_office(one_place_a_day)
     desk = first_report([traveler("a", 13), b])
     expect booked(desk) == ["a 2027-01-07 09:00-09:15 at A"] and late_ones(desk) == ["b no_room"]
   })
@@ -394,10 +344,10 @@ test "an emergency that got nothing is given what a move frees" with scenarios {
 
 test "a new offer that's tight is moved, and the appointment stands" with scenarios {
   with_tool(() => {
-    write_weekdays()
+    write_office(one_place_a_day, spare_days: 1)
     expect booked(first_report([traveler("t", 15)])) == ["t 2027-01-08 09:00-09:15 at A"]
 
-    write_weekdays(express_days: 4)
+    write_office(one_place_a_day, spare_days: 1, express_days: 4)
     desk = report_after(intake_on(5))
     expect timings(desk) == ["t 2027-01-08 express 2027-01-15 too_late"]
     expect desk.offers.map(offer => (offer.slot.date, offer.answer_by)) == [(jan(6), jan(6))]
@@ -407,10 +357,10 @@ test "a new offer that's tight is moved, and the appointment stands" with scenar
 
 test "an appointment from an earlier run that has become tight stands" with scenarios {
   with_tool(() => {
-    write_weekdays(spare_days: 0)
+    write_office(one_place_a_day)
     expect timings(first_report([traveler("t", 13)])) == ["t 2027-01-07 express 2027-01-12 in_time"]
 
-    write_weekdays()
+    write_office(one_place_a_day, spare_days: 1)
     desk = report_after(intake_on(5))
     expect timings(desk) == ["t 2027-01-07 express 2027-01-12 tight"]
     expect desk.offers.is_empty() and desk.not_in_time.is_empty()
@@ -419,9 +369,9 @@ test "an appointment from an earlier run that has become tight stands" with scen
 
 test "standard production is named only where it's safe" with scenarios {
   with_tool(() => {
-    write_weekdays(reserve: 0)
+    write_office(one_place_a_day, reserve: 0, spare_days: 1)
     expect timings(first_report([traveler("r", 28)])) == ["r 2027-01-05 express 2027-01-08 in_time"]
-    write_weekdays(spare_days: 0, reserve: 0)
+    write_office(one_place_a_day, reserve: 0)
     expect timings(first_report([traveler("r", 28)]))
       == ["r 2027-01-05 standard 2027-01-27 in_time"]
   })
@@ -435,39 +385,29 @@ test "spare_days goes from 0 to 65,535" with scenarios {
   })
 }
 
-fn watched(desk: Report) -> List<Text> {
-  desk.watched.map(entry => {
-    arrives = entry.arrives else panic("tests stay near 2027")
-    "{entry.id} {entry.service} {arrives} {entry.timing}"
-  })
-}
-
-fn reply_on(day: Int, id: Str, answer: Str) -> Text {
-  replies = `"replies":{"` + id + `":{"answer":` + answer + "}}"
-  `{"date":"` + "{jan(day)}" + `","time":"00:00",` + replies + "}"
-}
-
 test "a traveler whose standard passports are delayed is told to expedite them" with scenarios {
   with_tool(() => {
-    write_weekdays(reserve: 0)
+    write_office(one_place_a_day, reserve: 0, spare_days: 1)
     expect timings(first_report([traveler("r", 29)]))
       == ["r 2027-01-05 standard 2027-01-27 in_time"]
-    expect refusal_of(reply_on(5, "r", `"expedite"`)).starts_with("reserves: r: expediting needs")
+    expect refusal_of(intake_on(5, replies: [("r", :expedite)]))
+      .starts_with("reserves: r: expediting needs")
     expect report_after(intake_on(5)).watched.is_empty()
     expect watched(report_after(intake_on(6))) == ["r standard 2027-01-27 in_time"]
 
-    write_weekdays(reserve: 0, standard_days: 16)
+    write_office(one_place_a_day, reserve: 0, spare_days: 1, standard_days: 16)
     tight = report_after(intake_on(7))
     expect watched(tight) == ["r standard 2027-01-28 tight"] and tight.not_in_time.is_empty()
 
-    write_weekdays(reserve: 0, standard_days: 17)
+    write_office(one_place_a_day, reserve: 0, spare_days: 1, standard_days: 17)
     late = report_after(intake_on(8))
     expect watched(late) == ["r standard 2027-01-29 too_late"]
     expect late_ones(late) == ["r must_expedite"]
 
-    desk = report_after(reply_on(11, "r", `"expedite"`))
+    desk = report_after(intake_on(11, replies: [("r", :expedite)]))
     expect watched(desk) == ["r express 2027-01-14 in_time"] and desk.not_in_time.is_empty()
-    expect refusal_of(reply_on(11, "r", `"expedite"`)) == "reserves: r: is already on express\n"
+    expect refusal_of(intake_on(11, replies: [("r", :expedite)]))
+      == "reserves: r: is already on express\n"
     for day in [14, 15, 29] { expect report_after(intake_on(day)).watched == desk.watched }
     expect report_after(intake_on(30)).watched.is_empty()
   })
@@ -475,21 +415,22 @@ test "a traveler whose standard passports are delayed is told to expedite them" 
 
 test "a traveler whose express passports are delayed is listed until the trip" with scenarios {
   with_tool(() => {
-    write_weekdays()
+    write_office(one_place_a_day, spare_days: 1)
     expect booked(first_report([traveler("t", 13)])) == ["t 2027-01-06 09:00-09:15 at A"]
     expect report_after(intake_on(6)).watched.is_empty()
 
-    write_weekdays(express_days: 5)
+    write_office(one_place_a_day, spare_days: 1, express_days: 5)
     desk = report_after(intake_on(7))
     expect watched(desk) == ["t express 2027-01-14 too_late"]
     expect late_ones(desk) == ["t arrives_late"] and desk.appointments.is_empty()
 
-    expect refusal_of(reply_on(8, "t", `"expedite"`)) == "reserves: t: is already on express\n"
-    expect refusal_of(reply_on(8, "t", `"rebook","date":"2027-01-06","time":"09:00"`))
+    expect refusal_of(intake_on(8, replies: [("t", :expedite)]))
+      == "reserves: t: is already on express\n"
+    expect refusal_of(intake_on(8, replies: [("t", :rebook(when(6, "09:00")))]))
       .starts_with("reserves: t: has left the line")
     expect refusal_of(intake_on(8, [applicant("t")]))
       == "reserves: t: another application has this id\n"
-    tried = dry_report(reply_on(8, "t", `"cancel"`))
+    tried = dry_report(intake_on(8, replies: [("t", :cancel)]))
     expect tried.watched.is_empty() and tried.not_in_time.is_empty()
 
     last = report_after(intake_on(13))
@@ -512,46 +453,32 @@ test "in a book that records no service, a watch has the one that its first run 
     )
 
     (spare_days, expected) = each((0, "r standard 2027-01-27"), (1, "r express 2027-01-08"))
-    write_weekdays(u16(spare_days))
+    write_office(one_place_a_day, spare_days: u16(spare_days))
     expect watched(report_after(intake_on(6))) == ["{expected} in_time"]
-    write_weekdays(u16(1 - spare_days))
+    write_office(one_place_a_day, spare_days: u16(1 - spare_days))
     expect watched(report_after(intake_on(7)))[0].starts_with(expected)
   })
 }
 
-// There are two places a day, one of them reserved, and no days to spare.
-fn write_two_places(standard_days: u16 = 15) {
-  write_weekdays(spare_days: 0, standard_days: standard_days, closes: "09:30")
-}
-
-// Moves an intake from midnight to another time of day.
-fn at_time(time: Str, intake: Str) -> Text { intake.replace("00:00", time) }
-
-fn dry_report(intake: Str) -> Report {
-  write_file("intake", intake)
-  json.decode<Report>(run_command("plan book office intake --json --dry-run").stdout)
-}
-
-const quiet_5th = `{"date":"2027-01-05","time":"00:00"}`
-
 // r travels on January 29, and is to be seen at 09:00 on the 5th, the day of the last run.
 fn with_r_on_the_day(scene: fn()) {
   with_tool(() => {
-    write_two_places()
+    write_office()
     expect booked(first_report([traveler("r", 29)])) == ["r 2027-01-05 09:00-09:15 at A"]
-    expect timings(report_after(quiet_5th)) == ["r 2027-01-05 standard 2027-01-27 in_time"]
+    expect timings(report_after(intake_on(5))) == ["r 2027-01-05 standard 2027-01-27 in_time"]
     scene()
   })
 }
 
 test "a service is named afresh up to the appointment's start, and is then fixed" with scenarios {
   with_r_on_the_day(() => {
-    write_two_places(standard_days: 17)
-    expect timings(dry_report(at_time("09:00", quiet_5th)))
+    write_office(standard_days: 17)
+    expect timings(dry_report(intake_on(5, time: "09:00")))
       == ["r 2027-01-05 express 2027-01-08 in_time"]
-    expect refusal_of(at_time("09:00", reply_on(5, "r", `"expedite"`))).starts_with("reserves: r: ")
+    expect refusal_of(intake_on(5, replies: [("r", :expedite)], time: "09:00"))
+      .starts_with("reserves: r: ")
 
-    begun = report_after(at_time("09:01", quiet_5th))
+    begun = report_after(intake_on(5, time: "09:01"))
     expect timings(begun) == ["r 2027-01-05 standard 2027-01-29 too_late"]
     expect late_ones(begun) == ["r must_expedite"]
 
@@ -563,30 +490,22 @@ test "a service is named afresh up to the appointment's start, and is then fixed
 
 test "a traveler can expedite for the rest of the day of their appointment" with scenarios {
   with_r_on_the_day(() => {
-    write_two_places(standard_days: 17)
-    intake = at_time("13:00", reply_on(5, "r", `"expedite"`))
+    write_office(standard_days: 17)
+    intake = intake_on(5, replies: [("r", :expedite)], time: "13:00")
     desk = report_after(intake)
     expect timings(desk) == ["r 2027-01-05 express 2027-01-08 in_time"]
     expect desk.not_in_time.is_empty()
     expect refusal_of(intake) == "reserves: r: is already on express\n"
 
-    write_two_places()
+    write_office()
     expect watched(report_after(intake_on(6))) == ["r express 2027-01-08 in_time"]
   })
-}
-
-fn trip_on(day: Int, id: Str, travel_day: Int) -> Text {
-  reply_on(day, id, `"travel","travel_date":"` + "{jan(travel_day)}" + `"`)
-}
-
-fn offered(desk: Report) -> List<Text> {
-  desk.offers.map(offer => "{offer.id} {offer.slot.begins()} by {offer.answer_by}")
 }
 
 // a, b, c and d have no trips, and are booked for 09:00 on January 5, 6, 7 and 8.
 fn with_four_booked(scene: fn()) {
   with_tool(() => {
-    write_two_places()
+    write_office()
     desk = first_report(["a", "b", "c", "d"].map(id => applicant(id)))
     expect desk.appointments.map(entry => "{entry.id} {entry.slot.begins()}")
       == ["a 2027-01-05 09:00", "b 2027-01-06 09:00", "c 2027-01-07 09:00", "d 2027-01-08 09:00"]
@@ -597,12 +516,12 @@ fn with_four_booked(scene: fn()) {
 test "a party whose new trip is too soon keeps its appointment, and is offered one in time"
     with scenarios {
   with_four_booked(() => {
-    desk = report_after(trip_on(5, "d", 13))
+    desk = report_after(intake_on(5, replies: [("d", travels_on(13))]))
     expect timings(desk).has("d 2027-01-08 express 2027-01-13 too_late")
     expect offered(desk) == ["d 2027-01-07 09:15 by 2027-01-07"]
     expect late_ones(desk) == ["d must_accept_offer"]
 
-    accepted = report_after(reply_on(6, "d", `"accept","date":"2027-01-07","time":"09:15"`))
+    accepted = report_after(intake_on(6, replies: [("d", :accept(when(7, "09:15")))]))
     expect timings(accepted).has("d 2027-01-07 express 2027-01-12 in_time")
     expect accepted.not_in_time.is_empty()
   })
@@ -610,12 +529,13 @@ test "a party whose new trip is too soon keeps its appointment, and is offered o
 
 test "a service follows the travel date, and sending the same date changes nothing" with scenarios {
   with_four_booked(() => {
-    desk = report_after(trip_on(5, "d", 15))
+    desk = report_after(intake_on(5, replies: [("d", travels_on(15))]))
     expect timings(desk).has("d 2027-01-08 express 2027-01-13 in_time")
     expect not desk.offers.any(offer => offer.id == "d")
     book = read_file("book")
-    expect report_after(trip_on(5, "d", 15)) == desk and read_file("book") == book
-    expect timings(report_after(trip_on(6, "d", 60)))
+    expect report_after(intake_on(5, replies: [("d", travels_on(15))])) == desk
+      and read_file("book") == book
+    expect timings(report_after(intake_on(6, replies: [("d", travels_on(60))])))
       .has("d 2027-01-08 standard 2027-02-01 in_time")
   })
 }
@@ -623,8 +543,8 @@ test "a service follows the travel date, and sending the same date changes nothi
 test "a new travel date isn't an answer to an offer" with scenarios {
   with_four_booked(() => {
     offer = "c 2027-01-06 09:00 by 2027-01-06"
-    expect offered(report_after(reply_on(5, "b", `"cancel"`))).has(offer)
-    desk = report_after(trip_on(5, "c", 60))
+    expect offered(report_after(intake_on(5, replies: [("b", :cancel)]))).has(offer)
+    desk = report_after(intake_on(5, replies: [("c", travels_on(60))]))
     expect timings(desk).has("c 2027-01-07 standard 2027-01-29 in_time")
     expect offered(desk).has(offer)
   })
@@ -632,12 +552,14 @@ test "a new travel date isn't an answer to an offer" with scenarios {
 
 test "a travel date can be today, but not earlier, missing or a stranger's" with scenarios {
   with_four_booked(() => {
-    expect refusal_of(trip_on(5, "d", 4)) == "reserves: d: the travel date has already passed\n"
-    expect refusal_of(trip_on(5, "z", 13)).starts_with("reserves: z: ")
-    write_file("intake", reply_on(5, "d", each(`"travel"`, `"travel","travel_date":null`)))
+    expect refusal_of(intake_on(5, replies: [("d", travels_on(4))]))
+      == "reserves: d: the travel date has already passed\n"
+    expect refusal_of(intake_on(5, replies: [("z", travels_on(13))])).starts_with("reserves: z: ")
+    reply = each(`{"answer":"travel"}`, `{"answer":"travel","travel_date":null}`)
+    write_file("intake", `{"date":"2027-01-05","time":"00:00","replies":{"d":` + reply + "}}")
     expect run_command("plan book office intake").exit_code == 2
 
-    desk = report_after(trip_on(5, "d", 5))
+    desk = report_after(intake_on(5, replies: [("d", travels_on(5))]))
     expect timings(desk).has("d 2027-01-08 express 2027-01-13 too_late")
     expect desk.offers.is_empty() and late_ones(desk) == ["d too_soon"]
   })
@@ -645,10 +567,10 @@ test "a travel date can be today, but not earlier, missing or a stranger's" with
 
 test "a waiting party that now has a trip goes before a new emergency" with scenarios {
   with_tool(() => {
-    write_weekdays(spare_days: 0)
+    write_office(one_place_a_day)
     expect first_report([applicant("w")]).waiting.map(entry => entry.id) == ["w"]
-    intake = Intake { ..json.decode<Intake>(trip_on(5, "w", 13)), applicants: [traveler("n", 13)] }
-    expect timings(report_after(json.encode(intake)))
+    intake = intake_on(5, [traveler("n", 13)], replies: [("w", travels_on(13))])
+    expect timings(report_after(intake))
       == ["n 2027-01-06 express 2027-01-11 in_time", "w 2027-01-07 express 2027-01-12 in_time"]
   })
 }
@@ -656,20 +578,21 @@ test "a waiting party that now has a trip goes before a new emergency" with scen
 test "a watch's timing and end go by the latest travel date" with scenarios {
   with_r_on_the_day(() => {
     expect watched(report_after(intake_on(6))) == ["r standard 2027-01-27 in_time"]
-    sooner = report_after(trip_on(7, "r", 20))
+    sooner = report_after(intake_on(7, replies: [("r", travels_on(20))]))
     expect watched(sooner) == ["r standard 2027-01-27 too_late"]
     expect late_ones(sooner) == ["r must_expedite"]
 
     expect dry_report(intake_on(21)).watched.is_empty()
-    expect refusal_of(trip_on(21, "r", 20)) == "reserves: r: the travel date has already passed\n"
-    kept = report_after(trip_on(21, "r", 26))
+    expect refusal_of(intake_on(21, replies: [("r", travels_on(20))]))
+      == "reserves: r: the travel date has already passed\n"
+    kept = report_after(intake_on(21, replies: [("r", travels_on(26))]))
     expect watched(kept) == ["r standard 2027-01-27 too_late"]
     expect late_ones(kept) == ["r arrives_late"]
 
-    later = report_after(trip_on(22, "r", 60))
+    later = report_after(intake_on(22, replies: [("r", travels_on(60))]))
     expect watched(later) == ["r standard 2027-01-27 in_time"] and later.not_in_time.is_empty()
     for day in [27, 28, 33] { expect report_after(intake_on(day)).watched == later.watched }
-    expect watched(report_after(trip_on(33, "r", 34))) == watched(later)
+    expect watched(report_after(intake_on(33, replies: [("r", travels_on(34))]))) == watched(later)
     expect report_after(intake_on(35)).watched.is_empty()
   })
 }
@@ -677,14 +600,14 @@ test "a watch's timing and end go by the latest travel date" with scenarios {
 test "a routine party that gets a trip after its appointment has begun is on standard"
     with scenarios {
   with_four_booked(() => {
-    _ = report_after(quiet_5th)
+    _ = report_after(intake_on(5))
     if each(false, true) {
-      desk = report_after(at_time("09:01", trip_on(5, "a", 15)))
+      desk = report_after(intake_on(5, replies: [("a", travels_on(15))], time: "09:01"))
       expect timings(desk).has("a 2027-01-05 standard 2027-01-27 too_late")
       expect late_ones(desk) == ["a must_expedite"]
     }
 
-    desk = report_after(trip_on(6, "a", 15))
+    desk = report_after(intake_on(6, replies: [("a", travels_on(15))]))
     expect watched(desk) == ["a standard 2027-01-27 too_late"]
     expect late_ones(desk) == ["a must_expedite"]
   })
@@ -692,14 +615,14 @@ test "a routine party that gets a trip after its appointment has begun is on sta
 
 test "an intake with no time is a bad file, and can't hide late passports" with scenarios {
   with_r_on_the_day(() => {
-    write_two_places(standard_days: 17)
+    write_office(standard_days: 17)
     before = read_file("book")
     write_file("intake", `{"date":"2027-01-05"}`)
     outcome = run_command(each("plan book office intake", "plan book office intake --dry-run"))
     expect outcome.exit_code == 2 and outcome.stdout == "" and read_file("book") == before
     expect outcome.stderr.contains("time")
 
-    desk = report_after(at_time("13:00", quiet_5th))
+    desk = report_after(intake_on(5, time: "13:00"))
     expect timings(desk) == ["r 2027-01-05 standard 2027-01-29 too_late"]
     expect late_ones(desk) == ["r must_expedite"]
   })
@@ -714,7 +637,7 @@ test "a run is at the date and time that its intake gives, or doesn't happen" wi
   with_tool(() => {
     if each(false, true) { _ = report_after(intake_on(4)) }
     before = read_file("book")
-    now = When { date: jan(5), time: samples.at(each("00:00", "13:00")) }
+    now = when(5, each("00:00", "13:00"))
     fields = any_field("date", "{now.date}")
       + any_field("time", "{now.time}")
       + any_field("skip_to", "{now.date}")
@@ -731,10 +654,10 @@ test "a run is at the date and time that its intake gives, or doesn't happen" wi
 test "a mistyped production time doesn't end a watch" with scenarios {
   with_r_on_the_day(() => {
     _ = report_after(intake_on(6))
-    write_two_places(standard_days: 5)
+    write_office(standard_days: 5)
     expect watched(report_after(intake_on(14))) == ["r standard 2027-01-13 in_time"]
 
-    write_two_places(standard_days: 17)
+    write_office(standard_days: 17)
     desk = report_after(intake_on(14))
     expect watched(desk) == ["r standard 2027-01-29 too_late"]
     expect late_ones(desk) == ["r must_expedite"]
@@ -747,10 +670,10 @@ test "a delay that comes after the estimated arrival is listed until the trip" w
     expect watched(report_after(intake_on(28))) == ["r standard 2027-01-27 in_time"]
     expect refusal_of(intake_on(28, [applicant("r")]))
       == "reserves: r: another application has this id\n"
-    expect dry_report(reply_on(28, "r", `"cancel"`)).watched.is_empty()
+    expect dry_report(intake_on(28, replies: [("r", :cancel)])).watched.is_empty()
 
-    write_two_places(standard_days: 17)
-    expect late_ones(report_after(at_time("12:00", intake_on(28)))) == ["r arrives_late"]
+    write_office(standard_days: 17)
+    expect late_ones(report_after(intake_on(28, time: "12:00"))) == ["r arrives_late"]
     expect late_ones(report_after(intake_on(29))) == ["r arrives_late"]
 
     ended = report_after(intake_on(30, [applicant("r")]))
@@ -762,15 +685,16 @@ test "a delay that comes after the estimated arrival is listed until the trip" w
 // d's trip is now on January 13, and d has been offered the reserved place on the 7th.
 fn with_d_offered_the_reserve(scene: fn()) {
   with_four_booked(() => {
-    expect offered(report_after(trip_on(5, "d", 13))) == ["d 2027-01-07 09:15 by 2027-01-07"]
+    expect offered(report_after(intake_on(5, replies: [("d", travels_on(13))])))
+      == ["d 2027-01-07 09:15 by 2027-01-07"]
     scene()
   })
 }
 
 test "a reserved slot goes to the next emergency when its party's trip is put off" with scenarios {
   with_d_offered_the_reserve(() => {
-    intake = Intake { ..json.decode<Intake>(trip_on(6, "d", 60)), applicants: [traveler("e", 13)] }
-    desk = report_after(at_time("12:00", json.encode(intake)))
+    intake = intake_on(6, [traveler("e", 13)], replies: [("d", travels_on(60))], time: "12:00")
+    desk = report_after(intake)
     expect desk.offers.is_empty() and desk.not_in_time.is_empty()
     expect timings(desk).has("d 2027-01-08 standard 2027-02-01 in_time")
     expect booked(desk).has("e 2027-01-07 09:15-09:30 at A")
@@ -781,18 +705,18 @@ test "a reserved slot goes to the next emergency when its party's trip is put of
 test "an emergency's offer is withdrawn when express speeds up, unless it's accepted"
     with scenarios {
   with_d_offered_the_reserve(() => {
-    write_weekdays(spare_days: 0, express_days: 1, closes: "09:30")
-    desk = dry_report(quiet_5th)
+    write_office(express_days: 1)
+    desk = dry_report(intake_on(5))
     expect timings(desk).has("d 2027-01-08 express 2027-01-12 in_time") and desk.offers.is_empty()
-    expect booked(dry_report(reply_on(5, "d", `"accept","date":"2027-01-07","time":"09:15"`)))
+    expect booked(dry_report(intake_on(5, replies: [("d", :accept(when(7, "09:15")))])))
       .has("d 2027-01-07 09:15-09:30 at A")
   })
 }
 
 test "an offer that was withdrawn is made again if the emergency comes back" with scenarios {
   with_d_offered_the_reserve(() => {
-    expect report_after(trip_on(5, "d", 60)).offers.is_empty()
-    desk = report_after(trip_on(5, "d", 13))
+    expect report_after(intake_on(5, replies: [("d", travels_on(60))])).offers.is_empty()
+    desk = report_after(intake_on(5, replies: [("d", travels_on(13))]))
     expect offered(desk) == ["d 2027-01-07 09:15 by 2027-01-07"]
     expect late_ones(desk) == ["d must_accept_offer"]
   })
@@ -802,29 +726,30 @@ test "a book that doesn't say which offers were made to emergencies still opens"
   with_d_offered_the_reserve(() => {
     saved = read_file("book") else panic("there has been a run")
     write_file("book", saved.replace(`,"is_for_emergency":true`, ""))
-    expect offered(report_after(trip_on(5, "d", 60))) == ["d 2027-01-07 09:15 by 2027-01-07"]
+    expect offered(report_after(intake_on(5, replies: [("d", travels_on(60))])))
+      == ["d 2027-01-07 09:15 by 2027-01-07"]
   })
 }
 
 test "a traveler who rebooks five minutes late is seen that morning" with scenarios {
   with_tool(() => {
-    write_weekdays(spare_days: 0, closes: "10:00")
+    write_office([shift(weekdays, "09:00", "10:00")])
     expect booked(first_report([traveler("t", 8)])) == ["t 2027-01-04 09:00-09:15 at A"]
-    rebooks = reply_on(4, "t", `"rebook","date":"2027-01-04","time":"09:00"`)
-    tried = dry_report(at_time("09:00", rebooks))
+    rebooks = ("t", Reply.rebook(when(4, "09:00")))
+    tried = dry_report(intake_on(4, replies: [rebooks], time: "09:00"))
     expect booked(tried).is_empty() and late_ones(tried) == ["t no_room"]
 
-    desk = report_after(at_time("09:05", rebooks))
+    desk = report_after(intake_on(4, replies: [rebooks], time: "09:05"))
     expect booked(desk) == ["t 2027-01-04 09:05-09:20 at A"] and desk.not_in_time.is_empty()
     expect timings(desk) == ["t 2027-01-04 express 2027-01-07 in_time"]
-    expect refusal_of(at_time("09:05", rebooks))
+    expect refusal_of(intake_on(4, replies: [rebooks], time: "09:05"))
       == "reserves: t: has no appointment for 2027-01-04 09:00\n"
   })
 }
 
 test "an early expedite is told that the appointment has to have begun" with scenarios {
   with_r_on_the_day(() => {
-    message = refusal_of(at_time("08:00", reply_on(5, "r", `"expedite"`)))
+    message = refusal_of(intake_on(5, replies: [("r", :expedite)], time: "08:00"))
     expect message.starts_with("reserves: r: ") and message.contains("begun")
     expect not message.contains("watched")
   })
