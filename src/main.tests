@@ -37,6 +37,63 @@ fn with_tool(scene: fn()) {
   scenarios.run(main, autostart: false, files: files, scene)
 }
 
+const a_and_b: List<Text> = ["a 2027-01-05 09:00-09:15 at A", "b 2027-01-06 09:00-09:15 at A"]
+
+// There's one place on each of January 5, 6 and 7 and February 5, and a and b have the first two.
+fn with_a_and_b(scene: fn()) {
+  with_tool(() => {
+    write_office([shift([5, 6, 7, 36], "09:00", "09:15")], reserve: 0)
+    expect booked(first_report([applicant("a"), applicant("b")])) == a_and_b
+    scene()
+  })
+}
+
+// Counters A and B each have one place, on the only day that's in time for t, who is booked at A.
+fn with_traveler_at_a(scene: fn()) {
+  with_tool(() => {
+    write_office([shift([6], "09:00", "09:15", "A"), shift([6], "09:00", "09:15", "B")], reserve: 0)
+    expect booked(first_report([traveler("t", 12)])) == ["t 2027-01-06 09:00-09:15 at A"]
+    scene()
+  })
+}
+
+// r travels on January 29, and is to be seen at 09:00 on the 5th, the day of the last run.
+fn with_r_on_the_day(scene: fn()) {
+  with_tool(() => {
+    write_office()
+    expect booked(first_report([traveler("r", 29)])) == ["r 2027-01-05 09:00-09:15 at A"]
+    expect timings(report_after(intake_on(5))) == ["r 2027-01-05 standard 2027-01-27 in_time"]
+    scene()
+  })
+}
+
+// a, b, c and d have no trips, and are booked for 09:00 on January 5, 6, 7 and 8.
+fn with_four_booked(scene: fn()) {
+  with_tool(() => {
+    write_office()
+    desk = first_report(["a", "b", "c", "d"].map(id => applicant(id)))
+    expect desk.appointments.map(entry => "{entry.id} {entry.slot.begins()}")
+      == ["a 2027-01-05 09:00", "b 2027-01-06 09:00", "c 2027-01-07 09:00", "d 2027-01-08 09:00"]
+    scene()
+  })
+}
+
+// Returns a field of a JSON object, which is tried as written, as null and left out.
+fn any_field(name: Str, value: Str) -> List<Text> {
+  each(["\"{name}\":\"{value}\""], ["\"{name}\":null"], [])
+}
+
+// d's trip is now on January 13, and d has been offered the reserved place on the 7th.
+fn with_d_offered_the_reserve(scene: fn()) {
+  with_four_booked(() => {
+    expect offered(report_after(intake_on(5, replies: [("d", travels_on(13))])))
+      == ["d 2027-01-07 09:15 by 2027-01-07"]
+    scene()
+  })
+}
+
+// ---- Printing and saving
+
 test "the desk's sheet shows this run and earlier ones" with scenarios {
   with_tool(() => {
     expect run_command("new fresh") == CommandResult {}
@@ -69,6 +126,15 @@ test "the desk's sheet shows this run and earlier ones" with scenarios {
   })
 }
 
+test "the sheet shows who is waiting after a reply" with scenarios {
+  with_tool(() => {
+    expect run_command("plan book office ann").exit_code == 0
+    rebooked = run_intake(intake_on(5, replies: [("ann", :rebook(when(6, "09:00")))]))
+    expect rebooked.stdout.contains("Waiting:\nid   travels\nann  -\n")
+    expect run_intake(intake_on(5, replies: [("ann", :cancel)])).stdout.contains("Waiting: none\n")
+  })
+}
+
 test "a dry run prints the same report, and saves nothing" with scenarios {
   with_tool(() => {
     tried = run_command("plan book office ann --json --dry-run")
@@ -78,14 +144,36 @@ test "a dry run prints the same report, and saves nothing" with scenarios {
   })
 }
 
-test "the sheet shows who is waiting after a reply" with scenarios {
+test "a refused run says why, and leaves the book alone" with scenarios {
   with_tool(() => {
     expect run_command("plan book office ann").exit_code == 0
-    rebooked = run_intake(intake_on(5, replies: [("ann", :rebook(when(6, "09:00")))]))
-    expect rebooked.stdout.contains("Waiting:\nid   travels\nann  -\n")
-    expect run_intake(intake_on(5, replies: [("ann", :cancel)])).stdout.contains("Waiting: none\n")
+    before = read_file("book")
+    expect run_command("plan book office ann")
+      == CommandResult { exit_code: 1, stderr: "reserves: ann: another application has this id\n" }
+    expect run_command("new book").exit_code == 2
+    expect read_file("book") == before
   })
 }
+
+test "the saved book remembers when the last run was" with scenarios {
+  with_tool(() => {
+    _ = report_after(intake_on(4, time: "12:00"))
+    stderr = "reserves: the date and time are before those of the last run, 2027-01-04 12:00\n"
+    expect run_command("plan book office ann") == CommandResult { exit_code: 1, stderr }
+  })
+}
+
+test "two desks at once act as if one ran after the other" with scenarios {
+  with_tool(() => check_concurrent("plan book office ann", "plan book office cy"))
+}
+
+test "whatever fails, the book is the old one or the new one" with scenarios {
+  with_tool(() => {
+    check_all_or_nothing("plan book office ann", reads: ["plan book office quiet --dry-run"])
+  })
+}
+
+// ---- Reading the files
 
 // The other tests encode their intakes, so they wouldn't notice a change to the format.
 test "each kind of reply is read as the desk writes it" with scenarios {
@@ -124,48 +212,6 @@ test "a skip and an application's wishes are read as the desk writes them" with 
   })
 }
 
-test "a refused run says why, and leaves the book alone" with scenarios {
-  with_tool(() => {
-    expect run_command("plan book office ann").exit_code == 0
-    before = read_file("book")
-    expect run_command("plan book office ann")
-      == CommandResult { exit_code: 1, stderr: "reserves: ann: another application has this id\n" }
-    expect run_command("new book").exit_code == 2
-    expect read_file("book") == before
-  })
-}
-
-test "the saved book remembers when the last run was" with scenarios {
-  with_tool(() => {
-    _ = report_after(intake_on(4, time: "12:00"))
-    stderr = "reserves: the date and time are before those of the last run, 2027-01-04 12:00\n"
-    expect run_command("plan book office ann") == CommandResult { exit_code: 1, stderr }
-  })
-}
-
-test "a book that was saved before rebookings were recorded still opens" with scenarios {
-  with_tool(() => {
-    write_file(
-      "book",
-      `{"last_run":{"date":"2027-01-04","time":"00:00"},"parties":[{"application":{"id":"bo",`
-        + `"people":["Bo"],"cannot_come":[],"wants_earlier":true},"appointment":{"slot":{"date":`
-        + `"2027-01-06","counter":"A","start":"09:30","end":"09:45"},"booked_on":"2027-01-04"}}]}`,
-    )
-
-    expect booked(report_after(intake_on(5))) == ["bo 2027-01-06 09:30-09:45 at A"]
-  })
-}
-
-test "a book that's missing or damaged isn't taken for an empty one" with scenarios {
-  with_tool(() => {
-    expect run_command("plan typo office ann")
-      == CommandResult { exit_code: 2, stderr: "reserves: \"typo\": no such file or folder\n" }
-    write_file("book", `{"parties":[`)
-    expect run_command("plan book office ann").exit_code == 2
-    expect read_file("book") == `{"parties":[` and read_file("typo") is none
-  })
-}
-
 test "a misspelled field or a second reply from one party is refused" with scenarios {
   with_tool(() => {
     expect run_command("plan book office ann").exit_code == 0
@@ -181,26 +227,101 @@ test "a misspelled field or a second reply from one party is refused" with scena
   })
 }
 
-test "two desks at once act as if one ran after the other" with scenarios {
-  with_tool(() => check_concurrent("plan book office ann", "plan book office cy"))
-}
+test "an intake with no time is a bad file, and can't hide late passports" with scenarios {
+  with_r_on_the_day(() => {
+    write_office(standard_days: 17)
+    before = read_file("book")
+    write_file("intake", `{"date":"2027-01-05"}`)
+    outcome = run_command(each("plan book office intake", "plan book office intake --dry-run"))
+    expect outcome.exit_code == 2 and outcome.stdout == "" and read_file("book") == before
+    expect outcome.stderr.contains("time")
 
-test "whatever fails, the book is the old one or the new one" with scenarios {
-  with_tool(() => {
-    check_all_or_nothing("plan book office ann", reads: ["plan book office quiet --dry-run"])
+    desk = report_after(intake_on(5, time: "13:00"))
+    expect timings(desk) == ["r 2027-01-05 standard 2027-01-29 too_late"]
+    expect late_ones(desk) == ["r must_expedite"]
   })
 }
 
-const a_and_b: List<Text> = ["a 2027-01-05 09:00-09:15 at A", "b 2027-01-06 09:00-09:15 at A"]
-
-// There's one place on each of January 5, 6 and 7 and February 5, and a and b have the first two.
-fn with_a_and_b(scene: fn()) {
+test "a run is at the date and time that its intake gives, or doesn't happen" with scenarios {
   with_tool(() => {
-    write_office([shift([5, 6, 7, 36], "09:00", "09:15")], reserve: 0)
-    expect booked(first_report([applicant("a"), applicant("b")])) == a_and_b
-    scene()
+    if each(false, true) { _ = report_after(intake_on(4)) }
+    before = read_file("book")
+    now = when(5, each("00:00", "13:00"))
+    fields = any_field("date", "{now.date}")
+      + any_field("time", "{now.time}")
+      + any_field("skip_to", "{now.date}")
+    write_file("intake", "\{{fields.join(",")}}")
+    outcome = run_command("plan book office intake")
+    if fields.has("\"date\":\"{now.date}\"") and fields.has("\"time\":\"{now.time}\"") {
+      expect read_file("book") is some(saved) and json.decode<Book>(saved).last_run == now
+    } else {
+      expect outcome.exit_code == 2 and read_file("book") == before
+    }
   })
 }
+
+test "spare_days goes from 0 to 65,535" with scenarios {
+  with_tool(() => {
+    (days, exit_code) = each((-1, 2), (0, 0), (65_535, 0), (65_536, 2))
+    write_file("office", office_file.replace("[0]", `[0],"policy":{"spare_days":` + "{days}}"))
+    expect run_command("plan book office bo").exit_code == exit_code
+  })
+}
+
+test "a book that's missing or damaged isn't taken for an empty one" with scenarios {
+  with_tool(() => {
+    expect run_command("plan typo office ann")
+      == CommandResult { exit_code: 2, stderr: "reserves: \"typo\": no such file or folder\n" }
+    write_file("book", `{"parties":[`)
+    expect run_command("plan book office ann").exit_code == 2
+    expect read_file("book") == `{"parties":[` and read_file("typo") is none
+  })
+}
+
+// ---- Books that older builds saved
+
+test "a book that was saved before rebookings were recorded still opens" with scenarios {
+  with_tool(() => {
+    write_file(
+      "book",
+      `{"last_run":{"date":"2027-01-04","time":"00:00"},"parties":[{"application":{"id":"bo",`
+        + `"people":["Bo"],"cannot_come":[],"wants_earlier":true},"appointment":{"slot":{"date":`
+        + `"2027-01-06","counter":"A","start":"09:30","end":"09:45"},"booked_on":"2027-01-04"}}]}`,
+    )
+
+    expect booked(report_after(intake_on(5))) == ["bo 2027-01-06 09:30-09:45 at A"]
+  })
+}
+
+test "in a book that records no service, a watch has the one that its first run names"
+    with scenarios {
+  with_tool(() => {
+    write_file(
+      "book",
+      `{"last_run":{"date":"2027-01-05","time":"00:00"},"parties":[{"application":{"id":"r",`
+        + `"people":["R"],"travel_date":"2027-01-28","cannot_come":[],"wants_earlier":true},`
+        + `"appointment":{"slot":{"date":"2027-01-05","counter":"A","start":"09:00","end":"09:15"},`
+        + `"booked_on":"2027-01-04"},"rebookings":[]}]}`,
+    )
+
+    (spare_days, expected) = each((0, "r standard 2027-01-27"), (1, "r express 2027-01-08"))
+    write_office(one_place_a_day, spare_days: u16(spare_days))
+    expect watched(report_after(intake_on(6))) == ["{expected} in_time"]
+    write_office(one_place_a_day, spare_days: u16(1 - spare_days))
+    expect watched(report_after(intake_on(7)))[0].starts_with(expected)
+  })
+}
+
+test "a book that doesn't say which offers were made to emergencies still opens" with scenarios {
+  with_d_offered_the_reserve(() => {
+    saved = read_file("book") else panic("there has been a run")
+    write_file("book", saved.replace(`,"is_for_emergency":true`, ""))
+    expect offered(report_after(intake_on(5, replies: [("d", travels_on(60))])))
+      == ["d 2027-01-07 09:15 by 2027-01-07"]
+  })
+}
+
+// ---- Skipped days
 
 test "a mistyped date is refused, and the right one then shows the appointments" with scenarios {
   with_a_and_b(() => {
@@ -234,6 +355,8 @@ test "days on which nobody is booked can be skipped" with scenarios {
   })
 }
 
+// ---- Canceling and rebooking
+
 test "someone who cancels applies again under a new id, and a repeat can't undo it" with scenarios {
   with_a_and_b(() => {
     expect refusal_of(intake_on(4, [away_on(applicant("a"), [5])], replies: [("a", :cancel)]))
@@ -246,15 +369,6 @@ test "someone who cancels applies again under a new id, and a repeat can't undo 
 
     _ = refusal_of(intake)
     expect report_after(intake_on(4)) == desk
-  })
-}
-
-// Counters A and B each have one place, on the only day that's in time for t, who is booked at A.
-fn with_traveler_at_a(scene: fn()) {
-  with_tool(() => {
-    write_office([shift([6], "09:00", "09:15", "A"), shift([6], "09:00", "09:15", "B")], reserve: 0)
-    expect booked(first_report([traveler("t", 12)])) == ["t 2027-01-06 09:00-09:15 at A"]
-    scene()
   })
 }
 
@@ -304,6 +418,24 @@ test "someone whose counter opens later is rebooked later on the same day" with 
     expect booked(report_after(intake)) == ["r 2027-01-06 09:30-09:45 at A"]
   })
 }
+
+test "a traveler who rebooks five minutes late is seen that morning" with scenarios {
+  with_tool(() => {
+    write_office([shift(weekdays, "09:00", "10:00")])
+    expect booked(first_report([traveler("t", 8)])) == ["t 2027-01-04 09:00-09:15 at A"]
+    rebooks = ("t", Reply.rebook(when(4, "09:00")))
+    tried = dry_report(intake_on(4, replies: [rebooks], time: "09:00"))
+    expect booked(tried).is_empty() and late_ones(tried) == ["t no_room"]
+
+    desk = report_after(intake_on(4, replies: [rebooks], time: "09:05"))
+    expect booked(desk) == ["t 2027-01-04 09:05-09:20 at A"] and desk.not_in_time.is_empty()
+    expect timings(desk) == ["t 2027-01-04 express 2027-01-07 in_time"]
+    expect refusal_of(intake_on(4, replies: [rebooks], time: "09:05"))
+      == "reserves: t: has no appointment for 2027-01-04 09:00\n"
+  })
+}
+
+// ---- Emergencies and moves
 
 test "an emergency gets the last safe day, or else the first day after today" with scenarios {
   with_tool(() => {
@@ -367,151 +499,7 @@ test "an appointment from an earlier run that has become tight stands" with scen
   })
 }
 
-test "standard production is named only where it's safe" with scenarios {
-  with_tool(() => {
-    write_office(one_place_a_day, reserve: 0, spare_days: 1)
-    expect timings(first_report([traveler("r", 28)])) == ["r 2027-01-05 express 2027-01-08 in_time"]
-    write_office(one_place_a_day, reserve: 0)
-    expect timings(first_report([traveler("r", 28)]))
-      == ["r 2027-01-05 standard 2027-01-27 in_time"]
-  })
-}
-
-test "spare_days goes from 0 to 65,535" with scenarios {
-  with_tool(() => {
-    (days, exit_code) = each((-1, 2), (0, 0), (65_535, 0), (65_536, 2))
-    write_file("office", office_file.replace("[0]", `[0],"policy":{"spare_days":` + "{days}}"))
-    expect run_command("plan book office bo").exit_code == exit_code
-  })
-}
-
-test "a traveler whose standard passports are delayed is told to expedite them" with scenarios {
-  with_tool(() => {
-    write_office(one_place_a_day, reserve: 0, spare_days: 1)
-    expect timings(first_report([traveler("r", 29)]))
-      == ["r 2027-01-05 standard 2027-01-27 in_time"]
-    expect refusal_of(intake_on(5, replies: [("r", :expedite)]))
-      .starts_with("reserves: r: expediting needs")
-    expect report_after(intake_on(5)).watched.is_empty()
-    expect watched(report_after(intake_on(6))) == ["r standard 2027-01-27 in_time"]
-
-    write_office(one_place_a_day, reserve: 0, spare_days: 1, standard_days: 16)
-    tight = report_after(intake_on(7))
-    expect watched(tight) == ["r standard 2027-01-28 tight"] and tight.not_in_time.is_empty()
-
-    write_office(one_place_a_day, reserve: 0, spare_days: 1, standard_days: 17)
-    late = report_after(intake_on(8))
-    expect watched(late) == ["r standard 2027-01-29 too_late"]
-    expect late_ones(late) == ["r must_expedite"]
-
-    desk = report_after(intake_on(11, replies: [("r", :expedite)]))
-    expect watched(desk) == ["r express 2027-01-14 in_time"] and desk.not_in_time.is_empty()
-    expect refusal_of(intake_on(11, replies: [("r", :expedite)]))
-      == "reserves: r: is already on express\n"
-    for day in [14, 15, 29] { expect report_after(intake_on(day)).watched == desk.watched }
-    expect report_after(intake_on(30)).watched.is_empty()
-  })
-}
-
-test "a traveler whose express passports are delayed is listed until the trip" with scenarios {
-  with_tool(() => {
-    write_office(one_place_a_day, spare_days: 1)
-    expect booked(first_report([traveler("t", 13)])) == ["t 2027-01-06 09:00-09:15 at A"]
-    expect report_after(intake_on(6)).watched.is_empty()
-
-    write_office(one_place_a_day, spare_days: 1, express_days: 5)
-    desk = report_after(intake_on(7))
-    expect watched(desk) == ["t express 2027-01-14 too_late"]
-    expect late_ones(desk) == ["t arrives_late"] and desk.appointments.is_empty()
-
-    expect refusal_of(intake_on(8, replies: [("t", :expedite)]))
-      == "reserves: t: is already on express\n"
-    expect refusal_of(intake_on(8, replies: [("t", :rebook(when(6, "09:00")))]))
-      .starts_with("reserves: t: has left the line")
-    expect refusal_of(intake_on(8, [applicant("t")]))
-      == "reserves: t: another application has this id\n"
-    tried = dry_report(intake_on(8, replies: [("t", :cancel)]))
-    expect tried.watched.is_empty() and tried.not_in_time.is_empty()
-
-    last = report_after(intake_on(13))
-    expect last.watched == desk.watched and last.not_in_time == desk.not_in_time
-    ended = report_after(intake_on(14, [applicant("t")]))
-    expect ended.watched.is_empty() and ended.not_in_time.is_empty()
-    expect booked(ended).size + ended.waiting.size == 1
-  })
-}
-
-test "in a book that records no service, a watch has the one that its first run names"
-    with scenarios {
-  with_tool(() => {
-    write_file(
-      "book",
-      `{"last_run":{"date":"2027-01-05","time":"00:00"},"parties":[{"application":{"id":"r",`
-        + `"people":["R"],"travel_date":"2027-01-28","cannot_come":[],"wants_earlier":true},`
-        + `"appointment":{"slot":{"date":"2027-01-05","counter":"A","start":"09:00","end":"09:15"},`
-        + `"booked_on":"2027-01-04"},"rebookings":[]}]}`,
-    )
-
-    (spare_days, expected) = each((0, "r standard 2027-01-27"), (1, "r express 2027-01-08"))
-    write_office(one_place_a_day, spare_days: u16(spare_days))
-    expect watched(report_after(intake_on(6))) == ["{expected} in_time"]
-    write_office(one_place_a_day, spare_days: u16(1 - spare_days))
-    expect watched(report_after(intake_on(7)))[0].starts_with(expected)
-  })
-}
-
-// r travels on January 29, and is to be seen at 09:00 on the 5th, the day of the last run.
-fn with_r_on_the_day(scene: fn()) {
-  with_tool(() => {
-    write_office()
-    expect booked(first_report([traveler("r", 29)])) == ["r 2027-01-05 09:00-09:15 at A"]
-    expect timings(report_after(intake_on(5))) == ["r 2027-01-05 standard 2027-01-27 in_time"]
-    scene()
-  })
-}
-
-test "a service is named afresh up to the appointment's start, and is then fixed" with scenarios {
-  with_r_on_the_day(() => {
-    write_office(standard_days: 17)
-    expect timings(dry_report(intake_on(5, time: "09:00")))
-      == ["r 2027-01-05 express 2027-01-08 in_time"]
-    expect refusal_of(intake_on(5, replies: [("r", :expedite)], time: "09:00"))
-      .starts_with("reserves: r: ")
-
-    begun = report_after(intake_on(5, time: "09:01"))
-    expect timings(begun) == ["r 2027-01-05 standard 2027-01-29 too_late"]
-    expect late_ones(begun) == ["r must_expedite"]
-
-    desk = report_after(intake_on(6))
-    expect watched(desk) == ["r standard 2027-01-29 too_late"]
-    expect late_ones(desk) == ["r must_expedite"]
-  })
-}
-
-test "a traveler can expedite for the rest of the day of their appointment" with scenarios {
-  with_r_on_the_day(() => {
-    write_office(standard_days: 17)
-    intake = intake_on(5, replies: [("r", :expedite)], time: "13:00")
-    desk = report_after(intake)
-    expect timings(desk) == ["r 2027-01-05 express 2027-01-08 in_time"]
-    expect desk.not_in_time.is_empty()
-    expect refusal_of(intake) == "reserves: r: is already on express\n"
-
-    write_office()
-    expect watched(report_after(intake_on(6))) == ["r express 2027-01-08 in_time"]
-  })
-}
-
-// a, b, c and d have no trips, and are booked for 09:00 on January 5, 6, 7 and 8.
-fn with_four_booked(scene: fn()) {
-  with_tool(() => {
-    write_office()
-    desk = first_report(["a", "b", "c", "d"].map(id => applicant(id)))
-    expect desk.appointments.map(entry => "{entry.id} {entry.slot.begins()}")
-      == ["a 2027-01-05 09:00", "b 2027-01-06 09:00", "c 2027-01-07 09:00", "d 2027-01-08 09:00"]
-    scene()
-  })
-}
+// ---- New travel dates
 
 test "a party whose new trip is too soon keeps its appointment, and is offered one in time"
     with scenarios {
@@ -575,121 +563,7 @@ test "a waiting party that now has a trip goes before a new emergency" with scen
   })
 }
 
-test "a watch's timing and end go by the latest travel date" with scenarios {
-  with_r_on_the_day(() => {
-    expect watched(report_after(intake_on(6))) == ["r standard 2027-01-27 in_time"]
-    sooner = report_after(intake_on(7, replies: [("r", travels_on(20))]))
-    expect watched(sooner) == ["r standard 2027-01-27 too_late"]
-    expect late_ones(sooner) == ["r must_expedite"]
-
-    expect dry_report(intake_on(21)).watched.is_empty()
-    expect refusal_of(intake_on(21, replies: [("r", travels_on(20))]))
-      == "reserves: r: the travel date has already passed\n"
-    kept = report_after(intake_on(21, replies: [("r", travels_on(26))]))
-    expect watched(kept) == ["r standard 2027-01-27 too_late"]
-    expect late_ones(kept) == ["r arrives_late"]
-
-    later = report_after(intake_on(22, replies: [("r", travels_on(60))]))
-    expect watched(later) == ["r standard 2027-01-27 in_time"] and later.not_in_time.is_empty()
-    for day in [27, 28, 33] { expect report_after(intake_on(day)).watched == later.watched }
-    expect watched(report_after(intake_on(33, replies: [("r", travels_on(34))]))) == watched(later)
-    expect report_after(intake_on(35)).watched.is_empty()
-  })
-}
-
-test "a routine party that gets a trip after its appointment has begun is on standard"
-    with scenarios {
-  with_four_booked(() => {
-    _ = report_after(intake_on(5))
-    if each(false, true) {
-      desk = report_after(intake_on(5, replies: [("a", travels_on(15))], time: "09:01"))
-      expect timings(desk).has("a 2027-01-05 standard 2027-01-27 too_late")
-      expect late_ones(desk) == ["a must_expedite"]
-    }
-
-    desk = report_after(intake_on(6, replies: [("a", travels_on(15))]))
-    expect watched(desk) == ["a standard 2027-01-27 too_late"]
-    expect late_ones(desk) == ["a must_expedite"]
-  })
-}
-
-test "an intake with no time is a bad file, and can't hide late passports" with scenarios {
-  with_r_on_the_day(() => {
-    write_office(standard_days: 17)
-    before = read_file("book")
-    write_file("intake", `{"date":"2027-01-05"}`)
-    outcome = run_command(each("plan book office intake", "plan book office intake --dry-run"))
-    expect outcome.exit_code == 2 and outcome.stdout == "" and read_file("book") == before
-    expect outcome.stderr.contains("time")
-
-    desk = report_after(intake_on(5, time: "13:00"))
-    expect timings(desk) == ["r 2027-01-05 standard 2027-01-29 too_late"]
-    expect late_ones(desk) == ["r must_expedite"]
-  })
-}
-
-// Returns a field of a JSON object, which is tried as written, as null and left out.
-fn any_field(name: Str, value: Str) -> List<Text> {
-  each(["\"{name}\":\"{value}\""], ["\"{name}\":null"], [])
-}
-
-test "a run is at the date and time that its intake gives, or doesn't happen" with scenarios {
-  with_tool(() => {
-    if each(false, true) { _ = report_after(intake_on(4)) }
-    before = read_file("book")
-    now = when(5, each("00:00", "13:00"))
-    fields = any_field("date", "{now.date}")
-      + any_field("time", "{now.time}")
-      + any_field("skip_to", "{now.date}")
-    write_file("intake", "\{{fields.join(",")}}")
-    outcome = run_command("plan book office intake")
-    if fields.has("\"date\":\"{now.date}\"") and fields.has("\"time\":\"{now.time}\"") {
-      expect read_file("book") is some(saved) and json.decode<Book>(saved).last_run == now
-    } else {
-      expect outcome.exit_code == 2 and read_file("book") == before
-    }
-  })
-}
-
-test "a mistyped production time doesn't end a watch" with scenarios {
-  with_r_on_the_day(() => {
-    _ = report_after(intake_on(6))
-    write_office(standard_days: 5)
-    expect watched(report_after(intake_on(14))) == ["r standard 2027-01-13 in_time"]
-
-    write_office(standard_days: 17)
-    desk = report_after(intake_on(14))
-    expect watched(desk) == ["r standard 2027-01-29 too_late"]
-    expect late_ones(desk) == ["r must_expedite"]
-  })
-}
-
-test "a delay that comes after the estimated arrival is listed until the trip" with scenarios {
-  with_r_on_the_day(() => {
-    _ = report_after(intake_on(6))
-    expect watched(report_after(intake_on(28))) == ["r standard 2027-01-27 in_time"]
-    expect refusal_of(intake_on(28, [applicant("r")]))
-      == "reserves: r: another application has this id\n"
-    expect dry_report(intake_on(28, replies: [("r", :cancel)])).watched.is_empty()
-
-    write_office(standard_days: 17)
-    expect late_ones(report_after(intake_on(28, time: "12:00"))) == ["r arrives_late"]
-    expect late_ones(report_after(intake_on(29))) == ["r arrives_late"]
-
-    ended = report_after(intake_on(30, [applicant("r")]))
-    expect ended.watched.is_empty() and ended.not_in_time.is_empty()
-    expect booked(ended) == ["r 2027-02-01 09:00-09:15 at A"]
-  })
-}
-
-// d's trip is now on January 13, and d has been offered the reserved place on the 7th.
-fn with_d_offered_the_reserve(scene: fn()) {
-  with_four_booked(() => {
-    expect offered(report_after(intake_on(5, replies: [("d", travels_on(13))])))
-      == ["d 2027-01-07 09:15 by 2027-01-07"]
-    scene()
-  })
-}
+// ---- Offers to emergencies
 
 test "a reserved slot goes to the next emergency when its party's trip is put off" with scenarios {
   with_d_offered_the_reserve(() => {
@@ -722,28 +596,63 @@ test "an offer that was withdrawn is made again if the emergency comes back" wit
   })
 }
 
-test "a book that doesn't say which offers were made to emergencies still opens" with scenarios {
-  with_d_offered_the_reserve(() => {
-    saved = read_file("book") else panic("there has been a run")
-    write_file("book", saved.replace(`,"is_for_emergency":true`, ""))
-    expect offered(report_after(intake_on(5, replies: [("d", travels_on(60))])))
-      == ["d 2027-01-07 09:15 by 2027-01-07"]
+// ---- Services and expediting
+
+test "standard production is named only where it's safe" with scenarios {
+  with_tool(() => {
+    write_office(one_place_a_day, reserve: 0, spare_days: 1)
+    expect timings(first_report([traveler("r", 28)])) == ["r 2027-01-05 express 2027-01-08 in_time"]
+    write_office(one_place_a_day, reserve: 0)
+    expect timings(first_report([traveler("r", 28)]))
+      == ["r 2027-01-05 standard 2027-01-27 in_time"]
   })
 }
 
-test "a traveler who rebooks five minutes late is seen that morning" with scenarios {
-  with_tool(() => {
-    write_office([shift(weekdays, "09:00", "10:00")])
-    expect booked(first_report([traveler("t", 8)])) == ["t 2027-01-04 09:00-09:15 at A"]
-    rebooks = ("t", Reply.rebook(when(4, "09:00")))
-    tried = dry_report(intake_on(4, replies: [rebooks], time: "09:00"))
-    expect booked(tried).is_empty() and late_ones(tried) == ["t no_room"]
+test "a service is named afresh up to the appointment's start, and is then fixed" with scenarios {
+  with_r_on_the_day(() => {
+    write_office(standard_days: 17)
+    expect timings(dry_report(intake_on(5, time: "09:00")))
+      == ["r 2027-01-05 express 2027-01-08 in_time"]
+    expect refusal_of(intake_on(5, replies: [("r", :expedite)], time: "09:00"))
+      .starts_with("reserves: r: ")
 
-    desk = report_after(intake_on(4, replies: [rebooks], time: "09:05"))
-    expect booked(desk) == ["t 2027-01-04 09:05-09:20 at A"] and desk.not_in_time.is_empty()
-    expect timings(desk) == ["t 2027-01-04 express 2027-01-07 in_time"]
-    expect refusal_of(intake_on(4, replies: [rebooks], time: "09:05"))
-      == "reserves: t: has no appointment for 2027-01-04 09:00\n"
+    begun = report_after(intake_on(5, time: "09:01"))
+    expect timings(begun) == ["r 2027-01-05 standard 2027-01-29 too_late"]
+    expect late_ones(begun) == ["r must_expedite"]
+
+    desk = report_after(intake_on(6))
+    expect watched(desk) == ["r standard 2027-01-29 too_late"]
+    expect late_ones(desk) == ["r must_expedite"]
+  })
+}
+
+test "a routine party that gets a trip after its appointment has begun is on standard"
+    with scenarios {
+  with_four_booked(() => {
+    _ = report_after(intake_on(5))
+    if each(false, true) {
+      desk = report_after(intake_on(5, replies: [("a", travels_on(15))], time: "09:01"))
+      expect timings(desk).has("a 2027-01-05 standard 2027-01-27 too_late")
+      expect late_ones(desk) == ["a must_expedite"]
+    }
+
+    desk = report_after(intake_on(6, replies: [("a", travels_on(15))]))
+    expect watched(desk) == ["a standard 2027-01-27 too_late"]
+    expect late_ones(desk) == ["a must_expedite"]
+  })
+}
+
+test "a traveler can expedite for the rest of the day of their appointment" with scenarios {
+  with_r_on_the_day(() => {
+    write_office(standard_days: 17)
+    intake = intake_on(5, replies: [("r", :expedite)], time: "13:00")
+    desk = report_after(intake)
+    expect timings(desk) == ["r 2027-01-05 express 2027-01-08 in_time"]
+    expect desk.not_in_time.is_empty()
+    expect refusal_of(intake) == "reserves: r: is already on express\n"
+
+    write_office()
+    expect watched(report_after(intake_on(6))) == ["r express 2027-01-08 in_time"]
   })
 }
 
@@ -752,5 +661,116 @@ test "an early expedite is told that the appointment has to have begun" with sce
     message = refusal_of(intake_on(5, replies: [("r", :expedite)], time: "08:00"))
     expect message.starts_with("reserves: r: ") and message.contains("begun")
     expect not message.contains("watched")
+  })
+}
+
+// ---- Watches
+
+test "a traveler whose standard passports are delayed is told to expedite them" with scenarios {
+  with_tool(() => {
+    write_office(one_place_a_day, reserve: 0, spare_days: 1)
+    expect timings(first_report([traveler("r", 29)]))
+      == ["r 2027-01-05 standard 2027-01-27 in_time"]
+    expect refusal_of(intake_on(5, replies: [("r", :expedite)]))
+      .starts_with("reserves: r: expediting needs")
+    expect report_after(intake_on(5)).watched.is_empty()
+    expect watched(report_after(intake_on(6))) == ["r standard 2027-01-27 in_time"]
+
+    write_office(one_place_a_day, reserve: 0, spare_days: 1, standard_days: 16)
+    tight = report_after(intake_on(7))
+    expect watched(tight) == ["r standard 2027-01-28 tight"] and tight.not_in_time.is_empty()
+
+    write_office(one_place_a_day, reserve: 0, spare_days: 1, standard_days: 17)
+    late = report_after(intake_on(8))
+    expect watched(late) == ["r standard 2027-01-29 too_late"]
+    expect late_ones(late) == ["r must_expedite"]
+
+    desk = report_after(intake_on(11, replies: [("r", :expedite)]))
+    expect watched(desk) == ["r express 2027-01-14 in_time"] and desk.not_in_time.is_empty()
+    expect refusal_of(intake_on(11, replies: [("r", :expedite)]))
+      == "reserves: r: is already on express\n"
+    for day in [14, 15, 29] { expect report_after(intake_on(day)).watched == desk.watched }
+    expect report_after(intake_on(30)).watched.is_empty()
+  })
+}
+
+test "a traveler whose express passports are delayed is listed until the trip" with scenarios {
+  with_tool(() => {
+    write_office(one_place_a_day, spare_days: 1)
+    expect booked(first_report([traveler("t", 13)])) == ["t 2027-01-06 09:00-09:15 at A"]
+    expect report_after(intake_on(6)).watched.is_empty()
+
+    write_office(one_place_a_day, spare_days: 1, express_days: 5)
+    desk = report_after(intake_on(7))
+    expect watched(desk) == ["t express 2027-01-14 too_late"]
+    expect late_ones(desk) == ["t arrives_late"] and desk.appointments.is_empty()
+
+    expect refusal_of(intake_on(8, replies: [("t", :expedite)]))
+      == "reserves: t: is already on express\n"
+    expect refusal_of(intake_on(8, replies: [("t", :rebook(when(6, "09:00")))]))
+      .starts_with("reserves: t: has left the line")
+    expect refusal_of(intake_on(8, [applicant("t")]))
+      == "reserves: t: another application has this id\n"
+    tried = dry_report(intake_on(8, replies: [("t", :cancel)]))
+    expect tried.watched.is_empty() and tried.not_in_time.is_empty()
+
+    last = report_after(intake_on(13))
+    expect last.watched == desk.watched and last.not_in_time == desk.not_in_time
+    ended = report_after(intake_on(14, [applicant("t")]))
+    expect ended.watched.is_empty() and ended.not_in_time.is_empty()
+    expect booked(ended).size + ended.waiting.size == 1
+  })
+}
+
+test "a watch's timing and end go by the latest travel date" with scenarios {
+  with_r_on_the_day(() => {
+    expect watched(report_after(intake_on(6))) == ["r standard 2027-01-27 in_time"]
+    sooner = report_after(intake_on(7, replies: [("r", travels_on(20))]))
+    expect watched(sooner) == ["r standard 2027-01-27 too_late"]
+    expect late_ones(sooner) == ["r must_expedite"]
+
+    expect dry_report(intake_on(21)).watched.is_empty()
+    expect refusal_of(intake_on(21, replies: [("r", travels_on(20))]))
+      == "reserves: r: the travel date has already passed\n"
+    kept = report_after(intake_on(21, replies: [("r", travels_on(26))]))
+    expect watched(kept) == ["r standard 2027-01-27 too_late"]
+    expect late_ones(kept) == ["r arrives_late"]
+
+    later = report_after(intake_on(22, replies: [("r", travels_on(60))]))
+    expect watched(later) == ["r standard 2027-01-27 in_time"] and later.not_in_time.is_empty()
+    for day in [27, 28, 33] { expect report_after(intake_on(day)).watched == later.watched }
+    expect watched(report_after(intake_on(33, replies: [("r", travels_on(34))]))) == watched(later)
+    expect report_after(intake_on(35)).watched.is_empty()
+  })
+}
+
+test "a mistyped production time doesn't end a watch" with scenarios {
+  with_r_on_the_day(() => {
+    _ = report_after(intake_on(6))
+    write_office(standard_days: 5)
+    expect watched(report_after(intake_on(14))) == ["r standard 2027-01-13 in_time"]
+
+    write_office(standard_days: 17)
+    desk = report_after(intake_on(14))
+    expect watched(desk) == ["r standard 2027-01-29 too_late"]
+    expect late_ones(desk) == ["r must_expedite"]
+  })
+}
+
+test "a delay that comes after the estimated arrival is listed until the trip" with scenarios {
+  with_r_on_the_day(() => {
+    _ = report_after(intake_on(6))
+    expect watched(report_after(intake_on(28))) == ["r standard 2027-01-27 in_time"]
+    expect refusal_of(intake_on(28, [applicant("r")]))
+      == "reserves: r: another application has this id\n"
+    expect dry_report(intake_on(28, replies: [("r", :cancel)])).watched.is_empty()
+
+    write_office(standard_days: 17)
+    expect late_ones(report_after(intake_on(28, time: "12:00"))) == ["r arrives_late"]
+    expect late_ones(report_after(intake_on(29))) == ["r arrives_late"]
+
+    ended = report_after(intake_on(30, [applicant("r")]))
+    expect ended.watched.is_empty() and ended.not_in_time.is_empty()
+    expect booked(ended) == ["r 2027-02-01 09:00-09:15 at A"]
   })
 }
