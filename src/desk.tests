@@ -23,8 +23,15 @@ pub fn write_office(
   spare_days: u16 = 0,
   standard_days: u16 = 15,
   express_days: u16 = 2,
+  holidays: [Int] = [],
 ) {
-  production = Production { standard_days, express_days, delivery_days: 1 }
+  production = Production {
+    standard_days,
+    express_days,
+    delivery_days: 1,
+    holidays: Set.of(holidays.map(day => jan(day))),
+  }
+
   hours = Office { shifts, production, past_urgent: [reserve], policy: Policy { spare_days } }
   write_file("office", json.encode(hours))
 }

@@ -6,7 +6,7 @@ import ./desk {
   booked, dry_report, first_report, late_ones, offered, one_place_a_day, refusal_of, report_after,
   run_intake, timings, watched, weekdays, write_office,
 }
-import ./parties { Reply }
+import ./parties { Application, Reply }
 import ./reports { Report }
 import ./samples { applicant, away_on, intake_on, jan, shift, traveler, travels_on, when }
 
@@ -173,6 +173,33 @@ test "whatever fails, the book is the old one or the new one" with scenarios {
   })
 }
 
+test "the JSON report has every list, with its fields in order" with scenarios {
+  with_tool(() => {
+    write_office([shift([5, 8], "09:00", "09:30")])
+    b = Application { id: "b", people: ["b"] }
+    _ = first_report([traveler("r", 29), b, applicant("f", 2)])
+    _ = report_after(intake_on(5))
+    write_office([shift([7, 8], "09:00", "09:30")], standard_days: 17)
+    stdout = `{"date":"2027-01-06","days":[`
+      + `{"date":"2027-01-07","counter_minutes":30,"booked_minutes":0,"offered_minutes":15,`
+      + `"reserved_minutes":15,"saved_minutes":0,"open_minutes":0},`
+      + `{"date":"2027-01-08","counter_minutes":30,"booked_minutes":15,"offered_minutes":0,`
+      + `"reserved_minutes":15,"saved_minutes":0,"open_minutes":0}],`
+      + `"appointments":[{"id":"b","people":["b"],`
+      + `"slot":{"date":"2027-01-08","counter":"A","start":"09:00","end":"09:15"},`
+      + `"is_new":false,"service":"standard","arrives":"2027-02-03","timing":"no_trip"}],`
+      + `"offers":[{"id":"b",`
+      + `"slot":{"date":"2027-01-07","counter":"A","start":"09:00","end":"09:15"},`
+      + `"is_new":true,"answer_by":"2027-01-07"}],`
+      + `"waiting":[{"id":"f"}],`
+      + `"not_in_time":[{"id":"r","travel_date":"2027-01-29","reason":"must_expedite"}],`
+      + `"watched":[{"id":"r","service":"standard","arrives":"2027-01-29",`
+      + `"travel_date":"2027-01-29","timing":"too_late"}]}`
+      + "\n"
+    expect run_intake(intake_on(6), "--json") == CommandResult { stdout }
+  })
+}
+
 // ---- Reading the files
 
 // The other tests encode their intakes, so they wouldn't notice a change to the format.
@@ -321,7 +348,33 @@ test "a book that doesn't say which offers were made to emergencies still opens"
   })
 }
 
-// ---- Skipped days
+// ---- Refusals and skipped days
+
+test "an intake's faults are named one at a time, in a fixed order" with scenarios {
+  with_four_booked(() => {
+    write_office([shift(weekdays.filter(day => day != 8), "09:00", "09:30")])
+    var intake = intake_on(5, [applicant("f", 3), applicant("a")], replies: [
+      ("b", :accept(when(6, "09:15"))),
+      ("c", travels_on(4)),
+      ("z", :cancel),
+    ])
+
+    for (id, fault) in [
+      ("z", "there's a reply, but nobody in the book has this id"),
+      ("c", "the travel date has already passed"),
+      ("b", "has no offer for 2027-01-06 09:15"),
+      ("a", "another application has this id"),
+      ("f", "no shift is long enough to see this party together"),
+    ] {
+      expect refusal_of(intake) == "reserves: {id}: {fault}\n"
+      intake.replies.retain((sender, _) => sender != id)
+      intake.applicants.retain(application => application.id != id)
+    }
+
+    expect refusal_of(intake)
+      == "reserves: the shifts don't cover the confirmed appointments of d\n"
+  })
+}
 
 test "a mistyped date is refused, and the right one then shows the appointments" with scenarios {
   with_a_and_b(() => {
@@ -435,6 +488,17 @@ test "a traveler who rebooks five minutes late is seen that morning" with scenar
   })
 }
 
+test "a canceled slot is offered to the first party that wants an earlier day" with scenarios {
+  with_tool(() => {
+    write_office()
+    c = Application { ..applicant("c"), wants_earlier: false }
+    _ = first_report([applicant("a"), applicant("b"), c, applicant("d")])
+    desk = report_after(intake_on(5, replies: [("b", :cancel)]))
+    expect booked(desk).has("c 2027-01-07 09:00-09:15 at A")
+    expect offered(desk) == ["d 2027-01-06 09:00 by 2027-01-06"]
+  })
+}
+
 // ---- Emergencies and moves
 
 test "an emergency gets the last safe day, or else the first day after today" with scenarios {
@@ -496,6 +560,20 @@ test "an appointment from an earlier run that has become tight stands" with scen
     desk = report_after(intake_on(5))
     expect timings(desk) == ["t 2027-01-07 express 2027-01-12 tight"]
     expect desk.offers.is_empty() and desk.not_in_time.is_empty()
+  })
+}
+
+test "a day that's trimmed to its appointments takes no emergency" with scenarios {
+  with_four_booked(() => {
+    four = booked(report_after(intake_on(4)))
+    intake = intake_on(5, [traveler("e", 13)])
+    expect booked(dry_report(intake)).has("e 2027-01-07 09:15-09:30 at A")
+
+    other_days = shift(weekdays.filter(day => day != 7), "09:00", "09:30")
+    write_office([other_days, shift([7], "09:00", "09:15")])
+    desk = report_after(intake)
+    expect booked(desk) == four[..2] + ["e 2027-01-06 09:15-09:30 at A"] + four[2..]
+    expect timings(desk).has("e 2027-01-06 express 2027-01-11 in_time")
   })
 }
 
@@ -772,5 +850,37 @@ test "a delay that comes after the estimated arrival is listed until the trip" w
     ended = report_after(intake_on(30, [applicant("r")]))
     expect ended.watched.is_empty() and ended.not_in_time.is_empty()
     expect booked(ended) == ["r 2027-02-01 09:00-09:15 at A"]
+  })
+}
+
+test "a watch goes by the holidays in each run's office, even past ones" with scenarios {
+  with_r_on_the_day(() => {
+    _ = report_after(intake_on(6))
+    write_office(holidays: [18, 19])
+    late = report_after(intake_on(20))
+    expect watched(late) == ["r standard 2027-01-29 too_late"]
+    expect late_ones(late) == ["r must_expedite"]
+
+    write_office()
+    desk = report_after(intake_on(20))
+    expect watched(desk) == ["r standard 2027-01-27 in_time"] and desk.not_in_time.is_empty()
+  })
+}
+
+test "passports that are expedited late can be tight" with scenarios {
+  with_r_on_the_day(() => {
+    _ = report_after(intake_on(6))
+    write_office(spare_days: 1, standard_days: 17)
+    desk = report_after(intake_on(25, replies: [("r", :expedite)]))
+    expect watched(desk) == ["r express 2027-01-28 tight"] and desk.not_in_time.is_empty()
+  })
+}
+
+test "a watched traveler can cancel and apply under a new id in one intake" with scenarios {
+  with_r_on_the_day(() => {
+    _ = report_after(intake_on(6))
+    desk = report_after(intake_on(7, [traveler("r2", 29)], replies: [("r", :cancel)]))
+    expect desk.watched.is_empty() and booked(desk) == ["r2 2027-01-08 09:00-09:15 at A"]
+    expect timings(desk) == ["r2 2027-01-08 express 2027-01-13 in_time"]
   })
 }

@@ -434,6 +434,20 @@ test "only a traveler on standard whose appointment has begun can expedite" {
   expect book.run(hours, 6, replies: [("di", :expedite)]) fails Refusal.not_in_book("di")
 }
 
+test "bad replies are named from the line first, then older watches, then new ones" {
+  var book = Book.empty()
+  hours = office([5, 6, 30])
+  book.run(hours, 4, [traveler("new", 9), applicant("bo", 4), traveler("old", 8)])
+  book.run(hours, 5)
+  book.run(hours, 6)
+  var replies: List<(Str, Reply)> = [("new", :expedite)]
+  expect book.run(hours, 7, replies: replies) fails Refusal.already_express("new")
+  replies.push(("old", :expedite))
+  expect book.run(hours, 7, replies: replies) fails Refusal.already_express("old")
+  replies.push(("bo", :expedite))
+  expect book.run(hours, 7, replies: replies) fails Refusal.cannot_expedite("bo")
+}
+
 test "expediting is taken, or the message gives a condition that the party doesn't meet" {
   (has_trip, has_appointment) = (each(false, true), each(false, true))
   (day, time) = each((4, "12:00"), (5, "09:00"), (5, "09:01"), (6, "00:00"))
