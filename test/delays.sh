@@ -2,23 +2,10 @@
 # Plans for 100,000 travelers at 10 counters, with days to spare. First they're all emergencies, and
 # most get nothing and are tried again after each move. Then they're all seen, and watched.
 set -eu
-
-office() {
-  awk -v standard="$1" 'BEGIN {
-    for (m = 1; m <= 12; m++) for (d = 1; d <= 28; d++)
-      dates = dates (dates ? "," : "") sprintf("\"2027-%02d-%02d\"", m, d)
-    printf "{\"shifts\":["
-    for (c = 0; c < 10; c++) {
-      printf "%s{\"counter\":\"%d\",\"dates\":[%s],", (c ? "," : ""), c, dates
-      printf "\"opens\":\"08:00\",\"closes\":\"16:00\"}"
-    }
-    print "],\"past_urgent\":[0],\"policy\":{\"spare_days\":2,\"urgent_days\":14},"
-    print "\"production\":{\"standard_days\":" standard ",\"express_days\":2,\"delivery_days\":1}}"
-  }' > office.json
-}
+. "$(dirname "$0")/offices.sh"
 
 # The first 640 get January 13 and 14, and are moved. The last 640 can come on no other days.
-office 300
+write_office spare_days=2 urgent_days=14 standard_days=300
 awk 'BEGIN {
   for (d = 4; d <= 12; d++) away = away (away ? "," : "") sprintf("\"2027-01-%02d\"", d)
   printf "{\"date\":\"2027-01-04\",\"time\":\"00:00\",\"applicants\":["
@@ -46,7 +33,7 @@ echo '{"date":"2027-12-28","time":"00:00","skip_to":"2027-12-28"}' > last.json
 
 "$PROGRAM" new book.json
 "$PROGRAM" plan book.json office.json first.json > first.txt
-office 700
+write_office spare_days=2 urgent_days=14 standard_days=700
 "$PROGRAM" plan book.json office.json last.json > last.txt
 test "$(grep -c ' standard .* TOO LATE$' last.txt)" = 100000
 test "$(grep -c 'expediting them today would be in time$' last.txt)" = 100000

@@ -2,19 +2,9 @@
 # Plans three days for a very large office: 10 counters for 336 days, and 100,000 applications,
 # which is more than there's room for. On the second day a tenth of them cancel.
 set -eu
+. "$(dirname "$0")/offices.sh"
 
-awk 'BEGIN {
-  for (m = 1; m <= 12; m++) for (d = 1; d <= 28; d++)
-    dates = dates (dates ? "," : "") sprintf("\"2027-%02d-%02d\"", m, d)
-  printf "{\"shifts\":["
-  for (c = 0; c < 10; c++) {
-    shift = "{\"counter\":\"" c "\",\"dates\":[" dates "],"
-    printf "%s%s\"opens\":\"08:00\",\"closes\":\"12:00\"},", (c ? "," : ""), shift
-    printf "%s\"opens\":\"13:00\",\"closes\":\"17:00\"}", shift
-  }
-  print "],\"past_urgent\":[20,45,30,60,25],"
-  print "\"production\":{\"standard_days\":30,\"express_days\":2,\"delivery_days\":1}}"
-}' > office.json
+write_office hours="08:00-12:00 13:00-17:00" past_urgent=20,45,30,60,25
 
 awk 'BEGIN {
   printf "{\"date\":\"2027-01-04\",\"time\":\"00:00\",\"applicants\":["
