@@ -2,7 +2,7 @@
 import time { Date }
 import ./days { Day }
 import ./offices {
-  Office, counter_time, has_shifts, is_longest_shift, is_open, is_staffed, reserve_due,
+  Office, counter_time, has_shifts, is_longest_shift, is_open, is_covered, reserve_due,
 }
 import ./refusals { Refusal }
 import ./slots { ClockTime, Slot, are_apart }
@@ -96,7 +96,7 @@ pub fn Calendar.new(office: Office, today: Date) -> Calendar {
 
   claim if succeeds {
     every slot: Slot {
-      result.is_free(slot) == (slot.date >= today and is_staffed(office, slot))
+      result.is_free(slot) == (slot.date >= today and is_covered(office, slot))
     }
   }
 
@@ -121,7 +121,7 @@ pub fn Calendar.new(office: Office, today: Date) -> Calendar {
 
     invariant every each, day in days {
       every slot: Slot {
-        day.is_free(slot) == (slot.date == each and is_staffed(office, slot))
+        day.is_free(slot) == (slot.date == each and is_covered(office, slot))
       }
     }
 
@@ -184,7 +184,7 @@ pub fn Calendar.occupy(edit self, slot: Slot) -> Bool {
 }
 
 // Frees a slot that was taken.
-pub fn Calendar.release(edit self, slot: Slot) {
+pub fn Calendar.vacate(edit self, slot: Slot) {
   proved require @covers(slot) and every other: Slot {
     if @is_free(other) { @covers(other) and not other.overlaps(slot) }
   }
@@ -200,7 +200,7 @@ pub fn Calendar.release(edit self, slot: Slot) {
     @is_free(other) == ((old self).is_free(other) or (old @days)[slot.date].lacks_only(slot, other))
   }
 
-  @days[slot.date].release(slot)
+  @days[slot.date].vacate(slot)
 }
 
 pub fn Calendar.save_up(edit self, date: Date, minutes: Int) {

@@ -216,7 +216,7 @@ pub fn Day.occupy(edit self, slot: Slot) -> Bool {
 }
 
 // Frees a slot that was taken, and joins it to the gaps beside it in its shift.
-pub fn Day.release(edit self, slot: Slot) {
+pub fn Day.vacate(edit self, slot: Slot) {
   require @spare_lengths is none
   proved require @covers(slot) and every other: Slot {
     if @is_free(other) { @covers(other) and not other.overlaps(slot) }

@@ -36,11 +36,11 @@ test "a slot can be taken only once, and only inside a shift" {
   expect day.taken_minutes == 60
 }
 
-test "a slot that's released joins the gaps beside it, but not those of another shift" {
+test "a slot that's vacated joins the gaps beside it, but not those of another shift" {
   var day = Day.new([slot(4, "09:00", "09:45"), slot(4, "09:45", "10:15")], 15, 0, 0)
   expect day.occupy(slot(4, "09:15", "09:30")) and day.occupy(slot(4, "09:45", "10:00"))
-  day.release(slot(4, "09:15", "09:30"))
-  day.release(slot(4, "09:45", "10:00"))
+  day.vacate(slot(4, "09:15", "09:30"))
+  day.vacate(slot(4, "09:45", "10:00"))
   expect day.find(45, :reserve_too) == slot(4, "09:00", "09:45")
   expect day.find(30, :reserve_too) == slot(4, "09:45", "10:15")
   expect day.find(60, :reserve_too) is none
@@ -88,7 +88,7 @@ test "time is saved up for just the parties that the last release will seat" (
   }
 }
 
-test "a slot that's released might as well never have been taken" (parties: FewPlaces) {
+test "a slot that's vacated might as well never have been taken" (parties: FewPlaces) {
   shifts = [
     slot(4, "10:00", "11:00", "B"),
     slot(4, "09:00", "10:00"),
@@ -105,7 +105,7 @@ test "a slot that's released might as well never have been taken" (parties: FewP
 
   keep_every = each(2, 3, 9)
   for n, held in taken {
-    if (n + 1) % keep_every == 0 { expect kept.occupy(held) } else { day.release(held) }
+    if (n + 1) % keep_every == 0 { expect kept.occupy(held) } else { day.vacate(held) }
   }
 
   expect day.taken_minutes == kept.taken_minutes and day.open_minutes() == kept.open_minutes()

@@ -2,7 +2,7 @@
 import ./offices { Office }
 import ./parties { Book, Party }
 import ./planner { Intake, plan }
-import ./promises { answered, arrives_before, first_watch, watching }
+import ./promises { watch_after_reply, arrives_before, first_watch, watching }
 import ./reports { Report, report }
 import ./watches { Watch }
 
@@ -40,7 +40,7 @@ pub fn tells_the_desk(book: Book, office: Office, intake: Intake) -> ProofOnly<B
 }
 
 spec fn is_told(desk: Report, saved: Book, office: Office, intake: Intake, was: Watch) -> Bool {
-  watch = answered(was, intake.replies.get(was.id), intake.date) else return true
+  watch = watch_after_reply(was, intake.replies.get(was.id), intake.date) else return true
   watch.travel_date < intake.date
     or saved.watched.has(watch)
       and (arrives_before(office.production, watch, watch.travel_date)
@@ -48,7 +48,7 @@ spec fn is_told(desk: Report, saved: Book, office: Office, intake: Intake, was: 
 }
 
 spec fn is_kept(watched: [Watch], intake: Intake, was: Watch) -> Bool {
-  watch = answered(was, intake.replies.get(was.id), intake.date) else return true
+  watch = watch_after_reply(was, intake.replies.get(was.id), intake.date) else return true
   watch.travel_date < intake.date or watched.has(watch)
 }
 

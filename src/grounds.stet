@@ -1,10 +1,10 @@
 // When a run may be refused. Only claims use this.
 import time { Date }
-import ./offices { Office, is_staffed }
+import ./offices { Office, is_covered }
 import ./parties { Book, Id, Party, Rebooking, Reply }
 import ./planner { Intake }
 import ./promises {
-  clash, first_watch, has_one_each, has_started, is_on_express, service_due, staying, watching,
+  clash, first_watch, has_unique_ids, has_begun, is_on_express, service_due, staying, watching,
 }
 import ./refusals { Refusal }
 import ./slots { Slot, When, are_apart }
@@ -30,7 +30,7 @@ pub spec fn is_justified(refusal: Refusal, book: Book, office: Office, intake: I
       office,
       stayers.map(was => agreed_slot(was, intake.replies.get(was.application.id))),
     )
-    :id_in_use(id) => not has_one_each(
+    :id_in_use(id) => not has_unique_ids(
       stayers + newcomers,
       watching(book, office, intake.replies, intake.date),
     )
@@ -79,7 +79,7 @@ pub spec fn is_about_watch(
   replies: Map<Id, Reply>,
   today: Date,
 ) -> Bool {
-  (any was in book.watched { is_refused(refusal, was, replies.get(was.id)) })
+  (any was in book.watched { watch_refuses_reply(refusal, was, replies.get(was.id)) })
     or refusal is :already_express(id)
       and replies.get(id) is some(:expedite)
       and any was in book.parties {
@@ -88,12 +88,12 @@ pub spec fn is_about_watch(
 }
 
 // Says that this reply, if there is one, works for a party that was watched in an earlier run.
-pub spec fn is_taken(was: Watch, reply: Reply?) -> Bool {
+pub spec fn watch_takes_reply(was: Watch, reply: Reply?) -> Bool {
   reply is none | some(:cancel | :travel(_)) or reply is some(:expedite) and not is_on_express(was)
 }
 
 // Says that the refusal names what's wrong with a watched party's reply.
-pub spec fn is_refused(refusal: Refusal, was: Watch, reply: Reply?) -> Bool {
+pub spec fn watch_refuses_reply(refusal: Refusal, was: Watch, reply: Reply?) -> Bool {
   match refusal {
     :has_left_line(id) => id == was.id and reply is some(:accept(_) | :decline(_) | :rebook(_))
     :already_express(id) => id == was.id and reply is some(:expedite) and is_on_express(was)
@@ -127,10 +127,10 @@ pub spec fn is_mismatch(
       and reply is :rebook(named)
       and was.rebookings.has(Rebooking { named, run: now })
     :cannot_expedite(id) =>
-      id == was.application.id and reply is :expedite and not has_been_seen(was, now)
+      id == was.application.id and reply is :expedite and not may_ask_to_expedite(was, now)
     :already_express(id) => id == was.application.id
       and reply is :expedite
-      and has_been_seen(was, now)
+      and may_ask_to_expedite(was, now)
       and service_due(office, now, was) == :express
     :offer_has_passed(id) => id == was.application.id and reply is :accept(named) and named < now
     else => false
@@ -138,8 +138,8 @@ pub spec fn is_mismatch(
 }
 
 // Says that the party is a traveler, and that its appointment has begun.
-pub spec fn has_been_seen(was: Party, now: When) -> Bool {
-  was.application.travel_date is not none and has_started(was, now)
+pub spec fn may_ask_to_expedite(was: Party, now: When) -> Bool {
+  was.application.travel_date is not none and has_begun(was, now)
 }
 
 // The appointment that a party has once its reply is taken.
@@ -154,6 +154,6 @@ pub spec fn agreed_slot(was: Party, reply: Reply?) -> Slot? {
 pub spec fn cannot_seat(office: Office, appointments: [Slot?]) -> Bool {
   any at, appointment in appointments {
     appointment is some(slot)
-      and (not is_staffed(office, slot) or any i in 0..at { clash(appointments[i], slot) })
+      and (not is_covered(office, slot) or any i in 0..at { clash(appointments[i], slot) })
   }
 }

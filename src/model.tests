@@ -37,7 +37,7 @@ pub fn model_of(book: Book, office: Office, intake: Intake) -> Model {
   for application in intake.applicants { model.line.push(Party { application }) }
 
   lost =
-    model.line.filter(party => party.appointment is some(held) and not model.is_staffed(held.slot))
+    model.line.filter(party => party.appointment is some(held) and not model.is_covered(held.slot))
   if lost.size > 0 {
     fail Displaced { ids: lost.map(party => party.application.id) }
   }
@@ -68,7 +68,7 @@ fn Model.carry(edit self, take party: Party) {
 
   if reply is some(:decline(named)) { party.application.cannot_come.add(named.date) }
   if reply is some(:rebook(named)) and party.appointment is some(held) {
-    if @is_staffed(held.slot) and not @has_begun(held.slot) {
+    if @is_covered(held.slot) and not @has_begun(held.slot) {
       party.application.cannot_come.add(held.slot.date)
     } else {
       party.rebookings.push(Rebooking { named, run: When { date: today, time: @intake.time } })
@@ -97,7 +97,7 @@ fn Model.carry(edit self, take party: Party) {
     if offer.answer_by < today or @has_begun(offer.slot) {
       party.application.wants_earlier = false
       party.offer = none
-    } else if not @is_staffed(offer.slot) or not @is_in_time(party, offer.slot.date) {
+    } else if not @is_covered(offer.slot) or not @is_in_time(party, offer.slot.date) {
       party.offer = none
     } else if offer.is_for_emergency and not @is_emergency(party) {
       party.offer = none
@@ -342,7 +342,7 @@ pub fn Model.late_arrivals(self) -> List<NotInTime> {
   })
 }
 
-pub fn Model.is_staffed(self, slot: Slot) -> Bool {
+pub fn Model.is_covered(self, slot: Slot) -> Bool {
   @office.shifts.any(shift => {
     shift.counter == slot.counter
       and shift.dates.has(slot.date)

@@ -33,7 +33,7 @@ pub spec fn reserve_due(office: Office, today: Date, date: Date) -> Int {
 }
 
 // Says that the whole slot is inside one shift.
-pub spec fn is_staffed(office: Office, slot: Slot) -> Bool {
+pub spec fn is_covered(office: Office, slot: Slot) -> Bool {
   any shift in office.shifts {
     shift.counter == slot.counter
       and shift.dates.has(slot.date)
@@ -47,7 +47,7 @@ pub spec fn has_shifts(office: Office, date: Date, shifts: [Slot]) -> Bool {
   opaque
   every slot: Slot {
     (any shift in shifts { slot.is_within(shift) })
-      == (slot.date == date and is_staffed(office, slot))
+      == (slot.date == date and is_covered(office, slot))
   }
 }
 
@@ -91,7 +91,7 @@ pub fn Office.shifts_on(self, date: Date) -> List<Slot> {
 
   claim every slot: Slot {
     (any shift in result { slot.is_within(shift) })
-      == (slot.date == date and is_staffed(self, slot))
+      == (slot.date == date and is_covered(self, slot))
   }
 
   @shifts
@@ -100,7 +100,7 @@ pub fn Office.shifts_on(self, date: Date) -> List<Slot> {
 }
 
 pub fn Office.covers(self, slot: Slot) -> Bool {
-  claim result == is_staffed(self, slot)
+  claim result == is_covered(self, slot)
 
   @shifts.any(shift => {
     shift.counter == slot.counter

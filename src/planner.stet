@@ -6,14 +6,15 @@ import json { Json }
 import time { Date }
 import ./calendars { Calendar }
 import ./grounds {
-  agreed_slot, cannot_seat, has_been_seen, is_about_line, is_about_watch, is_justified, is_taken,
+  agreed_slot, cannot_seat, may_ask_to_expedite, is_about_line, is_about_watch, is_justified,
+  watch_takes_reply,
 }
-import ./offices { Office, counter_time, is_staffed, reserve_due }
+import ./offices { Office, counter_time, is_covered, reserve_due }
 import ./parties { Application, Appointment, Book, Id, Offer, Party, Reply, promised }
 import ./promises {
-  are_staffed, begun, clash, continued, could_attend, first_watch, gets_in_turn, has_no_clash,
-  has_one_each, has_spent_offer, has_started, holds, honors, is_early_enough, is_emergency,
-  is_given, is_in_need, is_later, is_safe_day, is_settled, is_standing, is_stranded, is_timely,
+  are_covered, new_watches, clash, kept_watches, could_attend, first_watch, gets_in_turn,
+  has_no_clash, has_unique_ids, has_spent_offer, has_begun, has_slot, honors, is_in_time, is_urgent,
+  is_given, is_emergency, is_later, is_safe, is_settled, is_standing, is_stranded, is_timely,
   is_to_come, is_vacant, leaves_offer, marks_offers, service_due, staying, suits, watching,
   would_prefer,
 }
@@ -46,7 +47,7 @@ pub type Plan {
     @calendar.is_free(slot) == is_vacant(@office, @now, @parties, slot)
   }
   claim has_no_clash(@parties)
-  claim are_staffed(@office, @parties)
+  claim are_covered(@office, @parties)
 
 // Fails with a Refusal if the inputs contradict each other.
 pub fn plan(book: Book, office: Office, intake: Intake) -> Plan {
@@ -95,7 +96,7 @@ pub fn plan(book: Book, office: Office, intake: Intake) -> Plan {
 
   // No two parties are sent to one counter at the same time, or to one that's closed.
   claim if succeeds {
-    has_no_clash(result.parties) and are_staffed(office, result.parties)
+    has_no_clash(result.parties) and are_covered(office, result.parties)
   }
 
   // The line keeps its order, nobody drops out of it, and newcomers join at its end. A confirmed
@@ -136,7 +137,7 @@ pub fn plan(book: Book, office: Office, intake: Intake) -> Plan {
   // A party whose counter the office takes away can still be given that day.
   claim if succeeds {
     every at, was in stayers {
-      if was.appointment is some(held) and not is_staffed(office, held.slot) {
+      if was.appointment is some(held) and not is_covered(office, held.slot) {
         result.parties[at].application.cannot_come.has(held.slot.date)
           == was.application.cannot_come.has(held.slot.date)
       }
@@ -181,7 +182,7 @@ pub fn plan(book: Book, office: Office, intake: Intake) -> Plan {
 
   claim if succeeds {
     every party in result.parties {
-      if party.offer is some(offer) { is_early_enough(office, party.application, offer.slot.date) }
+      if party.offer is some(offer) { is_in_time(office, party.application, offer.slot.date) }
     }
   }
 
@@ -191,15 +192,16 @@ pub fn plan(book: Book, office: Office, intake: Intake) -> Plan {
     every at, was in stayers {
       if is_standing(office.production, result.now, was, intake.replies.get(was.application.id))
           and was.offer is some(offer)
-          and is_staffed(office, offer.slot)
-          and (not offer.is_for_emergency or is_in_need(office, intake.date, result.parties[at])) {
+          and is_covered(office, offer.slot)
+          and (not offer.is_for_emergency
+            or is_emergency(office, intake.date, result.parties[at])) {
         result.parties[at].offer == offer
       }
     }
   }
 
   // An id stands for one party, so a reply can't be taken for a namesake's.
-  claim if succeeds { has_one_each(result.parties, result.watched) }
+  claim if succeeds { has_unique_ids(result.parties, result.watched) }
 
   // A traveler is watched from the first run after their appointment's day until they cancel, or
   // the trip has gone by.
@@ -210,13 +212,13 @@ pub fn plan(book: Book, office: Office, intake: Intake) -> Plan {
   // After that first run they can only cancel, expedite or change their trip. Only a traveler on
   // standard whose appointment has begun can expedite.
   claim if succeeds {
-    every was in book.watched { is_taken(was, intake.replies.get(was.id)) }
+    every was in book.watched { watch_takes_reply(was, intake.replies.get(was.id)) }
   }
 
   claim if succeeds {
     every was in book.parties {
       if intake.replies.get(was.application.id) is some(:expedite) {
-        has_been_seen(was, result.now) and service_due(office, result.now, was) == :standard
+        may_ask_to_expedite(was, result.now) and service_due(office, result.now, was) == :standard
       }
     }
   }
@@ -261,8 +263,8 @@ pub fn plan(book: Book, office: Office, intake: Intake) -> Plan {
   prove line.size == before.size
     and every at, party in line { party.application.id == before[at].application.id }
 
-  prove has_one_each(line, watched)
-    == has_one_each(before, watching(book, office, intake.replies, intake.date))
+  prove has_unique_ids(line, watched)
+    == has_unique_ids(before, watching(book, office, intake.replies, intake.date))
   refuse_repeated_ids(line, watched)
   for application in intake.applicants {
     if office.minutes_for(application.people.size) > longest_shift {
@@ -374,16 +376,16 @@ fn share_out(office: Office, now: When, line: [Party], watched: [Watch]) -> Plan
     invariant marks_offers(office, now.date, line, planned.parties)
     invariant planned.turns_away_fairly(line, at)
     invariant every i, party in planned.parties {
-      has_gained_nothing(line[i], party) or i < at and is_rescued(office, now, line[i], party)
+      has_gained_nothing(line[i], party) or i < at and is_placed(office, now, line[i], party)
     }
 
     invariant every later in at..line.size {
       every slot: Slot {
-        if holds(planned.parties[later], slot) { holds(line[later], slot) }
+        if has_slot(planned.parties[later], slot) { has_slot(line[later], slot) }
       }
     }
 
-    planned.give_urgent_time(at)
+    planned.place_emergency(at)
   }
 
   // This comes after every emergency has had its turn, so it can't cost any of them a slot.
@@ -431,7 +433,7 @@ pub fn Plan.book(self) -> Book {
   claim result.parties.size == @parties.size and every at, party in result.parties {
     identical(party, Party { ..@parties[at], service: party.service })
       and party.service
-        == if party.application.travel_date is none and not has_started(party, @now) {
+        == if party.application.travel_date is none and not has_begun(party, @now) {
           none
         } else {
           service_due(@office, @now, @parties[at])
@@ -445,7 +447,7 @@ pub fn Plan.book(self) -> Book {
 // A traveler is urgent if waiting for a day beyond the policy's `urgent_days` would be too late.
 // Others can't use the reserve, or trips that are months away would drain it.
 pub fn Plan.is_urgent(self, party: Party) -> Bool {
-  claim result == is_emergency(@office, @now.date, party.application)
+  claim result == is_urgent(@office, @now.date, party.application)
 
   travel = party.application.travel_date else return false
   minutes = @office.minutes_for(party.application.people.size)
@@ -527,7 +529,7 @@ fn carried_over(
   claim if succeeds {
     every was in parties {
       if replies.get(was.application.id) is some(:expedite) {
-        has_been_seen(was, now)
+        may_ask_to_expedite(was, now)
           and (was.appointment?.slot.date != now.date or service_due(office, now, was) == :standard)
       }
     }
@@ -576,7 +578,7 @@ fn still_watched(book: Book, replies: Map<Id, Reply>, today: Date, office: Offic
   claim if succeeds { result == watching(book, office, replies, today) }
   claim if fails refusal { is_about_watch(refusal, book, office, replies, today) }
   claim if succeeds {
-    every was in book.watched { is_taken(was, replies.get(was.id)) }
+    every was in book.watched { watch_takes_reply(was, replies.get(was.id)) }
   }
 
   claim if succeeds {
@@ -589,14 +591,15 @@ fn still_watched(book: Book, replies: Map<Id, Reply>, today: Date, office: Offic
 
   var watched = List<Watch>()
   for at, watch in book.watched {
-    invariant watched == continued(book.watched[..at], replies, today)
+    invariant watched == kept_watches(book.watched[..at], replies, today)
 
     watched.push(watch.after_reply(replies.get(watch.id), today) else continue)
   }
 
   for at, party in book.parties {
     invariant watched
-      == continued(book.watched, replies, today) + begun(office, book.parties[..at], replies, today)
+      == kept_watches(book.watched, replies, today)
+        + new_watches(office, book.parties[..at], replies, today)
 
     watched.push(Watch.begin(party, replies.get(party.id()), today, office) else continue)
   }
@@ -605,7 +608,7 @@ fn still_watched(book: Book, replies: Map<Id, Reply>, today: Date, office: Offic
 }
 
 fn refuse_repeated_ids(line: [Party], watched: [Watch]) {
-  claim succeeds == has_one_each(line, watched)
+  claim succeeds == has_unique_ids(line, watched)
   claim if fails refusal { refusal is :id_in_use(_) }
 
   var ids = Set<Text>()
@@ -638,7 +641,7 @@ fn Plan.seat(office: Office, now: When, take line: List<Party>, watched: [Watch]
   claim if succeeds {
     every at, party in result.parties {
       every slot: Slot {
-        if holds(party, slot) { holds((old line)[at], slot) }
+        if has_slot(party, slot) { has_slot((old line)[at], slot) }
       }
     }
   }
@@ -699,11 +702,11 @@ fn Plan.withdraw_spent_offers(edit self) {
     invariant @has_withdrawn(old self, at)
 
     offer = @parties[at].offer else continue
-    if offer.is_for_emergency and not @is_in_need(@parties[at]) { @take_back(at, offer.slot) }
+    if offer.is_for_emergency and not @is_emergency(@parties[at]) { @take_back(at, offer.slot) }
   }
 }
 
-fn Plan.give_urgent_time(edit self, at: Size) {
+fn Plan.place_emergency(edit self, at: Size) {
   require at < @parties.size
   claim @only_serves(old self, at)
   claim every slot: Slot {
@@ -720,18 +723,18 @@ fn Plan.give_urgent_time(edit self, at: Size) {
   }
 
   party = @parties[at]
-  if @needs_urgent_time(party) and @last_slot_in_time(party) is some(slot) { @give(at, slot) }
+  if @is_stranded(party) and @last_slot_in_time(party) is some(slot) { @give(at, slot) }
 }
 
-fn Plan.needs_urgent_time(self, party: Party) -> Bool {
+fn Plan.is_stranded(self, party: Party) -> Bool {
   claim result == is_stranded(@office, @now.date, party)
 
-  party.offer is none and @is_in_need(party)
+  party.offer is none and @is_emergency(party)
 }
 
 // Says whether the party is an emergency: urgent, and with no appointment that's in time.
-fn Plan.is_in_need(self, party: Party) -> Bool {
-  claim result == is_in_need(@office, @now.date, party)
+fn Plan.is_emergency(self, party: Party) -> Bool {
+  claim result == is_emergency(@office, @now.date, party)
 
   not party.is_served(@office.production) and @is_urgent(party)
 }
@@ -795,7 +798,7 @@ fn Plan.move_tight_slots(edit self, line: [Party]) {
   for at, party in @parties {
     invariant lists_stranded(@office, @now.date, @parties, at, stranded)
 
-    if @needs_urgent_time(party) { stranded.push(at) }
+    if @is_stranded(party) { stranded.push(at) }
   }
 
   for at in 0..line.size {
@@ -815,7 +818,7 @@ fn Plan.move_tight_slots(edit self, line: [Party]) {
 
     @take_back(at, given)
     @give(at, safer)
-    prove is_rescued(@office, @now, line[at], @parties[at])
+    prove is_placed(@office, @now, line[at], @parties[at])
     prove every slot: Slot {
       if is_given(line[at], @parties[at], slot) { slot == safer }
     }
@@ -839,16 +842,16 @@ fn Plan.move_tight_slots(edit self, line: [Party]) {
 // If the day `given` is tight, returns a slot on the last safe day with room. Failing that, it's on
 // the first day with room, if the passports would arrive sooner.
 fn Plan.safer_slot(self, party: Party, given: Date) -> Slot? {
-  proved require is_early_enough(@office, party.application, given)
+  proved require is_in_time(@office, party.application, given)
   claim if result is some(slot) {
     @now.date < slot.date < given
       and suits(@office, party.application, slot)
       and @calendar.is_free(slot)
   }
 
-  claim if is_safe_day(@office, party.application, given) { result is none }
+  claim if is_safe(@office, party.application, given) { result is none }
   claim every wanted: Slot {
-    if not is_safe_day(@office, party.application, given) and @is_safe_choice(party, wanted) {
+    if not is_safe(@office, party.application, given) and @is_safe_choice(party, wanted) {
       result is some(slot) and @is_safe_choice(party, slot) and wanted.date <= slot.date
     }
   }
@@ -889,7 +892,8 @@ fn Plan.safer_slot(self, party: Party, given: Date) -> Slot? {
   last_safe
 }
 
-// Undoes `give`.
+// Frees the party's offer, or else its appointment. A move does that to a slot that was given in
+// this run, and a withdrawal to an earlier run's offer.
 fn Plan.take_back(edit self, at: Size, slot: Slot) {
   proved require at < @parties.size
     and is_to_come(slot, @now)
@@ -913,16 +917,16 @@ fn Plan.take_back(edit self, at: Size, slot: Slot) {
   }
 
   prove every other: Slot {
-    @calendar.covers(other) == (other.date >= @now.date and is_staffed(@office, other))
+    @calendar.covers(other) == (other.date >= @now.date and is_covered(@office, other))
   }
 
-  @calendar.release(slot)
+  @calendar.vacate(slot)
   edit party = @parties[at]
   if party.offer is none { party.appointment = none } else { party.offer = none }
 }
 
-// Tries the emergencies that got nothing again, and returns those who still have nothing. This runs
-// after every move, so it searches only for those who could use the day that has gained room.
+// Tries the stranded again, and returns those who still are. This runs after every move, so it
+// searches only for those who could use the day that has gained room.
 fn Plan.try_again(edit self, stranded: [Size], freed: Date) -> List<Size> {
   proved require lists_stranded(@office, @now.date, @parties, @parties.size, stranded)
   proved require every at in 0..@parties.size { @has_no_room_for(@parties[at], freed) }
@@ -1062,7 +1066,7 @@ fn Plan.give(edit self, at: Size, slot: Slot) {
 
   claim if (old @calendar).can_spare(slot) { @calendar.releases_no_more_than(old @calendar) }
 
-  is_for_emergency = @is_in_need(@parties[at])
+  is_for_emergency = @is_emergency(@parties[at])
   if not @calendar.occupy(slot) { panic("a slot that was just found is free") }
   today = @now.date
   edit party = @parties[at]

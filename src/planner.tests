@@ -50,7 +50,7 @@ fn with_standard_days(days: u16) -> Office {
 }
 
 // Ann is booked for the 20th, travels on the 10th, and has been offered all of the 7th.
-fn book_with_rescue() -> Book {
+fn book_with_emergency_offer() -> Book {
   var book = Book.empty()
   book.run(office([20]), 3, [applicant("ann", 4)])
   book.run(office([7, 20], reserve: 4), 5, replies: [("ann", travels_on(10))])
@@ -533,7 +533,7 @@ test "an offer that's too late for the new trip gives way to one that's in time"
 }
 
 test "an offer is withdrawn if a later day opens, and its party is no longer urgent" {
-  var book = book_with_rescue()
+  var book = book_with_emergency_offer()
   book.run(office([7, 20], reserve: 4), 5, replies: [("ann", travels_on(15))])
   expect book.offered("ann") == slot(7, "09:00", "10:00")
   book.run(office([7, 12, 20], reserve: 4), 5)
@@ -542,14 +542,14 @@ test "an offer is withdrawn if a later day opens, and its party is no longer urg
 }
 
 test "a withdrawn slot that isn't held is shared again, in the order of the line" {
-  var book = book_with_rescue()
+  var book = book_with_emergency_offer()
   book.run(office([7, 20]), 6, replies: [("ann", travels_on(40))])
   expect book.party("ann").offer
     == Offer { slot: slot(7, "09:00", "10:00"), made_on: jan(6), answer_by: jan(7) }
 }
 
 test "an offer that lapses in the run that ends the emergency still counts as lapsed" {
-  var book = book_with_rescue()
+  var book = book_with_emergency_offer()
   book.run(office([7, 10, 20]), 7, replies: [("ann", travels_on(40))], time: "12:00")
   expect book.offered("ann") is none and not book.party("ann").application.wants_earlier
 }

@@ -11,7 +11,7 @@ spec fn carries(
 ) -> Bool {
   line.size == stayers.size and every at, was in stayers {
     honors(office, was, replies.get(was.application.id), now, line[at]) and every slot: Slot {
-      if holds(line[at], slot) { holds(was, slot) }
+      if has_slot(line[at], slot) { has_slot(was, slot) }
     }
   }
 }
@@ -44,18 +44,18 @@ spec fn is_seated(
   calendar.follows(office, today)
     and (every slot: Slot {
       calendar.is_free(slot)
-        == (slot.date >= today and is_staffed(office, slot) and every at, party in line {
+        == (slot.date >= today and is_covered(office, slot) and every at, party in line {
           not (at < booked and clash(party.appointment?.slot, slot))
             and not (at < offered and clash(party.offer?.slot, slot))
         })
     })
     and every at, party in line {
       (if at < booked and party.appointment is some(held) {
-        is_staffed(office, held.slot)
+        is_covered(office, held.slot)
           and every i in 0..at { not clash(line[i].appointment?.slot, held.slot) }
       })
         and if at < offered and party.offer is some(offer) {
-          is_staffed(office, offer.slot) and every i, other in line {
+          is_covered(office, offer.slot) and every i, other in line {
             not clash(other.appointment?.slot, offer.slot)
               and not (i < at and clash(other.offer?.slot, offer.slot))
           }
@@ -92,7 +92,7 @@ spec fn Plan.only_serves(self, earlier: Plan, at: Size) -> Bool {
     and gains(@office, earlier.parties[at], @parties[at])
     and is_timely(@now, earlier.parties[at], @parties[at])
     and (if earlier.parties[at].offer is none and @parties[at].offer is some(offer) {
-      offer.is_for_emergency == is_in_need(@office, @now.date, @parties[at])
+      offer.is_for_emergency == is_emergency(@office, @now.date, @parties[at])
     })
     and (earlier.parties[at].offer is none or identical(@parties[at], earlier.parties[at]))
     and (every slot: Slot {
@@ -112,7 +112,7 @@ spec fn keeps_offers(office: Office, today: Date, before: [Party], after: [Party
     and if has_no_clash(before) {
       every at, was in before {
         if was.offer is some(offer)
-            and is_staffed(office, offer.slot)
+            and is_covered(office, offer.slot)
             and not has_spent_offer(office, today, was) {
           after[at].offer == offer
         }
@@ -135,7 +135,7 @@ spec fn Plan.has_withdrawn(self, earlier: Plan, count: Int) -> Bool {
 spec fn Plan.has_placed_emergencies(self, line: [Party]) -> Bool {
   @parties.size == line.size
     and (every at, party in @parties {
-      (has_gained_nothing(line[at], party) or is_rescued(@office, @now, line[at], party))
+      (has_gained_nothing(line[at], party) or is_placed(@office, @now, line[at], party))
         and @has_no_room_for(party, none)
     })
     and keeps_offers(@office, @now.date, line, @parties)
@@ -152,16 +152,16 @@ spec fn has_gained_nothing(was: Party, party: Party) -> Bool {
 }
 
 // Says that an emergency with no appointment that's in time has been given one slot that suits it.
-spec fn is_rescued(office: Office, now: When, was: Party, party: Party) -> Bool {
+spec fn is_placed(office: Office, now: When, was: Party, party: Party) -> Bool {
   identical(party.application, was.application)
     and identical(party.rebookings, was.rebookings)
     and party.service == was.service
-    and is_emergency(office, now.date, party.application)
+    and is_urgent(office, now.date, party.application)
     and match (was.appointment, party.appointment, party.offer) {
       (none, some(held), none) =>
         suits(office, party.application, held.slot) and is_to_come(held.slot, now)
       (some(held), some(kept), some(offer)) => kept == held
-        and not is_early_enough(office, party.application, held.slot.date)
+        and not is_in_time(office, party.application, held.slot.date)
         and suits(office, party.application, offer.slot)
         and is_to_come(offer.slot, now)
         and offer.slot.date < held.slot.date
@@ -200,13 +200,13 @@ spec fn Plan.is_safe_choice(self, party: Party, slot: Slot) -> Bool {
   slot.date > @now.date
     and @calendar.is_free(slot)
     and suits(@office, party.application, slot)
-    and is_safe_day(@office, party.application, slot.date)
+    and is_safe(@office, party.application, slot.date)
 }
 
 spec fn serves_stranded(office: Office, now: When, before: [Party], after: [Party]) -> Bool {
   after.size == before.size and every at, party in after {
     identical(party, before[at])
-      or is_stranded(office, now.date, before[at]) and is_rescued(office, now, before[at], party)
+      or is_stranded(office, now.date, before[at]) and is_placed(office, now, before[at], party)
   }
 }
 

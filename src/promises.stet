@@ -1,6 +1,6 @@
 // The terms in which `planner.plan` states what it promises applicants. Only claims use them.
 import time { Date }
-import ./offices { Office, has_shift_of, is_open, is_staffed, needs_express }
+import ./offices { Office, has_shift_of, is_open, is_covered, needs_express }
 import ./parties { Application, Book, Id, Party, Rebooking, Reply }
 import ./production { Production, Service, can_finish, can_finish_early }
 import ./slots { Slot, When }
@@ -40,16 +40,18 @@ pub spec fn honors(office: Office, was: Party, reply: Reply?, now: When, party: 
         }
       else => was.appointment is none or party.appointment == was.appointment
     }
-    and if keeps_begun(was, reply, now) { party.service == fixed_service(office, was, reply, now) }
+    and if keeps_begun_appointment(was, reply, now) {
+      party.service == fixed_service(office, was, reply, now)
+    }
 }
 
-pub spec fn has_started(party: Party, now: When) -> Bool {
+pub spec fn has_begun(party: Party, now: When) -> Bool {
   party.appointment is some(held) and not is_to_come(held.slot, now)
 }
 
 // Says that the party's appointment has begun, and that its reply doesn't ask for another.
-pub spec fn keeps_begun(was: Party, reply: Reply?, now: When) -> Bool {
-  has_started(was, now) and reply is not some(:accept(_) | :rebook(_))
+pub spec fn keeps_begun_appointment(was: Party, reply: Reply?, now: When) -> Bool {
+  has_begun(was, now) and reply is not some(:accept(_) | :rebook(_))
 }
 
 // The service that such an appointment has once the reply is taken.
@@ -60,7 +62,7 @@ pub spec fn fixed_service(office: Office, was: Party, reply: Reply?, now: When) 
 // The service of a party's appointment. Once that has begun, it's the one that the book records.
 pub spec fn service_due(office: Office, now: When, party: Party) -> Service? {
   named = service_named(office, (try party.appointment).slot.date, party.application.travel_date)
-  if has_started(party, now) { party.service else named } else { named }
+  if has_begun(party, now) { party.service else named } else { named }
 }
 
 pub spec fn service_named(office: Office, seen: Date, travel_date: Date?) -> Service {
@@ -107,7 +109,7 @@ pub spec fn turns_down(office: Office, was: Party, reply: Reply?, now: When, dat
 
 // Says that the party's appointment hasn't begun, and that the shifts still cover it.
 pub spec fn could_keep(office: Office, party: Party, now: When) -> Bool {
-  party.appointment is some(held) and is_to_come(held.slot, now) and is_staffed(office, held.slot)
+  party.appointment is some(held) and is_to_come(held.slot, now) and is_covered(office, held.slot)
 }
 
 // Says that a run with this reply, at this time, can't end or move the party's appointment.
@@ -120,7 +122,7 @@ pub spec fn is_settled(party: Party, reply: Reply?, now: When) -> Bool {
   }
 }
 
-pub spec fn holds(party: Party, slot: Slot) -> Bool {
+pub spec fn has_slot(party: Party, slot: Slot) -> Bool {
   party.appointment?.slot == slot or party.offer?.slot == slot
 }
 
@@ -145,10 +147,10 @@ pub spec fn clash(first: Slot?, second: Slot?) -> Bool {
   first is some(one) and second is some(other) and one.overlaps(other)
 }
 
-pub spec fn are_staffed(office: Office, parties: [Party]) -> Bool {
+pub spec fn are_covered(office: Office, parties: [Party]) -> Bool {
   every party in parties {
-    (if party.appointment is some(held) { is_staffed(office, held.slot) })
-      and if party.offer is some(offer) { is_staffed(office, offer.slot) }
+    (if party.appointment is some(held) { is_covered(office, held.slot) })
+      and if party.offer is some(offer) { is_covered(office, offer.slot) }
   }
 }
 
@@ -158,7 +160,7 @@ pub spec fn is_to_come(slot: Slot, now: When) -> Bool {
 
 // Says that what the party has gained is still to come, and that a new offer is of an earlier day.
 pub spec fn is_timely(now: When, was: Party, party: Party) -> Bool {
-  (if party.appointment is some(held) { holds(was, held.slot) or is_to_come(held.slot, now) })
+  (if party.appointment is some(held) { has_slot(was, held.slot) or is_to_come(held.slot, now) })
     and if party.offer is some(offer) and was.offer != offer {
       is_to_come(offer.slot, now)
         and party.appointment is some(held)
@@ -179,7 +181,7 @@ pub spec fn is_standing(production: Production, now: When, was: Party, reply: Re
 
 // Says that a slot could be given out: it's inside a shift, hasn't begun, and is nobody's.
 pub spec fn is_vacant(office: Office, now: When, parties: [Party], slot: Slot) -> Bool {
-  is_staffed(office, slot)
+  is_covered(office, slot)
     and is_to_come(slot, now)
     and every party in parties { not blocks(party, slot) }
 }
@@ -188,22 +190,22 @@ pub spec fn is_vacant(office: Office, now: When, parties: [Party], slot: Slot) -
 pub spec fn suits(office: Office, application: Application, slot: Slot) -> Bool {
   slot.end.minute - slot.start.minute == application.people.size * office.policy.minutes_per_person
     and not application.cannot_come.has(slot.date)
-    and is_early_enough(office, application, slot.date)
+    and is_in_time(office, application, slot.date)
 }
 
-pub spec fn is_early_enough(office: Office, application: Application, seen: Date) -> Bool {
+pub spec fn is_in_time(office: Office, application: Application, seen: Date) -> Bool {
   travel = application.travel_date else return true
   can_finish(office.production, :express, seen, travel)
 }
 
-pub spec fn is_safe_day(office: Office, application: Application, seen: Date) -> Bool {
+pub spec fn is_safe(office: Office, application: Application, seen: Date) -> Bool {
   travel = application.travel_date else return true
   can_finish_early(office.production, :express, seen, travel, office.policy.spare_days)
 }
 
 // Says that a traveler has to be seen within `urgent_days`: each later day on which they could be
 // seen would be too late.
-pub spec fn is_emergency(office: Office, today: Date, application: Application) -> Bool {
+pub spec fn is_urgent(office: Office, today: Date, application: Application) -> Bool {
   opaque
   travel = application.travel_date else return false
   every date: Date {
@@ -230,7 +232,7 @@ pub spec fn could_attend(office: Office, application: Application, date: Date) -
 // Says that a run gave the party this slot. An offer that ends and is made again counts.
 pub spec fn is_given(was: Party, party: Party, slot: Slot) -> Bool {
   opaque
-  holds(party, slot) and not holds(was, slot)
+  has_slot(party, slot) and not has_slot(was, slot)
     or party.offer is some(offer) and offer.slot == slot and was.offer != offer
 }
 
@@ -244,10 +246,10 @@ pub spec fn gets_in_turn(
   slot: Slot,
 ) -> Bool {
   is_given(was, party, slot)
-    and (not is_emergency(office, today, party.application)
+    and (not is_urgent(office, today, party.application)
       or party.appointment is some(held)
         and held.slot != slot
-        and is_early_enough(office, party.application, held.slot.date))
+        and is_in_time(office, party.application, held.slot.date))
 }
 
 // Says that the party, as a run leaves it, should rather have had this slot: it suits them, and
@@ -267,26 +269,27 @@ pub spec fn would_prefer(
         slot.date < offer.slot.date and gets_in_turn(office, today, was, party, offer.slot)
       (some(held), none) => slot.date < held.slot.date
         and (party.application.wants_earlier
-          or not is_early_enough(office, party.application, held.slot.date)
+          or not is_in_time(office, party.application, held.slot.date)
           or gets_in_turn(office, today, was, party, held.slot))
       (none, none) => true
     }
 }
 
-// Says that a traveler is urgent, and has no appointment that's in time.
-pub spec fn is_in_need(office: Office, today: Date, party: Party) -> Bool {
-  is_emergency(office, today, party.application)
+// An emergency is an urgent traveler with no appointment that's in time.
+pub spec fn is_emergency(office: Office, today: Date, party: Party) -> Bool {
+  is_urgent(office, today, party.application)
     and not (party.appointment is some(held)
-      and is_early_enough(office, party.application, held.slot.date))
+      and is_in_time(office, party.application, held.slot.date))
 }
 
+// It's stranded if it has no offer either.
 pub spec fn is_stranded(office: Office, today: Date, party: Party) -> Bool {
-  party.offer is none and is_in_need(office, today, party)
+  party.offer is none and is_emergency(office, today, party)
 }
 
 // Says that the party has an offer that was made to it as an emergency, and is no longer one.
 pub spec fn has_spent_offer(office: Office, today: Date, party: Party) -> Bool {
-  party.offer is some(offer) and offer.is_for_emergency and not is_in_need(office, today, party)
+  party.offer is some(offer) and offer.is_for_emergency and not is_emergency(office, today, party)
 }
 
 // Says that no offer is spent, and that each one that's new or changed is marked as an emergency's
@@ -295,23 +298,20 @@ pub spec fn marks_offers(office: Office, today: Date, before: [Party], after: [P
   after.size == before.size and every at, party in after {
     not has_spent_offer(office, today, party)
       and if party.offer is some(offer) and before[at].offer != offer {
-        offer.is_for_emergency == is_in_need(office, today, party)
+        offer.is_for_emergency == is_emergency(office, today, party)
       }
   }
 }
 
-pub spec fn has_distinct_ids(parties: [Party]) -> Bool {
-  every i in 0..parties.size {
-    every j in 0..i { parties[i].application.id != parties[j].application.id }
-  }
-}
-
 // Says that no id is used twice, in the line or among the watches.
-pub spec fn has_one_each(parties: [Party], watched: [Watch]) -> Bool {
-  has_distinct_ids(parties) and every at, watch in watched {
-    (every party in parties { party.application.id != watch.id })
-      and every i in 0..at { watched[i].id != watch.id }
-  }
+pub spec fn has_unique_ids(parties: [Party], watched: [Watch]) -> Bool {
+  (every i in 0..parties.size {
+    every j in 0..i { parties[i].application.id != parties[j].application.id }
+  })
+    and every at, watch in watched {
+      (every party in parties { party.application.id != watch.id })
+        and every i in 0..at { watched[i].id != watch.id }
+    }
 }
 
 // Says that a watched party's passports arrive before this date.
@@ -321,7 +321,7 @@ pub spec fn arrives_before(production: Production, watch: Watch, date: Date) -> 
 }
 
 // Says that they'd still be in time if they arrived the policy's days to spare later.
-pub spec fn arrives_early(office: Office, watch: Watch) -> Bool {
+pub spec fn arrives_safely(office: Office, watch: Watch) -> Bool {
   (production, spare_days) = (office.production, office.policy.spare_days)
   can_finish_early(production, watch.ordered, watch.seen, watch.travel_date, spare_days)
     or watch.expedited_on is some(day)
@@ -346,7 +346,7 @@ pub spec fn first_watch(office: Office, was: Party, reply: Reply?, today: Date) 
 }
 
 // A party that rebooks stays in line, and isn't watched.
-pub spec fn answered(watch: Watch?, reply: Reply?, today: Date) -> Watch? {
+pub spec fn watch_after_reply(watch: Watch?, reply: Reply?, today: Date) -> Watch? {
   was = try watch
   match reply {
     some(:cancel) | some(:accept(_)) | some(:rebook(_)) => none
@@ -360,16 +360,16 @@ pub spec fn answered(watch: Watch?, reply: Reply?, today: Date) -> Watch? {
 // are dropped.
 pub spec fn watching(book: Book, office: Office, replies: Map<Id, Reply>, today: Date) -> [Watch] {
   opaque
-  (continued(book.watched, replies, today) + begun(office, book.parties, replies, today)).filter(
-    watch => watch.travel_date >= today
-  )
+  (
+    kept_watches(book.watched, replies, today) + new_watches(office, book.parties, replies, today)
+  ).filter(watch => watch.travel_date >= today)
 }
 
-pub spec fn continued(watched: [Watch], replies: Map<Id, Reply>, today: Date) -> [Watch] {
-  watched.filter_map(was => answered(was, replies.get(was.id), today))
+pub spec fn kept_watches(watched: [Watch], replies: Map<Id, Reply>, today: Date) -> [Watch] {
+  watched.filter_map(was => watch_after_reply(was, replies.get(was.id), today))
 }
 
-pub spec fn begun(
+pub spec fn new_watches(
   office: Office,
   parties: [Party],
   replies: Map<Id, Reply>,
@@ -377,6 +377,6 @@ pub spec fn begun(
 ) -> [Watch] {
   parties.filter_map(was => {
     reply = replies.get(was.application.id)
-    answered(first_watch(office, was, reply, today), reply, today)
+    watch_after_reply(first_watch(office, was, reply, today), reply, today)
   })
 }

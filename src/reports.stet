@@ -6,8 +6,8 @@ import ./parties { Party }
 import ./planner { Plan }
 import ./production { Production, Service, can_finish, can_finish_early }
 import ./promises {
-  arrives_before, arrives_early, has_started, is_early_enough, is_emergency, is_on_express,
-  is_to_come, service_due,
+  arrives_before, arrives_safely, has_begun, is_in_time, is_urgent, is_on_express, is_to_come,
+  service_due,
 }
 import ./slots { Slot, When }
 import ./watches { Watch }
@@ -164,21 +164,21 @@ pub spec fn has_right_service(office: Office, now: When, entry: Booking) -> Bool
 }
 
 pub spec fn is_waiting(plan: Plan, party: Party) -> Bool {
-  party.appointment is none and not is_emergency(plan.office, plan.now.date, party.application)
+  party.appointment is none and not is_urgent(plan.office, plan.now.date, party.application)
 }
 
 // Says that a traveler's appointment is too late, or that they're urgent and have none.
-pub spec fn is_at_risk(plan: Plan, party: Party) -> Bool {
+pub spec fn is_not_in_time(plan: Plan, party: Party) -> Bool {
   party.application.travel_date is not none and match party.appointment {
-    some(held) => not is_early_enough(plan.office, party.application, held.slot.date)
-      or has_to_expedite(plan, party)
-    none => is_emergency(plan.office, plan.now.date, party.application)
+    some(held) =>
+      not is_in_time(plan.office, party.application, held.slot.date) or must_expedite(plan, party)
+    none => is_urgent(plan.office, plan.now.date, party.application)
   }
 }
 
 // Says that an appointment has begun on standard, and that only express would be in time.
-pub spec fn has_to_expedite(plan: Plan, party: Party) -> Bool {
-  has_started(party, plan.now)
+pub spec fn must_expedite(plan: Plan, party: Party) -> Bool {
+  has_begun(party, plan.now)
     and service_due(plan.office, plan.now, party) == :standard
     and party.appointment is some(held)
     and party.application.travel_date is some(travel)
@@ -194,11 +194,11 @@ pub spec fn shows_offer(plan: Plan, party: Party, entry: EarlierOffer) -> Bool {
     and entry.is_new == (offer.made_on == plan.now.date)
 }
 
-pub spec fn shows_risk(plan: Plan, party: Party, entry: NotInTime) -> Bool {
-  today_would_do = is_early_enough(plan.office, party.application, plan.now.date)
+pub spec fn shows_not_in_time(plan: Plan, party: Party, entry: NotInTime) -> Bool {
+  today_would_do = is_in_time(plan.office, party.application, plan.now.date)
   entry.id == party.application.id
     and party.application.travel_date == entry.travel_date
-    and (entry.reason is :must_expedite) == has_to_expedite(plan, party)
+    and (entry.reason is :must_expedite) == must_expedite(plan, party)
     and match entry.reason {
       :must_accept_offer => party.offer is not none
       :no_room => party.offer is none and today_would_do
@@ -210,11 +210,11 @@ pub spec fn shows_risk(plan: Plan, party: Party, entry: NotInTime) -> Bool {
 
 pub spec fn lists_the_late(plan: Plan, watched: [Watched], listed: [NotInTime]) -> Bool {
   opaque
-  at_risk = plan.parties.filter(party => is_at_risk(plan, party))
+  in_line = plan.parties.filter(party => is_not_in_time(plan, party))
   late = watched.filter(entry => entry.timing is :too_late)
-  listed.size == at_risk.size + late.size
-    and (every at, party in at_risk { shows_risk(plan, party, listed[at]) })
-    and every at, entry in late { shows_delay(plan, entry, listed[at_risk.size + at]) }
+  listed.size == in_line.size + late.size
+    and (every at, party in in_line { shows_not_in_time(plan, party, listed[at]) })
+    and every at, entry in late { shows_delay(plan, entry, listed[in_line.size + at]) }
 }
 
 pub spec fn shows_delay(plan: Plan, late: Watched, entry: NotInTime) -> Bool {
@@ -250,8 +250,8 @@ pub spec fn shows_watch(office: Office, watch: Watch, entry: Watched) -> Bool {
         == arrives_before(office.production, watch, date)
     })
     and match entry.timing {
-      :in_time => is_in_time and arrives_early(office, watch)
-      :tight => is_in_time and not arrives_early(office, watch)
+      :in_time => is_in_time and arrives_safely(office, watch)
+      :tight => is_in_time and not arrives_safely(office, watch)
       :too_late => not is_in_time
       :no_trip => false
     }
@@ -371,8 +371,8 @@ fn late_list(plan: Plan, watched: [Watched]) -> List<NotInTime> {
 }
 
 fn not_in_time(plan: Plan, party: Party) -> NotInTime? {
-  claim (result is not none) == is_at_risk(plan, party)
-  claim if result is some(entry) { shows_risk(plan, party, entry) }
+  claim (result is not none) == is_not_in_time(plan, party)
+  claim if result is some(entry) { shows_not_in_time(plan, party, entry) }
 
   production = plan.office.production
   travel_date = try party.application.travel_date

@@ -95,7 +95,7 @@ fn draw_replies(edit rng: Rng, book: Book, edit intake: Intake) {
 fn expect_no_harm(planned: Plan, model: Model) {
   held = slots_held(planned.parties)
   for at, slot in held {
-    expect model.is_staffed(slot)
+    expect model.is_covered(slot)
     for other in held[..at] {
       expect other.date != slot.date
         or other.counter != slot.counter
@@ -116,18 +116,18 @@ fn expect_no_harm(planned: Plan, model: Model) {
 }
 
 // By id, the slots that are on offer because their parties were emergencies.
-type Rescues = Map<Text, Slot>
+type Offers = Map<Text, Slot>
 
 // However many runs later a party stops being an emergency, and whatever the cause, it can have its
 // slot on offer only if anyone could: after today, and with the whole reserve left beside it.
-fn expect_held_time_for_emergencies(book: Book, model: Model, edit rescues: Rescues) {
+fn expect_held_time_for_emergencies(book: Book, model: Model, edit offers: Offers) {
   older = book.parties.filter_map(party => (party.application.id, try party.offer))
   for party in model.line {
-    rescue = rescues.swap_remove(party.id())
+    earlier = offers.swap_remove(party.id())
     offer = party.offer else continue
-    if older.has((party.application.id, offer)) and rescue != offer.slot { continue }
+    if older.has((party.application.id, offer)) and earlier != offer.slot { continue }
     if model.is_emergency(party) {
-      rescues[party.id()] = offer.slot
+      offers[party.id()] = offer.slot
     } else {
       expect offer.slot.date > model.intake.date and model.has_whole_reserve(offer.slot.date)
     }
@@ -200,15 +200,15 @@ fn with_rebookings(book: Book, take intake: Intake, displaced: [Text]) -> Intake
 
 // Runs the library and the model, and returns the next book. If both refuse the run, the desk
 // mends the intake and tries again.
-fn compare(book: Book, hours: Office, intake: Intake, edit rescues: Rescues) -> Book {
+fn compare(book: Book, hours: Office, intake: Intake, edit offers: Offers) -> Book {
   if unconfirmed_skip(book, intake) is some(date) {
     expect plan(book, hours, intake) fails Refusal.skips_appointments(date)
-    return compare(book, hours, Intake { ..intake, skip_to: intake.date }, edit rescues)
+    return compare(book, hours, Intake { ..intake, skip_to: intake.date }, edit offers)
   }
 
   model = model_of(book, hours, intake) catch Displaced { ids } {
     expect plan(book, hours, intake) fails Refusal.no_counter_for(ids)
-    return compare(book, hours, with_rebookings(book, intake, ids), edit rescues)
+    return compare(book, hours, with_rebookings(book, intake, ids), edit offers)
   }
 
   planned = plan(book, hours, intake)
@@ -231,7 +231,7 @@ fn compare(book: Book, hours: Office, intake: Intake, edit rescues: Rescues) -> 
   }
 
   expect_no_harm(planned, model)
-  expect_held_time_for_emergencies(book, model, edit rescues)
+  expect_held_time_for_emergencies(book, model, edit offers)
   expect_spare_days_strand_nobody(book, intake, planned)
   expect_time_to_answer(book, planned, model)
   expect_newcomers_take_nothing(book, intake, planned)
@@ -244,7 +244,7 @@ test "a season agrees with the model" {
   set_time_limit(120s)
   seed = each(0..24)
   spare_days = u16(each(0, 1 + seed % 3))
-  var rng = random.new(u64(seed)), book = Book.empty(), rescues = Rescues(), today = 4, minute = 0
+  var rng = random.new(u64(seed)), book = Book.empty(), offers = Offers(), today = 4, minute = 0
   for run in 0..30 {
     var intake = Intake { date: jan(today), time: ClockTime { minute } }
     draw_replies(edit rng, book, edit intake)
@@ -255,7 +255,7 @@ test "a season agrees with the model" {
 
     var hours = drawn_office(edit rng, today, if seed % 2 == 0 { 15 } else { 20 })
     hours.policy.spare_days = spare_days
-    book = compare(book, hours, intake, edit rescues)
+    book = compare(book, hours, intake, edit offers)
 
     // Some days have a second run, and some have none.
     days_on = if minute == 0 and rng.below(4) == 0 { 0 } else { 1 + rng.below(6) / 5 }
@@ -309,7 +309,7 @@ fn odd_office(edit rng: Rng, take shifts: List<Shift>) -> Office {
 
 test "an odd office agrees with the model" (seed: u64) {
   set_time_limit(120s)
-  var rng = random.new(seed), book = Book.empty(), rescues = Rescues()
+  var rng = random.new(seed), book = Book.empty(), offers = Offers()
   shifts = odd_shifts(edit rng)
   var hours = odd_office(edit rng, shifts)
   for today in 4..16 {
@@ -321,14 +321,14 @@ test "an odd office agrees with the model" (seed: u64) {
       intake.applicants.push(drawn_application(edit rng, "{today}.{n}", today))
     }
 
-    book = compare(book, hours, intake, edit rescues)
+    book = compare(book, hours, intake, edit offers)
   }
 }
 
 // There are more emergencies than places, so one often gets what another's move has freed.
 test "a rush of emergencies agrees with the model" (seed: u64) {
   set_time_limit(120s)
-  var rng = random.new(seed), book = Book.empty(), rescues = Rescues()
+  var rng = random.new(seed), book = Book.empty(), offers = Offers()
   var hours = office([4, 5, 6, 7, 8, 9], reserve: u32(rng.below(9)))
   hours.shifts.push(shift([5, 7, 8], "09:00", "09:30", "B"))
   hours.production.weekend = [Weekday.all[rng.below(7)]]
@@ -342,7 +342,7 @@ test "a rush of emergencies agrees with the model" (seed: u64) {
       })
     }
 
-    book = compare(book, hours, intake, edit rescues)
+    book = compare(book, hours, intake, edit offers)
     hours.production.express_days += u16(rng.below(2))
   }
 }
@@ -351,10 +351,10 @@ test "a rush of emergencies agrees with the model" (seed: u64) {
 // that parties with offers are often no longer emergencies.
 test "emergencies that come and go agree with the model" (seed: u64) {
   set_time_limit(120s)
-  var rng = random.new(seed), book = Book.empty(), rescues = Rescues()
+  var rng = random.new(seed), book = Book.empty(), offers = Offers()
   applicants = List.filled_by(6, n => drawn_application(edit rng, "{n}", 3))
   first = intake_on(3, applicants)
-  book = compare(book, office([14, 15, 16]), first, edit rescues)
+  book = compare(book, office([14, 15, 16]), first, edit offers)
   for run in 0..10 {
     today = 4 + run / 3
     var hours = office([4, 5, 6, 7, 8, 14, 15, 16], reserve: u32(2 + rng.below(4)))
@@ -375,7 +375,7 @@ test "emergencies that come and go agree with the model" (seed: u64) {
       intake.applicants.push(traveler("e{run}", today + 3 + rng.below(4)))
     }
 
-    book = compare(book, hours, intake, edit rescues)
+    book = compare(book, hours, intake, edit offers)
   }
 }
 

@@ -4,7 +4,7 @@ import ./offices { Office }
 import ./parties { Book, Party, Reply }
 import ./planner { Intake, plan }
 import ./production { Service }
-import ./promises { keeps_begun, staying }
+import ./promises { keeps_begun_appointment, staying }
 import ./reports { report }
 import ./slots { When }
 
@@ -31,7 +31,7 @@ pub fn keeps_services(book: Book, office: Office, intake: Intake) -> ProofOnly<B
 // The service that a party is owed if it keeps an appointment that has begun. A book records none
 // for a party with no trip that was still to be seen, since that's always standard.
 spec fn ordered(was: Party, reply: Reply?, now: When) -> Service? {
-  if not keeps_begun(was, reply, now) { return none }
+  if not keeps_begun_appointment(was, reply, now) { return none }
   if reply is some(:expedite) { return :express }
   if was.service is none and was.application.travel_date is none { :standard } else { was.service }
 }

@@ -1,10 +1,10 @@
 // Travelers who have been seen, and whose trips are still to come.
 import time { Date }
-import ./grounds { is_refused, is_taken }
+import ./grounds { watch_refuses_reply, watch_takes_reply }
 import ./offices { Office }
 import ./parties { Id, Party, Reply }
 import ./production { Production, Service }
-import ./promises { answered, arrives_before, arrives_early, first_watch }
+import ./promises { watch_after_reply, arrives_before, arrives_safely, first_watch }
 import ./refusals { Refusal }
 
 pub data Watch {
@@ -18,7 +18,7 @@ pub data Watch {
 // Returns the watch of a traveler who leaves the line today because their appointment has passed.
 pub fn Watch.begin(party: Party, reply: Reply?, today: Date, office: Office) -> Watch? {
   claim if succeeds {
-    result == answered(first_watch(office, party, reply, today), reply, today)
+    result == watch_after_reply(first_watch(office, party, reply, today), reply, today)
   }
 
   claim fails
@@ -41,10 +41,10 @@ pub fn Watch.begin(party: Party, reply: Reply?, today: Date, office: Office) -> 
 // Returns the watch after the party's reply, or none if it has canceled.
 pub fn Watch.after_reply(take self, reply: Reply?, today: Date) -> Watch? {
   claim if succeeds {
-    result == answered(old self, reply, today) and is_taken(old self, reply)
+    result == watch_after_reply(old self, reply, today) and watch_takes_reply(old self, reply)
   }
 
-  claim if fails refusal { is_refused(refusal, old self, reply) }
+  claim if fails refusal { watch_refuses_reply(refusal, old self, reply) }
 
   match reply {
     none => {}
@@ -79,7 +79,7 @@ pub fn Watch.arrival(self, production: Production) -> Date? {
 }
 
 pub fn Watch.is_safe(self, office: Office) -> Bool {
-  claim result == arrives_early(office, self)
+  claim result == arrives_safely(office, self)
 
   office.is_safe(@ordered, @seen, @travel_date)
     or @expedited_on is some(date) and office.is_safe(:express, date, @travel_date)
