@@ -1,6 +1,8 @@
 // How long it takes to make a passport and deliver it, and so whether an appointment is in time.
 import json { Json }
-import time { Date }
+import time { Date, DayNumber }
+
+const last_day = Date { year: 9999, month: 12, day: 31 }.day_number()
 
 pub type Service = standard | express
 pub type Weekday = monday | tuesday | wednesday | thursday | friday | saturday | sunday
@@ -18,16 +20,13 @@ pub data Production {
 
 pub Production is Json
 
-// The spec's meaning of "in time": the appointment is before the travel date, and the days strictly
-// between the two include enough working days to make the passport and deliver it.
+// The spec's meaning of "in time".
 pub spec fn can_finish(production: Production, service: Service, seen: Date, travel: Date) -> Bool {
-  making = if service is :express { production.express_days } else { production.standard_days }
-  seen.day_number() < travel.day_number()
-    and working_days(production, seen.day_number() + 1, travel.day_number())
-      >= making + production.delivery_days
+  can_finish_early(production, service, seen, travel, 0)
 }
 
-// Says that the passport would still be in time if it arrived this many working days later.
+// Says that the appointment is before the travel date, and that the days strictly between the two
+// include enough working days to make the passport and deliver it, with this many to spare.
 pub spec fn can_finish_early(
   production: Production,
   service: Service,
@@ -43,7 +42,7 @@ pub spec fn can_finish_early(
 
 // Counts the working days from one day number up to, but not including, another.
 pub spec fn working_days(production: Production, from: Int, to: Int) -> Int {
-  range_list(from, to).count(day => time.DayNumber.of(day) is some(n) and production.works_on(n))
+  range_list(from, to).count(day => DayNumber.of(day) is some(n) and production.works_on(n))
 }
 
 // The number that `Date.weekday` gives this day, whatever order Weekday's cases are in.
@@ -59,7 +58,7 @@ pub spec fn weekday_number(day: Weekday) -> Int {
   }
 }
 
-pub fn Production.works_on(self, day: time.DayNumber) -> Bool {
+pub fn Production.works_on(self, day: DayNumber) -> Bool {
   claim result
     == not (@holidays.has(Date.from_day_number(day))
       or any off in @weekend { weekday_number(off) == Date.from_day_number(day).weekday() })
@@ -68,13 +67,34 @@ pub fn Production.works_on(self, day: time.DayNumber) -> Bool {
   not @weekend.has(Weekday.all[date.weekday() - 1]) and not @holidays.has(date)
 }
 
-fn Production.days_for(self, service: Service) -> Int {
+fn Production.days_for(self, service: Service) -> Size {
   making = match service {
     :standard => @standard_days
     :express => @express_days
   }
 
   Int(making) + @delivery_days
+}
+
+// Returns the day that's this many working days after `from`, or none if that's later than `last`.
+fn Production.count_on(self, from: DayNumber, days: Size, last: DayNumber) -> DayNumber? {
+  proved require from <= last
+  claim if result is some(day) { from <= day <= last }
+  claim every end in from + 1..=last + 1 {
+    (working_days(self, from + 1, end) >= days) == (result is some(day) and day < end)
+  }
+
+  var day = from, worked = 0
+  while worked < days {
+    invariant from <= day <= last and worked == working_days(self, from + 1, day + 1)
+    invariant day == from or working_days(self, from + 1, day) < days
+
+    if day == last { return none }
+    day += 1
+    if @works_on(day) { worked += 1 }
+  }
+
+  day
 }
 
 // Returns the day that a passport reaches an applicant who is seen on the given day, or none if
@@ -84,17 +104,7 @@ pub fn Production.arrival(self, service: Service, seen: Date) -> Date? {
     can_finish(self, service, seen, travel) == (result is some(date) and date < travel)
   }
 
-  needed = @days_for(service)
-  var day: time.DayNumber = seen.day_number(), worked = 0
-  while worked < needed {
-    invariant worked == working_days(self, seen.day_number() + 1, day + 1)
-    invariant day == seen.day_number() or working_days(self, seen.day_number() + 1, day) < needed
-
-    day = try time.DayNumber.of(day + 1)
-    if @works_on(day) { worked += 1 }
-  }
-
-  Date.from_day_number(day)
+  Date.from_day_number(try @count_on(seen.day_number(), @days_for(service), last_day))
 }
 
 // Says whether a passport ordered on the day `seen` arrives before the travel date. One that
@@ -116,38 +126,12 @@ pub fn Production.is_safe(
   claim result == can_finish_early(self, service, seen, travel, spare_days)
 
   needed = @days_for(service) + spare_days
-  if time.days_between(seen, travel) <= needed { return false }
-
-  var day: time.DayNumber = seen.day_number(), worked = 0
-  while worked < needed {
-    invariant day < travel.day_number()
-    invariant worked == working_days(self, seen.day_number() + 1, day + 1)
-
-    day += 1
-    if day == travel.day_number() { return false }
-    if @works_on(day) { worked += 1 }
-  }
-
-  true
+  time.days_between(seen, travel) > needed
+    and @count_on(seen.day_number(), needed, travel.day_number() - 1) is not none
 }
 
-// If an appointment would be in time, so would any earlier one.
-pub proof fn sooner_is_in_time(
-  production: Production,
-  service: Service,
-  sooner: Date,
-  later: Date,
-  travel: Date,
-) {
-  about can_finish(production, service, sooner, travel),
-    can_finish(production, service, later, travel)
-  claim if sooner <= later and can_finish(production, service, later, travel) {
-    can_finish(production, service, sooner, travel)
-  }
-}
-
-// And if it would be safe, so would any earlier one.
-pub proof fn sooner_is_safe(
+// If an appointment would be in time, or safe, so would any earlier one.
+pub proof fn sooner_can_finish(
   production: Production,
   service: Service,
   sooner: Date,
