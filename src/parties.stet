@@ -142,6 +142,16 @@ pub fn Party.with_service(self, now: When, office: Office) -> Party {
   Party { ..self, service: if is_recorded { @service_at(now, office) } else { none } }
 }
 
+// Says whether the appointment is in time by express, but has begun with a service that isn't.
+pub fn Party.must_expedite(self, now: When, office: Office) -> Bool {
+  seen = @appointment?.slot.date else return false
+  travel = @application.travel_date else return false
+  @has_begun(now)
+    and @is_served(office.production)
+    and @service_at(now, office) is some(service)
+    and not office.production.is_in_time(service, seen, travel)
+}
+
 // Returns the offer that the party has gained, or else the appointment.
 pub fn Party.gained_since(self, was: Party) -> Slot? {
   if @offer is some(offer) and was.offer != offer { return offer.slot }

@@ -312,33 +312,32 @@ fn booking(party: Party, office: Office, now: When) -> Booking? {
   seen = appointment.slot.date
   travel_date = party.application.travel_date
   service = try party.service_at(now, office)
+  arrives = office.production.arrival(service, seen)
+
+  // Until an appointment has begun, standard is only named where it's safe. That saves counting the
+  // working days again.
+  is_known_safe = service is :standard and not party.has_begun(now)
   Booking {
     id: party.id(),
     people: party.application.people,
     slot: appointment.slot,
     is_new: appointment.booked_on == now.date,
     service,
-    arrives: office.production.arrival(service, seen),
+    arrives,
     travel_date,
-    timing: timing(office, service, seen, travel_date, party.has_begun(now)),
+    timing: timing(
+      arrives,
+      travel_date,
+      travel => is_known_safe or office.is_safe(service, seen, travel),
+    ),
   }
 }
 
-fn timing(
-  office: Office,
-  service: Service,
-  seen: Date,
-  travel_date: Date?,
-  has_begun: Bool,
-) -> Timing {
+// `is_safe` has to count working days, so it's only asked about passports that are in time.
+fn timing(arrives: Date?, travel_date: Date?, is_safe: fn(Date) -> Bool) -> Timing {
   travel = travel_date else return :no_trip
-
-  // Until an appointment has begun, standard production is only named where it's safe.
-  if service is :standard and not has_begun or office.is_safe(service, seen, travel) {
-    return :in_time
-  }
-
-  if office.production.is_in_time(service, seen, travel) { :tight } else { :too_late }
+  if not (arrives is some(date) and date < travel) { return :too_late }
+  if is_safe(travel) { :in_time } else { :tight }
 }
 
 fn earlier_offer(party: Party, today: Date) -> EarlierOffer? {
@@ -376,7 +375,7 @@ fn not_in_time(plan: Plan, party: Party) -> NotInTime? {
 
   production = plan.office.production
   travel_date = try party.application.travel_date
-  if needs_expediting(plan, party) {
+  if party.must_expedite(plan.now, plan.office) {
     return NotInTime { id: party.id(), travel_date, reason: :must_expedite }
   }
 
@@ -391,13 +390,6 @@ fn not_in_time(plan: Plan, party: Party) -> NotInTime? {
   }
 
   NotInTime { id: party.id(), travel_date, reason }
-}
-
-// Says whether the appointment is in time by express, but has begun with a service that isn't.
-fn needs_expediting(plan: Plan, party: Party) -> Bool {
-  party.has_begun(plan.now)
-    and party.is_served(plan.office.production)
-    and booking(party, plan.office, plan.now)?.timing == :too_late
 }
 
 fn watch_list(plan: Plan) -> List<Watched> {
@@ -415,18 +407,12 @@ fn watch_entry(watch: Watch, office: Office) -> Watched {
   claim shows_watch(office, watch, result)
 
   arrives = watch.arrival(office.production)
-  timing: Timing = if arrives is some(date) and date < watch.travel_date {
-    if watch.is_safe(office) { :in_time } else { :tight }
-  } else {
-    :too_late
-  }
-
   Watched {
     id: watch.id,
     service: watch.service(),
     arrives,
     travel_date: watch.travel_date,
-    timing,
+    timing: timing(arrives, watch.travel_date, _ => watch.is_safe(office)),
   }
 }
 
