@@ -128,7 +128,12 @@ pub fn Party.has_begun(self, now: When) -> Bool {
   @appointment is some(held) and held.slot.begins() < now
 }
 
-// Returns the service of the party's appointment. Each run names it afresh until it has begun.
+pub fn Party.has_passed(self, today: Date) -> Bool {
+  @appointment is some(held) and held.slot.date < today
+}
+
+// Returns the service of the party's appointment. Each run names it afresh until it has begun. The
+// report, the book and a new watch all get it from here.
 pub fn Party.service_at(self, now: When, office: Office) -> Service? {
   claim result == service_due(office, now, self)
 
@@ -158,9 +163,34 @@ pub fn Party.gained_since(self, was: Party) -> Slot? {
   if was.appointment is none { @appointment?.slot } else { none }
 }
 
-// Returns the party after its reply, or none if the reply takes it out of the line. Expediting and
-// changing the trip leave any offer unanswered.
-pub fn Party.after_reply(take self, reply: Reply, now: When, office: Office) -> Party? {
+// Returns the party as it stands now, or none if it has canceled or its appointment has passed. The
+// reply comes first, so an answer that reached the desk while the office was closed still counts,
+// as does a request to rebook a missed appointment.
+pub fn Party.carried_to(take self, reply: Reply?, now: When, office: Office) -> Party? {
+  // If the book doesn't record a service that's fixed, it goes by the trip, which may now change.
+  if @has_begun(now) { @service = @service_at(now, office) }
+  if reply is some(answer) { self = try @after_reply(answer, now, office) }
+  if @has_passed(now.date) { return none }
+
+  // A traveler whose trip has gone by still needs a passport, and stays in line as a routine
+  // applicant.
+  if @application.travel_date is some(travel) and travel < now.date {
+    @application.travel_date = none
+  }
+
+  if @offer is some(offer) {
+    // Someone who never answers would otherwise tie up one released slot after another.
+    has_lapsed = offer.answer_by < now.date or offer.slot.begins() < now
+    if has_lapsed { @application.wants_earlier = false }
+    if has_lapsed or not @is_in_time(office.production, offer.slot.date) { @offer = none }
+  }
+
+  self
+}
+
+// Returns the party after its reply, or none if it has canceled. Expediting and changing the trip
+// leave any offer unanswered.
+fn Party.after_reply(take self, reply: Reply, now: When, office: Office) -> Party? {
   match reply {
     :accept(named) => {
       slot = @offered_slot(named)
@@ -186,7 +216,6 @@ pub fn Party.after_reply(take self, reply: Reply, now: When, office: Office) -> 
         fail Refusal.cannot_expedite(@id())
       }
 
-      if @appointment?.slot.date != now.date { return none }  // Its watch takes the reply.
       if @service_at(now, office) == :express { fail Refusal.already_express(@id()) }
       @service = :express
       return self
@@ -209,24 +238,4 @@ fn Party.booked_slot(self, named: When) -> Slot {
 fn Party.offered_slot(self, named: When) -> Slot {
   if @offer is some(offer) and offer.slot.begins() == named { return offer.slot }
   fail Refusal.no_such_offer(@id(), named)
-}
-
-// Returns the party as it stands now, or none if the day of its appointment has passed.
-pub fn Party.carried_to(take self, now: When, production: Production) -> Party? {
-  if @appointment is some(appointment) and appointment.slot.date < now.date { return none }
-
-  // A traveler whose trip has gone by still needs a passport, and stays in line as a routine
-  // applicant.
-  if @application.travel_date is some(travel) and travel < now.date {
-    @application.travel_date = none
-  }
-
-  if @offer is some(offer) {
-    // Someone who never answers would otherwise tie up one released slot after another.
-    has_lapsed = offer.answer_by < now.date or offer.slot.begins() < now
-    if has_lapsed { @application.wants_earlier = false }
-    if has_lapsed or not @is_in_time(production, offer.slot.date) { @offer = none }
-  }
-
-  self
 }

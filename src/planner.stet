@@ -20,7 +20,7 @@ import ./promises {
 }
 import ./refusals { Refusal }
 import ./slots { ClockTime, Slot, When, are_apart }
-import ./watches { Watch }
+import ./watches { Watch, is_for_new_watch }
 
 // What has reached the desk since the last run.
 pub data Intake {
@@ -259,7 +259,7 @@ pub fn plan(book: Book, office: Office, intake: Intake) -> Plan {
 
   newcomers = intake.applicants.map(application => Party { application })
   line = carried_over(book.parties, intake.replies, now, office) + newcomers
-  watched = still_watched(book, intake.replies, now.date, office)
+  watched = still_watched(book, intake.replies, now, office)
   prove line.size == before.size
     and every at, party in line { party.application.id == before[at].application.id }
 
@@ -499,8 +499,7 @@ fn refuse_strangers(book: Book, replies: Map<Id, Reply>) {
   }
 }
 
-// Returns those who are still in line. Replies come first, so an answer that reached the desk while
-// the office was closed still counts, as does a request to rebook a missed appointment.
+// Returns those who are still in line, after their replies.
 fn carried_over(
   parties: [Party],
   replies: Map<Id, Reply>,
@@ -560,13 +559,9 @@ fn carried_over(
         or line[i].offer == was.offer and leaves_offer(replies.get(was.application.id))
     }
 
-    // A service that the book doesn't record is fixed first, since the trip may be about to change.
-    var answered = if party.has_begun(now) { party.with_service(now, office) } else { party }
-    if replies.get(party.application.id) is some(reply) {
-      answered = answered.after_reply(reply, now, office) else continue
-    }
-
-    line.push(answered.carried_to(now, office.production) else continue)
+    reply = replies.get(party.id())
+    if is_for_new_watch(reply, party, now.date) { continue }
+    line.push(party.carried_to(reply, now, office) else continue)
   }
 
   line
@@ -574,9 +569,9 @@ fn carried_over(
 
 // Returns those who were watched, and then those who have just left the line, but for the watches
 // that end today.
-fn still_watched(book: Book, replies: Map<Id, Reply>, today: Date, office: Office) -> List<Watch> {
-  claim if succeeds { result == watching(book, office, replies, today) }
-  claim if fails refusal { is_about_watch(refusal, book, office, replies, today) }
+fn still_watched(book: Book, replies: Map<Id, Reply>, now: When, office: Office) -> List<Watch> {
+  claim if succeeds { result == watching(book, office, replies, now.date) }
+  claim if fails refusal { is_about_watch(refusal, book, office, replies, now.date) }
   claim if succeeds {
     every was in book.watched { watch_takes_reply(was, replies.get(was.id)) }
   }
@@ -584,27 +579,30 @@ fn still_watched(book: Book, replies: Map<Id, Reply>, today: Date, office: Offic
   claim if succeeds {
     every was in book.parties {
       if replies.get(was.application.id) is some(:expedite) {
-        first_watch(office, was, :expedite, today)?.ordered != :express
+        first_watch(office, was, :expedite, now.date)?.ordered != :express
       }
     }
   }
 
   var watched = List<Watch>()
   for at, watch in book.watched {
-    invariant watched == kept_watches(book.watched[..at], replies, today)
+    invariant watched == kept_watches(book.watched[..at], replies, now.date)
 
-    watched.push(watch.after_reply(replies.get(watch.id), today) else continue)
+    watched.push(watch.after_reply(replies.get(watch.id), now.date) else continue)
   }
 
   for at, party in book.parties {
     invariant watched
-      == kept_watches(book.watched, replies, today)
-        + new_watches(office, book.parties[..at], replies, today)
+      == kept_watches(book.watched, replies, now.date)
+        + new_watches(office, book.parties[..at], replies, now.date)
 
-    watched.push(Watch.begin(party, replies.get(party.id()), today, office) else continue)
+    reply = replies.get(party.id())
+    watch = Watch.begin(party, reply, now, office) else continue
+    own_reply: Reply? = if is_for_new_watch(reply, party, now.date) { reply } else { none }
+    watched.push(watch.after_reply(own_reply, now.date) else continue)
   }
 
-  watched.filter(watch => not watch.has_ended(today))
+  watched.filter(watch => not watch.has_ended(now.date))
 }
 
 fn refuse_repeated_ids(line: [Party], watched: [Watch]) {

@@ -6,6 +6,7 @@ import ./parties { Id, Party, Reply }
 import ./production { Production, Service }
 import ./promises { watch_after_reply, arrives_before, arrives_safely, first_watch }
 import ./refusals { Refusal }
+import ./slots { When }
 
 pub data Watch {
   id: Id,
@@ -16,26 +17,38 @@ pub data Watch {
 }
 
 // Returns the watch of a traveler who leaves the line today because their appointment has passed.
-pub fn Watch.begin(party: Party, reply: Reply?, today: Date, office: Office) -> Watch? {
-  claim if succeeds {
-    result == watch_after_reply(first_watch(office, party, reply, today), reply, today)
+// The reply can keep them in line, or give them a trip, but the watch hasn't taken it yet.
+pub fn Watch.begin(party: Party, reply: Reply?, now: When, office: Office) -> Watch? {
+  claim result
+    == if reply is some(:accept(_) | :rebook(_)) {
+      none
+    } else {
+      first_watch(office, party, reply, now.date)
+    }
+
+  if not party.has_passed(now.date) or reply is some(:accept(_) | :rebook(_)) { return none }
+  travel_date = if reply is some(:travel(trip)) {
+    trip.travel_date
+  } else {
+    try party.application.travel_date
   }
 
-  claim fails
-    == (reply is some(:expedite) and first_watch(office, party, reply, today)?.ordered == :express)
-  claim if fails refusal {
-    refusal is :already_express(id) and id == party.application.id
+  Watch {
+    id: party.id(),
+    seen: (try party.appointment).slot.date,
+    travel_date,
+    ordered: try party.service_at(now, office),
   }
+}
 
-  seen = (try party.appointment).slot.date
-  old_date = party.application.travel_date
-  travel_date = if reply is some(:travel(trip)) { trip.travel_date } else { try old_date }
-  if seen >= today or reply is some(:accept(_) | :rebook(_) | :cancel) { return none }
-
-  ordered = party.service else office.service_for(seen, old_date)
-  var watch = Watch { id: party.application.id, seen, travel_date, ordered }
-  if reply is some(:expedite) { watch.expedite(today) }
-  watch
+// Each reply is taken once. Says whether that's by the party's new watch, and not by the line.
+pub fn is_for_new_watch(reply: Reply?, party: Party, today: Date) -> Bool {
+  party.has_passed(today) and match reply {
+    some(:travel(_)) => true
+    some(:cancel | :expedite) => party.application.travel_date is not none
+    // Only the line has the slots that these name.
+    some(:accept(_) | :decline(_) | :rebook(_)) | none => false
+  }
 }
 
 // Returns the watch after the party's reply, or none if it has canceled.
@@ -49,17 +62,15 @@ pub fn Watch.after_reply(take self, reply: Reply?, today: Date) -> Watch? {
   match reply {
     none => {}
     some(:cancel) => return none
-    some(:expedite) => @expedite(today)
+    some(:expedite) => {
+      if @service() is :express { fail Refusal.already_express(@id) }
+      @expedited_on = today
+    }
     some(:travel(trip)) => @travel_date = trip.travel_date
     some(:accept(_) | :decline(_) | :rebook(_)) => fail Refusal.has_left_line(@id)
   }
 
   self
-}
-
-fn Watch.expedite(edit self, today: Date) {
-  if @service() is :express { fail Refusal.already_express(@id) }
-  @expedited_on = today
 }
 
 pub fn Watch.service(self) -> Service {
