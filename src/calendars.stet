@@ -2,7 +2,7 @@
 import time { Date }
 import ./days { Day }
 import ./offices {
-  Office, counter_time, has_shifts, is_longest_shift, is_open, is_covered, reserve_due,
+  Office, counter_time, has_shifts, is_covered, is_longest_shift, is_open, reserve_due,
 }
 import ./refusals { Refusal }
 import ./slots { ClockTime, Slot, are_apart }

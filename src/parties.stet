@@ -3,9 +3,9 @@ import json { Json }
 import time { Date }
 import ./offices { Office }
 import ./production { Production, Service }
-import ./promises { service_due }
 import ./refusals { Refusal }
 import ./slots { Slot, When }
+import ./terms/promises { service_due }
 import ./watches { Watch }
 
 pub type Id = Text where not it.is_blank(), "can't be blank"

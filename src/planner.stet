@@ -1,25 +1,25 @@
 // The library's entry point: `plan` takes the book, the office and the day's intake, and shares out
 // the counter time.
-part planner_steps
+part terms/steps
 
 import json { Json }
 import time { Date }
 import ./calendars { Calendar }
-import ./grounds {
-  agreed_slot, cannot_seat, may_ask_to_expedite, is_about_line, is_about_watch, is_justified,
-  watch_takes_reply,
-}
 import ./offices { Office, counter_time, is_covered, reserve_due }
 import ./parties { Application, Appointment, Book, Id, Offer, Party, Reply, promised }
-import ./promises {
-  are_covered, new_watches, clash, kept_watches, could_attend, first_watch, gets_in_turn,
-  has_no_clash, has_unique_ids, has_spent_offer, has_begun, has_slot, honors, is_in_time, is_urgent,
-  is_given, is_emergency, is_later, is_safe, is_settled, is_standing, is_stranded, is_timely,
-  is_to_come, is_vacant, leaves_offer, marks_offers, service_due, staying, suits, watching,
-  would_prefer,
-}
 import ./refusals { Refusal }
 import ./slots { ClockTime, Slot, When, are_apart }
+import ./terms/grounds {
+  agreed_slot, cannot_seat, is_about_line, is_about_watch, is_justified, may_ask_to_expedite,
+  watch_takes_reply,
+}
+import ./terms/promises {
+  are_covered, clash, could_attend, first_watch, gets_in_turn, has_begun, has_no_clash, has_slot,
+  has_spent_offer, has_unique_ids, honors, is_emergency, is_given, is_in_time, is_safe, is_settled,
+  is_standing, is_stranded, is_timely, is_to_come, is_urgent, is_vacant, kept_watches, leaves_offer,
+  marks_offers, new_watches, service_due, staying, suits, watching, would_prefer,
+}
+import ./terms/rules { keeps_order, keeps_reserves, turns_away_fairly }
 import ./watches { Watch, is_for_new_watch }
 
 // What has reached the desk since the last run.
@@ -80,7 +80,7 @@ pub fn plan(book: Book, office: Office, intake: Intake) -> Plan {
 
   // Held time goes only to emergencies: if anyone else is given a slot, it's not today, and its day
   // still has the whole of its reserve.
-  claim if succeeds { result.keeps_reserves(before, before.size) }
+  claim if succeeds { keeps_reserves(result, before, before.size) }
 
   // Nor is it left on offer to someone who is no longer one. An offer records whether it was made
   // to an emergency, and if it was, its party still is one.
@@ -88,11 +88,11 @@ pub fn plan(book: Book, office: Office, intake: Intake) -> Plan {
 
   // Those already waiting go before newcomers. If a party would have preferred some slot, it wasn't
   // given to anyone further back in line but an emergency, and it isn't left open either.
-  claim if succeeds { result.keeps_order(before, before.size) }
+  claim if succeeds { keeps_order(result, before, before.size) }
 
   // An emergency is turned away only if no slot that would do is vacant, or was given in this run
   // to anyone but an emergency ahead of them.
-  claim if succeeds { result.turns_away_fairly(before, before.size) }
+  claim if succeeds { turns_away_fairly(result, before, before.size) }
 
   // No two parties are sent to one counter at the same time, or to one that's closed.
   claim if succeeds {
@@ -298,58 +298,6 @@ pub fn plan(book: Book, office: Office, intake: Intake) -> Plan {
   planned
 }
 
-// Says that only the first `turns` parties have been given anything but an emergency's slot, and
-// only on later days that still have their whole reserve.
-spec fn Plan.keeps_reserves(self, line: [Party], turns: Int) -> Bool {
-  @parties.size == line.size and every at, party in @parties {
-    every slot: Slot {
-      if gets_in_turn(@office, @now.date, line[at], party, slot) {
-        at < turns
-          and slot.date > @now.date
-          and @calendar.reserved_on(slot.date) == reserve_due(@office, @now.date, slot.date)
-      }
-    }
-  }
-}
-
-// Says that nothing which the first `turns` parties would prefer is open, or has gone to someone
-// behind them.
-spec fn Plan.keeps_order(self, line: [Party], turns: Int) -> Bool {
-  @parties.size == line.size and every at, party in @parties {
-    every wanted: Slot {
-      if at < turns and would_prefer(@office, @now.date, line[at], party, wanted) {
-        not @calendar.is_released(wanted) and every behind in at + 1..line.size {
-          every given: Slot {
-            if gets_in_turn(@office, @now.date, line[behind], @parties[behind], given) {
-              not wanted.is_within(given)
-            }
-          }
-        }
-      }
-    }
-  }
-}
-
-// Says that no slot which suits a stranded traveler among the first `turns` parties is vacant, or
-// was given in this run to anyone but an emergency ahead of them.
-spec fn Plan.turns_away_fairly(self, line: [Party], turns: Int) -> Bool {
-  @parties.size == line.size and every at, party in @parties {
-    every wanted: Slot {
-      if at < turns
-          and is_stranded(@office, @now.date, party)
-          and suits(@office, party.application, wanted) {
-        not @calendar.is_free(wanted) and every other_at, other in @parties {
-          every given: Slot {
-            if is_given(line[other_at], other, given) and wanted.is_within(given) {
-              other_at < at and not gets_in_turn(@office, @now.date, line[other_at], other, given)
-            }
-          }
-        }
-      }
-    }
-  }
-}
-
 // Newcomers are at the end of the line, so each pass reaches them last.
 fn share_out(office: Office, now: When, line: [Party], watched: [Watch]) -> Plan {
   proved require has_none_passed(line, now)
@@ -358,23 +306,26 @@ fn share_out(office: Office, now: When, line: [Party], watched: [Watch]) -> Plan
     identical(result.office, office) and only_adds(office, line, result.parties)
   }
 
-  claim if succeeds { result.now == now and result.keeps_reserves(line, line.size) }
+  claim if succeeds {
+    result.now == now and keeps_reserves(result, line, line.size)
+  }
+
   claim if succeeds { result.watched == watched }
-  claim if succeeds { result.keeps_order(line, line.size) }
+  claim if succeeds { keeps_order(result, line, line.size) }
   claim if succeeds { keeps_offers(office, now.date, line, result.parties) }
   claim if succeeds { marks_offers(office, now.date, line, result.parties) }
   claim if succeeds {
     every at, party in result.parties { is_timely(now, line[at], party) }
   }
 
-  claim if succeeds { result.turns_away_fairly(line, line.size) }
+  claim if succeeds { turns_away_fairly(result, line, line.size) }
 
   var planned = Plan.seat(office, now, copy line, watched)
   planned.withdraw_spent_offers()
   for at in 0..line.size {
-    invariant planned.keeps_reserves(line, 0)
+    invariant keeps_reserves(planned, line, 0)
     invariant marks_offers(office, now.date, line, planned.parties)
-    invariant planned.turns_away_fairly(line, at)
+    invariant turns_away_fairly(planned, line, at)
     invariant every i, party in planned.parties {
       has_gained_nothing(line[i], party) or i < at and is_placed(office, now, line[i], party)
     }
@@ -393,10 +344,10 @@ fn share_out(office: Office, now: When, line: [Party], watched: [Watch]) -> Plan
 
   for at in 0..line.size {
     invariant every i, party in planned.parties { is_timely(now, line[i], party) }
-    invariant planned.keeps_reserves(line, at)
+    invariant keeps_reserves(planned, line, at)
     invariant marks_offers(office, now.date, line, planned.parties)
-    invariant planned.keeps_order(line, at)
-    invariant planned.turns_away_fairly(line, line.size)
+    invariant keeps_order(planned, line, at)
+    invariant turns_away_fairly(planned, line, line.size)
 
     spec earlier = planned.parties[at]
     planned.give_open_time(at)
@@ -418,9 +369,9 @@ fn share_out(office: Office, now: When, line: [Party], watched: [Watch]) -> Plan
       }
     }
 
-    prove planned.keeps_reserves(line, at + 1)
-    prove planned.keeps_order(line, at + 1)
-    prove planned.turns_away_fairly(line, line.size)
+    prove keeps_reserves(planned, line, at + 1)
+    prove keeps_order(planned, line, at + 1)
+    prove turns_away_fairly(planned, line, line.size)
     planned.save_up_for(at)
   }
 

@@ -1,12 +1,12 @@
 // Travelers who have been seen, and whose trips are still to come.
 import time { Date }
-import ./grounds { watch_refuses_reply, watch_takes_reply }
 import ./offices { Office }
 import ./parties { Id, Party, Reply }
 import ./production { Production, Service }
-import ./promises { watch_after_reply, arrives_before, arrives_safely, first_watch }
 import ./refusals { Refusal }
 import ./slots { When }
+import ./terms/grounds { watch_refuses_reply, watch_takes_reply }
+import ./terms/promises { arrives_before, arrives_safely, first_watch, watch_after_reply }
 
 pub data Watch {
   id: Id,

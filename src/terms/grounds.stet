@@ -1,14 +1,14 @@
-// When a run may be refused. Only claims use this.
+// The terms in which `planner.plan` says when a run may be refused.
 import time { Date }
-import ./offices { Office, is_covered }
-import ./parties { Book, Id, Party, Rebooking, Reply }
-import ./planner { Intake }
+import ../offices { Office, is_covered }
+import ../parties { Book, Id, Party, Rebooking, Reply }
+import ../planner { Intake }
+import ../refusals { Refusal }
+import ../slots { Slot, When, are_apart }
+import ../watches { Watch }
 import ./promises {
-  clash, first_watch, has_unique_ids, has_begun, is_on_express, service_due, staying, watching,
+  clash, first_watch, has_begun, has_unique_ids, is_on_express, service_due, staying, watching,
 }
-import ./refusals { Refusal }
-import ./slots { Slot, When, are_apart }
-import ./watches { Watch }
 
 pub spec fn is_justified(refusal: Refusal, book: Book, office: Office, intake: Intake) -> Bool {
   now = When { date: intake.date, time: intake.time }

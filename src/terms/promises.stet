@@ -1,10 +1,10 @@
-// The terms in which `planner.plan` states what it promises applicants. Only claims use them.
+// The terms in which `planner.plan` states what it promises applicants.
 import time { Date }
-import ./offices { Office, has_shift_of, is_open, is_covered, needs_express }
-import ./parties { Application, Book, Id, Party, Rebooking, Reply }
-import ./production { Production, Service, can_finish, can_finish_early }
-import ./slots { Slot, When }
-import ./watches { Watch }
+import ../offices { Office, has_shift_of, is_covered, is_open, needs_express }
+import ../parties { Application, Book, Id, Party, Rebooking, Reply }
+import ../production { Production, Service, can_finish, can_finish_early }
+import ../slots { Slot, When }
+import ../watches { Watch }
 
 // A party leaves the line by canceling, or once the day of its appointment has passed.
 pub spec fn leaves(was: Party, reply: Reply?, today: Date) -> Bool {

@@ -1,10 +1,10 @@
 // What a delay in production can't do to a traveler. This is here to be proved, and isn't run.
-import ./offices { Office }
-import ./parties { Book, Party }
-import ./planner { Intake, plan }
-import ./promises { watch_after_reply, arrives_before, first_watch, watching }
-import ./reports { Report, report }
-import ./watches { Watch }
+import ../offices { Office }
+import ../parties { Book, Party }
+import ../planner { Intake, plan }
+import ../reports { Report, report }
+import ../terms/promises { arrives_before, first_watch, watch_after_reply, watching }
+import ../watches { Watch }
 
 // From the first run after the appointment's day until the trip, the desk is told of passports that
 // would be too late, unless their traveler cancels or rebooks. Late or not, they're in the next

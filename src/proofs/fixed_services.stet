@@ -1,12 +1,12 @@
 // What can't happen to a service once its appointment has begun. This is here to be proved, and
 // isn't run.
-import ./offices { Office }
-import ./parties { Book, Party, Reply }
-import ./planner { Intake, plan }
-import ./production { Service }
-import ./promises { keeps_begun_appointment, staying }
-import ./reports { report }
-import ./slots { When }
+import ../offices { Office }
+import ../parties { Book, Party, Reply }
+import ../planner { Intake, plan }
+import ../production { Service }
+import ../reports { report }
+import ../slots { When }
+import ../terms/promises { keeps_begun_appointment, staying }
 
 // Whatever happens to production or the trip, the desk's sheet and the next book both have the
 // service that was last named, or express if the party expedites.

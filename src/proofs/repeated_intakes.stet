@@ -1,8 +1,8 @@
 // What happens if the desk runs an intake a second time. This is here to be proved, and isn't run.
-import ./offices { Office }
-import ./parties { Book, Party }
-import ./planner { Intake, plan }
-import ./promises { is_settled, staying }
+import ../offices { Office }
+import ../parties { Book, Party }
+import ../planner { Intake, plan }
+import ../terms/promises { is_settled, staying }
 
 // Whatever the office has become, the second run is refused or leaves each appointment as it was.
 pub fn keeps_appointments(

@@ -69,10 +69,14 @@ spec fn only_adds(office: Office, before: [Party], after: [Party]) -> Bool {
   after.size == before.size and every at in 0..before.size { gains(office, before[at], after[at]) }
 }
 
-spec fn gains(office: Office, was: Party, party: Party) -> Bool {
+spec fn differs_only_in_slots(was: Party, party: Party) -> Bool {
   identical(party.application, was.application)
     and identical(party.rebookings, was.rebookings)
     and party.service == was.service
+}
+
+spec fn gains(office: Office, was: Party, party: Party) -> Bool {
+  differs_only_in_slots(was, party)
     and (party.appointment == was.appointment
       or was.appointment is none
         and party.appointment is some(held)
@@ -144,18 +148,14 @@ spec fn Plan.has_placed_emergencies(self, line: [Party]) -> Bool {
 }
 
 spec fn has_gained_nothing(was: Party, party: Party) -> Bool {
-  identical(party.application, was.application)
-    and identical(party.rebookings, was.rebookings)
-    and party.service == was.service
+  differs_only_in_slots(was, party)
     and party.appointment == was.appointment
     and (party.offer is none or party.offer == was.offer)
 }
 
 // Says that an emergency with no appointment that's in time has been given one slot that suits it.
 spec fn is_placed(office: Office, now: When, was: Party, party: Party) -> Bool {
-  identical(party.application, was.application)
-    and identical(party.rebookings, was.rebookings)
-    and party.service == was.service
+  differs_only_in_slots(was, party)
     and is_urgent(office, now.date, party.application)
     and match (was.appointment, party.appointment, party.offer) {
       (none, some(held), none) =>
