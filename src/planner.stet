@@ -235,67 +235,18 @@ pub fn plan(book: Book, office: Office, intake: Intake) -> Plan {
   claim if fails refusal { is_justified(refusal, book, office, intake) }
 
   now = When { date: intake.date, time: intake.time }
-  if book.last_run is some(last) and now < last { fail Refusal.before_last_run(last) }
-
-  // With a mistyped date, appointments would otherwise leave the line as ones that have passed.
-  if intake.skip_to != now.date and book.first_day_skipped(now.date) is some(date) {
-    fail Refusal.skips_appointments(date)
-  }
-
+  refuse_bad_date(book, intake, now)
   longest_shift = office.longest_shift(now.date) else fail Refusal.no_coming_shifts(now.date)
-
-  // If such an intake were run again, it would cancel the application that it had made.
-  for application in intake.applicants {
-    if intake.replies.get(application.id) is some(:cancel) {
-      fail Refusal.id_in_use(application.id)
-    }
-  }
-
-  refuse_strangers(book, intake.replies)
-  for id, reply in intake.replies {
-    if reply is :travel(trip) and trip.travel_date < now.date {
-      fail Refusal.travel_date_passed(id)
-    }
-  }
+  refuse_bad_replies(book, intake)
 
   newcomers = intake.applicants.map(application => Party { application })
   line = carried_over(book.parties, intake.replies, now, office) + newcomers
   watched = still_watched(book, intake.replies, now, office)
-  prove line.size == before.size
-    and every at, party in line { party.application.id == before[at].application.id }
-
-  prove has_unique_ids(line, watched)
-    == has_unique_ids(before, watching(book, office, intake.replies, intake.date))
   refuse_repeated_ids(line, watched)
-  for application in intake.applicants {
-    if office.minutes_for(application.people.size) > longest_shift {
-      fail Refusal.longer_than_any_shift(application.id)
-    }
-
-    if application.travel_date is some(travel) and travel < now.date {
-      fail Refusal.travel_date_passed(application.id)
-    }
-  }
-
-  spec agreed = stayers.map(was => agreed_slot(was, intake.replies.get(was.application.id)))
-  spec to_seat = line.map(party => party.appointment?.slot)
-  prove every at, slot in to_seat {
-    slot == if at < agreed.size { agreed[at] } else { none }
-  }
-
-  prove if cannot_seat(office, to_seat) { cannot_seat(office, agreed) }
-  proof replies_cause_no_clash(stayers, line)
-  prove every at in stayers.size..line.size {
-    intake.replies.get(line[at].application.id) is none | some(:decline(_) | :expedite | :travel(_))
-  }
+  refuse_bad_applicants(office, intake, longest_shift)
 
   planned = share_out(office, now, line, watched)
-  prove every at, party in planned.parties {
-    every slot: Slot {
-      if is_given(before[at], party, slot) { is_given(line[at], party, slot) }
-    }
-  }
-
+  proof carrying_gives_nothing(before, line, planned.parties)
   planned
 }
 
@@ -304,78 +255,16 @@ fn share_out(office: Office, now: When, line: [Party], watched: [Watch]) -> Plan
   proved require has_none_passed(line, now)
   claim if fails refusal { is_about_shifts(refusal, office, now.date, line) }
   claim if succeeds {
-    identical(result.office, office) and only_adds(office, line, result.parties)
+    identical(result.office, office) and result.now == now and result.watched == watched
   }
 
-  claim if succeeds {
-    result.now == now and keeps_reserves(result, line, line.size)
-  }
-
-  claim if succeeds { result.watched == watched }
-  claim if succeeds { keeps_order(result, line, line.size) }
-  claim if succeeds { keeps_offers(office, now.date, line, result.parties) }
-  claim if succeeds { marks_offers(office, now.date, line, result.parties) }
-  claim if succeeds {
-    every at, party in result.parties { is_timely(now, line[at], party) }
-  }
-
-  claim if succeeds { turns_away_fairly(result, line, line.size) }
+  claim if succeeds { result.has_shared_out(line) }
 
   var planned = Plan.seat(office, now, copy line, watched)
   planned.withdraw_spent_offers()
-  for at in 0..line.size {
-    invariant keeps_reserves(planned, line, 0)
-    invariant marks_offers(office, now.date, line, planned.parties)
-    invariant turns_away_fairly(planned, line, at)
-    invariant every i, party in planned.parties {
-      has_gained_nothing(line[i], party) or i < at and is_placed(office, now, line[i], party)
-    }
-
-    invariant every later in at..line.size {
-      every slot: Slot {
-        if has_slot(planned.parties[later], slot) { has_slot(line[later], slot) }
-      }
-    }
-
-    planned.place_emergency(at)
-  }
-
-  // This comes after every emergency has had its turn, so it can't cost any of them a slot.
-  planned.move_tight_slots(line)
-
-  for at in 0..line.size {
-    invariant every i, party in planned.parties { is_timely(now, line[i], party) }
-    invariant keeps_reserves(planned, line, at)
-    invariant marks_offers(office, now.date, line, planned.parties)
-    invariant keeps_order(planned, line, at)
-    invariant turns_away_fairly(planned, line, line.size)
-
-    spec earlier = planned.parties[at]
-    planned.give_open_time(at)
-    prove every slot: Slot {
-      if is_given(line[at], planned.parties[at], slot) {
-        is_given(line[at], earlier, slot) or is_given(earlier, planned.parties[at], slot)
-      }
-    }
-
-    prove every slot: Slot {
-      if gets_in_turn(office, now.date, line[at], planned.parties[at], slot) {
-        gets_in_turn(office, now.date, earlier, planned.parties[at], slot)
-      }
-    }
-
-    prove every slot: Slot {
-      if would_prefer(office, now.date, line[at], planned.parties[at], slot) {
-        would_prefer(office, now.date, earlier, planned.parties[at], slot)
-      }
-    }
-
-    prove keeps_reserves(planned, line, at + 1)
-    prove keeps_order(planned, line, at + 1)
-    prove turns_away_fairly(planned, line, line.size)
-    planned.save_up_for(at)
-  }
-
+  planned.place_emergencies(line)
+  planned.move_tight_slots(line)  // Every emergency has had its turn, so this can't strand one.
+  planned.share_released_time(line)
   planned
 }
 

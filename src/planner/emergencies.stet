@@ -60,6 +60,31 @@ fn Plan.withdraw_spent_offers(edit self) {
   }
 }
 
+// Gives each emergency its turn, in line order. `line` is as it was before anyone was seated.
+fn Plan.place_emergencies(edit self, line: [Party]) {
+  proved require keeps_offers(@office, @now.date, line, @parties)
+    and marks_offers(@office, @now.date, line, @parties)
+    and every at, party in @parties { has_gained_nothing(line[at], party) }
+  claim identical(@office, old @office) and @now == old @now and @has_placed_emergencies(line)
+
+  for at in 0..line.size {
+    invariant keeps_reserves(self, line, 0)
+    invariant marks_offers(@office, @now.date, line, @parties)
+    invariant turns_away_fairly(self, line, at)
+    invariant every i, party in @parties {
+      has_gained_nothing(line[i], party) or i < at and is_placed(@office, @now, line[i], party)
+    }
+
+    invariant every later in at..line.size {
+      every slot: Slot {
+        if has_slot(@parties[later], slot) { has_slot(line[later], slot) }
+      }
+    }
+
+    @place_emergency(at)
+  }
+}
+
 fn Plan.place_emergency(edit self, at: Size) {
   require at < @parties.size
   claim @only_serves(old self, at)

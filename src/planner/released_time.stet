@@ -1,6 +1,47 @@
 // Shares the released time in line order, and saves it up for families.
 part of planner
 
+// Gives each party its turn, in line order. `line` is as it was before anyone was seated.
+fn Plan.share_released_time(edit self, line: [Party]) {
+  proved require @has_placed_emergencies(line)
+  claim identical(@office, old @office) and @now == old @now and @has_shared_out(line)
+
+  for at in 0..line.size {
+    invariant every i, party in @parties { is_timely(@now, line[i], party) }
+    invariant only_adds(@office, line, @parties)
+    invariant keeps_offers(@office, @now.date, line, @parties)
+    invariant keeps_reserves(self, line, at)
+    invariant marks_offers(@office, @now.date, line, @parties)
+    invariant keeps_order(self, line, at)
+    invariant turns_away_fairly(self, line, line.size)
+
+    spec earlier = @parties[at]
+    @give_open_time(at)
+    prove every slot: Slot {
+      if is_given(line[at], @parties[at], slot) {
+        is_given(line[at], earlier, slot) or is_given(earlier, @parties[at], slot)
+      }
+    }
+
+    prove every slot: Slot {
+      if gets_in_turn(@office, @now.date, line[at], @parties[at], slot) {
+        gets_in_turn(@office, @now.date, earlier, @parties[at], slot)
+      }
+    }
+
+    prove every slot: Slot {
+      if would_prefer(@office, @now.date, line[at], @parties[at], slot) {
+        would_prefer(@office, @now.date, earlier, @parties[at], slot)
+      }
+    }
+
+    prove keeps_reserves(self, line, at + 1)
+    prove keeps_order(self, line, at + 1)
+    prove turns_away_fairly(self, line, line.size)
+    @save_up_for(at)
+  }
+}
+
 fn Plan.give_open_time(edit self, at: Size) {
   require at < @parties.size
   claim @only_serves(old self, at)

@@ -147,6 +147,17 @@ spec fn Plan.has_placed_emergencies(self, line: [Party]) -> Bool {
     and serves_in_order(@office, @now.date, line, @parties)
 }
 
+// Says that everyone has had their turn, and has been treated by the rules.
+spec fn Plan.has_shared_out(self, line: [Party]) -> Bool {
+  only_adds(@office, line, @parties)
+    and keeps_reserves(self, line, line.size)
+    and keeps_order(self, line, line.size)
+    and turns_away_fairly(self, line, line.size)
+    and keeps_offers(@office, @now.date, line, @parties)
+    and marks_offers(@office, @now.date, line, @parties)
+    and every at, party in @parties { is_timely(@now, line[at], party) }
+}
+
 spec fn has_gained_nothing(was: Party, party: Party) -> Bool {
   differs_only_in_slots(was, party)
     and party.appointment == was.appointment
@@ -234,22 +245,6 @@ spec fn lists_stranded(
     }
 }
 
-// A reply can only drop a slot, or turn an offer into the appointment, and newcomers have neither.
-proof fn replies_cause_no_clash(stayers: [Party], line: [Party]) {
-  require every at, party in line {
-    if at < stayers.size {
-      (party.offer is none or party.offer == stayers[at].offer)
-        and (party.appointment is none
-          or party.appointment?.slot == stayers[at].appointment?.slot
-          or party.offer is none and party.appointment?.slot == stayers[at].offer?.slot)
-    } else {
-      party.appointment is none and party.offer is none
-    }
-  }
-
-  claim if has_no_clash(stayers) { has_no_clash(line) }
-}
-
 // A day that was turned down is ruled out, so no slot that suits the party can be on it.
 proof fn gains_honor_replies(
   office: Office,
@@ -262,5 +257,20 @@ proof fn gains_honor_replies(
   about honors(office, was, reply, now, carried), gains(office, carried, party)
   claim if honors(office, was, reply, now, carried) and gains(office, carried, party) {
     honors(office, was, reply, now, party)
+  }
+}
+
+// Carrying over gives nobody a slot, so one that's new in a run was given after that.
+proof fn carrying_gives_nothing(before: [Party], line: [Party], after: [Party]) {
+  require line.size == before.size and after.size == before.size and every at, party in line {
+    (party.offer is none or party.offer == before[at].offer) and every slot: Slot {
+      if has_slot(party, slot) { has_slot(before[at], slot) }
+    }
+  }
+
+  claim every at, party in after {
+    every slot: Slot {
+      if is_given(before[at], party, slot) { is_given(line[at], party, slot) }
+    }
   }
 }
