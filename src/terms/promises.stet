@@ -292,17 +292,6 @@ pub spec fn has_spent_offer(office: Office, today: Date, party: Party) -> Bool {
   party.offer is some(offer) and offer.is_for_emergency and not is_emergency(office, today, party)
 }
 
-// Says that no offer is spent, and that each one that's new or changed is marked as an emergency's
-// if its party is one.
-pub spec fn marks_offers(office: Office, today: Date, before: [Party], after: [Party]) -> Bool {
-  after.size == before.size and every at, party in after {
-    not has_spent_offer(office, today, party)
-      and if party.offer is some(offer) and before[at].offer != offer {
-        offer.is_for_emergency == is_emergency(office, today, party)
-      }
-  }
-}
-
 // Says that no id is used twice, in the line or among the watches.
 pub spec fn has_unique_ids(parties: [Party], watched: [Watch]) -> Bool {
   (every i in 0..parties.size {
