@@ -164,9 +164,9 @@ pub fn run_day(edit book: Book, office: Office, intake: Intake) -> Report {
 ```
 
 ## What's proved, and what's only tested
-These are **proved** for any book, office and intake. The exact words are the claims on
-`planner.plan` and `reports.report`. The proofs are about calls that end, and don't rule out a
-panic, after which the command has saved nothing.
+These are **proved** for any book, office and intake. The exact words are in the claims on
+`planner.plan` and `reports.report`, and in src/proofs. The proofs are about calls that end, and
+don't rule out a panic, after which the command has saved nothing.
 - **Counter time.** A day's booked, offered and reserved minutes never exceed its shifts. Each slot
   is inside one shift, and no two parties have one counter at the same time.
 - **Confirmed appointments.** One stays as it is until its day has passed, unless its party cancels,
