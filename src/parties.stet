@@ -167,7 +167,7 @@ pub fn Party.gained_since(self, was: Party) -> Slot? {
 // reply comes first, so an answer that reached the desk while the office was closed still counts,
 // as does a request to rebook a missed appointment.
 pub fn Party.carried_to(take self, reply: Reply?, now: When, office: Office) -> Party? {
-  // If the book doesn't record a service that's fixed, it goes by the trip, which may now change.
+  // A service that's fixed is recorded before the trip can change, in case the book lacks it.
   if @has_begun(now) { @service = @service_at(now, office) }
   if reply is some(answer) { self = try @after_reply(answer, now, office) }
   if @has_passed(now.date) { return none }

@@ -77,24 +77,25 @@ fn Production.days_for(self, service: Service) -> Size {
 }
 
 // Returns the day that's this many working days after `from`, or none if that's later than `last`.
-fn Production.count_on(self, from: DayNumber, days: Size, last: DayNumber) -> DayNumber? {
+// Much of a large run is spent here, which is why it's inline and counts down.
+inline fn Production.count_on(self, from: DayNumber, days: Size, last: DayNumber) -> DayNumber? {
   proved require from <= last
   claim if result is some(day) { from <= day <= last }
   claim every end in from + 1..=last + 1 {
     (working_days(self, from + 1, end) >= days) == (result is some(day) and day < end)
   }
 
-  var day = from, worked = 0
-  while worked < days {
-    invariant from <= day <= last and worked == working_days(self, from + 1, day + 1)
-    invariant day == from or working_days(self, from + 1, day) < days
+  if days == 0 { return from }
+  var left = days
+  for day in from + 1..last + 1 {
+    invariant 0 < left and left == days - working_days(self, from + 1, day)
 
-    if day == last { return none }
-    day += 1
-    if @works_on(day) { worked += 1 }
+    if not @works_on(day) { continue }
+    left -= 1
+    if left == 0 { return day }
   }
 
-  day
+  none
 }
 
 // Returns the day that a passport reaches an applicant who is seen on the given day, or none if

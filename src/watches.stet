@@ -34,7 +34,7 @@ pub fn Watch.begin(party: Party, reply: Reply?, now: When, office: Office) -> Wa
   }
 
   Watch {
-    id: party.id(),
+    id: party.application.id,
     seen: (try party.appointment).slot.date,
     travel_date,
     ordered: try party.service_at(now, office),

@@ -1,8 +1,9 @@
 // Shares the released time in line order, and saves it up for families.
 part of planner
 
-// Gives each party its turn, in line order. `line` is as it was before anyone was seated.
-fn Plan.share_released_time(edit self, line: [Party]) {
+// Gives each party its turn, in line order. `line` is as it was before anyone was seated. This is
+// inline because its searches are compiled to fewer instructions that way.
+inline fn Plan.share_released_time(edit self, line: [Party]) {
   proved require @has_placed_emergencies(line)
   claim identical(@office, old @office) and @now == old @now and @has_shared_out(line)
 
