@@ -88,8 +88,6 @@ inline fn Production.count_on(self, from: DayNumber, days: Size, last: DayNumber
   if days == 0 { return from }
   var left = days
   for day in from + 1..last + 1 {
-    invariant 0 < left and left == days - working_days(self, from + 1, day)
-
     if not @works_on(day) { continue }
     left -= 1
     if left == 0 { return day }

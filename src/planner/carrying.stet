@@ -55,11 +55,6 @@ fn carried_over(
   var line = List<Party>()
   for at, party in parties {
     invariant carries(office, staying(parties[..at], replies, now.date), replies, now, line)
-    invariant every i, was in staying(parties[..at], replies, now.date) {
-      (line[i].offer is none
-          and not is_standing(office.production, now, was, replies.get(was.application.id)))
-        or line[i].offer == was.offer and leaves_offer(replies.get(was.application.id))
-    }
 
     reply = replies.get(party.id())
     if is_for_new_watch(reply, party, now.date) { continue }

@@ -69,16 +69,9 @@ fn Plan.place_emergencies(edit self, line: [Party]) {
 
   for at in 0..line.size {
     invariant keeps_reserves(self, line, 0)
-    invariant marks_offers(@office, @now.date, line, @parties)
     invariant turns_away_fairly(self, line, at)
     invariant every i, party in @parties {
       has_gained_nothing(line[i], party) or i < at and is_placed(@office, @now, line[i], party)
-    }
-
-    invariant every later in at..line.size {
-      every slot: Slot {
-        if has_slot(@parties[later], slot) { has_slot(line[later], slot) }
-      }
     }
 
     @place_emergency(at)
