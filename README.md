@@ -72,7 +72,8 @@ saved. It's 3 if the plan was made but couldn't be printed.
 - A *party* is one person or a family. The *line* is the parties in the order that they applied, and
   a *slot* is the unbroken time at one counter in which a party is seen.
 - Passports are *in time* if they arrive before the travel date. They're *safe* if they'd still be
-  in time `spare_days` working days later, and *tight* if they're in time but not safe.
+  in time `spare_days` working days later, and *tight* if they're in time but not safe. The
+  sheet marks those that are TIGHT or TOO LATE.
 - The *service* is standard or express production. A day is in time or safe if it would be by
   express, and standard is named only where it's safe or there's no trip.
 - A traveler is *urgent* if they have to be seen within `urgent_days`. An *emergency* is an urgent
@@ -115,7 +116,7 @@ The **intake** is what has reached the desk since the last run.
 | Field | Meaning |
 |-|-|
 | `date`, `time` | These say when the run is, and both are required. |
-| `applicants` | Each has an `id` and the names of its `people`. It may have a `travel_date`, dates that they `cannot_come`, and `"wants_earlier": false`. |
+| `applicants` | Each has an `id` and the names of its `people`. It may have a `travel_date`, dates that they `cannot_come`, and `"wants_earlier": false` to get no offers while its appointment is in time. |
 | `replies` | This has a reply for each id that has sent one, with an `answer` from the next table. |
 | `skip_to` | A run that would skip a day with a confirmed appointment is refused. If that day's run was really missed, set this to the intake's own `date`, and the skipped appointments leave the line. |
 
